@@ -31,12 +31,14 @@ pub spec fn Place.covers(self, x: Int, y: Int) -> Bool {
   @left <= x < @right and @top <= y < @bottom
 }
 
+pub type Extent = Int where 0 <= it <= 4000
+
 // Rows and columns of items that all face the same way.
-pub data Block { left: Size, top: Size, columns: Size, rows: Size, item: Area }
+pub data Block { left: Extent, top: Extent, columns: Extent, rows: Extent, item: Area }
 
-pub fn Block.count(self) -> Int { @columns * @rows }
+fn Block.count(self) -> Int { @columns * @rows }
 
-pub fn Block.outline(self) -> Place {
+fn Block.outline(self) -> Place {
   Place {
     left: @left,
     top: @top,
@@ -81,26 +83,26 @@ pub spec fn is_layout(floor: Area, item: Area, blocks: [Block]) -> Bool {
     }
 }
 
-pub type Layer { pub readonly floor: Area, pub readonly item: Area, blocks: List<Block> }
+pub type Layer {
+  pub readonly floor: Area,
+  pub readonly item: Area,
+  pub readonly count: Size,
+  blocks: List<Block>,
+}
   claim is_layout(@floor, @item, @blocks)
+  claim @count >= 1 and @count == @blocks.sum(block => block.count())
 
 pub fn Layer.new(floor: Area, item: Area, take blocks: List<Block>) -> Layer {
   proved require is_layout(floor, item, blocks)
+  proved require blocks.size >= 1 and blocks[0].columns >= 1 and blocks[0].rows >= 1
   claim result.floor == floor and result.item == item
-  claim result.count() == blocks.sum(block => block.count())
 
-  Layer { floor, item, blocks }
-}
-
-pub fn Layer.count(self) -> Int {
-  claim result >= 0
-
-  @blocks.sum(block => block.count())
+  Layer { floor, item, count: blocks.sum(block => block.count()), blocks }
 }
 
 // Where each item goes. Every drawing is made from this list, and paints it in this order.
 pub fn Layer.places(self) -> List<Place> {
-  claim result.size == @count()
+  claim result.size == @count
   claim every place in result { place.is_on(@floor) and place.has_size(@item) }
   claim are_back_to_front(result)
 
