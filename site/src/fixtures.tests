@@ -1,0 +1,26 @@
+// Round numbers, so that the tests' answers can be worked out by hand.
+import ./book { Book }
+import ./warehouse { Carton, Pallet }
+
+pub const novel = Book { width: 130, height: 200, thickness: 20.0, grams: 300 }
+
+// Its outside is 400 × 300 × 220 mm.
+pub const box = Carton {
+  id: 1,
+  name: "Box",
+  length: 390,
+  width: 290,
+  height: 200,
+  wall: 5,
+  empty_grams: 500,
+  max_kg: 15.0,
+}
+
+pub const pallet = Pallet {
+  length: 1200,
+  width: 1000,
+  deck: 150,
+  empty_kg: 25,
+  max_height: 1250,
+  max_kg: 1000,
+}

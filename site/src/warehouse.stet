@@ -1,0 +1,56 @@
+// The cartons that the warehouse stocks, and the pallet that it loads them on.
+import ./layer { Area }
+
+pub type CartonSide = Int where 50 <= it <= 1500, "must be from 50 to 1,500 mm"
+pub type CartonHeight = Int where 10 <= it <= 1500, "must be from 10 to 1,500 mm"
+pub type Wall = Int where 0 <= it <= 50, "must be from 0 to 50 mm"
+pub type CartonGrams = Int where 0 <= it <= 20_000, "must be from 0 to 20,000 g"
+pub type Kilograms = Decimal(1)
+pub type CartonLimit = Kilograms where 0.1 <= it <= 500.0, "must be from 0.1 to 500 kg"
+
+// The sizes are those inside. `max_kg` is for the carton and its books together.
+pub data Carton {
+  key id: Int,
+  name: Text,
+  length: CartonSide,
+  width: CartonSide,
+  height: CartonHeight,
+  wall: Wall,
+  empty_grams: CartonGrams,
+  max_kg: CartonLimit,
+}
+
+pub fn Carton.inside(self) -> Area { Area { length: @length, width: @width } }
+
+pub fn Carton.outside(self) -> Area {
+  claim result.length == @wall + @length + @wall and result.width == @wall + @width + @wall
+
+  Area { length: @length + 2 * @wall, width: @width + 2 * @wall }
+}
+
+// The flaps overlap, so the top and the bottom are each two boards thick.
+pub fn Carton.outside_height(self) -> Int {
+  claim result >= @wall + @height + @wall
+
+  @height + 4 * @wall
+}
+
+pub type PalletSide = Int where 300 <= it <= 3000, "must be from 300 to 3,000 mm"
+pub type Deck = Int where 0 <= it <= 500, "must be from 0 to 500 mm"
+pub type PalletKg = Int where 0 <= it <= 200, "must be from 0 to 200 kg"
+pub type HeightLimit = Int where 100 <= it <= 4000, "must be from 100 to 4,000 mm"
+pub type WeightLimit = Int where 10 <= it <= 5000, "must be from 10 to 5,000 kg"
+
+// `deck` is the empty pallet's height. Both limits are for the pallet and its load together.
+pub data Pallet {
+  length: PalletSide,
+  width: PalletSide,
+  deck: Deck,
+  empty_kg: PalletKg,
+  max_height: HeightLimit,
+  max_kg: WeightLimit,
+}
+
+pub fn Pallet.top(self) -> Area { Area { length: @length, width: @width } }
+
+pub data Warehouse { cartons: List<Carton>, pallet: Pallet }
