@@ -1,0 +1,63 @@
+// Loads a pallet with full cartons. Every layer is whole, so that the top of the load is flat.
+import ./filling { FullCarton, Misfit }
+import ./layer { Layer }
+import ./patterns { Pattern }
+import ./warehouse { Pallet }
+
+pub type Load {
+  pub readonly pallet: Pallet,
+  pub readonly full: FullCarton,
+  pub readonly pattern: Pattern,
+  pub readonly layer: Layer,
+  pub readonly layers: Int,
+}
+  claim @layer.floor.length == @pallet.length and @layer.floor.width == @pallet.width
+  claim @layer.item == @full.carton.outside()
+  claim @layers >= 1
+  claim is_within_limits(@pallet, @full, @layer.count, @layers)
+
+// The limits count the pallet itself, and each carton as well as its books.
+spec fn is_within_limits(pallet: Pallet, full: FullCarton, per_layer: Int, layers: Int) -> Bool {
+  carton_grams = full.carton.empty_grams + full.books * full.book.grams
+  pallet.deck + layers * full.carton.outside_height() <= pallet.max_height
+    and pallet.empty_kg * 1000 + layers * (per_layer * carton_grams) <= pallet.max_kg * 1000
+}
+
+pub fn load(pallet: Pallet, full: FullCarton, pattern: Pattern) -> Load fails Misfit {
+  claim if succeeds {
+    result.pallet == pallet and result.full == full and result.pattern == pattern
+  }
+
+  // Another layer would break a limit.
+  claim if succeeds {
+    not is_within_limits(pallet, full, result.layer.count, result.layers + 1)
+  }
+
+  layer = pattern.arrange(pallet.top(), full.carton.outside()) else fail Misfit.overhangs
+  by_height = (pallet.max_height - pallet.deck) / full.carton.outside_height()
+  if by_height < 1 { fail Misfit.layer_too_tall }
+  by_weight = (pallet.max_kg - pallet.empty_kg) * 1000 / (layer.count * full.grams())
+  if by_weight < 1 { fail Misfit.layer_too_heavy }
+  Load { pallet, full, pattern, layer, layers: min(by_height, by_weight) }
+}
+
+pub fn Load.cartons(self) -> Int { @layers * @layer.count }
+
+pub fn Load.books(self) -> Int { @cartons() * @full.books }
+
+pub fn Load.height(self) -> Int {
+  claim @pallet.deck < result <= @pallet.max_height
+
+  @pallet.deck + @layers * @full.carton.outside_height()
+}
+
+pub fn Load.grams(self) -> Int {
+  claim @pallet.empty_kg * 1000 < result <= @pallet.max_kg * 1000
+
+  @pallet.empty_kg * 1000 + @layers * (@layer.count * @full.grams())
+}
+
+// Whether there's headroom for a layer that the pallet may not carry.
+pub fn Load.is_limited_by_weight(self) -> Bool {
+  @height() + @full.carton.outside_height() <= @pallet.max_height
+}
