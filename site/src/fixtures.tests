@@ -1,6 +1,6 @@
 // Round numbers, so that the tests' answers can be worked out by hand.
 import ./book { Book }
-import ./warehouse { Carton, Pallet }
+import ./warehouse { Carton, Pallet, Warehouse }
 
 pub const novel = Book { width: 130, height: 200, thickness: 20.0, grams: 300 }
 
@@ -24,3 +24,8 @@ pub const pallet = Pallet {
   max_height: 1250,
   max_kg: 1000,
 }
+
+// Its outside is 270 × 210 × 140 mm.
+pub const small_box = Carton { ..box, id: 2, name: "Small", length: 260, width: 200, height: 120 }
+
+pub const stock = Warehouse { cartons: [box, small_box], pallet }

@@ -1,0 +1,79 @@
+import ./fixtures { box, novel, pallet, small_box, stock }
+
+fn summary(load: Load?) -> Text {
+  found = load else return "none"
+  "{found.full.carton.name} {found.pattern.name} {found.full.books} × {found.cartons()}"
+}
+
+test "the load with the most books on a pallet is proposed" {
+  // The small box takes 2 stacks of 6, and goes 18 to a layer in 7 layers, which is 1,512 books.
+  expect summary(propose(stock, novel, none)) == "Small two_blocks 12 × 126"
+
+  // At 25 mm it takes only 2 stacks of 4, which is 1,008 books, against the box's 1,200.
+  expect summary(propose(stock, Book { ..novel, thickness: 25.0 }, none))
+    == "Box two_blocks 24 × 50"
+}
+
+test "a tie goes to the fuller carton, and then to the first" {
+  // Two of these are as tall as one box, and each holds half as many.
+  half = Carton { ..box, id: 3, name: "Half", height: 100, wall: 0, length: 400, width: 300 }
+  whole = Carton { ..half, id: 4, name: "Whole", height: 200 }
+  twin = Carton { ..whole, id: 5, name: "Twin" }
+  warehouse = Warehouse {
+    cartons: [half, whole, twin],
+    pallet: Pallet { ..pallet, max_height: 550 },
+  }
+
+  expect summary(propose(warehouse, novel, none)) == "Whole two_blocks 40 × 20"
+}
+
+test "a choice is followed as far as it can be" {
+  expect summary(propose(stock, novel, Choice { carton_id: 1 })) == "Box two_blocks 30 × 50"
+  crosswise = Choice { carton_id: 1, pattern: :crosswise }
+  expect summary(propose(stock, novel, crosswise)) == "Box crosswise 30 × 40"
+  wide = Book { ..novel, width: 210, height: 280 }
+  expect summary(propose(stock, wide, Choice { carton_id: 2 })) == "Box two_blocks 10 × 50"
+}
+
+test "with no carton that works, there's no proposal" {
+  expect propose(Warehouse { cartons: [], pallet }, novel, none) is none
+  expect propose(stock, Book { ..novel, height: 400 }, Choice { carton_id: 1 }) is none
+}
+
+test "a carton that only fits when it's turned is refused for its real fault" {
+  low = Pallet { ..pallet, length: 300, width: 400, max_height: 200 }
+  expect try_carton(low, box, novel) is :refused(:layer_too_tall)
+  expect try_carton(Pallet { ..low, width: 399 }, box, novel) is :refused(:overhangs)
+  expect try_carton(pallet, small_box, novel) is :works(_)
+}
+
+type Grams = Int where 1 <= it <= 3000
+type Tenths = Int where 1 <= it <= 900
+
+// The model adds one book and one layer at a time, where the code divides.
+test "a proposal matches packing by hand" (tenths: Tenths, grams: Grams, heavy: Bool) {
+  limits = Pallet { ..pallet, max_kg: if heavy { 1000 } else { 300 } }
+  var most = 0
+  for (carton, stacks, per_layer) in [(box, 3, [9, 8, 10]), (small_box, 2, [16, 15, 18])] {
+    var books = 0
+    while (books / stacks + 1) * tenths <= carton.height * 10
+        and 500 + (books + 1) * grams <= 15_000 {
+      books += 1
+    }
+
+    for count in per_layer {
+      var height = 150, weight = 25_000, total = 0
+      loop {
+        height += carton.height + 20
+        weight += count * (500 + books * grams)
+        if height > 1250 or weight > limits.max_kg * 1000 { break }
+        total += count * books
+      }
+
+      most = max(most, total)
+    }
+  }
+
+  copy_of = Book { ..novel, thickness: book.Millimeters.units(tenths), grams }
+  expect (propose(Warehouse { ..stock, pallet: limits }, copy_of, none)?.books() else 0) == most
+}
