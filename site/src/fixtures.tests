@@ -1,5 +1,6 @@
 // Round numbers, so that the tests' answers can be worked out by hand.
 import ./book { Book }
+import ./title { Title }
 import ./warehouse { Carton, Pallet, Warehouse }
 
 pub const novel = Book { width: 130, height: 200, thickness: 20.0, grams: 300 }
@@ -29,3 +30,15 @@ pub const pallet = Pallet {
 pub const small_box = Carton { ..box, id: 2, name: "Small", length: 260, width: 200, height: 120 }
 
 pub const stock = Warehouse { cartons: [box, small_box], pallet }
+
+// 194 leaves and a cover come to just 20 mm, and 0.026 m² of 194 × 56 + 600 g/m² is 298.1 g.
+pub const heron = Title {
+  id: 1,
+  name: "Heron",
+  width: 130,
+  height: 200,
+  pages: 388,
+  microns: 100,
+  gsm: 56,
+  run: 5000,
+}

@@ -1,0 +1,127 @@
+// All that's worked out for one title. The grid, the drawings and the export show only this.
+import ./book { Book }
+import ./loading { Load }
+import ./print_run { Split }
+import ./proposal
+import ./title { Title }
+import ./warehouse { Warehouse }
+
+// `planned` is the load that the estimates alone would have given.
+pub data Outcome { title: Title, book: Book?, load: Load?, split: Split?, planned: Load? }
+
+pub fn work_out(title: Title, warehouse: Warehouse) -> Outcome {
+  claim result.title == title
+
+  // The load is of this book as it was measured, in a stocked carton, on the warehouse's pallet.
+  claim if result.load is some(load) {
+    title.is_true_to(load.full.book)
+      and result.book == load.full.book
+      and load.pallet == warehouse.pallet
+      and warehouse.cartons.has(load.full.carton)
+  }
+
+  claim (result.split is not none) == (result.load is not none and title.run is not none)
+  claim if result.split is some(split) and result.load is some(load) and title.run is some(run) {
+    adds_up(split, load, run)
+  }
+
+  actual = title.book()
+  load = propose(warehouse, actual, title)
+  planned = if title.is_measured() { propose(warehouse, title.estimate(), title) } else { load }
+  Outcome { title, book: actual, load, split: split_run(title, load), planned }
+}
+
+spec fn adds_up(split: Split, load: Load, run: Int) -> Bool {
+  (per_carton, per_pallet) = (load.full.books, load.layers * load.layer.count)
+  (split.full_pallets * per_pallet + split.spare_cartons) * per_carton + split.loose_books == run
+    and split.full_pallets >= 0
+    and 0 <= split.spare_cartons < per_pallet
+    and 0 <= split.loose_books < per_carton
+    and (split.floor_spaces - 1) * per_pallet * per_carton < run
+    and run <= split.floor_spaces * per_pallet * per_carton
+}
+
+fn propose(warehouse: Warehouse, packed: Book?, title: Title) -> Load? {
+  proposal.propose(warehouse, try packed, title.choice)
+}
+
+fn split_run(title: Title, load: Load?) -> Split? {
+  found = try load
+  print_run.split(try title.run, found.full.books, found.cartons())
+}
+
+// Whether a packer would do the same thing for both, whatever the books inside weigh.
+fn is_same_packing(first: Load?, second: Load?) -> Bool {
+  (some(a), some(b)) = (first, second) else return first is none and second is none
+  a.full.carton == b.full.carton
+    and a.full.books == b.full.books
+    and a.pattern == b.pattern
+    and a.layers == b.layers
+}
+
+// Whether a measurement has led to a different packing from the one that the estimates gave.
+pub fn Outcome.is_repacked(self) -> Bool {
+  @title.design() is not none and not is_same_packing(@planned, @load)
+}
+
+pub data Difference { what: Text, before: Text, after: Text }
+
+// What the measurements have changed.
+pub fn Outcome.differences(self) -> List<Difference> {
+  if not @is_repacked() { return [] }
+  (before, after) = (@figures(@planned), @figures(@load))
+  var found = List<Difference>()
+  for i, what in ["Carton", "Books per carton", "Pattern", "Cartons per pallet", "Floor spaces"] {
+    if before[i] != after[i] {
+      found.push(Difference { what, before: before[i], after: after[i] })
+    }
+  }
+
+  found
+}
+
+fn Outcome.figures(self, load: Load?) -> List<Text> {
+  found = load else return List.filled(5, "none")
+  [
+    found.full.carton.name,
+    found.full.books.with_commas(),
+    found.pattern.label,
+    found.cartons().with_commas(),
+    split_run(@title, load)?.floor_spaces.with_commas() else "none",
+  ]
+}
+
+// Whether the planner chose a carton or a pattern that can't be used any more.
+pub fn Outcome.is_choice_overruled(self) -> Bool {
+  @title.choice is some(choice) and @load is some(load) and not choice.is_met_by(load)
+}
+
+// They're listed from the most pressing, and a title has the first that applies.
+pub table Status | label: Str {
+  no_fit         | "Doesn't fit"
+  repacked       | "Packing changed"
+  incomplete     | "Incomplete"
+  overruled      | "Choice overruled"
+  measured       | "Measured"
+  estimated      | "Estimated"
+}
+
+pub fn Outcome.status(self) -> Status {
+  if @book is not none and @load is none { return :no_fit }
+  if @is_repacked() { return :repacked }
+  if @split is none { return :incomplete }
+  if @is_choice_overruled() { return :overruled }
+  if @title.is_measured() { :measured } else { :estimated }
+}
+
+// The sums cover the titles whose floor spaces are known, and `uncounted` is how many aren't.
+pub data Totals { books: Int, floor_spaces: Int, repacked: Int, uncounted: Int }
+
+pub fn add_up(outcomes: [Outcome]) -> Totals {
+  Totals {
+    books: outcomes.sum(it => if it.split is none { 0 } else { it.title.run else 0 }),
+    floor_spaces: outcomes.sum(it => it.split?.floor_spaces else 0),
+    repacked: outcomes.count(it => it.is_repacked()),
+    uncounted: outcomes.count(it => it.split is none),
+  }
+}

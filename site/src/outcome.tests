@@ -1,0 +1,76 @@
+import ./fixtures { box, heron, pallet, stock }
+import ./proposal { Choice }
+
+const one_box = Warehouse { cartons: [box], pallet }
+
+fn changes(outcome: Outcome) -> List<Text> {
+  outcome.differences().map(it => "{it.what}: {it.before} to {it.after}")
+}
+
+test "a title is packed from its estimates" {
+  outcome = work_out(heron, one_box)
+  expect outcome.book == Book { width: 130, height: 200, thickness: 20.0, grams: 299 }
+  expect outcome.split
+    == Split { full_pallets: 3, spare_cartons: 16, loose_books: 20, floor_spaces: 4 }
+  expect outcome.status() == :estimated and changes(outcome).is_empty()
+}
+
+test "a measurement that packs the same isn't flagged" {
+  outcome = work_out(Title { ..heron, measured_mm: 19.0, measured_grams: 320 }, one_box)
+  expect outcome.status() == :measured and changes(outcome).is_empty()
+}
+
+test "a measurement that packs differently is flagged, with what has changed" {
+  thicker = work_out(Title { ..heron, measured_mm: 25.0 }, stock)
+  expect thicker.status() == :repacked
+  expect changes(thicker) == [
+    "Carton: Small to Box",
+    "Books per carton: 12 to 24",
+    "Cartons per pallet: 126 to 50",
+    "Floor spaces: 4 to 5",
+  ]
+}
+
+test "a weight that only takes a layer off the pallet is flagged" {
+  light_pallet = Warehouse { ..one_box, pallet: warehouse.Pallet { ..pallet, max_kg: 500 } }
+  expect changes(work_out(Title { ..heron, measured_grams: 301 }, light_pallet))
+    == ["Pattern: Two blocks to Lengthwise", "Cartons per pallet: 50 to 45"]
+}
+
+test "a measurement can decide whether a book fits at all" {
+  swollen = work_out(Title { ..heron, measured_mm: 201.0 }, one_box)
+  expect swollen.status() == :no_fit and changes(swollen)[0] == "Carton: Box to none"
+  shrunk = work_out(Title { ..heron, pages: 5000, measured_mm: 20.0 }, one_box)
+  expect shrunk.status() == :repacked and changes(shrunk)[0] == "Carton: none to Box"
+}
+
+test "a book that's been measured and weighed needs no pages or paper" {
+  half = Title { ..heron, pages: none, microns: none, measured_mm: 20.0 }
+  expect work_out(half, one_box).status() == :incomplete and half.missing() == ["pages", "paper"]
+  outcome = work_out(Title { ..half, measured_grams: 300 }, one_box)
+  expect outcome.status() == :measured and outcome.split?.floor_spaces == 4
+}
+
+test "a choice that no longer works is flagged" {
+  chosen = Title { ..heron, choice: Choice { carton_id: 2 } }
+  expect work_out(chosen, stock).status() == :estimated
+  expect work_out(Title { ..chosen, height: 280 }, stock).status() == :overruled
+}
+
+test "the totals leave out titles that have no floor spaces, and say how many" {
+  titles: List<Title> = [
+    heron,
+    Title { ..heron, measured_mm: 25.0, run: 1201 },
+    Title { ..heron, run: none },
+    Title { ..heron, height: 900 },
+  ]
+  expect add_up(titles.map(it => work_out(it, one_box)))
+    == Totals { books: 6201, floor_spaces: 6, repacked: 1, uncounted: 2 }
+}
+
+test "a title that lacks nothing is counted, or else doesn't fit" (entered: Title) {
+  outcome = work_out(entered, stock)
+  expect entered.missing().is_empty() == (outcome.book is not none and entered.run is not none)
+  if outcome.status() == :estimated { expect outcome.split is not none }
+  expect outcome.is_repacked() == not changes(outcome).is_empty()
+}

@@ -1,0 +1,86 @@
+// A title as the planner has entered it. Any of its numbers may still be missing.
+import ./book {
+  Binding, Book, CoverSide, Design, Gsm, Measured, MeasuredThickness, MeasuredWeight, Microns,
+  Pages,
+}
+import json { Json }
+import ./print_run { PrintRun }
+import ./proposal { Choice }
+
+pub data Title {
+  key id: Int,
+  name: Text = "",
+  width: CoverSide? = none,
+  height: CoverSide? = none,
+  pages: Pages? = none,
+  microns: Microns? = none,
+  run: PrintRun? = none,
+  binding: Binding = :paperback,
+  gsm: Gsm? = none,
+  measured_mm: MeasuredThickness? = none,
+  measured_grams: MeasuredWeight? = none,
+  choice: Choice? = none,
+}
+
+pub Title is Json
+
+pub fn Title.label(self) -> Text {
+  if @name.is_blank() { "Untitled" } else { @name.trim() }
+}
+
+pub fn Title.is_measured(self) -> Bool { @measured_mm is not none or @measured_grams is not none }
+
+pub fn Title.design(self) -> Design? {
+  Design {
+    width: try @width,
+    height: try @height,
+    pages: try @pages,
+    microns: try @microns,
+    gsm: @gsm,
+    binding: @binding,
+  }
+}
+
+// The book that would be packed if nothing had been measured.
+pub fn Title.estimate(self) -> Book? { (try @design()).estimate() }
+
+// The book to pack. One that has been both measured and weighed needs no pages or paper.
+pub fn Title.book(self) -> Book? {
+  claim if result is some(found) { @is_true_to(found) }
+  claim (result is not none)
+    == (@width is not none
+      and @height is not none
+      and ((@pages is not none and @microns is not none)
+        or (@measured_mm is not none and @measured_grams is not none)))
+
+  if @design() is some(design) {
+    return design.book(Measured { thickness: @measured_mm, grams: @measured_grams })
+  }
+
+  Book {
+    width: try @width,
+    height: try @height,
+    thickness: try @measured_mm,
+    grams: try @measured_grams,
+  }
+}
+
+// Whether a book has this title's cover, and every measurement that has been taken of it.
+pub spec fn Title.is_true_to(self, packed: Book) -> Bool {
+  @width == packed.width
+    and @height == packed.height
+    and (@measured_mm is none or @measured_mm == packed.thickness)
+    and (@measured_grams is none or @measured_grams == packed.grams)
+}
+
+// What still has to be entered before its floor spaces can be counted.
+pub fn Title.missing(self) -> List<Text> {
+  needs_estimate = @measured_mm is none or @measured_grams is none
+  var names = List<Text>()
+  if @width is none { names.push("width") }
+  if @height is none { names.push("height") }
+  if needs_estimate and @pages is none { names.push("pages") }
+  if needs_estimate and @microns is none { names.push("paper") }
+  if @run is none { names.push("print run") }
+  names
+}
