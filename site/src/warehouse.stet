@@ -1,4 +1,5 @@
 // The cartons that the warehouse stocks, and the pallet that it loads them on.
+import json { Json }
 import ./layer { Area }
 
 pub type CartonSide = Int where 50 <= it <= 1500, "must be from 50 to 1,500 mm"
@@ -54,3 +55,4 @@ pub data Pallet {
 pub fn Pallet.top(self) -> Area { Area { length: @length, width: @width } }
 
 pub data Warehouse { cartons: List<Carton>, pallet: Pallet }
+pub Warehouse is Json

@@ -1,0 +1,66 @@
+// What the page tests share: a plan with round numbers, and the steps that a person takes.
+import json
+import test_tabs { BrowserTab, css, open_blank_tab }
+import ./fixtures { heron, stock }
+import ./plan { Plan }
+import ./title { Title }
+
+// Its 2 stacks of 8 in the box weigh 16 × 656 + 500 g, and 50 such cartons hold 800 books.
+pub const otter = Title {
+  ..heron,
+  name: "Otter",
+  width: 190,
+  height: 250,
+  microns: 120,
+  gsm: 68,
+  run: 1600,
+}
+
+pub fn open_with(titles: [Title]) -> BrowserTab {
+  var saved = Plan(stock)
+  for each in titles { saved.add(each) }
+  tab = open_blank_tab()
+  tab.store(:local, "plan", json.encode(saved))
+  tab.visit("/")
+  tab
+}
+
+// The grid's columns, in order.
+pub type Heading =
+  | name
+  | width
+  | height
+  | pages
+  | paper
+  | run
+  | binding
+  | gsm
+  | thickness
+  | weight
+  | carton
+  | per_carton
+  | per_pallet
+  | spaces
+  | status
+
+// Rows count from 1.
+pub fn cell(row: Int, heading: Heading) -> Text {
+  css(".titles tbody tr[aria-rowindex='{row + 1}'] > :nth-child({Int(heading) + 1})")
+}
+
+pub fn enter(tab: BrowserTab, row: Int, heading: Heading, text: Str) {
+  tab.double_click(cell(row, heading))
+  tab.type(css(".titles td :is(input, select), .titles th input"), text)
+  tab.press("enter")
+}
+
+pub fn shown(tab: BrowserTab, row: Int, heading: Heading) -> Text {
+  tab.texts(cell(row, heading)).join("")
+}
+
+// The result columns of one row.
+pub fn results(tab: BrowserTab, row: Int) -> Text {
+  tab.texts(css(".titles tbody tr[aria-rowindex='{row + 1}'] > .result")).join(" | ")
+}
+
+pub fn totals(tab: BrowserTab) -> List<Text> { tab.texts(css(".totals div")) }

@@ -1,0 +1,29 @@
+// The planner's whole document, which is saved, and undone, as one value.
+import json { Json }
+import ./title { Title }
+import ./warehouse { Warehouse }
+
+pub type Plan {
+  pub readonly titles: List<Title> = [],
+  pub readonly warehouse: Warehouse,
+  next_id: Int = 1,
+}
+  // The ids rise, so no two titles share one.
+  claim every at in 1..@titles.size { @titles[at - 1].id < @titles[at].id }
+  claim every each in @titles { each.id < @next_id }
+
+pub Plan is Json
+
+pub fn Plan.new(take stock: Warehouse) -> Plan { Plan { warehouse: stock } }
+
+// Adds a title at the end, under a new id.
+pub fn Plan.add(edit self, take added: Title) {
+  @titles.push(Title { ..added, id: @next_id })
+  @next_id += 1
+}
+
+// Replaces the title that has the same id, if it's still there.
+pub fn Plan.update(edit self, take changed: Title) {
+  at = @titles.find_where(it => it.id == changed.id) else return
+  @titles[at] = changed
+}

@@ -1,0 +1,71 @@
+import test_tabs { css, open_tab, role }
+import ./driver { cell, enter, open_with, otter, results, shown, totals }
+import ./fixtures { heron }
+
+with test_tabs
+
+test "each row shows its estimates and its packing, and the totals add them up" {
+  tab = open_with([heron, otter])
+  expect (shown(tab, 1, :thickness), shown(tab, 1, :weight)) == ("≈20.0", "≈299")
+  expect results(tab, 1) == "Small | 12 | 126 | 4 | Estimated"
+  expect (shown(tab, 2, :thickness), shown(tab, 2, :weight)) == ("≈23.9", "≈656")
+  expect results(tab, 2) == "Box | 16 | 50 | 2 | Estimated"
+  expect totals(tab) == ["Titles 2", "Books 6,600", "Floor spaces 6"]
+}
+
+test "a new print run or page count changes the floor spaces, and lasts after a reload" {
+  tab = open_with([heron, otter])
+  enter(tab, 2, :run, "1601")
+  expect results(tab, 2) == "Box | 16 | 50 | 3 | Estimated"
+
+  // 244 leaves make it 25 mm thick.
+  enter(tab, 1, :pages, "488")
+  tab.reload()
+  expect results(tab, 1) == "Box | 24 | 50 | 5 | Estimated"
+  expect totals(tab) == ["Titles 2", "Books 6,601", "Floor spaces 8"]
+}
+
+test "a measurement replaces the estimate and flags the change, until it's cleared" {
+  tab = open_with([heron])
+  enter(tab, 1, :thickness, "25")
+  expect shown(tab, 1, :thickness) == "25.0"
+  expect results(tab, 1) == "Box | 24 | 50 | 5 | Packing changed"
+  expect totals(tab)[0] == "Packing changed 1"
+  enter(tab, 1, :pages, "100")
+  expect results(tab, 1) == "Box | 24 | 50 | 5 | Packing changed"
+  tab.click(cell(1, :thickness))
+  tab.press("delete")
+  expect shown(tab, 1, :thickness) == "≈5.6" and shown(tab, 1, :status) == "Estimated"
+}
+
+test "opening an estimate and leaving it doesn't make it a measurement" {
+  tab = open_with([heron])
+  tab.double_click(cell(1, :weight))
+  tab.press("enter")
+  expect shown(tab, 1, :weight) == "≈299" and shown(tab, 1, :status) == "Estimated"
+}
+
+test "a number in the wrong unit is refused, with the reason" {
+  tab = open_with([heron])
+  enter(tab, 1, :width, "13")
+  expect tab.has_text(css("main"), "must be from 30 to 1,000 mm")
+  tab.press("escape")
+  expect shown(tab, 1, :width) == "130"
+}
+
+test "a title that's incomplete or too large is left out of the totals, which say so" {
+  tab = open_with([heron, otter])
+  enter(tab, 1, :run, "")
+  enter(tab, 2, :height, "400")
+  expect results(tab, 1) == "Small | 12 | 126 |  | Incomplete"
+  expect shown(tab, 2, :status) == "Doesn't fit"
+  expect totals(tab) == ["Not counted 2", "Titles 2", "Books 0", "Floor spaces 0"]
+}
+
+test "an edit in a sorted grid goes to the row that's shown there" {
+  tab = open_with([heron, otter])
+  tab.click("Floor spaces")
+  enter(tab, 1, :run, "800")
+  expect shown(tab, 1, :name) == "Otter" and shown(tab, 1, :spaces) == "1"
+  expect shown(tab, 2, :spaces) == "4"
+}
