@@ -3,7 +3,7 @@ import storage
 import ./outcome
 import ./plan { Plan }
 import ./sample
-import ./title { Title }
+import ./plan { Entry }
 
 live saved = storage.slot("plan", sample.first_plan())
 
@@ -11,6 +11,6 @@ pub live stock = @saved.value.warehouse
 pub live outcomes = @saved.value.titles.map(it => outcome.work_out(it, @stock))
 pub live totals = outcome.add_up(@outcomes)
 
-pub fn update_titles(changed: [Title]) {
-  @saved.change(it => for each in changed { it.update(each) })
+pub fn enter(entries: [Entry]) {
+  @saved.change(it => for typed in entries { it.enter(typed) })
 }

@@ -1,5 +1,6 @@
 // The planner's whole document, which is saved, and undone, as one value.
 import json { Json }
+import ./entry { Field }
 import ./title { Title }
 import ./warehouse { Warehouse }
 
@@ -22,8 +23,11 @@ pub fn Plan.add(edit self, take added: Title) {
   @next_id += 1
 }
 
-// Replaces the title that has the same id, if it's still there.
-pub fn Plan.update(edit self, take changed: Title) {
-  at = @titles.find_where(it => it.id == changed.id) else return
-  @titles[at] = changed
+// The text that was typed or pasted into one cell.
+pub data Entry { id: Int, field: Field, text: Text }
+
+// Nothing changes if the title has gone, or if the text isn't a value of its field.
+pub fn Plan.enter(edit self, typed: Entry) {
+  at = @titles.find_where(it => it.id == typed.id) else return
+  _ = typed.field.set(edit @titles[at], typed.text)
 }

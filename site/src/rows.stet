@@ -1,17 +1,40 @@
 // The rows and columns of the title grid.
 import fields
-import extra/data_table { Column, FilterOption, column }
+import extra/data_table { Column, FilterOption, Width, column }
+import ./book { Binding }
+import ./entry { Field }
 import ./outcome { Outcome, Status }
-import ./title { Title }
-import ./book { Millimeters }
 
-// The grid edits the fields of `entered`, whose types check what's typed. A thickness or a weight
-// there is only ever a measurement, so to copy a cell never turns an estimate into one.
+// The grid refuses text that breaks one of these. They're text so that "12,000" and "6 in" can be
+// typed or pasted.
+type CoverText = Text where Field.width.accepts(it), "must be from 30 to 1,000 mm"
+type PagesText = Text where Field.pages.accepts(it), "must be a whole number from 1 to 10,000"
+
+type PaperText = Text
+  where Field.paper.accepts(it), "must be one leaf's thickness, from 20 to 3,000 µm"
+
+type RunText = Text where Field.run.accepts(it), "must be a whole number from 0 to 100,000,000"
+type GsmText = Text where Field.gsm.accepts(it), "must be from 10 to 3,000 g/m²"
+type ThicknessText = Text where Field.thickness.accepts(it), "must be from 0.1 to 1,000 mm"
+type WeightText = Text where Field.weight.accepts(it), "must be from 10 to 100,000 g"
+
+// The fields that can be edited are named as Field's cases are. Estimates are kept apart from them,
+// so that to copy a cell never turns an estimate into a measurement.
 pub data Row {
-  entered: Title,
-  usual_gsm: Int?,
-  estimated_mm: Millimeters?,
-  estimated_grams: Int?,
+  id: Int,
+  title: Text,
+  width: CoverText,
+  height: CoverText,
+  pages: PagesText,
+  paper: PaperText,
+  run: RunText,
+  binding: Binding?,
+  gsm: GsmText,
+  thickness: ThicknessText,
+  weight: WeightText,
+  estimated_gsm: Text,
+  estimated_thickness: Text,
+  estimated_weight: Text,
   carton: Text,
   per_carton: Int?,
   per_pallet: Int?,
@@ -22,12 +45,22 @@ pub data Row {
 pub Row is fields.Fields
 
 pub fn row_for(shown: Outcome) -> Row {
-  estimate = shown.title.estimate()
+  (entered, estimate) = (shown.title, shown.title.estimate())
   Row {
-    entered: shown.title,
-    usual_gsm: shown.title.microns.map(microns => book.usual_gsm(microns)),
-    estimated_mm: estimate?.thickness,
-    estimated_grams: estimate?.grams,
+    id: entered.id,
+    title: entered.name,
+    width: Field.width.text_in(entered),
+    height: Field.height.text_in(entered),
+    pages: Field.pages.text_in(entered),
+    paper: Field.paper.text_in(entered),
+    run: Field.run.text_in(entered),
+    binding: entered.binding,
+    gsm: Field.gsm.text_in(entered),
+    thickness: Field.thickness.text_in(entered),
+    weight: Field.weight.text_in(entered),
+    estimated_gsm: entered.microns.map(microns => book.usual_gsm(microns).with_commas()) else "",
+    estimated_thickness: estimate?.thickness.text() else "",
+    estimated_weight: estimate?.grams.with_commas() else "",
     carton: shown.load?.full.carton.name else "",
     per_carton: shown.load?.full.books,
     per_pallet: shown.load?.cartons(),
@@ -36,39 +69,37 @@ pub fn row_for(shown: Outcome) -> Row {
   }
 }
 
-pub fn is_entered(field: Str) -> Bool { field.starts_with("entered.") }
-
 pub fn columns() -> List<Column> {
-  bindings = book.Binding.all.map(it => FilterOption { value: it.name, label: it.label })
+  bindings = Binding.all.map(it => FilterOption { value: it.name, label: it.label })
   statuses = Status.all.map(it => FilterOption { value: it.name, label: it.label })
   [
-    column("entered.name", "Title", width: 200),
-    number("entered.width", "Width mm", 64),
-    number("entered.height", "Height mm", 68),
-    number("entered.pages", "Pages", 66),
-    number("entered.microns", "Paper µm", 64),
-    number("entered.run", "Print run", 80),
-    column("entered.binding", "Binding", options: bindings, width: 96, searchable: false),
-    estimated("entered.gsm", "Paper g/m²", 64),
-    estimated("entered.measured_mm", "Thickness mm", 88),
-    estimated("entered.measured_grams", "Weight g", 76),
+    column("title", "Title", width: 210),
+    number(:width, 58),
+    number(:height, 62),
+    number(:pages, 62),
+    number(:paper, 58),
+    number(:run, 78),
+    column("binding", "Binding", options: bindings, width: 92, searchable: false),
+    estimated(:gsm, 58),
+    estimated(:thickness, 78),
+    estimated(:weight, 64),
     column("carton", "Carton", width: 76, cell_class: "result"),
-    answer("per_carton", "Books per carton"),
-    answer("per_pallet", "Cartons per pallet"),
-    answer("floor_spaces", "Floor spaces"),
-    column("status", "Status", options: statuses, width: 140, cell_class: "result"),
+    answer("per_carton", "Books per carton", 76),
+    answer("per_pallet", "Cartons per pallet", 76),
+    answer("floor_spaces", "Floor spaces", 66),
+    column("status", "Status", options: statuses, width: 146, cell_class: "result"),
   ]
 }
 
-fn number(field: Str, label: Str, width: data_table.Width) -> Column {
-  column(field, label, width: width, searchable: false)
+fn number(field: Field, width: Width) -> Column {
+  column(field.name, field.label, width: width, numeric: true, searchable: false)
 }
 
-// A sort would go by the field, and leave out the estimates that the column shows.
-fn estimated(field: Str, label: Str, width: data_table.Width) -> Column {
-  column(field, label, sortable: false, width: width, searchable: false)
+// A sort would go by the measurements, and leave out the estimates that the column also shows.
+fn estimated(field: Field, width: Width) -> Column {
+  Column { ..number(field, width), sortable: false }
 }
 
-fn answer(field: Str, label: Str) -> Column {
-  column(field, label, width: 84, cell_class: "result", searchable: false)
+fn answer(field: Str, label: Str, width: Width) -> Column {
+  column(field, label, width: width, cell_class: "result", searchable: false)
 }

@@ -2,54 +2,53 @@
 import extra/data_table
 import extra/data_table/grid
 import ./desk
-import ./outcome { Status }
+import ./entry { Field }
+import ./plan { Entry }
 import ./rows { Row }
 
 live table = data_table.table(
   desk.outcomes.map(rows.row_for),
-  row => "{row.entered.id}",
+  row => "{row.id}",
   rows.columns(),
   is_paged: false,
 )
 
 live cursor = grid.cursor(
   @table,
-  can_edit: (_, field) => rows.is_entered(field),
-  on.edit: desk.update_titles(value.map(change => change.after.entered)),
+  can_edit: (_, name) => Field.from_name(name) is not none,
+  on.edit: desk.enter(value.flat_map(change => entries_in(change))),
 )
+
+fn entries_in(change: grid.Edit<Row>) -> List<Entry> {
+  change.fields.filter_map(name => Entry {
+    id: change.after.id,
+    field: try Field.from_name(name),
+    text: @table.cell_text(change.after, name),
+  })
+}
 
 pub view TitleGrid() {
   <grid.Grid table={@table} cursor={@cursor} label="Titles" class="titles pin-first">
-    view cell(row, field) { <Cell row={row} field={field}/> }
+    view cell(row, name) { <Cell row={row} name={name}/> }
   </grid.Grid>
 }
 
-view Cell(row: Row, field: Str) {
-  entered = row.entered
-
-  match field {
-    "entered.gsm" => <Estimated
-      given={entered.gsm?.with_commas()}
-      estimate={row.usual_gsm?.with_commas()}
-    />
-    "entered.measured_mm" => <Estimated
-      given={entered.measured_mm?.text()}
-      estimate={row.estimated_mm?.text()}
-    />
-    "entered.measured_grams" => <Estimated
-      given={entered.measured_grams?.with_commas()}
-      estimate={row.estimated_grams?.with_commas()}
-    />
+view Cell(row: Row, name: Str) {
+  match name {
+    "run" => <Number given={row.run}/>
+    "gsm" => <Number given={row.gsm} estimate={row.estimated_gsm}/>
+    "thickness" => <Number given={row.thickness} estimate={row.estimated_thickness}/>
+    "weight" => <Number given={row.weight} estimate={row.estimated_weight}/>
     "status" => <span class="badge is-{row.status.name}">{row.status.label}</span>
-    else => "{@table.cell_text(row, field)}"
+    else => "{@table.cell_text(row, name)}"
   }
 }
 
-// A value that's been entered, or else the estimate that stands in for it.
-view Estimated(given: Text?, estimate: Text?) {
-  if given is some(text) {
-    "{text}"
-  } else if estimate is some(text) {
-    <span class="estimate">"≈{text}"</span>
+// A number that's been entered, or else the estimate that stands in for it.
+view Number(given: Str, estimate: Str = "") {
+  if not given.is_empty() {
+    "{given.to_int()?.with_commas() else given}"
+  } else if not estimate.is_empty() {
+    <span class="estimate">"≈{estimate}"</span>
   }
 }

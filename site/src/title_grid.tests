@@ -69,3 +69,21 @@ test "an edit in a sorted grid goes to the row that's shown there" {
   expect shown(tab, 1, :name) == "Otter" and shown(tab, 1, :spaces) == "1"
   expect shown(tab, 2, :spaces) == "4"
 }
+
+test "numbers can be typed and pasted as people write them" {
+  tab = open_with([heron, otter])
+  enter(tab, 1, :width, "5 in")
+  tab.click(cell(1, :paper))
+  tab.paste(css(":focus"), "0.09\t12,000\n80 µm\t900")
+  expect [shown(tab, 1, :width), shown(tab, 1, :paper), shown(tab, 1, :run)]
+    == ["127", "90", "12,000"]
+  tab.click("Print run")
+  expect [shown(tab, 1, :run), shown(tab, 1, :paper), shown(tab, 2, :run)]
+    == ["900", "80", "12,000"]
+}
+
+test "a binding is picked from a list" {
+  tab = open_with([heron])
+  enter(tab, 1, :binding, "Hardback")
+  expect shown(tab, 1, :binding) == "Hardback" and shown(tab, 1, :thickness) == "≈25.4"
+}
