@@ -6,6 +6,8 @@
   --font-heading: "Iowan Old Style", "Palatino Linotype", Palatino, Georgia, serif;
   --radius: 6px;
   --spacing: 3.5px;
+  --flag: light-dark(#ffe8ad, #4a3a12);
+  --flag-text: light-dark(#5c3d00, #ffe29a);
   --paper: light-dark(#faf6ee, #1e1b17);
 }
 
@@ -14,6 +16,8 @@
   grid-template: auto minmax(0, 1fr) / minmax(0, 1fr);
   height: 100dvh;
 }
+
+.app.is-small { display: block; height: auto }
 
 .masthead {
   display: flex;
@@ -39,7 +43,10 @@
 
 /* The title grid. Its headings wrap, so that fifteen columns fit on a laptop. */
 
-.titles { font-size: 0.84rem }
+.sheet { display: flex; flex-direction: column; height: 100%; background: var(--card) }
+.sheet > [role="status"] { margin: 0; padding: 0.15rem 1rem; font-size: 0.8rem }
+.titles { flex: 1; min-height: 0; font-size: 0.84rem; --background: var(--card) }
+.is-small .titles { flex: none; max-height: 55dvh }
 .titles table { width: 100% }
 .titles :is(th, td) { padding-inline: 0.45rem }
 .titles :is(th, td):first-child { padding-inline-start: 1rem }
@@ -58,5 +65,22 @@
 
 .badge.is-estimated { background: none; color: var(--muted-foreground); font-weight: 400 }
 .badge.is-measured { background: var(--success-soft); color: var(--success) }
-.badge:is(.is-repacked, .is-overruled) { background: light-dark(#ffe29a, #54400f); color: light-dark(#5c3d00, #ffe29a) }
+.badge:is(.is-repacked, .is-overruled) { background: var(--flag); color: var(--flag-text) }
 .badge:is(.is-no_fit, .is-incomplete) { background: var(--destructive-soft); color: var(--destructive) }
+
+/* The notices about the current title. */
+
+.notice {
+  display: flex;
+  flex-wrap: wrap;
+  align-items: center;
+  gap: 0.15rem 1rem;
+  margin: 0;
+  padding: 0.35rem 0.75rem;
+  border-radius: var(--radius);
+  font-size: 0.84rem;
+}
+
+.notice svg { margin-inline-end: -0.5rem }
+.notice.problem { background: var(--destructive-soft); color: var(--destructive) }
+.notice.change { background: var(--flag); color: var(--flag-text) }

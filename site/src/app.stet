@@ -1,8 +1,27 @@
+import extra/panes { Pane, Panes }
 import ./desk
+import ./detail { Detail }
 import ./title_grid { TitleGrid }
 
+const layout = [
+  Pane { label: "Titles", size: 330, least: 160 },
+  Pane { label: "Packing", least: 120 },
+]
+
+// On a small screen the whole page scrolls, since two panes would each be too short to use.
+const small_screen = "(max-width: 720px), (max-height: 560px)"
+
+var is_small = Window.matches_media(small_screen)
+
+task follow_screen_size {
+  loop {
+    await Window.wait_for(["resize"])
+    @is_small = Window.matches_media(small_screen)
+  }
+}
+
 view Page() {
-  <div class="app">
+  <div class="app" class.is-small={@is_small}>
     <header class="masthead">
       <img src="/icon.svg" alt="" width="40" height="40"/>
       <hgroup>
@@ -11,8 +30,23 @@ view Page() {
       </hgroup>
       <Totals/>
     </header>
-    <main><TitleGrid/></main>
+    <main>
+      if @is_small {
+        <TitleGrid/>
+        <CurrentTitle/>
+      } else {
+        <Panes panes={layout} is_stacked={true}>
+          view pane(index) {
+            if index == 0 { <TitleGrid/> } else { <CurrentTitle/> }
+          }
+        </Panes>
+      }
+    </main>
   </div>
+}
+
+view CurrentTitle() {
+  if title_grid.current is some(shown) { <Detail shown={shown}/> }
 }
 
 view Totals() {

@@ -11,6 +11,8 @@ pub live stock = @saved.value.warehouse
 pub live outcomes = @saved.value.titles.map(it => outcome.work_out(it, @stock))
 pub live totals = outcome.add_up(@outcomes)
 
+pub fn outcome_of(id: Int) -> outcome.Outcome? { @outcomes.first_where(it => it.title.id == id) }
+
 pub fn enter(entries: [Entry]) {
   @saved.change(it => for typed in entries { it.enter(typed) })
 }

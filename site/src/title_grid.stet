@@ -19,6 +19,13 @@ live cursor = grid.cursor(
   on.edit: desk.enter(value.flat_map(change => entries_in(change))),
 )
 
+// The title whose row has the cell cursor.
+pub live current = desk.outcome_of(try id_on_line((try @cursor.cell).line))
+
+fn id_on_line(line: Size) -> Int? {
+  @table.row_at(try @cursor.lines.get(line)?.position())?.record.id
+}
+
 fn entries_in(change: grid.Edit<Row>) -> List<Entry> {
   change.fields.filter_map(name => Entry {
     id: change.after.id,
@@ -28,9 +35,11 @@ fn entries_in(change: grid.Edit<Row>) -> List<Entry> {
 }
 
 pub view TitleGrid() {
-  <grid.Grid table={@table} cursor={@cursor} label="Titles" class="titles pin-first">
-    view cell(row, name) { <Cell row={row} name={name}/> }
-  </grid.Grid>
+  <section class="sheet" aria-label="Title grid">
+    <grid.Grid table={@table} cursor={@cursor} label="Titles" class="titles pin-first">
+      view cell(row, name) { <Cell row={row} name={name}/> }
+    </grid.Grid>
+  </section>
 }
 
 view Cell(row: Row, name: Str) {

@@ -1,0 +1,42 @@
+.detail {
+  display: flex;
+  flex-direction: column;
+  gap: 0.5rem;
+  min-height: 100%;
+  padding: 0.6rem 1rem 0.75rem;
+  background: var(--paper);
+}
+
+header { display: flex; flex-wrap: wrap; align-items: baseline; gap: 0 1rem }
+h2 { font-size: 1.25rem; letter-spacing: 0; overflow-wrap: anywhere }
+header p { margin: 0; color: var(--muted-foreground); font-size: 0.84rem }
+
+.steps { display: grid; flex: 1; grid-template-columns: repeat(4, minmax(0, 1fr)); gap: 0.75rem }
+
+@media (max-width: 1000px) { .steps { grid-template-columns: repeat(2, minmax(0, 1fr)) } }
+@media (max-width: 560px) { .steps { grid-template-columns: minmax(0, 1fr) } }
+
+.steps > section {
+  display: flex;
+  flex-direction: column;
+  gap: 0.3rem;
+  padding: 0.5rem 0.75rem 0.65rem;
+  border: 1px solid var(--border);
+  border-radius: var(--radius);
+  background: var(--card);
+  font-size: 0.8rem;
+}
+
+h3 { font: 500 0.9rem/1.1 var(--font-sans); letter-spacing: 0 }
+h3 strong { color: var(--primary-text); font-size: 1.5rem }
+.caption { margin: -0.15rem 0 0; color: var(--muted-foreground) }
+
+.gauge { display: flex; flex-wrap: wrap; justify-content: space-between; gap: 0.1rem 0.5rem }
+.gauge > :first-child { color: var(--muted-foreground) }
+.bar { width: 100%; height: 4px; border-radius: 2px; background: var(--accent) }
+.bar div { height: 100%; border-radius: inherit; background: var(--primary-text) }
+
+.sum { display: grid; gap: 0.15rem; margin: 0; font-size: 0.84rem; font-variant-numeric: tabular-nums }
+.sum div { display: flex; justify-content: space-between; gap: 0.5rem }
+.sum div:last-child { padding-top: 0.2rem; border-top: 1px solid var(--foreground); font-weight: 600 }
+.sum :is(dt, dd) { margin: 0; color: inherit; font: inherit }

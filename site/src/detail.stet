@@ -1,0 +1,109 @@
+// The current title's packing, from one carton up to the whole print run.
+import ./filling { FullCarton }
+import ./loading { Load }
+import ./notices { Notices }
+import ./outcome { Outcome }
+import ./print_run { Split }
+import ./wording { kilograms }
+
+pub view Detail(shown: Outcome) {
+  <section class="detail" aria-label="Packing of {shown.title.label()}">
+    <header>
+      <h2>{shown.title.label()}</h2>
+      <p>{wording.describe_book(shown)}</p>
+    </header>
+    <Notices shown={shown}/>
+    if shown.load is some(load) {
+      <div class="steps">
+        <CartonStep full={load.full}/>
+        <LayerStep load={load}/>
+        <PalletStep load={load}/>
+        if shown.split is some(split) {
+          <RunStep load={load} split={split} run={shown.title.run else 0}/>
+        }
+      </div>
+    }
+  </section>
+}
+
+view Step(count: Int, one: Str, many: Str, children: view(), ...section) {
+  <section ...>
+    <h3><strong>{count.with_commas()}</strong> " {if count == 1 { one } else { many }}"</h3>
+    children()
+  </section>
+}
+
+view CartonStep(full: FullCarton) {
+  <Step class="carton-step" count={full.books} one="book per carton" many="books per carton">
+    <p class="caption">{wording.describe_carton(full)}</p>
+  </Step>
+}
+
+view LayerStep(load: Load) {
+  <Step class="layer-step" count={load.layer.count} one="carton per layer" many="cartons per layer">
+    <p class="caption">{wording.describe_layer(load)}</p>
+  </Step>
+}
+
+view PalletStep(load: Load) {
+  pallet = load.pallet
+
+  <Step
+    class="pallet-step"
+    count={load.cartons()}
+    one="carton per pallet"
+    many="cartons per pallet"
+  >
+    <p class="caption">{wording.describe_pallet(load)}</p>
+    <Gauge label="Pallet height" used={load.height()} limit={pallet.max_height}>
+      "{load.height().with_commas()} of {pallet.max_height.with_commas()} mm"
+    </Gauge>
+    <Gauge label="Pallet weight" used={load.grams()} limit={pallet.max_kg * 1000}>
+      "{kilograms(load.grams())} of {pallet.max_kg.with_commas()} kg"
+    </Gauge>
+    <Gauge
+      label="Carton weight"
+      used={load.full.grams()}
+      limit={load.full.carton.max_kg.units * 100}
+    >
+      "{kilograms(load.full.grams())} of {load.full.carton.max_kg} kg"
+    </Gauge>
+  </Step>
+}
+
+view Gauge(label: Str, used: Int, limit: Int, children: view()) {
+  <div class="gauge">
+    <span>{label}</span>
+    <span>children()</span>
+    <div class="bar"><div style.width="{used * 100 / limit}%"></div></div>
+  </div>
+}
+
+view RunStep(load: Load, split: Split, run: Int) {
+  <Step class="run-step" count={split.floor_spaces} one="floor space" many="floor spaces">
+    <dl class="sum">
+      <Term
+        what={split.full_pallets.with_noun("full pallet", "full pallets")}
+        each={load.books()}
+        books={split.full_pallets * load.books()}
+      />
+      <Term
+        what={split.spare_cartons.with_noun("spare carton", "spare cartons")}
+        each={load.full.books}
+        books={split.spare_cartons * load.full.books}
+      />
+      <Term what="Loose books" books={split.loose_books}/>
+      <Term what="Print run" books={run}/>
+    </dl>
+  </Step>
+}
+
+view Term(what: Str, books: Int, each: Int? = none) {
+  <div>
+    <dt>
+      {what}
+      if each is some(count) { <span class="muted">" × {count.with_commas()}"</span> }
+    </dt>
+    <dd>{books.with_commas()}</dd>
+  </div>
+}

@@ -1,0 +1,75 @@
+import test_tabs { css }
+import ./driver { cell, enter, open_with, otter }
+import ./fixtures { heron }
+import ./title { Title }
+
+with test_tabs
+
+test "the current title's figures are spelled out, and add up to its print run" {
+  tab = open_with([heron])
+  expect tab.texts(css(".detail header p"))
+    == ["130 × 200 mm · 20.0 mm thick (estimated) · 299 g (estimated)"]
+  expect tab.texts(css(".detail h3"))
+    == ["12 books per carton", "18 cartons per layer", "126 cartons per pallet", "4 floor spaces"]
+  expect tab.texts(css(".caption")) == [
+    "Small: 2 stacks of 6, 100% full",
+    "Two blocks: 270 × 210 on 1200 × 1000 mm",
+    "7 layers, 1,512 books, limited by height",
+  ]
+
+  // A carton weighs 12 × 299 + 500 = 4,088 g, and 126 of them go on a pallet of 25 kg.
+  expect tab.texts(css(".gauge")) == [
+    "Pallet height 1,130 of 1,250 mm",
+    "Pallet weight 540.1 of 1,000 kg",
+    "Carton weight 4.1 of 15.0 kg",
+  ]
+  expect tab.texts(css(".sum div")) == [
+    "3 full pallets × 1,512 4,536",
+    "38 spare cartons × 12 456",
+    "Loose books 8",
+    "Print run 5,000",
+  ]
+}
+
+test "the detail follows the cursor, through a sort too" {
+  tab = open_with([heron, otter])
+  tab.click(cell(1, :pages))
+  tab.press("down")
+  expect tab.texts(css("h2")) == ["Otter"]
+  tab.click("Print run")
+  tab.click(cell(2, :pages))
+  expect tab.texts(css("h2")) == ["Heron"]
+}
+
+test "a flag says what a measurement changed" {
+  tab = open_with([heron])
+  expect tab.count(css(".notice")) == 0
+  enter(tab, 1, :thickness, "25")
+  expect tab.has_text(
+    css(".detail header"),
+    "25.0 mm thick (measured, in place of ≈20.0) · 299 g (estimated)",
+  )
+  expect tab.texts(css(".notice span")) == [
+    "Carton Small → Box",
+    "Books per carton 12 → 24",
+    "Cartons per pallet 126 → 50",
+    "Floor spaces 4 → 5",
+  ]
+}
+
+test "a heavy book is held back by the weight limits, and says so" {
+  // 12 books and a small box weigh 12.5 kg, and 5 layers of 15 are 962.5 kg with the pallet.
+  tab = open_with([Title { ..heron, measured_grams: 1000 }])
+  expect tab.texts(css(".caption"))[2] == "5 layers, 900 books, limited by weight"
+  enter(tab, 1, :weight, "1300")
+  expect tab.texts(css(".caption"))[0] == "Small: 2 stacks of 5 or 6, 91% full, at its weight limit"
+}
+
+test "a title with no packing says why" {
+  tab = open_with([Title { ..heron, pages: none, run: none }, Title { ..otter, pages: 4000 }])
+  expect tab.texts(css(".notice")) == ["To count its floor spaces, enter its pages and print run."]
+  tab.click(cell(2, :name))
+  expect tab.texts(css(".notice span"))
+    == ["Box: the book is too thick.", "Small: the book is too thick."]
+  expect tab.count(css(".steps")) == 0
+}

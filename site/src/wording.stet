@@ -1,0 +1,48 @@
+// The sentences that describe a packing.
+import ./filling { FullCarton }
+import ./loading { Load }
+import ./outcome { Outcome }
+
+// To a tenth of a kilogram. It rounds up, as a check against a limit should.
+pub fn kilograms(grams: Int) -> Text {
+  tenths = grams.ceil_div(100)
+  "{(tenths / 10).with_commas()}.{tenths % 10}"
+}
+
+// As in "width, height and pages".
+pub fn listed(names: [Text]) -> Text {
+  last = names.last() else return ""
+  if names.size == 1 { last } else { "{names[..names.size - 1].join(", ")} and {last}" }
+}
+
+pub fn describe_book(shown: Outcome) -> Text {
+  book = shown.book else return ""
+  estimate = shown.title.estimate()
+  thickness = source(shown.title.measured_mm is not none, estimate?.thickness.text())
+  weight = source(shown.title.measured_grams is not none, estimate?.grams.with_commas())
+  "{book.width} × {book.height} mm · {book.thickness} mm thick ({thickness})"
+    + " · {book.grams.with_commas()} g ({weight})"
+}
+
+fn source(is_measured: Bool, estimate: Text?) -> Text {
+  if not is_measured { return "estimated" }
+  "measured, in place of ≈{estimate else return "measured"}"
+}
+
+pub fn describe_carton(full: FullCarton) -> Text {
+  sizes = full.stack_sizes().filter(size => size > 0)
+  (fewest, most) = (sizes.min() else 0, sizes.max() else 0)
+  each = if fewest == most { "{most}" } else { "{fewest} or {most}" }
+  limit = if full.is_limited_by_weight() { ", at its weight limit" } else { "" }
+  "{full.carton.name}: {sizes.size.with_noun("stack", "stacks")} of {each}, {full.percent_full()}% full{limit}"
+}
+
+pub fn describe_layer(load: Load) -> Text {
+  (item, floor) = (load.layer.item, load.layer.floor)
+  "{load.pattern.label}: {item.length} × {item.width} on {floor.length} × {floor.width} mm"
+}
+
+pub fn describe_pallet(load: Load) -> Text {
+  limit = if load.is_limited_by_weight() { "weight" } else { "height" }
+  "{load.layers.with_noun("layer", "layers")}, {load.books().with_noun("book", "books")}, limited by {limit}"
+}
