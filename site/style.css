@@ -84,3 +84,7 @@
 .notice svg { margin-inline-end: -0.5rem }
 .notice.problem { background: var(--destructive-soft); color: var(--destructive) }
 .notice.change { background: var(--flag); color: var(--flag-text) }
+
+/* A drawing takes whatever height its card has left. */
+.drawing { flex: 1 1 9rem; width: 100%; min-height: 9rem; contain: size }
+.is-small .drawing { min-height: 13rem }

@@ -8,7 +8,7 @@
 }
 
 header { display: flex; flex-wrap: wrap; align-items: baseline; gap: 0 1rem }
-h2 { font-size: 1.25rem; letter-spacing: 0; overflow-wrap: anywhere }
+h2 { margin: 0; font: 700 1.3rem/1.3 var(--font-heading); letter-spacing: 0; overflow-wrap: anywhere }
 header p { margin: 0; color: var(--muted-foreground); font-size: 0.84rem }
 
 .steps { display: grid; flex: 1; grid-template-columns: repeat(4, minmax(0, 1fr)); gap: 0.75rem }
@@ -27,7 +27,7 @@ header p { margin: 0; color: var(--muted-foreground); font-size: 0.84rem }
   font-size: 0.8rem;
 }
 
-h3 { font: 500 0.9rem/1.1 var(--font-sans); letter-spacing: 0 }
+h3 { margin: 0; font: 500 0.9rem/1.1 var(--font-sans); letter-spacing: 0 }
 h3 strong { color: var(--primary-text); font-size: 1.5rem }
 .caption { margin: -0.15rem 0 0; color: var(--muted-foreground) }
 

@@ -1,4 +1,5 @@
 // The current title's packing, from one carton up to the whole print run.
+import ./drawings { CartonDrawing, FloorDrawing, LayerDrawing, PalletDrawing }
 import ./filling { FullCarton }
 import ./loading { Load }
 import ./notices { Notices }
@@ -15,7 +16,7 @@ pub view Detail(shown: Outcome) {
     <Notices shown={shown}/>
     if shown.load is some(load) {
       <div class="steps">
-        <CartonStep full={load.full}/>
+        <CartonStep full={load.full} id={shown.title.id}/>
         <LayerStep load={load}/>
         <PalletStep load={load}/>
         if shown.split is some(split) {
@@ -33,15 +34,24 @@ view Step(count: Int, one: Str, many: Str, children: view(), ...section) {
   </section>
 }
 
-view CartonStep(full: FullCarton) {
+view CartonStep(full: FullCarton, id: Int) {
   <Step class="carton-step" count={full.books} one="book per carton" many="books per carton">
     <p class="caption">{wording.describe_carton(full)}</p>
+    // Each title gets its own color of cover.
+    <CartonDrawing full={full} hue={(id % 360 * 137 + 100) % 360}/>
   </Step>
 }
 
 view LayerStep(load: Load) {
   <Step class="layer-step" count={load.layer.count} one="carton per layer" many="cartons per layer">
     <p class="caption">{wording.describe_layer(load)}</p>
+    <LayerDrawing
+      layer={load.layer}
+      is_numbered={true}
+      class="drawing"
+      role="img"
+      aria-label="One layer from above"
+    />
   </Step>
 }
 
@@ -55,6 +65,7 @@ view PalletStep(load: Load) {
     many="cartons per pallet"
   >
     <p class="caption">{wording.describe_pallet(load)}</p>
+    <PalletDrawing load={load}/>
     <Gauge label="Pallet height" used={load.height()} limit={pallet.max_height}>
       "{load.height().with_commas()} of {pallet.max_height.with_commas()} mm"
     </Gauge>
@@ -81,6 +92,8 @@ view Gauge(label: Str, used: Int, limit: Int, children: view()) {
 
 view RunStep(load: Load, split: Split, run: Int) {
   <Step class="run-step" count={split.floor_spaces} one="floor space" many="floor spaces">
+    <p class="caption">{wording.describe_floor(split)}</p>
+    <FloorDrawing load={load} split={split}/>
     <dl class="sum">
       <Term
         what={split.full_pallets.with_noun("full pallet", "full pallets")}

@@ -15,6 +15,7 @@ test "the current title's figures are spelled out, and add up to its print run" 
     "Small: 2 stacks of 6, 100% full",
     "Two blocks: 270 × 210 on 1200 × 1000 mm",
     "7 layers, 1,512 books, limited by height",
+    "3 full pallets and 1 part pallet",
   ]
 
   // A carton weighs 12 × 299 + 500 = 4,088 g, and 126 of them go on a pallet of 25 kg.

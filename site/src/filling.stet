@@ -67,22 +67,14 @@ pub fn FullCarton.is_limited_by_weight(self) -> Bool {
   @books < @stacks.count * (@carton.height * 10 / @book.thickness.units)
 }
 
-// How many books are in each stack. They're dealt out evenly, and the first stacks get any extras.
+// How many books are in each stack.
 pub fn FullCarton.stack_sizes(self) -> List<Int> {
   claim result.size == @stacks.count and result.sum() == @books
   claim every size in result {
     0 <= size and size * @book.thickness.units <= @carton.height * 10
   }
 
-  (each, extras) = (@books / @stacks.count, @books % @stacks.count)
-  var sizes = List<Int>()
-  for stack in 0..@stacks.count {
-    invariant sizes.sum() == stack * each + min(stack, extras)
-
-    sizes.push(if stack < extras { each + 1 } else { each })
-  }
-
-  sizes
+  @stacks.deal(@books)
 }
 
 // How much of the carton the books take up, rounded down.

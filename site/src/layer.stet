@@ -116,6 +116,23 @@ pub fn Layer.places(self) -> List<Place> {
   places
 }
 
+// How high each place is piled when this many items are dealt out evenly, from the back.
+pub fn Layer.deal(self, items: Int) -> List<Int> {
+  require items >= 0
+  claim result.size == @count and result.sum() == items
+  claim every height in result { height >= 0 and (height - 1) * @count < items }
+
+  (each, extras) = (items / @count, items % @count)
+  var heights = List<Int>()
+  for place in 0..@count {
+    invariant heights.sum() == place * each + min(place, extras)
+
+    heights.push(if place < extras { each + 1 } else { each })
+  }
+
+  heights
+}
+
 // No point of the floor is under two items.
 pub proof fn never_overlaps(layer: Layer, first: Size, second: Size, x: Int, y: Int) {
   require first < second < layer.places().size

@@ -4,6 +4,9 @@ pub type PrintRun = Int where 0 <= it <= 100_000_000, "must be from 0 to 100,000
 
 pub data Split { full_pallets: Int, spare_cartons: Int, loose_books: Int, floor_spaces: Int }
 
+// The cartons on the part pallet. Any loose books go in one of their own.
+pub fn Split.part_cartons(self) -> Int { @spare_cartons + min(@loose_books, 1) }
+
 // What's left after the full pallets shares one more, with the loose books in a carton of their
 // own.
 pub fn split(run: PrintRun, per_carton: Int, per_pallet: Int) -> Split {
@@ -12,6 +15,8 @@ pub fn split(run: PrintRun, per_carton: Int, per_pallet: Int) -> Split {
     == run
   claim result.full_pallets >= 0
   claim 0 <= result.spare_cartons < per_pallet and 0 <= result.loose_books < per_carton
+
+  claim result.part_cartons() <= per_pallet
 
   // Every book has somewhere to go, and no space is booked that would stay empty.
   claim result.floor_spaces * per_pallet * per_carton >= run

@@ -2,6 +2,7 @@
 import ./filling { FullCarton }
 import ./loading { Load }
 import ./outcome { Outcome }
+import ./print_run { Split }
 
 // To a tenth of a kilogram. It rounds up, as a check against a limit should.
 pub fn kilograms(grams: Int) -> Text {
@@ -45,4 +46,11 @@ pub fn describe_layer(load: Load) -> Text {
 pub fn describe_pallet(load: Load) -> Text {
   limit = if load.is_limited_by_weight() { "weight" } else { "height" }
   "{load.layers.with_noun("layer", "layers")}, {load.books().with_noun("book", "books")}, limited by {limit}"
+}
+
+pub fn describe_floor(split: Split) -> Text {
+  full = split.full_pallets.with_noun("full pallet", "full pallets")
+  if split.floor_spaces == 0 { return "Nothing to store" }
+  if split.floor_spaces == split.full_pallets { return "{full}, and nothing over" }
+  if split.full_pallets == 0 { "1 part pallet" } else { "{full} and 1 part pallet" }
 }
