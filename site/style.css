@@ -62,6 +62,7 @@
 .titles :is(th, td):last-child { padding-inline-start: 1rem }
 
 .estimate { color: var(--muted-foreground); font-style: italic }
+.pin { width: 0.8rem; height: 0.8rem; margin-inline-start: 0.2rem; color: var(--primary-text) }
 
 .badge.is-estimated { background: none; color: var(--muted-foreground); font-weight: 400 }
 .badge.is-measured { background: var(--success-soft); color: var(--success) }

@@ -2,6 +2,7 @@
 import storage
 import ./outcome
 import ./plan { Plan }
+import ./proposal { Choice }
 import ./sample
 import ./plan { Entry }
 
@@ -16,3 +17,5 @@ pub fn outcome_of(id: Int) -> outcome.Outcome? { @outcomes.first_where(it => it.
 pub fn enter(entries: [Entry]) {
   @saved.change(it => for typed in entries { it.enter(typed) })
 }
+
+pub fn choose(id: Int, choice: Choice?) { @saved.change(it => it.choose(id, choice)) }

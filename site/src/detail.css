@@ -3,6 +3,7 @@
   flex-direction: column;
   gap: 0.5rem;
   min-height: 100%;
+  outline: none;
   padding: 0.6rem 1rem 0.75rem;
   background: var(--paper);
 }
@@ -10,6 +11,8 @@
 header { display: flex; flex-wrap: wrap; align-items: baseline; gap: 0 1rem }
 h2 { margin: 0; font: 700 1.3rem/1.3 var(--font-heading); letter-spacing: 0; overflow-wrap: anywhere }
 header p { margin: 0; color: var(--muted-foreground); font-size: 0.84rem }
+
+header .chosen { display: flex; align-items: center; gap: 0.3rem; margin-inline-start: auto }
 
 .steps { display: grid; flex: 1; grid-template-columns: repeat(4, minmax(0, 1fr)); gap: 0.75rem }
 

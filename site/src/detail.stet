@@ -1,6 +1,8 @@
 // The current title's packing, from one carton up to the whole print run.
+import icons { Icon }
+import ./alternatives
+import ./desk
 import ./drawings { CartonDrawing, FloorDrawing, LayerDrawing, PalletDrawing }
-import ./filling { FullCarton }
 import ./loading { Load }
 import ./notices { Notices }
 import ./outcome { Outcome }
@@ -8,16 +10,25 @@ import ./print_run { Split }
 import ./wording { kilograms }
 
 pub view Detail(shown: Outcome) {
-  <section class="detail" aria-label="Packing of {shown.title.label()}">
+  <section class="detail" tabindex="-1" aria-label="Packing of {shown.title.label()}">
     <header>
       <h2>{shown.title.label()}</h2>
       <p>{wording.describe_book(shown)}</p>
+      if shown.title.choice is not none {
+        <p class="chosen">
+          <Icon name={icons.pin}/>
+          "Chosen by hand."
+          <button class="link" on.click={desk.choose(shown.title.id, none)}>
+            "Use the best packing"
+          </button>
+        </p>
+      }
     </header>
     <Notices shown={shown}/>
     if shown.load is some(load) {
       <div class="steps">
-        <CartonStep full={load.full} id={shown.title.id}/>
-        <LayerStep load={load}/>
+        <CartonStep id={shown.title.id} load={load}/>
+        <LayerStep id={shown.title.id} load={load}/>
         <PalletStep load={load}/>
         if shown.split is some(split) {
           <RunStep load={load} split={split} run={shown.title.run else 0}/>
@@ -34,15 +45,18 @@ view Step(count: Int, one: Str, many: Str, children: view(), ...section) {
   </section>
 }
 
-view CartonStep(full: FullCarton, id: Int) {
+view CartonStep(id: Int, load: Load) {
+  full = load.full
+
   <Step class="carton-step" count={full.books} one="book per carton" many="books per carton">
     <p class="caption">{wording.describe_carton(full)}</p>
     // Each title gets its own color of cover.
     <CartonDrawing full={full} hue={(id % 360 * 137 + 100) % 360}/>
+    <alternatives.Cartons id={id} load={load}/>
   </Step>
 }
 
-view LayerStep(load: Load) {
+view LayerStep(id: Int, load: Load) {
   <Step class="layer-step" count={load.layer.count} one="carton per layer" many="cartons per layer">
     <p class="caption">{wording.describe_layer(load)}</p>
     <LayerDrawing
@@ -52,6 +66,7 @@ view LayerStep(load: Load) {
       role="img"
       aria-label="One layer from above"
     />
+    <alternatives.Patterns id={id} load={load}/>
   </Step>
 }
 

@@ -25,6 +25,12 @@ pub view Notices(shown: Outcome) {
     </Notice>
   }
 
+  if shown.is_choice_overruled() {
+    <Notice class="change">
+      "The packing that you chose no longer works, so this takes its place."
+    </Notice>
+  }
+
   if shown.is_repacked() {
     <Notice class="change">
       <strong>"Measuring changed the packing."</strong>

@@ -1,6 +1,7 @@
 // The planner's whole document, which is saved, and undone, as one value.
 import json { Json }
 import ./entry { Field }
+import ./proposal { Choice }
 import ./title { Title }
 import ./warehouse { Warehouse }
 
@@ -30,4 +31,9 @@ pub data Entry { id: Int, field: Field, text: Text }
 pub fn Plan.enter(edit self, typed: Entry) {
   at = @titles.find_where(it => it.id == typed.id) else return
   _ = typed.field.set(edit @titles[at], typed.text)
+}
+
+pub fn Plan.choose(edit self, id: Int, choice: Choice?) {
+  at = @titles.find_where(it => it.id == id) else return
+  @titles[at].choice = choice
 }

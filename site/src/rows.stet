@@ -36,6 +36,7 @@ pub data Row {
   estimated_thickness: Text,
   estimated_weight: Text,
   carton: Text,
+  is_chosen: Bool,
   per_carton: Int?,
   per_pallet: Int?,
   floor_spaces: Int?,
@@ -62,6 +63,7 @@ pub fn row_for(shown: Outcome) -> Row {
     estimated_thickness: estimate?.thickness.text() else "",
     estimated_weight: estimate?.grams.with_commas() else "",
     carton: shown.load?.full.carton.name else "",
+    is_chosen: entered.choice is not none,
     per_carton: shown.load?.full.books,
     per_pallet: shown.load?.cartons(),
     floor_spaces: shown.split?.floor_spaces,

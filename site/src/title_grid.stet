@@ -1,4 +1,5 @@
 // The grid of titles, with what's entered on the left and the results on the right.
+import icons
 import extra/data_table
 import extra/data_table/grid
 import ./desk
@@ -48,6 +49,12 @@ view Cell(row: Row, name: Str) {
     "gsm" => <Number given={row.gsm} estimate={row.estimated_gsm}/>
     "thickness" => <Number given={row.thickness} estimate={row.estimated_thickness}/>
     "weight" => <Number given={row.weight} estimate={row.estimated_weight}/>
+    "carton" => {
+      "{row.carton}"
+      if row.is_chosen {
+        <icons.Icon name={icons.pin} class="pin" aria-label="Chosen by hand"/>
+      }
+    }
     "status" => <span class="badge is-{row.status.name}">{row.status.label}</span>
     else => "{@table.cell_text(row, name)}"
   }

@@ -1,0 +1,62 @@
+// Every carton and pattern that was tried for the current title. A click chooses one by hand.
+import ./desk
+import ./drawings { LayerDrawing }
+import ./loading { Load }
+import ./patterns { Pattern }
+import ./proposal { Choice }
+
+pub view Cartons(id: Int, load: Load) {
+  <div class="cartons" role="group" aria-label="Cartons that were tried">
+    <div class="headings" aria-hidden="true">
+      <span>"Carton"</span>
+      <span>"Books"</span>
+      <span>"Books per pallet"</span>
+    </div>
+    for carton in desk.stock.cartons {
+      match proposal.try_carton(load.pallet, carton, load.full.book) {
+        :works(other) => <button
+          class="plain"
+          aria-label="Use {carton.name}: {other.full.books} books per carton, {other.books()} per pallet"
+          aria-pressed={carton.id == load.full.carton.id}
+          on.click={desk.choose(id, Choice { carton_id: carton.id })}
+        >
+          <span>{carton.name}</span>
+          <span>{other.full.books.with_commas()}</span>
+          <span>{other.books().with_commas()}</span>
+        </button>
+        :refused(misfit) => <div class="refused">
+          <span>{carton.name}</span>
+          <span>{misfit.reason}</span>
+        </div>
+      }
+    }
+  </div>
+}
+
+pub view Patterns(id: Int, load: Load) {
+  carton = load.full.carton
+
+  <div class="patterns" role="group" aria-label="Patterns that were tried">
+    for pattern in Pattern.all {
+      match proposal.try_pattern(load.pallet, carton, load.full.book, pattern) {
+        :works(other) => <button
+          class="plain"
+          aria-label="Use {pattern.label}: {other.layer.count} per layer, {other.cartons()} per pallet"
+          aria-pressed={pattern == load.pattern}
+          on.click={desk.choose(id, Choice { carton_id: carton.id, pattern })}
+        >
+          <LayerDrawing layer={other.layer} class="thumbnail" aria-hidden="true"/>
+          <span>{pattern.label}</span>
+          <b>"{other.layer.count} × {other.layers}"</b>
+        </button>
+        :refused(misfit) => <div class="refused">
+          <div class="thumbnail"></div>
+          <span>{pattern.label}</span>
+          <span>
+            if misfit is :layer_too_heavy { "Too heavy" } else { "No room" }
+          </span>
+        </div>
+      }
+    }
+  </div>
+}
