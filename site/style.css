@@ -13,7 +13,7 @@
 
 .app {
   display: grid;
-  grid-template: auto minmax(0, 1fr) / minmax(0, 1fr);
+  grid-template: auto auto minmax(0, 1fr) / minmax(0, 1fr);
   height: 100dvh;
 }
 
@@ -41,11 +41,22 @@
 .totals .caution > * { color: #ffd166 }
 .totals .alarm > * { color: #ffb3a7 }
 
+.toolbar {
+  display: flex;
+  flex-wrap: wrap;
+  align-items: center;
+  gap: 0.25rem;
+  padding: 0.35rem 1rem;
+  border-bottom: 1px solid var(--border);
+}
+
+.finders { display: flex; gap: 0.25rem; margin-inline-start: auto }
+
 /* The title grid. Its headings wrap, so that fifteen columns fit on a laptop. */
 
-.sheet { display: flex; flex-direction: column; height: 100%; background: var(--card) }
+.sheet { display: flex; flex-direction: column; height: 100% }
 .sheet > [role="status"] { margin: 0; padding: 0.15rem 1rem; font-size: 0.8rem }
-.titles { flex: 1; min-height: 0; font-size: 0.84rem; --background: var(--card) }
+.titles { flex: 1; min-height: 0; font-size: 0.84rem }
 .is-small .titles { flex: none; max-height: 55dvh }
 .titles table { width: 100% }
 .titles :is(th, td) { padding-inline: 0.45rem }
@@ -61,6 +72,7 @@
 .titles td.result.numeric { font-weight: 600 }
 .titles :is(th, td):last-child { padding-inline-start: 1rem }
 
+.hint { margin: 0; padding: 0.25rem 1rem; color: var(--muted-foreground); font-size: 0.78rem }
 .estimate { color: var(--muted-foreground); font-style: italic }
 .pin { width: 0.8rem; height: 0.8rem; margin-inline-start: 0.2rem; color: var(--primary-text) }
 

@@ -1,10 +1,32 @@
 import extra/panes { Pane, Panes }
+import widgets/shortcuts { Command }
+import widgets/toasts
+import widgets/tooltips
 import ./desk
 import ./detail { Detail }
 import ./title_grid { TitleGrid }
+import ./toolbar { Toolbar }
+
+type Shortcut = undo | redo
+
+const commands = [
+  Command { id: Shortcut.undo, label: "Undo", keys: "mod+z" },
+  Command { id: Shortcut.redo, label: "Redo", keys: "mod+shift+z" },
+  Command { id: Shortcut.redo, label: "Redo", keys: "mod+y" },
+]
+
+var listener = shortcuts.Listener()
+
+fn press(event: KeyEvent) {
+  shortcut = @listener.press(event, commands) else return
+  match shortcut {
+    :undo => desk.undo()
+    :redo => desk.redo()
+  }
+}
 
 const layout = [
-  Pane { label: "Titles", size: 330, least: 160 },
+  Pane { label: "Titles", size: 312, least: 160 },
   Pane { label: "Packing", least: 120 },
 ]
 
@@ -21,7 +43,7 @@ task follow_screen_size {
 }
 
 view Page() {
-  <div class="app" class.is-small={@is_small}>
+  <div class="app" class.is-small={@is_small} on.keydown={press(event)}>
     <header class="masthead">
       <img src="/icon.svg" alt="" width="40" height="40"/>
       <hgroup>
@@ -30,6 +52,7 @@ view Page() {
       </hgroup>
       <Totals/>
     </header>
+    <Toolbar/>
     <main>
       if @is_small {
         <TitleGrid/>
@@ -42,6 +65,8 @@ view Page() {
         </Panes>
       }
     </main>
+    <toasts.ToastList/>
+    <tooltips.Tooltips/>
   </div>
 }
 

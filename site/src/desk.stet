@@ -1,21 +1,52 @@
-// The page's state: the saved plan, and what's worked out from it.
+// The page's state: the saved plan, its history, and what's worked out from it.
 import storage
-import ./outcome
-import ./plan { Plan }
+import extra/undo { History }
+import ./outcome { Outcome }
+import ./plan { Entry, Plan }
 import ./proposal { Choice }
 import ./sample
-import ./plan { Entry }
+import ./title { Title }
 
-live saved = storage.slot("plan", sample.first_plan())
+var history = History<Plan>.new(max_steps: 100)
 
+// Once another tab has changed the plan, to undo here would erase its work.
+live saved = storage.slot("plan", sample.first_plan(), on.outside_change: @history.clear())
+
+pub live titles = @saved.value.titles
 pub live stock = @saved.value.warehouse
-pub live outcomes = @saved.value.titles.map(it => outcome.work_out(it, @stock))
+pub live outcomes = @titles.map(it => outcome.work_out(it, @stock))
 pub live totals = outcome.add_up(@outcomes)
+pub live can_undo = @history.can_undo()
+pub live can_redo = @history.can_redo()
 
-pub fn outcome_of(id: Int) -> outcome.Outcome? { @outcomes.first_where(it => it.title.id == id) }
+pub fn outcome_of(id: Int) -> Outcome? { @outcomes.first_where(it => it.title.id == id) }
 
-pub fn enter(entries: [Entry]) {
-  @saved.change(it => for typed in entries { it.enter(typed) })
+// Every change goes through here, and is one step of Undo.
+fn change(make_change: pure fn(edit Plan)) {
+  @saved.read_again()
+  before = copy @saved.value
+  @saved.change(make_change)
+  if @saved.value != before { @history.record(before) }
 }
 
-pub fn choose(id: Int, choice: Choice?) { @saved.change(it => it.choose(id, choice)) }
+pub fn undo() {
+  @saved.read_again()
+  var restored = copy @saved.value
+  if @history.undo(edit restored) { @saved.set(restored) }
+}
+
+pub fn redo() {
+  @saved.read_again()
+  var restored = copy @saved.value
+  if @history.redo(edit restored) { @saved.set(restored) }
+}
+
+pub fn enter(entries: [Entry]) {
+  change(it => for typed in entries { it.enter(typed) })
+}
+
+pub fn choose(id: Int, choice: Choice?) { change(it => it.choose(id, choice)) }
+
+pub fn add_blank_title() { change(it => it.add(Title { id: 0 })) }
+
+pub fn remove_titles(ids: [Int]) { change(it => it.remove(Set.of(ids))) }

@@ -37,3 +37,9 @@ pub fn Plan.choose(edit self, id: Int, choice: Choice?) {
   at = @titles.find_where(it => it.id == id) else return
   @titles[at].choice = choice
 }
+
+pub fn Plan.remove(edit self, ids: Set<Int>) {
+  claim @titles == (old @titles).filter(it => not ids.has(it.id))
+
+  @titles.retain(it => not ids.has(it.id))
+}

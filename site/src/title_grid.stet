@@ -1,13 +1,14 @@
 // The grid of titles, with what's entered on the left and the results on the right.
 import icons
 import extra/data_table
+import extra/data_table/cells
 import extra/data_table/grid
 import ./desk
 import ./entry { Field }
 import ./plan { Entry }
 import ./rows { Row }
 
-live table = data_table.table(
+pub live table = data_table.table(
   desk.outcomes.map(rows.row_for),
   row => "{row.id}",
   rows.columns(),
@@ -23,9 +24,38 @@ live cursor = grid.cursor(
 // The title whose row has the cell cursor.
 pub live current = desk.outcome_of(try id_on_line((try @cursor.cell).line))
 
-fn id_on_line(line: Size) -> Int? {
-  @table.row_at(try @cursor.lines.get(line)?.position())?.record.id
+// The titles whose rows have a selected cell.
+pub live selected_ids = if @cursor.block is some(block) {
+  List
+    .filled_by(block.bottom - block.top + 1, i => block.top + i)
+    .filter_map(line => id_on_line(line))
+} else {
+  []
 }
+
+// Adds a blank title, and opens its name for typing.
+pub action add_title() {
+  queue if running
+
+  desk.add_blank_title()
+  await show_title(desk.titles.last()?.id else return)
+  _ = @cursor.begin()
+}
+
+// Puts the cursor on a title, after clearing any search or filter that could hide it.
+pub fn show_title(id: Int) {
+  @table.show(@table.shown_query.unfiltered())
+
+  // The grid sends its cursor back to the top when the search changes, so let that happen first.
+  await next_draw()
+  line = @cursor.lines.find_where(it => id_at(it) == id) else return
+  @cursor.go_to(cells.Cell { line, column: 0 })
+  Window.focus(@cursor.id)
+}
+
+fn id_at(line: data_table.Line) -> Int? { @table.row_at(try line.position())?.record.id }
+
+fn id_on_line(line: Size) -> Int? { id_at(try @cursor.lines.get(line)) }
 
 fn entries_in(change: grid.Edit<Row>) -> List<Entry> {
   change.fields.filter_map(name => Entry {
@@ -37,9 +67,19 @@ fn entries_in(change: grid.Edit<Row>) -> List<Entry> {
 
 pub view TitleGrid() {
   <section class="sheet" aria-label="Title grid">
-    <grid.Grid table={@table} cursor={@cursor} label="Titles" class="titles pin-first">
+    <grid.Grid
+      table={@table}
+      cursor={@cursor}
+      label="Titles"
+      empty="There are no titles yet."
+      class="titles pin-first"
+    >
       view cell(row, name) { <Cell row={row} name={name}/> }
     </grid.Grid>
+    <p class="hint">
+      "Type over any cell on the left. A value such as " <span class="estimate">"≈20.0"</span>
+      " is an estimate, so type a measurement to replace it, and delete that to go back."
+    </p>
   </section>
 }
 

@@ -1,0 +1,50 @@
+// The buttons above the grid.
+import icons { Icon }
+import extra/data_table
+import widgets/toasts
+import ./desk
+import ./title_grid
+
+fn remove_selected() {
+  ids = title_grid.selected_ids
+  first = desk.outcome_of(ids.first() else return) else return
+  what = if ids.size == 1 { "“{first.title.label()}”" } else { "{ids.size.with_commas()} titles" }
+  desk.remove_titles(ids)
+  toasts.show("Removed {what}.")
+}
+
+pub view Toolbar() {
+  selected = title_grid.selected_ids.size
+
+  <div class="toolbar">
+    <button class="ghost" on.click={title_grid.add_title()}>
+      <Icon name={icons.plus}/>"Add a title"
+    </button>
+    <button class="ghost" disabled={selected == 0} on.click={remove_selected()}>
+      <Icon name={icons.trash_2}/>
+      if selected > 1 { "Remove {selected.with_commas()} titles" } else { "Remove title" }
+    </button>
+    <button
+      class="ghost icon"
+      aria-label="Undo"
+      data-tip="Undo"
+      disabled={not desk.can_undo}
+      on.click={desk.undo()}
+    >
+      <Icon name={icons.undo_2}/>
+    </button>
+    <button
+      class="ghost icon"
+      aria-label="Redo"
+      data-tip="Redo"
+      disabled={not desk.can_redo}
+      on.click={desk.redo()}
+    >
+      <Icon name={icons.redo_2}/>
+    </button>
+    <div class="finders">
+      <data_table.Search table={title_grid.table} label="Find a title"/>
+      <data_table.Filter table={title_grid.table} field="status"/>
+    </div>
+  </div>
+}

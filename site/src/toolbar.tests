@@ -1,0 +1,78 @@
+import test_tabs { BrowserTab, css, open_tab, wait }
+import ./driver { cell, enter, open_with, otter, results, shown, totals }
+import ./fixtures { heron }
+import ./title { Title }
+
+with test_tabs
+
+fn names(tab: BrowserTab) -> List<Text> {
+  tab.texts(css(".titles tbody tr[aria-rowindex] > :first-child"))
+}
+
+test "a new title is typed in from left to right, and packs once it's complete" {
+  tab = open_with([otter])
+  tab.click("Add a title")
+  for text in ["Wren", "130", "200", "388", "100"] {
+    for letter in text.chars { tab.press("{letter}") }
+    tab.press("tab")
+  }
+
+  expect names(tab) == ["Otter", "Wren"] and tab.texts(css("h2")) == ["Wren"]
+  expect tab.texts(css(".notice")) == ["To count its floor spaces, enter its print run."]
+  enter(tab, 2, :run, "1513")
+  expect results(tab, 2) == "Small | 12 | 126 | 2 | Estimated"
+}
+
+test "a search doesn't hide a new title, or change the totals" {
+  tab = open_with([heron, otter])
+  tab.type("Find a title", "ott")
+  wait(1s)
+  expect names(tab) == ["Otter"] and tab.texts(css("h2")) == ["Otter"]
+  expect totals(tab) == ["Titles 2", "Books 6,600", "Floor spaces 6"]
+  tab.click("Add a title")
+  tab.press("escape")
+  expect names(tab) == ["Heron", "Otter", ""] and tab.texts(css("h2")) == ["Untitled"]
+}
+
+test "the selected titles are removed, in a sorted grid too, and Undo brings them back" {
+  tab = open_with([heron, otter, Title { ..heron, name: "Auk" }])
+  tab.click("Title")
+  tab.click(cell(1, :pages))
+  tab.press("shift+down")
+  tab.click("Remove 2 titles")
+  expect names(tab) == ["Otter"]
+  tab.click("Remove title")
+  expect tab.is_visible("Removed “Otter”.") and tab.is_disabled("Remove title")
+  expect totals(tab) == ["Titles 0", "Books 0", "Floor spaces 0"]
+  tab.click("Undo")
+  tab.click("Undo")
+  expect names(tab) == ["Auk", "Heron", "Otter"] and tab.is_disabled("Undo")
+}
+
+test "the keys undo and redo an edit, and a new edit ends the redoing" {
+  tab = open_with([heron])
+  enter(tab, 1, :run, "100")
+  tab.press("ctrl+z")
+  expect shown(tab, 1, :run) == "5,000"
+  tab.press("ctrl+shift+z")
+  expect shown(tab, 1, :run) == "100"
+  tab.press("ctrl+z")
+  enter(tab, 1, :pages, "100")
+  expect tab.is_disabled("Redo")
+}
+
+test "two tabs share the plan, and neither can undo the other's work" {
+  first = open_with([heron, otter])
+  second = open_tab("/")
+  enter(first, 1, :run, "100")
+  second.double_click(cell(2, :run))
+  second.type(css(".titles input"), "200")
+  enter(first, 2, :pages, "300")
+  second.press("enter")
+  for tab in [first, second] {
+    expect [shown(tab, 1, :run), shown(tab, 2, :run), shown(tab, 2, :pages)]
+      == ["100", "200", "300"]
+  }
+
+  expect first.is_disabled("Undo")
+}
