@@ -1,0 +1,186 @@
+// Splits a pasted list of titles into cells, and guesses what each of its columns holds.
+import csv
+import unicode
+import extra/data_table/clipboard_text
+import ./amounts { Unit }
+import ./entry { Field }
+
+// A `size` is a width and a height in one cell, as in "129 × 198".
+pub type Content = skip | size | field(Field)
+
+// Every row has the same number of cells, and none is all blank.
+pub type Sheet { pub readonly rows: List<List<Text>>, pub readonly width: Size }
+
+// A spreadsheet puts tabs between its cells. Any other text is read as CSV.
+pub fn Sheet.new(text: Str) -> Sheet {
+  split = if text.has('\t') { clipboard_text.read(text) } else { read_csv(text) }
+  var rows = split.map(row => row.map(cell => Text(unicode.trim(cell))))
+  rows.retain(row => row.any(cell => not cell.is_empty()))
+  width = rows.map(row => row.size).max() else 0
+  for edit row in rows { row.grow_by(width - row.size, "") }
+  Sheet { rows, width }
+}
+
+fn read_csv(text: Str) -> List<List<Text>> {
+  separator = csv.guess_separator(text)
+  repaired = csv.repair(text, separator, csv.Leniency { quotes: :allow_bare })
+  rows = csv.rows(repaired, separator) catch _ {
+    // The quotes don't pair up, so they're taken as part of the cells.
+    return text.lines().map(line => line.split(separator).list().map(cell => Text(cell)))
+  }
+
+  rows.map(row => row.map(csv.unescape_formula))
+}
+
+pub fn Sheet.seems_to_have_headings(self) -> Bool {
+  first = @rows.first() else return false
+  first.all(cell => amounts.cut(cell).0.is_empty())
+    and first.count(cell => content_named(cell) != :skip) >= 2
+}
+
+pub fn Sheet.guess_contents(self, has_headings: Bool) -> List<Content> {
+  body = @body(has_headings)
+  named = if has_headings and @rows.first() is some(first) { by_heading(first, body) } else { [] }
+  if named.any(content => content != :skip) { named } else { by_position(body, @width) }
+}
+
+pub fn Sheet.body(self, has_headings: Bool) -> [List<Text>] {
+  @rows[if has_headings { min(1, @rows.size) } else { 0 }..]
+}
+
+// Without headings, the columns are taken to be in the grid's order. The title may be left out.
+fn by_position(body: [List<Text>], width: Size) -> List<Content> {
+  var contents = List<Content>()
+  if not body.all(row => Field.width.accepts(row[0]) or cut_size(row[0]) is not none) {
+    contents.push(:field(:title))
+  }
+
+  if has_sizes(body, contents.size) {
+    contents.push(:size)
+  } else {
+    contents.extend([:field(:width), :field(:height)])
+  }
+
+  for field in Field.all[Int(Field.pages)..] { contents.push(:field(field)) }
+  List.filled_by(width, column => contents.get(column) else :skip)
+}
+
+fn has_sizes(body: [List<Text>], column: Int) -> Bool {
+  body.any(row => cut_size(row.get(column) else "") is not none)
+}
+
+fn by_heading(headings: [Text], body: [List<Text>]) -> List<Content> {
+  has_paper = headings.any(heading => content_named(heading) == :field(:paper))
+  var contents = List<Content>()
+  for column, heading in headings {
+    var content = content_named(heading)
+
+    // A publisher's "Format" may be either a size or a binding.
+    if content == :field(:binding) and has_sizes(body, column) { content = :size }
+
+    // A lone "Thickness" is the paper's, which mustn't be mistaken for a measurement of the book.
+    if content == :field(:thickness)
+        and not has_paper
+        and not mentions(heading, "book spine measured") {
+      content = :field(:paper)
+    }
+
+    contents.push(if contents.has(content) { :skip } else { content })
+  }
+
+  contents
+}
+
+// The first test that passes decides, so "Paper weight" isn't the book's weight.
+fn content_named(heading: Str) -> Content {
+  if mentions(heading, "estimated estimate est carton cartons pallet pallets") { return :skip }
+  if mentions(heading, "gsm g/m² g/m2 grammage") { return :field(:gsm) }
+  if mentions(heading, "paper") and mentions(heading, "weight") { return :field(:gsm) }
+  if mentions(heading, "paper caliper calliper leaf micron microns µm") { return :field(:paper) }
+  if mentions(heading, "thickness spine") { return :field(:thickness) }
+  if mentions(heading, "weight") { return :field(:weight) }
+  if mentions(heading, "size trim dimensions") and not mentions(heading, "width height run") {
+    return :size
+  }
+
+  if mentions(heading, "width") { return :field(:width) }
+  if mentions(heading, "height") { return :field(:height) }
+  if mentions(heading, "pages page extent pp") { return :field(:pages) }
+  if mentions(heading, "run quantity qty copies") { return :field(:run) }
+  if mentions(heading, "binding format") { return :field(:binding) }
+  if mentions(heading, "title") or unicode.name_key(heading) is "name" | "book" {
+    return :field(:title)
+  }
+
+  :skip
+}
+
+fn words_in(heading: Str) -> List<Text> {
+  var spaced = heading.lower_ascii()
+  for mark in ["(", ")", "[", "]", "_", "-", ",", ".", ":"] { spaced = spaced.replace(mark, " ") }
+  spaced.words().list().map(word => Text(word))
+}
+
+fn mentions(heading: Str, any_of: Str) -> Bool {
+  words = words_in(heading)
+  any_of.words().list().any(word => words.has(word))
+}
+
+// Cuts "6 × 9 in" into "6 in" and "9 in".
+fn cut_size(text: Str) -> (Text, Text)? {
+  (first, some(second)) = text.lower_ascii().replace("×", "x").cut('x') else return none
+  if amounts.cut(first).0.is_empty() or amounts.cut(second).0.is_empty() { return none }
+  (with_unit(first.trim(), amounts.cut(second).1), second.trim())
+}
+
+fn with_unit(text: Str, unit: Str) -> Text {
+  (number, own_unit) = amounts.cut(text)
+  if number.is_empty() or unit.is_empty() or not own_unit.is_empty() {
+    text
+  } else {
+    "{text} {unit}"
+  }
+}
+
+// The unit that ends a heading such as "Width (cm)", or else "".
+fn unit_in(heading: Str) -> Text {
+  word = words_in(heading).last() else return ""
+  if Unit.spelled(word, :length) is none and Unit.spelled(word, :weight) is none {
+    ""
+  } else {
+    word
+  }
+}
+
+pub data Cell { field: Field, text: Text }
+
+// The cells of each row that aren't blank or skipped.
+pub fn Sheet.lines(self, has_headings: Bool, contents: [Content]) -> List<List<Cell>> {
+  headings = if has_headings { @rows.first() else [] } else { [] }
+  units = headings.map(unit_in)
+  @body(has_headings).map(row => {
+    var cells = List<Cell>()
+    for column, text in row {
+      if text.is_empty() { continue }
+      cells.append(cells_for(contents.get(column) else :skip, text, units.get(column) else ""))
+    }
+
+    cells
+  })
+}
+
+fn cells_for(content: Content, text: Str, unit: Str) -> List<Cell> {
+  match content {
+    :skip => []
+    :field(:title) => [Cell { field: :title, text }]
+    :field(field) => [Cell { field, text: with_unit(text, unit) }]
+    :size => {
+      (width, height) =
+        cut_size(text) else return [Cell { field: :width, text: with_unit(text, unit) }]
+      [
+        Cell { field: :width, text: with_unit(width, unit) },
+        Cell { field: :height, text: with_unit(height, unit) },
+      ]
+    }
+  }
+}

@@ -1,0 +1,55 @@
+// Each line's cells, under the guesses that the page starts with.
+fn guessed(text: Str) -> List<Text> {
+  sheet = Sheet(text)
+  has_headings = sheet.seems_to_have_headings()
+  sheet.lines(has_headings, sheet.guess_contents(has_headings))
+    .map(cells => cells.map(cell => "{cell.field.name}={cell.text}").join("; "))
+}
+
+test "without headings, the columns are in the grid's order" {
+  expect guessed("1984\t129\t198\t320\t100\t5,000\tHB\n\n\t \nWren\t130") == [
+    "title=1984; width=129; height=198; pages=320; paper=100; run=5,000; binding=HB",
+    "title=Wren; width=130",
+  ]
+}
+
+test "a cover size may be one cell, and the titles may be left out" {
+  expect guessed("6 X 9 in\t320\t100\t5000")
+    == ["width=6 in; height=9 in; pages=320; paper=100; run=5000"]
+  expect guessed("Fox Box\t129×198\t320") == ["title=Fox Box; width=129; height=198; pages=320"]
+}
+
+test "headings are known in any order, and give their units to bare numbers" {
+  text = "ISBN\tQty\tAuthor name\tTitle\tTrim size (cm)\tExtent\tPaper weight\tPaper thickness\tWeight in kg\n"
+    + "978\t900\tAnn\tWren\t12.9 x 19.8\t320\t80\t0.1\t350 g"
+  expect guessed(text) == [
+    "run=900; title=Wren; width=12.9 cm; height=19.8 cm; pages=320; gsm=80; paper=0.1; weight=350 g",
+  ]
+}
+
+test "a heading that could mean two things goes by the rest of the list" {
+  expect guessed("Title,Format,Thickness\nWren,129x198,100")
+    == ["title=Wren; width=129; height=198; paper=100"]
+  expect guessed("Title,Format,Paper,Thickness\nWren,PB,100,21")
+    == ["title=Wren; binding=PB; paper=100; thickness=21"]
+  expect guessed("Title,Spine width,Estimated weight\nWren,21,300") == ["title=Wren; thickness=21"]
+}
+
+test "a title that sounds like a heading is still a title" {
+  expect guessed("Paper Towns\t129\t198") == ["title=Paper Towns; width=129; height=198"]
+}
+
+test "CSV is read with its quotes, even if one is never closed" {
+  expect guessed("\"Eats, Shoots\",129,198\r\n") == ["title=Eats, Shoots; width=129; height=198"]
+  expect guessed("Wren;128,5;198;320") == ["title=Wren; width=128,5; height=198; pages=320"]
+  expect guessed("\"Wren,129,198") == ["title=\"Wren; width=129; height=198"]
+}
+
+expect guessed("").is_empty() and guessed("Title\tPages").is_empty()
+
+test "every row of any text becomes one line" (text: Text, has_headings: Bool) {
+  sheet = Sheet(text)
+  contents = sheet.guess_contents(has_headings)
+  expect contents.size == sheet.width
+  expect sheet.lines(has_headings, contents).size == sheet.body(has_headings).size
+}
