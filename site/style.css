@@ -56,6 +56,7 @@
 
 .sheet { display: flex; flex-direction: column; height: 100% }
 .sheet > [role="status"] { margin: 0; padding: 0.15rem 1rem; font-size: 0.8rem }
+.sheet.hides-news > [role="status"] { display: none }
 .titles { flex: 1; min-height: 0; font-size: 0.84rem }
 .is-small .titles { flex: none; max-height: 55dvh }
 .titles table { width: 100% }
@@ -101,3 +102,20 @@
 /* A drawing takes whatever height its card has left. */
 .drawing { flex: 1 1 9rem; width: 100%; min-height: 9rem; contain: size }
 .is-small .drawing { min-height: 13rem }
+
+/* The dialogs. */
+
+.wide-dialog { width: 64rem; max-width: calc(100vw - 1.5rem) }
+.wide-dialog[open] { display: flex; flex-direction: column; gap: 0.75rem }
+.wide-dialog > * { flex: none; margin: 0; max-width: none }
+.wide-dialog h2 { font: 700 1.3rem/1.3 var(--font-heading) }
+.wide-dialog footer { display: flex; flex-wrap: wrap; align-items: center; gap: 0.5rem 1rem }
+
+.pasted { width: 100%; max-width: none; height: 6.5rem; field-sizing: fixed; font: 0.8rem/1.5 ui-monospace, monospace; tab-size: 16 }
+.pasted-columns { display: grid; grid-template-columns: repeat(auto-fill, minmax(8.5rem, 1fr)); gap: 0.5rem }
+.pasted-columns label { gap: 0.1rem; min-width: 0 }
+.pasted-columns small { overflow: hidden; text-overflow: ellipsis; white-space: nowrap }
+.pasted-columns select { width: 100% }
+.preview { max-height: 13rem; font-size: 0.8rem }
+.preview :is(th, td) { height: 1.9rem; padding: 0 0.45rem; font-size: inherit }
+.preview thead th, .preview thead th * { white-space: normal; font-size: 0.75rem; line-height: 1.15 }

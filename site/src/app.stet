@@ -4,6 +4,7 @@ import widgets/toasts
 import widgets/tooltips
 import ./desk
 import ./detail { Detail }
+import ./paste_dialog { PasteDialog }
 import ./title_grid { TitleGrid }
 import ./toolbar { Toolbar }
 
@@ -25,6 +26,12 @@ fn press(event: KeyEvent) {
   }
 }
 
+fn paste(event: TextEvent) {
+  if event.in_text_field or event.text.is_blank() { return }
+  event.prevent_default()
+  paste_dialog.open(event.text)
+}
+
 const layout = [
   Pane { label: "Titles", size: 312, least: 160 },
   Pane { label: "Packing", least: 120 },
@@ -43,7 +50,7 @@ task follow_screen_size {
 }
 
 view Page() {
-  <div class="app" class.is-small={@is_small} on.keydown={press(event)}>
+  <div class="app" class.is-small={@is_small} on.keydown={press(event)} on.paste={paste(event)}>
     <header class="masthead">
       <img src="/icon.svg" alt="" width="40" height="40"/>
       <hgroup>
@@ -65,6 +72,7 @@ view Page() {
         </Panes>
       }
     </main>
+    <PasteDialog/>
     <toasts.ToastList/>
     <tooltips.Tooltips/>
   </div>

@@ -2,6 +2,7 @@
 import storage
 import extra/undo { History }
 import ./outcome { Outcome }
+import ./pasted { Cell }
 import ./plan { Entry, Plan }
 import ./proposal { Choice }
 import ./sample
@@ -50,3 +51,10 @@ pub fn choose(id: Int, choice: Choice?) { change(it => it.choose(id, choice)) }
 pub fn add_blank_title() { change(it => it.add(Title { id: 0 })) }
 
 pub fn remove_titles(ids: [Int]) { change(it => it.remove(Set.of(ids))) }
+
+pub fn take_in(lines: [List<Cell>], replaces_all: Bool) {
+  change(it => {
+    if replaces_all { it.remove_all() }
+    it.take_in(lines)
+  })
+}

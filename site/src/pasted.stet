@@ -8,6 +8,33 @@ import ./entry { Field }
 // A `size` is a width and a height in one cell, as in "129 × 198".
 pub type Content = skip | size | field(Field)
 
+pub fn Content.choices() -> List<Content> {
+  var all = Field.all.map(field => Content.field(field))
+  all.insert(1, :size)
+  all.push(:skip)
+  all
+}
+
+pub fn Content.label(self) -> Str {
+  match self {
+    :skip => "Leave out"
+    :size => "Width × height"
+    :field(field) => field.label
+  }
+}
+
+pub fn Content.labeled(label: Str) -> Content {
+  Content.choices().first_where(it => it.label() == label) else :skip
+}
+
+// Whether both would fill the same field.
+pub fn Content.overlaps(self, other: Content) -> Bool {
+  match (self, other) {
+    (:size, :field(side)) | (:field(side), :size) => side is :width | :height
+    else => self == other and self != :skip
+  }
+}
+
 // Every row has the same number of cells, and none is all blank.
 pub type Sheet { pub readonly rows: List<List<Text>>, pub readonly width: Size }
 
@@ -85,7 +112,7 @@ fn by_heading(headings: [Text], body: [List<Text>]) -> List<Content> {
       content = :field(:paper)
     }
 
-    contents.push(if contents.has(content) { :skip } else { content })
+    contents.push(if contents.any(earlier => earlier.overlaps(content)) { :skip } else { content })
   }
 
   contents
@@ -183,4 +210,13 @@ fn cells_for(content: Content, text: Str, unit: Str) -> List<Cell> {
       ]
     }
   }
+}
+
+// Whether a text is a list of titles that the grid's own cells will refuse. `room` is how many rows
+// the grid has from its cursor down. The grid only splits at tabs, so it would take a line of CSV
+// as one name.
+pub fn is_list_beyond(text: Str, room: Int) -> Bool {
+  sheet = Sheet(text)
+  is_foreign = text.has('\t') and (sheet.seems_to_have_headings() or has_sizes(sheet.rows, 1))
+  sheet.width >= 3 and (sheet.rows.size > room or is_foreign)
 }

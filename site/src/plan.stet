@@ -1,5 +1,7 @@
 // The planner's whole document, which is saved, and undone, as one value.
 import json { Json }
+import ./arrivals
+import ./pasted { Cell }
 import ./entry { Field }
 import ./proposal { Choice }
 import ./title { Title }
@@ -41,5 +43,25 @@ pub fn Plan.choose(edit self, id: Int, choice: Choice?) {
 pub fn Plan.remove(edit self, ids: Set<Int>) {
   claim @titles == (old @titles).filter(it => not ids.has(it.id))
 
-  @titles.retain(it => not ids.has(it.id))
+  var kept = List<Title>()
+  for at, each in @titles {
+    invariant if at < @titles.size and kept.size > 0 { kept[kept.size - 1].id < @titles[at].id }
+
+    if not ids.has(each.id) { kept.push(each) }
+  }
+
+  @titles = kept
 }
+
+// Adds the pasted titles that are new, and updates the others.
+pub fn Plan.take_in(edit self, lines: [List<Cell>]) {
+  for arrival in arrivals.match_up(@titles, lines) {
+    if arrival.is_new {
+      @add(arrival.title)
+    } else if @titles.find_where(it => it.id == arrival.title.id) is some(at) {
+      @titles[at] = arrival.title
+    }
+  }
+}
+
+pub fn Plan.remove_all(edit self) { @titles.clear() }

@@ -5,6 +5,8 @@ import extra/data_table/cells
 import extra/data_table/grid
 import ./desk
 import ./entry { Field }
+import ./paste_dialog
+import ./pasted
 import ./plan { Entry }
 import ./rows { Row }
 
@@ -53,6 +55,21 @@ pub fn show_title(id: Int) {
   Window.focus(@cursor.id)
 }
 
+// What the grid said of a paste that the dialog then took over.
+var outdated_news: Text? = none
+
+// The grid pastes into the rows that it has. A list that needs more goes to the dialog.
+fn offer_list(event: TextEvent) {
+  event.stop_propagation()
+  @outdated_news = none
+  room = @cursor.lines.size - (@cursor.block?.top else 0)
+  if not event.in_text_field and pasted.is_list_beyond(event.text, room) {
+    event.prevent_default()
+    @outdated_news = @cursor.news
+    paste_dialog.open(event.text)
+  }
+}
+
 fn id_at(line: data_table.Line) -> Int? { @table.row_at(try line.position())?.record.id }
 
 fn id_on_line(line: Size) -> Int? { id_at(try @cursor.lines.get(line)) }
@@ -66,12 +83,17 @@ fn entries_in(change: grid.Edit<Row>) -> List<Entry> {
 }
 
 pub view TitleGrid() {
-  <section class="sheet" aria-label="Title grid">
+  <section
+    class="sheet"
+    class.hides-news={@outdated_news == @cursor.news}
+    aria-label="Title grid"
+    on.paste={offer_list(event)}
+  >
     <grid.Grid
       table={@table}
       cursor={@cursor}
       label="Titles"
-      empty="There are no titles yet."
+      empty="There are no titles yet. Paste a list anywhere on this page, or add one."
       class="titles pin-first"
     >
       view cell(row, name) { <Cell row={row} name={name}/> }

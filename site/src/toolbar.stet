@@ -3,6 +3,7 @@ import icons { Icon }
 import extra/data_table
 import widgets/toasts
 import ./desk
+import ./paste_dialog
 import ./title_grid
 
 fn remove_selected() {
@@ -17,6 +18,9 @@ pub view Toolbar() {
   selected = title_grid.selected_ids.size
 
   <div class="toolbar">
+    <button class="primary" on.click={paste_dialog.open("")}>
+      <Icon name={icons.clipboard_paste}/>"Paste titles"
+    </button>
     <button class="ghost" on.click={title_grid.add_title()}>
       <Icon name={icons.plus}/>"Add a title"
     </button>

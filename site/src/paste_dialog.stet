@@ -1,0 +1,140 @@
+// The dialog that takes a pasted list, and shows what it will do before it's done.
+import widgets/dialog
+import widgets/toasts
+import ./arrivals
+import ./desk
+import ./paste_preview { Preview }
+import ./pasted { Content, Sheet }
+import ./title_grid
+
+const example = "Title\tSize\tPages\tPaper µm\tPrint run\nThe Long Tide\t129 x 198\t304\t110\t8,000"
+
+var is_open = false
+var text = ""
+var has_headings = false
+var contents: List<Content> = []
+var replaces_all = false
+
+live sheet = Sheet(@text)
+live lines = @sheet.lines(@has_headings, @contents)
+live coming = arrivals.match_up(if @replaces_all { [] } else { desk.titles }, @lines)
+live added = @coming.count(it => it.is_new)
+
+pub fn open(pasted_text: Str) {
+  (@is_open, @text, @has_headings, @contents, @replaces_all) = (true, "", false, [], false)
+  set_text(pasted_text)
+}
+
+// To correct a cell doesn't lose the columns that have been set. Another list gets new guesses.
+fn set_text(typed: Str) {
+  first_row = copy @sheet.rows.first()
+  @text = typed
+  if @sheet.rows.first() != first_row { set_has_headings(@sheet.seems_to_have_headings()) }
+}
+
+fn set_has_headings(is_so: Bool) {
+  @has_headings = is_so
+  @contents = @sheet.guess_contents(is_so)
+}
+
+// A field comes from one column, so any other that had it is now skipped.
+fn assign(column: Int, content: Content) {
+  for edit other in @contents {
+    if other.overlaps(content) { other = :skip }
+  }
+
+  @contents[column] = content
+}
+
+action accept() {
+  skip if running
+
+  first = copy @coming.first() else return
+  (new_count, updated_count) = (@added, @coming.size - @added)
+  desk.take_in(@lines, @replaces_all)
+  @is_open = false
+  toasts.show(
+    "{new_count.with_noun("title", "titles")} added, {updated_count.with_commas()} updated."
+  )
+  first_id = if first.is_new {
+    desk.titles[desk.titles.size - new_count].id
+  } else {
+    first.title.id
+  }
+
+  await title_grid.show_title(first_id)
+}
+
+pub view PasteDialog() {
+  if @is_open {
+    // A click outside doesn't close it, since that would lose the columns as they've been set.
+    <dialog.AlertDialog class="wide-dialog" aria-label="Paste titles" on.close={@is_open = false}>
+      <h2>"Paste titles"</h2>
+      <label>
+        "Rows from a spreadsheet, or CSV"
+        <textarea
+          class="pasted"
+          autofocus
+          wrap="off"
+          spellcheck="false"
+          placeholder={example}
+          value={@text}
+          on.input={set_text(value)}
+        ></textarea>
+      </label>
+      if @sheet.rows.is_empty() {
+        <p class="muted">
+          "Headings are optional, and units such as “6 x 9 in” and “0.1 mm” are understood. "
+          "A title that's already in the grid is updated, and keeps whatever the list leaves blank."
+        </p>
+      } else {
+        <Columns/>
+        <Preview coming={@coming}/>
+      }
+      <Footer/>
+    </dialog.AlertDialog>
+  }
+}
+
+view Columns() {
+  <div class="pasted-columns">
+    for column, content in @contents key column {
+      <label>
+        <small>"{column + 1}. {@sheet.rows[0][column]}"</small>
+        <select
+          aria-label="Column {column + 1}"
+          value={content.label()}
+          on.change={assign(column, Content.labeled(value))}
+        >
+          for choice in Content.choices() key choice.label() {
+            <option value={choice.label()}>{choice.label()}</option>
+          }
+        </select>
+      </label>
+    }
+  </div>
+}
+
+view Footer() {
+  updated = @coming.size - @added
+
+  <footer>
+    <label>
+      <input type="checkbox" checked={@has_headings} on.change={set_has_headings(checked)}/>
+      "The first row has headings"
+    </label>
+    <label>
+      <input type="checkbox" checked={edit @replaces_all}/>"Remove the titles that are there now"
+    </label>
+    <button class="end" on.click={@is_open = false}>"Cancel"</button>
+    <button class="primary" disabled={@coming.is_empty()} on.click={accept()}>
+      if updated == 0 {
+        "Add {@added.with_noun("title", "titles")}"
+      } else if @added == 0 {
+        "Update {updated.with_noun("title", "titles")}"
+      } else {
+        "Add {@added.with_commas()} and update {updated.with_commas()}"
+      }
+    </button>
+  </footer>
+}

@@ -1,0 +1,90 @@
+import test_tabs { css }
+import ./driver { cell, enter, open_with, otter, results, shown, totals }
+import ./fixtures { heron }
+
+with test_tabs
+
+const box = "Rows from a spreadsheet, or CSV"
+
+const schedule =
+  "Title\tSize (cm)\tExtent\tCaliper\tQty\nWren\t13 x 20\t388\t0.1\t1,513\nOtter\t\t\t\t2,401\n"
+
+test "a pasted schedule is previewed, and then adds and updates titles as one step" {
+  tab = open_with([otter])
+  tab.click("Paste titles")
+  expect tab.is_disabled("Add 0 titles")
+  tab.paste(box, schedule)
+  expect tab.texts(css(".preview tbody tr[aria-rowindex]")) == [
+    "New Wren 130 200 388 100 1513 Paperback 2",
+    "Update Otter 190 250 388 120 2401 Paperback 68 4",
+  ]
+  expect shown(tab, 1, :run) == "1,600"
+  tab.click("Add 1 and update 1")
+  expect tab.is_visible("1 title added, 1 updated.") and tab.texts(css("h2")) == ["Wren"]
+  expect results(tab, 2) == "Small | 12 | 126 | 2 | Estimated"
+  expect totals(tab) == ["Titles 2", "Books 3,914", "Floor spaces 6"]
+  tab.click("Undo")
+  expect totals(tab) == ["Titles 1", "Books 1,600", "Floor spaces 2"]
+}
+
+test "pasting the same list twice doesn't double it, and a measurement outlasts it" {
+  tab = open_with([])
+  tab.paste(css("h1"), schedule)
+  tab.click("Add 2 titles")
+  enter(tab, 1, :thickness, "25")
+  tab.paste(css("h1"), schedule)
+  tab.click("Update 2 titles")
+  expect shown(tab, 1, :thickness) == "25.0" and totals(tab).has("Titles 2")
+}
+
+test "a list that the grid has no room for opens the dialog, and one that fits goes in" {
+  tab = open_with([heron, otter])
+  tab.click(cell(2, :name))
+  tab.paste(css(":focus"), "Auk\t130\t200\nTern\t140\t210")
+  expect tab.value(box) == "Auk\t130\t200\nTern\t140\t210"
+  tab.click("Cancel")
+  expect shown(tab, 2, :name) == "Otter"
+  tab.click(cell(1, :name))
+  tab.paste(css(":focus"), "Auk\t130\t200\nTern\t140\t210")
+  expect tab.count(css("dialog")) == 0 and shown(tab, 2, :name) == "Tern"
+}
+
+test "a list with headings that's pasted on the grid goes only to the dialog" {
+  tab = open_with([heron, otter, heron, heron])
+  tab.click(cell(1, :name))
+  tab.paste(css(":focus"), schedule)
+  expect shown(tab, 1, :name) == "Heron"
+  tab.click("Add 1 and update 1")
+  expect not tab.has_text(css(".sheet"), "Nothing was")
+  tab.paste(css(":focus"), "1\n2")
+  expect tab.has_text(css(".sheet"), "Nothing was")
+}
+
+test "a cell that can't be used is named, and a column that was guessed wrong can be set" {
+  tab = open_with([heron])
+  tab.paste(css("h1"), "Wren\t130\t200\t388\t15000\t100")
+  expect tab.texts(css("dialog .notice span")) == ["Wren, Paper µm: “15000”"]
+  tab.type("Column 5", "Print run")
+  expect tab.value("Column 6") == "Leave out" and tab.count(css("dialog .notice")) == 0
+  tab.type("Column 6", "Paper µm")
+  tab.press_in(box, "ctrl+end")
+  tab.press("enter")
+  tab.press("x")
+  expect tab.value("Column 5") == "Print run" and tab.is_visible("Add 2 titles")
+  tab.press("backspace")
+  tab.click("Remove the titles that are there now")
+  tab.click("Add 1 title")
+  expect totals(tab) == ["Titles 1", "Books 15,000", "Floor spaces 10"]
+}
+
+test "headings that aren't known can be marked, and a dialog that's left starts afresh" {
+  tab = open_with([heron])
+  tab.paste(css("h1"), "Titel\tBreite\tHöhe\nZaunkönig\t130\t200")
+  expect tab.is_visible("Add 2 titles")
+  tab.click("The first row has headings")
+  expect tab.is_visible("Add 1 title")
+  tab.click("Remove the titles that are there now")
+  tab.press("escape")
+  tab.click("Paste titles")
+  expect tab.value(box) == "" and not tab.is_checked("Remove the titles that are there now")
+}
