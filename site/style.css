@@ -119,3 +119,14 @@
 .preview { max-height: 13rem; font-size: 0.8rem }
 .preview :is(th, td) { height: 1.9rem; padding: 0 0.45rem; font-size: inherit }
 .preview thead th, .preview thead th * { white-space: normal; font-size: 0.75rem; line-height: 1.15 }
+
+.warehouse { width: 48rem }
+.warehouse section { display: grid; grid-template-columns: minmax(0, 1fr); gap: 0.35rem }
+.warehouse header { display: flex; flex-wrap: wrap; align-items: center; gap: 0.25rem; margin: 0 }
+.warehouse :is(h3, p) { margin: 0; max-width: none }
+.warehouse .muted { font-size: 0.84rem }
+.stocked { max-height: 15rem }
+.stocked :is(th, td) { padding-inline: 0.5rem }
+.pallet-fields { display: grid; grid-template-columns: repeat(auto-fit, minmax(7rem, 1fr)); gap: 0.5rem }
+.pallet-fields label { font-size: 0.78rem }
+.pallet-fields input { width: 100% }

@@ -1,30 +1,12 @@
 import extra/panes { Pane, Panes }
-import widgets/shortcuts { Command }
 import widgets/toasts
 import widgets/tooltips
 import ./desk
 import ./detail { Detail }
+import ./keys
 import ./paste_dialog { PasteDialog }
 import ./title_grid { TitleGrid }
 import ./toolbar { Toolbar }
-
-type Shortcut = undo | redo
-
-const commands = [
-  Command { id: Shortcut.undo, label: "Undo", keys: "mod+z" },
-  Command { id: Shortcut.redo, label: "Redo", keys: "mod+shift+z" },
-  Command { id: Shortcut.redo, label: "Redo", keys: "mod+y" },
-]
-
-var listener = shortcuts.Listener()
-
-fn press(event: KeyEvent) {
-  shortcut = @listener.press(event, commands) else return
-  match shortcut {
-    :undo => desk.undo()
-    :redo => desk.redo()
-  }
-}
 
 fn paste(event: TextEvent) {
   if event.in_text_field or event.text.is_blank() { return }
@@ -50,7 +32,12 @@ task follow_screen_size {
 }
 
 view Page() {
-  <div class="app" class.is-small={@is_small} on.keydown={press(event)} on.paste={paste(event)}>
+  <div
+    class="app"
+    class.is-small={@is_small}
+    on.keydown={keys.press(event)}
+    on.paste={paste(event)}
+  >
     <header class="masthead">
       <img src="/icon.svg" alt="" width="40" height="40"/>
       <hgroup>

@@ -7,6 +7,7 @@ import ./plan { Entry, Plan }
 import ./proposal { Choice }
 import ./sample
 import ./title { Title }
+import ./warehouse { Carton, Pallet }
 
 var history = History<Plan>.new(max_steps: 100)
 
@@ -58,3 +59,13 @@ pub fn take_in(lines: [List<Cell>], replaces_all: Bool) {
     it.take_in(lines)
   })
 }
+
+pub fn set_pallet(pallet: Pallet) { change(it => it.set_pallet(pallet)) }
+
+pub fn add_carton(carton: Carton) { change(it => it.add_carton(carton)) }
+
+pub fn update_cartons(changed: [Carton]) {
+  change(it => for carton in changed { it.update_carton(carton) })
+}
+
+pub fn remove_carton(id: Int) { change(it => it.remove_carton(id)) }

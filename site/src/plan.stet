@@ -5,7 +5,7 @@ import ./pasted { Cell }
 import ./entry { Field }
 import ./proposal { Choice }
 import ./title { Title }
-import ./warehouse { Warehouse }
+import ./warehouse { Carton, Pallet, Warehouse }
 
 pub type Plan {
   pub readonly titles: List<Title> = [],
@@ -65,3 +65,24 @@ pub fn Plan.take_in(edit self, lines: [List<Cell>]) {
 }
 
 pub fn Plan.remove_all(edit self) { @titles.clear() }
+
+pub fn Plan.set_pallet(edit self, pallet: Pallet) { @warehouse.pallet = pallet }
+
+// Adds a carton at the end, under a new id.
+pub fn Plan.add_carton(edit self, take added: Carton) {
+  last_id = @warehouse.cartons.map(it => it.id).max() else 0
+  @warehouse.cartons.push(Carton { ..added, id: last_id + 1 })
+}
+
+pub fn Plan.update_carton(edit self, take changed: Carton) {
+  at = @warehouse.cartons.find_where(it => it.id == changed.id) else return
+  @warehouse.cartons[at] = changed
+}
+
+// Titles forget that they chose it, since a later carton may get the same id.
+pub fn Plan.remove_carton(edit self, id: Int) {
+  @warehouse.cartons.retain(it => it.id != id)
+  for edit each in @titles {
+    if each.choice?.carton_id == id { each.choice = none }
+  }
+}

@@ -3,9 +3,11 @@ import ./book { Binding, CoverSide, Gsm, Microns, Pages }
 import ./plan { Plan }
 import ./print_run { PrintRun }
 import ./title { Title }
-import ./warehouse { Carton, CartonGrams, CartonHeight, CartonLimit, CartonSide, Pallet, Warehouse }
+import ./warehouse {
+  Carton, CartonGrams, CartonHeight, CartonLimit, CartonName, CartonSide, Pallet, Warehouse,
+}
 
-table Stocked | label: Str | length: CartonSide | width: CartonSide | height: CartonHeight
+table Stocked | label: CartonName | length: CartonSide | width: CartonSide | height: CartonHeight
     | grams: CartonGrams | max_kg: CartonLimit {
   small | "Small" | 270 | 205 | 200 | 260 | 12.0
   royal | "Royal" | 325 | 240 | 220 | 340 | 15.0

@@ -5,6 +5,7 @@ import widgets/toasts
 import ./desk
 import ./paste_dialog
 import ./title_grid
+import ./warehouse_dialog { WarehouseDialog }
 
 fn remove_selected() {
   ids = title_grid.selected_ids
@@ -15,6 +16,8 @@ fn remove_selected() {
 }
 
 pub view Toolbar() {
+  var shows_warehouse = false
+
   selected = title_grid.selected_ids.size
 
   <div class="toolbar">
@@ -50,5 +53,9 @@ pub view Toolbar() {
       <data_table.Search table={title_grid.table} label="Find a title"/>
       <data_table.Filter table={title_grid.table} field="status"/>
     </div>
+    <button on.click={@shows_warehouse = true}>
+      <Icon name={icons.warehouse}/>"Cartons and pallet"
+    </button>
   </div>
+  if @shows_warehouse { <WarehouseDialog on.close={@shows_warehouse = false}/> }
 }

@@ -1,7 +1,9 @@
 // The cartons that the warehouse stocks, and the pallet that it loads them on.
+import fields
 import json { Json }
 import ./layer { Area }
 
+pub type CartonName = Text where not it.is_blank(), "can't be blank"
 pub type CartonSide = Int where 50 <= it <= 1500, "must be from 50 to 1,500 mm"
 pub type CartonHeight = Int where 10 <= it <= 1500, "must be from 10 to 1,500 mm"
 pub type Wall = Int where 0 <= it <= 50, "must be from 0 to 50 mm"
@@ -12,7 +14,7 @@ pub type CartonLimit = Kilograms where 0.1 <= it <= 500.0, "must be from 0.1 to 
 // The sizes are those inside. `max_kg` is for the carton and its books together.
 pub data Carton {
   key id: Int,
-  name: Text,
+  name: CartonName,
   length: CartonSide,
   width: CartonSide,
   height: CartonHeight,
@@ -20,6 +22,8 @@ pub data Carton {
   empty_grams: CartonGrams,
   max_kg: CartonLimit,
 }
+
+pub Carton is fields.Fields
 
 pub fn Carton.inside(self) -> Area { Area { length: @length, width: @width } }
 
@@ -36,11 +40,11 @@ pub fn Carton.outside_height(self) -> Int {
   @height + 4 * @wall
 }
 
-pub type PalletSide = Int where 300 <= it <= 3000, "must be from 300 to 3,000 mm"
-pub type Deck = Int where 0 <= it <= 500, "must be from 0 to 500 mm"
-pub type PalletKg = Int where 0 <= it <= 200, "must be from 0 to 200 kg"
-pub type HeightLimit = Int where 100 <= it <= 4000, "must be from 100 to 4,000 mm"
-pub type WeightLimit = Int where 10 <= it <= 5000, "must be from 10 to 5,000 kg"
+pub type PalletSide = Int where 300 <= it <= 3000
+pub type Deck = Int where 0 <= it <= 500
+pub type PalletKg = Int where 0 <= it <= 200
+pub type HeightLimit = Int where 100 <= it <= 4000
+pub type WeightLimit = Int where 10 <= it <= 5000
 
 // `deck` is the empty pallet's height. Both limits are for the pallet and its load together.
 pub data Pallet {

@@ -1,7 +1,7 @@
 // The sentences that describe a packing.
 import ./filling { FullCarton }
 import ./loading { Load }
-import ./outcome { Outcome }
+import ./outcome { Outcome, Totals }
 import ./print_run { Split }
 
 // To a tenth of a kilogram. It rounds up, as a check against a limit should.
@@ -53,4 +53,10 @@ pub fn describe_floor(split: Split) -> Text {
   if split.floor_spaces == 0 { return "Nothing to store" }
   if split.floor_spaces == split.full_pallets { return "{full}, and nothing over" }
   if split.full_pallets == 0 { "1 part pallet" } else { "{full} and 1 part pallet" }
+}
+
+pub fn describe_totals(totals: Totals) -> Text {
+  needed = "The titles need {totals.floor_spaces.with_noun("floor space", "floor spaces")}"
+  if totals.uncounted == 0 { return "{needed}." }
+  "{needed}, apart from {totals.uncounted.with_commas()} that can't be counted."
 }

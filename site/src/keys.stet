@@ -1,0 +1,21 @@
+// The page's keyboard shortcuts.
+import widgets/shortcuts { Command }
+import ./desk
+
+type Shortcut = undo | redo
+
+const commands = [
+  Command { id: Shortcut.undo, label: "Undo", keys: "mod+z" },
+  Command { id: Shortcut.redo, label: "Redo", keys: "mod+shift+z" },
+  Command { id: Shortcut.redo, label: "Redo", keys: "mod+y" },
+]
+
+var listener = shortcuts.Listener()
+
+pub fn press(event: KeyEvent) {
+  shortcut = @listener.press(event, commands) else return
+  match shortcut {
+    :undo => desk.undo()
+    :redo => desk.redo()
+  }
+}

@@ -1,0 +1,89 @@
+// The fields for the pallet's size and limits.
+import widgets/toasts
+import ./amounts
+import ./desk
+import ./warehouse { Deck, HeightLimit, Pallet, PalletKg, PalletSide, WeightLimit }
+
+table Standard | label: Str | length: PalletSide | width: PalletSide {
+  euro         | "Euro"     | 1200               | 800
+  industrial   | "UK"       | 1200               | 1000
+  american     | "US"       | 1219               | 1016
+}
+
+table Setting | label: Str          | range: Str {
+  length      | "Length (mm)"       | "300 to 3,000"
+  width       | "Width (mm)"        | "300 to 3,000"
+  deck        | "Empty height (mm)" | "0 to 500"
+  empty_kg    | "Empty weight (kg)" | "0 to 200"
+  max_height  | "Height limit (mm)" | "100 to 4,000"
+  max_kg      | "Weight limit (kg)" | "10 to 5,000"
+}
+
+fn Setting.number_in(self, pallet: Pallet) -> Int {
+  match self {
+    :length => pallet.length
+    :width => pallet.width
+    :deck => pallet.deck
+    :empty_kg => pallet.empty_kg
+    :max_height => pallet.max_height
+    :max_kg => pallet.max_kg
+  }
+}
+
+// The pallet with this setting changed, or none if the text isn't a number in its range.
+fn Setting.changed(self, pallet: Pallet, text: Str) -> Pallet? {
+  number = try amounts.read_count(text)
+  match self {
+    :length => Pallet { ..pallet, length: try PalletSide.of(number) }
+    :width => Pallet { ..pallet, width: try PalletSide.of(number) }
+    :deck => Pallet { ..pallet, deck: try Deck.of(number) }
+    :empty_kg => Pallet { ..pallet, empty_kg: try PalletKg.of(number) }
+    :max_height => Pallet { ..pallet, max_height: try HeightLimit.of(number) }
+    :max_kg => Pallet { ..pallet, max_kg: try WeightLimit.of(number) }
+  }
+}
+
+live pallet = desk.stock.pallet
+
+fn enter(setting: Setting, text: Str) {
+  if setting.changed(@pallet, text) is some(changed) { return desk.set_pallet(changed) }
+  kept = setting.number_in(@pallet).with_commas()
+  toasts.show(
+    "{setting.label} must be a whole number from {setting.range}, so it stays at {kept}.",
+    kind: :error,
+  )
+}
+
+pub view PalletFields() {
+  <section>
+    <header>
+      <h3>"Pallet"</h3>
+      <div class="segmented end" role="group" aria-label="Standard sizes">
+        for size in Standard.all {
+          <button
+            class="small"
+            aria-pressed={(size.length, size.width) == (@pallet.length, @pallet.width)}
+            on.click={desk.set_pallet(Pallet { ..@pallet, length: size.length, width: size.width })}
+          >
+            {size.label}
+          </button>
+        }
+      </div>
+    </header>
+    <p class="muted">
+      "Both limits are for the pallet and its load together. Each pallet takes one floor space."
+    </p>
+    <div class="pallet-fields">
+      for setting in Setting.all {
+        <label>
+          {setting.label}
+          <input
+            inputmode="numeric"
+            value="{setting.number_in(@pallet)}"
+            on.change={enter(setting, value)}
+          />
+        </label>
+      }
+    </div>
+  </section>
+}

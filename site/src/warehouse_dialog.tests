@@ -1,0 +1,97 @@
+import test_tabs { BrowserTab, css }
+import ./driver { open_with, otter, results }
+import ./fixtures { heron }
+import ./proposal { Choice }
+import ./title { Title }
+
+with test_tabs
+
+fn carton_cell(row: Int, column: Int) -> Text {
+  css(".stocked tbody tr[aria-rowindex='{row + 1}'] > :nth-child({column})")
+}
+
+fn edit_carton(tab: BrowserTab, row: Int, column: Int, text: Str) {
+  tab.double_click(carton_cell(row, column))
+  tab.type(css(".stocked input"), text)
+  tab.press("enter")
+}
+
+test "a pallet's limits and size repack every title" {
+  tab = open_with([otter])
+  tab.click("Cartons and pallet")
+  tab.type("Height limit (mm)", "1,249")
+  tab.click("Euro")
+
+  // Four layers of eight cartons of 16 books make 512.
+  expect tab.texts(css("dialog footer p")) == ["The titles need 4 floor spaces."]
+  expect tab.value("Width (mm)") == "800"
+  tab.type("Weight limit (kg)", "300")
+  tab.click("Done")
+
+  // A carton weighs 10,996 g, so 275 kg allows 25 of them, which is 4 layers of 6.
+  expect results(tab, 1) == "Box | 16 | 24 | 5 | Estimated"
+}
+
+test "each of the pallet's fields is saved as itself" {
+  tab = open_with([])
+  labels = [
+    "Length (mm)", "Width (mm)", "Empty height (mm)", "Empty weight (kg)", "Height limit (mm)",
+    "Weight limit (kg)",
+  ]
+  numbers = ["1100", "900", "120", "18", "1600", "750"]
+  tab.click("Cartons and pallet")
+  for i, label in labels { tab.type(label, numbers[i]) }
+  tab.click("Done")
+  tab.reload()
+  tab.click("Cartons and pallet")
+  expect labels.map(label => tab.value(label)).join(" ") == numbers.join(" ")
+}
+
+test "a number that's out of range changes nothing" {
+  tab = open_with([otter])
+  tab.click("Cartons and pallet")
+  tab.type("Length (mm)", "12")
+  tab.click(carton_cell(1, 2))
+  expect tab.is_visible(
+    "Length (mm) must be a whole number from 300 to 3,000, so it stays at 1,200."
+  )
+  expect tab.value("Length (mm)") == "1200"
+  edit_carton(tab, 1, 2, "39")
+  expect tab.has_text(css("dialog"), "must be from 50 to 1,500 mm")
+  tab.press("escape")
+  tab.click("Done")
+  expect results(tab, 1) == "Box | 16 | 50 | 2 | Estimated" and tab.is_disabled("Undo")
+}
+
+test "a carton's limit can be changed, and undone from inside the dialog" {
+  tab = open_with([otter])
+  tab.click("Cartons and pallet")
+
+  // 14 books and the box come to 9,684 g.
+  edit_carton(tab, 1, 7, "9.7")
+  expect results(tab, 1) == "Box | 14 | 50 | 3 | Estimated"
+  tab.press("ctrl+z")
+  expect results(tab, 1) == "Box | 16 | 50 | 2 | Estimated"
+}
+
+test "a new carton doesn't inherit the choice of one that was removed" {
+  tab = open_with([Title { ..otter, choice: Choice { carton_id: 2 } }])
+  tab.click("Cartons and pallet")
+  tab.click(carton_cell(2, 1))
+  tab.click("Remove Small")
+  tab.click("Add a carton")
+  tab.type(css(".stocked input"), "Spare")
+  tab.click("Done")
+  expect tab.texts(css(".cartons button > :first-child")) == ["Box", "Spare"]
+  expect results(tab, 1) == "Box | 16 | 50 | 2 | Estimated"
+}
+
+test "with no cartons, nothing is counted" {
+  tab = open_with([heron])
+  tab.click("Cartons and pallet")
+  tab.click("Remove Box")
+  tab.click("Remove Small")
+  expect tab.is_disabled("Remove carton")
+  expect tab.texts(css("dialog footer p"))
+    == ["The titles need 0 floor spaces, apart from 1 that can't be counted."]
+}
