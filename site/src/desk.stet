@@ -1,6 +1,7 @@
 // The page's state: the saved plan, its history, and what's worked out from it.
 import storage
 import extra/undo { History }
+import widgets/toasts
 import ./outcome { Outcome }
 import ./pasted { Cell }
 import ./plan { Entry, Plan }
@@ -28,7 +29,19 @@ fn change(make_change: pure fn(edit Plan)) {
   @saved.read_again()
   before = copy @saved.value
   @saved.change(make_change)
-  if @saved.value != before { @history.record(before) }
+  if @saved.value == before { return }
+  warn_of_old_measurements(@saved.value.outdated_since(before))
+  @history.record(before)
+}
+
+fn warn_of_old_measurements(names: [Text]) {
+  first = names.first() else return
+  which = if names.size == 1 { "“{first}”" } else { "{names.size.with_commas()} titles" }
+  toasts.show(
+    "What was measured for {which} still applies. Measure again, or delete it to use the new estimate.",
+    kind: :warning,
+    duration: 10s,
+  )
 }
 
 pub fn undo() {

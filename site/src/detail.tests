@@ -74,3 +74,18 @@ test "a title with no packing says why" {
     == ["Box: the book is too thick.", "Small: the book is too thick."]
   expect tab.count(css(".steps")) == 0
 }
+
+test "a measurement outlasts a new page count, with a warning" {
+  tab = open_with([Title { ..heron, measured_mm: 20.0 }])
+  enter(tab, 1, :run, "100")
+  enter(tab, 1, :gsm, "70")
+  expect tab.count(css(".toast")) == 0
+
+  // The estimate is now 30 mm, of which the measurement is just two thirds.
+  enter(tab, 1, :pages, "588")
+  expect tab.has_text(css(".toast"), "What was measured for “Heron” still applies.")
+  expect tab.count(css(".doubt")) == 0
+  enter(tab, 1, :pages, "590")
+  expect tab.has_text(css(".doubt"), "Check the measured thickness.")
+  expect tab.has_text(css(".detail header"), "20.0 mm thick (measured, in place of ≈30.1)")
+}

@@ -25,6 +25,14 @@ pub view Notices(shown: Outcome) {
     </Notice>
   }
 
+  doubtful = shown.title.doubtful()
+
+  if not doubtful.is_empty() {
+    <Notice class="change doubt">
+      "Check the measured {wording.listed(doubtful)}. A measurement is always used, but this is far from the estimate."
+    </Notice>
+  }
+
   if shown.is_choice_overruled() {
     <Notice class="change">
       "The packing that you chose no longer works, so this takes its place."

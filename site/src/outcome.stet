@@ -56,12 +56,28 @@ fn is_same_packing(first: Load?, second: Load?) -> Bool {
   a.full.carton == b.full.carton
     and a.full.books == b.full.books
     and a.pattern == b.pattern
-    and a.layers == b.layers
+    and a.cartons() == b.cartons()
 }
 
 // Whether a measurement has led to a different packing from the one that the estimates gave.
 pub fn Outcome.is_repacked(self) -> Bool {
   @title.design() is not none and not is_same_packing(@planned, @load)
+}
+
+// A title is flagged exactly when it would be packed in another way without its measurements.
+pub proof fn flags_any_change(title: Title, warehouse: Warehouse) {
+  require title.design() is not none
+
+  spec actual = work_out(title, warehouse)
+  spec unmeasured = work_out(Title { ..title, measured_mm: none, measured_grams: none }, warehouse)
+  claim actual.is_repacked() == match (actual.load, unmeasured.load) {
+    (some(a), some(b)) => a.full.carton != b.full.carton
+      or a.full.books != b.full.books
+      or a.pattern != b.pattern
+      or a.cartons() != b.cartons()
+    (none, none) => false
+    else => true
+  }
 }
 
 pub data Difference { what: Text, before: Text, after: Text }

@@ -73,6 +73,30 @@ pub spec fn Title.is_true_to(self, packed: Book) -> Bool {
     and (@measured_grams is none or @measured_grams == packed.grams)
 }
 
+// The measurements that are under two thirds of their estimates, or over one and a half times them.
+// Such a one may be in the wrong unit, or from before the page count changed.
+pub fn Title.doubtful(self) -> List<Text> {
+  estimate = @estimate() else return []
+  var names = List<Text>()
+  if is_far(@measured_mm?.units, estimate.thickness.units) { names.push("thickness") }
+  if is_far(@measured_grams, estimate.grams) { names.push("weight") }
+  names
+}
+
+fn is_far(measured: Int?, estimate: Int) -> Bool {
+  measured is some(found) and (3 * found < 2 * estimate or 2 * found > 3 * estimate)
+}
+
+// Whether a change has moved an estimate that a measurement hides. That measurement still wins,
+// but it was taken of the book as it used to be.
+pub fn Title.outdates_measurement(self, before: Title) -> Bool {
+  (some(now), some(then)) = (@estimate(), before.estimate()) else return false
+  keeps_thickness = @measured_mm is not none and @measured_mm == before.measured_mm
+  keeps_weight = @measured_grams is not none and @measured_grams == before.measured_grams
+  (keeps_thickness and now.thickness != then.thickness)
+    or (keeps_weight and now.grams != then.grams)
+}
+
 // What still has to be entered before its floor spaces can be counted.
 pub fn Title.missing(self) -> List<Text> {
   needs_estimate = @measured_mm is none or @measured_grams is none
