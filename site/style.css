@@ -52,6 +52,9 @@
 
 .finders { display: flex; gap: 0.25rem; margin-inline-start: auto }
 
+.help { --popover-width: 24rem; font-size: 0.84rem }
+.help p { margin: 0 0 0.5rem }
+
 /* The title grid. Its headings wrap, so that fifteen columns fit on a laptop. */
 
 .sheet { display: flex; flex-direction: column; height: 100% }

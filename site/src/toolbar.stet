@@ -1,8 +1,11 @@
 // The buttons above the grid.
+import browser
 import icons { Icon }
 import extra/data_table
 import widgets/toasts
 import ./desk
+import ./help { Help }
+import ./report
 import ./paste_dialog
 import ./title_grid
 import ./warehouse_dialog { WarehouseDialog }
@@ -56,6 +59,13 @@ pub view Toolbar() {
     <button on.click={@shows_warehouse = true}>
       <Icon name={icons.warehouse}/>"Cartons and pallet"
     </button>
+    <button
+      disabled={desk.titles.is_empty()}
+      on.click={Files.download(File([report.write(desk.outcomes)], "packing-plan.csv"))}
+    >
+      <Icon name={icons.download}/>"Export"
+    </button>
+    <Help/>
   </div>
   if @shows_warehouse { <WarehouseDialog on.close={@shows_warehouse = false}/> }
 }

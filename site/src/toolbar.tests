@@ -76,3 +76,14 @@ test "two tabs share the plan, and neither can undo the other's work" {
 
   expect first.is_disabled("Undo")
 }
+
+test "the export has every title and its results, whatever is searched for" {
+  tab = open_with([heron, Title { ..otter, height: 900 }])
+  tab.type("Find a title", "ott")
+  wait(1s)
+  tab.click("Export")
+  expect tab.downloads()[0].text().lines()[1..] == [
+    "Heron,130,200,388,100,5000,Paperback,56,,,20.0,299,Small,12,4.1,Two blocks,18,7,126,1130,540.1,3,38,8,4,Estimated",
+    "Otter,190,900,388,120,1600,Paperback,68,,,23.9,2359,,,,,,,,,,,,,,Doesn't fit",
+  ]
+}

@@ -1,0 +1,41 @@
+// The plan as a CSV file. It can be pasted back in, and its estimates then stay estimates.
+import csv
+import ./entry { Field, digits }
+import ./outcome { Outcome }
+import ./title { Title }
+import ./wording { kilograms }
+
+pub fn write(outcomes: [Outcome]) -> Text {
+  var writer = csv.Writer.for_people(',', [:words])
+  blank = Outcome { title: Title { id: 0 }, book: none, load: none, split: none, planned: none }
+  writer.write_row(cells(blank).map(cell => cell.0))
+  for each in outcomes { writer.write_row(cells(each).map(cell => cell.1)) }
+
+  // Excel needs this mark to read the file as UTF-8.
+  "\u{feff}{writer.take_text()}"
+}
+
+// Each column's heading, and its text for this title.
+fn cells(shown: Outcome) -> List<(Text, Text)> {
+  (estimate, load, split) = (shown.title.estimate(), shown.load, shown.split)
+  results: List<(Text, Text)> = [
+    ("Estimated thickness mm", estimate?.thickness.text() else ""),
+    ("Estimated weight g", digits(estimate?.grams)),
+    ("Carton", load?.full.carton.name else ""),
+    ("Books per carton", digits(load?.full.books)),
+    ("Carton weight kg", load.map(it => kilograms(it.full.grams())) else ""),
+    ("Pattern", load?.pattern.label else ""),
+    ("Cartons per layer", digits(load?.layer.count)),
+    ("Layers", digits(load?.layers)),
+    ("Cartons per pallet", digits(load?.cartons())),
+    ("Pallet height mm", digits(load?.height())),
+    ("Pallet weight kg", load.map(it => kilograms(it.grams()).replace(",", "")) else ""),
+    ("Full pallets", digits(split?.full_pallets)),
+    ("Spare cartons", digits(split?.spare_cartons)),
+    ("Loose books", digits(split?.loose_books)),
+    ("Floor spaces", digits(split?.floor_spaces)),
+    ("Status", shown.status().label),
+  ]
+
+  Field.all.map(field => (Text(field.label), field.text_in(shown.title))) + results
+}
