@@ -52,6 +52,17 @@
 
 .finders { display: flex; gap: 0.25rem; margin-inline-start: auto }
 
+/* On a phone the buttons keep their words only for a screen reader, and the search has its own row. */
+@media (max-width: 720px) {
+  .toolbar { justify-content: space-between; gap: 0.35rem 0; padding-inline: 0.6rem }
+  .toolbar .words { position: absolute; width: 1px; overflow: hidden; clip-path: inset(50%); white-space: nowrap }
+  .toolbar > button:has(.words) { padding-inline: 0.5rem; background: none }
+  .finders { order: 1; width: 100% }
+  .finders > :first-child { flex: 1; max-width: none }
+  .masthead h1 { font-size: 1.15rem }
+  .totals { width: 100%; justify-content: space-between; column-gap: 0.75rem }
+}
+
 .help { --popover-width: 24rem; font-size: 0.84rem }
 .help p { margin: 0 0 0.5rem }
 
@@ -60,6 +71,7 @@
 .sheet { display: flex; flex-direction: column; height: 100% }
 .sheet > [role="status"] { margin: 0; padding: 0.15rem 1rem; font-size: 0.8rem }
 .sheet.hides-news > [role="status"] { display: none }
+.titles, .preview { width: 100%; margin-inline: 0; padding-inline: 0 }
 .titles { flex: 1; min-height: 0; font-size: 0.84rem }
 .is-small .titles { flex: none; max-height: 55dvh }
 .titles table { width: 100% }
@@ -112,7 +124,7 @@
 .wide-dialog[open] { display: flex; flex-direction: column; gap: 0.75rem }
 .wide-dialog > * { flex: none; margin: 0; max-width: none }
 .wide-dialog h2 { font: 700 1.3rem/1.3 var(--font-heading) }
-.wide-dialog footer { display: flex; flex-wrap: wrap; align-items: center; gap: 0.5rem 1rem }
+.wide-dialog footer { display: flex; flex-wrap: wrap; justify-content: start; align-items: center; gap: 0.5rem 1rem }
 
 .pasted { width: 100%; max-width: none; height: 6.5rem; field-sizing: fixed; font: 0.8rem/1.5 ui-monospace, monospace; tab-size: 16 }
 .pasted-columns { display: grid; grid-template-columns: repeat(auto-fill, minmax(8.5rem, 1fr)); gap: 0.5rem }
@@ -133,3 +145,12 @@
 .pallet-fields { display: grid; grid-template-columns: repeat(auto-fit, minmax(7rem, 1fr)); gap: 0.5rem }
 .pallet-fields label { font-size: 0.78rem }
 .pallet-fields input { width: 100% }
+
+@media print {
+  .app, .halves, .halves > div { display: block; height: auto; overflow: visible }
+  .is-small .titles { max-height: none }
+  .detail { break-inside: avoid }
+  .toolbar, .hint { display: none }
+  .masthead { print-color-adjust: exact }
+  .titles { zoom: 0.55 }
+}

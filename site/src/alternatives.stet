@@ -3,7 +3,7 @@ import ./desk
 import ./drawings { LayerDrawing }
 import ./loading { Load }
 import ./patterns { Pattern }
-import ./proposal { Choice }
+import ./proposal { Choice, Trial }
 
 pub view Cartons(id: Int, load: Load) {
   <div class="cartons" role="group" aria-label="Cartons that were tried">
@@ -13,11 +13,18 @@ pub view Cartons(id: Int, load: Load) {
       <span>"Books per pallet"</span>
     </div>
     for carton in desk.stock.cartons {
-      match proposal.try_carton(load.pallet, carton, load.full.book) {
+      // The carton in use shows the pattern in use, which may not be its best.
+      is_used = carton.id == load.full.carton.id
+      trial = if is_used {
+        Trial.works(load)
+      } else {
+        proposal.try_carton(load.pallet, carton, load.full.book)
+      }
+      match trial {
         :works(other) => <button
           class="plain"
           aria-label="Use {carton.name}: {other.full.books} books per carton, {other.books()} per pallet"
-          aria-pressed={carton.id == load.full.carton.id}
+          aria-pressed={is_used}
           on.click={desk.choose(id, Choice { carton_id: carton.id })}
         >
           <span>{carton.name}</span>

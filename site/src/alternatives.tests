@@ -21,6 +21,7 @@ test "a carton and a pattern can be chosen, for one title, and given up again" {
   expect results(tab, 1) == "Box | 30 | 50 | 4 | Estimated"
   tab.click(css(".patterns button", showing: "Crosswise"))
   tab.reload()
+  expect tab.texts(css("[aria-pressed=true]")) == ["Box 30 1,200", "Crosswise 8 × 5"]
   expect results(tab, 1) == "Box | 30 | 40 | 5 | Estimated"
   expect results(tab, 2) == "Small | 12 | 126 | 4 | Estimated"
     and tab.count(css(".titles .pin")) == 1

@@ -5,6 +5,7 @@ import ./desk
 import ./detail { Detail }
 import ./keys
 import ./paste_dialog { PasteDialog }
+import ./screen
 import ./title_grid { TitleGrid }
 import ./toolbar { Toolbar }
 
@@ -14,27 +15,15 @@ fn paste(event: TextEvent) {
   paste_dialog.open(event.text)
 }
 
-const layout = [
-  Pane { label: "Titles", size: 312, least: 160 },
+live layout = [
+  Pane { label: "Titles", size: screen.grid_height, least: 160 },
   Pane { label: "Packing", least: 120 },
 ]
-
-// On a small screen the whole page scrolls, since two panes would each be too short to use.
-const small_screen = "(max-width: 720px), (max-height: 560px)"
-
-var is_small = Window.matches_media(small_screen)
-
-task follow_screen_size {
-  loop {
-    await Window.wait_for(["resize"])
-    @is_small = Window.matches_media(small_screen)
-  }
-}
 
 view Page() {
   <div
     class="app"
-    class.is-small={@is_small}
+    class.is-small={screen.is_small}
     on.keydown={keys.press(event)}
     on.paste={paste(event)}
   >
@@ -48,11 +37,11 @@ view Page() {
     </header>
     <Toolbar/>
     <main>
-      if @is_small {
+      if screen.is_small {
         <TitleGrid/>
         <CurrentTitle/>
       } else {
-        <Panes panes={layout} is_stacked={true}>
+        <Panes panes={@layout} is_stacked={true} class="halves">
           view pane(index) {
             if index == 0 { <TitleGrid/> } else { <CurrentTitle/> }
           }

@@ -36,6 +36,16 @@ h3 strong { color: var(--primary-text); font-size: 1.5rem }
 
 .gauge { display: flex; flex-wrap: wrap; justify-content: space-between; gap: 0.1rem 0.5rem }
 .gauge > :first-child { color: var(--muted-foreground) }
+/* This is the key to the dashed line in the drawing. */
+.gauge:first-of-type > :first-child::after {
+  content: "";
+  display: inline-block;
+  width: 1.25rem;
+  margin-inline-start: 0.4rem;
+  border-top: 1px dashed var(--destructive);
+  vertical-align: middle;
+}
+
 .bar { width: 100%; height: 4px; border-radius: 2px; background: var(--accent) }
 .bar div { height: 100%; border-radius: inherit; background: var(--primary-text) }
 

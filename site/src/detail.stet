@@ -13,7 +13,7 @@ pub view Detail(shown: Outcome) {
   <section class="detail" tabindex="-1" aria-label="Packing of {shown.title.label()}">
     <header>
       <h2>{shown.title.label()}</h2>
-      <p>{wording.describe_book(shown)}</p>
+      for fact in wording.describe_book(shown) { <p class="fact">{fact}</p> }
       if shown.title.choice is not none {
         <p class="chosen">
           <Icon name={icons.pin}/>

@@ -7,8 +7,8 @@ with test_tabs
 
 test "the current title's figures are spelled out, and add up to its print run" {
   tab = open_with([heron])
-  expect tab.texts(css(".detail header p"))
-    == ["130 × 200 mm · 20.0 mm thick (estimated) · 299 g (estimated)"]
+  expect tab.texts(css(".fact"))
+    == ["130 × 200 mm", "20.0 mm thick (estimated)", "299 g (estimated)"]
   expect tab.texts(css(".detail h3"))
     == ["12 books per carton", "18 cartons per layer", "126 cartons per pallet", "4 floor spaces"]
   expect tab.texts(css(".caption")) == [
@@ -46,10 +46,8 @@ test "a flag says what a measurement changed" {
   tab = open_with([heron])
   expect tab.count(css(".notice")) == 0
   enter(tab, 1, :thickness, "25")
-  expect tab.has_text(
-    css(".detail header"),
-    "25.0 mm thick (measured, in place of ≈20.0) · 299 g (estimated)",
-  )
+  expect tab.texts(css(".fact"))[1..]
+    == ["25.0 mm thick (measured, in place of ≈20.0)", "299 g (estimated)"]
   expect tab.texts(css(".notice span")) == [
     "Carton Small → Box",
     "Books per carton 12 → 24",

@@ -100,7 +100,7 @@ view Columns() {
   <div class="pasted-columns">
     for column, content in @contents key column {
       <label>
-        <small>"{column + 1}. {@sheet.rows[0][column]}"</small>
+        <small>"“{@sheet.rows[0][column]}”"</small>
         <select
           aria-label="Column {column + 1}"
           value={content.label()}

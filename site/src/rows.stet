@@ -39,6 +39,9 @@ pub data Row {
   is_chosen: Bool,
   per_carton: Int?,
   per_pallet: Int?,
+  full_pallets: Int?,
+  spare_cartons: Int?,
+  loose_books: Int?,
   floor_spaces: Int?,
   status: Status,
 }
@@ -66,16 +69,19 @@ pub fn row_for(shown: Outcome) -> Row {
     is_chosen: entered.choice is not none,
     per_carton: shown.load?.full.books,
     per_pallet: shown.load?.cartons(),
+    full_pallets: shown.split?.full_pallets,
+    spare_cartons: shown.split?.spare_cartons,
+    loose_books: shown.split?.loose_books,
     floor_spaces: shown.split?.floor_spaces,
     status: shown.status(),
   }
 }
 
-pub fn columns() -> List<Column> {
+pub fn columns(is_small: Bool = false, is_wide: Bool = false) -> List<Column> {
   bindings = Binding.all.map(it => FilterOption { value: it.name, label: it.label })
   statuses = Status.all.map(it => FilterOption { value: it.name, label: it.label })
   [
-    column("title", "Title", width: 210),
+    column("title", "Title", width: if is_small { 130 } else if is_wide { 300 } else { 210 }),
     number(:width, 58),
     number(:height, 62),
     number(:pages, 62),
@@ -88,6 +94,9 @@ pub fn columns() -> List<Column> {
     column("carton", "Carton", width: 76, cell_class: "result"),
     answer("per_carton", "Books per carton", 76),
     answer("per_pallet", "Cartons per pallet", 76),
+    Column { ..answer("full_pallets", "Full pallets", 72), hidden: not is_wide },
+    Column { ..answer("spare_cartons", "Spare cartons", 72), hidden: not is_wide },
+    Column { ..answer("loose_books", "Loose books", 72), hidden: not is_wide },
     answer("floor_spaces", "Floor spaces", 66),
     column("status", "Status", options: statuses, width: 146, cell_class: "result"),
   ]

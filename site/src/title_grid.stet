@@ -9,11 +9,12 @@ import ./paste_dialog
 import ./pasted
 import ./plan { Entry }
 import ./rows { Row }
+import ./screen
 
 pub live table = data_table.table(
   desk.outcomes.map(rows.row_for),
   row => "{row.id}",
-  rows.columns(),
+  rows.columns(is_small: screen.is_small, is_wide: screen.is_wide),
   is_paged: false,
 )
 

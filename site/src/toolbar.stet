@@ -28,11 +28,13 @@ pub view Toolbar() {
       <Icon name={icons.clipboard_paste}/>"Paste titles"
     </button>
     <button class="ghost" on.click={title_grid.add_title()}>
-      <Icon name={icons.plus}/>"Add a title"
+      <Icon name={icons.plus}/><span class="words">"Add a title"</span>
     </button>
     <button class="ghost" disabled={selected == 0} on.click={remove_selected()}>
       <Icon name={icons.trash_2}/>
-      if selected > 1 { "Remove {selected.with_commas()} titles" } else { "Remove title" }
+      <span class="words">
+        if selected > 1 { "Remove {selected.with_commas()} titles" } else { "Remove title" }
+      </span>
     </button>
     <button
       class="ghost icon"
@@ -57,13 +59,13 @@ pub view Toolbar() {
       <data_table.Filter table={title_grid.table} field="status"/>
     </div>
     <button on.click={@shows_warehouse = true}>
-      <Icon name={icons.warehouse}/>"Cartons and pallet"
+      <Icon name={icons.warehouse}/><span class="words">"Cartons and pallet"</span>
     </button>
     <button
       disabled={desk.titles.is_empty()}
       on.click={Files.download(File([report.write(desk.outcomes)], "packing-plan.csv"))}
     >
-      <Icon name={icons.download}/>"Export"
+      <Icon name={icons.download}/><span class="words">"Export"</span>
     </button>
     <Help/>
   </div>

@@ -16,13 +16,16 @@ pub fn listed(names: [Text]) -> Text {
   if names.size == 1 { last } else { "{names[..names.size - 1].join(", ")} and {last}" }
 }
 
-pub fn describe_book(shown: Outcome) -> Text {
-  book = shown.book else return ""
+pub fn describe_book(shown: Outcome) -> List<Text> {
+  book = shown.book else return []
   estimate = shown.title.estimate()
   thickness = source(shown.title.measured_mm is not none, estimate?.thickness.text())
   weight = source(shown.title.measured_grams is not none, estimate?.grams.with_commas())
-  "{book.width} × {book.height} mm · {book.thickness} mm thick ({thickness})"
-    + " · {book.grams.with_commas()} g ({weight})"
+  [
+    "{book.width} × {book.height} mm",
+    "{book.thickness} mm thick ({thickness})",
+    "{book.grams.with_commas()} g ({weight})",
+  ]
 }
 
 fn source(is_measured: Bool, estimate: Text?) -> Text {
