@@ -31,7 +31,8 @@
 
 .masthead hgroup { flex: 1 1 14rem; gap: 0 }
 .masthead h1 { font-size: 1.3rem; letter-spacing: 0; line-height: 1.2 }
-.masthead p { margin: 0; color: #b7d0cf; font-size: 0.8rem }
+.masthead .notice { width: 100% }
+.masthead hgroup p { margin: 0; color: #b7d0cf; font-size: 0.8rem }
 
 .totals { display: flex; flex-wrap: wrap; gap: 0.25rem 1.75rem; margin: 0 }
 .totals div { text-align: end }
@@ -70,6 +71,7 @@
 
 .sheet { display: flex; flex-direction: column; height: 100% }
 .sheet > [role="status"] { margin: 0; padding: 0.15rem 1rem; font-size: 0.8rem }
+.sheet:has([aria-invalid="true"]) > [role="status"] { color: var(--destructive); font-weight: 600 }
 .sheet.hides-news > [role="status"] { display: none }
 .titles, .preview { width: 100%; margin-inline: 0; padding-inline: 0 }
 .titles { flex: 1; min-height: 0; font-size: 0.84rem }
@@ -96,6 +98,17 @@
 .badge.is-measured { background: var(--success-soft); color: var(--success) }
 .badge:is(.is-repacked, .is-overruled) { background: var(--flag); color: var(--flag-text) }
 .badge:is(.is-no_fit, .is-incomplete) { background: var(--destructive-soft); color: var(--destructive) }
+
+.placeholder {
+  display: grid;
+  place-content: center;
+  max-width: none;
+  min-height: 100%;
+  margin: 0;
+  padding: 2rem 1rem;
+  background: var(--paper);
+  color: var(--muted-foreground);
+}
 
 /* The notices about the current title. */
 

@@ -34,6 +34,11 @@ view Page() {
         <p>"How new titles will pack, and how much floor they'll need"</p>
       </hgroup>
       <Totals/>
+      if desk.is_unreadable {
+        <p class="notice problem" role="alert">
+          "The plan that was saved in this browser can't be read, so these are the sample titles."
+        </p>
+      }
     </header>
     <Toolbar/>
     <main>
@@ -55,7 +60,11 @@ view Page() {
 }
 
 view CurrentTitle() {
-  if title_grid.current is some(shown) { <Detail shown={shown}/> }
+  if title_grid.current is some(shown) {
+    <Detail shown={shown}/>
+  } else {
+    <p class="placeholder">"A title's carton and pallet are drawn here when you pick its row."</p>
+  }
 }
 
 view Totals() {

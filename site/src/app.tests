@@ -1,5 +1,5 @@
-import test_tabs { css, open_tab }
-import ./driver { enter, open_with, results }
+import test_tabs { css, open_blank_tab, open_tab, role }
+import ./driver { enter, open_with, results, shown, totals }
 import ./fixtures { heron }
 
 with test_tabs
@@ -26,4 +26,37 @@ test "the page fits a phone, where a cell can still be edited" {
   expect not tab.overflows_horizontally(css("html"))
   enter(tab, 1, :pages, "488")
   expect tab.texts(css(".run-step h3")) == ["5 floor spaces"]
+}
+
+test "a plan that can't be read is reported, and isn't lost at the next save" {
+  tab = open_blank_tab()
+  tab.store(:local, "plan", "damaged")
+  tab.visit("/")
+  expect tab.has_text(role(:alert), "can't be read")
+  enter(tab, 1, :run, "1")
+  expect tab.stored(:local, "plan.unread") == "damaged" and tab.count(css(".masthead .notice")) == 0
+}
+
+test "an empty plan says what to do, and takes its first title" {
+  tab = open_with([])
+  expect tab.has_text(css(".titles"), "Paste a list anywhere on this page, or add one.")
+  expect tab.count(css(".placeholder")) == 1 and tab.is_disabled("Export")
+  tab.click("Add a title")
+  tab.type(css(".titles input"), "Wren")
+  tab.press("enter")
+  expect shown(tab, 1, :name) == "Wren" and tab.count(css(".placeholder")) == 0
+}
+
+test "a thousand titles can be pasted, and the first of them edited" {
+  set_time_limit(120s)
+  tab = open_with([])
+  tab.paste(css("h1"), List.filled_by(1000, i => "Title {i}\t130\t200\t388\t100\t1513").join("\n"))
+  tab.click("Add 1,000 titles")
+  enter(tab, 1, :run, "1512")
+  expect totals(tab) == ["Titles 1,000", "Books 1,512,999", "Floor spaces 1,999"]
+}
+
+test "random steps never break the page" {
+  set_time_limit(120s)
+  open_tab("/").run_random_steps(80)
 }

@@ -19,6 +19,7 @@ pub live titles = @saved.value.titles
 pub live stock = @saved.value.warehouse
 pub live outcomes = @titles.map(it => outcome.work_out(it, @stock))
 pub live totals = outcome.add_up(@outcomes)
+pub live is_unreadable = @saved.is_unreadable
 pub live can_undo = @history.can_undo()
 pub live can_redo = @history.can_redo()
 
