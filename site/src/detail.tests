@@ -87,3 +87,17 @@ test "a measurement outlasts a new page count, with a warning" {
   expect tab.has_text(css(".doubt"), "Check the measured thickness.")
   expect tab.has_text(css(".detail header"), "20.0 mm thick (measured, in place of ≈30.1)")
 }
+
+test "each gauge is filled to its share of the limit" {
+  tab = open_with([heron])
+  whole = tab.bounding_boxes(css(".bar"))[0].width
+  expect tab.bounding_boxes(css(".bar div")).map(bar => (bar.width * 100.0 / whole).to_fixed(0))
+    == ["90", "54", "27"]
+}
+
+test "a weight is doubted past one and a half times its estimate" {
+  tab = open_with([Title { ..heron, measured_grams: 448 }])
+  expect tab.count(css(".doubt")) == 0
+  enter(tab, 1, :weight, "449")
+  expect tab.has_text(css(".doubt"), "Check the measured weight.")
+}

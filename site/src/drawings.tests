@@ -13,6 +13,11 @@ fn piles(tab: BrowserTab, selector: Str) -> List<Int> {
   })
 }
 
+// Where a flat face's back corner is drawn. That's 0.9 (x - y) across, and 0.42 (x + y) - z down.
+fn back_corner(tab: BrowserTab, selector: Str) -> Text {
+  (tab.attribute(css(selector), "d") else "").cut('L').0.replace("M", "")
+}
+
 test "the layer is drawn carton for carton, in the pallet's millimeters" {
   tab = open_with([otter])
   drawn = List.filled_by(tab.count(css(".layer-step .drawing .carton")), i => {
@@ -51,4 +56,20 @@ test "a huge run says how many pallets aren't drawn, and an empty one draws none
   enter(tab, 1, :run, "0")
   expect tab.count(css(".bay")) == 0
     and tab.texts(css(".run-step .caption")) == ["Nothing to store"]
+}
+
+test "the books are drawn to scale, and the cartons are numbered" {
+  tab = open_with([otter])
+
+  // Eight books of 23.9 mm are 191.2 mm high, and the first stack is 5 and 20 mm from the walls.
+  expect back_corner(tab, ":nth-child(1 of .books) > .top") == "-13.5 -180.7"
+  expect tab.texts(css(".layer-step text")).join(" ") == "1 2 3 4 5 6 7 8 9 10"
+}
+
+test "the height limit is drawn above a load that stops short of it" {
+  tab = open_with([heron])
+  expect back_corner(tab, ".limit") == "0.0 -1250.0"
+
+  // The first carton is 60 and 20 mm from the edges, and the load is 1,130 mm high.
+  expect back_corner(tab, ":nth-child(1 of .column) > .top") == "36.0 -1096.4"
 }

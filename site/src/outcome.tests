@@ -74,3 +74,13 @@ test "a title that lacks nothing is counted, or else doesn't fit" (entered: Titl
   if outcome.status() == :estimated { expect outcome.split is not none }
   expect outcome.is_repacked() == not changes(outcome).is_empty()
 }
+
+test "any title can be worked out in any warehouse" (
+  entered: Title,
+  carton: warehouse.Carton,
+  anywhere: warehouse.Pallet,
+) {
+  outcome = work_out(entered, Warehouse { cartons: [carton], pallet: anywhere })
+  expect add_up([outcome]).uncounted == (if outcome.split is none { 1 } else { 0 })
+  if outcome.load is some(load) { expect 0 <= load.full.percent_full() <= 100 }
+}

@@ -87,3 +87,19 @@ test "a binding is picked from a list" {
   enter(tab, 1, :binding, "Hardback")
   expect shown(tab, 1, :binding) == "Hardback" and shown(tab, 1, :thickness) == "≈25.4"
 }
+
+test "the paper's weight is estimated from its thickness until it's given" {
+  tab = open_with([otter])
+  enter(tab, 1, :gsm, "")
+
+  // 0.0475 m² of 194 × 96 + 600 g/m² is 913.1 g.
+  expect (shown(tab, 1, :gsm), shown(tab, 1, :weight)) == ("≈96", "≈914")
+}
+
+test "a copy of an estimate is blank, so it can't be pasted as a measurement" {
+  tab = open_with([heron])
+  tab.click(cell(1, :gsm))
+  tab.press("shift+right")
+  tab.press("ctrl+c")
+  expect tab.copied()?.trim() == "56"
+}

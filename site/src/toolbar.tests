@@ -87,3 +87,10 @@ test "the export has every title and its results, whatever is searched for" {
     "Otter,190,900,388,120,1600,Paperback,68,,,23.9,2359,,,,,,,,,,,,,,Doesn't fit",
   ]
 }
+
+test "the status filter finds the titles whose packing changed" {
+  tab = open_with([otter, Title { ..heron, measured_mm: 25.0 }])
+  tab.click(css(".finders button", showing: "Status"))
+  tab.click("Packing changed")
+  expect names(tab) == ["Heron"]
+}
