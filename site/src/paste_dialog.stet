@@ -3,8 +3,9 @@ import widgets/dialog
 import widgets/toasts
 import ./arrivals
 import ./desk
+import ./headings { Content }
 import ./paste_preview { Preview }
-import ./pasted { Content, Sheet }
+import ./pasted { Sheet }
 import ./title_grid
 
 const example = "Title\tSize\tPages\tPaper µm\tPrint run\nThe Long Tide\t129 x 198\t304\t110\t8,000"

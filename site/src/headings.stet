@@ -1,0 +1,79 @@
+// What a column of a pasted list can hold, and what its heading says about that.
+import unicode
+import ./amounts { Unit }
+import ./entry { Field }
+
+// A `size` is a width and a height in one cell, as in "129 × 198".
+pub type Content = skip | size | field(Field)
+
+pub fn Content.choices() -> List<Content> {
+  var all = Field.all.map(field => Content.field(field))
+  all.insert(1, :size)
+  all.push(:skip)
+  all
+}
+
+pub fn Content.label(self) -> Str {
+  match self {
+    :skip => "Leave out"
+    :size => "Width × height"
+    :field(field) => field.label
+  }
+}
+
+pub fn Content.labeled(label: Str) -> Content {
+  Content.choices().first_where(it => it.label() == label) else :skip
+}
+
+// Whether both would fill the same field.
+pub fn Content.overlaps(self, other: Content) -> Bool {
+  match (self, other) {
+    (:size, :field(side)) | (:field(side), :size) => side is :width | :height
+    else => self == other and self != :skip
+  }
+}
+
+// The first test that passes decides, so "Paper weight" isn't the book's weight.
+pub fn content_named(heading: Str) -> Content {
+  if mentions(heading, "estimated estimate est carton cartons pallet pallets") { return :skip }
+  if mentions(heading, "gsm g/m² g/m2 grammage") { return :field(:gsm) }
+  if mentions(heading, "paper") and mentions(heading, "weight") { return :field(:gsm) }
+  if mentions(heading, "paper caliper calliper leaf micron microns µm") { return :field(:paper) }
+  if mentions(heading, "thickness spine") { return :field(:thickness) }
+  if mentions(heading, "weight") { return :field(:weight) }
+  if mentions(heading, "size trim dimensions") and not mentions(heading, "width height run") {
+    return :size
+  }
+
+  if mentions(heading, "width") { return :field(:width) }
+  if mentions(heading, "height") { return :field(:height) }
+  if mentions(heading, "pages page extent pp") { return :field(:pages) }
+  if mentions(heading, "run quantity qty copies") { return :field(:run) }
+  if mentions(heading, "binding format") { return :field(:binding) }
+  if mentions(heading, "title") or unicode.name_key(heading) is "name" | "book" {
+    return :field(:title)
+  }
+
+  :skip
+}
+
+fn words_in(heading: Str) -> List<Text> {
+  var spaced = heading.lower_ascii()
+  for mark in ["(", ")", "[", "]", "_", "-", ",", ".", ":"] { spaced = spaced.replace(mark, " ") }
+  spaced.words().list().map(word => Text(word))
+}
+
+pub fn mentions(heading: Str, any_of: Str) -> Bool {
+  words = words_in(heading)
+  any_of.words().list().any(word => words.has(word))
+}
+
+// The unit that ends a heading such as "Width (cm)", or else "".
+pub fn unit_in(heading: Str) -> Text {
+  word = words_in(heading).last() else return ""
+  if Unit.spelled(word, :length) is none and Unit.spelled(word, :weight) is none {
+    ""
+  } else {
+    word
+  }
+}
