@@ -20,6 +20,10 @@ pub fn work_out(title: Title, warehouse: Warehouse) -> Outcome {
       and warehouse.cartons.has(load.full.carton)
   }
 
+  claim if title.choice is none and result.load is some(load) {
+    every other in proposal.loads(warehouse, load.full.book) { other.books() <= load.books() }
+  }
+
   claim (result.split is not none) == (result.load is not none and title.run is not none)
   claim if result.split is some(split) and result.load is some(load) and title.run is some(run) {
     adds_up(split, load, run)
