@@ -57,6 +57,7 @@ pub fn fill(carton: Carton, book: Book) -> FullCarton fails Misfit {
 }
 
 pub fn FullCarton.grams(self) -> Int {
+  claim result == @carton.empty_grams + @stack_sizes().sum() * @book.grams
   claim @books * @book.grams <= result <= @carton.max_kg.units * 100
 
   @carton.empty_grams + @books * @book.grams

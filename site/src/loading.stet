@@ -16,11 +16,26 @@ pub type Load {
   claim @layers >= 1
   claim is_within_limits(@pallet, @full, @layer.count, @layers)
 
-// The limits count the pallet itself, and each carton as well as its books.
-spec fn is_within_limits(pallet: Pallet, full: FullCarton, per_layer: Int, layers: Int) -> Bool {
+// These specs call none of the code that they judge, so that one slip can't change both.
+pub spec fn is_within_limits(
+  pallet: Pallet,
+  full: FullCarton,
+  per_layer: Int,
+  layers: Int,
+) -> Bool {
+  height_of(pallet, full, layers) <= pallet.max_height
+    and grams_of(pallet, full, per_layer, layers) <= pallet.max_kg * 1000
+}
+
+// The pallet itself counts, and so do two boards under each layer of books and two over it.
+spec fn height_of(pallet: Pallet, full: FullCarton, layers: Int) -> Int {
+  pallet.deck + layers * (full.carton.height + 4 * full.carton.wall)
+}
+
+// The pallet itself counts, and so does each carton as well as its books.
+spec fn grams_of(pallet: Pallet, full: FullCarton, per_layer: Int, layers: Int) -> Int {
   carton_grams = full.carton.empty_grams + full.books * full.book.grams
-  pallet.deck + layers * full.carton.outside_height() <= pallet.max_height
-    and pallet.empty_kg * 1000 + layers * (per_layer * carton_grams) <= pallet.max_kg * 1000
+  pallet.empty_kg * 1000 + layers * (per_layer * carton_grams)
 }
 
 pub fn load(pallet: Pallet, full: FullCarton, pattern: Pattern) -> Load fails Misfit {
@@ -41,17 +56,28 @@ pub fn load(pallet: Pallet, full: FullCarton, pattern: Pattern) -> Load fails Mi
   Load { pallet, full, pattern, layer, layers: min(by_height, by_weight) }
 }
 
-pub fn Load.cartons(self) -> Int { @layers * @layer.count }
+// Other claims count with these two, so they have their own.
+pub fn Load.cartons(self) -> Int {
+  claim result == @layers * @layer.places().size
 
-pub fn Load.books(self) -> Int { @cartons() * @full.books }
+  @layers * @layer.count
+}
+
+pub fn Load.books(self) -> Int {
+  claim result == @layers * @layer.places().size * @full.stack_sizes().sum()
+
+  @cartons() * @full.books
+}
 
 pub fn Load.height(self) -> Int {
+  claim result == height_of(@pallet, @full, @layers)
   claim @pallet.deck < result <= @pallet.max_height
 
   @pallet.deck + @layers * @full.carton.outside_height()
 }
 
 pub fn Load.grams(self) -> Int {
+  claim result == grams_of(@pallet, @full, @layer.count, @layers)
   claim @pallet.empty_kg * 1000 < result <= @pallet.max_kg * 1000
 
   @pallet.empty_kg * 1000 + @layers * (@layer.count * @full.grams())

@@ -25,3 +25,11 @@ test "a pallet says why it can't take a carton" {
   expect load(Pallet { ..pallet, max_kg: 10 }, full, :lengthwise) fails Misfit.layer_too_heavy
   expect load(Pallet { ..pallet, max_height: 370, max_kg: 111 }, full, :lengthwise).layers == 1
 }
+
+test "each layer is taller than its books' room by two boards below and two above" {
+  // With 20 mm boards a carton is 280 mm high, so a fourth layer would reach 1,270 mm.
+  thick = fill(warehouse.Carton { ..box, wall: 20 }, novel)
+  loaded = load(Pallet { ..pallet, max_height: 1269 }, thick, :lengthwise)
+  expect loaded.layers == 3 and loaded.height() == 990
+  expect load(Pallet { ..pallet, max_height: 1270 }, thick, :lengthwise).height() == 1270
+}

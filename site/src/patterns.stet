@@ -1,6 +1,6 @@
 // The simple ways to arrange a layer, which a person can stack by hand from one picture.
 import json { Json }
-import ./layer { Area, Block, Layer }
+import ./layer { Area, Block, Layer, Place }
 
 // They're listed from the simplest, which is the one that wins a tie.
 pub table Pattern | label: Str {
@@ -37,6 +37,8 @@ pub fn fullest(floor: Area, item: Area) -> Layer? {
 }
 
 pub fn fits(item: Area, floor: Area) -> Bool {
+  claim result == Place { left: 0, top: 0, right: item.length, bottom: item.width }.is_on(floor)
+
   item.length <= floor.length and item.width <= floor.width
 }
 

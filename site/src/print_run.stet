@@ -5,7 +5,12 @@ pub type PrintRun = Int where 0 <= it <= 100_000_000, "must be from 0 to 100,000
 pub data Split { full_pallets: Int, spare_cartons: Int, loose_books: Int, floor_spaces: Int }
 
 // The cartons on the part pallet. Any loose books go in one of their own.
-pub fn Split.part_cartons(self) -> Int { @spare_cartons + min(@loose_books, 1) }
+pub fn Split.part_cartons(self) -> Int {
+  claim if @loose_books == 0 { result == @spare_cartons }
+  claim if @loose_books > 0 { result == @spare_cartons + 1 }
+
+  @spare_cartons + min(@loose_books, 1)
+}
 
 // What's left after the full pallets shares one more, with the loose books in a carton of their
 // own.

@@ -35,7 +35,7 @@ pub fn Carton.outside(self) -> Area {
 
 // The flaps overlap, so the top and the bottom are each two boards thick.
 pub fn Carton.outside_height(self) -> Int {
-  claim result >= @wall + @height + @wall
+  claim result == 2 * @wall + @height + 2 * @wall
 
   @height + 4 * @wall
 }
