@@ -48,12 +48,19 @@ pub fn usual_gsm(microns: Microns) -> Gsm { (microns * 8).ceil_div(10) }
 
 pub fn Design.paper_gsm(self) -> Gsm {
   claim if @gsm is some(given) { result == given }
+  claim if @gsm is none { 0 <= 10 * result - 8 * @microns < 10 }
 
   @gsm else usual_gsm(@microns)
 }
 
 pub fn Design.estimate(self) -> Book {
   claim result.width == @width and result.height == @height
+
+  // They're the leaves and the covers, rounded up to a tenth of a millimeter and to a gram.
+  claim 0 <= result.thickness.units * 100 - (@leaves() * @microns + @binding.cover_microns) < 100
+  claim 0
+    <= result.grams * 1_000_000 - @width * @height * (@leaves() * @paper_gsm() + @binding.cover_gsm)
+    < 1_000_000
 
   // A book is never taken to be thinner or lighter than its paper alone.
   claim 2 * result.thickness.units * 100 > @pages * @microns

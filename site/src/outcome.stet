@@ -11,6 +11,14 @@ pub data Outcome { title: Title, book: Book?, load: Load?, split: Split?, planne
 
 pub fn work_out(title: Title, warehouse: Warehouse) -> Outcome {
   claim result.title == title
+  claim result.book == title.book()
+
+  // A title gets a load whenever there is one for its book, and it's the one that was proposed.
+  claim (result.load is not none)
+    == (title.book() is some(own) and not proposal.loads(warehouse, own).is_empty())
+  claim if title.book() is some(own) {
+    result.load == proposal.propose(warehouse, own, title.choice)
+  }
 
   // The load is of this book as it was measured, in a stocked carton, on the warehouse's pallet.
   claim if result.load is some(load) {

@@ -84,3 +84,14 @@ test "any title can be worked out in any warehouse" (
   expect add_up([outcome]).uncounted == (if outcome.split is none { 1 } else { 0 })
   if outcome.load is some(load) { expect 0 <= load.full.percent_full() <= 100 }
 }
+
+test "whatever wasn't measured comes from the title's own pages, paper and binding" {
+  // 200 leaves of 0.09 mm and the boards are 24 mm, and 0.026 m² of 200 × 72 + 3,600 g/m² is 468 g.
+  bound = Title { ..heron, pages: 400, microns: 90, gsm: none, binding: :hardback }
+  own = Book { width: 130, height: 200, thickness: 24.0, grams: 468 }
+  expect work_out(bound, one_box).load?.full.book == own
+  expect work_out(Title { ..bound, measured_mm: 30.0 }, one_box).load?.full.book
+    == Book { ..own, thickness: 30.0 }
+  expect work_out(Title { ..bound, measured_grams: 400 }, one_box).load?.full.book
+    == Book { ..own, grams: 400 }
+}

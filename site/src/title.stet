@@ -30,7 +30,21 @@ pub fn Title.label(self) -> Text {
 
 pub fn Title.is_measured(self) -> Bool { @measured_mm is not none or @measured_grams is not none }
 
+pub spec fn Title.has_estimate(self) -> Bool {
+  @width is not none and @height is not none and @pages is not none and @microns is not none
+}
+
 pub fn Title.design(self) -> Design? {
+  claim (result is not none) == @has_estimate()
+  claim if result is some(found) {
+    @width == found.width
+      and @height == found.height
+      and @pages == found.pages
+      and @microns == found.microns
+      and @gsm == found.gsm
+      and @binding == found.binding
+  }
+
   Design {
     width: try @width,
     height: try @height,
@@ -65,12 +79,13 @@ pub fn Title.book(self) -> Book? {
   }
 }
 
-// Whether a book has this title's cover, and every measurement that has been taken of it.
+// Whether a book has this title's cover, every measurement that has been taken of it, and this
+// title's own estimate of whatever hasn't been measured.
 pub spec fn Title.is_true_to(self, packed: Book) -> Bool {
   @width == packed.width
     and @height == packed.height
-    and (@measured_mm is none or @measured_mm == packed.thickness)
-    and (@measured_grams is none or @measured_grams == packed.grams)
+    and (if @measured_mm is none { @design()?.estimate().thickness } else { @measured_mm }) == packed.thickness
+    and (if @measured_grams is none { @design()?.estimate().grams } else { @measured_grams }) == packed.grams
 }
 
 // The measurements that are under two thirds of their estimates, or over one and a half times them.
