@@ -43,6 +43,11 @@ pub fn load(pallet: Pallet, full: FullCarton, pattern: Pattern) -> Load fails Mi
     result.pallet == pallet and result.full == full and result.pattern == pattern
   }
 
+  // It's only refused if the pattern has no layer, or if even one layer would break a limit.
+  spec arranged = pattern.arrange(pallet.top(), full.carton.outside())
+  claim succeeds == (arranged is some(one) and is_within_limits(pallet, full, one.count, 1))
+  claim if succeeds { arranged == result.layer }
+
   // Another layer would break a limit.
   claim if succeeds {
     not is_within_limits(pallet, full, result.layer.count, result.layers + 1)

@@ -51,3 +51,23 @@ test "two blocks hold as many as the best straight cut" (a: Large, b: Large, c: 
   expect counts(floor, item)[..3].max() == most
   expect (fullest(floor, item)?.count else 0) == counts(floor, item).max()
 }
+
+// The model tries every size for the lengthwise corners, and gives the others what's left. Two
+// opposite corners meet if each reaches past the middle both ways.
+test "a pinwheel holds as many as its best corners do" (a: Large, b: Large, c: Small, d: Small) {
+  var most = 0
+  for columns in 1..=a / c {
+    for rows in 1..=b / d {
+      (long, wide) = (columns * c, rows * d)
+      (turned_columns, turned_rows) = ((a - long) / d, (b - wide) / c)
+      if turned_columns == 0 or turned_rows == 0 { continue }
+      (right, bottom) = (long + turned_columns * d, wide + turned_rows * c)
+      straight_meet = 2 * long > right and 2 * wide > bottom
+      turned_meet = 2 * long < right and 2 * wide < bottom
+      if straight_meet or turned_meet { continue }
+      most = max(most, 2 * (columns * rows + turned_columns * turned_rows))
+    }
+  }
+
+  expect counts(Area { length: a, width: b }, Area { length: c, width: d })[3] == most
+}

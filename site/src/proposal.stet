@@ -14,8 +14,14 @@ pub type Trial = works(Load) | refused(Misfit)
 
 pub fn try_pattern(pallet: Pallet, carton: Carton, book: Book, pattern: Pattern) -> Trial {
   claim if result is :works(load) {
-    load.pallet == pallet and load.full.carton == carton and load.full.book == book
+    load.pallet == pallet
+      and load.full.carton == carton
+      and load.full.book == book
+      and load.pattern == pattern
   }
+
+  claim (result is :works(_))
+    == (filling.fill(carton, book) returns full and loading.load(pallet, full, pattern) succeeds)
 
   :works(loading.load(pallet, filling.fill(carton, book), pattern)) catch misfit {
     :refused(misfit)
@@ -26,15 +32,40 @@ pub fn try_pattern(pallet: Pallet, carton: Carton, book: Book, pattern: Pattern)
 pub fn loads(warehouse: Warehouse, book: Book) -> List<Load> {
   claim every load in result { is_for(load, warehouse, book) }
 
+  // No stocked carton and no pattern is passed over.
+  claim every carton in warehouse.cartons {
+    every pattern in Pattern.all { is_listed(result, warehouse.pallet, carton, book, pattern) }
+  }
+
   var found = List<Load>()
-  for carton in warehouse.cartons {
+  for at, carton in warehouse.cartons {
+    invariant every done in warehouse.cartons[..at] {
+      every pattern in Pattern.all { is_listed(found, warehouse.pallet, done, book, pattern) }
+    }
+
     full = filling.fill(carton, book) catch _ { continue }
-    for pattern in Pattern.all {
+    spec earlier = found
+    for tried, pattern in Pattern.all {
+      invariant every load in earlier { found.has(load) }
+      invariant every done in Pattern.all[..tried] {
+        is_listed(found, warehouse.pallet, carton, book, done)
+      }
+
       found.push(loading.load(warehouse.pallet, full, pattern) catch _ { continue })
     }
   }
 
   found
+}
+
+spec fn is_listed(
+  found: [Load],
+  pallet: Pallet,
+  carton: Carton,
+  book: Book,
+  pattern: Pattern,
+) -> Bool {
+  if try_pattern(pallet, carton, book, pattern) is :works(load) { found.has(load) } else { true }
 }
 
 pub spec fn is_for(load: Load, warehouse: Warehouse, book: Book) -> Bool {
@@ -50,6 +81,12 @@ pub fn best(candidates: [Load]) -> Load? {
   claim if result is some(found) { candidates.has(found) }
   claim if result is some(found) {
     every other in candidates { other.books() <= found.books() }
+  }
+
+  claim if result is some(found) {
+    every other in candidates {
+      if other.books() == found.books() { other.full.books <= found.full.books }
+    }
   }
 
   var found = try candidates.first()
@@ -68,6 +105,20 @@ pub fn propose(warehouse: Warehouse, book: Book, choice: Choice?) -> Load? {
     every other in loads(warehouse, book) { other.books() <= load.books() }
   }
 
+  // If any load is as the planner chose, so is this one, and none of those has more books.
+  claim if choice is some(wanted) and result is some(load) {
+    every other in loads(warehouse, book) {
+      if wanted.is_met_by(other) { wanted.is_met_by(load) and other.books() <= load.books() }
+    }
+  }
+
+  // A pattern that no longer works doesn't cost the title its chosen carton.
+  claim if choice is some(wanted) and result is some(load) {
+    every other in loads(warehouse, book) {
+      if other.full.carton.id == wanted.carton_id { load.full.carton.id == wanted.carton_id }
+    }
+  }
+
   all = loads(warehouse, book)
   wanted = choice else return best(all)
   in_carton = all.filter(load => load.full.carton.id == wanted.carton_id)
@@ -77,6 +128,10 @@ pub fn propose(warehouse: Warehouse, book: Book, choice: Choice?) -> Load? {
 }
 
 pub fn Choice.is_met_by(self, load: Load) -> Bool {
+  claim result
+    == (self == Choice { carton_id: load.full.carton.id }
+      or self == Choice { carton_id: load.full.carton.id, pattern: load.pattern })
+
   load.full.carton.id == @carton_id and (@pattern is none or @pattern == load.pattern)
 }
 

@@ -77,3 +77,11 @@ test "a proposal matches packing by hand" (tenths: Tenths, grams: Grams, heavy: 
   copy_of = Book { ..novel, thickness: book.Millimeters.units(tenths), grams }
   expect (propose(Warehouse { ..stock, pallet: limits }, copy_of, none)?.books() else 0) == most
 }
+
+test "a pattern that can't be made gives way to the best one in the same carton" {
+  // Only one box fits on this pallet, and only lengthwise. Two small ones would hold more books.
+  narrow = Warehouse { ..stock, pallet: Pallet { ..pallet, length: 420, width: 300 } }
+  expect summary(propose(narrow, novel, none)) == "Small crosswise 12 × 14"
+  expect summary(propose(narrow, novel, Choice { carton_id: 1, pattern: :pinwheel }))
+    == "Box lengthwise 30 × 5"
+}

@@ -84,8 +84,10 @@ pub fn Title.book(self) -> Book? {
 pub spec fn Title.is_true_to(self, packed: Book) -> Bool {
   @width == packed.width
     and @height == packed.height
-    and (if @measured_mm is none { @design()?.estimate().thickness } else { @measured_mm }) == packed.thickness
-    and (if @measured_grams is none { @design()?.estimate().grams } else { @measured_grams }) == packed.grams
+    and (if @measured_mm is none { @design()?.estimate().thickness } else { @measured_mm })
+      == packed.thickness
+    and (if @measured_grams is none { @design()?.estimate().grams } else { @measured_grams })
+      == packed.grams
 }
 
 // The measurements that are under two thirds of their estimates, or over one and a half times them.
