@@ -91,10 +91,12 @@ pub type Layer {
 }
   claim is_layout(@floor, @item, @blocks)
   claim @count >= 1 and @count == @blocks.sum(block => block.count())
+  // No pattern has more than four blocks. This is only here to show that no product overflows.
+  claim @count <= 4 * 4000 * 4000
 
 pub fn Layer.new(floor: Area, item: Area, take blocks: List<Block>) -> Layer {
   proved require is_layout(floor, item, blocks)
-  proved require blocks.size >= 1 and blocks[0].columns >= 1 and blocks[0].rows >= 1
+  proved require 1 <= blocks.size <= 4 and blocks[0].columns >= 1 and blocks[0].rows >= 1
   claim result.floor == floor and result.item == item
 
   Layer { floor, item, count: blocks.sum(block => block.count()), blocks }

@@ -10,6 +10,10 @@ import ./warehouse { Warehouse }
 pub data Outcome { title: Title, book: Book?, load: Load?, split: Split?, planned: Load? }
 
 pub fn work_out(title: Title, warehouse: Warehouse) -> Outcome {
+  // The grid works out every title as it draws, so one that panicked would blank them all.
+  claim never panics
+  claim terminates
+
   claim result.title == title
   claim result.book == title.book()
 

@@ -95,3 +95,39 @@ test "whatever wasn't measured comes from the title's own pages, paper and bindi
   expect work_out(Title { ..bound, measured_grams: 400 }, one_box).load?.full.book
     == Book { ..own, grams: 400 }
 }
+
+test "the largest run of the smallest books is counted exactly" {
+  leaflet = Title {
+    id: 1,
+    width: 30,
+    height: 30,
+    measured_mm: 0.1,
+    measured_grams: 10,
+    run: 100_000_000,
+  }
+
+  crate = warehouse.Carton {
+    ..box,
+    length: 1500,
+    width: 1500,
+    height: 10,
+    wall: 0,
+    empty_grams: 0,
+    max_kg: 500.0,
+  }
+
+  raft = warehouse.Pallet {
+    length: 3000,
+    width: 3000,
+    deck: 0,
+    empty_kg: 0,
+    max_height: 4000,
+    max_kg: 5000,
+  }
+
+  // A crate may carry 50,000 books, and the pallet two layers of four crates.
+  outcome = work_out(leaflet, Warehouse { cartons: [crate], pallet: raft })
+  expect outcome.load?.full.stacks.count == 2500 and outcome.load?.books() == 400_000
+  expect outcome.split
+    == Split { full_pallets: 250, spare_cartons: 0, loose_books: 0, floor_spaces: 250 }
+}
