@@ -80,20 +80,43 @@ pub fn Outcome.is_repacked(self) -> Bool {
   @title.design() is not none and not is_same_packing(@planned, @load)
 }
 
-// A title is flagged exactly when it would be packed in another way without its measurements.
-pub proof fn flags_any_change(title: Title, warehouse: Warehouse) {
-  require title.design() is not none
-
-  spec actual = work_out(title, warehouse)
-  spec unmeasured = work_out(Title { ..title, measured_mm: none, measured_grams: none }, warehouse)
-  claim actual.is_repacked() == match (actual.load, unmeasured.load) {
+// Whether a title has an estimate, and would be packed in another way without its measurements.
+pub spec fn is_changed_by_measuring(title: Title, warehouse: Warehouse) -> Bool {
+  actual = work_out(title, warehouse)
+  unmeasured = work_out(Title { ..title, measured_mm: none, measured_grams: none }, warehouse)
+  title.has_estimate() and match (actual.load, unmeasured.load) {
     (some(a), some(b)) => a.full.carton != b.full.carton
       or a.full.books != b.full.books
       or a.pattern != b.pattern
-      or a.cartons() != b.cartons()
+      or a.layers * a.layer.count != b.layers * b.layer.count
     (none, none) => false
     else => true
   }
+}
+
+// The totals and the panel go by `is_repacked`, and the grid and the export by `status`. Neither
+// depends on whether the title has a print run, or a carton that was chosen by hand.
+pub proof fn flags_any_change(title: Title, warehouse: Warehouse) {
+  spec shown = work_out(title, warehouse)
+  spec is_changed = is_changed_by_measuring(title, warehouse)
+  claim shown.is_repacked() == is_changed
+  claim (shown.status() == :repacked) == (is_changed and shown.load is not none)
+
+  // A book that its measurements leave with no packing at all gets the louder flag.
+  claim if is_changed and shown.load is none { shown.status() == :no_fit }
+}
+
+// A planner can trust a row that has no flag. It's counted, packed as it was chosen, and packed
+// just as it would have been before anything was measured.
+pub proof fn hides_nothing(title: Title, warehouse: Warehouse) {
+  spec shown = work_out(title, warehouse)
+
+  require shown.status() is :measured | :estimated
+
+  claim shown.split is not none and not is_changed_by_measuring(title, warehouse)
+  claim if title.choice is some(choice) { shown.load is some(load) and choice.is_met_by(load) }
+  claim (shown.status() == :estimated)
+    == (title.measured_mm is none and title.measured_grams is none)
 }
 
 pub data Difference { what: Text, before: Text, after: Text }
@@ -139,6 +162,12 @@ pub table Status | label: Str {
 }
 
 pub fn Outcome.status(self) -> Status {
+  claim (result == :no_fit) == (@book is not none and @load is none)
+  claim if result == :incomplete { @split is none }
+  claim if result == :overruled {
+    @title.choice is some(choice) and @load is some(load) and not choice.is_met_by(load)
+  }
+
   if @book is not none and @load is none { return :no_fit }
   if @is_repacked() { return :repacked }
   if @split is none { return :incomplete }

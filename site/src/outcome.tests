@@ -131,3 +131,17 @@ test "the largest run of the smallest books is counted exactly" {
   expect outcome.split
     == Split { full_pallets: 250, spare_cartons: 0, loose_books: 0, floor_spaces: 250 }
 }
+
+test "the flag comes before a missing print run, and before a choice that's followed or overruled" {
+  thicker = Title { ..heron, measured_mm: 25.0 }
+  waiting = work_out(Title { ..thicker, run: none }, stock)
+  expect waiting.status() == :repacked and add_up([waiting]).repacked == 1
+  expect changes(waiting)
+    == ["Carton: Small to Box", "Books per carton: 12 to 24", "Cartons per pallet: 126 to 50"]
+
+  chosen = Title { ..thicker, choice: Choice { carton_id: 2 } }
+  expect work_out(chosen, stock).status() == :repacked
+  expect changes(work_out(chosen, stock)) == ["Books per carton: 12 to 8", "Floor spaces: 4 to 5"]
+  overruled = work_out(Title { ..chosen, measured_mm: 121.0 }, stock)
+  expect overruled.status() == :repacked and overruled.is_choice_overruled()
+}

@@ -17,6 +17,10 @@ pub fn write(outcomes: [Outcome]) -> Text {
 
 // Each column's heading, and its text for this title.
 fn cells(shown: Outcome) -> List<(Text, Text)> {
+  claim result.last() is some((heading, text))
+    and heading == "Status"
+    and text == shown.status().label
+
   (estimate, load, split) = (shown.title.estimate(), shown.load, shown.split)
   results: List<(Text, Text)> = [
     ("Estimated thickness mm", estimate?.thickness.text() else ""),

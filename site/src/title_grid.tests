@@ -1,6 +1,8 @@
 import test_tabs { css, open_tab, role }
 import ./driver { cell, enter, open_with, otter, results, shown, totals }
 import ./fixtures { heron }
+import ./proposal { Choice }
+import ./title { Title }
 
 with test_tabs
 
@@ -102,4 +104,26 @@ test "a copy of an estimate is blank, so it can't be pasted as a measurement" {
   tab.press("shift+right")
   tab.press("ctrl+c")
   expect tab.copied()?.trim() == "56"
+}
+
+test "a flag reaches the grid, the totals, the panel and the export, with a choice or no run" {
+  thicker = Title { ..heron, measured_mm: 25.0 }
+  tab = open_with([
+    Title { ..thicker, choice: Choice { carton_id: 2 } },
+    Title { ..thicker, run: none },
+    Title { ..heron, measured_grams: 1300 },
+    Title { ..heron, measured_mm: 201.0 },
+    Title { ..heron, measured_mm: 19.0, choice: Choice { carton_id: 1 } },
+  ])
+  statuses = ["Packing changed", "Packing changed", "Packing changed", "Doesn't fit", "Measured"]
+  for at, status in statuses {
+    expect shown(tab, at + 1, :status) == status
+    tab.click(cell(at + 1, :name))
+    expect tab.is_visible("Measuring changed the packing.") == (status != "Measured")
+  }
+
+  expect totals(tab)[..2] == ["Not counted 2", "Packing changed 4"]
+  tab.click("Export")
+  lines = tab.downloads()[0].text().lines()
+  expect lines[1..].map(line => Text(line.cut_last(',').1 else "")) == statuses.map(it => Text(it))
 }
