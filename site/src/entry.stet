@@ -29,6 +29,9 @@ pub fn Field.set(self, edit target: Title, text: Str) -> Bool {
   claim self is :thickness or target.measured_mm == old target.measured_mm
   claim self is :weight or target.measured_grams == old target.measured_grams
 
+  claim target.measured_mm == @thickness_after(old target.measured_mm, text)
+  claim target.measured_grams == @weight_after(old target.measured_grams, text)
+
   match self {
     :title => {
       target.name = unicode.trim(text)
@@ -47,6 +50,20 @@ pub fn Field.set(self, edit target: Title, text: Str) -> Bool {
     :thickness => store(edit target.measured_mm, text, read_thickness(text))
     :weight => store(edit target.measured_grams, text, read_weight(text))
   }
+}
+
+// What a measurement is once this text has been entered in this field. In its own field, a value
+// replaces it and a blank clears it. Anything else leaves it.
+pub spec fn Field.thickness_after(self, was: MeasuredThickness?, text: Str) -> MeasuredThickness? {
+  if self is not :thickness { return was }
+  if read_thickness(text) is some(typed) { return typed }
+  if unicode.trim(text).is_empty() { none } else { was }
+}
+
+pub spec fn Field.weight_after(self, was: MeasuredWeight?, text: Str) -> MeasuredWeight? {
+  if self is not :weight { return was }
+  if read_weight(text) is some(typed) { return typed }
+  if unicode.trim(text).is_empty() { none } else { was }
 }
 
 fn store<T: Owned>(edit place: T?, text: Str, take value: T?) -> Bool {

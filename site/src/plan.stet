@@ -15,13 +15,34 @@ pub type Plan {
   // The ids rise, so no two titles share one.
   claim every at in 1..@titles.size { @titles[at - 1].id < @titles[at].id }
   claim every each in @titles { each.id < @next_id }
+  // Any other change keeps every title and its measurements, including one that's added later.
+  // These four have claims of their own.
+  claim every method except [enter, take_in, remove, remove_all] {
+    @titles.size >= old @titles.size and every at, was in old @titles {
+      @titles[at].id == was.id
+        and @titles[at].measured_mm == was.measured_mm
+        and @titles[at].measured_grams == was.measured_grams
+    }
+  }
 
 pub Plan is Json
+
+proof fn ids_differ(titles: [Title]) {
+  require every at in 1..titles.size { titles[at - 1].id < titles[at].id }
+  claim every later in 0..titles.size {
+    every earlier in 0..later { titles[earlier].id < titles[later].id }
+  }
+
+  if titles.size > 1 { ids_differ(titles[..titles.size - 1]) }
+}
 
 pub fn Plan.new(take stock: Warehouse) -> Plan { Plan { warehouse: stock } }
 
 // Adds a title at the end, under a new id.
 pub fn Plan.add(edit self, take added: Title) {
+  claim @titles == old @titles + [Title { ..added, id: old @next_id }]
+  claim @warehouse == old @warehouse
+
   @titles.push(Title { ..added, id: @next_id })
   @next_id += 1
 }
@@ -31,11 +52,29 @@ pub data Entry { id: Int, field: Field, text: Text }
 
 // Nothing changes if the title has gone, or if the text isn't a value of its field.
 pub fn Plan.enter(edit self, typed: Entry) {
+  claim @titles.size == old @titles.size and @warehouse == old @warehouse
+  claim every at, was in old @titles {
+    if was.id == typed.id {
+      @titles[at].id == was.id
+        and @titles[at].measured_mm == typed.field.thickness_after(was.measured_mm, typed.text)
+        and @titles[at].measured_grams == typed.field.weight_after(was.measured_grams, typed.text)
+    } else {
+      @titles[at] == was
+    }
+  }
+
+  proof ids_differ(@titles)
   at = @titles.find_where(it => it.id == typed.id) else return
   _ = typed.field.set(edit @titles[at], typed.text)
 }
 
 pub fn Plan.choose(edit self, id: Int, choice: Choice?) {
+  claim @titles.size == old @titles.size and @warehouse == old @warehouse
+  claim every at, was in old @titles {
+    @titles[at] == if was.id == id { Title { ..was, choice } } else { was }
+  }
+
+  proof ids_differ(@titles)
   at = @titles.find_where(it => it.id == id) else return
   @titles[at].choice = choice
 }
@@ -64,7 +103,11 @@ pub fn Plan.take_in(edit self, lines: [List<Cell>]) {
   }
 }
 
-pub fn Plan.remove_all(edit self) { @titles.clear() }
+pub fn Plan.remove_all(edit self) {
+  claim @titles.is_empty() and @warehouse == old @warehouse
+
+  @titles.clear()
+}
 
 // The names of the titles that have changed since they were measured in an earlier plan.
 pub fn Plan.outdated_since(self, before: Plan) -> List<Text> {
@@ -89,6 +132,12 @@ pub fn Plan.update_carton(edit self, take changed: Carton) {
 
 // Titles forget that they chose it, since a later carton may get the same id.
 pub fn Plan.remove_carton(edit self, id: Int) {
+  claim @warehouse.cartons == (old @warehouse.cartons).filter(it => it.id != id)
+  claim @titles.size == old @titles.size
+  claim every at, was in old @titles {
+    @titles[at] == if was.choice?.carton_id == id { Title { ..was, choice: none } } else { was }
+  }
+
   @warehouse.cartons.retain(it => it.id != id)
   for edit each in @titles {
     if each.choice?.carton_id == id { each.choice = none }

@@ -2,9 +2,16 @@ import json
 import ./fixtures { heron, stock }
 import ./pasted { Sheet }
 
+const weighed = Title { ..heron, measured_mm: 21.0, measured_grams: 310 }
+
+fn plan_with(titles: [Title]) -> Plan {
+  var made = Plan(stock)
+  for each in titles { made.add(each) }
+  made
+}
+
 fn after_pasting(titles: [Title], text: Str) -> List<Title> {
-  var pasted_into = Plan(stock)
-  for each in titles { pasted_into.add(each) }
+  var pasted_into = plan_with(titles)
   sheet = Sheet(text)
   pasted_into.take_in(sheet.lines(true, sheet.guess_contents(true)))
   pasted_into.titles
@@ -28,7 +35,32 @@ test "lines with no title never update one another" {
 }
 
 test "a plan reads back as it was saved" (titles: List<Title>) {
-  var saved = Plan(stock)
-  for each in titles { saved.add(each) }
+  saved = plan_with(titles)
   expect json.try_decode<Plan>(json.encode(saved)) == saved
+}
+
+test "measurements outlast a choice, and the removal of the carton that was chosen" {
+  var changed = plan_with([weighed, weighed])
+  changed.choose(1, Choice { carton_id: 1 })
+  changed.choose(2, Choice { carton_id: 2 })
+  changed.remove_carton(2)
+  expect changed.titles
+    == [Title { ..weighed, choice: Choice { carton_id: 1 } }, Title { ..weighed, id: 2 }]
+}
+
+test "a measurement is replaced or cleared for one title, and a mistyped one is left alone" {
+  var changed = plan_with([weighed, weighed])
+  changed.enter(Entry { id: 2, field: :weight, text: "0.4 kg" })
+  changed.enter(Entry { id: 2, field: :thickness, text: " " })
+  changed.enter(Entry { id: 1, field: :thickness, text: "thick" })
+  expect changed.titles
+    == [weighed, Title { ..weighed, id: 2, measured_mm: none, measured_grams: 400 }]
+}
+
+test "a change to a title or a carton that another tab has removed does nothing" {
+  var changed = plan_with([weighed])
+  changed.enter(Entry { id: 2, field: :weight, text: "" })
+  changed.choose(2, Choice { carton_id: 1 })
+  changed.update_carton(Carton { ..fixtures.box, id: 3, height: 10 })
+  expect changed == plan_with([weighed])
 }
