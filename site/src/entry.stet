@@ -24,6 +24,7 @@ pub table Field | label: Str {
 pub fn Field.set(self, edit target: Title, text: Str) -> Bool {
   claim result or identical(target, old target)
   claim target.id == old target.id
+  claim target.name == if self is :title { unicode.trim(text) } else { old target.name }
 
   // Nothing that's entered in another field touches a measurement.
   claim self is :thickness or target.measured_mm == old target.measured_mm

@@ -105,7 +105,8 @@ fn with_unit(text: Str, unit: Str) -> Text {
   }
 }
 
-pub data Cell { field: Field, text: Text }
+// A blank would clear its field, and a list leaves alone whatever it doesn't give.
+pub data Cell { field: Field, text: Text } where not unicode.trim(text).is_empty()
 
 // The cells of each row that aren't blank or skipped.
 pub fn Sheet.lines(self, has_headings: Bool, contents: [Content]) -> List<List<Cell>> {

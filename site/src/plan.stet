@@ -1,6 +1,6 @@
 // The planner's whole document, which is saved, and undone, as one value.
 import json { Json }
-import ./arrivals
+import ./arrivals { Arrival }
 import ./pasted { Cell }
 import ./entry { Field }
 import ./proposal { Choice }
@@ -94,11 +94,58 @@ pub fn Plan.remove(edit self, ids: Set<Int>) {
 
 // Adds the pasted titles that are new, and updates the others.
 pub fn Plan.take_in(edit self, lines: [List<Cell>]) {
-  for arrival in arrivals.match_up(@titles, lines) {
+  claim @titles.size >= old @titles.size and @warehouse == old @warehouse
+  claim every at, was in old @titles { is_kept_or_updated(was, lines, @titles[at]) }
+
+  // No list erases a measurement, and one that has none doesn't alter any.
+  spec gives_thickness = any cells in lines {
+    any cell in cells { cell.field == :thickness }
+  }
+
+  spec gives_weight = any cells in lines {
+    any cell in cells { cell.field == :weight }
+  }
+
+  claim every at, was in old @titles {
+    (@titles[at].measured_mm == was.measured_mm
+        or (gives_thickness and @titles[at].measured_mm is not none))
+      and (@titles[at].measured_grams == was.measured_grams
+        or (gives_weight and @titles[at].measured_grams is not none))
+  }
+
+  // Each line is saved just as the preview showed it, measurements and all.
+  claim every arrival in arrivals.match_up(old @titles, lines) {
+    has_arrived(arrival, old @titles, @titles)
+  }
+
+  proof ids_differ(@titles)
+  spec before = @titles
+  spec first_new_id = @next_id
+  coming = arrivals.match_up(@titles, lines)
+  for done, arrival in coming {
+    invariant @titles.size >= before.size and @next_id >= first_new_id
+    invariant every at in before.size..@titles.size { @titles[at].id >= first_new_id }
+    invariant every at, was in before { is_kept_or_updated(was, lines, @titles[at]) }
+    invariant every earlier in coming[..done] { has_arrived(earlier, before, @titles) }
+
     if arrival.is_new {
       @add(arrival.title)
     } else if @titles.find_where(it => it.id == arrival.title.id) is some(at) {
       @titles[at] = arrival.title
+    }
+  }
+}
+
+spec fn is_kept_or_updated(was: Title, lines: [List<Cell>], now: Title) -> Bool {
+  now == was or any cells in lines { arrivals.is_update(was, cells, now) }
+}
+
+spec fn has_arrived(arrival: Arrival, before: [Title], now: [Title]) -> Bool {
+  if arrival.is_new {
+    any at in before.size..now.size { now[at] == Title { ..arrival.title, id: now[at].id } }
+  } else {
+    every at, was in before {
+      if was.id == arrival.title.id { now.get(at) == arrival.title }
     }
   }
 }

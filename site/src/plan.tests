@@ -64,3 +64,20 @@ test "a change to a title or a carton that another tab has removed does nothing"
   changed.update_carton(Carton { ..fixtures.box, id: 3, height: 10 })
   expect changed == plan_with([weighed])
 }
+
+test "a list's measurement replaces only its own, and one that can't be read replaces none" {
+  otter = Title { ..weighed, id: 2, name: "Otter" }
+  expect after_pasting([weighed, otter], "Title,Spine,Weight\nOtter,22,heavy\nHeron,,320\nWren,9,")
+    == [
+      Title { ..weighed, measured_grams: 320 },
+      Title { ..otter, measured_mm: 22.0 },
+      Title { id: 3, name: "Wren", measured_mm: 9.0 },
+    ]
+  expect after_pasting([weighed], "Title,Pages\nHeron,100") == [Title { ..weighed, pages: 100 }]
+}
+
+test "a cell that only looks filled erases nothing" {
+  blank = each(" ", "\u{a0}", "\u{feff}", "\" \"", "-")
+  expect after_pasting([weighed], "Title,Size,Spine,Weight\nHeron,{blank},{blank},{blank}")
+    == [weighed]
+}
