@@ -15,6 +15,10 @@ pub type Plan {
   // The ids rise, so no two titles share one.
   claim every at in 1..@titles.size { @titles[at - 1].id < @titles[at].id }
   claim every each in @titles { each.id < @next_id }
+  // A title names its chosen carton by id, so no change gives two cartons the same one.
+  claim every method {
+    if have_own_ids(old @warehouse.cartons) { have_own_ids(@warehouse.cartons) }
+  }
   // Any other change keeps every title and its measurements, including one that's added later.
   // These four have claims of their own.
   claim every method except [enter, take_in, remove, remove_all] {
@@ -26,6 +30,12 @@ pub type Plan {
   }
 
 pub Plan is Json
+
+spec fn have_own_ids(cartons: [Carton]) -> Bool {
+  every later in 0..cartons.size {
+    every earlier in 0..later { cartons[earlier].id != cartons[later].id }
+  }
+}
 
 proof fn ids_differ(titles: [Title]) {
   require every at in 1..titles.size { titles[at - 1].id < titles[at].id }

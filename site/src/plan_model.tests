@@ -1,0 +1,142 @@
+// Takes the same steps on a plan and on a plain list, and compares them after each.
+import json
+import ./book
+import ./entry { Field }
+import ./fixtures { box, stock }
+import ./pasted { Cell }
+import ./plan { Entry, Plan }
+import ./print_run
+import ./proposal { Choice }
+import ./title { Title }
+import ./warehouse { Carton, Warehouse }
+
+// There are few of each, so that steps often meet the same title or carton.
+type Id = Int where 1 <= it <= 4
+type Name = auk | wren
+type Amount = Int where 20 <= it <= 23
+type Typed = blank | mistake | number(Amount)
+type Number = pages | run | thickness | weight
+data Line { name: Name, binding: book.Binding?, cells: List<(Number, Typed)> } where cells.size <= 3
+type Lines = List<Line> where it.size <= 3
+
+type Step =
+  | paste(Lines)
+  | enter(Id, Number, Typed)
+  | choose(Id, Id?)
+  | remove(Id)
+  | add_carton
+  | resize_carton(Id, Amount)
+  | remove_carton(Id)
+  | reload
+
+fn Number.field(self) -> Field { Field.from_name(@name) else panic("each is a field") }
+
+fn Typed.text(self) -> Text {
+  match self {
+    :blank => ""
+    :mistake => "tbc"
+    :number(amount) => "{amount}"
+  }
+}
+
+fn Line.as_cells(self) -> List<Cell> {
+  var cells: List<Cell> = [Cell { field: :title, text: @name.name }]
+  if @binding is some(binding) { cells.push(Cell { field: :binding, text: binding.label }) }
+  for (number, typed) in @cells {
+    if typed is not :blank {
+      cells.push(Cell { field: number.field(), text: typed.text() })
+    }
+  }
+
+  cells
+}
+
+// A plain version of a plan, written from README.md. It reads no text.
+data Model { titles: List<Title> = [], cartons: List<Carton>, next_id: Int = 1 }
+
+fn fill_in(edit target: Title, number: Number, amount: Amount?) {
+  match number {
+    :pages => target.pages = amount.map(it => book.Pages(it))
+    :run => target.run = amount.map(it => print_run.PrintRun(it))
+    :thickness =>
+      target.measured_mm = amount.map(it => book.MeasuredThickness(book.Millimeters.units(it * 10)))
+    :weight => target.measured_grams = amount.map(it => book.MeasuredWeight(it))
+  }
+}
+
+fn Model.paste(edit self, lines: [Line]) {
+  var untouched = @titles.map(it => it.id)
+  for line in lines {
+    found = @titles.find_where(
+      it => untouched.has(it.id)
+        and it.name == line.name.name
+        and (line.binding is none or line.binding == it.binding)
+    )
+    if found is none {
+      @titles.push(Title {
+        id: @next_id,
+        name: line.name.name,
+        binding: line.binding else :paperback,
+      })
+
+      @next_id += 1
+    }
+
+    edit target = @titles[found else @titles.size - 1]
+    untouched.retain(id => id != target.id)
+    for (number, typed) in line.cells {
+      if typed is :number(amount) { fill_in(edit target, number, amount) }
+    }
+  }
+}
+
+test "a plan agrees with a plain list after any steps" (steps: List<Step>) {
+  var real = Plan(stock), model = Model { cartons: stock.cartons }
+  for step in steps {
+    match step {
+      :paste(lines) => {
+        real.take_in(lines.map(line => line.as_cells()))
+        model.paste(lines)
+      }
+      :enter(id, number, typed) => {
+        real.enter(Entry { id, field: number.field(), text: typed.text() })
+        for edit each in model.titles {
+          if each.id == id and typed is :blank { fill_in(edit each, number, none) }
+          if each.id == id and typed is :number(amount) { fill_in(edit each, number, amount) }
+        }
+      }
+      :choose(id, carton) => {
+        choice = carton.map(carton_id => Choice { carton_id })
+        real.choose(id, choice)
+        for edit each in model.titles {
+          if each.id == id { each.choice = choice }
+        }
+      }
+      :remove(id) => {
+        real.remove(Set.of([Int(id)]))
+        model.titles.retain(it => it.id != id)
+      }
+      :add_carton => {
+        real.add_carton(box)
+        model.cartons.push(Carton { ..box, id: (model.cartons.last()?.id else 0) + 1 })
+      }
+      :resize_carton(id, height) => {
+        real.update_carton(Carton { ..box, id, height })
+        for edit each in model.cartons {
+          if each.id == id { each = Carton { ..box, id, height } }
+        }
+      }
+      :remove_carton(id) => {
+        real.remove_carton(id)
+        model.cartons.retain(it => it.id != id)
+        for edit each in model.titles {
+          if each.choice is some(choice) and choice.carton_id == id { each.choice = none }
+        }
+      }
+      :reload => real = json.try_decode<Plan>(json.encode(real)) else panic("it reads back")
+    }
+
+    expect real.titles == model.titles
+    expect real.warehouse == Warehouse { ..stock, cartons: model.cartons }
+  }
+}
