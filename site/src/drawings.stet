@@ -2,6 +2,7 @@
 import ./filling { FullCarton }
 import ./layer { Area, Layer, Place }
 import ./loading { Load }
+import ./part_load
 import ./print_run { Split }
 import ./solids { Solid, level, middle, pile, wall }
 
@@ -159,14 +160,8 @@ pub view FloorDrawing(load: Load, split: Split) {
 
 view PartLoad(load: Load, cartons: Int, space: Place) {
   (deck, each) = (F64(load.pallet.deck), F64(load.full.carton.outside_height()))
-  heights = load.layer.deal(cartons)
 
-  for i, place in load.layer.places() key i {
-    if heights[i] > 0 {
-      <Faces
-        solid={pile(solids.moved(place, space.left, space.top), deck, each, heights[i])}
-        class="part-load"
-      />
-    }
+  for i, spare in part_load.piles(load, cartons, space) key i {
+    <Faces solid={pile(spare.place, deck, each, spare.cartons)} class="part-load"/>
   }
 }

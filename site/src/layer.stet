@@ -47,7 +47,7 @@ fn Block.outline(self) -> Place {
   }
 }
 
-spec fn Place.is_inside(self, outer: Place) -> Bool {
+pub spec fn Place.is_inside(self, outer: Place) -> Bool {
   outer.left <= @left and @right <= outer.right and outer.top <= @top and @bottom <= outer.bottom
 }
 

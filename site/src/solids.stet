@@ -81,6 +81,12 @@ pub fn moved(place: Place, x: Int, y: Int) -> Place {
 
 // Places of one size, from back to front, in about as many rows as there are columns.
 pub fn in_rows(size: Area, count: Int, gap: Int) -> List<Place> {
+  require count >= 0 and gap >= 0
+  claim result.size == count and layer.are_back_to_front(result)
+  claim every place in result {
+    place.right - place.left == size.length and place.bottom - place.top == size.width
+  }
+
   var columns = 1
   while columns * columns < count { columns += 1 }
   first = Place { left: 0, top: 0, right: size.length, bottom: size.width }
