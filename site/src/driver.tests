@@ -4,6 +4,7 @@ import test_tabs { BrowserTab, css, open_blank_tab }
 import ./fixtures { heron, stock }
 import ./plan { Plan }
 import ./title { Title }
+import ./warehouse { Warehouse }
 
 // Its 2 stacks of 8 in the box weigh 16 × 656 + 500 g, and 50 such cartons hold 800 books.
 pub const otter = Title {
@@ -16,8 +17,10 @@ pub const otter = Title {
   run: 1600,
 }
 
-pub fn open_with(titles: [Title]) -> BrowserTab {
-  var saved = Plan(stock)
+pub fn open_with(titles: [Title]) -> BrowserTab { open_in(stock, titles) }
+
+pub fn open_in(warehouse: Warehouse, titles: [Title]) -> BrowserTab {
+  var saved = Plan(warehouse)
   for each in titles { saved.add(each) }
   tab = open_blank_tab()
   tab.store(:local, "plan", json.encode(saved))
