@@ -1,6 +1,8 @@
 import test_tabs { css }
-import ./driver { enter, open_with, otter, results }
-import ./fixtures { heron }
+import ./driver { enter, open_in, open_with, otter, results }
+import ./fixtures { box, heron, pallet }
+import ./title { Title }
+import ./warehouse { Pallet, Warehouse }
 
 with test_tabs
 
@@ -37,4 +39,31 @@ test "a chosen carton gives way when the book outgrows it" {
   expect results(tab, 1) == "Box | 16 | 50 | 2 | Choice overruled"
   expect tab.texts(css(".notice"))
     == ["The packing that you chose no longer works, so this takes its place."]
+}
+
+test "the other cartons and patterns are tried with the book as it was measured" {
+  // At 25 mm the small box takes 8 books. At 1,400 g the box takes 10, and weighs 14.5 kg.
+  tab = open_with([Title { ..heron, measured_mm: 25.0 }])
+  expect tab.texts(css(".cartons button")) == ["Box 24 1,200", "Small 8 1,008"]
+  enter(tab, 1, :weight, "1400")
+
+  // The small box now weighs 11.7 kg, so the pallet may carry 83 of them.
+  expect tab.texts(css(".cartons button")) == ["Box 10 500", "Small 8 640"]
+  expect tab.texts(css(".patterns button"))
+    == ["Lengthwise 16 × 5", "Crosswise 15 × 5", "Two blocks 18 × 4", "Pinwheel 18 × 4"]
+}
+
+test "a pattern that would break a limit or overhang can't be chosen, and says why" {
+  // This pallet may carry 85 kg, which is seven boxes of otters.
+  light = Warehouse { cartons: [box], pallet: Pallet { ..pallet, width: 800, max_kg: 110 } }
+  tab = open_in(light, [otter])
+  expect tab.texts(css(".patterns button"))
+    == ["Lengthwise 6 × 1", "Two blocks 7 × 1", "Pinwheel 6 × 1"]
+  expect tab.texts(css(".patterns .refused")) == ["Crosswise Too heavy"]
+  tab.click("Cartons and pallet")
+  tab.type("Width (mm)", "399")
+  tab.click("Done")
+  expect tab.texts(css(".patterns button")) == ["Lengthwise 3 × 2"]
+  expect tab.texts(css(".patterns .refused"))
+    == ["Crosswise No room", "Two blocks No room", "Pinwheel No room"]
 }

@@ -101,3 +101,14 @@ test "a weight is doubted past one and a half times its estimate" {
   enter(tab, 1, :weight, "449")
   expect tab.has_text(css(".doubt"), "Check the measured weight.")
 }
+
+test "a measured weight is named as one, and with a thickness it's packed without any pages" {
+  tab = open_with([Title { ..heron, measured_grams: 310 }])
+  expect tab.texts(css(".fact"))[1..]
+    == ["20.0 mm thick (estimated)", "310 g (measured, in place of ≈299)"]
+  enter(tab, 1, :thickness, "25")
+  enter(tab, 1, :pages, "")
+  expect tab.texts(css(".fact"))[1..] == ["25.0 mm thick (measured)", "310 g (measured)"]
+  expect tab.texts(css(".detail h3"))
+    == ["24 books per carton", "10 cartons per layer", "50 cartons per pallet", "5 floor spaces"]
+}

@@ -81,3 +81,19 @@ test "a cell that only looks filled erases nothing" {
   expect after_pasting([weighed], "Title,Size,Spine,Weight\nHeron,{blank},{blank},{blank}")
     == [weighed]
 }
+
+test "a measurement is called old when the estimate that it hides has moved, and only then" {
+  before = plan_with([
+    Title { ..heron, name: "Weighed", measured_grams: 310 },
+    Title { ..heron, name: "Gauged", measured_mm: 21.0 },
+    heron,
+  ])
+  (list, names) = each(
+    ("Title,Pages\nWeighed,400\nGauged,400\nHeron,400", "Weighed Gauged"),
+    ("Title,gsm\nWeighed,70\nGauged,70\nHeron,70", "Weighed"),
+    ("Title,Paper\nWeighed,90\nGauged,90\nHeron,90", "Gauged"),
+    ("Title,Run\nWeighed,1\nGauged,1\nHeron,1", ""),
+    ("Title,Pages,Spine,Weight\nWeighed,400,22,320\nGauged,400,22,320", ""),
+  )
+  expect plan_with(after_pasting(before.titles, list)).outdated_since(before).join(" ") == names
+}

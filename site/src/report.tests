@@ -1,6 +1,8 @@
-import ./fixtures { stock }
+import ./fixtures { heron, stock }
 import ./pasted { Sheet }
 import ./plan { Plan }
+import ./print_run
+import ./book
 
 test "a report that's pasted back gives the same titles" (first: Title, second: Title) {
   name = each("Eats, \"Shoots\"", "=1+1", "007", "")
@@ -13,4 +15,63 @@ test "a report that's pasted back gives the same titles" (first: Title, second: 
   expect sheet.seems_to_have_headings()
   rebuilt.take_in(sheet.lines(true, sheet.guess_contents(true)))
   expect rebuilt.titles == titles
+}
+
+// One title's line of the file, by heading.
+fn exported(entered: Title) -> Map<Text, Text> {
+  sheet = Sheet(write([outcome.work_out(entered, stock)]))
+  Map.of(List.filled_by(sheet.width, i => i), i => (sheet.rows[0][i], sheet.rows[1][i]))
+}
+
+test "a measured title is exported as it's packed, with its estimates kept apart" {
+  // 24 books and the box weigh 24 × 310 + 500 = 7,940 g, and a pallet has 1,200 books.
+  line = exported(Title { ..heron, measured_mm: 25.0, measured_grams: 310 })
+  expect line.map((heading, text) => "{heading}: {text}")[8..] == [
+    "Thickness mm: 25.0",
+    "Weight g: 310",
+    "Estimated thickness mm: 20.0",
+    "Estimated weight g: 299",
+    "Carton: Box",
+    "Books per carton: 24",
+    "Carton weight kg: 8.0",
+    "Pattern: Two blocks",
+    "Cartons per layer: 10",
+    "Layers: 5",
+    "Cartons per pallet: 50",
+    "Pallet height mm: 1250",
+    "Pallet weight kg: 422.0",
+    "Full pallets: 4",
+    "Spare cartons: 8",
+    "Loose books: 8",
+    "Floor spaces: 5",
+    "Status: Packing changed",
+  ]
+}
+
+// Any book in these ranges fits the box.
+type Tenths = Int where 1 <= it <= 2000
+type Grams = Int where 10 <= it <= 14_500
+
+test "the figures in the file add up to its print run, and keep the limits" (
+  tenths: Tenths?,
+  grams: Grams?,
+  run: print_run.PrintRun,
+) {
+  var entered = Title { ..heron, run }
+  if tenths is some(units) { entered.measured_mm = book.Millimeters.units(units) }
+  if grams is some(weighed) { entered.measured_grams = weighed }
+  line = exported(entered)
+  cartons = number(line, "Full pallets") * number(line, "Cartons per pallet")
+    + number(line, "Spare cartons")
+  expect cartons * number(line, "Books per carton") + number(line, "Loose books") == run
+  expect number(line, "Cartons per layer") * number(line, "Layers")
+    == number(line, "Cartons per pallet")
+
+  carton_grams = 500 + number(line, "Books per carton") * (grams else 299)
+  expect carton_grams <= 15_000 and number(line, "Pallet height mm") <= 1250
+  expect 25_000 + number(line, "Cartons per pallet") * carton_grams <= 1_000_000
+}
+
+fn number(line: Map<Text, Text>, heading: Str) -> Int {
+  line.get(heading)?.to_int() else panic("{heading} has no number")
 }

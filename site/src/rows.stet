@@ -52,13 +52,11 @@ pub fn row_for(shown: Outcome) -> Row {
   claim result.id == shown.title.id and result.status == shown.status()
 
   // The row has the figures that were proved to add up, each in its own column.
-  claim if shown.split is some(split) and shown.load is some(load) {
-    (result.per_carton, result.per_pallet) == (some(load.full.books), some(load.cartons()))
-      and result.full_pallets == split.full_pallets
-      and result.spare_cartons == split.spare_cartons
-      and result.loose_books == split.loose_books
-      and result.floor_spaces == split.floor_spaces
-  }
+  claim result.per_carton == shown.load?.full.books and result.per_pallet == shown.load?.cartons()
+  claim result.full_pallets == shown.split?.full_pallets
+    and result.spare_cartons == shown.split?.spare_cartons
+    and result.loose_books == shown.split?.loose_books
+    and result.floor_spaces == shown.split?.floor_spaces
 
   (entered, estimate) = (shown.title, shown.title.estimate())
   Row {
