@@ -13,6 +13,11 @@ test "a first visit shows sample titles, one of which a measurement has repacked
 test "a wide screen also has columns for how each print run is split" {
   tab = open_with([heron])
   tab.resize(1600, 900)
+  expect tab.texts(css(".titles thead th")) == [
+    "Title", "Width mm", "Height mm", "Pages", "Paper µm", "Print run", "Binding", "Paper g/m²",
+    "Thickness mm", "Weight g", "Carton", "Books per carton", "Cartons per pallet", "Full pallets",
+    "Spare cartons", "Loose books", "Floor spaces", "Status",
+  ]
   expect results(tab, 1) == "Small | 12 | 126 | 3 | 38 | 8 | 4 | Estimated"
   expect not tab.overflows_horizontally(css(".titles"))
   tab.resize(1280, 800)

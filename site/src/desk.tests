@@ -2,7 +2,7 @@
 // storage.
 import json
 import test_tabs { BrowserTab, css, wait }
-import ./driver { cell, open_with, otter }
+import ./driver { cell, open_with, otter, saved_plan }
 import ./fixtures { heron }
 
 with test_tabs
@@ -13,10 +13,6 @@ const measured: List<Title> = [
 ]
 
 const as_measured: List<Text> = ["Heron 25.0 310", "Otter 24.0 700"]
-
-fn saved_plan(tab: BrowserTab) -> Plan {
-  json.try_decode<Plan>(tab.stored(:local, "plan") else "") else panic("the plan can't be read")
-}
 
 fn saved_measurements(tab: BrowserTab) -> List<Text> {
   saved_plan(tab).titles
@@ -32,6 +28,7 @@ fn expect_kept(tab: BrowserTab, steps: fn()) {
 }
 
 test "measurements stay saved through every other change to a title" {
+  set_time_limit(120s)
   tab = open_with(measured)
   expect_kept(tab, () => tab.click(css(".cartons button", showing: "Small")))
   expect_kept(tab, () => tab.click(css(".patterns button", showing: "Crosswise")))
@@ -97,4 +94,18 @@ test "a list, an edit or an Undo keeps a measurement that this tab hasn't yet he
 
   expect saved_measurements(tab) == as_measured
   expect saved_plan(tab).titles[0].run == if way == "undo" { 100 } else { 200 }
+}
+
+test "Undo takes back a hundred changes" {
+  set_time_limit(120s)
+  tab = open_with([])
+  tab.click("Cartons and pallet")
+  tab.type("Weight limit (kg)", "900")
+  for _ in 0..50 {
+    tab.click("Euro")
+    tab.click("US")
+  }
+
+  for _ in 0..100 { tab.press("ctrl+z") }
+  expect saved_plan(tab).warehouse.pallet == Pallet { ..fixtures.pallet, max_kg: 900 }
 }

@@ -28,6 +28,10 @@ pub fn open_in(warehouse: Warehouse, titles: [Title]) -> BrowserTab {
   tab
 }
 
+pub fn saved_plan(tab: BrowserTab) -> Plan {
+  json.try_decode<Plan>(tab.stored(:local, "plan") else "") else panic("the plan can't be read")
+}
+
 // The grid's columns, in order.
 pub type Heading =
   | name

@@ -1,6 +1,7 @@
 import test_tabs { css }
 import ./driver { cell, enter, open_with, otter, results, shown, totals }
 import ./fixtures { heron }
+import ./title { Title }
 
 with test_tabs
 
@@ -87,4 +88,15 @@ test "headings that aren't known can be marked, and a dialog that's left starts 
   tab.press("escape")
   tab.click("Paste titles")
   expect tab.value(box) == "" and not tab.is_checked("Remove the titles that are there now")
+}
+
+test "a list that replaces the titles is previewed without their measurements" {
+  tab = open_with([Title { ..heron, measured_mm: 25.0 }])
+  tab.paste(css("h1"), "Title,Size,Pages,Paper,Run\nHeron,130x200,388,100,5000")
+  preview = css(".preview tbody tr[aria-rowindex]")
+  expect tab.texts(preview) == ["Update Heron 130 200 388 100 5000 Paperback 56 25.0 5"]
+  tab.click("Remove the titles that are there now")
+  expect tab.texts(preview) == ["New Heron 130 200 388 100 5000 Paperback 4"]
+  tab.click("Add 1 title")
+  expect results(tab, 1) == "Small | 12 | 126 | 4 | Estimated" and totals(tab)[0] == "Titles 1"
 }

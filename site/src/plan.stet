@@ -174,7 +174,11 @@ pub fn Plan.outdated_since(self, before: Plan) -> List<Text> {
     .map(it => it.label())
 }
 
-pub fn Plan.set_pallet(edit self, pallet: Pallet) { @warehouse.pallet = pallet }
+pub fn Plan.set_pallet(edit self, pallet: Pallet) {
+  claim @warehouse == Warehouse { ..old @warehouse, pallet } and @titles == old @titles
+
+  @warehouse.pallet = pallet
+}
 
 // Adds a carton at the end, under a new id.
 pub fn Plan.add_carton(edit self, take added: Carton) {
@@ -183,6 +187,12 @@ pub fn Plan.add_carton(edit self, take added: Carton) {
 }
 
 pub fn Plan.update_carton(edit self, take changed: Carton) {
+  claim @warehouse.pallet == old @warehouse.pallet and @titles == old @titles
+  claim if have_own_ids(old @warehouse.cartons) {
+    @warehouse.cartons
+      == (old @warehouse.cartons).map(it => if it.id == changed.id { changed } else { it })
+  }
+
   at = @warehouse.cartons.find_where(it => it.id == changed.id) else return
   @warehouse.cartons[at] = changed
 }

@@ -1,8 +1,9 @@
 import test_tabs { BrowserTab, css }
-import ./driver { open_with, otter, results }
+import ./driver { open_with, otter, results, saved_plan }
 import ./fixtures { heron }
 import ./proposal { Choice }
 import ./title { Title }
+import ./warehouse { Carton, Pallet }
 
 with test_tabs
 
@@ -42,6 +43,8 @@ test "each of the pallet's fields is saved as itself" {
   tab.click("Cartons and pallet")
   for i, label in labels { tab.type(label, numbers[i]) }
   tab.click("Done")
+  expect saved_plan(tab).warehouse.pallet
+    == Pallet { length: 1100, width: 900, deck: 120, empty_kg: 18, max_height: 1600, max_kg: 750 }
   tab.reload()
   tab.click("Cartons and pallet")
   expect labels.map(label => tab.value(label)).join(" ") == numbers.join(" ")
@@ -94,4 +97,27 @@ test "with no cartons, nothing is counted" {
   expect tab.is_disabled("Remove carton")
   expect tab.texts(css("dialog footer p"))
     == ["The titles need 0 floor spaces, apart from 1 that can't be counted."]
+}
+
+test "each of a carton's numbers is under its own heading, and is saved as itself" {
+  tab = open_with([])
+  tab.click("Cartons and pallet")
+  expect tab.texts(css(".stocked thead th"))
+    == ["Name", "Length mm", "Width mm", "Height mm", "Board mm", "Empty g", "Limit kg"]
+  for at, text in ["Tray", "310", "220", "90", "3", "250", "7.5"] {
+    edit_carton(tab, 2, at + 1, text)
+  }
+
+  tray = Carton {
+    id: 2,
+    name: "Tray",
+    length: 310,
+    width: 220,
+    height: 90,
+    wall: 3,
+    empty_grams: 250,
+    max_kg: 7.5,
+  }
+
+  expect saved_plan(tab).warehouse.cartons == [fixtures.box, tray]
 }
