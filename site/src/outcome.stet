@@ -124,7 +124,14 @@ pub data Difference { what: Text, before: Text, after: Text }
 // What the measurements have changed.
 pub fn Outcome.differences(self) -> List<Difference> {
   if not @is_repacked() { return [] }
-  (before, after) = (@figures(@planned), @figures(@load))
+  before = @figures(@planned)
+  var after = @figures(@load)
+
+  // Nothing stops two cartons from having one name, and each that's added starts as "New carton".
+  if after[0] == before[0] and @load?.full.carton != @planned?.full.carton {
+    after[0] = "another {after[0]}"
+  }
+
   var found = List<Difference>()
   for i, what in ["Carton", "Books per carton", "Pattern", "Cartons per pallet", "Floor spaces"] {
     if before[i] != after[i] {

@@ -145,3 +145,15 @@ test "the flag comes before a missing print run, and before a choice that's foll
   overruled = work_out(Title { ..chosen, measured_mm: 121.0 }, stock)
   expect overruled.status() == :repacked and overruled.is_choice_overruled()
 }
+
+test "a change of carton is spelled out even when the two have the same name" {
+  // Both take ten estimated books to a stack, but only the taller takes ten at 20.5 mm.
+  taller = warehouse.Carton { ..box, id: 2, height: 205 }
+  twins = Warehouse {
+    cartons: [box, taller],
+    pallet: warehouse.Pallet { ..pallet, max_height: 1300 },
+  }
+
+  outcome = work_out(Title { ..heron, measured_mm: 20.5 }, twins)
+  expect outcome.status() == :repacked and changes(outcome) == ["Carton: Box to another Box"]
+}
