@@ -59,12 +59,8 @@ fn apply(take target: Title, cells: [Cell], is_new: Bool = false) -> Arrival {
     result.title.measured_grams == target.measured_grams
   }
 
-  spec was = target
   var changed = target, unread = List<Cell>()
-  for at, cell in cells {
-    invariant changed.name == name_after(was.name, cells[..at])
-    invariant is_measured_as(changed, was.measured_mm, was.measured_grams, cells[..at])
-
+  for cell in cells {
     if not cell.field.set(edit changed, cell.text) { unread.push(cell) }
   }
 

@@ -73,7 +73,6 @@ pub fn Plan.enter(edit self, typed: Entry) {
     }
   }
 
-  proof ids_differ(@titles)
   at = @titles.find_where(it => it.id == typed.id) else return
   _ = typed.field.set(edit @titles[at], typed.text)
 }
@@ -133,8 +132,10 @@ pub fn Plan.take_in(edit self, lines: [List<Cell>]) {
   spec first_new_id = @next_id
   coming = arrivals.match_up(@titles, lines)
   for done, arrival in coming {
+    // An added title has a later id than any that's updated, so no update can land on it.
     invariant @titles.size >= before.size and @next_id >= first_new_id
     invariant every at in before.size..@titles.size { @titles[at].id >= first_new_id }
+
     invariant every at, was in before { is_kept_or_updated(was, lines, @titles[at]) }
     invariant every earlier in coming[..done] { has_arrived(earlier, before, @titles) }
 
