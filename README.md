@@ -27,27 +27,41 @@ It's written in Stet, whose pages are experimental. This one has only been tried
 
 ## The rules
 
-These are proved, for every title, carton and pallet that the page accepts.
+These are proved, for every title, carton and pallet that the page accepts. The files are in
+site/src.
 
-| Rule | Where, in site/src |
-|-|-|
-| The cartons in a layer have their full outside size, never overlap, and never overhang the pallet. Nor do the stacks of books overlap, or stick out of their carton. | layer, loading, filling |
-| No stack is taller than its carton, and no carton is over its weight limit, counting the carton itself. | filling |
-| No pallet is over its height or weight limit, counting the pallet itself. That holds for a packing that's chosen by hand too. | loading |
-| Full pallets, spare cartons and loose books add up exactly to the print run. The floor spaces hold it all, and one fewer wouldn't. | print_run, outcome |
-| A measured thickness or weight is the one that's packed, and an entry in another field never changes it. | outcome, entry |
-| A title that has an estimate is flagged exactly when its measurements change the carton, the books in it, the pattern or the cartons on a pallet. | outcome |
-| Unless one is chosen by hand, the packing has the most books on a pallet of all those that were found. | proposal |
+| Rule | Where | Where the proof stops |
+|-|-|-|
+| The cartons in a layer have their full outside size, never overlap, and never overhang the pallet. Nor do the spare cartons on a part pallet, which are piled no higher than a full load. Stacks of books don't overlap or stick out of their carton, and pallets don't overlap on the floor. | layer, loading, filling, part_load, solids | At the positions that the drawings are given. |
+| No stack is taller than its carton, and no carton is over its weight limit, counting the carton itself. | filling | At the figures, before they're shown or exported. |
+| No pallet is over its height or weight limit, counting the pallet itself, and two boards at the top and the bottom of each carton. That holds for a packing that's chosen by hand too. | loading, warehouse | The same. |
+| Full pallets, spare cartons and loose books add up exactly to the print run. The floor spaces hold it all, and one fewer wouldn't. | print_run, outcome, rows | At the row that the grid is given. |
+| A measured thickness or weight is the one that's packed. Whatever wasn't measured is estimated from that title's own fields, by the formulas below. | book, title, outcome | The covers' allowances are taken from the code. |
+| A measurement that's typed is stored for that title alone. No other entry, no choice, and no change to the cartons or the pallet alters one. | entry, plan | At Plan's methods, and at the number that the text was read as. |
+| A pasted list never erases a measurement, and only replaces one from a line that has that title's name. Every line is stored as it's worked out for the preview. | arrivals, plan | The same. Removing a title removes its measurements, and so does a list that's told to replace the titles. |
+| A title that has an estimate is flagged exactly when its measurements change the carton, the books in it, the pattern or the cartons on a pallet, even if it has a chosen carton or no print run. Its status is "Packing changed", or "Doesn't fit" if they leave it no packing. A title whose status is "Measured" or "Estimated" is counted, and packed as it was chosen. | outcome, rows, report | At the status that the grid is given, and the export's last cell. |
+| Every stocked carton is tried in every pattern, and a title gets a packing whenever one of them works. Unless one is chosen by hand, it has the most books on a pallet of them all. A choice is followed for as long as it works. | proposal, loading, filling, outcome | It goes by the layer that each pattern finds. |
+| Working out a title always ends, and never panics. | outcome | The views aren't covered. |
 
 These are only tested:
 
-- That the search finds each packing that works, and each pattern's fullest layer. It's compared
-  with slow models and with answers worked out by hand. A cleverer pattern than these four may hold
-  more.
-- That a choice is followed for as long as it keeps the limits.
-- The estimates' formulas, the reading of typed and pasted text, the totals and the export.
-- All that's on the screen. The drawings are made from the proved positions, and page tests read
-  them back, along with the figures.
+- That each pattern finds its fullest layer. It's compared with slow models and with answers worked
+  out by hand. A cleverer pattern than these four may hold more.
+- That a pasted line finds the title that it should update, and what it does to the other fields.
+  The plan is compared with a plain list, over generated steps.
+- That the page's controls make the right change to the plan, and that Undo, Redo and a second tab
+  keep its measurements. Page tests read the saved plan back.
+- The reading of typed and pasted text, the last two ways of breaking a tie, the totals, the
+  warnings about a measurement, the list of what it changed, and the export's figures.
+- All that's on the screen. Page tests read back the figures, and measure the drawn books, cartons
+  and pallets in millimeters, for a few packings that cover the four patterns.
+
+These are checked as the page runs:
+
+- The range of each number that's typed or pasted. A saved plan's ranges and title ids are checked
+  as it's read, and one that fails is set aside with a notice.
+- That a pasted cell isn't blank, and that a part pallet is drawn on a space of its own size with no
+  more cartons than a full one. Only a bug could break these, and that step would then stop.
 
 Nothing here can show that an estimate is close to the real book. The formulas are rules of thumb,
 so measure a copy when one arrives.
@@ -67,6 +81,8 @@ so measure a copy when one arrives.
 - A measurement still wins after the page count has changed, and the page warns of that. It also
   warns of one that's far from its estimate. A title that has both measurements needs no pages or
   paper.
+- A title that its measurements leave with no packing counts as "Packing changed" in the totals, but
+  its status is "Doesn't fit", so the filter finds it under that.
 - A pasted thickness or weight of the book counts as measured. An estimate is copied as a blank, and
   exported in a column of its own, so that it can't come back as a measurement.
 - A pasted row updates the title that has its name, and its binding if it gives one.
@@ -77,7 +93,8 @@ so measure a copy when one arrives.
 
 The rules are plain functions, which build on each other in this order: book, layer, patterns,
 filling, loading, print_run, proposal and outcome. plan is the saved document, and desk has the
-page's state. The views start at app.
+page's state. The views start at app. A method that's added to Plan has to prove that it keeps every
+measurement.
 
 It uses Stet's look, data table and grid, panes, undo, dialogs, popover, toasts, tooltips,
 shortcuts and icons. These parts were left:
