@@ -1,5 +1,5 @@
-import test_tabs { css, open_tab, role }
-import ./driver { cell, enter, open_with, otter, results, shown, totals }
+import test_tabs { BrowserTab, css, open_tab, role }
+import ./driver { cell, enter, open_with, otter, results, saved_plan, shown, totals }
 import ./fixtures { heron }
 import ./proposal { Choice }
 import ./title { Title }
@@ -126,4 +126,23 @@ test "a flag reaches the grid, the totals, the panel and the export, with a choi
   tab.click("Export")
   lines = tab.downloads()[0].text().lines()
   expect lines[1..].map(line => Text(line.cut_last(',').1 else "")) == statuses.map(it => Text(it))
+}
+
+fn type_keys(tab: BrowserTab, keys: Str) {
+  for key in keys.words() { tab.press(key) }
+}
+
+fn filter_by(tab: BrowserTab, status: Str) {
+  tab.click(css(".finders button", showing: "Status"))
+  tab.click(status)
+  tab.press("escape")
+}
+
+test "a thickness and then a weight go to one title, though the first takes it out of the filter" {
+  tab = open_with([heron, otter])
+  filter_by(tab, "Estimated")
+  tab.click(cell(1, :thickness))
+  type_keys(tab, "2 5 tab 3 1 0 enter")
+  expect saved_plan(tab).titles
+    == [Title { ..heron, measured_mm: 25.0, measured_grams: 310 }, Title { ..otter, id: 2 }]
 }
