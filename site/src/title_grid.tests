@@ -1,4 +1,4 @@
-import test_tabs { BrowserTab, css, open_tab, role }
+import test_tabs { BrowserTab, css, open_tab, role, wait }
 import ./driver { cell, enter, open_with, otter, results, saved_plan, shown, totals }
 import ./fixtures { heron }
 import ./proposal { Choice }
@@ -145,4 +145,25 @@ test "a thickness and then a weight go to one title, though the first takes it o
   type_keys(tab, "2 5 tab 3 1 0 enter")
   expect saved_plan(tab).titles
     == [Title { ..heron, measured_mm: 25.0, measured_grams: 310 }, Title { ..otter, id: 2 }]
+}
+
+test "all that's typed along a row goes to its title, however the grid is sorted or narrowed" {
+  set_time_limit(120s)
+  others: List<Title> = [
+    Title { ..heron, id: 2, name: "Heron 2" },
+    Title { ..heron, id: 3, name: "Heron 3" },
+  ]
+  tab = open_with([heron] + others)
+  match each("sort", "filter", "heron", "small", "estimated") {
+    "sort" => tab.click("Floor spaces")
+    "filter" => filter_by(tab, "Estimated")
+    words => tab.type("Find a title", words)
+  }
+
+  // Between them, these change the name, the floor spaces, the status and the carton.
+  wait(1s)
+  tab.click(cell(1, :name))
+  type_keys(tab, "z tab right right right right right right right 2 5 tab 3 1 0 enter")
+  expect saved_plan(tab).titles
+    == [Title { ..heron, name: "z", measured_mm: 25.0, measured_grams: 310 }] + others
 }
