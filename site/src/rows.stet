@@ -44,9 +44,22 @@ pub data Row {
   loose_books: Int?,
   floor_spaces: Int?,
   status: Status,
+  filtered_as: Status,
+  also_found_by: Text = "",
 }
 
 pub Row is fields.Fields
+
+// The same row, which any filter or search that found `was` still finds.
+pub fn Row.found_like(self, was: Row) -> Row {
+  claim Row { ..result, filtered_as: @filtered_as, also_found_by: @also_found_by } == self
+
+  Row {
+    ..self,
+    filtered_as: was.status,
+    also_found_by: "{was.title} {was.carton} {was.status.label}",
+  }
+}
 
 pub fn row_for(shown: Outcome) -> Row {
   claim result.id == shown.title.id and result.status == shown.status()
@@ -83,6 +96,7 @@ pub fn row_for(shown: Outcome) -> Row {
     loose_books: shown.split?.loose_books,
     floor_spaces: shown.split?.floor_spaces,
     status: shown.status(),
+    filtered_as: shown.status(),
   }
 }
 
@@ -107,7 +121,11 @@ pub fn columns(is_small: Bool = false, is_wide: Bool = false) -> List<Column> {
     Column { ..answer("spare_cartons", "Spare cartons", 72), hidden: not is_wide },
     Column { ..answer("loose_books", "Loose books", 72), hidden: not is_wide },
     answer("floor_spaces", "Floor spaces", 66),
-    column("status", "Status", options: statuses, width: 146, cell_class: "result"),
+    Column {
+      ..column("status", "Status", options: statuses, width: 146, cell_class: "result"),
+      also_shows: ["also_found_by"],
+    },
+    column("filtered_as", "Status", options: statuses, hidden: true, searchable: false),
   ]
 }
 

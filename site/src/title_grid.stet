@@ -11,8 +11,20 @@ import ./plan { Entry }
 import ./rows { Row }
 import ./screen
 
+// The rows that have been edited since the search or the filter was set, as they were at first.
+// They stay in view, since if one vanished, the rest of its typing would go to the next title.
+var held = Map<Int, Row>()
+
+task release_rows {
+  restart on @table.shown_query.search, @table.shown_query.filter
+
+  @held.clear()
+}
+
 pub live table = data_table.table(
-  desk.outcomes.map(rows.row_for),
+  desk.outcomes
+    .map(rows.row_for)
+    .map(row => if @held.get(row.id) is some(was) { row.found_like(was) } else { row }),
   row => "{row.id}",
   rows.columns(is_small: screen.is_small, is_wide: screen.is_wide),
   is_paged: false,
@@ -21,8 +33,16 @@ pub live table = data_table.table(
 live cursor = grid.cursor(
   @table,
   can_edit: (_, name) => Field.from_name(name) is not none,
-  on.edit: desk.enter(value.flat_map(change => entries_in(change))),
+  on.edit: save(value),
 )
+
+fn save(changes: [grid.Edit<Row>]) {
+  if @table.shown_query.is_filtered() {
+    for change in changes { _ = @held.get_or_insert(change.before.id, change.before) }
+  }
+
+  desk.enter(changes.flat_map(change => entries_in(change)))
+}
 
 // The title whose row has the cell cursor.
 pub live current = desk.outcome_of(try id_on_line((try @cursor.cell).line))

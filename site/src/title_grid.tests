@@ -167,3 +167,14 @@ test "all that's typed along a row goes to its title, however the grid is sorted
   expect saved_plan(tab).titles
     == [Title { ..heron, name: "z", measured_mm: 25.0, measured_grams: 310 }] + others
 }
+
+test "an edited row shows its new status, and stays until the filter is changed" {
+  tab = open_with([heron, otter])
+  filter_by(tab, "Estimated")
+  enter(tab, 1, :thickness, "25")
+  expect results(tab, 1) == "Box | 24 | 50 | 5 | Packing changed"
+  filter_by(tab, "Measured")
+  expect shown(tab, 1, :name) == "Otter" and shown(tab, 2, :name) == ""
+  filter_by(tab, "Packing changed")
+  expect shown(tab, 1, :name) == "Heron"
+}
