@@ -97,3 +97,12 @@ test "a measurement is called old when the estimate that it hides has moved, and
   )
   expect plan_with(after_pasting(before.titles, list)).outdated_since(before).join(" ") == names
 }
+
+test "two books of one name keep their own measurements when their list is put in another order" {
+  (slim, large) = (
+    Title { ..weighed, name: "Poems" },
+    Title { ..heron, id: 2, name: "Poems", width: 190, height: 250 },
+  )
+  expect after_pasting([slim, large], "Title,Size,Run\nPoems,190x250,1600\nPoems,130x200,9000")
+    == [Title { ..slim, run: 9000 }, Title { ..large, run: 1600 }]
+}
