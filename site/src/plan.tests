@@ -1,4 +1,6 @@
 import json
+import random
+import ./book
 import ./fixtures { heron, stock }
 import ./pasted { Sheet }
 
@@ -105,4 +107,43 @@ test "two books of one name keep their own measurements when their list is put i
   )
   expect after_pasting([slim, large], "Title,Size,Run\nPoems,190x250,1600\nPoems,130x200,9000")
     == [Title { ..slim, run: 9000 }, Title { ..large, run: 1600 }]
+}
+
+// There are few of each, so that titles often share a name and differ in just one thing.
+data Edition { is_wide: Bool, is_long: Bool, is_bulky: Bool, binding: book.Binding }
+type Editions = List<Edition> where it.size <= 5
+
+test "each line finds the book that it describes, in whatever order they're listed" (
+  editions: Editions,
+  seed: u8,
+) {
+  var titles = List<Title>(), seen = Set<Edition>()
+  for edition in editions {
+    if not seen.add(edition) { continue }
+    titles.push(Title {
+      ..heron,
+      id: titles.size + 1,
+      width: if edition.is_wide { 190 } else { 130 },
+      pages: if edition.is_long { 600 } else { 388 },
+      microns: if edition.is_bulky { 130 } else { 100 },
+      binding: edition.binding,
+      measured_grams: 300 + titles.size,
+    })
+  }
+
+  revised = titles.map(it => Title { ..it, run: 1000 * it.id })
+  columns = [Field.title, :width, :pages, :paper, :binding, :run]
+  var lines = revised.map(each => columns.map(field => Cell { field, text: field.text_in(each) }))
+  var rng = random.new(seed), pasted_into = plan_with(titles)
+  rng.shuffle(edit lines)
+  pasted_into.take_in(lines)
+  expect pasted_into.titles == revised
+}
+
+test "a line that says less leaves a title to the line that names its binding" {
+  hardback = Title { ..heron, id: 2, binding: :hardback }
+  expect after_pasting([weighed, hardback], "Title,Binding,Run\nHeron,,1\nHeron,PB,2")
+    == [Title { ..weighed, run: 2 }, Title { ..hardback, run: 1 }]
+  expect after_pasting([weighed], "Title,Binding,Run\nHeron,Board book,1\nHeron,PB,2")
+    == [Title { ..weighed, run: 2 }, Title { id: 2, name: "Heron", run: 1 }]
 }
