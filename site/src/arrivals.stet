@@ -1,7 +1,7 @@
 // Works out what a pasted list does to the titles, so that a revised schedule can be pasted over
 // the last one.
 import unicode
-import ./book { MeasuredThickness, MeasuredWeight }
+import ./book { Binding, MeasuredThickness, MeasuredWeight }
 import ./entry { Field }
 import ./pasted { Cell }
 import ./title { Title }
@@ -9,40 +9,101 @@ import ./title { Title }
 // A title as it will be. `unread` has the cells that couldn't be read, which change nothing.
 pub data Arrival { title: Title, is_new: Bool, unread: List<Cell> }
 
-// A line updates the first title that has its name, and its binding if it gives one. Each title is
-// updated at most once, so a second line with the same name is another title.
+// A line updates a title that has its name, and its binding if it gives one. Each title is updated
+// at most once, so a line that finds none left is another title.
 pub fn match_up(titles: [Title], lines: [List<Cell>]) -> List<Arrival> {
   claim result.size == lines.size
   claim every at, arrival in result { is_made_of(arrival, titles, lines[at]) }
   claim if have_own_ids(titles) { are_for_different_titles(result) }
 
-  var waiting = Map<Text, List<Title>>()
+  described = lines.map(describe)
+  partners = pair_up(titles, described)
+  List.filled_by(lines.size, line => match partners[line] {
+    some(at) => apply(titles[at], lines[line])
+    none => described[line].if_new
+  })
+}
+
+// What a line says by itself. `key` is its name, in the form that names are compared in.
+data Description { if_new: Arrival, key: Text, binding: Binding? }
+
+fn describe(cells: [Cell]) -> Description {
+  if_new = apply(Title { id: 0 }, cells, is_new: true)
+  has_binding = cells.any(cell => cell.field == :binding and cell.field.accepts(cell.text))
+  Description {
+    if_new,
+    key: unicode.name_key(if_new.title.name),
+    binding: if has_binding { if_new.title.binding } else { none },
+  }
+}
+
+const most_in_common = 6
+
+// How many of the things that tell editions apart the line gives just as this title has them. The
+// print run isn't one, since it's what a revised list most often changes.
+fn Description.in_common(self, other: Title) -> Int {
+  said = @if_new.title
+  [
+    @binding == other.binding,
+    said.width is not none and said.width == other.width,
+    said.height is not none and said.height == other.height,
+    said.pages is not none and said.pages == other.pages,
+    said.microns is not none and said.microns == other.microns,
+    said.gsm is not none and said.gsm == other.gsm,
+  ].count(is_same => is_same)
+}
+
+// The position of each line's title. Where titles share a name, the pairs that have the most in
+// common are made first, and the order of the lines and the titles only settles ties.
+fn pair_up(titles: [Title], lines: [Description]) -> List<Size?> {
+  claim result.size == lines.size and are_paired(titles, lines, result)
+
+  named = file_by_name(titles)
+  var partners = List<Size?>.filled(lines.size, none), is_taken = List.filled(titles.size, false)
+  for needed in reverse 0..=most_in_common {
+    invariant partners.size == lines.size and is_taken.size == titles.size
+    invariant are_paired(titles, lines, partners)
+    invariant every partner in partners {
+      if partner is some(at) { is_taken[at] }
+    }
+
+    for line, wanted in lines {
+      invariant partners.size == lines.size and is_taken.size == titles.size
+      invariant are_paired(titles, lines, partners)
+      invariant every partner in partners {
+        if partner is some(at) { is_taken[at] }
+      }
+
+      if partners[line] is not none { continue }
+      namesakes = named.get(wanted.key) else continue
+      at = namesakes.first_where(
+        it => not is_taken[it]
+          and (wanted.binding is none or wanted.binding == titles[it].binding)
+          and wanted.in_common(titles[it]) >= needed
+      ) else continue
+      partners[line] = at
+      is_taken[at] = true
+    }
+  }
+
+  partners
+}
+
+fn file_by_name(titles: [Title]) -> Map<Text, List<Size>> {
+  claim every key, namesakes in result {
+    every at in namesakes {
+      at < titles.size and unicode.name_key(titles[at].name) == key
+    }
+  }
+
+  var named = Map<Text, List<Size>>()
   for at, each in titles {
-    invariant is_filed_by_name(waiting, titles[..at])
-    invariant if have_own_ids(titles) { waits_once(waiting, []) }
-
     if not each.name.is_blank() {
-      waiting.get_or_insert(unicode.name_key(each.name), []).push(each)
+      named.get_or_insert(unicode.name_key(each.name), []).push(at)
     }
   }
 
-  var arrivals = List<Arrival>()
-  for done, cells in lines {
-    invariant arrivals.size == done
-    invariant every at, arrival in arrivals { is_made_of(arrival, titles, lines[at]) }
-    invariant is_filed_by_name(waiting, titles)
-    invariant if have_own_ids(titles) {
-      waits_once(waiting, arrivals) and are_for_different_titles(arrivals)
-    }
-
-    fresh = apply(Title { id: 0 }, cells, is_new: true)
-    has_binding = cells.any(cell => cell.field == :binding and cell.field.accepts(cell.text))
-    edit namesakes = waiting.get_or_insert(unicode.name_key(fresh.title.name), [])
-    found = namesakes.find_where(it => not has_binding or it.binding == fresh.title.binding)
-    arrivals.push(if found is some(at) { apply(namesakes.remove(at), cells) } else { fresh })
-  }
-
-  arrivals
+  named
 }
 
 fn apply(take target: Title, cells: [Cell], is_new: Bool = false) -> Arrival {
@@ -130,17 +191,15 @@ spec fn are_for_different_titles(arrivals: [Arrival]) -> Bool {
   }
 }
 
-spec fn is_filed_by_name(waiting: Map<Text, List<Title>>, titles: [Title]) -> Bool {
-  every key, namesakes in waiting {
-    every each in namesakes { titles.has(each) and unicode.name_key(each.name) == key }
-  }
-}
-
-// No title waits twice, or goes on waiting once it has been updated.
-spec fn waits_once(waiting: Map<Text, List<Title>>, arrivals: [Arrival]) -> Bool {
-  every _, namesakes in waiting {
-    have_own_ids(namesakes) and every each in namesakes {
-      every arrival in arrivals { arrival.is_new or arrival.title.id != each.id }
+// Each line's title has its name, and its binding if it gives one. No two lines have the same
+// title.
+spec fn are_paired(titles: [Title], lines: [Description], partners: [Size?]) -> Bool {
+  every line, partner in partners {
+    if partner is some(at) {
+      at < titles.size
+        and unicode.name_key(titles[at].name) == lines[line].key
+        and (lines[line].binding is none or lines[line].binding == titles[at].binding)
+        and every earlier in 0..line { partners[earlier] != partner }
     }
   }
 }

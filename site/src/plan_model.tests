@@ -64,14 +64,35 @@ fn fill_in(edit target: Title, number: Number, amount: Amount?) {
   }
 }
 
+// A line's last page count is the one that counts.
+fn Line.in_common(self, other: Title) -> Int {
+  pages = @cells.last_where(cell => cell.0 is :pages and cell.1 is :number(_))
+  has_pages = pages is some((_, :number(amount))) and other.pages == Int(amount)
+  (if has_pages { 1 } else { 0 }) + (if @binding is none { 0 } else { 1 })
+}
+
+// The position of each line's title. It lists every pair that's allowed, and takes the likest.
+fn Model.pair_up(self, lines: [Line]) -> Map<Int, Int> {
+  var pairs = List<(Int, Int, Int)>(), partners = Map<Int, Int>()
+  for number, line in lines {
+    for at, each in @titles {
+      if each.name == line.name.name and (line.binding is none or line.binding == each.binding) {
+        pairs.push((-line.in_common(each), number, at))
+      }
+    }
+  }
+
+  for (_, number, at) in pairs.sorted() {
+    if not partners.has(number) and not partners.values().has(at) { partners[number] = at }
+  }
+
+  partners
+}
+
 fn Model.paste(edit self, lines: [Line]) {
-  var untouched = @titles.map(it => it.id)
-  for line in lines {
-    found = @titles.find_where(
-      it => untouched.has(it.id)
-        and it.name == line.name.name
-        and (line.binding is none or line.binding == it.binding)
-    )
+  partners = @pair_up(lines)
+  for at, line in lines {
+    found = partners.get(at)
     if found is none {
       @titles.push(Title {
         id: @next_id,
@@ -83,7 +104,6 @@ fn Model.paste(edit self, lines: [Line]) {
     }
 
     edit target = @titles[found else @titles.size - 1]
-    untouched.retain(id => id != target.id)
     for (number, typed) in line.cells {
       if typed is :number(amount) { fill_in(edit target, number, amount) }
     }
