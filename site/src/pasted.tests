@@ -53,3 +53,9 @@ test "every row of any text becomes one line" (text: Text, has_headings: Bool) {
   expect contents.size == sheet.width
   expect sheet.lines(has_headings, contents).size == sheet.body(has_headings).size
 }
+
+test "a column about something else, or in a unit that isn't known, is left out" {
+  expect guessed("Title,Box qty,Cover weight,Print run\nWren,24,300,5000")
+    == ["title=Wren; run=5000"]
+  expect guessed("Title,Pages,Weight (oz)\nWren,320,14") == ["title=Wren; pages=320"]
+}
