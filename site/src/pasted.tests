@@ -59,3 +59,47 @@ test "a column about something else, or in a unit that isn't known, is left out"
     == ["title=Wren; run=5000"]
   expect guessed("Title,Pages,Weight (oz)\nWren,320,14") == ["title=Wren; pages=320"]
 }
+
+const plain_headings = [
+  "Title", "Size", "Width", "Height", "Pages", "Paper", "Caliper", "Print run", "Qty", "Binding",
+  "GSM", "Paper weight", "Spine", "Book thickness", "Weight",
+]
+
+// Each of these changes what a column is about, or what its numbers count.
+const strange_words = [
+  "Box", "Series", "Board", "Jacket", "Date", "Cost", "oz", "lb", "000s", "ppi",
+]
+
+test "no heading with a word that isn't known fills a field, or keeps the right column from it" {
+  for plain in plain_headings {
+    expected = guessed("Copies,Extent,{plain}\n1,2,200")
+    for word in strange_words {
+      for strange in ["{word} {plain}", "{plain} {word}", "{plain} ({word})"] {
+        expect guessed("{strange},Copies,Extent,{plain}\n100,1,2,200") == expected
+        expect guessed("{strange},{strange}\n100,100") == [""]
+      }
+    }
+  }
+}
+
+test "a heading's unit counts wherever it stands" {
+  unit = each("cm", "in", "mm")
+  heading = each("Spine ({unit}) measured", "Measured spine in {unit}", "[{unit}] spine")
+  expect guessed("Title,{heading}\nWren,2") == ["title=Wren; thickness=2 {unit}"]
+}
+
+test "the headings that publishers commonly use are known" {
+  (content, names) = each(
+    (Content.field(:title), "Title|Book title|Working title|Name|Book"),
+    (Content.size, "Cover size|Trim size (mm)|Page size|Dimensions (W x H)|Trimmed size in inches"),
+    (Content.field(:width), "Width mm|Cover width|Trim width (in)"),
+    (Content.field(:pages), "Page count|No. of pages|# of pages|Pages in book|Extent (pp)"),
+    (Content.field(:paper), "Paper µm|Paper thickness (mm)|Text paper caliper|Leaf thickness"),
+    (Content.field(:gsm), "Paper g/m²|Paper weight (gsm)|Text gsm|Grammage"),
+    (Content.field(:run), "Initial print run|First print run|Run size|Order qty|Total copies"),
+    (Content.field(:binding), "Binding type|Format"),
+    (Content.field(:thickness), "Spine width|Measured thickness (mm)|Book thickness"),
+    (Content.field(:weight), "Weight g|Unit weight (kg)|Weight per copy|Actual weight in grams"),
+  )
+  for name in names.split('|') { expect content_named(name) == content }
+}
