@@ -1,6 +1,6 @@
 // What a column of a pasted list can hold, and what its heading says about that.
 import unicode
-import ./amounts { Unit }
+import ./amounts { Kind, Unit }
 import ./entry { Field }
 
 // A `size` is a width and a height in one cell, as in "129 × 198".
@@ -33,8 +33,40 @@ pub fn Content.overlaps(self, other: Content) -> Bool {
   }
 }
 
-// The first test that passes decides, so "Paper weight" isn't the book's weight.
+// What a heading names, if all of its words are known. One more word can make it something else, as
+// in "Box qty", "Cover weight" or "Weight (oz)".
 pub fn content_named(heading: Str) -> Content {
+  content = content_hinted(heading)
+  if words_in(heading).all(word => content.allows(word)) { content } else { :skip }
+}
+
+fn Content.allows(self, word: Str) -> Bool {
+  (words, kind) = match self {
+    :skip => return false
+    :size => ("size trim trimmed finished dimensions cover page w x × h wxh hxw", some(Kind.length))
+    :field(field) => wording_of(field)
+  }
+
+  "{words} book of in per no # number planned final approx".words().list().has(word)
+    or (kind is some(its) and Unit.spelled(word, its) is not none)
+}
+
+// The words that a heading for this field may have, and its kind of unit.
+table wording_of(field: Field) -> (Str, Kind?) {
+  :title            => ("title name working full", none)
+  :width or :height => ("width height size trim trimmed finished cover page", :length)
+  :pages            => ("page extent count total", :count)
+  :paper            => ("paper caliper calliper thickness leaf sheet text stock", :length)
+  :run              => ("print run quantity qty size order total initial first 1st", :count)
+  :binding          => ("binding format type style", none)
+  :gsm              => ("paper grammage weight text stock", :paper_weight)
+  :thickness        => ("thickness spine width depth measured actual", :length)
+  :weight           => ("weight measured actual unit copy", :weight)
+}
+
+// What a heading seems to be about. The first test that passes decides, so "Paper weight" isn't the
+// book's weight.
+pub fn content_hinted(heading: Str) -> Content {
   if mentions(heading, "estimated estimate est carton cartons pallet pallets") { return :skip }
   if mentions(heading, "gsm g/m² g/m2 grammage") { return :field(:gsm) }
   if mentions(heading, "paper") and mentions(heading, "weight") { return :field(:gsm) }
@@ -68,12 +100,12 @@ pub fn mentions(heading: Str, any_of: Str) -> Bool {
   any_of.words().list().any(word => words.has(word))
 }
 
-// The unit that ends a heading such as "Width (cm)", or else "".
+// The last unit in a heading such as "Width (cm)", or else "".
 pub fn unit_in(heading: Str) -> Text {
-  word = words_in(heading).last() else return ""
-  if Unit.spelled(word, :length) is none and Unit.spelled(word, :weight) is none {
-    ""
-  } else {
-    word
-  }
+  words = words_in(heading)
+  is_inches = words.last() == "in" or ["(in)", "[in]"].any(it => heading.lower_ascii().contains(it))
+  words.last_where(
+    word => (word != "in" or is_inches)
+      and (Unit.spelled(word, :length) is not none or Unit.spelled(word, :weight) is not none)
+  ) else ""
 }

@@ -7,6 +7,7 @@ import ./headings { Content }
 import ./paste_preview { Preview }
 import ./pasted { Sheet }
 import ./title_grid
+import ./wording
 
 const example = "Title\tSize\tPages\tPaper µm\tPrint run\nThe Long Tide\t129 x 198\t304\t110\t8,000"
 
@@ -98,6 +99,8 @@ pub view PasteDialog() {
 }
 
 view Columns() {
+  passed_over = @sheet.passed_over(@has_headings, @contents).map(heading => "“{heading}”")
+
   <div class="pasted-columns">
     for column, content in @contents key column {
       <label>
@@ -114,6 +117,11 @@ view Columns() {
       </label>
     }
   </div>
+  if not passed_over.is_empty() {
+    <p class="notice change" role="status">
+      "{wording.listed(passed_over)} will be left out. To use a column, choose what it holds."
+    </p>
+  }
 }
 
 view Footer() {

@@ -100,3 +100,14 @@ test "a list that replaces the titles is previewed without their measurements" {
   tab.click("Add 1 title")
   expect results(tab, 1) == "Small | 12 | 126 | 4 | Estimated" and totals(tab)[0] == "Titles 1"
 }
+
+test "a column that may be wanted, but isn't known, is named until it's set" {
+  tab = open_with([heron])
+  tab.paste(css("h1"), "Title,Author,UK print run\nHeron,Ann,900")
+  expect tab.texts(css("dialog .notice"))
+    == ["“UK print run” will be left out. To use a column, choose what it holds."]
+  tab.type("Column 3", "Print run")
+  expect tab.count(css("dialog .notice")) == 0
+  tab.click("Update 1 title")
+  expect shown(tab, 1, :run) == "900"
+}

@@ -3,7 +3,7 @@ import csv
 import unicode
 import extra/data_table/clipboard_text
 import ./amounts
-import ./headings { Content, content_named, mentions, unit_in }
+import ./headings { Content, content_hinted, content_named, mentions, unit_in }
 import ./entry { Field }
 
 // Every row has the same number of cells, and none is all blank.
@@ -32,14 +32,45 @@ fn read_csv(text: Str) -> List<List<Text>> {
 
 pub fn Sheet.seems_to_have_headings(self) -> Bool {
   first = @rows.first() else return false
-  first.all(cell => amounts.cut(cell).0.is_empty())
-    and first.count(cell => content_named(cell) != :skip) >= 2
+
+  // A heading may start with a digit, as "1st print run" does.
+  first.all(cell => amounts.cut(cell).0.is_empty() or is_worded_as_heading(cell))
+    and first.count(cell => content_hinted(cell) != :skip) >= 2
+}
+
+// "320 pages" mentions a field too, but it's a value.
+fn is_worded_as_heading(cell: Str) -> Bool {
+  content_hinted(cell) != :skip and not Field.all[1..].any(field => field.accepts(cell))
 }
 
 pub fn Sheet.guess_contents(self, has_headings: Bool) -> List<Content> {
   body = @body(has_headings)
-  named = if has_headings and @rows.first() is some(first) { by_heading(first, body) } else { [] }
-  if named.any(content => content != :skip) { named } else { by_position(body, @width) }
+  headings = @headings(has_headings)
+  if headings.any(heading => content_hinted(heading) != :skip) {
+    by_heading(headings, body)
+  } else {
+    by_position(body, @width)
+  }
+}
+
+// The headings of the columns that are left out, though they seem to be about a field that no
+// column fills.
+pub fn Sheet.passed_over(self, has_headings: Bool, contents: [Content]) -> List<Text> {
+  var names = List<Text>()
+  for column, heading in @headings(has_headings) {
+    hinted = content_hinted(heading)
+    if contents.get(column) == :skip
+        and hinted != :skip
+        and not contents.any(it => it.overlaps(hinted)) {
+      names.push(heading)
+    }
+  }
+
+  names
+}
+
+fn Sheet.headings(self, has_headings: Bool) -> List<Text> {
+  if has_headings { @rows.first() else [] } else { [] }
 }
 
 pub fn Sheet.body(self, has_headings: Bool) -> [List<Text>] {
@@ -110,8 +141,7 @@ pub data Cell { field: Field, text: Text } where not unicode.trim(text).is_empty
 
 // The cells of each row that aren't blank or skipped.
 pub fn Sheet.lines(self, has_headings: Bool, contents: [Content]) -> List<List<Cell>> {
-  headings = if has_headings { @rows.first() else [] } else { [] }
-  units = headings.map(unit_in)
+  units = @headings(has_headings).map(unit_in)
   @body(has_headings).map(row => {
     var cells = List<Cell>()
     for column, text in row {

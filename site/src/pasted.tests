@@ -37,6 +37,11 @@ test "a heading that could mean two things goes by the rest of the list" {
 
 test "a title that sounds like a heading is still a title" {
   expect guessed("Paper Towns\t129\t198") == ["title=Paper Towns; width=129; height=198"]
+  expect guessed("Paper Towns\t\t\t320 pages") == ["title=Paper Towns; pages=320 pages"]
+}
+
+test "a heading may start with a digit" {
+  expect guessed("Title,1st print run,Pages\nWren,5000,320") == ["title=Wren; run=5000; pages=320"]
 }
 
 test "CSV is read with its quotes, even if one is never closed" {
