@@ -108,3 +108,8 @@ test "the headings that publishers commonly use are known" {
   )
   for name in names.split('|') { expect content_named(name) == content }
 }
+
+test "a list of measured copies gives the books' thickness, and not their paper's" {
+  expect guessed("Title,Thickness,Weight\nHeron,25,310")
+    == ["title=Heron; thickness=25; weight=310"]
+}
