@@ -113,3 +113,32 @@ test "a list of measured copies gives the books' thickness, and not their paper'
   expect guessed("Title,Thickness,Weight\nHeron,25,310")
     == ["title=Heron; thickness=25; weight=310"]
 }
+
+type LeafMicrons = Int where 70 <= it <= 500
+type SpineTenths = Int where 31 <= it <= 499
+
+test "a column that only says thickness goes to the paper or the book, whichever it could be" (
+  microns: LeafMicrons,
+  tenths: SpineTenths,
+) {
+  (before, named) =
+    each(("Title", "Wren"), ("Title,Pages", "Wren,320"), ("Title,Paper", "Wren,Munken"))
+  (leaf_mm, spine_mm) = ("0.{microns.zero_pad(3)}", "{tenths / 10}.{tenths % 10}")
+  for (heading, text, field) in [
+    ("Thickness", "{microns}", "paper"),
+    ("Thickness", leaf_mm, "paper"),
+    ("Thickness mm", leaf_mm, "paper"),
+    ("Page thickness", leaf_mm, "paper"),
+    ("Thickness", spine_mm, "thickness"),
+    ("Thickness mm", spine_mm, "thickness"),
+  ] {
+    expect guessed("{before},{heading}\n{named},{text}")[0].contains("; {field}={text}")
+  }
+}
+
+test "a thickness that could be either goes with most of its column, or else is left out" {
+  unclear = each("2.5 mm", "60")
+  expect guessed("Title,Thickness\nWren,{unclear}") == ["title=Wren"]
+  expect guessed("Title,Thickness\nWren,{unclear}\nAuk,24")[0] == "title=Wren; thickness={unclear}"
+  expect guessed("Title,Thickness\nWren,{unclear}\nAuk,110")[0] == "title=Wren; paper={unclear}"
+}
