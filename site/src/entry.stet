@@ -106,12 +106,12 @@ fn read_gsm(text: Str) -> Gsm? { Gsm.of(try read_measure(text, :gsm, 1)) }
 
 fn read_weight(text: Str) -> MeasuredWeight? { MeasuredWeight.of(try read_measure(text, :gram, 1)) }
 
-fn read_thickness(text: Str) -> MeasuredThickness? {
+pub fn read_thickness(text: Str) -> MeasuredThickness? {
   MeasuredThickness.of(Millimeters.units(try read_measure(text, :mm, 100)))
 }
 
 // No paper is as thin as a micrometer, so a bare number such as 0.1 is in millimeters.
-fn read_paper(text: Str) -> Microns? {
+pub fn read_paper(text: Str) -> Microns? {
   microns = try read_measure(text, :micron, 1)
   Microns.of(if microns == 1 { try read_measure(text, :mm, 1) } else { microns })
 }

@@ -56,7 +56,7 @@ table wording_of(field: Field) -> (Str, Kind?) {
   :title            => ("title name working full", none)
   :width or :height => ("width height size trim trimmed finished cover page", :length)
   :pages            => ("page extent count total", :count)
-  :paper            => ("paper caliper calliper thickness leaf sheet text stock", :length)
+  :paper            => ("paper caliper calliper thickness leaf page sheet text stock", :length)
   :run              => ("print run quantity qty size order total initial first 1st", :count)
   :binding          => ("binding format type style", none)
   :gsm              => ("paper grammage weight text stock", :paper_weight)
@@ -71,6 +71,7 @@ pub fn content_hinted(heading: Str) -> Content {
   if mentions(heading, "gsm g/m² g/m2 grammage") { return :field(:gsm) }
   if mentions(heading, "paper") and mentions(heading, "weight") { return :field(:gsm) }
   if mentions(heading, "paper caliper calliper leaf micron microns µm") { return :field(:paper) }
+  if mentions(heading, "page sheet") and mentions(heading, "thickness") { return :field(:paper) }
   if mentions(heading, "thickness spine") { return :field(:thickness) }
   if mentions(heading, "weight") { return :field(:weight) }
   if mentions(heading, "size trim dimensions") and not mentions(heading, "width height run") {

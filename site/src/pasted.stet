@@ -4,7 +4,7 @@ import unicode
 import extra/data_table/clipboard_text
 import ./amounts
 import ./headings { Content, content_hinted, content_named, mentions, unit_in }
-import ./entry { Field }
+import ./entry { Field, read_paper, read_thickness }
 
 // Every row has the same number of cells, and none is all blank.
 pub type Sheet { pub readonly rows: List<List<Text>>, pub readonly width: Size }
@@ -99,25 +99,49 @@ fn has_sizes(body: [List<Text>], column: Int) -> Bool {
 }
 
 fn by_heading(headings: [Text], body: [List<Text>]) -> List<Content> {
-  has_paper = headings.any(heading => content_named(heading) == :field(:paper))
+  var named = headings.map(content_named)
+  for column in 0..named.size {
+    // A publisher's "Format" may be either a size or a binding, and "Paper" may be only its name.
+    if named[column] == :field(:binding) and has_sizes(body, column) { named[column] = :size }
+    if named[column] == :field(:paper) and has_only_words(body, column) { named[column] = :skip }
+  }
+
   var contents = List<Content>()
   for column, heading in headings {
-    var content = content_named(heading)
-
-    // A publisher's "Format" may be either a size or a binding.
-    if content == :field(:binding) and has_sizes(body, column) { content = :size }
-
-    // A lone "Thickness" is the paper's, which mustn't be mistaken for a measurement of the book.
+    var content = named[column]
     if content == :field(:thickness)
-        and not has_paper
-        and not mentions(heading, "book spine measured") {
-      content = :field(:paper)
+        and not named.has(:field(:paper))
+        and not mentions(heading, "book spine measured actual") {
+      content = leaf_or_spine(body.map(row => with_unit(row[column], unit_in(heading))))
     }
 
     contents.push(if contents.any(earlier => earlier.overlaps(content)) { :skip } else { content })
   }
 
   contents
+}
+
+fn has_only_words(body: [List<Text>], column: Int) -> Bool {
+  body.any(row => not row[column].is_empty())
+    and body.all(row => amounts.cut(row[column]).0.is_empty())
+}
+
+// A lone "Thickness" is the paper's or the book's, whichever more of its values could only be.
+fn leaf_or_spine(texts: [Text]) -> Content {
+  var leaves = 0, spines = 0
+  for text in texts {
+    (microns, mm) = (read_paper(text), read_thickness(text))
+
+    // A board book's leaf may be 3 mm thick, and a bare 50 to 69 is thin paper or a thick book.
+    if mm is some(spine) and spine > 3.0 and (spine < 50.0 or microns is none) {
+      spines += 1
+    } else if microns is some(leaf) and leaf <= 500 and (leaf >= 70 or (mm else 0.1) <= 3.0) {
+      leaves += 1
+    }
+  }
+
+  if leaves == spines { return :skip }
+  :field(if leaves > spines { :paper } else { :thickness })
 }
 
 // Cuts "6 × 9 in" into "6 in" and "9 in".
