@@ -111,3 +111,12 @@ test "a column that may be wanted, but isn't known, is named until it's set" {
   tab.click("Update 1 title")
   expect shown(tab, 1, :run) == "900"
 }
+
+test "a CSV list that's pasted on the grid doesn't rename its titles" {
+  tab = open_with([heron, otter])
+  tab.click(cell(1, :name))
+  tab.paste(css(":focus"), "Title,Size,Pages,Paper,Run\nWren,130x200,388,100,5000")
+  expect [shown(tab, 1, :name), shown(tab, 2, :name)] == ["Heron", "Otter"]
+  tab.click("Add 1 title")
+  expect totals(tab) == ["Titles 3", "Books 11,600", "Floor spaces 10"]
+}
