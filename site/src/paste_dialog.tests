@@ -1,5 +1,5 @@
 import test_tabs { css }
-import ./driver { cell, enter, open_with, otter, results, shown, totals }
+import ./driver { cell, enter, open_with, otter, results, saved_plan, shown, totals }
 import ./fixtures { heron }
 import ./title { Title }
 
@@ -119,4 +119,35 @@ test "a CSV list that's pasted on the grid doesn't rename its titles" {
   expect [shown(tab, 1, :name), shown(tab, 2, :name)] == ["Heron", "Otter"]
   tab.click("Add 1 title")
   expect totals(tab) == ["Titles 3", "Books 11,600", "Floor spaces 10"]
+}
+
+test "a list in any form goes from the grid to the dialog, and a name with commas goes in its cell" {
+  set_time_limit(120s)
+  tab = open_with([heron, otter])
+  before = saved_plan(tab)
+  tab.click(cell(1, :name))
+  for list in [
+    "Wren,130,200,388,100,5000",
+    "\"Eats, Shoots\",130 x 200\nAuk,,",
+    "Wren;130;200",
+    "Title,Print run\nOtter,100",
+    "Title\tPrint run\nOtter\t100",
+  ] {
+    tab.paste(css(":focus"), list)
+    expect saved_plan(tab) == before and tab.value(box) == list
+    tab.click("Cancel")
+  }
+
+  tab.paste(css(":focus"), "Red, White, and Blue\n1, 2, 3 to the Zoo")
+  expect saved_plan(tab).titles.map(it => it.name) == ["Red, White, and Blue", "1, 2, 3 to the Zoo"]
+  tab.click(cell(1, :run))
+  tab.paste(css(":focus"), "1,250,500")
+  expect shown(tab, 1, :run) == "1,250,500" and tab.count(css("dialog")) == 0
+}
+
+test "a whole row that's entered as a name is refused" {
+  tab = open_with([heron])
+  enter(tab, 1, :name, "Wren\t130\t200\t388")
+  expect tab.has_text(css(".sheet"), "Use “Paste titles”")
+  expect saved_plan(tab).titles == [heron]
 }
