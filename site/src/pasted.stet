@@ -193,11 +193,31 @@ fn cells_for(content: Content, text: Str, unit: Str) -> List<Cell> {
   }
 }
 
+// Whether a line is a whole row of a list, and not one name or number that has commas in it.
+pub fn is_whole_row(line: Str) -> Bool {
+  sheet = Sheet(line)
+  cells = sheet.rows.first() else return false
+  if cells.size < 2 or Field.run.accepts(line) { return false }
+  named = cells.map(content_named)
+  is_heading = named.has(:field(:title)) and named.any(it => it is not :skip | :field(:title))
+  is_heading
+    or cells.any(cell => cut_size(cell) is some((width, height)) and is_cover(width, height))
+    or any at in 1..cells.size { is_cover(cells[at - 1], cells[at]) }
+}
+
+fn is_cover(width: Str, height: Str) -> Bool {
+  [width, height].all(side => not side.is_empty() and Field.width.accepts(side))
+}
+
 // Whether a text is a list of titles that the grid's own cells will refuse. `room` is how many rows
-// the grid has from its cursor down. The grid only splits at tabs, so it would take a line of CSV
-// as one name.
+// the grid has from its cursor down. The grid only splits at tabs, so it can't take CSV.
 pub fn is_list_beyond(text: Str, room: Int) -> Bool {
   sheet = Sheet(text)
-  is_foreign = text.has('\t') and (sheet.seems_to_have_headings() or has_sizes(sheet.rows, 1))
-  sheet.width >= 3 and (sheet.rows.size > room or is_foreign)
+  is_foreign = if text.has('\t') {
+    sheet.seems_to_have_headings() or (sheet.width >= 3 and has_sizes(sheet.rows, 1))
+  } else {
+    text.lines().any(is_whole_row)
+  }
+
+  is_foreign or (sheet.width >= 3 and sheet.rows.size > room)
 }

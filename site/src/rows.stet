@@ -4,6 +4,7 @@ import extra/data_table { Column, FilterOption, Width, column }
 import ./book { Binding }
 import ./entry { Field }
 import ./outcome { Outcome, Status }
+import ./pasted
 
 // The grid refuses text that breaks one of these. They're text so that "12,000" and "6 in" can be
 // typed or pasted.
@@ -19,7 +20,8 @@ type ThicknessText = Text where Field.thickness.accepts(it), "must be from 0.1 t
 type WeightText = Text where Field.weight.accepts(it), "must be from 10 to 100,000 g"
 
 // The fields that can be edited are named as Field's cases are. Estimates are kept apart from them,
-// so that to copy a cell never turns an estimate into a measurement.
+// so that to copy a cell never turns an estimate into a measurement. `saved_title` stays as it is
+// in an edit, so that only a new name is checked.
 pub data Row {
   id: Int,
   title: Text,
@@ -46,7 +48,10 @@ pub data Row {
   status: Status,
   filtered_as: Status,
   also_found_by: Text = "",
+  saved_title: Text,
 }
+  where title == saved_title or not pasted.is_whole_row(title),
+    "That's a whole row, and not one name. Use “Paste titles” for it."
 
 pub Row is fields.Fields
 
@@ -97,6 +102,7 @@ pub fn row_for(shown: Outcome) -> Row {
     floor_spaces: shown.split?.floor_spaces,
     status: shown.status(),
     filtered_as: shown.status(),
+    saved_title: entered.name,
   }
 }
 
