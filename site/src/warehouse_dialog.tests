@@ -1,4 +1,4 @@
-import test_tabs { BrowserTab, css }
+import test_tabs { BrowserTab, css, open_tab }
 import ./driver { open_with, otter, results, saved_plan }
 import ./fixtures { heron }
 import ./proposal { Choice }
@@ -120,4 +120,16 @@ test "each of a carton's numbers is under its own heading, and is saved as itsel
   }
 
   expect saved_plan(tab).warehouse.cartons == [fixtures.box, tray]
+}
+
+test "renaming a carton keeps the limit that another tab has just given it" {
+  first = open_with([])
+  second = open_tab("/")
+  for tab in [first, second] { tab.click("Cartons and pallet") }
+  first.double_click(carton_cell(1, 1))
+  first.type(css(".stocked input"), "Large")
+  edit_carton(second, 1, 7, "9")
+  first.press("enter")
+  expect saved_plan(first).warehouse.cartons[0]
+    == Carton { ..fixtures.box, name: "Large", max_kg: 9.0 }
 }
