@@ -1,9 +1,11 @@
+import json
 import test_tabs { BrowserTab, css, open_tab }
 import ./driver { open_with, otter, results, saved_plan }
 import ./fixtures { heron }
+import ./plan { Plan }
 import ./proposal { Choice }
 import ./title { Title }
-import ./warehouse { Carton, Pallet }
+import ./warehouse { Carton, Pallet, Warehouse }
 
 with test_tabs
 
@@ -132,4 +134,53 @@ test "renaming a carton keeps the limit that another tab has just given it" {
   first.press("enter")
   expect saved_plan(first).warehouse.cartons[0]
     == Carton { ..fixtures.box, name: "Large", max_kg: 9.0 }
+}
+
+test "a change to the warehouse keeps every number that this tab hasn't yet heard of" {
+  set_time_limit(120s)
+  tab = open_with([])
+  tab.click("Cartons and pallet")
+  box = Carton {
+    id: 1,
+    name: "Tray",
+    length: 310,
+    width: 220,
+    height: 90,
+    wall: 3,
+    empty_grams: 250,
+    max_kg: 7.5,
+  }
+
+  pallet = Pallet {
+    length: 1100,
+    width: 900,
+    deck: 120,
+    empty_kg: 18,
+    max_height: 1600,
+    max_kg: 750,
+  }
+
+  var expected = Warehouse { cartons: [box], pallet }
+  tab.store(:local, "plan", json.encode(Plan(expected)), is_heard: false)
+  match each("name", "limit", "field", "standard") {
+    "name" => {
+      edit_carton(tab, 1, 1, "Large")
+      expected.cartons[0].name = "Large"
+    }
+    "limit" => {
+      edit_carton(tab, 1, 7, "9")
+      expected.cartons[0].max_kg = 9.0
+    }
+    "field" => {
+      tab.type("Empty height (mm)", "140")
+      tab.click("Done")
+      expected.pallet.deck = 140
+    }
+    else => {
+      tab.click("Euro")
+      expected.pallet = Pallet { ..pallet, length: 1200, width: 800 }
+    }
+  }
+
+  expect saved_plan(tab).warehouse == expected
 }
