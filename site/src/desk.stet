@@ -74,12 +74,15 @@ pub fn take_in(lines: [List<Cell>], replaces_all: Bool) {
   })
 }
 
-pub fn set_pallet(pallet: Pallet) { change(it => it.set_pallet(pallet)) }
+// `revise` is given the newest saved pallet, which may not be the one that's shown.
+pub fn revise_pallet(revise: pure fn(Pallet) -> Pallet) {
+  change(it => it.set_pallet(revise(it.warehouse.pallet)))
+}
 
 pub fn add_carton(carton: Carton) { change(it => it.add_carton(carton)) }
 
-pub fn update_cartons(changed: [Carton]) {
-  change(it => for carton in changed { it.update_carton(carton) })
+pub fn update_cartons(edits: [(Carton, Carton)]) {
+  change(it => for (before, after) in edits { it.update_carton(before, after) })
 }
 
 pub fn remove_carton(id: Int) { change(it => it.remove_carton(id)) }

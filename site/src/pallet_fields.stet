@@ -46,7 +46,12 @@ fn Setting.changed(self, pallet: Pallet, text: Str) -> Pallet? {
 live pallet = desk.stock.pallet
 
 fn enter(setting: Setting, text: Str) {
-  if setting.changed(@pallet, text) is some(changed) { return desk.set_pallet(changed) }
+  if setting.changed(@pallet, text) is not none {
+    return desk.revise_pallet(
+      it => setting.changed(it, text) else panic("no range depends on the pallet")
+    )
+  }
+
   kept = setting.number_in(@pallet).with_commas()
   toasts.show(
     "{setting.label} must be a whole number from {setting.range}, so it stays at {kept}.",
@@ -63,7 +68,11 @@ pub view PalletFields() {
           <button
             class="small"
             aria-pressed={(size.length, size.width) == (@pallet.length, @pallet.width)}
-            on.click={desk.set_pallet(Pallet { ..@pallet, length: size.length, width: size.width })}
+            on.click={desk.revise_pallet(it => Pallet {
+              ..it,
+              length: size.length,
+              width: size.width,
+            })}
           >
             {size.label}
           </button>

@@ -187,15 +187,18 @@ pub fn Plan.add_carton(edit self, take added: Carton) {
   @warehouse.cartons.push(Carton { ..added, id: last_id + 1 })
 }
 
-pub fn Plan.update_carton(edit self, take changed: Carton) {
+pub fn Plan.update_carton(edit self, before: Carton, after: Carton) {
   claim @warehouse.pallet == old @warehouse.pallet and @titles == old @titles
   claim if have_own_ids(old @warehouse.cartons) {
-    @warehouse.cartons
-      == (old @warehouse.cartons).map(it => if it.id == changed.id { changed } else { it })
+    @warehouse.cartons == (old @warehouse.cartons).map(it => if it.id == before.id {
+      it.edited(before, after)
+    } else {
+      it
+    })
   }
 
-  at = @warehouse.cartons.find_where(it => it.id == changed.id) else return
-  @warehouse.cartons[at] = changed
+  at = @warehouse.cartons.find_where(it => it.id == before.id) else return
+  @warehouse.cartons[at] = @warehouse.cartons[at].edited(before, after)
 }
 
 // Titles forget that they chose it, since a later carton may get the same id.

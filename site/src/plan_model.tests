@@ -141,9 +141,9 @@ test "a plan agrees with a plain list after any steps" (steps: List<Step>) {
         model.cartons.push(Carton { ..box, id: (model.cartons.last()?.id else 0) + 1 })
       }
       :resize_carton(id, height) => {
-        real.update_carton(Carton { ..box, id, height })
+        real.update_carton(Carton { ..box, id }, Carton { ..box, id, height })
         for edit each in model.cartons {
-          if each.id == id { each = Carton { ..box, id, height } }
+          if each.id == id { each.height = height }
         }
       }
       :remove_carton(id) => {

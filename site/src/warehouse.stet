@@ -25,6 +25,29 @@ pub data Carton {
 
 pub Carton is fields.Fields
 
+// This carton with the fields that an edit changed. Another tab may have changed the rest since the
+// edit began.
+pub fn Carton.edited(self, before: Carton, after: Carton) -> Carton {
+  claim result.id == @id
+  claim if before == after { result == self }
+  claim if before == self { result == Carton { ..after, id: @id } }
+
+  Carton {
+    id: @id,
+    name: if after.name == before.name { @name } else { after.name },
+    length: if after.length == before.length { @length } else { after.length },
+    width: if after.width == before.width { @width } else { after.width },
+    height: if after.height == before.height { @height } else { after.height },
+    wall: if after.wall == before.wall { @wall } else { after.wall },
+    empty_grams: if after.empty_grams == before.empty_grams {
+      @empty_grams
+    } else {
+      after.empty_grams
+    },
+    max_kg: if after.max_kg == before.max_kg { @max_kg } else { after.max_kg },
+  }
+}
+
 pub fn Carton.inside(self) -> Area { Area { length: @length, width: @width } }
 
 pub fn Carton.outside(self) -> Area {

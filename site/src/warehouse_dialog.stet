@@ -57,7 +57,7 @@ view Cartons() {
   live cursor = grid.cursor(
     @table,
     can_edit: (_, _) => true,
-    on.edit: desk.update_cartons(value.map(change => change.after)),
+    on.edit: desk.update_cartons(value.map(change => (change.before, change.after))),
   )
   live current = desk.stock.cartons.get((try @cursor.cell).line)
 

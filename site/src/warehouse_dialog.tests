@@ -160,7 +160,7 @@ test "a change to the warehouse keeps every number that this tab hasn't yet hear
     max_kg: 750,
   }
 
-  var expected = Warehouse { cartons: [box], pallet }
+  var expected = Warehouse { cartons: [box, fixtures.small_box], pallet }
   tab.store(:local, "plan", json.encode(Plan(expected)), is_heard: false)
   match each("name", "limit", "field", "standard") {
     "name" => {
