@@ -112,3 +112,10 @@ test "a measured weight is named as one, and with a thickness it's packed withou
   expect tab.texts(css(".detail h3"))
     == ["24 books per carton", "10 cartons per layer", "50 cartons per pallet", "5 floor spaces"]
 }
+
+test "a page count that's deleted and then typed again still brings the warning" {
+  tab = open_with([Title { ..heron, measured_mm: 20.0 }])
+  enter(tab, 1, :pages, "")
+  enter(tab, 1, :pages, "500")
+  expect tab.has_text(css("body"), "What was measured for “Heron” still applies.")
+}
