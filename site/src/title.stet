@@ -107,6 +107,14 @@ fn is_far(measured: Int?, estimate: Int) -> Bool {
 // Whether a change has moved an estimate that a measurement hides. That measurement still wins,
 // but it was taken of the book as it used to be.
 pub fn Title.outdates_measurement(self, before: Title) -> Bool {
+  spec is_kept = (@measured_mm is not none and @measured_mm == before.measured_mm)
+    or (@measured_grams is not none and @measured_grams == before.measured_grams)
+
+  // No new page count goes by without a warning, whatever else the title has or lacks.
+  claim if is_kept and @pages is not none and @pages != before.pages { result }
+  claim if is_kept and @has_estimate() and not before.has_estimate() { result }
+  claim if result { is_kept and self != before }
+
   (some(now), some(then)) = (@estimate(), before.estimate()) else return false
   keeps_thickness = @measured_mm is not none and @measured_mm == before.measured_mm
   keeps_weight = @measured_grams is not none and @measured_grams == before.measured_grams
