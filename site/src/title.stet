@@ -104,8 +104,8 @@ fn is_far(measured: Int?, estimate: Int) -> Bool {
   measured is some(found) and (3 * found < 2 * estimate or 2 * found > 3 * estimate)
 }
 
-// Whether a change has moved an estimate that a measurement hides. That measurement still wins,
-// but it was taken of the book as it used to be.
+// Whether a change has brought a new page count, or a new estimate, that a measurement hides. That
+// measurement still wins, but it was taken of the book as it used to be.
 pub fn Title.outdates_measurement(self, before: Title) -> Bool {
   spec is_kept = (@measured_mm is not none and @measured_mm == before.measured_mm)
     or (@measured_grams is not none and @measured_grams == before.measured_grams)
@@ -115,11 +115,13 @@ pub fn Title.outdates_measurement(self, before: Title) -> Bool {
   claim if is_kept and @has_estimate() and not before.has_estimate() { result }
   claim if result { is_kept and self != before }
 
-  (some(now), some(then)) = (@estimate(), before.estimate()) else return false
   keeps_thickness = @measured_mm is not none and @measured_mm == before.measured_mm
   keeps_weight = @measured_grams is not none and @measured_grams == before.measured_grams
-  (keeps_thickness and now.thickness != then.thickness)
-    or (keeps_weight and now.grams != then.grams)
+  if @pages is not none and @pages != before.pages { return keeps_thickness or keeps_weight }
+  now = @estimate() else return false
+  then = before.estimate()
+  (keeps_thickness and then?.thickness != now.thickness)
+    or (keeps_weight and then?.grams != now.grams)
 }
 
 // What still has to be entered before its floor spaces can be counted.
