@@ -9,6 +9,7 @@ import ./proposal { Choice }
 import ./sample
 import ./title { Title }
 import ./warehouse { Carton, Pallet }
+import ./wording
 
 var history = History<Plan>.new(max_steps: 100)
 
@@ -31,18 +32,36 @@ fn change(make_change: pure fn(edit Plan)) {
   before = copy @saved.value
   @saved.change(make_change)
   if @saved.value == before { return }
-  warn_of_old_measurements(@saved.value.outdated_since(before))
+  outdated = @saved.value.outdated_since(before)
+  if not outdated.is_empty() { warn_of_old_measurements(outdated) }
   @history.record(before)
 }
 
-fn warn_of_old_measurements(names: [Text]) {
-  first = names.first() else return
-  which = if names.size == 1 { "“{first}”" } else { "{names.size.with_commas()} titles" }
-  toasts.show(
-    "What was measured for {which} still applies. Measure again, or delete it to use the new estimate.",
+// The titles that the warning on the screen is about.
+var warned_of = Set<Text>()
+
+const most_named = 3
+
+// A warning takes the place of the last one and keeps its titles, so that they never pile up.
+action warn_of_old_measurements(names: List<Text>) {
+  restart if running
+
+  for name in names { _ = @warned_of.add(name) }
+  var which = List<Text>()
+  for name in @warned_of {
+    if which.size < most_named { which.push("“{name}”") }
+  }
+
+  if @warned_of.size > most_named {
+    which.push("{(@warned_of.size - most_named).with_commas()} more")
+  }
+
+  _ = await toasts.show_with_button(
+    "What was measured for {wording.listed(which)} still applies. Measure again, or delete it to use the new estimate.",
+    "OK",
     kind: :warning,
-    duration: 10s,
   )
+  @warned_of.clear()
 }
 
 pub fn undo() {

@@ -1,7 +1,7 @@
 // The claims stop at Plan's methods. These tests read what the page's own controls leave in
 // storage.
 import json
-import test_tabs { BrowserTab, css, wait }
+import test_tabs { BrowserTab, css }
 import ./driver { cell, open_with, otter, saved_plan }
 import ./fixtures { heron }
 
@@ -38,10 +38,6 @@ test "measurements stay saved through every other change to a title" {
   }
 
   expect_kept(tab, () => driver.enter(tab, 1, :binding, "Hardback"))
-
-  // Each of those edits warned that the measurement is old, and the warnings would cover the
-  // dialog.
-  wait(11s)
   tab.paste(css("h1"), "Title,Pages,Spine,Weight\nOtter,500,,tbc\nHeron,90,,\nWren,10,1,20")
   expect_kept(tab, () => tab.click("Add 1 and update 2"))
   tab.click(cell(3, :name))

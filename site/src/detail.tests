@@ -1,4 +1,4 @@
-import test_tabs { css }
+import test_tabs { css, wait }
 import ./driver { cell, enter, open_with, otter }
 import ./fixtures { heron }
 import ./title { Title }
@@ -118,4 +118,15 @@ test "a page count that's deleted and then typed again still brings the warning"
   enter(tab, 1, :pages, "")
   enter(tab, 1, :pages, "500")
   expect tab.has_text(css("body"), "What was measured for “Heron” still applies.")
+}
+
+test "a warning names three titles and counts the rest, and the next one starts afresh" {
+  names = ["Auk", "Tern", "Wren", "Swift", "Kite"]
+  tab = open_with(names.map(name => Title { ..heron, name, measured_mm: 20.0 }))
+  tab.click(cell(1, :pages))
+  tab.paste(css(":focus"), "400\n400\n400\n400\n400")
+  expect tab.has_text(css(".toast"), "for “Auk”, “Tern”, “Wren” and 2 more still applies")
+  wait(11s)
+  enter(tab, 5, :pages, "420")
+  expect tab.has_text(css(".toast"), "for “Kite” still applies")
 }
