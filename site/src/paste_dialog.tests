@@ -164,3 +164,13 @@ test "warnings of old measurements don't pile up over the dialog's button" {
   expect tab.count(css(".toast[data-kind=warning]")) == 1
   expect tab.has_text(css(".toast[data-kind=warning]"), "for “Heron” and “Otter” still applies")
 }
+
+test "correcting a cell of the first row keeps the columns that were set" {
+  tab = open_with([])
+  tab.paste(css("h1"), "Wren\t130\t200\t388\t1500\t100")
+  tab.type("Column 5", "Print run")
+  tab.type("Column 6", "Paper µm")
+  tab.type(box, "Wren\t130\t200\t390\t1500\t100")
+  tab.click("Add 1 title")
+  expect [shown(tab, 1, :paper), shown(tab, 1, :run)] == ["100", "1,500"]
+}
