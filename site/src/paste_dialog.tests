@@ -174,3 +174,28 @@ test "correcting a cell of the first row keeps the columns that were set" {
   tab.click("Add 1 title")
   expect [shown(tab, 1, :paper), shown(tab, 1, :run)] == ["100", "1,500"]
 }
+
+test "columns that were set outlast any one correction, and only another list gets new guesses" {
+  set_time_limit(120s)
+  tab = open_with([])
+  var cells: List<Text> = ["Wren", "130", "200", "388"]
+  tab.paste(css("h1"), cells.join(","))
+  tab.type("Column 4", "Print run")
+  for at in 0..cells.size {
+    cells[at] += "1"
+    tab.type(box, cells.join(","))
+    expect tab.value("Column 4") == "Print run"
+  }
+
+  tab.type(box, "{cells.join(",")}\nAuk,130,200,388,100")
+  expect (tab.value("Column 4"), tab.value("Column 5")) == ("Print run", "Leave out")
+  tab.type(box, "Tern,140,210,388,100")
+  expect (tab.value("Column 4"), tab.value("Column 5")) == ("Pages", "Paper µm")
+}
+
+test "guesses that haven't been changed follow the rows that are added under the headings" {
+  tab = open_with([])
+  tab.paste(css("h1"), "Title,Format,Thickness")
+  tab.type(box, "Title,Format,Thickness\nWren,130x200,100")
+  expect (tab.value("Column 2"), tab.value("Column 3")) == ("Width × height", "Paper µm")
+}
