@@ -1,4 +1,4 @@
-import test_tabs { css }
+import test_tabs { BrowserTab, css }
 import ./driver { cell, enter, open_with, otter, results, saved_plan, shown, totals }
 import ./fixtures { heron }
 import ./title { Title }
@@ -165,12 +165,18 @@ test "warnings of old measurements don't pile up over the dialog's button" {
   expect tab.has_text(css(".toast[data-kind=warning]"), "for “Heron” and “Otter” still applies")
 }
 
+// It's one edit, where `type` would start again from the first letter.
+fn change_list(tab: BrowserTab, list: Str) {
+  tab.press_in(box, "ctrl+a")
+  tab.paste(box, list)
+}
+
 test "correcting a cell of the first row keeps the columns that were set" {
   tab = open_with([])
   tab.paste(css("h1"), "Wren\t130\t200\t388\t1500\t100")
   tab.type("Column 5", "Print run")
   tab.type("Column 6", "Paper µm")
-  tab.type(box, "Wren\t130\t200\t390\t1500\t100")
+  change_list(tab, "Wren\t130\t200\t390\t1500\t100")
   tab.click("Add 1 title")
   expect [shown(tab, 1, :paper), shown(tab, 1, :run)] == ["100", "1,500"]
 }
@@ -183,19 +189,19 @@ test "columns that were set outlast any one correction, and only another list ge
   tab.type("Column 4", "Print run")
   for at in 0..cells.size {
     cells[at] += "1"
-    tab.type(box, cells.join(","))
+    change_list(tab, cells.join(","))
     expect tab.value("Column 4") == "Print run"
   }
 
-  tab.type(box, "{cells.join(",")}\nAuk,130,200,388,100")
+  change_list(tab, "{cells.join(",")}\nAuk,130,200,388,100")
   expect (tab.value("Column 4"), tab.value("Column 5")) == ("Print run", "Leave out")
-  tab.type(box, "Tern,140,210,388,100")
+  change_list(tab, "Tern,140,210,388,100")
   expect (tab.value("Column 4"), tab.value("Column 5")) == ("Pages", "Paper µm")
 }
 
 test "guesses that haven't been changed follow the rows that are added under the headings" {
   tab = open_with([])
   tab.paste(css("h1"), "Title,Format,Thickness")
-  tab.type(box, "Title,Format,Thickness\nWren,130x200,100")
+  change_list(tab, "Title,Format,Thickness\nWren,130x200,100")
   expect (tab.value("Column 2"), tab.value("Column 3")) == ("Width × height", "Paper µm")
 }
