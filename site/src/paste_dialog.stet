@@ -15,6 +15,7 @@ var is_open = false
 var text = ""
 var has_headings = false
 var contents: List<Content> = []
+var is_set_by_hand = false
 var replaces_all = false
 
 live sheet = Sheet(@text)
@@ -23,15 +24,20 @@ live coming = arrivals.match_up(if @replaces_all { [] } else { desk.titles }, @l
 live added = @coming.count(it => it.is_new)
 
 pub fn open(pasted_text: Str) {
-  (@is_open, @text, @has_headings, @contents, @replaces_all) = (true, "", false, [], false)
+  (@is_open, @is_set_by_hand, @replaces_all) = (true, false, false)
   set_text(pasted_text)
 }
 
 // To correct a cell doesn't lose the columns that have been set. Another list gets new guesses.
 fn set_text(typed: Str) {
-  first_row = copy @sheet.rows.first()
+  before = copy @sheet
   @text = typed
-  if @sheet.rows.first() != first_row { set_has_headings(@sheet.seems_to_have_headings()) }
+  @is_set_by_hand = @is_set_by_hand and @sheet.is_correction_of(before)
+  if @is_set_by_hand {
+    @contents = List.filled_by(@sheet.width, column => @contents.get(column) else :skip)
+  } else {
+    set_has_headings(@sheet.seems_to_have_headings())
+  }
 }
 
 fn set_has_headings(is_so: Bool) {
@@ -46,6 +52,7 @@ fn assign(column: Int, content: Content) {
   }
 
   @contents[column] = content
+  @is_set_by_hand = true
 }
 
 action accept() {
@@ -129,7 +136,14 @@ view Footer() {
 
   <footer>
     <label>
-      <input type="checkbox" checked={@has_headings} on.change={set_has_headings(checked)}/>
+      <input
+        type="checkbox"
+        checked={@has_headings}
+        on.change={
+          set_has_headings(checked)
+          @is_set_by_hand = true
+        }
+      />
       "The first row has headings"
     </label>
     <label>

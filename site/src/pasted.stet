@@ -30,6 +30,15 @@ fn read_csv(text: Str) -> List<List<Text>> {
   rows.map(row => row.map(csv.unescape_formula))
 }
 
+// Whether this is still the same list, which it's taken to be if at most one cell of its first row
+// has changed.
+pub fn Sheet.is_correction_of(self, before: Sheet) -> Bool {
+  now = @rows.first() else return false
+  then = before.rows.first() else return false
+  columns = List.filled_by(max(now.size, then.size), column => column)
+  columns.count(at => (now.get(at) else "") != (then.get(at) else "")) <= 1
+}
+
 pub fn Sheet.seems_to_have_headings(self) -> Bool {
   first = @rows.first() else return false
 
