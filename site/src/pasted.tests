@@ -142,3 +142,15 @@ test "a thickness that could be either goes with most of its column, or else is 
   expect guessed("Title,Thickness\nWren,{unclear}\nAuk,24")[0] == "title=Wren; thickness={unclear}"
   expect guessed("Title,Thickness\nWren,{unclear}\nAuk,110")[0] == "title=Wren; paper={unclear}"
 }
+
+test "a space, a stray quote or a tab doesn't make CSV split in the wrong places" {
+  (text, line) = each(
+    (
+      "Title, Pages, Run\n\"Eats, Shoots\", 320, \"12,000\"",
+      "title=Eats, Shoots; pages=320; run=12,000",
+    ),
+    ("Title,Run\n\"Eats, Shoots\",5\n\"Jaws\" revisited,6", "title=Eats, Shoots; run=5"),
+    ("Title,Run\nWren\tand Auk,5", "title=Wren\tand Auk; run=5"),
+  )
+  expect guessed(text)[0] == line
+}
