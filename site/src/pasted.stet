@@ -11,7 +11,7 @@ pub type Sheet { pub readonly rows: List<List<Text>>, pub readonly width: Size }
 
 // A spreadsheet puts tabs between its cells. Any other text is read as CSV.
 pub fn Sheet.new(text: Str) -> Sheet {
-  split = if text.has('\t') { clipboard_text.read(text) } else { read_csv(text) }
+  split = if has_tabs_between_cells(text) { clipboard_text.read(text) } else { read_csv(text) }
   var rows = split.map(row => row.map(cell => Text(unicode.trim(cell))))
   rows.retain(row => row.any(cell => not cell.is_empty()))
   width = rows.map(row => row.size).max() else 0
@@ -19,9 +19,16 @@ pub fn Sheet.new(text: Str) -> Sheet {
   Sheet { rows, width }
 }
 
+// In a list that starts as CSV, a later tab is part of its cell.
+fn has_tabs_between_cells(text: Str) -> Bool {
+  first = text.cut('\n').0
+  first.has('\t') or (text.has('\t') and not is_whole_row(first))
+}
+
 fn read_csv(text: Str) -> List<List<Text>> {
   separator = csv.guess_separator(text)
-  repaired = csv.repair(text, separator, csv.Leniency { quotes: :allow_bare })
+  repaired =
+    csv.repair(text, separator, csv.Leniency { quotes: :allow_stray, trim_around_quotes: true })
   rows = csv.rows(repaired, separator) catch _ {
     // The quotes don't pair up, so they're taken as part of the cells.
     return text.lines().map(line => line.split(separator).list().map(cell => Text(cell)))
@@ -222,7 +229,7 @@ fn is_cover(width: Str, height: Str) -> Bool {
 // the grid has from its cursor down. The grid only splits at tabs, so it can't take CSV.
 pub fn is_list_beyond(text: Str, room: Int) -> Bool {
   sheet = Sheet(text)
-  is_foreign = if text.has('\t') {
+  is_foreign = if has_tabs_between_cells(text) {
     sheet.seems_to_have_headings() or (sheet.width >= 3 and has_sizes(sheet.rows, 1))
   } else {
     text.lines().any(is_whole_row)

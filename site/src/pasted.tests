@@ -154,3 +154,5 @@ test "a space, a stray quote or a tab doesn't make CSV split in the wrong places
   )
   expect guessed(text)[0] == line
 }
+
+expect Sheet("Spring list, 2027\nAuk, the\t129\t198").rows[1] == ["Auk, the", "129", "198"]
