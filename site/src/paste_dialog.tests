@@ -205,3 +205,13 @@ test "guesses that haven't been changed follow the rows that are added under the
   change_list(tab, "Title,Format,Thickness\nWren,130x200,100")
   expect (tab.value("Column 2"), tab.value("Column 3")) == ("Width × height", "Paper µm")
 }
+
+test "a row of CSV that has more cells than its headings is pointed out" {
+  tab = open_with([])
+  tab.paste(css("h1"), "Title,Pages,Run\nAuk,320,900\nWren,320,12,000")
+  expect tab.texts(css("dialog .notice")) == [
+    "1 row has more cells than the headings, starting with “Wren”. In CSV, a name or a number that has a comma needs quotes.",
+  ]
+  change_list(tab, "Title,Pages,Run\nAuk,320,900\nWren,320,\"12,000\"")
+  expect tab.count(css("dialog .notice")) == 0
+}
