@@ -98,6 +98,7 @@ pub view PasteDialog() {
         </p>
       } else {
         <Columns/>
+        <Doubts/>
         <Preview coming={@coming}/>
       }
       <Footer/>
@@ -106,8 +107,6 @@ pub view PasteDialog() {
 }
 
 view Columns() {
-  passed_over = @sheet.passed_over(@has_headings, @contents).map(heading => "“{heading}”")
-
   <div class="pasted-columns">
     for column, content in @contents key column {
       <label>
@@ -124,6 +123,18 @@ view Columns() {
       </label>
     }
   </div>
+}
+
+view Doubts() {
+  passed_over = @sheet.passed_over(@has_headings, @contents).map(heading => "“{heading}”")
+  overlong = @sheet.overlong_rows(@has_headings)
+
+  if overlong.first() is some(row) {
+    <p class="notice problem" role="status">
+      "{overlong.size.with_noun("row has", "rows have")} more cells than the headings, starting with “{row[0]}”. "
+      "In CSV, a name or a number that has a comma needs quotes."
+    </p>
+  }
   if not passed_over.is_empty() {
     <p class="notice change" role="status">
       "{wording.listed(passed_over)} will be left out. To use a column, choose what it holds."

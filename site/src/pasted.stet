@@ -6,8 +6,9 @@ import ./amounts
 import ./headings { Content, content_hinted, content_named, mentions, unit_in }
 import ./entry { Field, read_paper, read_thickness }
 
-// Every row has the same number of cells, and none is all blank.
-pub type Sheet { pub readonly rows: List<List<Text>>, pub readonly width: Size }
+// Every row has the same number of cells, and none is all blank. `first_width` is how many the
+// first had before it was padded.
+pub type Sheet { pub readonly rows: List<List<Text>>, pub readonly width: Size, first_width: Size }
 
 // A spreadsheet puts tabs between its cells. Any other text is read as CSV.
 pub fn Sheet.new(text: Str) -> Sheet {
@@ -15,8 +16,9 @@ pub fn Sheet.new(text: Str) -> Sheet {
   var rows = split.map(row => row.map(cell => Text(unicode.trim(cell))))
   rows.retain(row => row.any(cell => not cell.is_empty()))
   width = rows.map(row => row.size).max() else 0
+  first_width = rows.first()?.size else 0
   for edit row in rows { row.grow_by(width - row.size, "") }
-  Sheet { rows, width }
+  Sheet { rows, width, first_width }
 }
 
 // In a list that starts as CSV, a later tab is part of its cell.
@@ -83,6 +85,12 @@ pub fn Sheet.passed_over(self, has_headings: Bool, contents: [Content]) -> List<
   }
 
   names
+}
+
+// The rows that run on past the headings, which is the only sign that a cell was split at a comma.
+pub fn Sheet.overlong_rows(self, has_headings: Bool) -> List<List<Text>> {
+  if not has_headings { return [] }
+  @rows.filter(row => row[@first_width..].any(cell => not cell.is_empty()))
 }
 
 fn Sheet.headings(self, has_headings: Bool) -> List<Text> {

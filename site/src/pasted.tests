@@ -156,3 +156,17 @@ test "a space, a stray quote or a tab doesn't make CSV split in the wrong places
 }
 
 expect Sheet("Spring list, 2027\nAuk, the\t129\t198").rows[1] == ["Auk, the", "129", "198"]
+
+test "a comma without quotes in any cell marks its row, and only that row" {
+  (row, column) = (each(0..3), each(0..3))
+  var cells = List.filled_by(3, i => List.filled_by(3, j => "{i}{j}"))
+  cells[row][column] += ",000"
+  sheet = Sheet("Title,Pages,Run\n{cells.map(it => it.join(",")).join("\n")}")
+  expect sheet.overlong_rows(true).map(it => it[0]) == ["{row}0"]
+  expect sheet.overlong_rows(false).is_empty()
+}
+
+test "a column that a spreadsheet gives no heading, or a comma at a row's end, marks no row" {
+  text = each("Title\tRun\t\nWren\t900\tlate", "Title,Run,\nWren,900,late", "Title,Run\nWren,900,")
+  expect Sheet(text).overlong_rows(true).is_empty()
+}
