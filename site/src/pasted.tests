@@ -170,3 +170,7 @@ test "a column that a spreadsheet gives no heading, or a comma at a row's end, m
   text = each("Title\tRun\t\nWren\t900\tlate", "Title,Run,\nWren,900,late", "Title,Run\nWren,900,")
   expect Sheet(text).overlong_rows(true).is_empty()
 }
+
+test "one missing width doesn't shift the columns of a list that has no titles" {
+  expect guessed("129\t198\t320\nTBC\t198\t96")[0] == "width=129; height=198; pages=320"
+}
