@@ -174,3 +174,11 @@ test "a column that a spreadsheet gives no heading, or a comma at a row's end, m
 test "one missing width doesn't shift the columns of a list that has no titles" {
   expect guessed("129\t198\t320\nTBC\t198\t96")[0] == "width=129; height=198; pages=320"
 }
+
+test "no one row's first cell moves the other rows' columns" {
+  rows =
+    each("Wren\t129\t198\t320", "\t129\t198\t320", "129\t198\t320\t100", "129x198\t320\t100\t900")
+  odd = each("", "TBC", "300", "1984", "130x200")
+  lines = guessed("{rows}\n{odd}\t{rows.cut('\t').1 else ""}\n{rows}")
+  expect lines[0].contains("width=129; height=198; pages=320") and lines[2] == lines[0]
+}
