@@ -101,13 +101,13 @@ pub fn Sheet.body(self, has_headings: Bool) -> [List<Text>] {
   @rows[if has_headings { min(1, @rows.size) } else { 0 }..]
 }
 
-// Without headings, the columns are taken to be in the grid's order. The title may be left out.
+// Without headings, the columns are taken to be in the grid's order. The titles are left out if
+// most rows start with a cover.
 fn by_position(body: [List<Text>], width: Size) -> List<Content> {
   var contents = List<Content>()
-  if not body.all(row => Field.width.accepts(row[0]) or cut_size(row[0]) is not none) {
-    contents.push(:field(:title))
-  }
-
+  covers = body.count(row => is_side(row[0]) or cut_size(row[0]) is not none)
+  names = body.count(row => not is_unknown(row[0])) - covers
+  if covers <= names or 2 * covers < body.size { contents.push(:field(:title)) }
   if has_sizes(body, contents.size) {
     contents.push(:size)
   } else {
@@ -118,8 +118,13 @@ fn by_position(body: [List<Text>], width: Size) -> List<Content> {
   List.filled_by(width, column => contents.get(column) else :skip)
 }
 
+fn is_unknown(cell: Str) -> Bool {
+  cell.lower_ascii() is "" | "tbc" | "tba" | "tbd" | "n/a" | "?" | "-"
+}
+
 fn has_sizes(body: [List<Text>], column: Int) -> Bool {
-  body.any(row => cut_size(row.get(column) else "") is not none)
+  cells = body.map(row => row.get(column) else "")
+  cells.count(cell => cut_size(cell) is not none) >= max(1, cells.count(is_side))
 }
 
 fn by_heading(headings: [Text], body: [List<Text>]) -> List<Content> {
@@ -225,13 +230,13 @@ pub fn is_whole_row(line: Str) -> Bool {
   named = cells.map(content_named)
   is_heading = named.has(:field(:title)) and named.any(it => it is not :skip | :field(:title))
   is_heading
-    or cells.any(cell => cut_size(cell) is some((width, height)) and is_cover(width, height))
-    or any at in 1..cells.size { is_cover(cells[at - 1], cells[at]) }
+    or cells.any(
+      cell => cut_size(cell) is some((width, height)) and is_side(width) and is_side(height)
+    )
+    or any at in 1..cells.size { is_side(cells[at - 1]) and is_side(cells[at]) }
 }
 
-fn is_cover(width: Str, height: Str) -> Bool {
-  [width, height].all(side => not side.is_empty() and Field.width.accepts(side))
-}
+fn is_side(cell: Str) -> Bool { not cell.is_empty() and Field.width.accepts(cell) }
 
 // Whether a text is a list of titles that the grid's own cells will refuse. `room` is how many rows
 // the grid has from its cursor down. The grid only splits at tabs, so it can't take CSV.
