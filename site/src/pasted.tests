@@ -121,8 +121,12 @@ test "a column that only says thickness goes to the paper or the book, whichever
   microns: LeafMicrons,
   tenths: SpineTenths,
 ) {
-  (before, named) =
-    each(("Title", "Wren"), ("Title,Pages", "Wren,320"), ("Title,Paper", "Wren,Munken"))
+  (before, named) = each(
+    ("Title", "Wren"),
+    ("Title,Pages", "Wren,320"),
+    ("Title,Paper", "Wren,Munken"),
+    ("Title,Paper", "Wren,80 gsm"),
+  )
   (leaf_mm, spine_mm) = ("0.{microns.zero_pad(3)}", "{tenths / 10}.{tenths % 10}")
   for (heading, text, field) in [
     ("Thickness", "{microns}", "paper"),
