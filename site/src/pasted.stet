@@ -129,10 +129,13 @@ fn has_sizes(body: [List<Text>], column: Int) -> Bool {
 
 fn by_heading(headings: [Text], body: [List<Text>]) -> List<Content> {
   var named = headings.map(content_named)
-  for column in 0..named.size {
-    // A publisher's "Format" may be either a size or a binding, and "Paper" may be only its name.
+  for column, heading in headings {
+    // A publisher's "Format" may be either a size or a binding, and "Paper" may be only its name or
+    // its weight.
     if named[column] == :field(:binding) and has_sizes(body, column) { named[column] = :size }
-    if named[column] == :field(:paper) and has_only_words(body, column) { named[column] = :skip }
+    if named[column] == :field(:paper) and has_no_leaves(values_in(body, column, heading)) {
+      named[column] = :skip
+    }
   }
 
   var contents = List<Content>()
@@ -141,7 +144,7 @@ fn by_heading(headings: [Text], body: [List<Text>]) -> List<Content> {
     if content == :field(:thickness)
         and not named.has(:field(:paper))
         and not mentions(heading, "book spine measured actual") {
-      content = leaf_or_spine(body.map(row => with_unit(row[column], unit_in(heading))))
+      content = leaf_or_spine(values_in(body, column, heading))
     }
 
     contents.push(if contents.any(earlier => earlier.overlaps(content)) { :skip } else { content })
@@ -150,9 +153,14 @@ fn by_heading(headings: [Text], body: [List<Text>]) -> List<Content> {
   contents
 }
 
-fn has_only_words(body: [List<Text>], column: Int) -> Bool {
-  body.any(row => not row[column].is_empty())
-    and body.all(row => amounts.cut(row[column]).0.is_empty())
+// A column's cells that aren't blank, in its heading's unit.
+fn values_in(body: [List<Text>], column: Int, heading: Str) -> List<Text> {
+  unit = unit_in(heading)
+  body.map(row => with_unit(row[column], unit)).filter(text => not text.is_empty())
+}
+
+fn has_no_leaves(texts: [Text]) -> Bool {
+  not texts.is_empty() and texts.all(text => read_paper(text) is none)
 }
 
 // A lone "Thickness" is the paper's or the book's, whichever more of its values could only be.

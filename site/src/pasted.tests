@@ -186,3 +186,5 @@ test "no one row's first cell moves the other rows' columns" {
   lines = guessed("{rows}\n{odd}\t{rows.cut('\t').1 else ""}\n{rows}")
   expect lines[0].contains("width=129; height=198; pages=320") and lines[2] == lines[0]
 }
+
+expect guessed("Title,Caliper (in)\nWren,0.004") == ["title=Wren; paper=0.004 in"]
