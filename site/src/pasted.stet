@@ -24,7 +24,7 @@ pub fn Sheet.new(text: Str) -> Sheet {
 // In a list that starts as CSV, a later tab is part of its cell.
 fn has_tabs_between_cells(text: Str) -> Bool {
   first = text.cut('\n').0
-  first.has('\t') or (text.has('\t') and not is_whole_row(first))
+  first.has('\t') or (text.has('\t') and not read_csv(first).any(row => are_of_a_list(row)))
 }
 
 fn read_csv(text: Str) -> List<List<Text>> {
@@ -232,9 +232,12 @@ fn cells_for(content: Content, text: Str, unit: Str) -> List<Cell> {
 
 // Whether a line is a whole row of a list, and not one name or number that has commas in it.
 pub fn is_whole_row(line: Str) -> Bool {
-  sheet = Sheet(line)
-  cells = sheet.rows.first() else return false
-  if cells.size < 2 or Field.run.accepts(line) { return false }
+  not Field.run.accepts(line) and Sheet(line).rows.any(row => are_of_a_list(row))
+}
+
+// Whether these are headings that include the title's, or else have a cover among them.
+fn are_of_a_list(cells: [Text]) -> Bool {
+  if cells.size < 2 { return false }
   named = cells.map(content_named)
   is_heading = named.has(:field(:title)) and named.any(it => it is not :skip | :field(:title))
   is_heading
@@ -244,7 +247,7 @@ pub fn is_whole_row(line: Str) -> Bool {
     or any at in 1..cells.size { is_side(cells[at - 1]) and is_side(cells[at]) }
 }
 
-fn is_side(cell: Str) -> Bool { not cell.is_empty() and Field.width.accepts(cell) }
+fn is_side(cell: Str) -> Bool { not cell.is_blank() and Field.width.accepts(cell) }
 
 // Whether a text is a list of titles that the grid's own cells will refuse. `room` is how many rows
 // the grid has from its cursor down. The grid only splits at tabs, so it can't take CSV.
