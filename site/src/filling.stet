@@ -40,6 +40,10 @@ pub fn fill(carton: Carton, book: Book) -> FullCarton fails Misfit {
   }
 
   claim if succeeds { result.carton == carton and result.book == book }
+  claim if succeeds {
+    patterns.fullest(Area { length: carton.length, width: carton.width }, result.stacks.item)
+      == result.stacks
+  }
 
   // Another book would be too heavy, or else there's no stack that could take it.
   claim if succeeds {

@@ -30,6 +30,11 @@ pub fn Pattern.arrange(self, floor: Area, item: Area) -> Layer? {
 pub fn fullest(floor: Area, item: Area) -> Layer? {
   claim if result is some(layer) { layer.floor == floor and layer.item == item }
   claim if fits(item, floor) or fits(item.turned(), floor) { result is not none }
+  claim every pattern in Pattern.all {
+    if pattern.arrange(floor, item) is some(other) {
+      result is some(layer) and other.count <= layer.count
+    }
+  }
 
   plain = fuller(Pattern.lengthwise.arrange(floor, item), Pattern.crosswise.arrange(floor, item))
   mixed = fuller(Pattern.two_blocks.arrange(floor, item), Pattern.pinwheel.arrange(floor, item))

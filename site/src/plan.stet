@@ -90,6 +90,7 @@ pub fn Plan.choose(edit self, id: Int, choice: Choice?) {
 
 pub fn Plan.remove(edit self, ids: Set<Int>) {
   claim @titles == (old @titles).filter(it => not ids.has(it.id))
+  claim @warehouse == old @warehouse
 
   var kept = List<Title>()
   for at, each in @titles {
@@ -122,6 +123,10 @@ pub fn Plan.take_in(edit self, lines: [List<Cell>]) {
         or (gives_weight and @titles[at].measured_grams is not none))
   }
 
+  // Nothing is added but the lines that were previewed as new.
+  claim @titles.size
+    == old @titles.size + arrivals.match_up(old @titles, lines).count(it => it.is_new)
+
   // Each line is saved just as the preview showed it, measurements and all.
   claim every arrival in arrivals.match_up(old @titles, lines) {
     has_arrived(arrival, old @titles, @titles)
@@ -136,6 +141,7 @@ pub fn Plan.take_in(edit self, lines: [List<Cell>]) {
     invariant @titles.size >= before.size and @next_id >= first_new_id
     invariant every at in before.size..@titles.size { @titles[at].id >= first_new_id }
 
+    invariant @titles.size == before.size + coming[..done].count(it => it.is_new)
     invariant every at, was in before { is_kept_or_updated(was, lines, @titles[at]) }
     invariant every earlier in coming[..done] { has_arrived(earlier, before, @titles) }
 
@@ -183,6 +189,10 @@ pub fn Plan.set_pallet(edit self, pallet: Pallet) {
 
 // Adds a carton at the end, under a new id.
 pub fn Plan.add_carton(edit self, take added: Carton) {
+  claim @warehouse.pallet == old @warehouse.pallet and @titles == old @titles
+  claim @warehouse.cartons.last() is some(last)
+    and @warehouse.cartons == old @warehouse.cartons + [Carton { ..added, id: last.id }]
+
   last_id = @warehouse.cartons.map(it => it.id).max() else 0
   @warehouse.cartons.push(Carton { ..added, id: last_id + 1 })
 }
@@ -204,7 +214,7 @@ pub fn Plan.update_carton(edit self, before: Carton, after: Carton) {
 // Titles forget that they chose it, since a later carton may get the same id.
 pub fn Plan.remove_carton(edit self, id: Int) {
   claim @warehouse.cartons == (old @warehouse.cartons).filter(it => it.id != id)
-  claim @titles.size == old @titles.size
+  claim @titles.size == old @titles.size and @warehouse.pallet == old @warehouse.pallet
   claim every at, was in old @titles {
     @titles[at] == if was.choice?.carton_id == id { Title { ..was, choice: none } } else { was }
   }

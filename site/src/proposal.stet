@@ -119,6 +119,15 @@ pub fn propose(warehouse: Warehouse, book: Book, choice: Choice?) -> Load? {
     }
   }
 
+  // Nor does an overruled choice get a poor load. It's the best in that carton, or else of all.
+  claim if choice is some(wanted) and result is some(load) and not wanted.is_met_by(load) {
+    every other in loads(warehouse, book) {
+      if load.full.carton.id != wanted.carton_id or other.full.carton.id == wanted.carton_id {
+        other.books() <= load.books()
+      }
+    }
+  }
+
   all = loads(warehouse, book)
   wanted = choice else return best(all)
   in_carton = all.filter(load => load.full.carton.id == wanted.carton_id)
