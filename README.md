@@ -12,12 +12,36 @@ It's written in Stet, whose pages are experimental. This one has only been tried
     stet test           # runs the tests
     stet release        # writes the site to site/dist
 
+## Open questions for the owner
+
+Each says what the page does today, and what it could do instead.
+
+1. **Should a measurement outlast a change to its book?** It does, as the brief says that it always
+   wins. But after a new page count, the only sure sign is a warning that lasts ten seconds, and the
+   floor spaces stay those of the old book. The row could be marked until it's measured again.
+2. **Should spreadsheet rows that are pasted on the Title column replace what's there?** Without
+   headings they do, if they fit, as in a spreadsheet. Each row keeps its measurements and chosen
+   carton under its new name, with no warning unless its pages or estimates change. They could go to
+   the dialog, which matches by name.
+3. **Is a name enough to know a title by?** A pasted book that shares its name with a listed one
+   updates it, even at another size, and takes over its measurements. An ISBN column would tell
+   them apart.
+4. **Should a second measurement be flagged against the first?** The flag only compares with the
+   estimate. So a title with no pages or paper stays "Measured", even when a new thickness moves it
+   to another carton.
+5. **Should a title have more than one status?** It has only the most pressing. One that its
+   measurements leave with no packing is "Packing changed" in the totals, but the filter finds it
+   under "Doesn't fit". "Packing changed" in turn hides "Incomplete" and "Choice overruled".
+6. **May a layer be incomplete, or a carton under-filled, to keep to the pallet's weight limit?**
+   Neither is tried. If a whole layer of full cartons is too heavy, the title "Doesn't fit".
+
 ## Using it
 
 - **Paste titles** takes spreadsheet rows or CSV, with or without headings, and previews them. A
   title that's already listed is updated, and keeps whatever the list leaves blank. The first
-  visit's titles are samples, which that dialog can remove.
-- **Type in the grid** as in a spreadsheet. `12,000`, `6 in` and `0.1 mm` are understood.
+  visit's titles are samples, which that dialog can remove. Check the columns that it has guessed.
+- **Type in the grid** as in a spreadsheet. `12,000`, `6 in` and `0.1 mm` are understood. A row
+  that you edit stays in view until you change the search or the filter.
 - **A value marked ≈ is an estimate.** Type a measured thickness or weight over it, and delete that
   to go back. If the packing changes, the row is flagged, and the panel below says how.
 - **Click another carton or pattern** under the drawings to use it for that title.
@@ -37,10 +61,10 @@ site/src.
 | No pallet is over its height or weight limit, counting the pallet itself, and two boards at the top and the bottom of each carton. That holds for a packing that's chosen by hand too. | loading, warehouse | The same. |
 | Full pallets, spare cartons and loose books add up exactly to the print run. The floor spaces hold it all, and one fewer wouldn't. | print_run, outcome, rows | At the row that the grid is given. |
 | A measured thickness or weight is the one that's packed. Whatever wasn't measured is estimated from that title's own fields, by the formulas below. | book, title, outcome | The covers' allowances are taken from the code. |
-| A measurement that's typed is stored for that title alone. No other entry, no choice, and no change to the cartons or the pallet alters one. | entry, plan | At Plan's methods, and at the number that the text was read as. |
-| A pasted list never erases a measurement, and only replaces one from a line that has that title's name. Every line is stored as it's worked out for the preview. | arrivals, plan | The same. Removing a title removes its measurements, and so does a list that's told to replace the titles. |
+| A measurement that's typed is stored for that title alone. No other entry, no choice, and no change to the cartons or the pallet alters one. | entry, plan | At Plan's methods. Which title the grid names, and the number that the text is read as, are only tested. |
+| A pasted list never erases a measurement, and only replaces one from a line that has that title's name. Every line is stored as it's worked out for the preview, and nothing else is added. | arrivals, plan | At Plan's methods. Which column is a measurement, and which of two titles of one name a line finds, are only tested. Removing a title removes its measurements, and so does a list that's told to replace the titles. |
 | A title that has an estimate is flagged exactly when its measurements change the carton, the books in it, the pattern or the cartons on a pallet, even if it has a chosen carton or no print run. Its status is "Packing changed", or "Doesn't fit" if they leave it no packing. A title whose status is "Measured" or "Estimated" is counted, and packed as it was chosen. | outcome, rows, report | At the status that the grid is given, and the export's last cell. |
-| Every stocked carton is tried in every pattern, and a title gets a packing whenever one of them works. Unless one is chosen by hand, it has the most books on a pallet of them all. A choice is followed for as long as it works. | proposal, loading, filling, outcome | It goes by the layer that each pattern finds. |
+| Every stocked carton is tried in every pattern, and a title gets a packing whenever one of them works. Unless one is chosen by hand, it has the most books on a pallet of them all. A choice is followed for as long as it works, and then the best that's left takes its place. | proposal, loading, filling, patterns, outcome | It goes by the layer that each pattern finds. |
 | Working out a title always ends, and never panics. | outcome | The views aren't covered. |
 
 These are only tested:
@@ -51,8 +75,9 @@ These are only tested:
   The plan is compared with a plain list, over generated steps.
 - That the page's controls make the right change to the plan, and that Undo, Redo and a second tab
   keep its measurements. Page tests read the saved plan back.
-- The reading of typed and pasted text, the last two ways of breaking a tie, the totals, the
-  warnings about a measurement, the list of what it changed, and the export's figures.
+- The reading of typed and pasted text, the guesses at a list's columns, the last two ways of
+  breaking a tie, the totals, the warnings about a measurement, the list of what it changed, and the
+  export's figures.
 - All that's on the screen. Page tests read back the figures, and measure the drawn books, cartons
   and pallets in millimeters, for a few packings that cover the four patterns.
 
@@ -81,11 +106,16 @@ so measure a copy when one arrives.
 - A measurement still wins after the page count has changed, and the page warns of that. It also
   warns of one that's far from its estimate. A title that has both measurements needs no pages or
   paper.
-- A title that its measurements leave with no packing counts as "Packing changed" in the totals, but
-  its status is "Doesn't fit", so the filter finds it under that.
 - A pasted thickness or weight of the book counts as measured. An estimate is copied as a blank, and
   exported in a column of its own, so that it can't come back as a measurement.
-- A pasted row updates the title that has its name, and its binding if it gives one.
+- A pasted row updates the title that has its name, and its binding if it gives one. Where titles
+  share a name, it takes the one that's most like it in cover, pages, paper and binding, and only
+  then goes by their order.
+- A column is only guessed if every word of its heading is known, so "Box qty" and "Weight (oz)" are
+  left out. The dialog names such a column if nothing else fills its field.
+- A lone "Thickness" column is the paper's if most of its values are like 110 or 0.1, and the book's
+  if they're like 25. So a bare 40 is a book in millimeters, unless its heading says "Paper".
+- A name that reads as a whole row of a list, such as `Wren,129,198`, is refused in the grid.
 - A title that's incomplete, or that fits no carton, is left out of the totals, which say how many
   are.
 
