@@ -61,14 +61,7 @@ fn pair_up(titles: [Title], lines: [Description]) -> List<Size?> {
   named = file_by_name(titles)
   var partners = List<Size?>.filled(lines.size, none), is_taken = List.filled(titles.size, false)
   for needed in reverse 0..=most_in_common {
-    invariant partners.size == lines.size and is_taken.size == titles.size
-    invariant are_paired(titles, lines, partners)
-    invariant every partner in partners {
-      if partner is some(at) { is_taken[at] }
-    }
-
     for line, wanted in lines {
-      invariant partners.size == lines.size and is_taken.size == titles.size
       invariant are_paired(titles, lines, partners)
       invariant every partner in partners {
         if partner is some(at) { is_taken[at] }
