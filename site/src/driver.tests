@@ -3,6 +3,7 @@ import json
 import test_tabs { BrowserTab, css, open_blank_tab }
 import ./fixtures { heron, stock }
 import ./plan { Plan }
+import ./sample
 import ./title { Title }
 import ./warehouse { Warehouse }
 
@@ -18,6 +19,14 @@ pub const otter = Title {
 }
 
 pub fn open_with(titles: [Title]) -> BrowserTab { open_in(stock, titles) }
+
+// The Salt Road, which has been measured, and Night Ferry. In the sample cartons they need 7 and 11
+// floor spaces.
+pub fn open_paperbacks() -> BrowserTab {
+  first = sample.first_plan()
+  salt_road = Title { ..first.titles[0], measured_mm: 20.0, measured_grams: 290 }
+  open_in(first.warehouse, [salt_road, first.titles[2]])
+}
 
 pub fn open_in(warehouse: Warehouse, titles: [Title]) -> BrowserTab {
   var saved = Plan(warehouse)

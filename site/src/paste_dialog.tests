@@ -1,5 +1,7 @@
 import test_tabs { BrowserTab, css }
-import ./driver { cell, enter, open_with, otter, results, saved_plan, shown, totals }
+import ./driver {
+  cell, enter, open_paperbacks, open_with, otter, results, saved_plan, shown, totals,
+}
 import ./fixtures { heron }
 import ./title { Title }
 
@@ -214,4 +216,20 @@ test "a row of CSV that has more cells than its headings is pointed out" {
   ]
   change_list(tab, "Title,Pages,Run\nAuk,320,900\nWren,320,\"12,000\"")
   expect tab.count(css("dialog .notice")) == 0
+}
+
+test "a re-sorted list that's pasted on the Title column leaves each measurement with its book" {
+  tab = open_paperbacks()
+  before = saved_plan(tab)
+  tab.click(cell(1, :name))
+  tab.paste(
+    css(":focus"),
+    "Night Ferry\t111\t178\t416\t90\t25000\nThe Salt Road\t129\t198\t352\t110\t12000",
+  )
+  expect [shown(tab, 1, :name), shown(tab, 1, :thickness)] == ["The Salt Road", "20.0"]
+  expect tab.is_visible("Update 2 titles")
+  tab.click(each("Cancel", "Update 2 titles"))
+  expect results(tab, 1) == "Small | 20 | 90 | 7 | Measured"
+  expect results(tab, 2) == "Royal | 33 | 70 | 11 | Estimated"
+  expect saved_plan(tab) == before
 }
