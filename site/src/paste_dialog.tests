@@ -2,6 +2,7 @@ import test_tabs { BrowserTab, css }
 import ./driver {
   cell, enter, open_paperbacks, open_with, otter, results, saved_plan, shown, totals,
 }
+import ./entry { Field }
 import ./fixtures { heron }
 import ./title { Title }
 
@@ -232,4 +233,43 @@ test "a re-sorted list that's pasted on the Title column leaves each measurement
   expect results(tab, 1) == "Small | 20 | 90 | 7 | Measured"
   expect results(tab, 2) == "Royal | 33 | 70 | 11 | Estimated"
   expect saved_plan(tab) == before
+}
+
+test "rows of any width that start in the Title column go to the dialog, and change nothing" {
+  set_time_limit(120s)
+  tab = open_with([Title { ..heron, measured_mm: 25.0 }, Title { ..otter, measured_grams: 700 }])
+  before = saved_plan(tab)
+  way = each("a cell", "a block", "an open editor")
+  cells = Field.all.map(field => field.text_in(otter))
+  var lists = List.filled_by(cells.size - 1, more => cells[..more + 2].join("\t"))
+  lists.extend(["Otter\t", "Otter\nHeron\t130\r\n", "\t190", "Otter,190,250"])
+  for list in lists {
+    match way {
+      "a cell" => tab.click(cell(1, :name))
+      "an open editor" => tab.double_click(cell(1, :name))
+      else => {
+        tab.click(cell(1, :name))
+        tab.press("shift+right")
+        tab.press("shift+down")
+      }
+    }
+
+    tab.paste(css(":focus"), list)
+    expect saved_plan(tab) == before and tab.value(box) == list.replace("\r", "")
+    tab.click("Cancel")
+    expect saved_plan(tab) == before and tab.count(css(".titles input")) == 0
+  }
+}
+
+test "one column of names, and a block that starts in any other column, go into their cells" {
+  tab = open_with([heron, otter])
+  tab.click(cell(1, :name))
+  tab.paste(css(":focus"), "Auk\r\nTern\r\n")
+  tab.click(cell(1, :width))
+  tab.paste(css(":focus"), "120\t180\n140\t210")
+  expect tab.count(css("dialog")) == 0
+  expect saved_plan(tab).titles == [
+    Title { ..heron, name: "Auk", width: 120, height: 180 },
+    Title { ..otter, id: 2, name: "Tern", width: 140, height: 210 },
+  ]
 }
