@@ -115,6 +115,9 @@ so measure a copy when one arrives.
   left out. The dialog names such a column if nothing else fills its field.
 - A lone "Thickness" column is the paper's if most of its values are like 110 or 0.1, and the book's
   if they're like 25. So a bare 40 is a book in millimeters, unless its heading says "Paper".
+- A paste of more than one column that starts in the Title column opens the paste dialog, even from
+  a name that's being typed, and changes nothing until it's accepted there. One column of names
+  renames the titles that it lands on, as typing does, and they keep their measurements.
 - A name that reads as a whole row of a list, such as `Wren,129,198`, is refused in the grid.
 - A title that's incomplete, or that fits no carton, is left out of the totals, which say how many
   are.

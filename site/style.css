@@ -72,7 +72,6 @@
 .sheet { display: flex; flex-direction: column; height: 100% }
 .sheet > [role="status"] { margin: 0; padding: 0.15rem 1rem; font-size: 0.8rem }
 .sheet:has([aria-invalid="true"]) > [role="status"] { color: var(--destructive); font-weight: 600 }
-.sheet.hides-news > [role="status"] { display: none }
 .titles, .preview { width: 100%; margin-inline: 0; padding-inline: 0 }
 .titles { flex: 1; min-height: 0; font-size: 0.84rem }
 .is-small .titles { flex: none; max-height: 55dvh }

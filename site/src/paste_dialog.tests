@@ -43,14 +43,14 @@ test "pasting the same list twice doesn't double it, and a measurement outlasts 
 
 test "a list that the grid has no room for opens the dialog, and one that fits goes in" {
   tab = open_with([heron, otter])
-  tab.click(cell(2, :name))
-  tab.paste(css(":focus"), "Auk\t130\t200\nTern\t140\t210")
-  expect tab.value(box) == "Auk\t130\t200\nTern\t140\t210"
+  tab.click(cell(2, :width))
+  tab.paste(css(":focus"), "130\t200\t96\n140\t210\t64")
+  expect tab.value(box) == "130\t200\t96\n140\t210\t64"
   tab.click("Cancel")
-  expect shown(tab, 2, :name) == "Otter"
-  tab.click(cell(1, :name))
-  tab.paste(css(":focus"), "Auk\t130\t200\nTern\t140\t210")
-  expect tab.count(css("dialog")) == 0 and shown(tab, 2, :name) == "Tern"
+  expect shown(tab, 2, :width) == "190"
+  tab.click(cell(1, :width))
+  tab.paste(css(":focus"), "130\t200\t96\n140\t210\t64")
+  expect tab.count(css("dialog")) == 0 and shown(tab, 2, :width) == "140"
 }
 
 test "a list with headings that's pasted on the grid goes only to the dialog" {

@@ -235,6 +235,11 @@ pub fn is_whole_row(line: Str) -> Bool {
   not Field.run.accepts(line) and Sheet(line).rows.any(row => are_of_a_list(row))
 }
 
+// Any tab between two cells counts, even if one is blank. A comma may be part of a name.
+pub fn has_several_columns(text: Str) -> Bool {
+  clipboard_text.read(text).any(row => row.size > 1) or text.lines().any(is_whole_row)
+}
+
 // Whether these are headings that include the title's, or else have a cover among them.
 fn are_of_a_list(cells: [Text]) -> Bool {
   if cells.size < 2 { return false }

@@ -1,4 +1,5 @@
 // The grid of titles, with what's entered on the left and the results on the right.
+import browser
 import icons
 import extra/data_table
 import extra/data_table/cells
@@ -76,18 +77,17 @@ pub fn show_title(id: Int) {
   Window.focus(@cursor.id)
 }
 
-// What the grid said of a paste that the dialog then took over.
-var outdated_news: Text? = none
-
-// The grid pastes into the rows that it has. A list that needs more goes to the dialog.
-fn offer_list(event: TextEvent) {
-  event.stop_propagation()
-  @outdated_news = none
+// The grid pastes by position, into the rows that it has. So rows that have their own names go to
+// the dialog, which matches by name, and so does a list that needs more room.
+fn offer_list(event: ClipboardEvent) {
+  text = event.clipboard_data?.get_data("text/plain") else return
+  has_names = @cursor.block?.left == 0 and pasted.has_several_columns(text)
   room = @cursor.lines.size - (@cursor.block?.top else 0)
-  if not event.in_text_field and pasted.is_list_beyond(event.text, room) {
+  if has_names or (@cursor.editing is none and pasted.is_list_beyond(text, room)) {
     event.prevent_default()
-    @outdated_news = @cursor.news
-    paste_dialog.open(event.text)
+    event.stop_propagation()
+    @cursor.cancel()
+    paste_dialog.open(text)
   }
 }
 
@@ -104,11 +104,12 @@ fn entries_in(change: grid.Edit<Row>) -> List<Entry> {
 }
 
 pub view TitleGrid() {
+  // A paste is captured on its way down, since the grid saves one as soon as it hears it.
   <section
     class="sheet"
-    class.hides-news={@outdated_news == @cursor.news}
     aria-label="Title grid"
-    on.paste={offer_list(event)}
+    on.mount={element.on_paste(paste => offer_list(paste), capture: true)}
+    on.paste={event.stop_propagation()}
   >
     <grid.Grid
       table={@table}
