@@ -273,3 +273,21 @@ test "one column of names, and a block that starts in any other column, go into 
     Title { ..otter, id: 2, name: "Tern", width: 140, height: 210 },
   ]
 }
+
+test "a print run of 12,000 that has no quotes isn't added as 12" {
+  tab = open_paperbacks()
+  tab.click("Paste titles")
+  tab.paste(
+    box,
+    "Title,Width,Height,Pages,Paper µm,Print run\nWren,129,198,352,110,12,000\nLark,129,198,352,110,\"12,000\"",
+  )
+  expect tab.texts(css(".preview tbody tr[aria-rowindex]"))
+    == ["New Lark 129 198 352 110 12000 Paperback 7"]
+  expect tab.texts(css("dialog .notice")) == [
+    "1 row has more cells than the headings, and will be left out, starting with “Wren”. In CSV, a name or a number that has a comma needs quotes.",
+  ]
+  tab.click("Add 1 title")
+  expect [shown(tab, 3, :name), shown(tab, 3, :run), shown(tab, 3, :spaces)]
+    == ["Lark", "12,000", "7"]
+  expect totals(tab) == ["Titles 3", "Books 49,000", "Floor spaces 25"]
+}
