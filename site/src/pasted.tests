@@ -188,3 +188,36 @@ test "no one row's first cell moves the other rows' columns" {
 }
 
 expect guessed("Title,Caliper (in)\nWren,0.004") == ["title=Wren; paper=0.004 in"]
+
+// How a row compares with its three headings.
+type Shape = whole | short | quoted | split_name | split_run | split_before_blank | blank_extra
+
+test "CSV is read just as it would be without the rows that outrun its headings" (
+  shapes: List<Shape>,
+) {
+  var all = "Title,Run,Thickness", sound = "Title,Run,Thickness"
+  for at, shape in shapes {
+    row = match shape {
+      :whole => "Wren {at},900,25"
+      :short => "Wren {at},900"
+      :quoted => "\"Wren, {at}\",\"12,000\",25"
+      :split_name => "Wren, the {at},110,25"
+      :split_run => "Wren {at},12,100,25"
+      :split_before_blank => "Wren {at},12,100,"
+      :blank_extra => "Wren {at},900,25,"
+    }
+
+    all.add("\n{row}")
+    if shape is :whole | :short | :quoted { sound.add("\n{row}") }
+  }
+
+  expect guessed(all) == guessed(sound)
+  expect guessed(all).size == sound.lines().size - 1
+}
+
+test "a long row is still read between tabs, and in CSV that has no headings" {
+  expect guessed("Title\tRun\nWren\t900\tlate\nAuk\t800\t")
+    == ["title=Wren; run=900", "title=Auk; run=800"]
+  expect guessed("Wren,129\nAuk,129,198")
+    == ["title=Wren; width=129", "title=Auk; width=129; height=198"]
+}
