@@ -118,6 +118,10 @@ so measure a copy when one arrives.
 - A paste of more than one column that starts in the Title column opens the paste dialog, even from
   a name that's being typed, and changes nothing until it's accepted there. One column of names
   renames the titles that it lands on, as typing does, and they keep their measurements.
+- In CSV with headings, a row that has more cells than the heading row is left out, even if they're
+  blank. The dialog counts such rows, and names the first. A split that leaves no extra cell can't
+  be seen, so `Wren,12,000` under `Title,Print run,Pages` is still a run of 12. A tab-separated row
+  is never left out.
 - A name that reads as a whole row of a list, such as `Wren,129,198`, is refused in the grid.
 - A title that's incomplete, or that fits no carton, is left out of the totals, which say how many
   are.

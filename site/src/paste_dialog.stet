@@ -125,13 +125,22 @@ view Columns() {
   </div>
 }
 
+// Only an overlong row's first cell is sure to be in its column. If that isn't its name, the row is
+// known by all its cells.
+fn name_of(row: [Text], columns: [Content]) -> Text {
+  if columns.first() == :field(:title) and not row[0].is_empty() { return row[0] }
+  row.filter(cell => not cell.is_empty()).join(", ")
+}
+
 view Doubts() {
   passed_over = @sheet.passed_over(@has_headings, @contents).map(heading => "“{heading}”")
   overlong = @sheet.overlong_rows(@has_headings)
 
   if overlong.first() is some(row) {
+    fate = if @sheet.is_csv { ", and will be left out" } else { "" }
+
     <p class="notice problem" role="status">
-      "{overlong.size.with_noun("row has", "rows have")} more cells than the headings, starting with “{row[0]}”. "
+      "{overlong.size.with_noun("row has", "rows have")} more cells than the headings{fate}, starting with “{name_of(row, @contents)}”. "
       "In CSV, a name or a number that has a comma needs quotes."
     </p>
   }

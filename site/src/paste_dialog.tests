@@ -213,7 +213,7 @@ test "a row of CSV that has more cells than its headings is pointed out" {
   tab = open_with([])
   tab.paste(css("h1"), "Title,Pages,Run\nAuk,320,900\nWren,320,12,000")
   expect tab.texts(css("dialog .notice")) == [
-    "1 row has more cells than the headings, starting with “Wren”. In CSV, a name or a number that has a comma needs quotes.",
+    "1 row has more cells than the headings, and will be left out, starting with “Wren”. In CSV, a name or a number that has a comma needs quotes.",
   ]
   change_list(tab, "Title,Pages,Run\nAuk,320,900\nWren,320,\"12,000\"")
   expect tab.count(css("dialog .notice")) == 0
@@ -290,4 +290,18 @@ test "a print run of 12,000 that has no quotes isn't added as 12" {
   expect [shown(tab, 3, :name), shown(tab, 3, :run), shown(tab, 3, :spaces)]
     == ["Lark", "12,000", "7"]
   expect totals(tab) == ["Titles 3", "Books 49,000", "Floor spaces 25"]
+}
+
+test "rows that are left out are counted, and the first is named wherever its title stands" {
+  tab = open_with([heron])
+  tab.paste(css("h1"), "Run,Title\n12,000,Heron\n900,Auk,")
+  expect tab.has_text(
+    css("dialog .notice"),
+    "2 rows have more cells than the headings, and will be left out, starting with “12, 000, Heron”.",
+  )
+  expect tab.is_disabled("Add 0 titles")
+  change_list(tab, "Title\tRun\nHeron\t900\tlate")
+  expect tab.has_text(css("dialog .notice"), "than the headings, starting with “Heron”.")
+  tab.click("Update 1 title")
+  expect shown(tab, 1, :run) == "900"
 }

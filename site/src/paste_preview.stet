@@ -38,7 +38,7 @@ pub view Preview(coming: List<Arrival>) {
     label="Preview"
     class="preview"
     cards={false}
-    empty="There are only headings so far."
+    empty="There are no rows to take in so far."
   />
   if not @problems.is_empty() {
     <p class="notice problem" role="status">

@@ -6,19 +6,25 @@ import ./amounts
 import ./headings { Content, content_hinted, content_named, mentions, unit_in }
 import ./entry { Field, read_paper, read_thickness }
 
-// Every row has the same number of cells, and none is all blank. `first_width` is how many the
-// first had before it was padded.
-pub type Sheet { pub readonly rows: List<List<Text>>, pub readonly width: Size, first_width: Size }
+// Every row has the same number of cells, and none is all blank. `own_widths` has how many each had
+// before it was padded.
+pub type Sheet {
+  pub readonly rows: List<List<Text>>,
+  pub readonly width: Size,
+  pub readonly is_csv: Bool,
+  own_widths: List<Size>,
+}
 
 // A spreadsheet puts tabs between its cells. Any other text is read as CSV.
 pub fn Sheet.new(text: Str) -> Sheet {
-  split = if has_tabs_between_cells(text) { clipboard_text.read(text) } else { read_csv(text) }
+  is_csv = not has_tabs_between_cells(text)
+  split = if is_csv { read_csv(text) } else { clipboard_text.read(text) }
   var rows = split.map(row => row.map(cell => Text(unicode.trim(cell))))
   rows.retain(row => row.any(cell => not cell.is_empty()))
-  width = rows.map(row => row.size).max() else 0
-  first_width = rows.first()?.size else 0
+  own_widths: List<Size> = rows.map(row => row.size)
+  width = own_widths.max() else 0
   for edit row in rows { row.grow_by(width - row.size, "") }
-  Sheet { rows, width, first_width }
+  Sheet { rows, width, is_csv, own_widths }
 }
 
 // In a list that starts as CSV, a later tab is part of its cell.
@@ -90,15 +96,33 @@ pub fn Sheet.passed_over(self, has_headings: Bool, contents: [Content]) -> List<
 // The rows that run on past the headings, which is the only sign that a cell was split at a comma.
 pub fn Sheet.overlong_rows(self, has_headings: Bool) -> List<List<Text>> {
   if not has_headings { return [] }
-  @rows.filter(row => row[@first_width..].any(cell => not cell.is_empty()))
+  @rows_where(at => @is_overlong(at))
+}
+
+// In CSV a blank counts too, since that's what a split pushes out of a row whose last cell is
+// blank.
+fn Sheet.is_overlong(self, at: Size) -> Bool {
+  if @is_csv { return @own_widths[at] > @own_widths[0] }
+  @rows[at][@own_widths[0]..].any(cell => not cell.is_empty())
+}
+
+fn Sheet.rows_where(self, is_wanted: fn(Size) -> Bool) -> List<List<Text>> {
+  var wanted = List<List<Text>>()
+  for at, row in @rows {
+    if is_wanted(at) { wanted.push(row) }
+  }
+
+  wanted
 }
 
 fn Sheet.headings(self, has_headings: Bool) -> List<Text> {
   if has_headings { @rows.first() else [] } else { [] }
 }
 
-pub fn Sheet.body(self, has_headings: Bool) -> [List<Text>] {
-  @rows[if has_headings { min(1, @rows.size) } else { 0 }..]
+// The rows to take in. An overlong row of CSV is left out, since any of its cells may have moved.
+pub fn Sheet.body(self, has_headings: Bool) -> List<List<Text>> {
+  if not has_headings { return @rows }
+  @rows_where(at => at > 0 and not (@is_csv and @is_overlong(at)))
 }
 
 // Without headings, the columns are taken to be in the grid's order. The titles are left out if

@@ -170,9 +170,14 @@ test "a comma without quotes in any cell marks its row, and only that row" {
   expect sheet.overlong_rows(false).is_empty()
 }
 
-test "a column that a spreadsheet gives no heading, or a comma at a row's end, marks no row" {
-  text = each("Title\tRun\t\nWren\t900\tlate", "Title,Run,\nWren,900,late", "Title,Run\nWren,900,")
+test "a column whose heading is blank marks no row" {
+  text = each("Title\tRun\t\nWren\t900\tlate", "Title,Run,\nWren,900,late")
   expect Sheet(text).overlong_rows(true).is_empty()
+}
+
+test "a blank cell past the headings marks its row in CSV, but not between tabs" {
+  expect Sheet("Title,Run\nWren,900,").overlong_rows(true) == [["Wren", "900", ""]]
+  expect Sheet("Title\tRun\nWren\t900\t").overlong_rows(true).is_empty()
 }
 
 test "one missing width doesn't shift the columns of a list that has no titles" {
