@@ -186,6 +186,10 @@ pub fn Outcome.status(self) -> Status {
 pub data Totals { books: Int, floor_spaces: Int, repacked: Int, uncounted: Int }
 
 pub fn add_up(outcomes: [Outcome]) -> Totals {
+  // Whatever its status, each title adds the floor spaces that its row is given, or is owned up to.
+  claim result.floor_spaces == outcomes.sum(it => it.split?.floor_spaces else 0)
+  claim result.uncounted + outcomes.count(it => it.split is not none) == outcomes.size
+
   Totals {
     books: outcomes.sum(it => if it.split is none { 0 } else { it.title.run else 0 }),
     floor_spaces: outcomes.sum(it => it.split?.floor_spaces else 0),

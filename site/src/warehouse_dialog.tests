@@ -1,6 +1,6 @@
 import json
 import test_tabs { BrowserTab, css, open_tab }
-import ./driver { open_with, otter, results, saved_plan }
+import ./driver { cell, open_paperbacks, open_with, otter, results, saved_plan, totals }
 import ./fixtures { heron }
 import ./plan { Plan }
 import ./proposal { Choice }
@@ -183,4 +183,16 @@ test "a change to the warehouse keeps every number that this tab hasn't yet hear
   }
 
   expect saved_plan(tab).warehouse == expected
+}
+
+test "a title whose choice is overruled still counts in the total" {
+  tab = open_paperbacks()
+  tab.click(cell(2, :name))
+  tab.click(css(".cartons button", showing: "Folio"))
+  tab.click("Cartons and pallet")
+  edit_carton(tab, 4, 4, "10")
+  tab.click("Done")
+  expect saved_plan(tab).warehouse.cartons[3].height == 10
+  expect results(tab, 2) == "Royal | 33 | 70 | 11 | Choice overruled"
+  expect totals(tab) == ["Titles 2", "Books 37,000", "Floor spaces 18"]
 }
