@@ -80,3 +80,14 @@ pub fn results(tab: BrowserTab, row: Int) -> Text {
 }
 
 pub fn totals(tab: BrowserTab) -> List<Text> { tab.texts(css(".totals div")) }
+
+pub fn names(tab: BrowserTab) -> List<Text> {
+  tab.texts(css(".titles tbody tr[aria-rowindex] > :first-child"))
+}
+
+// Ticks one of the filter's boxes, or unticks it.
+pub fn filter_by(tab: BrowserTab, label: Str) {
+  tab.click(css(".finders button", showing: "Status"))
+  tab.click(label)
+  tab.press("escape")
+}

@@ -1,5 +1,5 @@
 import test_tabs { BrowserTab, css, open_tab, role, wait }
-import ./driver { cell, enter, open_with, otter, results, saved_plan, shown, totals }
+import ./driver { cell, enter, filter_by, open_with, otter, results, saved_plan, shown, totals }
 import ./fixtures { heron }
 import ./proposal { Choice }
 import ./title { Title }
@@ -130,12 +130,6 @@ test "a flag reaches the grid, the totals, the panel and the export, with a choi
 
 fn type_keys(tab: BrowserTab, keys: Str) {
   for key in keys.words() { tab.press(key) }
-}
-
-fn filter_by(tab: BrowserTab, status: Str) {
-  tab.click(css(".finders button", showing: "Status"))
-  tab.click(status)
-  tab.press("escape")
 }
 
 test "a thickness and then a weight go to one title, though the first takes it out of the filter" {

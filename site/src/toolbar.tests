@@ -1,13 +1,11 @@
 import test_tabs { BrowserTab, css, open_tab, wait }
-import ./driver { cell, enter, open_with, otter, results, shown, totals }
+import ./driver {
+  cell, enter, filter_by, names, open_paperbacks, open_with, otter, results, shown, totals,
+}
 import ./fixtures { heron }
 import ./title { Title }
 
 with test_tabs
-
-fn names(tab: BrowserTab) -> List<Text> {
-  tab.texts(css(".titles tbody tr[aria-rowindex] > :first-child"))
-}
 
 test "a new title is typed in from left to right, and packs once it's complete" {
   tab = open_with([otter])
@@ -93,4 +91,13 @@ test "the status filter finds the titles whose packing changed" {
   tab.click(css(".finders button", showing: "Status"))
   tab.click("Packing changed")
   expect names(tab) == ["Heron"]
+}
+
+test "a title that its measurement leaves with no packing is found by both filters" {
+  tab = open_paperbacks()
+  enter(tab, 1, :thickness, "300")
+  expect shown(tab, 1, :status) == "Doesn't fit"
+  expect totals(tab)[..2] == ["Not counted 1", "Packing changed 1"]
+  filter_by(tab, each("Packing changed", "Doesn't fit"))
+  expect names(tab) == ["The Salt Road"]
 }
