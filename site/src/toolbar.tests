@@ -101,3 +101,37 @@ test "a title that its measurement leaves with no packing is found by both filte
   filter_by(tab, each("Packing changed", "Doesn't fit"))
   expect names(tab) == ["The Salt Road"]
 }
+
+// The number that the filter has beside one of its boxes.
+fn offered(tab: BrowserTab, label: Str) -> Int? {
+  tab.click(css(".finders button", showing: "Status"))
+  text = tab.texts(css(".finders label", showing: label)).join("")
+  tab.press("escape")
+  (try text.strip_prefix(label)).trim().to_int()
+}
+
+test "the filter finds and counts just the changed packings that the total does, even mid-edit" {
+  set_time_limit(120s)
+  var titles = List<Title>()
+  for book in [
+    Title { ..heron, name: "Heron as estimated" },
+    Title { ..heron, name: "Heron changed", measured_mm: 25.0 },
+    Title { ..heron, name: "Heron changed", measured_mm: 201.0 },
+    Title { ..heron, name: "Heron too tall", measured_mm: 25.0, height: 900 },
+  ] {
+    titles.extend([book, Title { ..book, run: none }])
+  }
+
+  tab = open_with(titles)
+  expect totals(tab).has("Packing changed 4") and offered(tab, "Packing changed") == 4
+
+  // A row that's edited during a search is held in view, but has to be counted as it is now.
+  tab.type("Find a title", "heron")
+  wait(1s)
+  enter(tab, 3, :thickness, "20")
+  expect totals(tab).has("Packing changed 3") and offered(tab, "Packing changed") == 3
+  enter(tab, 1, :thickness, "300")
+  expect totals(tab).has("Packing changed 4") and offered(tab, "Packing changed") == 4
+  filter_by(tab, "Packing changed")
+  expect names(tab) == ["Heron as estimated", "Heron changed", "Heron changed", "Heron changed"]
+}
