@@ -12,29 +12,6 @@ It's written in Stet, whose pages are experimental. This one has only been tried
     stet test           # runs the tests
     stet release        # writes the site to site/dist
 
-## Open questions for the owner
-
-Each says what the page does today, and what it could do instead.
-
-1. **Should a measurement outlast a change to its book?** It does, as the brief says that it always
-   wins. But after a new page count, the only sure sign is a warning that lasts ten seconds, and the
-   floor spaces stay those of the old book. The row could be marked until it's measured again.
-2. **Should spreadsheet rows that are pasted on the Title column replace what's there?** Without
-   headings they do, if they fit, as in a spreadsheet. Each row keeps its measurements and chosen
-   carton under its new name, with no warning unless its pages or estimates change. They could go to
-   the dialog, which matches by name.
-3. **Is a name enough to know a title by?** A pasted book that shares its name with a listed one
-   updates it, even at another size, and takes over its measurements. An ISBN column would tell
-   them apart.
-4. **Should a second measurement be flagged against the first?** The flag only compares with the
-   estimate. So a title with no pages or paper stays "Measured", even when a new thickness moves it
-   to another carton.
-5. **Should a title have more than one status?** It has only the most pressing. One that its
-   measurements leave with no packing is "Packing changed" in the totals, but the filter finds it
-   under "Doesn't fit". "Packing changed" in turn hides "Incomplete" and "Choice overruled".
-6. **May a layer be incomplete, or a carton under-filled, to keep to the pallet's weight limit?**
-   Neither is tried. If a whole layer of full cartons is too heavy, the title "Doesn't fit".
-
 ## Using it
 
 - **Paste titles** takes spreadsheet rows or CSV, with or without headings, and previews them. A
@@ -119,12 +96,24 @@ so measure a copy when one arrives.
   a name that's being typed, and changes nothing until it's accepted there. One column of names
   renames the titles that it lands on, as typing does, and they keep their measurements.
 - In CSV with headings, a row that has more cells than the heading row is left out, even if they're
-  blank. The dialog counts such rows, and names the first. A split that leaves no extra cell can't
-  be seen, so `Wren,12,000` under `Title,Print run,Pages` is still a run of 12. A tab-separated row
-  is never left out.
+  blank. The dialog counts such rows, and names the first. A tab-separated row is never left out.
 - A name that reads as a whole row of a list, such as `Wren,129,198`, is refused in the grid.
+- A title shows only its most pressing status. The "Packing changed" filter finds every title that
+  its total counts, including one whose status is "Doesn't fit". A row that stays in view because
+  you edited it is counted as it is now, in the totals and beside the filter's boxes.
 - A title that's incomplete, or that fits no carton, is left out of the totals, which say how many
   are.
+
+## Limits
+
+- Titles are matched by name. A pasted book that shares its name with a listed one updates it, even
+  at another size, and takes over its measurements.
+- "Packing changed" only compares with the estimate. So a title that has no estimate is never
+  flagged with it, even when a new thickness moves it to another carton.
+- Only whole layers of full cartons are tried. If one such layer is too heavy for the pallet, the
+  title "Doesn't fit".
+- In CSV, a split that leaves no extra cell can't be seen. `Wren,12,000` under
+  `Title,Print run,Pages` is still a print run of 12. Nor can a split be seen without headings.
 
 ## The code
 

@@ -190,6 +190,8 @@ pub fn add_up(outcomes: [Outcome]) -> Totals {
   claim result.floor_spaces == outcomes.sum(it => it.split?.floor_spaces else 0)
   claim result.uncounted + outcomes.count(it => it.split is not none) == outcomes.size
 
+  claim result.repacked == outcomes.count(it => it.is_repacked())
+
   Totals {
     books: outcomes.sum(it => if it.split is none { 0 } else { it.title.run else 0 }),
     floor_spaces: outcomes.sum(it => it.split?.floor_spaces else 0),

@@ -21,7 +21,8 @@ type WeightText = Text where Field.weight.accepts(it), "must be from 10 to 100,0
 
 // The fields that can be edited are named as Field's cases are. Estimates are kept apart from them,
 // so that to copy a cell never turns an estimate into a measurement. `saved_title` stays as it is
-// in an edit, so that only a new name is checked.
+// in an edit, so that only a new name is checked. `filtered_as` names the filter's boxes that find
+// the row.
 pub data Row {
   id: Int,
   title: Text,
@@ -46,7 +47,7 @@ pub data Row {
   loose_books: Int?,
   floor_spaces: Int?,
   status: Status,
-  filtered_as: Status,
+  filtered_as: List<Text>,
   also_found_by: Text = "",
   saved_title: Text,
 }
@@ -58,10 +59,11 @@ pub Row is fields.Fields
 // The same row, which any filter or search that found `was` still finds.
 pub fn Row.found_like(self, was: Row) -> Row {
   claim Row { ..result, filtered_as: @filtered_as, also_found_by: @also_found_by } == self
+  claim every name in @filtered_as { result.filtered_as.has(name) }
 
   Row {
     ..self,
-    filtered_as: was.status,
+    filtered_as: @filtered_as + was.filtered_as,
     also_found_by: "{was.title} {was.carton} {was.status.label}",
   }
 }
@@ -75,6 +77,10 @@ pub fn row_for(shown: Outcome) -> Row {
     and result.spare_cartons == shown.split?.spare_cartons
     and result.loose_books == shown.split?.loose_books
     and result.floor_spaces == shown.split?.floor_spaces
+
+  // The filter finds a title under its status, and under just those totals that count it.
+  claim result.filtered_as.has(shown.status().name)
+  claim result.filtered_as.has(Status.repacked.name) == shown.is_repacked()
 
   (entered, estimate) = (shown.title, shown.title.estimate())
   Row {
@@ -101,9 +107,15 @@ pub fn row_for(shown: Outcome) -> Row {
     loose_books: shown.split?.loose_books,
     floor_spaces: shown.split?.floor_spaces,
     status: shown.status(),
-    filtered_as: shown.status(),
+    filtered_as: boxes_for(shown),
     saved_title: entered.name,
   }
+}
+
+fn boxes_for(shown: Outcome) -> List<Text> {
+  var names: List<Text> = [shown.status().name]
+  if shown.is_repacked() and shown.status() != :repacked { names.push(Status.repacked.name) }
+  names
 }
 
 pub fn columns(is_small: Bool = false, is_wide: Bool = false) -> List<Column> {

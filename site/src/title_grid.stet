@@ -22,13 +22,23 @@ task release_rows {
   @held.clear()
 }
 
+live all_rows = desk.outcomes.map(rows.row_for)
+
 pub live table = data_table.table(
-  desk.outcomes
-    .map(rows.row_for)
-    .map(row => if @held.get(row.id) is some(was) { row.found_like(was) } else { row }),
+  @all_rows.map(row => if @held.get(row.id) is some(was) { row.found_like(was) } else { row }),
   row => "{row.id}",
   rows.columns(is_small: screen.is_small, is_wide: screen.is_wide),
   is_paged: false,
+)
+
+// The filter is drawn from this, so that it counts a held row as it is now, just as the totals do.
+pub live tally = data_table.table(
+  @all_rows,
+  row => "{row.id}",
+  rows.columns(),
+  @table.shown_query,
+  is_paged: false,
+  on.query: @table.show(value),
 )
 
 live cursor = grid.cursor(

@@ -56,7 +56,7 @@ pub view Toolbar() {
     </button>
     <div class="finders">
       <data_table.Search table={title_grid.table} label="Find a title"/>
-      <data_table.Filter table={title_grid.table} field="filtered_as"/>
+      <data_table.Filter table={title_grid.tally} field="filtered_as"/>
     </div>
     <button on.click={@shows_warehouse = true}>
       <Icon name={icons.warehouse}/><span class="words">"Cartons and pallet"</span>

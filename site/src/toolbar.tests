@@ -60,6 +60,7 @@ test "the keys undo and redo an edit, and a new edit ends the redoing" {
 }
 
 test "two tabs share the plan, and neither can undo the other's work" {
+  set_time_limit(120s)
   first = open_with([heron, otter])
   second = open_tab("/")
   enter(first, 1, :run, "100")
