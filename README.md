@@ -26,6 +26,24 @@ It's written in Stet, whose pages are experimental. This one has only been tried
 - **Export** downloads the plan as CSV. Undo takes back the last 100 changes, until the page is
   reloaded or another tab changes the plan.
 
+## Measure again
+
+A title is marked "Measure again" exactly when one of its measurements is old. A measurement is
+always the one that's packed, marked or not.
+
+- A thickness or a weight is old while the title's width, height, pages, paper thickness, paper g/m²
+  or binding differs from when it was measured. Each of the two is judged separately.
+- A blank field is no difference. If a field was blank at measuring, its first value counts as what
+  was measured. A binding is never blank: it's "Paperback" until it's set, and once it's cleared.
+- A different measurement, typed or pasted, is of the book as that whole edit leaves it. Repeating
+  the same value isn't measuring again.
+- The mark stands beside the row's status, and the panel says which measurement is old and what
+  changed. **Still right** accepts both measurements for the book as it is now.
+- The totals count the marked titles, the filter finds them, and the export's last column says "Yes"
+  for them. That column isn't read back, so a title that's added from an export starts unmarked.
+- Marks are saved, and follow Undo and Redo. A plan that was saved before there were marks opens
+  unmarked, and later changes mark it.
+
 ## The rules
 
 These are proved, for every title, carton and pallet that the page accepts. The files are in
@@ -80,9 +98,8 @@ so measure a copy when one arrives.
   carton, then to the earlier carton, and then to the simpler pattern.
 - Pallets aren't stacked, and titles don't share one. Spare cartons and loose books take one more
   floor space between them.
-- A measurement still wins after the page count has changed, and the page warns of that. It also
-  warns of one that's far from its estimate. A title that has both measurements needs no pages or
-  paper.
+- The panel warns of a measurement that's far from its estimate. A title that has both measurements
+  needs no pages or paper.
 - A pasted thickness or weight of the book counts as measured. An estimate is copied as a blank, and
   exported in a column of its own, so that it can't come back as a measurement.
 - A pasted row updates the title that has its name, and its binding if it gives one. Where titles
