@@ -99,10 +99,11 @@ fn file_by_name(titles: [Title]) -> Map<Text, List<Size>> {
   named
 }
 
-fn apply(take target: Title, cells: [Cell], is_new: Bool = false) -> Arrival {
+fn apply(target: Title, cells: [Cell], is_new: Bool = false) -> Arrival {
   claim result.title.id == target.id and result.is_new == is_new
   claim result.title.name == name_after(target.name, cells)
   claim is_measured_as(result.title, target.measured_mm, target.measured_grams, cells)
+  claim result.title.keeps_track_from(target)
 
   // A list that has no measurements leaves those that have been taken.
   claim if cells.all(cell => cell.field != :thickness) {
@@ -118,11 +119,12 @@ fn apply(take target: Title, cells: [Cell], is_new: Bool = false) -> Arrival {
     if not cell.field.set(edit changed, cell.text) { unread.push(cell) }
   }
 
+  changed.finish_edit(target)
   Arrival { title: changed, is_new, unread }
 }
 
 spec fn is_made_of(arrival: Arrival, titles: [Title], cells: [Cell]) -> Bool {
-  if arrival.is_new { return is_measured_as(arrival.title, none, none, cells) }
+  if arrival.is_new { return is_measured_as(arrival.title, none, none, cells) and not arrival.title.is_marked() }
   any was in titles { is_update(was, cells, arrival.title) }
 }
 
@@ -131,6 +133,7 @@ pub spec fn is_update(was: Title, cells: [Cell], now: Title) -> Bool {
   now.id == was.id
     and unicode.name_key(name_after("", cells)) == unicode.name_key(was.name)
     and is_measured_as(now, was.measured_mm, was.measured_grams, cells)
+    and now.keeps_track_from(was)
 }
 
 spec fn is_measured_as(

@@ -76,8 +76,10 @@ pub fn redo() {
   if @history.redo(edit restored) { @saved.set(restored) }
 }
 
+// Measurements go in last, so that they're of the book as the whole edit leaves it.
 pub fn enter(entries: [Entry]) {
-  change(it => for typed in entries { it.enter(typed) })
+  in_order = entries.sorted_by(typed => typed.field is :thickness | :weight)
+  change(it => for typed in in_order { it.enter(typed) })
 }
 
 pub fn choose(id: Int, choice: Choice?) { change(it => it.choose(id, choice)) }

@@ -22,7 +22,13 @@ expect [after(:weight, "1.25"), after(:weight, "0.350"), after(:width, "12.9")]
   == ["refused", "refused", "refused"]
 
 test "every field reads back from its text" (source: Title) {
-  var rebuilt = Title { id: source.id, choice: source.choice }
+  var rebuilt = Title {
+    id: source.id,
+    choice: source.choice,
+    thickness_of: source.thickness_of,
+    weight_of: source.weight_of,
+  }
+
   for field in Field.all { expect field.set(edit rebuilt, field.text_in(source)) }
   expect rebuilt == Title { ..source, name: unicode.trim(source.name) }
 }

@@ -28,6 +28,14 @@ pub type Plan {
         and @titles[at].measured_grams == was.measured_grams
     }
   }
+  // Nor does any other change mark a title, or take its mark away.
+  claim every method except [enter, take_in, remove, remove_all, accept_measurements] {
+    @titles.size >= old @titles.size and every at, was in old @titles {
+      @titles[at].makeup() == was.makeup()
+        and @titles[at].thickness_of == was.thickness_of
+        and @titles[at].weight_of == was.weight_of
+    }
+  }
 
 pub Plan is Json
 
@@ -68,13 +76,32 @@ pub fn Plan.enter(edit self, typed: Entry) {
       @titles[at].id == was.id
         and @titles[at].measured_mm == typed.field.thickness_after(was.measured_mm, typed.text)
         and @titles[at].measured_grams == typed.field.weight_after(was.measured_grams, typed.text)
+        and @titles[at].keeps_track_from(was)
     } else {
       @titles[at] == was
     }
   }
 
   at = @titles.find_where(it => it.id == typed.id) else return
+  before = copy @titles[at]
   _ = typed.field.set(edit @titles[at], typed.text)
+  @titles[at].finish_edit(before)
+}
+
+// Takes a title's measurements to be of the book as it is now.
+pub fn Plan.accept_measurements(edit self, id: Int) {
+  claim @titles.size == old @titles.size and @warehouse == old @warehouse
+  claim every at, was in old @titles {
+    @titles[at]
+      == if was.id == id { Title { ..was, thickness_of: none, weight_of: none } } else { was }
+  }
+
+  claim every each in @titles { each.id != id or not each.is_marked() }
+
+  proof ids_differ(@titles)
+  at = @titles.find_where(it => it.id == id) else return
+  @titles[at].thickness_of = none
+  @titles[at].weight_of = none
 }
 
 pub fn Plan.choose(edit self, id: Int, choice: Choice?) {

@@ -76,7 +76,8 @@ test "a list's measurement replaces only its own, and one that can't be read rep
       Title { ..otter, measured_mm: 22.0 },
       Title { id: 3, name: "Wren", measured_mm: 9.0 },
     ]
-  expect after_pasting([weighed], "Title,Pages\nHeron,100") == [Title { ..weighed, pages: 100 }]
+  expect after_pasting([weighed], "Title,Pages\nHeron,100")
+    == [Title { ..weighed, pages: 100, thickness_of: heron.makeup(), weight_of: heron.makeup() }]
 }
 
 test "a cell that only looks filled erases nothing" {

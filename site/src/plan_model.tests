@@ -7,7 +7,7 @@ import ./pasted { Cell }
 import ./plan { Entry, Plan }
 import ./print_run
 import ./proposal { Choice }
-import ./title { Title }
+import ./title { Measurement, Title }
 import ./warehouse { Carton, Warehouse }
 
 // There are few of each, so that steps often meet the same title or carton.
@@ -22,6 +22,7 @@ type Lines = List<Line> where it.size <= 3
 type Step =
   | paste(Lines)
   | enter(Id, Number, Typed)
+  | still_right(Id)
   | choose(Id, Id?)
   | remove(Id)
   | add_carton
@@ -51,8 +52,34 @@ fn Line.as_cells(self) -> List<Cell> {
   cells
 }
 
-// A plain version of a plan, written from README.md. It reads no text.
-data Model { titles: List<Title> = [], cartons: List<Carton>, next_id: Int = 1 }
+// A plain version of a plan, written from README.md. It reads no text. For each measurement of each
+// title, `since` has every state that the title has been in since that was taken.
+data Model {
+  titles: List<Title> = [],
+  cartons: List<Carton>,
+  next_id: Int = 1,
+  since: Map<(Int, Measurement), List<Title>> = Map(),
+}
+
+fn Model.remember(edit self) {
+  for now in @titles {
+    for which in Measurement.all {
+      edit states = @since.get_or_insert((now.id, which), [])
+      if states.any(then => value_of(then, which) != value_of(now, which)) { states.clear() }
+      states.push(now)
+    }
+  }
+}
+
+fn value_of(state: Title, which: Measurement) -> Int? {
+  if which is :thickness { state.measured_mm?.units } else { state.measured_grams }
+}
+
+// Of the fields that count, these steps only change the pages. title.tests tries the others.
+fn Model.is_old(self, now: Title, which: Measurement) -> Bool {
+  first = @since[(now.id, which)].filter_map(then => then.pages).first()
+  value_of(now, which) is not none and now.pages is not none and now.pages != first
+}
 
 fn fill_in(edit target: Title, number: Number, amount: Amount?) {
   match number {
@@ -125,6 +152,10 @@ test "a plan agrees with a plain list after any steps" (steps: List<Step>) {
           if each.id == id and typed is :number(amount) { fill_in(edit each, number, amount) }
         }
       }
+      :still_right(id) => {
+        real.accept_measurements(id)
+        model.since.retain((key, _) => key.0 != id)
+      }
       :choose(id, carton) => {
         choice = carton.map(carton_id => Choice { carton_id })
         real.choose(id, choice)
@@ -156,7 +187,13 @@ test "a plan agrees with a plain list after any steps" (steps: List<Step>) {
       :reload => real = json.try_decode<Plan>(json.encode(real)) else panic("it reads back")
     }
 
-    expect real.titles == model.titles
+    model.remember()
+    expect real.titles.map(it => Title { ..it, thickness_of: none, weight_of: none })
+      == model.titles
+    for each in real.titles {
+      for which in Measurement.all { expect each.is_old(which) == model.is_old(each, which) }
+    }
+
     expect real.warehouse == Warehouse { ..stock, cartons: model.cartons }
   }
 }

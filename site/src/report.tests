@@ -14,7 +14,9 @@ test "a report that's pasted back gives the same titles" (first: Title, second: 
   var rebuilt = Plan(stock)
   expect sheet.seems_to_have_headings()
   rebuilt.take_in(sheet.lines(true, sheet.guess_contents(true)))
-  expect rebuilt.titles == titles
+
+  // A pasted measurement is of the book that it comes with, so none is old.
+  expect rebuilt.titles == titles.map(it => Title { ..it, thickness_of: none, weight_of: none })
 }
 
 // One title's line of the file, by heading.

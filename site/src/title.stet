@@ -4,9 +4,12 @@ import ./book {
   Pages,
 }
 import json { Json }
+import ./makeup { Makeup }
 import ./print_run { PrintRun }
 import ./proposal { Choice }
 
+// `thickness_of` and `weight_of` are the books that the measurements were taken of. Each is none
+// while that's the book as it is now, which is also how a plan that was saved without them is read.
 pub data Title {
   key id: Int,
   name: Text = "",
@@ -20,6 +23,8 @@ pub data Title {
   measured_mm: MeasuredThickness? = none,
   measured_grams: MeasuredWeight? = none,
   choice: Choice? = none,
+  thickness_of: Makeup? = none,
+  weight_of: Makeup? = none,
 }
 
 pub Title is Json
@@ -102,6 +107,89 @@ pub fn Title.doubtful(self) -> List<Text> {
 
 fn is_far(measured: Int?, estimate: Int) -> Bool {
   measured is some(found) and (3 * found < 2 * estimate or 2 * found > 3 * estimate)
+}
+
+pub type Measurement = thickness | weight
+
+// In tenths of a millimeter, or in grams.
+pub fn Title.measured(self, which: Measurement) -> Int? {
+  match which {
+    :thickness => @measured_mm?.units
+    :weight => @measured_grams
+  }
+}
+
+pub fn Title.makeup(self) -> Makeup {
+  Makeup {
+    width: @width,
+    height: @height,
+    pages: @pages,
+    microns: @microns,
+    gsm: @gsm,
+    binding: @binding,
+  }
+}
+
+// The book that a measurement was taken of.
+pub fn Title.taken_of(self, which: Measurement) -> Makeup {
+  kept = match which {
+    :thickness => @thickness_of
+    :weight => @weight_of
+  }
+
+  kept?.filled_from(@makeup()) else @makeup()
+}
+
+pub fn Title.is_old(self, which: Measurement) -> Bool {
+  claim result
+    == (@measured(which) is not none
+      and @makeup().filled_from(@taken_of(which)) != @taken_of(which))
+
+  @measured(which) is not none and @taken_of(which).differs_from(@makeup())
+}
+
+// Whether it's marked "Measure again".
+pub fn Title.is_marked(self) -> Bool {
+  claim result == any which: Measurement { @is_old(which) }
+
+  @is_old(:thickness) or @is_old(:weight)
+}
+
+// Keeps each measurement with the book that it was taken of, once an edit has set all its fields.
+pub fn Title.finish_edit(edit self, before: Title) {
+  claim self == Title { ..old self, thickness_of: @thickness_of, weight_of: @weight_of }
+  claim @keeps_track_from(before)
+
+  // A measurement that was right never passes for one of a different book.
+  claim every which: Measurement {
+    if @measured(which) is not none
+        and @measured(which) == before.measured(which)
+        and not before.is_old(which)
+        and before.makeup().differs_from(@makeup()) {
+      @is_marked()
+    }
+  }
+
+  @thickness_of = @earlier_book(:thickness, before)
+  @weight_of = @earlier_book(:weight, before)
+}
+
+fn Title.earlier_book(self, which: Measurement, before: Title) -> Makeup? {
+  if @measured(which) is none or @measured(which) != before.measured(which) { return none }
+  earlier = before.taken_of(which).filled_from(@makeup())
+  if earlier == @makeup() { none } else { earlier }
+}
+
+// Whether a measurement that an edit left or repeated is still of the same book, with its blanks
+// filled, and a different one is of the book as the edit leaves it.
+pub spec fn Title.keeps_track_from(self, before: Title) -> Bool {
+  every which: Measurement {
+    if @measured(which) is not none and @measured(which) == before.measured(which) {
+      @taken_of(which) == before.taken_of(which).filled_from(@makeup())
+    } else {
+      @taken_of(which) == @makeup()
+    }
+  }
 }
 
 // Whether a change has brought a new page count, or a new estimate, that a measurement hides. That
