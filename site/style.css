@@ -98,6 +98,18 @@
 .badge:is(.is-repacked, .is-overruled) { background: var(--flag); color: var(--flag-text) }
 .badge:is(.is-no_fit, .is-incomplete) { background: var(--destructive-soft); color: var(--destructive) }
 
+/* Its two words are stacked, so that it fits beside the longest status. */
+.mark {
+  display: inline-block;
+  width: min-content;
+  color: light-dark(#9a3d00, #ffb877);
+  font-size: 0.68rem;
+  font-weight: 700;
+  line-height: 1;
+  vertical-align: middle;
+  white-space: normal;
+}
+
 .placeholder {
   display: grid;
   place-content: center;

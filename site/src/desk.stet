@@ -1,7 +1,6 @@
 // The page's state: the saved plan, its history, and what's worked out from it.
 import storage
 import extra/undo { History }
-import widgets/toasts
 import ./outcome { Outcome }
 import ./pasted { Cell }
 import ./plan { Entry, Plan }
@@ -9,7 +8,6 @@ import ./proposal { Choice }
 import ./sample
 import ./title { Title }
 import ./warehouse { Carton, Pallet }
-import ./wording
 
 var history = History<Plan>.new(max_steps: 100)
 
@@ -32,36 +30,7 @@ fn change(make_change: pure fn(edit Plan)) {
   before = copy @saved.value
   @saved.change(make_change)
   if @saved.value == before { return }
-  outdated = @saved.value.outdated_since(before)
-  if not outdated.is_empty() { warn_of_old_measurements(outdated) }
   @history.record(before)
-}
-
-// The titles that the warning on the screen is about.
-var warned_of = Set<Text>()
-
-const most_named = 3
-
-// A warning takes the place of the last one and keeps its titles, so that they never pile up.
-action warn_of_old_measurements(names: List<Text>) {
-  restart if running
-
-  for name in names { _ = @warned_of.add(name) }
-  var which = List<Text>()
-  for name in @warned_of {
-    if which.size < most_named { which.push("“{name}”") }
-  }
-
-  if @warned_of.size > most_named {
-    which.push("{(@warned_of.size - most_named).with_commas()} more")
-  }
-
-  _ = await toasts.show_with_button(
-    "What was measured for {wording.listed(which)} still applies. Measure again, or delete it to use the new estimate.",
-    "OK",
-    kind: :warning,
-  )
-  @warned_of.clear()
 }
 
 pub fn undo() {
@@ -81,6 +50,8 @@ pub fn enter(entries: [Entry]) {
   in_order = entries.sorted_by(typed => typed.field is :thickness | :weight)
   change(it => for typed in in_order { it.enter(typed) })
 }
+
+pub fn accept_measurements(id: Int) { change(it => it.accept_measurements(id)) }
 
 pub fn choose(id: Int, choice: Choice?) { change(it => it.choose(id, choice)) }
 

@@ -73,15 +73,14 @@ test "a title with no packing says why" {
   expect tab.count(css(".steps")) == 0
 }
 
-test "a measurement outlasts a new page count, with a warning" {
+test "a measurement outlasts a new page count, with a mark" {
   tab = open_with([Title { ..heron, measured_mm: 20.0 }])
   enter(tab, 1, :run, "100")
-  enter(tab, 1, :gsm, "70")
-  expect tab.count(css(".toast")) == 0
+  expect tab.count(css(".mark")) == 0
 
   // The estimate is now 30 mm, of which the measurement is just two thirds.
   enter(tab, 1, :pages, "588")
-  expect tab.has_text(css(".toast"), "What was measured for “Heron” still applies.")
+  expect tab.texts(css(".mark")) == ["Measure again"]
   expect tab.count(css(".doubt")) == 0
   enter(tab, 1, :pages, "590")
   expect tab.has_text(css(".doubt"), "Check the measured thickness.")
@@ -113,20 +112,18 @@ test "a measured weight is named as one, and with a thickness it's packed withou
     == ["24 books per carton", "10 cartons per layer", "50 cartons per pallet", "5 floor spaces"]
 }
 
-test "a page count that's deleted and then typed again still brings the warning" {
+test "a page count that's deleted and then typed again still brings the mark" {
   tab = open_with([Title { ..heron, measured_mm: 20.0 }])
   enter(tab, 1, :pages, "")
   enter(tab, 1, :pages, "500")
-  expect tab.has_text(css("body"), "What was measured for “Heron” still applies.")
+  expect tab.texts(css(".old span")) == ["Since the thickness was measured:", "Pages 388 → 500"]
 }
 
-test "a warning names three titles and counts the rest, and the next one starts afresh" {
+test "a pasted column of page counts marks every title, and the marks last" {
   names = ["Auk", "Tern", "Wren", "Swift", "Kite"]
   tab = open_with(names.map(name => Title { ..heron, name, measured_mm: 20.0 }))
   tab.click(cell(1, :pages))
   tab.paste(css(":focus"), "400\n400\n400\n400\n400")
-  expect tab.has_text(css(".toast"), "for “Auk”, “Tern”, “Wren” and 2 more still applies")
   wait(11s)
-  enter(tab, 5, :pages, "420")
-  expect tab.has_text(css(".toast"), "for “Kite” still applies")
+  expect tab.count(css(".mark")) == 5
 }

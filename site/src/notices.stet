@@ -1,7 +1,7 @@
 // Whatever the planner has to know, or do, about the current title.
 import icons { Icon }
 import ./desk
-import ./outcome { Outcome }
+import ./outcome { Difference, Outcome }
 import ./proposal
 import ./wording
 
@@ -25,6 +25,23 @@ pub view Notices(shown: Outcome) {
     </Notice>
   }
 
+  if shown.title.is_marked() {
+    <Notice class="change old">
+      <strong>"Measure again."</strong>
+      for measurement in wording.describe_old(shown.title) key measurement.since {
+        <span>{measurement.since}</span>
+        <Changes changes={measurement.changes}/>
+      }
+      // Under the filter, the second half of a double click would land on the next marked title.
+      <button
+        class="small"
+        on.click={if event.click_count <= 1 { desk.accept_measurements(shown.title.id) }}
+      >
+        "Still right"
+      </button>
+    </Notice>
+  }
+
   doubtful = shown.title.doubtful()
 
   if not doubtful.is_empty() {
@@ -42,10 +59,14 @@ pub view Notices(shown: Outcome) {
   if shown.is_repacked() {
     <Notice class="change">
       <strong>"Measuring changed the packing."</strong>
-      for change in shown.differences() key change.what {
-        <span>"{change.what} " <del>{change.before}</del> " → " <b>{change.after}</b></span>
-      }
+      <Changes changes={shown.differences()}/>
     </Notice>
+  }
+}
+
+view Changes(changes: List<Difference>) {
+  for change in changes key change.what {
+    <span>"{change.what} " <del>{change.before}</del> " → " <b>{change.after}</b></span>
   }
 }
 

@@ -155,7 +155,7 @@ test "a whole row that's entered as a name is refused" {
   expect saved_plan(tab).titles == [heron]
 }
 
-test "warnings of old measurements don't pile up over the dialog's button" {
+test "old measurements put no warning over the dialog's button" {
   set_time_limit(120s)
   tab = open_with([heron, otter].map(it => Title { ..it, measured_mm: 22.0 }))
   for (row, pages) in [(1, "400"), (1, "410"), (2, "420"), (1, "430")] {
@@ -164,8 +164,7 @@ test "warnings of old measurements don't pile up over the dialog's button" {
 
   tab.paste(css("h1"), List.filled_by(20, i => "Title {i}\t130\t200").join("\n"))
   tab.click("Add 20 titles")
-  expect tab.count(css(".toast[data-kind=warning]")) == 1
-  expect tab.has_text(css(".toast[data-kind=warning]"), "for “Heron” and “Otter” still applies")
+  expect tab.count(css(".toast[data-kind=warning]")) == 0 and tab.count(css(".mark")) == 2
 }
 
 // It's one edit, where `type` would start again from the first letter.

@@ -200,14 +200,6 @@ pub fn Plan.remove_all(edit self) {
   @titles.clear()
 }
 
-// The names of the titles that have changed since they were measured in an earlier plan.
-pub fn Plan.outdated_since(self, before: Plan) -> List<Text> {
-  earlier = Map.of(before.titles.filter(it => it.is_measured()), it => (it.id, it))
-  @titles
-    .filter(it => earlier.get(it.id) is some(was) and it.outdates_measurement(was))
-    .map(it => it.label())
-}
-
 pub fn Plan.set_pallet(edit self, pallet: Pallet) {
   claim @warehouse == Warehouse { ..old @warehouse, pallet } and @titles == old @titles
 

@@ -86,7 +86,7 @@ test "a cell that only looks filled erases nothing" {
     == [weighed]
 }
 
-test "a measurement is called old when the estimate that it hides has moved, and only then" {
+test "a list marks the measured titles whose books it changes, and only those" {
   before = plan_with([
     Title { ..heron, name: "Weighed", measured_grams: 310 },
     Title { ..heron, name: "Gauged", measured_mm: 21.0 },
@@ -94,12 +94,13 @@ test "a measurement is called old when the estimate that it hides has moved, and
   ])
   (list, names) = each(
     ("Title,Pages\nWeighed,400\nGauged,400\nHeron,400", "Weighed Gauged"),
-    ("Title,gsm\nWeighed,70\nGauged,70\nHeron,70", "Weighed"),
-    ("Title,Paper\nWeighed,90\nGauged,90\nHeron,90", "Gauged"),
+    ("Title,gsm\nWeighed,70\nGauged,70\nHeron,70", "Weighed Gauged"),
+    ("Title,Paper\nWeighed,90\nGauged,90\nHeron,90", "Weighed Gauged"),
     ("Title,Run\nWeighed,1\nGauged,1\nHeron,1", ""),
     ("Title,Pages,Spine,Weight\nWeighed,400,22,320\nGauged,400,22,320", ""),
   )
-  expect plan_with(after_pasting(before.titles, list)).outdated_since(before).join(" ") == names
+  marked = after_pasting(before.titles, list).filter(it => it.is_marked())
+  expect marked.map(it => it.name).join(" ") == names
 }
 
 test "two books of one name keep their own measurements when their list is put in another order" {

@@ -6,6 +6,8 @@ import ./entry { Field }
 import ./outcome { Outcome, Status }
 import ./pasted
 
+pub const mark_label = "Measure again"
+
 // The grid refuses text that breaks one of these. They're text so that "12,000" and "6 in" can be
 // typed or pasted.
 type CoverText = Text where Field.width.accepts(it), "must be from 30 to 1,000 mm"
@@ -47,6 +49,7 @@ pub data Row {
   loose_books: Int?,
   floor_spaces: Int?,
   status: Status,
+  mark: Text,
   filtered_as: List<Text>,
   also_found_by: Text = "",
   saved_title: Text,
@@ -64,12 +67,13 @@ pub fn Row.found_like(self, was: Row) -> Row {
   Row {
     ..self,
     filtered_as: @filtered_as + was.filtered_as,
-    also_found_by: "{was.title} {was.carton} {was.status.label}",
+    also_found_by: "{was.title} {was.carton} {was.status.label} {was.mark}",
   }
 }
 
 pub fn row_for(shown: Outcome) -> Row {
   claim result.id == shown.title.id and result.status == shown.status()
+  claim result.mark.is_empty() != shown.title.is_marked()
 
   // The row has the figures that were proved to add up, each in its own column.
   claim result.per_carton == shown.load?.full.books and result.per_pallet == shown.load?.cartons()
@@ -107,6 +111,7 @@ pub fn row_for(shown: Outcome) -> Row {
     loose_books: shown.split?.loose_books,
     floor_spaces: shown.split?.floor_spaces,
     status: shown.status(),
+    mark: if entered.is_marked() { mark_label } else { "" },
     filtered_as: boxes_for(shown),
     saved_title: entered.name,
   }
@@ -122,7 +127,7 @@ pub fn columns(is_small: Bool = false, is_wide: Bool = false) -> List<Column> {
   bindings = Binding.all.map(it => FilterOption { value: it.name, label: it.label })
   statuses = Status.all.map(it => FilterOption { value: it.name, label: it.label })
   [
-    column("title", "Title", width: if is_small { 130 } else if is_wide { 300 } else { 210 }),
+    column("title", "Title", width: if is_small { 130 } else if is_wide { 272 } else { 184 }),
     number(:width, 58),
     number(:height, 62),
     number(:pages, 62),
@@ -133,15 +138,15 @@ pub fn columns(is_small: Bool = false, is_wide: Bool = false) -> List<Column> {
     estimated(:thickness, 78),
     estimated(:weight, 64),
     column("carton", "Carton", width: 76, cell_class: "result"),
-    answer("per_carton", "Books per carton", 76),
-    answer("per_pallet", "Cartons per pallet", 76),
+    answer("per_carton", "Books per carton", 70),
+    answer("per_pallet", "Cartons per pallet", 68),
     Column { ..answer("full_pallets", "Full pallets", 72), hidden: not is_wide },
     Column { ..answer("spare_cartons", "Spare cartons", 72), hidden: not is_wide },
     Column { ..answer("loose_books", "Loose books", 72), hidden: not is_wide },
     answer("floor_spaces", "Floor spaces", 66),
     Column {
-      ..column("status", "Status", options: statuses, width: 146, cell_class: "result"),
-      also_shows: ["also_found_by"],
+      ..column("status", "Status", options: statuses, width: 190, cell_class: "result"),
+      also_shows: ["mark", "also_found_by"],
     },
     column("filtered_as", "Status", options: statuses, hidden: true, searchable: false),
   ]

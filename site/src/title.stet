@@ -192,26 +192,6 @@ pub spec fn Title.keeps_track_from(self, before: Title) -> Bool {
   }
 }
 
-// Whether a change has brought a new page count, or a new estimate, that a measurement hides. That
-// measurement still wins, but it was taken of the book as it used to be.
-pub fn Title.outdates_measurement(self, before: Title) -> Bool {
-  spec is_kept = (@measured_mm is not none and @measured_mm == before.measured_mm)
-    or (@measured_grams is not none and @measured_grams == before.measured_grams)
-
-  // No new page count goes by without a warning, whatever else the title has or lacks.
-  claim if is_kept and @pages is not none and @pages != before.pages { result }
-  claim if is_kept and @has_estimate() and not before.has_estimate() { result }
-  claim if result { is_kept and self != before }
-
-  keeps_thickness = @measured_mm is not none and @measured_mm == before.measured_mm
-  keeps_weight = @measured_grams is not none and @measured_grams == before.measured_grams
-  if @pages is not none and @pages != before.pages { return keeps_thickness or keeps_weight }
-  now = @estimate() else return false
-  then = before.estimate()
-  (keeps_thickness and then?.thickness != now.thickness)
-    or (keeps_weight and then?.grams != now.grams)
-}
-
 // What still has to be entered before its floor spaces can be counted.
 pub fn Title.missing(self) -> List<Text> {
   needs_estimate = @measured_mm is none or @measured_grams is none

@@ -149,7 +149,13 @@ view Cell(row: Row, name: Str) {
         <icons.Icon name={icons.pin} class="pin" aria-label="Chosen by hand"/>
       }
     }
-    "status" => <span class="badge is-{row.status.name}">{row.status.label}</span>
+    "status" => {
+      <span class="badge is-{row.status.name}">{row.status.label}</span>
+      if not row.mark.is_empty() {
+        " "
+        <span class="mark">{row.mark}</span>
+      }
+    }
     else => "{@table.cell_text(row, name)}"
   }
 }

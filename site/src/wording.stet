@@ -1,8 +1,11 @@
 // The sentences that describe a packing.
+import ./entry { Field }
 import ./filling { FullCarton }
 import ./loading { Load }
-import ./outcome { Outcome, Totals }
+import ./makeup { Makeup }
+import ./outcome { Difference, Outcome, Totals }
 import ./print_run { Split }
+import ./title { Measurement, Title }
 
 // To a tenth of a kilogram. It rounds up, as a check against a limit should.
 pub fn kilograms(grams: Int) -> Text {
@@ -31,6 +34,44 @@ pub fn describe_book(shown: Outcome) -> List<Text> {
 fn source(is_measured: Bool, estimate: Text?) -> Text {
   if not is_measured { return "estimated" }
   "measured, in place of ≈{estimate else return "measured"}"
+}
+
+pub data OldMeasurement { since: Text, changes: List<Difference> }
+
+// What has changed since each old measurement. If that's the same for both, it's said once.
+pub fn describe_old(marked: Title) -> List<OldMeasurement> {
+  found = Measurement.all.filter(which => marked.is_old(which)).map(which => OldMeasurement {
+    since: "Since the {which.name} was measured:",
+    changes: changes_between(marked.taken_of(which), marked.makeup()),
+  })
+
+  if found is [first, second] and first.changes == second.changes {
+    return [OldMeasurement { ..first, since: "Since the thickness and weight were measured:" }]
+  }
+
+  found
+}
+
+fn changes_between(then: Makeup, now: Makeup) -> List<Difference> {
+  Field.all
+    .filter_map(field => Difference {
+      what: field.label,
+      before: try value_in(then, field),
+      after: try value_in(now, field),
+    })
+    .filter(it => it.before != it.after)
+}
+
+fn value_in(book: Makeup, field: Field) -> Text? {
+  match field {
+    :width => book.width?.with_commas()
+    :height => book.height?.with_commas()
+    :pages => book.pages?.with_commas()
+    :paper => book.microns?.with_commas()
+    :gsm => book.gsm?.with_commas()
+    :binding => book.binding.label
+    :title | :run | :thickness | :weight => none
+  }
 }
 
 pub fn describe_carton(full: FullCarton) -> Text {
