@@ -77,6 +77,9 @@ view Totals() {
     if totals.repacked > 0 {
       <Total label="Packing changed" count={totals.repacked} class="caution"/>
     }
+    if totals.marked > 0 {
+      <Total label="Measure again" count={totals.marked} class="caution"/>
+    }
     <Total label="Titles" count={desk.outcomes.size}/>
     <Total label="Books" count={totals.books}/>
     <Total label="Floor spaces" count={totals.floor_spaces} class="grand"/>

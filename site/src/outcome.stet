@@ -183,7 +183,7 @@ pub fn Outcome.status(self) -> Status {
 }
 
 // The sums cover the titles whose floor spaces are known, and `uncounted` is how many aren't.
-pub data Totals { books: Int, floor_spaces: Int, repacked: Int, uncounted: Int }
+pub data Totals { books: Int, floor_spaces: Int, repacked: Int, marked: Int, uncounted: Int }
 
 pub fn add_up(outcomes: [Outcome]) -> Totals {
   // Whatever its status, each title adds the floor spaces that its row is given, or is owned up to.
@@ -191,11 +191,13 @@ pub fn add_up(outcomes: [Outcome]) -> Totals {
   claim result.uncounted + outcomes.count(it => it.split is not none) == outcomes.size
 
   claim result.repacked == outcomes.count(it => it.is_repacked())
+  claim result.marked == outcomes.count(it => it.title.is_marked())
 
   Totals {
     books: outcomes.sum(it => if it.split is none { 0 } else { it.title.run else 0 }),
     floor_spaces: outcomes.sum(it => it.split?.floor_spaces else 0),
     repacked: outcomes.count(it => it.is_repacked()),
+    marked: outcomes.count(it => it.title.is_marked()),
     uncounted: outcomes.count(it => it.split is none),
   }
 }

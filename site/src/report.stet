@@ -17,9 +17,11 @@ pub fn write(outcomes: [Outcome]) -> Text {
 
 // Each column's heading, and its text for this title.
 fn cells(shown: Outcome) -> List<(Text, Text)> {
-  claim result.last() is some((heading, text))
-    and heading == "Status"
-    and text == shown.status().label
+  claim result is [.., (status_heading, status), (mark_heading, mark)]
+    and status_heading == "Status"
+    and status == shown.status().label
+    and mark_heading == "Measure again"
+    and mark == if shown.title.is_marked() { "Yes" } else { "" }
 
   (estimate, load, split) = (shown.title.estimate(), shown.load, shown.split)
   results: List<(Text, Text)> = [
@@ -39,6 +41,7 @@ fn cells(shown: Outcome) -> List<(Text, Text)> {
     ("Loose books", digits(split?.loose_books)),
     ("Floor spaces", digits(split?.floor_spaces)),
     ("Status", shown.status().label),
+    ("Measure again", if shown.title.is_marked() { "Yes" } else { "" }),
   ]
 
   Field.all.map(field => (Text(field.label), field.text_in(shown.title))) + results

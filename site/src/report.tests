@@ -19,6 +19,14 @@ test "a report that's pasted back gives the same titles" (first: Title, second: 
   expect rebuilt.titles == titles.map(it => Title { ..it, thickness_of: none, weight_of: none })
 }
 
+test "a report that's pasted over its own plan leaves a mark as it is" {
+  var marked = Plan(stock)
+  marked.add(Title { ..heron, pages: 400, measured_mm: 21.0, thickness_of: heron.makeup() })
+  sheet = Sheet(write([outcome.work_out(marked.titles[0], stock)]))
+  marked.take_in(sheet.lines(true, sheet.guess_contents(true)))
+  expect marked.titles.map(it => it.is_marked()) == [true]
+}
+
 // One title's line of the file, by heading.
 fn exported(entered: Title) -> Map<Text, Text> {
   sheet = Sheet(write([outcome.work_out(entered, stock)]))
@@ -47,6 +55,7 @@ test "a measured title is exported as it's packed, with its estimates kept apart
     "Loose books: 8",
     "Floor spaces: 5",
     "Status: Packing changed",
+    "Measure again: ",
   ]
 }
 

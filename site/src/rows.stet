@@ -6,7 +6,7 @@ import ./entry { Field }
 import ./outcome { Outcome, Status }
 import ./pasted
 
-pub const mark_label = "Measure again"
+const measure_again = FilterOption { value: "marked", label: "Measure again" }
 
 // The grid refuses text that breaks one of these. They're text so that "12,000" and "6 in" can be
 // typed or pasted.
@@ -85,6 +85,7 @@ pub fn row_for(shown: Outcome) -> Row {
   // The filter finds a title under its status, and under just those totals that count it.
   claim result.filtered_as.has(shown.status().name)
   claim result.filtered_as.has(Status.repacked.name) == shown.is_repacked()
+  claim result.filtered_as.has(measure_again.value) == shown.title.is_marked()
 
   (entered, estimate) = (shown.title, shown.title.estimate())
   Row {
@@ -111,7 +112,7 @@ pub fn row_for(shown: Outcome) -> Row {
     loose_books: shown.split?.loose_books,
     floor_spaces: shown.split?.floor_spaces,
     status: shown.status(),
-    mark: if entered.is_marked() { mark_label } else { "" },
+    mark: if entered.is_marked() { measure_again.label } else { "" },
     filtered_as: boxes_for(shown),
     saved_title: entered.name,
   }
@@ -120,6 +121,7 @@ pub fn row_for(shown: Outcome) -> Row {
 fn boxes_for(shown: Outcome) -> List<Text> {
   var names: List<Text> = [shown.status().name]
   if shown.is_repacked() and shown.status() != :repacked { names.push(Status.repacked.name) }
+  if shown.title.is_marked() { names.push(measure_again.value) }
   names
 }
 
@@ -148,7 +150,7 @@ pub fn columns(is_small: Bool = false, is_wide: Bool = false) -> List<Column> {
       ..column("status", "Status", options: statuses, width: 190, cell_class: "result"),
       also_shows: ["mark", "also_found_by"],
     },
-    column("filtered_as", "Status", options: statuses, hidden: true, searchable: false),
+    column("filtered_as", "Status", options: statuses + [measure_again], hidden: true, searchable: false),
   ]
 }
 

@@ -34,7 +34,7 @@ test "a measurement replaces the estimate and flags the change, until it's clear
   expect results(tab, 1) == "Box | 24 | 50 | 5 | Packing changed"
   expect totals(tab)[0] == "Packing changed 1"
   enter(tab, 1, :pages, "100")
-  expect results(tab, 1) == "Box | 24 | 50 | 5 | Packing changed"
+  expect results(tab, 1) == "Box | 24 | 50 | 5 | Packing changed Measure again"
   tab.click(cell(1, :thickness))
   tab.press("delete")
   expect shown(tab, 1, :thickness) == "≈5.6" and shown(tab, 1, :status) == "Estimated"
@@ -125,7 +125,8 @@ test "a flag reaches the grid, the totals, the panel and the export, with a choi
   expect totals(tab)[..2] == ["Not counted 2", "Packing changed 4"]
   tab.click("Export")
   lines = tab.downloads()[0].text().lines()
-  expect lines[1..].map(line => Text(line.cut_last(',').1 else "")) == statuses.map(it => Text(it))
+  expect lines[1..].map(line => Text(line.cut_last(',').0.cut_last(',').1 else ""))
+    == statuses.map(it => Text(it))
 }
 
 fn type_keys(tab: BrowserTab, keys: Str) {

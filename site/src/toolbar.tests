@@ -82,8 +82,8 @@ test "the export has every title and its results, whatever is searched for" {
   wait(1s)
   tab.click("Export")
   expect tab.downloads()[0].text().lines()[1..] == [
-    "Heron,130,200,388,100,5000,Paperback,56,,,20.0,299,Small,12,4.1,Two blocks,18,7,126,1130,540.1,3,38,8,4,Estimated",
-    "Otter,190,900,388,120,1600,Paperback,68,,,23.9,2359,,,,,,,,,,,,,,Doesn't fit",
+    "Heron,130,200,388,100,5000,Paperback,56,,,20.0,299,Small,12,4.1,Two blocks,18,7,126,1130,540.1,3,38,8,4,Estimated,",
+    "Otter,190,900,388,120,1600,Paperback,68,,,23.9,2359,,,,,,,,,,,,,,Doesn't fit,",
   ]
 }
 
@@ -135,4 +135,39 @@ test "the filter finds and counts just the changed packings that the total does,
   expect totals(tab).has("Packing changed 4") and offered(tab, "Packing changed") == 4
   filter_by(tab, "Packing changed")
   expect names(tab) == ["Heron as estimated", "Heron changed", "Heron changed", "Heron changed"]
+}
+
+test "a marked title is counted, found by the filter and exported as one, until the mark goes" {
+  set_time_limit(120s)
+  tab = open_paperbacks()
+  enter(tab, 1, :pages, "344")
+  tab.reload()
+  expect totals(tab) == ["Measure again 1", "Titles 2", "Books 37,000", "Floor spaces 18"]
+  filter_by(tab, "Measure again")
+  expect names(tab) == ["The Salt Road"] and offered(tab, "Measured") == 1
+  tab.click("Export")
+  expect tab.downloads()[0].text().lines().map(line => Text(line.cut_last(',').1 else "?"))
+    == ["Measure again", "Yes", ""]
+
+  // The edited row stays in view, but is no longer counted.
+  enter(tab, 1, :pages, "352")
+  expect totals(tab)[0] == "Titles 2" and offered(tab, "Measure again") == 0
+  expect shown(tab, 1, :status) == "Measured"
+}
+
+test "the filter finds marked titles of every status, and a double click accepts only one" {
+  set_time_limit(120s)
+  marked = Title { ..heron, gsm: 57, measured_grams: 300, weight_of: heron.makeup() }
+  tab = open_with([
+    Title { ..marked, name: "Auk" },
+    Title { ..marked, name: "Kite", run: none },
+    otter,
+    Title { ..marked, name: "Tern", measured_mm: 25.0 },
+    Title { ..marked, name: "Wren", measured_mm: 300.0 },
+  ])
+  filter_by(tab, "Measure again")
+  expect names(tab) == ["Auk", "Kite", "Tern", "Wren"] and totals(tab).has("Measure again 4")
+  expect shown(tab, 4, :status) == "Doesn't fit Measure again"
+  tab.double_click("Still right")
+  expect names(tab) == ["Kite", "Tern", "Wren"] and totals(tab).has("Measure again 3")
 }
