@@ -21,6 +21,8 @@ It's written in Stet, whose pages are experimental. This one has only been tried
   that you edit stays in view until you change the search or the filter.
 - **A value marked ≈ is an estimate.** Type a measured thickness or weight over it, and delete that
   to go back. If the packing changes, the row is flagged, and the panel below says how.
+- **"Measure again"** marks a title whose book has changed since it was measured. Type the new
+  measurement, or click **Still right** in the panel.
 - **Click another carton or pattern** under the drawings to use it for that title.
 - **Cartons and pallet** has the warehouse's sizes and limits. Replace the samples with your own.
 - **Export** downloads the plan as CSV. Undo takes back the last 100 changes, until the page is
@@ -58,7 +60,9 @@ site/src.
 | A measured thickness or weight is the one that's packed. Whatever wasn't measured is estimated from that title's own fields, by the formulas below. | book, title, outcome | The covers' allowances are taken from the code. |
 | A measurement that's typed is stored for that title alone. No other entry, no choice, and no change to the cartons or the pallet alters one. | entry, plan | At Plan's methods. Which title the grid names, and the number that the text is read as, are only tested. |
 | A pasted list never erases a measurement, and only replaces one from a line that has that title's name. Every line is stored as it's worked out for the preview, and nothing else is added. | arrivals, plan | At Plan's methods. Which column is a measurement, and which of two titles of one name a line finds, are only tested. Removing a title removes its measurements, and so does a list that's told to replace the titles. |
-| A title that has an estimate is flagged exactly when its measurements change the carton, the books in it, the pattern or the cartons on a pallet, even if it has a chosen carton or no print run. Its status is "Packing changed", or "Doesn't fit" if they leave it no packing. A title whose status is "Measured" or "Estimated" is counted, and packed as it was chosen. | outcome, rows, report | At the status that the grid is given, and the export's last cell. |
+| A title is marked exactly when it has a measurement whose book differs from the title in a field that isn't blank. An entry or a pasted line that leaves or repeats a measurement keeps its book, and fills that book's blanks. A different measurement is of the book as the entry or the whole line leaves it. "Still right" unmarks that title and changes nothing else, and no choice or change to the warehouse alters a mark. | makeup, title, arrivals, plan, rows, report | At Plan's methods, the row that the grid is given, and the export's cell. Which six fields make the book, and that a block pasted in the grid is one edit, are only tested. |
+| The total floor spaces are the sum of the rows', whatever their status, and "Not counted" is the number of rows that have none. A row is filed under "Packing changed" or "Measure again" exactly when that total counts it. | outcome, rows | At the totals and the rows that the page is given. What the filter does with them is only tested. |
+| A title that has an estimate is flagged exactly when its measurements change the carton, the books in it, the pattern or the cartons on a pallet, even if it has a chosen carton or no print run. Its status is "Packing changed", or "Doesn't fit" if they leave it no packing. A title whose status is "Measured" or "Estimated" is counted, and packed as it was chosen. | outcome, rows, report | At the status that the grid is given, and the export's Status cell. |
 | Every stocked carton is tried in every pattern, and a title gets a packing whenever one of them works. Unless one is chosen by hand, it has the most books on a pallet of them all. A choice is followed for as long as it works, and then the best that's left takes its place. | proposal, loading, filling, patterns, outcome | It goes by the layer that each pattern finds. |
 | Working out a title always ends, and never panics. | outcome | The views aren't covered. |
 
@@ -69,10 +73,12 @@ These are only tested:
 - That a pasted line finds the title that it should update, and what it does to the other fields.
   The plan is compared with a plain list, over generated steps.
 - That the page's controls make the right change to the plan, and that Undo, Redo and a second tab
-  keep its measurements. Page tests read the saved plan back.
+  keep its measurements and marks. Page tests read the saved plan back.
+- That a paste of several columns on the Title column goes to the dialog, and that a row of CSV that
+  outruns its headings is left out.
 - The reading of typed and pasted text, the guesses at a list's columns, the last two ways of
-  breaking a tie, the totals, the warnings about a measurement, the list of what it changed, and the
-  export's figures.
+  breaking a tie, the total of books, the warning about a doubtful measurement, the panel's lists of
+  what has changed, and the export's figures.
 - All that's on the screen. Page tests read back the figures, and measure the drawn books, cartons
   and pallets in millimeters, for a few packings that cover the four patterns.
 
@@ -131,13 +137,15 @@ so measure a copy when one arrives.
   title "Doesn't fit".
 - In CSV, a split that leaves no extra cell can't be seen. `Wren,12,000` under
   `Title,Print run,Pages` is still a print run of 12. Nor can a split be seen without headings.
+- In the grid, a comma only makes columns in a line that has a cover size or headings. So
+  `Wren,5000` on the Title column is one name.
 
 ## The code
 
 The rules are plain functions, which build on each other in this order: book, layer, patterns,
 filling, loading, print_run, proposal and outcome. plan is the saved document, and desk has the
 page's state. The views start at app. A method that's added to Plan has to prove that it keeps every
-measurement.
+measurement, and every mark.
 
 It uses Stet's look, data table and grid, panes, undo, dialogs, popover, toasts, tooltips,
 shortcuts and icons. These parts were left:
