@@ -124,7 +124,10 @@ fn apply(target: Title, cells: [Cell], is_new: Bool = false) -> Arrival {
 }
 
 spec fn is_made_of(arrival: Arrival, titles: [Title], cells: [Cell]) -> Bool {
-  if arrival.is_new { return is_measured_as(arrival.title, none, none, cells) and not arrival.title.is_marked() }
+  if arrival.is_new {
+    return is_measured_as(arrival.title, none, none, cells) and not arrival.title.is_marked()
+  }
+
   any was in titles { is_update(was, cells, arrival.title) }
 }
 

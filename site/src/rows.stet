@@ -150,7 +150,13 @@ pub fn columns(is_small: Bool = false, is_wide: Bool = false) -> List<Column> {
       ..column("status", "Status", options: statuses, width: 190, cell_class: "result"),
       also_shows: ["mark", "also_found_by"],
     },
-    column("filtered_as", "Status", options: statuses + [measure_again], hidden: true, searchable: false),
+    column(
+      "filtered_as",
+      "Status",
+      options: statuses + [measure_again],
+      hidden: true,
+      searchable: false,
+    ),
   ]
 }
 
