@@ -25,6 +25,8 @@ It's written in Stet, whose pages are experimental. This one has only been tried
   measurement, or click **Still right** in the panel.
 - **Click another carton or pattern** under the drawings to use it for that title.
 - **Cartons and pallet** has the warehouse's sizes and limits. Replace the samples with your own.
+- **Titles on a pallet**, in that dialog, lets titles share their part pallets. Tick **Keep alone**
+  in a title's panel to leave it out.
 - **Export** downloads the plan as CSV. Undo takes back the last 100 changes, until the page is
   reloaded or another tab changes the plan.
 
@@ -41,10 +43,35 @@ always the one that's packed, marked or not.
   the same value isn't measuring again.
 - The mark stands beside the row's status, and the panel says which measurement is old and what
   changed. **Still right** accepts both measurements for the book as it is now.
-- The totals count the marked titles, the filter finds them, and the export's last column says "Yes"
+- The totals count the marked titles, the filter finds them, and a column of the export says "Yes"
   for them. That column isn't read back, so a title that's added from an export starts unmarked.
 - Marks are saved, and follow Undo and Redo. A plan that was saved before there were marks opens
   unmarked, and later changes mark it.
+
+## Shared pallets
+
+"Titles on a pallet" is the most that may share one, from 1 to 8. It starts at 1, also in a plan
+that was saved before there was sharing.
+
+- A title's remainder is its spare cartons, and one more for any loose books. That carton takes a
+  full place, and weighs only itself and those books. A remainder is never split, and a full pallet
+  is never shared.
+- Titles share only if they're in the same stocked carton and the same pattern. One that isn't
+  counted takes no part, and one that's ticked "Keep alone" has its own part pallet.
+- Remainders are taken from most cartons to fewest, and a tie goes to the title that was added
+  first. Each goes on the earliest-started pallet that can take it within the height, weight and
+  title limits, or else starts a new one. A part layer is as high as a whole one.
+- The pallets that end with several titles are S1, S2 and so on, in the order they were started.
+  Any change to the plan may regroup and rename them. Sorting, searching and filtering never do.
+- Full cartons go on first, title by title, from the heaviest full carton to the lightest, and a tie
+  goes to the title that was added first. The cartons of loose books go on last, in the same order.
+  Each layer is filled before the next begins.
+- A shared pallet's floor space is counted on the row of the title that started it, so another row
+  may show 0. "Spaces saved" is against no sharing.
+- The export has the rows' floor spaces, and ends with "Shared pallet", "Loading order" and "Keep
+  alone", which aren't read back. A pasted update leaves a tick as it is. The setting and the ticks
+  are saved, and follow Undo and Redo.
+- "Packing changed" compares a title's floor spaces as if it stood alone, and says so if it shares.
 
 ## The rules
 
@@ -102,8 +129,8 @@ so measure a copy when one arrives.
   by one board on each side, and by two at the top and at the bottom.
 - Cartons stand upright, in whole layers that all have the same pattern. A tie goes to the fuller
   carton, then to the earlier carton, and then to the simpler pattern.
-- Pallets aren't stacked, and titles don't share one. Spare cartons and loose books take one more
-  floor space between them.
+- Pallets aren't stacked. Spare cartons and loose books take one more floor space between them,
+  unless they're on a shared pallet that another title started.
 - The panel warns of a measurement that's far from its estimate. A title that has both measurements
   needs no pages or paper.
 - A pasted thickness or weight of the book counts as measured. An estimate is copied as a blank, and
@@ -135,6 +162,8 @@ so measure a copy when one arrives.
   flagged with it, even when a new thickness moves it to another carton.
 - Only whole layers of full cartons are tried. If one such layer is too heavy for the pallet, the
   title "Doesn't fit".
+- Sharing takes the first pallet that has room, and never repacks a title to suit another. A
+  cleverer sharing may save more.
 - In CSV, a split that leaves no extra cell can't be seen. `Wren,12,000` under
   `Title,Print run,Pages` is still a print run of 12. Nor can a split be seen without headings.
 - In the grid, a comma only makes columns in a line that has a cover size or headings. So
