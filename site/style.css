@@ -166,7 +166,7 @@
 .warehouse .muted { font-size: 0.84rem }
 .stocked { max-height: 15rem }
 .stocked :is(th, td) { padding-inline: 0.5rem }
-.pallet-fields { display: grid; grid-template-columns: repeat(auto-fit, minmax(7rem, 1fr)); gap: 0.5rem }
+.pallet-fields { display: grid; grid-template-columns: repeat(auto-fit, minmax(9rem, 1fr)); gap: 0.5rem }
 .pallet-fields label { font-size: 0.78rem }
 .pallet-fields input { width: 100% }
 

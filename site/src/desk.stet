@@ -55,6 +55,8 @@ pub fn accept_measurements(id: Int) { change(it => it.accept_measurements(id)) }
 
 pub fn choose(id: Int, choice: Choice?) { change(it => it.choose(id, choice)) }
 
+pub fn keep_alone(id: Int, is_kept_alone: Bool) { change(it => it.keep_alone(id, is_kept_alone)) }
+
 pub fn add_blank_title() { change(it => it.add(Title { id: 0 })) }
 
 pub fn remove_titles(ids: [Int]) { change(it => it.remove(Set.of(ids))) }

@@ -33,6 +33,7 @@ test "measurements stay saved through every other change to a title" {
   expect_kept(tab, () => tab.click(css(".cartons button", showing: "Small")))
   expect_kept(tab, () => tab.click(css(".patterns button", showing: "Crosswise")))
   expect_kept(tab, () => tab.click("Use the best packing"))
+  expect_kept(tab, () => tab.click("Keep alone"))
   for heading in [driver.Heading.width, :height, :pages, :paper, :run, :gsm] {
     expect_kept(tab, () => driver.enter(tab, 1, heading, "150"))
   }

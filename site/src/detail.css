@@ -13,6 +13,8 @@ h2 { margin: 0; font: 700 1.3rem/1.3 var(--font-heading); letter-spacing: 0; ove
 header p { margin: 0; color: var(--muted-foreground); font-size: 0.84rem }
 
 header .chosen { display: flex; align-items: center; gap: 0.3rem; margin-inline-start: auto }
+header .alone { align-self: center; margin-inline-start: auto; font-size: 0.84rem }
+header .chosen + .alone { margin-inline-start: 0 }
 
 .steps { display: grid; flex: 1; grid-template-columns: repeat(4, minmax(0, 1fr)); gap: 0.75rem }
 

@@ -23,6 +23,15 @@ pub view Detail(shown: Outcome) {
           </button>
         </p>
       }
+      <label class="alone">
+        <input
+          type="checkbox"
+          key={shown.title.id}
+          checked={shown.title.is_kept_alone}
+          on.change={desk.keep_alone(shown.title.id, checked)}
+        />
+        "Keep alone"
+      </label>
     </header>
     <Notices shown={shown}/>
     if shown.load is some(load) {

@@ -127,3 +127,19 @@ test "a pasted column of page counts marks every title, and the marks last" {
   wait(11s)
   expect tab.count(css(".mark")) == 5
 }
+
+test "a title's tick is its own, and is saved and undone" {
+  tab = open_with([heron, otter])
+  tab.click("Keep alone")
+  tab.click(cell(2, :name))
+  expect not tab.is_checked("Keep alone")
+  expect driver.saved_plan(tab).titles.map(it => it.is_kept_alone) == [true, false]
+  tab.click(cell(1, :name))
+  tab.click("Undo")
+  expect not tab.is_checked("Keep alone")
+  tab.click("Redo")
+  tab.reload()
+  expect tab.is_checked("Keep alone")
+  tab.click("Keep alone")
+  expect driver.saved_plan(tab).titles.map(it => it.is_kept_alone) == [false, false]
+}

@@ -23,7 +23,7 @@ pub table Field | label: Str {
 // Blank text clears the field. Returns false, and changes nothing, if the text isn't a value of it.
 pub fn Field.set(self, edit target: Title, text: Str) -> Bool {
   claim result or identical(target, old target)
-  claim target.id == old target.id
+  claim target.id == old target.id and target.is_kept_alone == old target.is_kept_alone
   claim target.name == if self is :title { unicode.trim(text) } else { old target.name }
 
   // Nothing that's entered in another field touches a measurement.

@@ -2,7 +2,7 @@
 import widgets/toasts
 import ./amounts
 import ./desk
-import ./warehouse { Deck, HeightLimit, Pallet, PalletKg, PalletSide, WeightLimit }
+import ./warehouse { Deck, HeightLimit, Pallet, PalletKg, PalletSide, TitleLimit, WeightLimit }
 
 table Standard | label: Str | length: PalletSide | width: PalletSide {
   euro         | "Euro"     | 1200               | 800
@@ -10,13 +10,14 @@ table Standard | label: Str | length: PalletSide | width: PalletSide {
   american     | "US"       | 1219               | 1016
 }
 
-table Setting | label: Str          | range: Str {
-  length      | "Length (mm)"       | "300 to 3,000"
-  width       | "Width (mm)"        | "300 to 3,000"
-  deck        | "Empty height (mm)" | "0 to 500"
-  empty_kg    | "Empty weight (kg)" | "0 to 200"
-  max_height  | "Height limit (mm)" | "100 to 4,000"
-  max_kg      | "Weight limit (kg)" | "10 to 5,000"
+table Setting | label: Str           | range: Str {
+  length      | "Length (mm)"        | "300 to 3,000"
+  width       | "Width (mm)"         | "300 to 3,000"
+  deck        | "Empty height (mm)"  | "0 to 500"
+  empty_kg    | "Empty weight (kg)"  | "0 to 200"
+  max_height  | "Height limit (mm)"  | "100 to 4,000"
+  max_kg      | "Weight limit (kg)"  | "10 to 5,000"
+  max_titles  | "Titles on a pallet" | "1 to 8"
 }
 
 fn Setting.number_in(self, pallet: Pallet) -> Int {
@@ -27,6 +28,7 @@ fn Setting.number_in(self, pallet: Pallet) -> Int {
     :empty_kg => pallet.empty_kg
     :max_height => pallet.max_height
     :max_kg => pallet.max_kg
+    :max_titles => pallet.max_titles
   }
 }
 
@@ -40,6 +42,7 @@ fn Setting.changed(self, pallet: Pallet, text: Str) -> Pallet? {
     :empty_kg => Pallet { ..pallet, empty_kg: try PalletKg.of(number) }
     :max_height => Pallet { ..pallet, max_height: try HeightLimit.of(number) }
     :max_kg => Pallet { ..pallet, max_kg: try WeightLimit.of(number) }
+    :max_titles => Pallet { ..pallet, max_titles: try TitleLimit.of(number) }
   }
 }
 
@@ -80,7 +83,7 @@ pub view PalletFields() {
       </div>
     </header>
     <p class="muted">
-      "Both limits are for the pallet and its load together. Each pallet takes one floor space."
+      "The height and weight limits are for the pallet and its load together. Each pallet takes one floor space, and only a part pallet is ever shared."
     </p>
     <div class="pallet-fields">
       for setting in Setting.all {

@@ -36,6 +36,11 @@ pub type Plan {
         and @titles[at].weight_of == was.weight_of
     }
   }
+  // Only its own tick keeps a title alone or lets it share, and a pasted list never does.
+  claim every method except [keep_alone, remove, remove_all] {
+    @titles.size >= old @titles.size
+      and every at, was in old @titles { @titles[at].is_kept_alone == was.is_kept_alone }
+  }
 
 pub Plan is Json
 
@@ -113,6 +118,17 @@ pub fn Plan.choose(edit self, id: Int, choice: Choice?) {
   proof ids_differ(@titles)
   at = @titles.find_where(it => it.id == id) else return
   @titles[at].choice = choice
+}
+
+pub fn Plan.keep_alone(edit self, id: Int, is_kept_alone: Bool) {
+  claim @titles.size == old @titles.size and @warehouse == old @warehouse
+  claim every at, was in old @titles {
+    @titles[at] == if was.id == id { Title { ..was, is_kept_alone } } else { was }
+  }
+
+  proof ids_differ(@titles)
+  at = @titles.find_where(it => it.id == id) else return
+  @titles[at].is_kept_alone = is_kept_alone
 }
 
 pub fn Plan.remove(edit self, ids: Set<Int>) {

@@ -63,6 +63,7 @@ test "a change to a title or a carton that another tab has removed does nothing"
   var changed = plan_with([weighed])
   changed.enter(Entry { id: 2, field: :weight, text: "" })
   changed.choose(2, Choice { carton_id: 1 })
+  changed.keep_alone(2, true)
   gone = Carton { ..fixtures.box, id: 3 }
   changed.update_carton(gone, Carton { ..gone, height: 10 })
   expect changed == plan_with([weighed])

@@ -24,6 +24,7 @@ type Step =
   | enter(Id, Number, Typed)
   | still_right(Id)
   | choose(Id, Id?)
+  | keep_alone(Id, Bool)
   | remove(Id)
   | add_carton
   | resize_carton(Id, Amount)
@@ -161,6 +162,12 @@ test "a plan agrees with a plain list after any steps" (steps: List<Step>) {
         real.choose(id, choice)
         for edit each in model.titles {
           if each.id == id { each.choice = choice }
+        }
+      }
+      :keep_alone(id, is_ticked) => {
+        real.keep_alone(id, is_ticked)
+        for edit each in model.titles {
+          if each.id == id { each.is_kept_alone = is_ticked }
         }
       }
       :remove(id) => {

@@ -15,8 +15,10 @@ test "a report that's pasted back gives the same titles" (first: Title, second: 
   expect sheet.seems_to_have_headings()
   rebuilt.take_in(sheet.lines(true, sheet.guess_contents(true)))
 
-  // A pasted measurement is of the book that it comes with, so none is old.
-  expect rebuilt.titles == titles.map(it => Title { ..it, thickness_of: none, weight_of: none })
+  // A pasted measurement is of the book that it comes with, so none is old. "Keep alone" isn't read
+  // back.
+  expect rebuilt.titles
+    == titles.map(it => Title { ..it, thickness_of: none, weight_of: none, is_kept_alone: false })
 }
 
 test "a report that's pasted over its own plan leaves a mark as it is" {

@@ -25,6 +25,7 @@ pub data Title {
   choice: Choice? = none,
   thickness_of: Makeup? = none,
   weight_of: Makeup? = none,
+  is_kept_alone: Bool = false,
 }
 
 pub Title is Json

@@ -68,8 +68,10 @@ pub type Deck = Int where 0 <= it <= 500
 pub type PalletKg = Int where 0 <= it <= 200
 pub type HeightLimit = Int where 100 <= it <= 4000
 pub type WeightLimit = Int where 10 <= it <= 5000
+pub type TitleLimit = Int where 1 <= it <= 8
 
-// `deck` is the empty pallet's height. Both limits are for the pallet and its load together.
+// `deck` is the empty pallet's height. The height and weight limits are for the pallet and its load
+// together. `max_titles` is how many titles may share a part pallet.
 pub data Pallet {
   length: PalletSide,
   width: PalletSide,
@@ -77,6 +79,7 @@ pub data Pallet {
   empty_kg: PalletKg,
   max_height: HeightLimit,
   max_kg: WeightLimit,
+  max_titles: TitleLimit = 1,
 }
 
 pub fn Pallet.top(self) -> Area { Area { length: @length, width: @width } }

@@ -196,3 +196,27 @@ test "a title whose choice is overruled still counts in the total" {
   expect results(tab, 2) == "Royal | 33 | 70 | 11 | Choice overruled"
   expect totals(tab) == ["Titles 2", "Books 37,000", "Floor spaces 18"]
 }
+
+test "the titles on a pallet have to be a whole number from 1 to 8" {
+  tab = open_with([otter])
+  tab.click("Cartons and pallet")
+  tab.type("Titles on a pallet", each("0", "9", "2.5"))
+  tab.click(carton_cell(1, 2))
+  expect tab.is_visible("Titles on a pallet must be a whole number from 1 to 8, so it stays at 1.")
+  expect tab.value("Titles on a pallet") == "1"
+    and saved_plan(tab).warehouse.pallet == fixtures.pallet
+}
+
+test "the titles on a pallet are saved, and follow Undo and Redo" {
+  tab = open_with([otter])
+  tab.click("Cartons and pallet")
+  tab.type("Titles on a pallet", "8")
+  tab.click("Done")
+  expect saved_plan(tab).warehouse.pallet == Pallet { ..fixtures.pallet, max_titles: 8 }
+  tab.click("Undo")
+  expect saved_plan(tab).warehouse.pallet.max_titles == 1 and tab.is_disabled("Undo")
+  tab.click("Redo")
+  tab.reload()
+  tab.click("Cartons and pallet")
+  expect tab.value("Titles on a pallet") == "8"
+}
