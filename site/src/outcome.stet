@@ -1,14 +1,24 @@
 // All that's worked out for one title. The grid, the drawings and the export show only this.
 import ./book { Book }
 import ./loading { Load }
+import ./part_pallet { Share }
 import ./print_run { Split }
 import ./proposal
 import ./title { Title }
 import ./warehouse { Warehouse }
 
-// `planned` is the load that the estimates alone would have given.
-pub data Outcome { title: Title, book: Book?, load: Load?, split: Split?, planned: Load? }
+// `planned` is the load that the estimates alone would have given. `split` is for the title as if
+// it stood alone, whether or not it has a share of a pallet.
+pub data Outcome {
+  title: Title,
+  book: Book?,
+  load: Load?,
+  split: Split?,
+  planned: Load?,
+  share: Share? = none,
+}
 
+// Works out one title by itself. Sharing comes afterward.
 pub fn work_out(title: Title, warehouse: Warehouse) -> Outcome {
   // The grid works out every title as it draws, so one that panicked would blank them all.
   claim never panics
@@ -64,6 +74,16 @@ fn propose(warehouse: Warehouse, packed: Book?, title: Title) -> Load? {
 fn split_run(title: Title, load: Load?) -> Split? {
   found = try load
   print_run.split(try title.run, found.full.books, found.cartons())
+}
+
+// The floor spaces that are counted on this title's row.
+pub fn Outcome.floor_spaces(self) -> Int? {
+  split = try @split
+  if @share is some(share) and not share.is_counted_here() {
+    split.floor_spaces - 1
+  } else {
+    split.floor_spaces
+  }
 }
 
 // Whether a packer would do the same thing for both, whatever the books inside weigh.
@@ -183,19 +203,30 @@ pub fn Outcome.status(self) -> Status {
 }
 
 // The sums cover the titles whose floor spaces are known, and `uncounted` is how many aren't.
-pub data Totals { books: Int, floor_spaces: Int, repacked: Int, marked: Int, uncounted: Int }
+// `saved` is how many more floor spaces they'd need without sharing.
+pub data Totals {
+  books: Int,
+  floor_spaces: Int,
+  saved: Int,
+  repacked: Int,
+  marked: Int,
+  uncounted: Int,
+}
 
 pub fn add_up(outcomes: [Outcome]) -> Totals {
   // Whatever its status, each title adds the floor spaces that its row is given, or is owned up to.
-  claim result.floor_spaces == outcomes.sum(it => it.split?.floor_spaces else 0)
+  claim result.floor_spaces == outcomes.sum(it => it.floor_spaces() else 0)
   claim result.uncounted + outcomes.count(it => it.split is not none) == outcomes.size
+  claim result.floor_spaces + result.saved == outcomes.sum(it => it.split?.floor_spaces else 0)
 
   claim result.repacked == outcomes.count(it => it.is_repacked())
   claim result.marked == outcomes.count(it => it.title.is_marked())
 
+  floor_spaces = outcomes.sum(it => it.floor_spaces() else 0)
   Totals {
     books: outcomes.sum(it => if it.split is none { 0 } else { it.title.run else 0 }),
-    floor_spaces: outcomes.sum(it => it.split?.floor_spaces else 0),
+    floor_spaces,
+    saved: outcomes.sum(it => it.split?.floor_spaces else 0) - floor_spaces,
     repacked: outcomes.count(it => it.is_repacked()),
     marked: outcomes.count(it => it.title.is_marked()),
     uncounted: outcomes.count(it => it.split is none),

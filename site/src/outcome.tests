@@ -65,7 +65,7 @@ test "the totals leave out titles that have no floor spaces, and say how many" {
     Title { ..heron, height: 900 },
   ]
   expect add_up(titles.map(it => work_out(it, one_box)))
-    == Totals { books: 6201, floor_spaces: 6, repacked: 1, marked: 0, uncounted: 2 }
+    == Totals { books: 6201, floor_spaces: 6, saved: 0, repacked: 1, marked: 0, uncounted: 2 }
 }
 
 test "a title that lacks nothing is counted, or else doesn't fit" (entered: Title) {

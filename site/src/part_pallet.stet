@@ -77,6 +77,8 @@ pub fn PartPallet.new(take first: Remainder) -> PartPallet {
 // The starter's load, which has the pallet, the carton and the layer for all the titles.
 pub fn PartPallet.load(self) -> read Load { @remainders[0].load }
 
+pub fn PartPallet.is_shared(self) -> Bool { @remainders.size > 1 }
+
 pub fn PartPallet.can_take(self, next: Remainder) -> Bool {
   claim result == may_go_together(@remainders + [next])
 
@@ -117,4 +119,17 @@ pub fn PartPallet.loading_order(self) -> List<Remainder> {
   }
 
   @remainders.sorted_by(it => (-it.load.full.grams(), it.at))
+}
+
+// The place that the title at position `at` has on a shared pallet.
+pub data Share { number: Int, pallet: PartPallet, at: Size }
+
+pub fn Share.name(self) -> Text { "S{@number}" }
+
+// The pallet's floor space is counted on the row of the title that started it.
+pub fn Share.is_counted_here(self) -> Bool { @pallet.remainders[0].at == @at }
+
+// The title's place in the loading order, from 1.
+pub fn Share.order(self) -> Int {
+  1 + (@pallet.loading_order().find_where(it => it.at == @at) else panic("it's on its own pallet"))
 }
