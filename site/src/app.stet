@@ -82,6 +82,7 @@ view Totals() {
     }
     <Total label="Titles" count={desk.outcomes.size}/>
     <Total label="Books" count={totals.books}/>
+    if desk.allows_sharing { <Total label="Spaces saved" count={totals.saved}/> }
     <Total label="Floor spaces" count={totals.floor_spaces} class="grand"/>
   </dl>
 }

@@ -25,6 +25,14 @@ test "a wide screen also has columns for how each print run is split" {
   expect not tab.overflows_horizontally(css(".titles"))
 }
 
+test "the grid still fits when it has a column for shared pallets" {
+  tab = driver.open_sharing(fixtures.five_titles)
+  for width in [1280, 1600] {
+    tab.resize(width, 900)
+    expect tab.is_visible("Shared pallet") and not tab.overflows_horizontally(css(".titles"))
+  }
+}
+
 test "the page fits a phone, where a cell can still be edited" {
   tab = open_with([heron])
   tab.resize(375, 700)

@@ -6,6 +6,7 @@ import ./pasted { Cell }
 import ./plan { Entry, Plan }
 import ./proposal { Choice }
 import ./sample
+import ./sharing
 import ./title { Title }
 import ./warehouse { Carton, Pallet }
 
@@ -16,7 +17,8 @@ live saved = storage.slot("plan", sample.first_plan(), on.outside_change: @histo
 
 pub live titles = @saved.value.titles
 pub live stock = @saved.value.warehouse
-pub live outcomes = @titles.map(it => outcome.work_out(it, @stock))
+pub live allows_sharing = @stock.pallet.max_titles > 1
+pub live outcomes = sharing.work_out(@titles, @stock)
 pub live totals = outcome.add_up(@outcomes)
 pub live is_unreadable = @saved.is_unreadable
 pub live can_undo = @history.can_undo()

@@ -5,7 +5,7 @@ import ./fixtures { heron, stock }
 import ./plan { Plan }
 import ./sample
 import ./title { Title }
-import ./warehouse { Warehouse }
+import ./warehouse { TitleLimit, Warehouse }
 
 // Its 2 stacks of 8 in the box weigh 16 × 656 + 500 g, and 50 such cartons hold 800 books.
 pub const otter = Title {
@@ -26,6 +26,13 @@ pub fn open_paperbacks() -> BrowserTab {
   first = sample.first_plan()
   salt_road = Title { ..first.titles[0], measured_mm: 20.0, measured_grams: 290 }
   open_in(first.warehouse, [salt_road, first.titles[2]])
+}
+
+// These titles in the sample cartons, with sharing allowed.
+pub fn open_sharing(titles: [Title], max_titles: TitleLimit = 3) -> BrowserTab {
+  var samples = sample.first_plan().warehouse
+  samples.pallet.max_titles = max_titles
+  open_in(samples, titles)
 }
 
 pub fn open_in(warehouse: Warehouse, titles: [Title]) -> BrowserTab {

@@ -27,7 +27,7 @@ pub view Help() {
     </p>
     <p>
       <b>"Floor spaces"</b>
-      " are one for each full pallet, and one more for anything left over. Titles don't share a pallet."
+      " are one for each full pallet, and one more for anything left over. If “Titles on a pallet” is above 1, what's left of titles in the same carton and pattern shares a pallet. The largest goes first, each takes the earliest pallet that has room, and the space is counted on the title that started it."
     </p>
     <p class="muted">"Your plan is saved in this browser, and sent nowhere."</p>
   </menus.Popover>

@@ -48,6 +48,7 @@ pub data Row {
   spare_cartons: Int?,
   loose_books: Int?,
   floor_spaces: Int?,
+  shared_pallet: Text,
   status: Status,
   mark: Text,
   filtered_as: List<Text>,
@@ -80,7 +81,8 @@ pub fn row_for(shown: Outcome) -> Row {
   claim result.full_pallets == shown.split?.full_pallets
     and result.spare_cartons == shown.split?.spare_cartons
     and result.loose_books == shown.split?.loose_books
-    and result.floor_spaces == shown.split?.floor_spaces
+    and result.floor_spaces == shown.floor_spaces()
+  claim result.shared_pallet == (shown.share?.name() else "")
 
   // The filter finds a title under its status, and under just those totals that count it.
   claim result.filtered_as.has(shown.status().name)
@@ -110,7 +112,8 @@ pub fn row_for(shown: Outcome) -> Row {
     full_pallets: shown.split?.full_pallets,
     spare_cartons: shown.split?.spare_cartons,
     loose_books: shown.split?.loose_books,
-    floor_spaces: shown.split?.floor_spaces,
+    floor_spaces: shown.floor_spaces(),
+    shared_pallet: shown.share?.name() else "",
     status: shown.status(),
     mark: if entered.is_marked() { measure_again.label } else { "" },
     filtered_as: boxes_for(shown),
@@ -125,11 +128,19 @@ fn boxes_for(shown: Outcome) -> List<Text> {
   names
 }
 
-pub fn columns(is_small: Bool = false, is_wide: Bool = false) -> List<Column> {
+// The Title column gives up this room, so that the rest still fit on a laptop.
+const pallet_width = 54
+
+pub fn columns(
+  is_small: Bool = false,
+  is_wide: Bool = false,
+  allows_sharing: Bool = false,
+) -> List<Column> {
   bindings = Binding.all.map(it => FilterOption { value: it.name, label: it.label })
   statuses = Status.all.map(it => FilterOption { value: it.name, label: it.label })
+  name_width = (if is_wide { 272 } else { 184 }) - if allows_sharing { pallet_width } else { 0 }
   [
-    column("title", "Title", width: if is_small { 130 } else if is_wide { 272 } else { 184 }),
+    column("title", "Title", width: if is_small { 130 } else { name_width }),
     number(:width, 58),
     number(:height, 62),
     number(:pages, 62),
@@ -146,6 +157,7 @@ pub fn columns(is_small: Bool = false, is_wide: Bool = false) -> List<Column> {
     Column { ..answer("spare_cartons", "Spare cartons", 72), hidden: not is_wide },
     Column { ..answer("loose_books", "Loose books", 72), hidden: not is_wide },
     answer("floor_spaces", "Floor spaces", 66),
+    Column { ..answer("shared_pallet", "Shared pallet", pallet_width), hidden: not allows_sharing },
     Column {
       ..column("status", "Status", options: statuses, width: 190, cell_class: "result"),
       also_shows: ["mark", "also_found_by"],

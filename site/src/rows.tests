@@ -1,6 +1,8 @@
 import ./fixtures { heron, stock }
 import ./proposal { Choice }
+import ./sharing
 import ./title { Title }
+import ./warehouse { Pallet, TitleLimit, Warehouse }
 
 fn title_that_is(status: Status) -> Title {
   match status {
@@ -15,8 +17,10 @@ fn title_that_is(status: Status) -> Title {
 
 test "the total is the sum of the rows' floor spaces, whatever their status" (
   statuses: List<Status>,
+  max_titles: TitleLimit,
 ) {
-  outcomes = statuses.map(it => outcome.work_out(title_that_is(it), stock))
+  pallet = Pallet { ..stock.pallet, max_titles }
+  outcomes = sharing.work_out(statuses.map(title_that_is), Warehouse { ..stock, pallet })
   listed = outcomes.map(row_for)
   expect listed.map(row => row.status) == statuses
   expect outcome.add_up(outcomes).floor_spaces == listed.sum(row => row.floor_spaces else 0)

@@ -27,7 +27,7 @@ live all_rows = desk.outcomes.map(rows.row_for)
 pub live table = data_table.table(
   @all_rows.map(row => if @held.get(row.id) is some(was) { row.found_like(was) } else { row }),
   row => "{row.id}",
-  rows.columns(is_small: screen.is_small, is_wide: screen.is_wide),
+  rows.columns(is_small: screen.is_small, is_wide: screen.is_wide, allows_sharing: desk.allows_sharing),
   is_paged: false,
 )
 

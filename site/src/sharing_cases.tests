@@ -1,0 +1,146 @@
+// The owner's cases for sharing part pallets, on the page.
+import test_tabs { BrowserTab, css, open_blank_tab, open_tab, wait }
+import ./driver { cell, enter, names, open_sharing, results, totals }
+import ./fixtures { ash, five_titles }
+import ./proposal { Choice }
+import ./title { Title }
+
+with test_tabs
+
+const as_in_case_2 = "2 S1, 1, 0 S1, 0 S1, 11"
+
+// Each row's floor spaces, and its shared pallet if it has one.
+fn spaces(tab: BrowserTab) -> Text {
+  List
+    .filled_by(names(tab).size, at => {
+      cells = tab.texts(css(".titles tbody tr[aria-rowindex='{at + 2}'] > .result"))
+      Text(cells[3..cells.size - 1].join(" ").trim())
+    })
+    .join(", ")
+}
+
+fn floor_totals(tab: BrowserTab) -> Text {
+  totals(tab).filter(it => it.lower_ascii().contains("spaces")).join(", ")
+}
+
+fn set_titles_on_a_pallet(tab: BrowserTab, count: Str) {
+  tab.click("Cartons and pallet")
+  tab.type("Titles on a pallet", count)
+  tab.click("Done")
+}
+
+// As the release before sharing wrote it.
+const earlier_plan = `{"titles":[{"id":1,"name":"Ash","width":129,"height":198,"run":2800,`
+  + `"binding":"paperback","measured_mm":20.0,"measured_grams":290},{"id":2,"name":"Birch",`
+  + `"width":129,"height":198,"run":900,"binding":"paperback","measured_mm":20.0,`
+  + `"measured_grams":400},{"id":3,"name":"Cedar","width":129,"height":198,"run":707,`
+  + `"binding":"paperback","measured_mm":20.0,"measured_grams":350},{"id":4,"name":"Damson",`
+  + `"width":129,"height":198,"run":80,"binding":"paperback","measured_mm":20.0,`
+  + `"measured_grams":290},{"id":5,"name":"Night Ferry","width":111,"height":178,"pages":416,`
+  + `"microns":90,"run":25000,"binding":"paperback","gsm":52}],"warehouse":{"cartons":[{"id":1,`
+  + `"name":"Small","length":270,"width":205,"height":200,"wall":4,"empty_grams":260,`
+  + `"max_kg":12.0},{"id":2,"name":"Royal","length":325,"width":240,"height":220,"wall":4,`
+  + `"empty_grams":340,"max_kg":15.0},{"id":3,"name":"Wide","length":390,"width":285,`
+  + `"height":170,"wall":4,"empty_grams":420,"max_kg":15.0},{"id":4,"name":"Folio","length":380,`
+  + `"width":320,"height":130,"wall":4,"empty_grams":520,"max_kg":18.0}],"pallet":{"length":1200,`
+  + `"width":1000,"deck":150,"empty_kg":25,"max_height":1400,"max_kg":1000}},"next_id":6}`
+
+test "a plan that was saved before sharing opens with none, and shares once it's allowed to" {
+  set_time_limit(120s)
+  tab = open_blank_tab()
+  tab.store(:local, "plan", earlier_plan)
+  tab.visit("/")
+  expect spaces(tab) == "2, 1, 1, 1, 11" and floor_totals(tab) == "Floor spaces 16"
+  expect not tab.is_checked("Keep alone") and not tab.is_visible("Shared pallet")
+  tab.click("Cartons and pallet")
+  expect tab.value("Titles on a pallet") == "1"
+  tab.type("Titles on a pallet", "3")
+  tab.press("enter")
+  expect tab.texts(css("dialog footer p")) == ["The titles need 14 floor spaces."]
+  tab.click("Done")
+  expect spaces(tab) == as_in_case_2 and tab.is_visible("Shared pallet")
+  expect floor_totals(tab) == "Spaces saved 2, Floor spaces 14"
+  tab.click("Undo")
+  expect spaces(tab) == "2, 1, 1, 1, 11" and floor_totals(tab) == "Floor spaces 16"
+}
+
+test "three titles share S1, through a sort and a reload" {
+  tab = open_sharing(five_titles)
+  expect results(tab, 3) == "Small | 20 | 90 | 0 | S1 | Measured"
+  tab.click("Print run")
+  expect names(tab) == ["Damson", "Cedar", "Birch", "Ash", "Night Ferry"]
+  expect spaces(tab) == "0 S1, 0 S1, 1, 2 S1, 11"
+  tab.reload()
+  expect spaces(tab) == as_in_case_2 and floor_totals(tab) == "Spaces saved 2, Floor spaces 14"
+}
+
+test "the title limit makes two pairs, and so does a carton that would begin a sixth layer" {
+  set_time_limit(120s)
+  tab = open_sharing(five_titles)
+  if each(true, false) { set_titles_on_a_pallet(tab, "2") } else { enter(tab, 4, :run, "81") }
+  expect spaces(tab) == "2 S1, 1 S2, 0 S1, 0 S2, 11"
+  expect floor_totals(tab) == "Spaces saved 2, Floor spaces 14"
+}
+
+test "a tie goes to the title that was added first" {
+  tab = open_sharing(five_titles)
+  enter(tab, 2, :run, "1,000")
+  expect spaces(tab) == as_in_case_2
+  enter(tab, 2, :run, "1,001")
+  expect spaces(tab) == "2 S2, 1 S1, 0 S1, 0 S2, 11"
+}
+
+test "a title that's kept alone stays so through a pasted update" {
+  set_time_limit(120s)
+  tab = open_sharing(five_titles)
+  tab.click("Keep alone")
+  expect spaces(tab) == "2, 1 S1, 0 S1, 0 S1, 11"
+  tab.paste(css("h1"), "Title\tPrint run\nAsh\t2,820")
+  tab.click("Update 1 title")
+  expect driver.shown(tab, 1, :run) == "2,820" and spaces(tab) == "2, 1 S1, 0 S1, 0 S1, 11"
+  tab.click("Undo")
+  tab.click("Undo")
+  expect spaces(tab) == as_in_case_2
+}
+
+test "a title in another pattern doesn't share, and one with fewer books to a carton does" {
+  set_time_limit(120s)
+  tab = open_sharing(five_titles)
+  tab.click(cell(3, :name))
+  tab.click(css(".patterns button", showing: "Lengthwise"))
+  expect spaces(tab) == "2 S1, 1, 1, 0 S1, 11"
+  expect floor_totals(tab) == "Spaces saved 1, Floor spaces 15"
+  tab.click("Undo")
+  enter(tab, 3, :thickness, "21.0")
+  expect results(tab, 3) == "Small | 18 | 90 | 0 | S1 | Measured"
+  expect spaces(tab) == "2 S1, 1 S2, 0 S1, 0 S2, 11"
+}
+
+test "a title that has no remainder, or isn't counted, takes no part" {
+  tab = open_sharing(five_titles)
+  enter(tab, 1, :run, "1,800")
+  expect spaces(tab) == "1, 1 S1, 0 S1, 0 S1, 11"
+  expect floor_totals(tab) == "Spaces saved 2, Floor spaces 13"
+  enter(tab, 1, :thickness, "300")
+  expect results(tab, 1).ends_with("Doesn't fit") and spaces(tab) == ", 1 S1, 0 S1, 0 S1, 11"
+  expect floor_totals(tab) == "Spaces saved 2, Floor spaces 12"
+}
+
+test "one more loose book takes two heavy titles over the weight limit" {
+  tab = open_sharing(fixtures.elm_and_fir)
+  expect results(tab, 1) == "Small | 20 | 72 | 1 | S1 | Measured"
+  expect spaces(tab) == "1 S1, 0 S1" and floor_totals(tab) == "Spaces saved 1, Floor spaces 1"
+  enter(tab, 2, :run, "644")
+  expect spaces(tab) == "1, 1" and floor_totals(tab) == "Spaces saved 0, Floor spaces 2"
+}
+
+test "two tabs change the sharing at once, and both show all of it" {
+  set_time_limit(120s)
+  first = open_sharing(five_titles)
+  second = open_tab("/")
+  second.click("Cartons and pallet")
+  second.type("Titles on a pallet", "2")
+  first.click("Keep alone")
+  second.click("Done")
+  for tab in [first, second] { expect spaces(tab) == "2, 1 S1, 0 S1, 1, 11" }
+}
