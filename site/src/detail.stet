@@ -7,6 +7,7 @@ import ./loading { Load }
 import ./notices { Notices }
 import ./outcome { Outcome }
 import ./print_run { Split }
+import ./title_grid
 import ./wording { kilograms }
 
 pub view Detail(shown: Outcome) {
@@ -28,7 +29,7 @@ pub view Detail(shown: Outcome) {
           type="checkbox"
           key={shown.title.id}
           checked={shown.title.is_kept_alone}
-          on.change={desk.keep_alone(shown.title.id, checked)}
+          on.change={title_grid.keep_alone(shown.title.id, checked)}
         />
         "Keep alone"
       </label>

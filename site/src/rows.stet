@@ -68,8 +68,21 @@ pub fn Row.found_like(self, was: Row) -> Row {
   Row {
     ..self,
     filtered_as: @filtered_as + was.filtered_as,
-    also_found_by: "{was.title} {was.carton} {was.status.label} {was.mark}",
+    also_found_by: "{was.title} {was.carton} {was.status.label} {was.mark} {was.also_found_by}",
   }
+}
+
+// The words of a search that may name a shared pallet.
+pub fn pallets_in(words: [Text]) -> List<Text> {
+  words.map(it => it.upper_ascii()).filter(it => it.strip_prefix("S")?.parse_digits(10) is not none)
+}
+
+// The table searches for parts of words, so S1 would also find S10. A row therefore only offers its
+// pallet's name to a search that has just that name.
+pub fn Row.searched_for(self, pallets: [Text]) -> Row {
+  claim Row { ..result, also_found_by: @also_found_by } == self
+
+  if pallets.has(@shared_pallet) { Row { ..self, also_found_by: @shared_pallet } } else { self }
 }
 
 pub fn row_for(shown: Outcome) -> Row {

@@ -144,3 +144,47 @@ test "two tabs change the sharing at once, and both show all of it" {
   second.click("Done")
   for tab in [first, second] { expect spaces(tab) == "2, 1 S1, 0 S1, 1, 11" }
 }
+
+fn search(tab: BrowserTab, words: Str) {
+  tab.type("Find a title", words)
+  wait(1s)
+}
+
+test "a search for a pallet finds its titles, and neither that nor a filter changes the sharing" {
+  tab = open_sharing(five_titles)
+  search(tab, "S1")
+  expect names(tab) == ["Ash", "Cedar", "Damson"] and spaces(tab) == "2 S1, 0 S1, 0 S1"
+  search(tab, "cedar")
+  expect spaces(tab) == "0 S1" and floor_totals(tab) == "Spaces saved 2, Floor spaces 14"
+  search(tab, "")
+  driver.filter_by(tab, "Measured")
+  expect spaces(tab) == "2 S1, 1, 0 S1, 0 S1"
+}
+
+test "a search for S1 doesn't find S10" {
+  tab = open_sharing(
+    List.filled_by(22, i => Title { ..ash, name: "Book {i}", run: 20 }),
+    max_titles: 2,
+  )
+  search(tab, "s1")
+  expect names(tab) == ["Book 0", "Book 1"]
+  search(tab, "book S10")
+  expect names(tab) == ["Book 18", "Book 19"]
+}
+
+test "a title that's ticked or typed off the pallet that was searched for stays the current one" {
+  set_time_limit(120s)
+  tab = open_sharing(five_titles)
+  search(tab, "S1")
+  tab.click(cell(2, :name))
+  tab.click("Keep alone")
+  expect tab.texts(css("h2")) == ["Cedar"] and tab.is_checked("Keep alone")
+  expect names(tab) == ["Ash", "Cedar", "Damson"] and spaces(tab) == "2 S1, 1, 0 S1"
+
+  // With 46 cartons, Damson no longer fits beside Ash. No pallet is shared, and so Ash's row goes.
+  tab.click(cell(3, :run))
+  for key in "9 2 0 tab right right right 3 0 0 enter".words() { tab.press(key) }
+  expect names(tab) == ["Cedar", "Damson"]
+  expect driver.saved_plan(tab).titles.map(it => it.measured_grams else 0)
+    == [290, 400, 350, 300, 0]
+}

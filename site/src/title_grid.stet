@@ -22,13 +22,23 @@ task release_rows {
   @held.clear()
 }
 
-live all_rows = desk.outcomes.map(rows.row_for)
+var query = data_table.Query {}
+
+live sought_pallets = rows.pallets_in(@query.search_words())
+live plain_rows = desk.outcomes.map(rows.row_for)
+live all_rows = @plain_rows.map(row => row.searched_for(@sought_pallets))
 
 pub live table = data_table.table(
   @all_rows.map(row => if @held.get(row.id) is some(was) { row.found_like(was) } else { row }),
   row => "{row.id}",
-  rows.columns(is_small: screen.is_small, is_wide: screen.is_wide, allows_sharing: desk.allows_sharing),
+  rows.columns(
+    is_small: screen.is_small,
+    is_wide: screen.is_wide,
+    allows_sharing: desk.allows_sharing,
+  ),
+  @query,
   is_paged: false,
+  on.query: @query = value,
 )
 
 // The filter is drawn from this, so that it counts a held row as it is now, just as the totals do.
@@ -48,11 +58,18 @@ live cursor = grid.cursor(
 )
 
 fn save(changes: [grid.Edit<Row>]) {
-  if @table.shown_query.is_filtered() {
-    for change in changes { _ = @held.get_or_insert(change.before.id, change.before) }
-  }
-
+  for change in changes { hold(change.before) }
   desk.enter(changes.flat_map(change => entries_in(change)))
+}
+
+fn hold(row: Row) {
+  if @table.shown_query.is_filtered() { _ = @held.get_or_insert(row.id, row) }
+}
+
+// The tick takes a title off the pallet that may have been searched for, so its row is held too.
+pub fn keep_alone(id: Int, is_kept_alone: Bool) {
+  if @all_rows.first_where(it => it.id == id) is some(row) { hold(row) }
+  desk.keep_alone(id, is_kept_alone)
 }
 
 // The title whose row has the cell cursor.
