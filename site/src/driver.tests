@@ -92,6 +92,14 @@ pub fn names(tab: BrowserTab) -> List<Text> {
   tab.texts(css(".titles tbody tr[aria-rowindex] > :first-child"))
 }
 
+// One column of the latest export, without its heading. No cell may have a comma in it.
+pub fn exported(tab: BrowserTab, heading: Str) -> List<Text> {
+  file = tab.downloads().last() else panic("nothing was exported")
+  rows = file.text().lines().map(line => line.split(',').list().map(text => Text(text)))
+  column = rows[0].find(heading) else panic("no column is called {heading}")
+  rows[1..].map(row => row[column])
+}
+
 // Ticks one of the filter's boxes, or unticks it.
 pub fn filter_by(tab: BrowserTab, label: Str) {
   tab.click(css(".finders button", showing: "Status"))

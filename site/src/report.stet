@@ -17,7 +17,12 @@ pub fn write(outcomes: [Outcome]) -> Text {
 
 // Each column's heading, and its text for this title.
 fn cells(shown: Outcome) -> List<(Text, Text)> {
-  claim result is [.., (status_heading, status), (mark_heading, mark)]
+  claim result is [.., (spaces_heading, spaces), _, _, (pallet_heading, pallet), _, _]
+    and spaces_heading == "Floor spaces"
+    and spaces == digits(shown.floor_spaces())
+    and pallet_heading == "Shared pallet"
+    and pallet == (shown.share?.name() else "")
+  claim result is [.., (status_heading, status), (mark_heading, mark), _, _, _]
     and status_heading == "Status"
     and status == shown.status().label
     and mark_heading == "Measure again"
@@ -39,9 +44,12 @@ fn cells(shown: Outcome) -> List<(Text, Text)> {
     ("Full pallets", digits(split?.full_pallets)),
     ("Spare cartons", digits(split?.spare_cartons)),
     ("Loose books", digits(split?.loose_books)),
-    ("Floor spaces", digits(split?.floor_spaces)),
+    ("Floor spaces", digits(shown.floor_spaces())),
     ("Status", shown.status().label),
     ("Measure again", if shown.title.is_marked() { "Yes" } else { "" }),
+    ("Shared pallet", shown.share?.name() else ""),
+    ("Loading order", digits(shown.share?.order())),
+    ("Keep alone", if shown.title.is_kept_alone { "Yes" } else { "" }),
   ]
 
   Field.all.map(field => (Text(field.label), field.text_in(shown.title))) + results

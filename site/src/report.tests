@@ -3,6 +3,8 @@ import ./pasted { Sheet }
 import ./plan { Plan }
 import ./print_run
 import ./book
+import ./sharing
+import ./warehouse { Pallet, Warehouse }
 
 test "a report that's pasted back gives the same titles" (first: Title, second: Title) {
   name = each("Eats, \"Shoots\"", "=1+1", "007", "")
@@ -27,6 +29,27 @@ test "a report that's pasted over its own plan leaves a mark as it is" {
   sheet = Sheet(write([outcome.work_out(marked.titles[0], stock)]))
   marked.take_in(sheet.lines(true, sheet.guess_contents(true)))
   expect marked.titles.map(it => it.is_marked()) == [true]
+}
+
+test "a report's sharing isn't read back, as a tick or as any other field" {
+  roomy = Warehouse { ..stock, pallet: Pallet { ..stock.pallet, max_titles: 2 } }
+  titles: List<Title> = [
+    heron,
+    Title { ..heron, id: 2, name: "Auk" },
+    Title { ..heron, id: 3, name: "Wren" },
+  ]
+  ticked = titles.map(it => Title { ..it, is_kept_alone: it.id == 3 })
+  sheet = Sheet(write(sharing.work_out(ticked, roomy)))
+  expect sheet.rows[1..].map(row => row[row.size - 3..].join(",")) == ["S1,1,", "S1,2,", ",,Yes"]
+  contents = sheet.guess_contents(true)
+  expect sheet.passed_over(true, contents).is_empty()
+
+  var rebuilt = Plan(roomy)
+  rebuilt.take_in(sheet.lines(true, contents))
+  expect rebuilt.titles == titles
+  rebuilt.keep_alone(1, true)
+  rebuilt.take_in(sheet.lines(true, contents))
+  expect rebuilt.titles.map(it => it.is_kept_alone) == [true, false, false]
 }
 
 // One title's line of the file, by heading.
@@ -58,6 +81,9 @@ test "a measured title is exported as it's packed, with its estimates kept apart
     "Floor spaces: 5",
     "Status: Packing changed",
     "Measure again: ",
+    "Shared pallet: ",
+    "Loading order: ",
+    "Keep alone: ",
   ]
 }
 

@@ -1,6 +1,6 @@
 // The owner's cases for sharing part pallets, on the page.
 import test_tabs { BrowserTab, css, open_blank_tab, open_tab, wait }
-import ./driver { cell, enter, names, open_sharing, results, totals }
+import ./driver { cell, enter, exported, names, open_sharing, results, totals }
 import ./fixtures { ash, five_titles }
 import ./proposal { Choice }
 import ./title { Title }
@@ -70,6 +70,10 @@ test "three titles share S1, through a sort and a reload" {
   tab.click("Print run")
   expect names(tab) == ["Damson", "Cedar", "Birch", "Ash", "Night Ferry"]
   expect spaces(tab) == "0 S1, 0 S1, 1, 2 S1, 11"
+  tab.click("Export")
+  expect exported(tab, "Floor spaces") == ["2", "1", "0", "0", "11"]
+  expect exported(tab, "Shared pallet") == ["S1", "", "S1", "S1", ""]
+  expect exported(tab, "Loading order") == ["2", "", "1", "3", ""]
   tab.reload()
   expect spaces(tab) == as_in_case_2 and floor_totals(tab) == "Spaces saved 2, Floor spaces 14"
 }
@@ -98,6 +102,9 @@ test "a title that's kept alone stays so through a pasted update" {
   tab.paste(css("h1"), "Title\tPrint run\nAsh\t2,820")
   tab.click("Update 1 title")
   expect driver.shown(tab, 1, :run) == "2,820" and spaces(tab) == "2, 1 S1, 0 S1, 0 S1, 11"
+  tab.click("Export")
+  expect exported(tab, "Keep alone") == ["Yes", "", "", "", ""]
+  expect exported(tab, "Loading order") == ["", "1", "2", "3", ""]
   tab.click("Undo")
   tab.click("Undo")
   expect spaces(tab) == as_in_case_2

@@ -124,9 +124,7 @@ test "a flag reaches the grid, the totals, the panel and the export, with a choi
 
   expect totals(tab)[..2] == ["Not counted 2", "Packing changed 4"]
   tab.click("Export")
-  lines = tab.downloads()[0].text().lines()
-  expect lines[1..].map(line => Text(line.cut_last(',').0.cut_last(',').1 else ""))
-    == statuses.map(it => Text(it))
+  expect driver.exported(tab, "Status") == statuses.map(it => Text(it))
 }
 
 fn type_keys(tab: BrowserTab, keys: Str) {

@@ -82,8 +82,8 @@ test "the export has every title and its results, whatever is searched for" {
   wait(1s)
   tab.click("Export")
   expect tab.downloads()[0].text().lines()[1..] == [
-    "Heron,130,200,388,100,5000,Paperback,56,,,20.0,299,Small,12,4.1,Two blocks,18,7,126,1130,540.1,3,38,8,4,Estimated,",
-    "Otter,190,900,388,120,1600,Paperback,68,,,23.9,2359,,,,,,,,,,,,,,Doesn't fit,",
+    "Heron,130,200,388,100,5000,Paperback,56,,,20.0,299,Small,12,4.1,Two blocks,18,7,126,1130,540.1,3,38,8,4,Estimated,,,,",
+    "Otter,190,900,388,120,1600,Paperback,68,,,23.9,2359,,,,,,,,,,,,,,Doesn't fit,,,,",
   ]
 }
 
@@ -146,8 +146,7 @@ test "a marked title is counted, found by the filter and exported as one, until 
   filter_by(tab, "Measure again")
   expect names(tab) == ["The Salt Road"] and offered(tab, "Measured") == 1
   tab.click("Export")
-  expect tab.downloads()[0].text().lines().map(line => Text(line.cut_last(',').1 else "?"))
-    == ["Measure again", "Yes", ""]
+  expect driver.exported(tab, "Measure again") == ["Yes", ""]
 
   // The edited row stays in view, but is no longer counted.
   enter(tab, 1, :pages, "352")
