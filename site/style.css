@@ -81,7 +81,7 @@
 .titles thead th { height: 2.75rem; padding-block: 0.25rem; vertical-align: bottom }
 .titles thead th, .titles thead th * { white-space: normal; font-size: 0.75rem; line-height: 1.15 }
 .titles thead th.numeric, .titles thead th.numeric * { text-align: end }
-.titles .table-sort { height: auto; min-height: 0; margin: 0; padding: 0 }
+.titles .table-sort { height: auto; min-height: 0; margin: 0; padding: 0; text-align: start }
 .titles th:not([aria-sort$="ending"]) .table-sort svg { display: none }
 .titles tbody :is(th, td) { height: 2rem; padding-block: 0 }
 .titles tbody tr:has(.is-current) { --row-background: var(--selected) }
@@ -141,6 +141,16 @@
 /* A drawing takes whatever height its card has left. */
 .drawing { flex: 1 1 9rem; width: 100%; min-height: 9rem; contain: size }
 .is-small .drawing { min-height: 13rem }
+
+/* The colors of the titles on a shared pallet, in loading order. */
+.tint-1 { --tint: #3f87c9 }
+.tint-2 { --tint: #e2663c }
+.tint-3 { --tint: #3fa876 }
+.tint-4 { --tint: #efd94c }
+.tint-5 { --tint: #8d62c4 }
+.tint-6 { --tint: #86d8e6 }
+.tint-7 { --tint: #ee9cc3 }
+.tint-8 { --tint: #8a8f96 }
 
 /* The dialogs. */
 

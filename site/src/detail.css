@@ -36,6 +36,8 @@ h3 { margin: 0; font: 500 0.9rem/1.1 var(--font-sans); letter-spacing: 0 }
 h3 strong { color: var(--primary-text); font-size: 1.5rem }
 .caption { margin: -0.15rem 0 0; color: var(--muted-foreground) }
 
+.run-step .link { align-self: start; min-height: 0; font: inherit }
+
 .gauge { display: flex; flex-wrap: wrap; justify-content: space-between; gap: 0.1rem 0.5rem }
 .gauge > :first-child { color: var(--muted-foreground) }
 /* This is the key to the dashed line in the drawing. */
@@ -55,3 +57,31 @@ h3 strong { color: var(--primary-text); font-size: 1.5rem }
 .sum div { display: flex; justify-content: space-between; gap: 0.5rem }
 .sum div:last-child { padding-top: 0.2rem; border-top: 1px solid var(--foreground); font-weight: 600 }
 .sum :is(dt, dd) { margin: 0; color: inherit; font: inherit }
+
+/* The shared pallet has a row of its own, in the same columns as the steps above it. */
+.shared-step { grid-column: 1 / -1; outline: none }
+.loading { display: grid; flex: 1; grid-template-columns: repeat(auto-fit, minmax(13rem, 1fr)); gap: 0.75rem 2.25rem; overflow-wrap: anywhere }
+.loading > svg { height: 100% }
+.loading > div { display: flex; flex-direction: column; gap: 0.3rem }
+.loading h4 { margin: 0; color: var(--muted-foreground); font: inherit; font-size: 0.72rem }
+.loading :is(ol, dl) { display: grid; gap: 0.2rem; margin: 0 }
+.loading ol { padding-inline-start: 1.25rem }
+.loading li { margin: 0 }
+.loading li[aria-current="true"] b { color: var(--primary-text); font-weight: 700 }
+.loading li b { font-weight: 500 }
+
+.loading li::before {
+  content: "";
+  display: inline-block;
+  width: 0.75rem;
+  height: 0.75rem;
+  margin-inline-end: 0.35rem;
+  border-radius: 2px;
+  background: var(--tint);
+  vertical-align: -1px;
+  print-color-adjust: exact;
+}
+
+.loading dl div { display: grid; grid-template-columns: 5.5rem minmax(0, 1fr); gap: 0.5rem }
+.loading :is(dt, dd) { margin: 0; font: inherit }
+.loading dt { color: var(--muted-foreground) }

@@ -2,12 +2,15 @@
 import icons { Icon }
 import ./alternatives
 import ./desk
-import ./drawings { CartonDrawing, FloorDrawing, LayerDrawing, PalletDrawing }
+import ./drawings { CartonDrawing, FloorDrawing, LayerDrawing, PalletDrawing, SharedDrawing }
 import ./loading { Load }
 import ./notices { Notices }
 import ./outcome { Outcome }
+import ./part_pallet { Share }
 import ./print_run { Split }
+import ./shared_load
 import ./title_grid
+import ./warehouse { Pallet }
 import ./wording { kilograms }
 
 pub view Detail(shown: Outcome) {
@@ -41,8 +44,9 @@ pub view Detail(shown: Outcome) {
         <LayerStep id={shown.title.id} load={load}/>
         <PalletStep load={load}/>
         if shown.split is some(split) {
-          <RunStep load={load} split={split} run={shown.title.run else 0}/>
+          <RunStep shown={shown} load={load} split={split}/>
         }
+        if shown.share is some(share) { <SharedStep share={share}/> }
       </div>
     }
   </section>
@@ -81,8 +85,6 @@ view LayerStep(id: Int, load: Load) {
 }
 
 view PalletStep(load: Load) {
-  pallet = load.pallet
-
   <Step
     class="pallet-step"
     count={load.cartons()}
@@ -91,12 +93,7 @@ view PalletStep(load: Load) {
   >
     <p class="caption">{wording.describe_pallet(load)}</p>
     <PalletDrawing load={load}/>
-    <Gauge label="Pallet height" used={load.height()} limit={pallet.max_height}>
-      "{load.height().with_commas()} of {pallet.max_height.with_commas()} mm"
-    </Gauge>
-    <Gauge label="Pallet weight" used={load.grams()} limit={pallet.max_kg * 1000}>
-      "{kilograms(load.grams())} of {pallet.max_kg.with_commas()} kg"
-    </Gauge>
+    <PalletGauges pallet={load.pallet} height={load.height()} grams={load.grams()}/>
     <Gauge
       label="Carton weight"
       used={load.full.grams()}
@@ -107,6 +104,15 @@ view PalletStep(load: Load) {
   </Step>
 }
 
+view PalletGauges(pallet: Pallet, height: Int, grams: Int) {
+  <Gauge label="Pallet height" used={height} limit={pallet.max_height}>
+    "{height.with_commas()} of {pallet.max_height.with_commas()} mm"
+  </Gauge>
+  <Gauge label="Pallet weight" used={grams} limit={pallet.max_kg * 1000}>
+    "{kilograms(grams)} of {pallet.max_kg.with_commas()} kg"
+  </Gauge>
+}
+
 view Gauge(label: Str, used: Int, limit: Int, children: view()) {
   <div class="gauge">
     <span>{label}</span>
@@ -115,10 +121,16 @@ view Gauge(label: Str, used: Int, limit: Int, children: view()) {
   </div>
 }
 
-view RunStep(load: Load, split: Split, run: Int) {
-  <Step class="run-step" count={split.floor_spaces} one="floor space" many="floor spaces">
-    <p class="caption">{wording.describe_floor(split)}</p>
-    <FloorDrawing load={load} split={split}/>
+view RunStep(shown: Outcome, load: Load, split: Split) {
+  <Step class="run-step" count={shown.floor_spaces() else 0} one="floor space" many="floor spaces">
+    <p class="caption">{wording.describe_floor(split, shown.share)}</p>
+    // On a laptop, the loading is out of sight below.
+    if shown.share is some(share) {
+      <button class="link" on.click={Window.focus("shared-step")}>
+        "How to load {share.name()}"
+      </button>
+    }
+    <FloorDrawing load={load} split={split} share={shown.share}/>
     <dl class="sum">
       <Term
         what={split.full_pallets.with_noun("full pallet", "full pallets")}
@@ -131,7 +143,7 @@ view RunStep(load: Load, split: Split, run: Int) {
         books={split.spare_cartons * load.full.books}
       />
       <Term what="Loose books" books={split.loose_books}/>
-      <Term what="Print run" books={run}/>
+      <Term what="Print run" books={shown.title.run else 0}/>
     </dl>
   </Step>
 }
@@ -144,4 +156,47 @@ view Term(what: Str, books: Int, each: Int? = none) {
     </dt>
     <dd>{books.with_commas()}</dd>
   </div>
+}
+
+view SharedStep(share: Share) {
+  shared = share.pallet
+  titles = shared.loading_order()
+
+  <Step
+    id="shared-step"
+    class="shared-step"
+    tabindex="-1"
+    count={shared.cartons}
+    one="carton on shared pallet {share.name()}"
+    many="cartons on shared pallet {share.name()}"
+  >
+    <div class="loading">
+      <SharedDrawing shared={shared}/>
+      <div>
+        <h4>"Loading order"</h4>
+        <ol>
+          for i, each in titles key each.at {
+            <li class="tint-{i + 1}" aria-current={each.at == share.at}>
+              <b>{each.name}</b> " "
+              <span class="muted">{wording.describe_remainder(each.split)}</span>
+            </li>
+          }
+        </ol>
+      </div>
+      <div>
+        <h4>"Cartons, from the bottom"</h4>
+        <dl>
+          for tier in shared_load.tiers(shared) key tier.first {
+            <div>
+              <dt>{wording.name_layers(tier)}</dt><dd>{wording.describe_tier(tier, titles)}</dd>
+            </div>
+          }
+        </dl>
+      </div>
+      <div>
+        <h4>"Against the limits"</h4>
+        <PalletGauges pallet={shared.load().pallet} height={shared.height()} grams={shared.grams}/>
+      </div>
+    </div>
+  </Step>
 }

@@ -30,4 +30,8 @@ text { fill: #4a3216; text-anchor: middle; dominant-baseline: central }
 .part-load .top { fill: #a9d6d6 }
 .part-load .front { fill: #6fb0b3 }
 .part-load .side { fill: #4a8d92 }
+.shared-load .top { fill: color-mix(in oklab, var(--tint), white 35%) }
+.shared-load .front { fill: var(--tint) }
+.shared-load .side { fill: color-mix(in oklab, var(--tint), black 15%) }
+.loose { fill: white }
 .more { margin: 0; color: var(--muted-foreground); text-align: center }

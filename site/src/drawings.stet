@@ -3,7 +3,9 @@ import ./filling { FullCarton }
 import ./layer { Area, Layer, Place }
 import ./loading { Load }
 import ./part_load
+import ./part_pallet { PartPallet, Share }
 import ./print_run { Split }
+import ./shared_load
 import ./solids { Solid, level, middle, pile, wall }
 
 fn whole(floor: Area) -> Place {
@@ -122,8 +124,8 @@ const most_spaces = 64
 // The aisle round each pallet is only there to make the picture clear.
 const aisle = 200
 
-// The print run on the warehouse floor, with the part pallet nearest.
-pub view FloorDrawing(load: Load, split: Split) {
+// The print run on the warehouse floor, with the part pallet or the shared one nearest.
+pub view FloorDrawing(load: Load, split: Split, share: Share?) {
   count = min(split.floor_spaces, most_spaces)
   spaces = solids.in_rows(load.layer.floor, count, 2 * aisle)
   all = Place {
@@ -135,16 +137,21 @@ pub view FloorDrawing(load: Load, split: Split) {
 
   (deck, each) = (F64(load.pallet.deck), F64(load.full.carton.outside_height()))
 
+  // A shared pallet can be higher than a full one that the weight limit cuts short.
+  height = max(load.height(), share?.pallet.height() else 0)
+
   <svg
     class="drawing"
-    viewBox={solids.frame(solids.grown(all, aisle), F64(load.height()))}
+    viewBox={solids.frame(solids.grown(all, aisle), F64(height))}
     role="img"
     aria-label="The pallets on the floor"
   >
     for i, space in spaces key i {
       <path class="bay" d={level(solids.grown(space, aisle * 3 / 4), 0.0)}/>
       <Faces solid={pile(space, 0.0, deck, 1)} class="timber"/>
-      if i == count - 1 and split.part_cartons() > 0 {
+      if i == count - 1 and share is some(own) {
+        <SharedLoad shared={own.pallet} space={space}/>
+      } else if i == count - 1 and split.part_cartons() > 0 {
         <PartLoad load={load} cartons={split.part_cartons()} space={space}/>
       } else {
         <Faces solid={pile(space, deck, each, load.layers)} class="kraft full-load"/>
@@ -163,5 +170,45 @@ view PartLoad(load: Load, cartons: Int, space: Place) {
 
   for i, spare in part_load.piles(load, cartons, space) key i {
     <Faces solid={pile(spare.place, deck, each, spare.cartons)} class="part-load"/>
+  }
+}
+
+// A shared pallet, under a dashed outline at the height limit.
+pub view SharedDrawing(shared: PartPallet) {
+  pallet = shared.load().pallet
+  (floor, limit) = (whole(pallet.top()), F64(pallet.max_height))
+
+  <svg
+    class="drawing"
+    viewBox={solids.frame(floor, limit)}
+    role="img"
+    aria-label="The shared pallet"
+  >
+    <Deck floor={floor} height={F64(pallet.deck)}/>
+    <SharedLoad shared={shared} space={floor}/>
+    <path class="limit" d={level(floor, limit)}/>
+  </svg>
+}
+
+// Each title has its own color, and a carton of loose books has a label on top.
+view SharedLoad(shared: PartPallet, space: Place) {
+  load = shared.load()
+  (deck, each) = (F64(load.pallet.deck), F64(load.full.carton.outside_height()))
+  (batches, levels) = (shared_load.batches(shared), shared_load.levels(shared))
+
+  for at, place in shared_load.places(shared, space) key at {
+    for i, batch in batches key i {
+      (below, top) = (levels[i][at], levels[i + 1][at])
+      if top > below {
+        <Faces
+          solid={pile(place, deck + each * F64(below), each, top - below)}
+          class="shared-load tint-{batch.order}"
+        >
+          if batch.is_loose {
+            <path class="loose" d={level(middle(place, 55, 50), deck + each * F64(top))}/>
+          }
+        </Faces>
+      }
+    }
   }
 }

@@ -160,3 +160,85 @@ test "the drawn books are full size, and stay inside their carton" {
   expect_layer(stacks.map(it => it.patch), inside, (200, 130))
   expect stacks.map(it => it.height) == [200, 200, 200, 200]
 }
+
+// A drawn pile of one title's cartons, from the layer `low` up to `high`.
+data Piece { patch: Patch, low: Int, high: Int, order: Int, is_loose: Bool }
+
+// A picture can't show how high a box starts. So each is tried at every layer, and has to be over
+// one of the pattern's places at just one of them.
+fn pieces(tab: BrowserTab, step: Str, places: [Patch]) -> List<Piece> {
+  List.filled_by(tab.count(css("{step} .shared-load")), i => {
+    solid = "{step} :nth-child({i + 1} of .shared-load)"
+    (front, top) = (corners(tab, "{solid} > .front"), corners(tab, "{solid} > .top"))
+    height = rounded(front[0].1 - front[3].1)
+    var found = List<Piece>()
+    for low in 0..6 {
+      base = 150 + low * 216
+      ((left, back), (right, bottom)) =
+        (under(top[0], F64(base + height)), under(top[2], F64(base + height)))
+      patch = Patch { left, top: back, right, bottom }
+      if places.has(patch) and under(front[0], F64(base)) == (left, bottom) {
+        class = tab.attribute(css(solid), "class") else ""
+        order = class.cut_text("tint-").1?.to_int() else panic("it has a title's color")
+        is_loose = tab.count(css("{solid} > .loose")) == 1
+        found.push(Piece { patch, low, high: low + height / 216, order, is_loose })
+      }
+    }
+
+    expect found.size == 1 and height % 216 == 0
+    found[0]
+  })
+}
+
+// How many cartons of each color a layer has, and then how many of those are of loose books.
+fn colors_in(drawn: [Piece], number: Int) -> List<Int> {
+  here = drawn.filter(it => it.low < number <= it.high)
+  List.filled_by(3, i => here.count(it => it.order == i + 1)) + [here.count(it => it.is_loose)]
+}
+
+test "a shared pallet's drawn cartons never overlap, overhang or float, and have their titles' colors" {
+  set_time_limit(120s)
+
+  // Elm and Fir's pallet is a layer higher than a full one of either.
+  (titles, layers) = each(
+    (
+      fixtures.five_titles,
+      [[18, 0, 0, 0], [17, 1, 0, 0], [0, 18, 0, 0], [0, 18, 0, 0], [1, 13, 4, 1]],
+    ),
+    (
+      fixtures.elm_and_fir,
+      [[18, 0, 0, 0], [18, 0, 0, 0], [14, 4, 0, 0], [0, 18, 0, 0], [0, 11, 0, 1]],
+    ),
+  )
+  tab = driver.open_sharing(titles)
+  expect tab.count(css(".drawing [transform], .drawing [style], .part-load")) == 0
+  layer = rectangles(tab, ".carton")
+  on_floor = boxes(tab, ".run-step", ".timber", 0.0).last()?.patch else panic("it has a space")
+  by_itself = face(tab, ".shared-step :nth-child(4 of .timber) > .top", 150.0)
+  for (step, deck) in [(".run-step", on_floor), (".shared-step", by_itself)] {
+    places = layer.map(it => Patch {
+      left: it.left + deck.left,
+      top: it.top + deck.top,
+      right: it.right + deck.left,
+      bottom: it.bottom + deck.top,
+    })
+
+    expect deck.sides() == (1200, 1000)
+    expect_layer(places, deck, (278, 213))
+    drawn = pieces(tab, step, places)
+    for place in places {
+      var reached = 0
+      for piece in drawn.filter(it => it.patch == place) {
+        expect piece.low == reached
+        reached = piece.high
+      }
+
+      expect reached <= 5
+    }
+
+    for at, colors in layers { expect colors_in(drawn, at + 1) == colors }
+  }
+
+  expect tab.texts(css(".shared-step li.tint-2 b"))
+    == [if titles.size == 2 { "Fir" } else { "Ash" }]
+}

@@ -45,7 +45,15 @@ pub const heron = Title {
 }
 
 // In the sample cartons, 20 go in Small, and 90 of those on a pallet. That leaves 50 spare cartons.
-pub const ash = Title { id: 1, name: "Ash", width: 129, height: 198, run: 2800, measured_mm: 20.0, measured_grams: 290 }
+pub const ash = Title {
+  id: 1,
+  name: "Ash",
+  width: 129,
+  height: 198,
+  run: 2800,
+  measured_mm: 20.0,
+  measured_grams: 290,
+}
 
 // Birch leaves 45 cartons, Cedar 35 and 7 books, and Damson 4. Night Ferry goes in Royal.
 pub const five_titles: List<Title> = [
@@ -53,10 +61,25 @@ pub const five_titles: List<Title> = [
   Title { ..ash, name: "Birch", run: 900, measured_grams: 400 },
   Title { ..ash, name: "Cedar", run: 707, measured_grams: 350 },
   Title { ..ash, name: "Damson", run: 80 },
-  Title { id: 0, name: "Night Ferry", width: 111, height: 178, pages: 416, microns: 90, gsm: 52, run: 25_000 },
+  Title {
+    id: 0,
+    name: "Night Ferry",
+    width: 111,
+    height: 178,
+    pages: 416,
+    microns: 90,
+    gsm: 52,
+    run: 25_000,
+  },
 ]
 
 // The weight limit allows four whole layers of these, which is 72 cartons.
-const elm = Title { ..ash, name: "Elm", run: 1000, measured_grams: 580, choice: Choice { carton_id: 1, pattern: :two_blocks } }
+const elm = Title {
+  ..ash,
+  name: "Elm",
+  run: 1000,
+  measured_grams: 580,
+  choice: Choice { carton_id: 1, pattern: :two_blocks },
+}
 
 pub const elm_and_fir: List<Title> = [elm, Title { ..elm, name: "Fir", run: 643 }]

@@ -23,6 +23,13 @@ fn floor_totals(tab: BrowserTab) -> Text {
   totals(tab).filter(it => it.lower_ascii().contains("spaces")).join(", ")
 }
 
+// The heading of a row's shared pallet, its titles in loading order, and its height and weight.
+fn pallet_of(tab: BrowserTab, row: Int) -> Text {
+  tab.click(cell(row, :name))
+  parts = [".shared-step h3", ".shared-step li b", ".shared-step .gauge > :nth-child(2)"]
+  parts.map(it => tab.texts(css(it)).join(", ")).join(" | ")
+}
+
 fn set_titles_on_a_pallet(tab: BrowserTab, count: Str) {
   tab.click("Cartons and pallet")
   tab.type("Titles on a pallet", count)
@@ -78,12 +85,51 @@ test "three titles share S1, through a sort and a reload" {
   expect spaces(tab) == as_in_case_2 and floor_totals(tab) == "Spaces saved 2, Floor spaces 14"
 }
 
+test "a sharing title's panel agrees with its row, and says how to load the pallet" {
+  set_time_limit(120s)
+  tab = open_sharing(five_titles)
+  for (row, heading, caption) in [
+    (1, "2 floor spaces", "1 full pallet and a share of S1, whose space is counted on this row"),
+    (3, "0 floor spaces", "A share of S1, whose space is counted on the row of Ash"),
+  ] {
+    expect pallet_of(tab, row)
+      == "90 cartons on shared pallet S1 | Cedar, Ash, Damson | 1,230 of 1,400 mm, 609.1 of 1,000 kg"
+    expect tab.texts(css(".run-step :is(h3, .caption)")).join(": ") == "{heading}: {caption}"
+  }
+
+  expect tab.texts(css(".sum dd")) == ["0", "700", "7", "707"]
+  expect tab.texts(css(".shared-step li")) == [
+    "Cedar 35 spare cartons, 7 loose books",
+    "Ash 50 spare cartons, 0 loose books",
+    "Damson 4 spare cartons, 0 loose books",
+  ]
+  expect tab.texts(css(".shared-step dl div")) == [
+    "Layer 1 18 of Cedar",
+    "Layer 2 17 of Cedar and 1 of Ash",
+    "Layers 3 to 4 18 of Ash in each",
+    "Layer 5 13 of Ash, 4 of Damson and the carton of Cedar's 7 loose books",
+  ]
+  tab.click("How to load S1")
+  expect tab.is_focused(css(".shared-step"))
+
+  tab.click(cell(2, :name))
+  expect tab.texts(css(".run-step .caption")) == ["1 part pallet"]
+  expect tab.count(css(".shared-step, .shared-load")) == 0
+}
+
 test "the title limit makes two pairs, and so does a carton that would begin a sixth layer" {
   set_time_limit(120s)
   tab = open_sharing(five_titles)
-  if each(true, false) { set_titles_on_a_pallet(tab, "2") } else { enter(tab, 4, :run, "81") }
+  set_titles_on_a_pallet(tab, "2")
+  expect pallet_of(tab, 1)
+    == "86 cartons on shared pallet S1 | Cedar, Ash | 1,230 of 1,400 mm, 584.9 of 1,000 kg"
+  expect pallet_of(tab, 4)
+    == "49 cartons on shared pallet S2 | Birch, Damson | 798 of 1,400 mm, 421.0 of 1,000 kg"
   expect spaces(tab) == "2 S1, 1 S2, 0 S1, 0 S2, 11"
   expect floor_totals(tab) == "Spaces saved 2, Floor spaces 14"
+  set_titles_on_a_pallet(tab, "3")
+  enter(tab, 4, :run, "81")
+  expect spaces(tab) == "2 S1, 1 S2, 0 S1, 0 S2, 11"
 }
 
 test "a tie goes to the title that was added first" {
@@ -92,6 +138,8 @@ test "a tie goes to the title that was added first" {
   expect spaces(tab) == as_in_case_2
   enter(tab, 2, :run, "1,001")
   expect spaces(tab) == "2 S2, 1 S1, 0 S1, 0 S2, 11"
+  expect pallet_of(tab, 3).contains("S1 | Birch, Cedar |")
+  expect pallet_of(tab, 4).contains("S2 | Ash, Damson |")
 }
 
 test "a title that's kept alone stays so through a pasted update" {
@@ -99,6 +147,8 @@ test "a title that's kept alone stays so through a pasted update" {
   tab = open_sharing(five_titles)
   tab.click("Keep alone")
   expect spaces(tab) == "2, 1 S1, 0 S1, 0 S1, 11"
+  expect pallet_of(tab, 2)
+    == "85 cartons on shared pallet S1 | Birch, Cedar, Damson | 1,230 of 1,400 mm, 677.8 of 1,000 kg"
   tab.paste(css("h1"), "Title\tPrint run\nAsh\t2,820")
   tab.click("Update 1 title")
   expect driver.shown(tab, 1, :run) == "2,820" and spaces(tab) == "2, 1 S1, 0 S1, 0 S1, 11"
@@ -120,6 +170,8 @@ test "a title in another pattern doesn't share, and one with fewer books to a ca
   tab.click("Undo")
   enter(tab, 3, :thickness, "21.0")
   expect results(tab, 3) == "Small | 18 | 90 | 0 | S1 | Measured"
+  expect pallet_of(tab, 3).starts_with("90 cartons on shared pallet S1 | Cedar, Ash |")
+  expect tab.texts(css(".shared-step li"))[0] == "Cedar 39 spare cartons, 5 loose books"
   expect spaces(tab) == "2 S1, 1 S2, 0 S1, 0 S2, 11"
 }
 
@@ -137,6 +189,8 @@ test "one more loose book takes two heavy titles over the weight limit" {
   tab = open_sharing(fixtures.elm_and_fir)
   expect results(tab, 1) == "Small | 20 | 72 | 1 | S1 | Measured"
   expect spaces(tab) == "1 S1, 0 S1" and floor_totals(tab) == "Spaces saved 1, Floor spaces 1"
+  expect pallet_of(tab, 2)
+    == "83 cartons on shared pallet S1 | Elm, Fir | 1,230 of 1,400 mm, 999.6 of 1,000 kg"
   enter(tab, 2, :run, "644")
   expect spaces(tab) == "1, 1" and floor_totals(tab) == "Spaces saved 0, Floor spaces 2"
 }

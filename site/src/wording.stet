@@ -4,7 +4,9 @@ import ./filling { FullCarton }
 import ./loading { Load }
 import ./makeup { Makeup }
 import ./outcome { Difference, Outcome, Totals }
+import ./part_pallet { Remainder, Share }
 import ./print_run { Split }
+import ./shared_load { Tier }
 import ./title { Measurement, Title }
 
 // To a tenth of a kilogram. It rounds up, as a check against a limit should.
@@ -92,11 +94,49 @@ pub fn describe_pallet(load: Load) -> Text {
   "{load.layers.with_noun("layer", "layers")}, {load.books().with_noun("book", "books")}, limited by {limit}"
 }
 
-pub fn describe_floor(split: Split) -> Text {
+pub fn describe_floor(split: Split, share: Share?) -> Text {
   full = split.full_pallets.with_noun("full pallet", "full pallets")
+  if share is some(own) {
+    row = if own.is_counted_here() {
+      "this row"
+    } else {
+      "the row of {own.pallet.remainders[0].name}"
+    }
+
+    shared = "{own.name()}, whose space is counted on {row}"
+    return if split.full_pallets == 0 {
+      "A share of {shared}"
+    } else {
+      "{full} and a share of {shared}"
+    }
+  }
+
   if split.floor_spaces == 0 { return "Nothing to store" }
   if split.floor_spaces == split.full_pallets { return "{full}, and nothing over" }
   if split.full_pallets == 0 { "1 part pallet" } else { "{full} and 1 part pallet" }
+}
+
+pub fn describe_remainder(split: Split) -> Text {
+  cartons = split.spare_cartons.with_noun("spare carton", "spare cartons")
+  "{cartons}, {split.loose_books.with_noun("loose book", "loose books")}"
+}
+
+pub fn name_layers(tier: Tier) -> Text {
+  if tier.first == tier.last { "Layer {tier.first}" } else { "Layers {tier.first} to {tier.last}" }
+}
+
+// As in "13 of Ash and the carton of Cedar's 7 loose books". `titles` are in loading order.
+pub fn describe_tier(tier: Tier, titles: [Remainder]) -> Text {
+  parts = listed(tier.parts.map(part => {
+    own = titles[part.order - 1]
+    if part.is_loose {
+      "the carton of {own.name}'s {own.split.loose_books.with_noun("loose book", "loose books")}"
+    } else {
+      "{part.cartons.with_commas()} of {own.name}"
+    }
+  }))
+
+  if tier.first == tier.last { parts } else { "{parts} in each" }
 }
 
 pub fn describe_totals(totals: Totals) -> Text {
