@@ -16,10 +16,12 @@ fn line_for(number: Int, arrival: Arrival, stock: Warehouse) -> Line {
   Line { number, effect: if arrival.is_new { "New" } else { "Update" }, row }
 }
 
-// The grid's columns that a list can fill, and the one result that matters most.
-fn columns() -> List<Column> {
-  wanted =
+// The grid's columns that a list can fill, and the one result that matters most. Each line is worked
+// out by itself, so its row may show one space fewer once it shares.
+fn columns(allows_sharing: Bool) -> List<Column> {
+  var wanted =
     rows.columns().filter(it => Field.from_name(it.field) is not none or it.field == "floor_spaces")
+  if allows_sharing { wanted[wanted.size - 1].label = "Spaces if alone" }
   [column("effect", "Effect", sortable: false, width: 64)]
     + wanted.map(it => Column { ..it, field: "row.{it.field}", sortable: false })
 }
@@ -28,7 +30,7 @@ const most_problems = 4
 
 pub view Preview(coming: List<Arrival>) {
   live lines = List.filled_by(coming.size, i => line_for(i, coming[i], desk.stock))
-  live table = data_table.table(@lines, line => "{line.number}", columns(), is_paged: false)
+  live table = data_table.table(@lines, line => "{line.number}", columns(desk.allows_sharing), is_paged: false)
   live problems = coming.flat_map(
     it => it.unread.map(cell => "{it.title.label()}, {cell.field.label}: “{cell.text}”")
   )

@@ -249,3 +249,32 @@ test "a title that's ticked or typed off the pallet that was searched for stays 
   expect driver.saved_plan(tab).titles.map(it => it.measured_grams else 0)
     == [290, 400, 350, 300, 0]
 }
+
+test "a changed packing is compared as if the title stood alone, and says so when it shares" {
+  // As estimated, 1,500 would go on one pallet. At 27.5 mm they leave 17 cartons and 2 books over.
+  thicker = Title {
+    ..ash,
+    name: "Gum",
+    pages: 352,
+    microns: 110,
+    gsm: 60,
+    measured_mm: 27.5,
+    run: 1500,
+  }
+
+  tab = open_sharing([Title { ..thicker, choice: Choice { carton_id: 1 } }, ash])
+  changes: List<Text> = ["Books per carton 20 → 14", "Floor spaces 1 → 2"]
+  expect results(tab, 1) == "Small | 14 | 90 | 1 | S1 | Packing changed"
+  expect tab.texts(css(".notice span"))
+    == changes + ["It shares S1, but its floor spaces are compared as if it stood alone."]
+  tab.click("Keep alone")
+  expect results(tab, 1) == "Small | 14 | 90 | 2 |  | Packing changed"
+  expect tab.texts(css(".notice span")) == changes
+}
+
+test "a pasted list's preview says that its floor spaces are before any sharing" {
+  (max_titles, heading) = each((1, "Floor spaces"), (3, "Spaces if alone"))
+  tab = open_sharing(five_titles, max_titles: max_titles)
+  tab.paste(css("h1"), "Title\tPrint run\nDamson\t60")
+  expect tab.texts(css(".preview tr > :last-child")).join(": ") == "{heading}: 1"
+}
