@@ -123,6 +123,9 @@ pub fn Layer.deal(self, items: Int) -> List<Int> {
   require items >= 0
   claim result.size == @count and result.sum() == items
   claim every height in result { height >= 0 and (height - 1) * @count < items }
+  claim every place, height in result {
+    height == items / @count + if place < items % @count { 1 } else { 0 }
+  }
 
   (each, extras) = (items / @count, items % @count)
   var heights = List<Int>()

@@ -61,7 +61,9 @@ pub view Notices(shown: Outcome) {
       <strong>"Measuring changed the packing."</strong>
       <Changes changes={shown.differences()}/>
       if shown.share is some(share) {
-        <span>"It shares {share.name()}, but its floor spaces are compared as if it stood alone."</span>
+        <span>
+          "It shares {share.name()}, but its floor spaces are compared as if it stood alone."
+        </span>
       }
     </Notice>
   }

@@ -51,6 +51,8 @@ pub fn work_out(title: Title, warehouse: Warehouse) -> Outcome {
     adds_up(split, load, run)
   }
 
+  claim result.stands_alone()
+
   actual = title.book()
   load = propose(warehouse, actual, title)
   planned = if title.is_measured() { propose(warehouse, title.estimate(), title) } else { load }
@@ -65,6 +67,17 @@ spec fn adds_up(split: Split, load: Load, run: Int) -> Bool {
     and 0 <= split.loose_books < per_carton
     and (split.floor_spaces - 1) * per_pallet * per_carton < run
     and run <= split.floor_spaces * per_pallet * per_carton
+}
+
+// Whether it shares nothing, and so has one more floor space for anything after its full pallets.
+pub spec fn Outcome.stands_alone(self) -> Bool {
+  split = @split else return @share is none
+  load = @load else return false
+  @share is none
+    and 0 <= split.spare_cartons < load.cartons()
+    and 0 <= split.loose_books < load.full.books
+    and split.floor_spaces
+      == split.full_pallets + if split.spare_cartons > 0 or split.loose_books > 0 { 1 } else { 0 }
 }
 
 fn propose(warehouse: Warehouse, packed: Book?, title: Title) -> Load? {

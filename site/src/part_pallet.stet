@@ -22,7 +22,7 @@ spec fn grams_in(each: Remainder) -> Int {
 
 fn Remainder.grams(self) -> Int {
   claim result == grams_in(self)
-  claim 0 < result <= @load.layers * (@load.layer.count * @load.full.grams())
+  claim cartons_in(self) <= result <= @load.layers * (@load.layer.count * @load.full.grams())
 
   full = @load.full
   spare = @split.spare_cartons * full.grams()
@@ -40,7 +40,7 @@ pub type PartPallet {
   pub readonly grams: Int,
 }
   claim may_go_together(@remainders)
-  claim @cartons == @remainders.sum(cartons_in) and @cartons >= 1
+  claim @cartons == @remainders.sum(cartons_in) and 1 <= @cartons <= @grams
   claim @grams == grams_of(@remainders[0].load, @remainders)
 
 // These specs call none of the code that they judge, so that one slip can't change both.
@@ -50,7 +50,8 @@ pub spec fn may_go_together(remainders: [Remainder]) -> Bool {
     and height_of(first, remainders) <= first.pallet.max_height
     and grams_of(first, remainders) <= first.pallet.max_kg * 1000
     and every each in remainders {
-      each.load.full.carton == first.full.carton
+      each.load.pallet == first.pallet
+        and each.load.full.carton == first.full.carton
         and each.load.pattern == first.pattern
         and (remainders.size == 1 or not each.is_kept_alone)
     }
@@ -89,6 +90,7 @@ pub fn PartPallet.can_take(self, next: Remainder) -> Bool {
     and not (next.is_kept_alone or @remainders[0].is_kept_alone)
     and height_with(load, @cartons + next.split.part_cartons()) <= load.pallet.max_height
     and @grams + next.grams() <= load.pallet.max_kg * 1000
+    and next.load.pallet == load.pallet
 }
 
 pub fn PartPallet.add(edit self, take next: Remainder) {

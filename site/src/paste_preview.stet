@@ -16,8 +16,8 @@ fn line_for(number: Int, arrival: Arrival, stock: Warehouse) -> Line {
   Line { number, effect: if arrival.is_new { "New" } else { "Update" }, row }
 }
 
-// The grid's columns that a list can fill, and the one result that matters most. Each line is worked
-// out by itself, so its row may show one space fewer once it shares.
+// The grid's columns that a list can fill, and the one result that matters most. Each line is
+// worked out by itself, so its row may show one space fewer once it shares.
 fn columns(allows_sharing: Bool) -> List<Column> {
   var wanted =
     rows.columns().filter(it => Field.from_name(it.field) is not none or it.field == "floor_spaces")
@@ -30,7 +30,8 @@ const most_problems = 4
 
 pub view Preview(coming: List<Arrival>) {
   live lines = List.filled_by(coming.size, i => line_for(i, coming[i], desk.stock))
-  live table = data_table.table(@lines, line => "{line.number}", columns(desk.allows_sharing), is_paged: false)
+  live table =
+    data_table.table(@lines, line => "{line.number}", columns(desk.allows_sharing), is_paged: false)
   live problems = coming.flat_map(
     it => it.unread.map(cell => "{it.title.label()}, {cell.field.label}: “{cell.text}”")
   )

@@ -1,7 +1,8 @@
 // How a shared pallet is stacked. Its cartons go on in batches, and fill each layer before the
 // next.
 import ./layer { Place }
-import ./part_pallet { PartPallet }
+import ./loading { Load }
+import ./part_pallet { PartPallet, cartons_in }
 import ./solids
 
 // A title's full cartons, or its carton of loose books. Either may be empty. `order` is the title's
@@ -23,7 +24,11 @@ pub fn batches(shared: PartPallet) -> List<Batch> {
   claim result.sum(it => it.cartons) == shared.cartons
 
   var full = List<Batch>(), loose = List<Batch>()
-  for i, each in shared.loading_order() {
+  titles = shared.loading_order()
+  for i, each in titles {
+    invariant full.sum(it => it.cartons) + loose.sum(it => it.cartons)
+      == titles[..i].sum(cartons_in)
+
     full.push(Batch { order: i + 1, is_loose: false, cartons: each.split.spare_cartons })
     loose.push(Batch { order: i + 1, is_loose: true, cartons: min(each.split.loose_books, 1) })
   }
@@ -61,13 +66,32 @@ pub fn levels(shared: PartPallet) -> List<List<Int>> {
   // No layer is begun before the one under it is full, and no pile is over the height limit.
   claim every heights in result {
     every height in heights {
-      load.pallet.deck + height * load.full.carton.outside_height() <= load.pallet.max_height
-        and every other in heights { height <= other + 1 }
+      is_under_limit(load, height) and every other in heights { height <= other + 1 }
     }
   }
 
   all = batches(shared)
+  prove every done in 0..=all.size { all[..done].sum(it => it.cartons) <= shared.cartons }
+  prove every cartons in 0..=shared.cartons {
+    every height in load.layer.deal(cartons) { is_under_limit(load, height) }
+  } by {
+    stays_under_limit(shared, cartons)
+  }
+
   List.filled_by(all.size + 1, done => shared.load().layer.deal(all[..done].sum(it => it.cartons)))
+}
+
+spec fn is_under_limit(load: Load, cartons_high: Int) -> Bool {
+  load.pallet.deck + cartons_high * load.full.carton.outside_height() <= load.pallet.max_height
+}
+
+proof fn stays_under_limit(shared: PartPallet, cartons: Int) {
+  require 0 <= cartons <= shared.cartons
+  claim every height in shared.load().layer.deal(cartons) { is_under_limit(shared.load(), height) }
+
+  spec layers = shared.cartons.ceil_div(shared.load().layer.count)
+  prove shared.height() <= shared.load().pallet.max_height and is_under_limit(shared.load(), layers)
+  prove every height in shared.load().layer.deal(cartons) { height <= layers }
 }
 
 // Layers that are alike, counted from 1 at the bottom, with the part of each batch that one has.
