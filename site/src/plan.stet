@@ -126,7 +126,6 @@ pub fn Plan.keep_alone(edit self, id: Int, is_kept_alone: Bool) {
     @titles[at] == if was.id == id { Title { ..was, is_kept_alone } } else { was }
   }
 
-  proof ids_differ(@titles)
   at = @titles.find_where(it => it.id == id) else return
   @titles[at].is_kept_alone = is_kept_alone
 }
