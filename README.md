@@ -83,7 +83,13 @@ site/src.
 | The cartons in a layer have their full outside size, never overlap, and never overhang the pallet. Nor do the spare cartons on a part pallet, which are piled no higher than a full load. Stacks of books don't overlap or stick out of their carton, and pallets don't overlap on the floor. | layer, loading, filling, part_load, solids | At the positions that the drawings are given. |
 | No stack is taller than its carton, and no carton is over its weight limit, counting the carton itself. | filling | At the figures, before they're shown or exported. |
 | No pallet is over its height or weight limit, counting the pallet itself, and two boards at the top and the bottom of each carton. That holds for a packing that's chosen by hand too. | loading, warehouse | The same. |
-| Full pallets, spare cartons and loose books add up exactly to the print run. The floor spaces hold it all, and one fewer wouldn't. | print_run, outcome, rows | At the row that the grid is given. |
+| Full pallets, spare cartons and loose books add up exactly to the print run. Without sharing, its floor spaces hold it all, and one fewer wouldn't. | print_run, outcome, rows | At the row that the grid is given. |
+| No shared pallet is over the warehouse's height, weight or title limit, counting the pallet itself. Its titles have one carton and one pattern, and none is kept alone. | part_pallet, sharing | At the figures, before they're shown. |
+| Every remainder is whole, and on exactly one pallet. All the titles on a shared pallet name that pallet, and sharing changes nothing else that's worked out for a title. | sharing | At the outcomes that the page is given. |
+| The total floor spaces are the number of pallets, and never more than without sharing. A part pallet is counted on the row of the title that started it, and "Spaces saved" is the difference that sharing makes. | sharing, outcome, rows, report | At the totals, the rows and the export's "Floor spaces" and "Shared pallet" cells. |
+| Remainders are sorted from most cartons to fewest, and then as they were added. Each is put on the earliest pallet that can take it, and shared pallets are numbered as they were started. | sharing, part_pallet | Each step is proved by itself. That they're put on in that sorted order is only tested. |
+| A shared pallet has all its titles' full cartons, from the heaviest, and then their loose books in the same order. Each layer is filled before the next. The cartons never overlap, overhang, float or pass the height limit. | part_pallet, shared_load | At the places and levels that the drawings are given. The panel's list of layers and the export's "Loading order" are only tested. |
+| Nothing but its own tick changes a listed title's "Keep alone". | plan, arrivals, entry | At Plan's methods. |
 | A measured thickness or weight is the one that's packed. Whatever wasn't measured is estimated from that title's own fields, by the formulas below. | book, title, outcome | The covers' allowances are taken from the code. |
 | A measurement that's typed is stored for that title alone. No other entry, no choice, and no change to the cartons or the pallet alters one. | entry, plan | At Plan's methods. Which title the grid names, and the number that the text is read as, are only tested. |
 | A pasted list never erases a measurement, and only replaces one from a line that has that title's name. Every line is stored as it's worked out for the preview, and nothing else is added. | arrivals, plan | At Plan's methods. Which column is a measurement, and which of two titles of one name a line finds, are only tested. Removing a title removes its measurements, and so does a list that's told to replace the titles. |
@@ -91,7 +97,7 @@ site/src.
 | The total floor spaces are the sum of the rows', whatever their status, and "Not counted" is the number of rows that have none. A row is filed under "Packing changed" or "Measure again" exactly when that total counts it. | outcome, rows | At the totals and the rows that the page is given. What the filter does with them is only tested. |
 | A title that has an estimate is flagged exactly when its measurements change the carton, the books in it, the pattern or the cartons on a pallet, even if it has a chosen carton or no print run. Its status is "Packing changed", or "Doesn't fit" if they leave it no packing. A title whose status is "Measured" or "Estimated" is counted, and packed as it was chosen. | outcome, rows, report | At the status that the grid is given, and the export's Status cell. |
 | Every stocked carton is tried in every pattern, and a title gets a packing whenever one of them works. Unless one is chosen by hand, it has the most books on a pallet of them all. A choice is followed for as long as it works, and then the best that's left takes its place. | proposal, loading, filling, patterns, outcome | It goes by the layer that each pattern finds. |
-| Working out a title always ends, and never panics. | outcome | The views aren't covered. |
+| Working out a title, and the sharing, always ends and never panics. | outcome, sharing | The views aren't covered. |
 
 These are only tested:
 
@@ -99,22 +105,26 @@ These are only tested:
   out by hand. A cleverer pattern than these four may hold more.
 - That a pasted line finds the title that it should update, and what it does to the other fields.
   The plan is compared with a plain list, over generated steps.
+- The sharing from start to finish, which is compared with a slow model over generated plans. That
+  sorting, searching and filtering leave it alone, and that a search finds a pallet's titles.
 - That the page's controls make the right change to the plan, and that Undo, Redo and a second tab
-  keep its measurements and marks. Page tests read the saved plan back.
+  keep its measurements, marks and ticks. Page tests read the saved plan back.
 - That a paste of several columns on the Title column goes to the dialog, and that a row of CSV that
   outruns its headings is left out.
 - The reading of typed and pasted text, the guesses at a list's columns, the last two ways of
   breaking a tie, the total of books, the warning about a doubtful measurement, the panel's lists of
   what has changed, and the export's figures.
 - All that's on the screen. Page tests read back the figures, and measure the drawn books, cartons
-  and pallets in millimeters, for a few packings that cover the four patterns.
+  and pallets in millimeters, for a few packings that cover the four patterns, and for two shared
+  pallets.
 
 These are checked as the page runs:
 
 - The range of each number that's typed or pasted. A saved plan's ranges and title ids are checked
   as it's read, and one that fails is set aside with a notice.
-- That a pasted cell isn't blank, and that a part pallet is drawn on a space of its own size with no
-  more cartons than a full one. Only a bug could break these, and that step would then stop.
+- That a pasted cell isn't blank, that a part pallet is drawn on a space of its own size, and that
+  one that isn't shared has no more cartons than a full one. Only a bug could break these, and that
+  step would then stop.
 
 Nothing here can show that an estimate is close to the real book. The formulas are rules of thumb,
 so measure a copy when one arrives.
@@ -131,6 +141,11 @@ so measure a copy when one arrives.
   carton, then to the earlier carton, and then to the simpler pattern.
 - Pallets aren't stacked. Spare cartons and loose books take one more floor space between them,
   unless they're on a shared pallet that another title started.
+- A search finds a shared pallet by its whole name, so S1 doesn't find S10. It still finds a title
+  that has those letters in its own name. Ticking "Keep alone" keeps a row in view, as an edit does.
+- A title that has only loose books takes its place in the loading order by the weight of a full
+  carton too, though its one carton goes on after everyone's full ones.
+- The paste dialog previews each title by itself. With sharing on, that column is "Spaces if alone".
 - The panel warns of a measurement that's far from its estimate. A title that has both measurements
   needs no pages or paper.
 - A pasted thickness or weight of the book counts as measured. An estimate is copied as a blank, and
@@ -172,15 +187,16 @@ so measure a copy when one arrives.
 ## The code
 
 The rules are plain functions, which build on each other in this order: book, layer, patterns,
-filling, loading, print_run, proposal and outcome. plan is the saved document, and desk has the
-page's state. The views start at app. A method that's added to Plan has to prove that it keeps every
-measurement, and every mark.
+filling, loading, print_run, proposal, part_pallet, outcome and sharing. plan is the saved document,
+and desk has the page's state. The views start at app. A method that's added to Plan has to prove
+that it keeps every measurement, mark and tick.
 
 It uses Stet's look, data table and grid, panes, undo, dialogs, popover, toasts, tooltips,
 shortcuts and icons. These parts were left:
 
 - extra/data_table, for the comparison of cartons and the sum of a print run. The first is a set of
-  buttons, and the second is four fixed lines.
+  buttons, and the second is four fixed lines. A shared pallet's titles and layers are short lists
+  in a fixed order, and the first is the key to its drawing.
 - extra/zoomable, since the drawings are simple, and grow when the divider above them is dragged.
 - extra/sortable, since titles are put in order by their columns.
 - uploads, which is a queue for sending files to a server. Lists are pasted.

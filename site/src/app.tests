@@ -73,3 +73,8 @@ test "random steps never break the page" {
   set_time_limit(120s)
   open_tab("/").run_random_steps(80)
 }
+
+test "random steps never break a page whose titles share" {
+  set_time_limit(120s)
+  driver.open_sharing(fixtures.five_titles).run_random_steps(60)
+}

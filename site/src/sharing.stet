@@ -7,6 +7,7 @@ import ./warehouse { Warehouse }
 // Each title's outcome, with its share of a pallet if it has one.
 pub fn work_out(titles: [Title], warehouse: Warehouse) -> List<Outcome> {
   claim never panics
+  claim terminates
 
   // Sharing changes nothing else about a title.
   claim result.size == titles.size
