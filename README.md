@@ -142,7 +142,8 @@ so measure a copy when one arrives.
 - Pallets aren't stacked. Spare cartons and loose books take one more floor space between them,
   unless they're on a shared pallet that another title started.
 - A search finds a shared pallet by its whole name, so S1 doesn't find S10. It still finds a title
-  that has those letters in its own name. Ticking "Keep alone" keeps a row in view, as an edit does.
+  that has those letters in its own name. A title that you tick or repack off that pallet stays in
+  view, as an edited row does.
 - A title that has only loose books takes its place in the loading order by the weight of a full
   carton too, though its one carton goes on after everyone's full ones.
 - The paste dialog previews each title by itself. With sharing on, that column is "Spaces if alone".

@@ -4,6 +4,7 @@ import ./drawings { LayerDrawing }
 import ./loading { Load }
 import ./patterns { Pattern }
 import ./proposal { Choice, Trial }
+import ./title_grid
 
 pub view Cartons(id: Int, load: Load) {
   <div class="cartons" role="group" aria-label="Cartons that were tried">
@@ -25,7 +26,7 @@ pub view Cartons(id: Int, load: Load) {
           class="plain"
           aria-label="Use {carton.name}: {other.full.books} books per carton, {other.books()} per pallet"
           aria-pressed={is_used}
-          on.click={desk.choose(id, Choice { carton_id: carton.id })}
+          on.click={title_grid.choose(id, Choice { carton_id: carton.id })}
         >
           <span>{carton.name}</span>
           <span>{other.full.books.with_commas()}</span>
@@ -50,7 +51,7 @@ pub view Patterns(id: Int, load: Load) {
           class="plain"
           aria-label="Use {pattern.label}: {other.layer.count} per layer, {other.cartons()} per pallet"
           aria-pressed={pattern == load.pattern}
-          on.click={desk.choose(id, Choice { carton_id: carton.id, pattern })}
+          on.click={title_grid.choose(id, Choice { carton_id: carton.id, pattern })}
         >
           <LayerDrawing layer={other.layer} class="thumbnail" aria-hidden="true"/>
           <span>{pattern.label}</span>

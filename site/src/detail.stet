@@ -1,7 +1,6 @@
 // The current title's packing, from one carton up to the whole print run.
 import icons { Icon }
 import ./alternatives
-import ./desk
 import ./drawings { CartonDrawing, FloorDrawing, LayerDrawing, PalletDrawing, SharedDrawing }
 import ./loading { Load }
 import ./notices { Notices }
@@ -22,7 +21,7 @@ pub view Detail(shown: Outcome) {
         <p class="chosen">
           <Icon name={icons.pin}/>
           "Chosen by hand."
-          <button class="link" on.click={desk.choose(shown.title.id, none)}>
+          <button class="link" on.click={title_grid.choose(shown.title.id, none)}>
             "Use the best packing"
           </button>
         </p>

@@ -142,4 +142,6 @@ test "a title's tick is its own, and is saved and undone" {
   expect tab.is_checked("Keep alone")
   tab.click("Keep alone")
   expect driver.saved_plan(tab).titles.map(it => it.is_kept_alone) == [false, false]
+  tab.press("ctrl+z")
+  expect tab.is_checked("Keep alone")
 }

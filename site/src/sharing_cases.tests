@@ -222,11 +222,13 @@ test "a search for a pallet finds its titles, and neither that nor a filter chan
   expect spaces(tab) == "2 S1, 1, 0 S1, 0 S1"
 }
 
-test "a search for S1 doesn't find S10" {
+test "S10 isn't sorted next to S1, or found by a search for it" {
   tab = open_sharing(
     List.filled_by(22, i => Title { ..ash, name: "Book {i}", run: 20 }),
     max_titles: 2,
   )
+  tab.click("Shared pallet")
+  expect names(tab)[..4] == ["Book 0", "Book 1", "Book 2", "Book 3"]
   search(tab, "s1")
   expect names(tab) == ["Book 0", "Book 1"]
   search(tab, "book S10")
@@ -248,6 +250,15 @@ test "a title that's ticked or typed off the pallet that was searched for stays 
   expect names(tab) == ["Cedar", "Damson"]
   expect driver.saved_plan(tab).titles.map(it => it.measured_grams else 0)
     == [290, 400, 350, 300, 0]
+}
+
+test "a double click on a pattern repacks one title, though that takes it off the pallet searched for" {
+  tab = open_sharing(five_titles)
+  search(tab, "S1")
+  tab.click(cell(2, :name))
+  tab.double_click(css(".patterns button", showing: "Lengthwise"))
+  expect tab.texts(css("h2")) == ["Cedar"] and spaces(tab) == "2 S1, 1, 0 S1"
+  expect driver.saved_plan(tab).titles.count(it => it.choice is not none) == 1
 }
 
 test "a changed packing is compared as if the title stood alone, and says so when it shares" {

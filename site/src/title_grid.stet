@@ -9,6 +9,7 @@ import ./entry { Field }
 import ./paste_dialog
 import ./pasted
 import ./plan { Entry }
+import ./proposal { Choice }
 import ./rows { Row }
 import ./screen
 
@@ -66,10 +67,21 @@ fn hold(row: Row) {
   if @table.shown_query.is_filtered() { _ = @held.get_or_insert(row.id, row) }
 }
 
-// The tick takes a title off the pallet that may have been searched for, so its row is held too.
+// A tick or a choice can take a title off the pallet that was searched for. Its row is then held
+// too, or the panel would move on, and the next click would change another title.
+fn hold_on_pallet(id: Int) {
+  row = @all_rows.first_where(it => it.id == id) else return
+  if @sought_pallets.has(row.shared_pallet) { hold(row) }
+}
+
 pub fn keep_alone(id: Int, is_kept_alone: Bool) {
-  if @all_rows.first_where(it => it.id == id) is some(row) { hold(row) }
+  hold_on_pallet(id)
   desk.keep_alone(id, is_kept_alone)
+}
+
+pub fn choose(id: Int, choice: Choice?) {
+  hold_on_pallet(id)
+  desk.choose(id, choice)
 }
 
 // The title whose row has the cell cursor.
