@@ -27,6 +27,7 @@ test "every field reads back from its text" (source: Title) {
     choice: source.choice,
     thickness_of: source.thickness_of,
     weight_of: source.weight_of,
+    is_kept_alone: source.is_kept_alone,
   }
 
   for field in Field.all { expect field.set(edit rebuilt, field.text_in(source)) }
