@@ -24,6 +24,7 @@ It's written in Stet, whose pages are experimental. This one has only been tried
 - **"Measure again"** marks a title whose book has changed since it was measured. Type the new
   measurement, or click **Still right** in the panel.
 - **Click another carton or pattern** under the drawings to use it for that title.
+- **Pack in cartons of**, under the carton's drawing, sets that title's books per carton.
 - **Cartons and pallet** has the warehouse's sizes and limits. Replace the samples with your own.
 - **Titles on a pallet**, in that dialog, lets titles share their part pallets. Tick **Keep alone**
   in a title's panel to leave it out.
@@ -47,6 +48,30 @@ always the one that's packed, marked or not.
   for them. That column isn't read back, so a title that's added from an export starts unmarked.
 - Marks are saved, and follow Undo and Redo. A plan that was saved before there were marks opens
   unmarked, and later changes mark it.
+
+## Pack in cartons of
+
+The box takes a whole number from 1 to 1,000. It starts empty, also in a plan that was saved before
+there was one, and then cartons are filled as far as they can be.
+
+- Entering a number chooses the carton in use, and packs that many books in each full carton. A
+  pattern that was chosen stays, or else it's that carton's best for the number. Every other figure
+  follows from it, and "Packing changed" compares with the estimate packed to the same number.
+- Clicking a carton or a pattern keeps the number, and each shows what clicking it would give. So
+  while there's a number, clicking the carton in use keeps the chosen pattern too.
+- The number stays through changes to the title, the cartons and the pallet. It's saved, and follows
+  Undo and Redo. The export has the books that are packed, and that column isn't read back.
+- Emptying the box leaves the carton and any pattern chosen. "Use the best packing" drops them all,
+  and so does removing the chosen carton from stock.
+- A number never overfills a carton. If the chosen one hasn't the room or would be too heavy, it
+  takes as many as it can, the choice is overruled, and the panel says so. The number stays in the
+  box, and is followed again once it fits.
+- If the chosen carton can't be used at all, the best one that takes the number stands in for it, or
+  else the best of all.
+
+**Open question:** the ticket doesn't say what to do with a number that's too large for its carton.
+The page keeps the carton, as it does when a pattern stops working, and doesn't look for a larger
+one. The panel's list shows which cartons would take the number.
 
 ## Shared pallets
 
