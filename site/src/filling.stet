@@ -4,6 +4,9 @@ import ./layer { Area, Layer }
 import ./patterns
 import ./warehouse { Carton }
 
+// How many books the planner wants in each full carton.
+pub type PerCarton = Int where 1 <= it <= 1000
+
 // Why a carton can't be used.
 pub table Misfit  | reason: Str {
   cover_too_large | "The cover is too large"
@@ -27,7 +30,8 @@ pub type FullCarton {
   claim @books <= @stacks.count * (@carton.height * 10 / @book.thickness.units)
   claim @carton.empty_grams + @books * @book.grams <= @carton.max_kg.units * 100
 
-pub fn fill(carton: Carton, book: Book) -> FullCarton fails Misfit {
+// It stops at `per_carton`, or sooner if the carton can't take that many.
+pub fn fill(carton: Carton, book: Book, per_carton: PerCarton? = none) -> FullCarton fails Misfit {
   spec lies_flat = min(book.width, book.height) <= min(carton.length, carton.width)
     and max(book.width, book.height) <= max(carton.length, carton.width)
   spec limit = carton.max_kg.units * 100
@@ -45,9 +49,13 @@ pub fn fill(carton: Carton, book: Book) -> FullCarton fails Misfit {
       == result.stacks
   }
 
-  // Another book would be too heavy, or else there's no stack that could take it.
+  claim if succeeds and per_carton is some(wanted) { result.books <= wanted }
+
+  // It has the number that was wanted, or another book would be too heavy, or else there's no stack
+  // that could take it.
   claim if succeeds {
-    carton.empty_grams + (result.books + 1) * book.grams > limit
+    result.books == per_carton
+      or carton.empty_grams + (result.books + 1) * book.grams > limit
       or (result.books / result.stacks.count + 1) * book.thickness.units > carton.height * 10
   }
 
@@ -57,7 +65,8 @@ pub fn fill(carton: Carton, book: Book) -> FullCarton fails Misfit {
   if per_stack < 1 { fail Misfit.book_too_thick }
   by_weight = (carton.max_kg.units * 100 - carton.empty_grams) / book.grams
   if by_weight < 1 { fail Misfit.book_too_heavy }
-  FullCarton { carton, book, stacks, books: min(stacks.count * per_stack, by_weight) }
+  most = min(stacks.count * per_stack, by_weight)
+  FullCarton { carton, book, stacks, books: min(per_carton else most, most) }
 }
 
 pub fn FullCarton.grams(self) -> Int {
@@ -67,9 +76,10 @@ pub fn FullCarton.grams(self) -> Int {
   @carton.empty_grams + @books * @book.grams
 }
 
-// Whether there's room for more books than the carton may carry.
+// Whether there's room for another book, which the carton may not carry.
 pub fn FullCarton.is_limited_by_weight(self) -> Bool {
   @books < @stacks.count * (@carton.height * 10 / @book.thickness.units)
+    and @grams() + @book.grams > @carton.max_kg.units * 100
 }
 
 // How many books are in each stack.

@@ -28,3 +28,18 @@ test "a carton says why it can't take a book" {
   expect fill(Carton { ..box, max_kg: 0.1 }, novel) fails Misfit.book_too_heavy
   expect fill(box, Book { width: 290, height: 390, thickness: 200.0, grams: 14_500 }).books == 1
 }
+
+test "a carton is filled to the number that's wanted, and isn't then at its weight limit" {
+  full = fill(box, novel, per_carton: 20)
+  expect full.stack_sizes() == [7, 7, 6] and full.grams() == 6500
+  expect not full.is_limited_by_weight()
+  expect fill(box, novel, per_carton: 1).stack_sizes() == [1, 0, 0]
+}
+
+test "a number doesn't take a carton over its lid or its weight limit" {
+  expect fill(box, novel, per_carton: 31).books == 30
+  heavy = Book { ..novel, grams: 500 }
+  expect fill(box, heavy, per_carton: 30).books == 29
+  expect fill(box, heavy, per_carton: 30).is_limited_by_weight()
+  expect not fill(box, heavy, per_carton: 28).is_limited_by_weight()
+}

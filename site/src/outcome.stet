@@ -29,7 +29,8 @@ pub fn work_out(title: Title, warehouse: Warehouse) -> Outcome {
 
   // A title gets a load whenever there is one for its book, and it's the one that was proposed.
   claim (result.load is not none)
-    == (title.book() is some(own) and not proposal.loads(warehouse, own).is_empty())
+    == (title.book() is some(own)
+      and not proposal.loads(warehouse, own, per_carton: title.per_carton()).is_empty())
   claim if title.book() is some(own) {
     result.load == proposal.propose(warehouse, own, title.choice)
   }

@@ -1,3 +1,4 @@
+import ./filling
 import ./fixtures { box, heron, pallet, stock }
 import ./proposal { Choice }
 
@@ -55,6 +56,24 @@ test "a choice that no longer works is flagged" {
   chosen = Title { ..heron, choice: Choice { carton_id: 2 } }
   expect work_out(chosen, stock).status() == :estimated
   expect work_out(Title { ..chosen, height: 280 }, stock).status() == :overruled
+}
+
+test "a measurement is compared with the estimate packed to the same number" {
+  in_24s = Title { ..heron, choice: Choice { carton_id: 1, per_carton: 24 } }
+  expect work_out(in_24s, stock).split
+    == Split { full_pallets: 4, spare_cartons: 8, loose_books: 8, floor_spaces: 5 }
+  expect work_out(Title { ..in_24s, measured_mm: 25.0 }, stock).status() == :measured
+
+  // Only seven now go in a stack.
+  swollen = work_out(Title { ..in_24s, measured_mm: 25.1 }, stock)
+  expect changes(swollen) == ["Books per carton: 24 to 21"] and swollen.is_choice_overruled()
+}
+
+test "a number that its carton can't take is flagged" {
+  (per_carton, status) = each((30, Status.estimated), (31, Status.overruled))
+  choice = Choice { carton_id: 1, per_carton: filling.PerCarton(per_carton) }
+  outcome = work_out(Title { ..heron, choice }, stock)
+  expect outcome.status() == status and outcome.load?.full.books == 30
 }
 
 test "the totals leave out titles that have no floor spaces, and say how many" {

@@ -1,18 +1,24 @@
 // Tries every stocked carton in every pattern, and proposes one load.
 import json { Json }
 import ./book { Book }
-import ./filling { Misfit }
+import ./filling { Misfit, PerCarton }
 import ./loading { Load }
 import ./patterns { Pattern }
 import ./warehouse { Carton, Pallet, Warehouse }
 
-// A carton that the planner wants for a title, and perhaps a pattern for it.
-pub data Choice { carton_id: Int, pattern: Pattern? = none }
+// A carton that the planner wants for a title, and perhaps a pattern and a number of books for it.
+pub data Choice { carton_id: Int, pattern: Pattern? = none, per_carton: PerCarton? = none }
 pub Choice is Json
 
 pub type Trial = works(Load) | refused(Misfit)
 
-pub fn try_pattern(pallet: Pallet, carton: Carton, book: Book, pattern: Pattern) -> Trial {
+pub fn try_pattern(
+  pallet: Pallet,
+  carton: Carton,
+  book: Book,
+  pattern: Pattern,
+  per_carton: PerCarton? = none,
+) -> Trial {
   claim if result is :works(load) {
     load.pallet == pallet
       and load.full.carton == carton
@@ -21,34 +27,41 @@ pub fn try_pattern(pallet: Pallet, carton: Carton, book: Book, pattern: Pattern)
   }
 
   claim (result is :works(_))
-    == (filling.fill(carton, book) returns full and loading.load(pallet, full, pattern) succeeds)
+    == (filling.fill(carton, book, per_carton: per_carton) returns full
+      and loading.load(pallet, full, pattern) succeeds)
 
-  :works(loading.load(pallet, filling.fill(carton, book), pattern)) catch misfit {
+  :works(
+    loading.load(pallet, filling.fill(carton, book, per_carton: per_carton), pattern)
+  ) catch misfit {
     :refused(misfit)
   }
 }
 
 // Every load that keeps the limits, in the order of the cartons and then of the patterns.
-pub fn loads(warehouse: Warehouse, book: Book) -> List<Load> {
+pub fn loads(warehouse: Warehouse, book: Book, per_carton: PerCarton? = none) -> List<Load> {
   claim every load in result { is_for(load, warehouse, book) }
 
   // No stocked carton and no pattern is passed over.
   claim every carton in warehouse.cartons {
-    every pattern in Pattern.all { is_listed(result, warehouse.pallet, carton, book, pattern) }
+    every pattern in Pattern.all {
+      is_listed(result, warehouse.pallet, carton, book, pattern, per_carton)
+    }
   }
 
   var found = List<Load>()
   for at, carton in warehouse.cartons {
     invariant every done in warehouse.cartons[..at] {
-      every pattern in Pattern.all { is_listed(found, warehouse.pallet, done, book, pattern) }
+      every pattern in Pattern.all {
+        is_listed(found, warehouse.pallet, done, book, pattern, per_carton)
+      }
     }
 
-    full = filling.fill(carton, book) catch _ { continue }
+    full = filling.fill(carton, book, per_carton: per_carton) catch _ { continue }
     spec earlier = found
     for tried, pattern in Pattern.all {
       invariant every load in earlier { found.has(load) }
       invariant every done in Pattern.all[..tried] {
-        is_listed(found, warehouse.pallet, carton, book, done)
+        is_listed(found, warehouse.pallet, carton, book, done, per_carton)
       }
 
       found.push(loading.load(warehouse.pallet, full, pattern) catch _ { continue })
@@ -64,8 +77,13 @@ spec fn is_listed(
   carton: Carton,
   book: Book,
   pattern: Pattern,
+  per_carton: PerCarton?,
 ) -> Bool {
-  if try_pattern(pallet, carton, book, pattern) is :works(load) { found.has(load) } else { true }
+  if try_pattern(pallet, carton, book, pattern, per_carton: per_carton) is :works(load) {
+    found.has(load)
+  } else {
+    true
+  }
 }
 
 pub spec fn is_for(load: Load, warehouse: Warehouse, book: Book) -> Bool {
@@ -99,7 +117,8 @@ pub fn best(candidates: [Load]) -> Load? {
 
 // A choice is followed as far as the limits allow. Past that, the best load takes its place.
 pub fn propose(warehouse: Warehouse, book: Book, choice: Choice?) -> Load? {
-  claim (result is none) == loads(warehouse, book).is_empty()
+  spec tried = loads(warehouse, book, per_carton: choice?.per_carton)
+  claim (result is none) == tried.is_empty()
   claim if result is some(load) { is_for(load, warehouse, book) }
   claim if choice is none and result is some(load) {
     every other in loads(warehouse, book) { other.books() <= load.books() }
@@ -107,50 +126,78 @@ pub fn propose(warehouse: Warehouse, book: Book, choice: Choice?) -> Load? {
 
   // If any load is as the planner chose, so is this one, and none of those has more books.
   claim if choice is some(wanted) and result is some(load) {
-    every other in loads(warehouse, book) {
+    every other in tried {
       if wanted.is_met_by(other) { wanted.is_met_by(load) and other.books() <= load.books() }
     }
   }
 
-  // A pattern that no longer works doesn't cost the title its chosen carton.
+  // A pattern or a number that no longer works doesn't cost the title its chosen carton.
   claim if choice is some(wanted) and result is some(load) {
-    every other in loads(warehouse, book) {
+    every other in tried {
       if other.full.carton.id == wanted.carton_id { load.full.carton.id == wanted.carton_id }
     }
   }
 
-  // Nor does an overruled choice get a poor load. It's the best in that carton, or else of all.
-  claim if choice is some(wanted) and result is some(load) and not wanted.is_met_by(load) {
-    every other in loads(warehouse, book) {
-      if load.full.carton.id != wanted.carton_id or other.full.carton.id == wanted.carton_id {
-        other.books() <= load.books()
-      }
+  // Nor does an overruled choice get a poor load. No other keeps more of the choice, and none that
+  // keeps as much has more books.
+  claim if choice is some(wanted) and result is some(load) {
+    every other in tried {
+      (wanted.kept_by(other), other.books()) <= (wanted.kept_by(load), load.books())
     }
   }
 
-  all = loads(warehouse, book)
-  wanted = choice else return best(all)
-  in_carton = all.filter(load => load.full.carton.id == wanted.carton_id)
-  if in_carton.is_empty() { return best(all) }
-  in_pattern = in_carton.filter(load => load.pattern == wanted.pattern)
-  if in_pattern.is_empty() { best(in_carton) } else { best(in_pattern) }
+  var left = loads(warehouse, book, per_carton: choice?.per_carton)
+  wanted = choice else return best(left)
+  prefer(edit left, load => load.full.carton.id == wanted.carton_id)
+  prefer(edit left, load => load.full.books == wanted.per_carton)
+  prefer(
+    edit left,
+    load => load.full.carton.id == wanted.carton_id and load.pattern == wanted.pattern,
+  )
+  best(left)
+}
+
+// Keeps just the loads that are wanted, if there are any.
+fn prefer(edit candidates: List<Load>, is_wanted: pure fn(Load) -> Bool) {
+  if candidates.any(is_wanted) { candidates.retain(is_wanted) }
+}
+
+// Whether a load has the carton, the number and the pattern, which matter in that order. A pattern
+// was only chosen for its own carton.
+spec fn Choice.kept_by(self, load: Load) -> (Bool, Bool, Bool) {
+  has_carton = load.full.carton.id == @carton_id
+  (has_carton, load.full.books == @per_carton, has_carton and load.pattern == @pattern)
 }
 
 pub fn Choice.is_met_by(self, load: Load) -> Bool {
+  spec placing = Choice { ..self, per_carton: none }
   claim result
-    == (self == Choice { carton_id: load.full.carton.id }
-      or self == Choice { carton_id: load.full.carton.id, pattern: load.pattern })
+    == ((placing == Choice { carton_id: load.full.carton.id }
+        or placing == Choice { carton_id: load.full.carton.id, pattern: load.pattern })
+      and if @per_carton is some(wanted) { load.full.books == wanted } else { true })
 
-  load.full.carton.id == @carton_id and (@pattern is none or @pattern == load.pattern)
+  load.full.carton.id == @carton_id
+    and (@pattern is none or @pattern == load.pattern)
+    and (@per_carton is none or @per_carton == load.full.books)
 }
 
 // The best load in one carton, or else why it has none.
-pub fn try_carton(pallet: Pallet, carton: Carton, book: Book) -> Trial {
-  if propose(Warehouse { cartons: [carton], pallet }, book, none) is some(load) {
+pub fn try_carton(
+  pallet: Pallet,
+  carton: Carton,
+  book: Book,
+  per_carton: PerCarton? = none,
+) -> Trial {
+  if best(loads(Warehouse { cartons: [carton], pallet }, book, per_carton: per_carton))
+      is some(load) {
     return :works(load)
   }
 
   // A carton may overhang one way round, and have another fault when it's turned.
-  trial = try_pattern(pallet, carton, book, :lengthwise)
-  if trial is :refused(:overhangs) { try_pattern(pallet, carton, book, :crosswise) } else { trial }
+  trial = try_pattern(pallet, carton, book, :lengthwise, per_carton: per_carton)
+  if trial is :refused(:overhangs) {
+    try_pattern(pallet, carton, book, :crosswise, per_carton: per_carton)
+  } else {
+    trial
+  }
 }

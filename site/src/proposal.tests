@@ -35,6 +35,32 @@ test "a choice is followed as far as it can be" {
   expect summary(propose(stock, wide, Choice { carton_id: 2 })) == "Box two_blocks 10 × 50"
 }
 
+test "a number is packed in the chosen carton, whose best pattern goes by that number's weight" {
+  // The pallet may carry 475 kg. That's 45 boxes of 9.8 kg, or 50 of 9.49 kg.
+  light = Warehouse { ..stock, pallet: Pallet { ..pallet, max_kg: 500 } }
+  heavier = Book { ..novel, grams: 310 }
+  expect summary(propose(light, heavier, Choice { carton_id: 1 })) == "Box lengthwise 30 × 45"
+  expect summary(propose(light, heavier, Choice { carton_id: 1, per_carton: 29 }))
+    == "Box two_blocks 29 × 50"
+}
+
+test "a number that's too large leaves the carton and the pattern as they were chosen" {
+  choice = Choice { carton_id: 2, pattern: :crosswise, per_carton: 13 }
+  expect summary(propose(stock, novel, choice)) == "Small crosswise 12 × 105"
+}
+
+test "a carton that takes the number stands in for one that can't be used" {
+  tiny = Carton { ..small_box, id: 3, name: "Tiny", height: 10 }
+  three = Warehouse { ..stock, cartons: [box, small_box, tiny] }
+  (per_carton, expected) = each(
+    (10, "Small two_blocks 10 × 126"),
+    (13, "Box two_blocks 13 × 50"),
+    (31, "Small two_blocks 12 × 126"),
+  )
+  choice = Choice { carton_id: 3, pattern: :crosswise, per_carton: PerCarton(per_carton) }
+  expect summary(propose(three, novel, choice)) == expected
+}
+
 test "with no carton that works, there's no proposal" {
   expect propose(Warehouse { cartons: [], pallet }, novel, none) is none
   expect propose(stock, Book { ..novel, height: 400 }, Choice { carton_id: 1 }) is none
@@ -50,13 +76,17 @@ test "a carton that only fits when it's turned is refused for its real fault" {
 type Grams = Int where 1 <= it <= 3000
 type Tenths = Int where 1 <= it <= 900
 
+type Few = Int where 1 <= it <= 40
+
+data Packed { carton_id: Int, per_carton: Int, per_pallet: Int }
+
 // The model adds one book and one layer at a time, where the code divides.
-test "a proposal matches packing by hand" (tenths: Tenths, grams: Grams, heavy: Bool) {
-  limits = Pallet { ..pallet, max_kg: if heavy { 1000 } else { 300 } }
-  var most = 0
+fn pack_by_hand(tenths: Tenths, grams: Grams, limits: Pallet, number: Few?) -> List<Packed> {
+  var found = List<Packed>()
   for (carton, stacks, per_layer) in [(box, 3, [9, 8, 10]), (small_box, 2, [16, 15, 18])] {
     var books = 0
-    while (books / stacks + 1) * tenths <= carton.height * 10
+    while books != number
+        and (books / stacks + 1) * tenths <= carton.height * 10
         and 500 + (books + 1) * grams <= 15_000 {
       books += 1
     }
@@ -70,12 +100,36 @@ test "a proposal matches packing by hand" (tenths: Tenths, grams: Grams, heavy: 
         total += count * books
       }
 
-      most = max(most, total)
+      if total > 0 {
+        found.push(Packed { carton_id: carton.id, per_carton: books, per_pallet: total })
+      }
     }
   }
 
+  found
+}
+
+test "a proposal matches packing by hand" (tenths: Tenths, grams: Grams, heavy: Bool) {
+  limits = Pallet { ..pallet, max_kg: if heavy { 1000 } else { 300 } }
+  most = pack_by_hand(tenths, grams, limits, none).map(it => it.per_pallet).max() else 0
   copy_of = Book { ..novel, thickness: book.Millimeters.units(tenths), grams }
   expect (propose(Warehouse { ..stock, pallet: limits }, copy_of, none)?.books() else 0) == most
+}
+
+test "a proposal for a number matches packing by hand" (tenths: Tenths, grams: Grams, number: Few) {
+  // No carton has the third id.
+  (carton_id, limits) = (each(1, 2, 3), each(pallet, Pallet { ..pallet, max_kg: 150 }))
+  expected = pack_by_hand(tenths, grams, limits, number).max_by(
+    it => (it.carton_id == carton_id, it.per_carton == number, it.per_pallet, it.per_carton)
+  )
+
+  copy_of = Book { ..novel, thickness: book.Millimeters.units(tenths), grams }
+  load = propose(Warehouse { ..stock, pallet: limits }, copy_of, Choice {
+    carton_id,
+    per_carton: number,
+  })
+
+  expect load?.full.books == expected?.per_carton and load?.books() == expected?.per_pallet
 }
 
 test "a pattern that can't be made gives way to the best one in the same carton" {

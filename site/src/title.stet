@@ -3,6 +3,7 @@ import ./book {
   Binding, Book, CoverSide, Design, Gsm, Measured, MeasuredThickness, MeasuredWeight, Microns,
   Pages,
 }
+import ./filling { PerCarton }
 import json { Json }
 import ./makeup { Makeup }
 import ./print_run { PrintRun }
@@ -33,6 +34,9 @@ pub Title is Json
 pub fn Title.label(self) -> Text {
   if @name.is_blank() { "Untitled" } else { @name.trim() }
 }
+
+// The number in "Pack in cartons of".
+pub fn Title.per_carton(self) -> PerCarton? { @choice?.per_carton }
 
 pub fn Title.is_measured(self) -> Bool { @measured_mm is not none or @measured_grams is not none }
 
