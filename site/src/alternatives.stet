@@ -3,7 +3,7 @@ import ./desk
 import ./drawings { LayerDrawing }
 import ./loading { Load }
 import ./patterns { Pattern }
-import ./proposal { Choice, Trial }
+import ./proposal { Trial }
 import ./title_grid
 
 pub view Cartons(id: Int, load: Load) {
@@ -26,7 +26,7 @@ pub view Cartons(id: Int, load: Load) {
           class="plain"
           aria-label="Use {carton.name}: {other.full.books} books per carton, {other.books()} per pallet"
           aria-pressed={is_used}
-          on.click={title_grid.choose(id, Choice { carton_id: carton.id })}
+          on.click={title_grid.choose(id, carton.id, none)}
         >
           <span>{carton.name}</span>
           <span>{other.full.books.with_commas()}</span>
@@ -51,7 +51,7 @@ pub view Patterns(id: Int, load: Load) {
           class="plain"
           aria-label="Use {pattern.label}: {other.layer.count} per layer, {other.cartons()} per pallet"
           aria-pressed={pattern == load.pattern}
-          on.click={title_grid.choose(id, Choice { carton_id: carton.id, pattern })}
+          on.click={title_grid.choose(id, carton.id, pattern)}
         >
           <LayerDrawing layer={other.layer} class="thumbnail" aria-hidden="true"/>
           <span>{pattern.label}</span>

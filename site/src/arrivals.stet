@@ -104,6 +104,7 @@ fn apply(target: Title, cells: [Cell], is_new: Bool = false) -> Arrival {
   claim result.title.name == name_after(target.name, cells)
   claim is_measured_as(result.title, target.measured_mm, target.measured_grams, cells)
   claim result.title.keeps_track_from(target) and result.title.is_kept_alone == target.is_kept_alone
+  claim result.title.choice == target.choice
 
   // A list that has no measurements leaves those that have been taken.
   claim if cells.all(cell => cell.field != :thickness) {
@@ -131,14 +132,15 @@ spec fn is_made_of(arrival: Arrival, titles: [Title], cells: [Cell]) -> Bool {
   any was in titles { is_update(was, cells, arrival.title) }
 }
 
-// Whether a line has a title's name, and leaves it with the measurements and the tick that it
-// should.
+// Whether a line has a title's name, and leaves it with the measurements, the tick and the choice
+// that it should.
 pub spec fn is_update(was: Title, cells: [Cell], now: Title) -> Bool {
   now.id == was.id
     and unicode.name_key(name_after("", cells)) == unicode.name_key(was.name)
     and is_measured_as(now, was.measured_mm, was.measured_grams, cells)
     and now.keeps_track_from(was)
     and now.is_kept_alone == was.is_kept_alone
+    and now.choice == was.choice
 }
 
 spec fn is_measured_as(

@@ -3,8 +3,8 @@ import storage
 import extra/undo { History }
 import ./outcome { Outcome }
 import ./pasted { Cell }
+import ./patterns { Pattern }
 import ./plan { Entry, Plan }
-import ./proposal { Choice }
 import ./sample
 import ./sharing
 import ./title { Title }
@@ -55,7 +55,11 @@ pub fn enter(entries: [Entry]) {
 
 pub fn accept_measurements(id: Int) { change(it => it.accept_measurements(id)) }
 
-pub fn choose(id: Int, choice: Choice?) { change(it => it.choose(id, choice)) }
+pub fn choose(id: Int, carton_id: Int, pattern: Pattern?) {
+  change(it => it.choose(id, carton_id, pattern))
+}
+
+pub fn drop_choice(id: Int) { change(it => it.drop_choice(id)) }
 
 pub fn keep_alone(id: Int, is_kept_alone: Bool) { change(it => it.keep_alone(id, is_kept_alone)) }
 

@@ -4,6 +4,7 @@ import json
 import test_tabs { BrowserTab, css }
 import ./driver { cell, open_with, otter, saved_plan }
 import ./fixtures { heron }
+import ./proposal { Choice }
 
 with test_tabs
 

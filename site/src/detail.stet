@@ -21,7 +21,7 @@ pub view Detail(shown: Outcome) {
         <p class="chosen">
           <Icon name={icons.pin}/>
           "Chosen by hand."
-          <button class="link" on.click={title_grid.choose(shown.title.id, none)}>
+          <button class="link" on.click={title_grid.drop_choice(shown.title.id)}>
             "Use the best packing"
           </button>
         </p>

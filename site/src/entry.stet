@@ -24,6 +24,7 @@ pub table Field | label: Str {
 pub fn Field.set(self, edit target: Title, text: Str) -> Bool {
   claim result or identical(target, old target)
   claim target.id == old target.id and target.is_kept_alone == old target.is_kept_alone
+  claim target.choice == old target.choice
   claim target.name == if self is :title { unicode.trim(text) } else { old target.name }
 
   // Nothing that's entered in another field touches a measurement.

@@ -3,6 +3,8 @@ import json { Json }
 import ./arrivals { Arrival }
 import ./pasted { Cell }
 import ./entry { Field }
+import ./filling { PerCarton }
+import ./patterns { Pattern }
 import ./proposal { Choice }
 import ./title { Title }
 import ./warehouse { Carton, Pallet, Warehouse }
@@ -40,6 +42,11 @@ pub type Plan {
   claim every method except [keep_alone, remove, remove_all] {
     @titles.size >= old @titles.size
       and every at, was in old @titles { @titles[at].is_kept_alone == was.is_kept_alone }
+  }
+  // A title keeps its number of books per carton through any other change, typed or pasted.
+  claim every method except [pack_in, drop_choice, remove_carton, remove, remove_all] {
+    @titles.size >= old @titles.size
+      and every at, was in old @titles { @titles[at].per_carton() == was.per_carton() }
   }
 
 pub Plan is Json
@@ -109,15 +116,52 @@ pub fn Plan.accept_measurements(edit self, id: Int) {
   @titles[at].weight_of = none
 }
 
-pub fn Plan.choose(edit self, id: Int, choice: Choice?) {
+pub fn Plan.choose(edit self, id: Int, carton_id: Int, pattern: Pattern?) {
   claim @titles.size == old @titles.size and @warehouse == old @warehouse
   claim every at, was in old @titles {
+    choice = Choice { carton_id, pattern, per_carton: was.per_carton() }
     @titles[at] == if was.id == id { Title { ..was, choice } } else { was }
   }
 
   proof ids_differ(@titles)
   at = @titles.find_where(it => it.id == id) else return
-  @titles[at].choice = choice
+  @titles[at].choice = Choice { carton_id, pattern, per_carton: @titles[at].per_carton() }
+}
+
+// A number chooses the carton in use, and none only drops the number. Any chosen pattern stays.
+pub fn Plan.pack_in(edit self, id: Int, carton_in_use: Int, per_carton: PerCarton?) {
+  claim @titles.size == old @titles.size and @warehouse == old @warehouse
+  claim every at, was in old @titles {
+    now = @titles[at]
+    if was.id == id {
+      now == Title { ..was, choice: now.choice }
+        and now.per_carton() == per_carton
+        and now.choice?.pattern == was.choice?.pattern
+        and now.choice?.carton_id
+          == if per_carton is none { was.choice?.carton_id } else { some(carton_in_use) }
+    } else {
+      now == was
+    }
+  }
+
+  at = @titles.find_where(it => it.id == id) else return
+  edit target = @titles[at]
+  if per_carton is not none {
+    target.choice = Choice { carton_id: carton_in_use, pattern: target.choice?.pattern, per_carton }
+  } else if edit target.choice is some(choice) {
+    choice.per_carton = none
+  }
+}
+
+// Goes back to the best packing.
+pub fn Plan.drop_choice(edit self, id: Int) {
+  claim @titles.size == old @titles.size and @warehouse == old @warehouse
+  claim every at, was in old @titles {
+    @titles[at] == if was.id == id { Title { ..was, choice: none } } else { was }
+  }
+
+  at = @titles.find_where(it => it.id == id) else return
+  @titles[at].choice = none
 }
 
 pub fn Plan.keep_alone(edit self, id: Int, is_kept_alone: Bool) {

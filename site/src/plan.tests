@@ -43,11 +43,34 @@ test "a plan reads back as it was saved" (titles: List<Title>) {
 
 test "measurements outlast a choice, and the removal of the carton that was chosen" {
   var changed = plan_with([weighed, weighed])
-  changed.choose(1, Choice { carton_id: 1 })
-  changed.choose(2, Choice { carton_id: 2 })
+  changed.choose(1, 1, none)
+  changed.choose(2, 2, none)
   changed.remove_carton(2)
   expect changed.titles
     == [Title { ..weighed, choice: Choice { carton_id: 1 } }, Title { ..weighed, id: 2 }]
+}
+
+test "a number outlasts a click, an entry, a list and a change to the warehouse, but not its carton" {
+  var changed = plan_with([heron])
+  changed.pack_in(1, 2, 10)
+  changed.choose(1, 1, :crosswise)
+  changed.enter(Entry { id: 1, field: :pages, text: "500" })
+  changed.take_in([[Cell { field: :title, text: "Heron" }, Cell { field: :run, text: "70" }]])
+  changed.update_carton(fixtures.box, Carton { ..fixtures.box, height: 10 })
+  changed.set_pallet(Pallet { ..fixtures.pallet, max_kg: 100 })
+  changed.remove_carton(2)
+  choice = Choice { carton_id: 1, pattern: :crosswise, per_carton: 10 }
+  expect changed.titles == [Title { ..heron, pages: 500, run: 70, choice }]
+  changed.remove_carton(1)
+  expect changed.titles[0].choice is none
+}
+
+test "a saved number that's out of range isn't read" {
+  saved =
+    json.encode(plan_with([Title { ..heron, choice: Choice { carton_id: 1, per_carton: 1000 } }]))
+  expect json.try_decode<Plan>(saved) is not none
+  edited = saved.replace(`"per_carton":1000`, each(`"per_carton":0`, `"per_carton":1001`))
+  expect json.try_decode<Plan>(edited) is none
 }
 
 test "a measurement is replaced or cleared for one title, and a mistyped one is left alone" {
@@ -62,7 +85,9 @@ test "a measurement is replaced or cleared for one title, and a mistyped one is 
 test "a change to a title or a carton that another tab has removed does nothing" {
   var changed = plan_with([weighed])
   changed.enter(Entry { id: 2, field: :weight, text: "" })
-  changed.choose(2, Choice { carton_id: 1 })
+  changed.choose(2, 1, none)
+  changed.pack_in(2, 1, 30)
+  changed.drop_choice(2)
   changed.keep_alone(2, true)
   gone = Carton { ..fixtures.box, id: 3 }
   changed.update_carton(gone, Carton { ..gone, height: 10 })

@@ -4,6 +4,7 @@ import ./book
 import ./entry { Field }
 import ./fixtures { box, stock }
 import ./pasted { Cell }
+import ./patterns { Pattern }
 import ./plan { Entry, Plan }
 import ./print_run
 import ./proposal { Choice }
@@ -23,7 +24,10 @@ type Step =
   | paste(Lines)
   | enter(Id, Number, Typed)
   | still_right(Id)
-  | choose(Id, Id?)
+  | choose(Id, Id, Pattern?)
+  | pack_in(Id, Id, Amount)
+  | empty_box(Id, Id)
+  | use_best(Id)
   | keep_alone(Id, Bool)
   | remove(Id)
   | add_carton
@@ -138,6 +142,12 @@ fn Model.paste(edit self, lines: [Line]) {
   }
 }
 
+fn Model.revise_choice(edit self, id: Int, revise: fn(Choice?) -> Choice?) {
+  for edit each in @titles {
+    if each.id == id { each.choice = revise(each.choice) }
+  }
+}
+
 test "a plan agrees with a plain list after any steps" (steps: List<Step>) {
   var real = Plan(stock), model = Model { cartons: stock.cartons }
   for step in steps {
@@ -157,12 +167,29 @@ test "a plan agrees with a plain list after any steps" (steps: List<Step>) {
         real.accept_measurements(id)
         model.since.retain((key, _) => key.0 != id)
       }
-      :choose(id, carton) => {
-        choice = carton.map(carton_id => Choice { carton_id })
-        real.choose(id, choice)
-        for edit each in model.titles {
-          if each.id == id { each.choice = choice }
-        }
+      :choose(id, carton_id, pattern) => {
+        real.choose(id, carton_id, pattern)
+        model.revise_choice(id, was => Choice {
+          ..(was else Choice { carton_id }),
+          carton_id,
+          pattern,
+        })
+      }
+      :pack_in(id, carton_id, per_carton) => {
+        real.pack_in(id, carton_id, per_carton)
+        model.revise_choice(id, was => Choice {
+          ..(was else Choice { carton_id }),
+          carton_id,
+          per_carton,
+        })
+      }
+      :empty_box(id, carton_in_use) => {
+        real.pack_in(id, carton_in_use, none)
+        model.revise_choice(id, was => was.map(it => Choice { ..it, per_carton: none }))
+      }
+      :use_best(id) => {
+        real.drop_choice(id)
+        model.revise_choice(id, _ => none)
       }
       :keep_alone(id, is_ticked) => {
         real.keep_alone(id, is_ticked)

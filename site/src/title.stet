@@ -3,8 +3,8 @@ import ./book {
   Binding, Book, CoverSide, Design, Gsm, Measured, MeasuredThickness, MeasuredWeight, Microns,
   Pages,
 }
-import ./filling { PerCarton }
 import json { Json }
+import ./filling { PerCarton }
 import ./makeup { Makeup }
 import ./print_run { PrintRun }
 import ./proposal { Choice }

@@ -8,8 +8,8 @@ import ./desk
 import ./entry { Field }
 import ./paste_dialog
 import ./pasted
+import ./patterns { Pattern }
 import ./plan { Entry }
-import ./proposal { Choice }
 import ./rows { Row }
 import ./screen
 
@@ -79,9 +79,14 @@ pub fn keep_alone(id: Int, is_kept_alone: Bool) {
   desk.keep_alone(id, is_kept_alone)
 }
 
-pub fn choose(id: Int, choice: Choice?) {
+pub fn choose(id: Int, carton_id: Int, pattern: Pattern?) {
   hold_on_pallet(id)
-  desk.choose(id, choice)
+  desk.choose(id, carton_id, pattern)
+}
+
+pub fn drop_choice(id: Int) {
+  hold_on_pallet(id)
+  desk.drop_choice(id)
 }
 
 // The title whose row has the cell cursor.
