@@ -4,9 +4,10 @@ import ./drawings { LayerDrawing }
 import ./loading { Load }
 import ./patterns { Pattern }
 import ./proposal { Trial }
+import ./title { Title }
 import ./title_grid
 
-pub view Cartons(id: Int, load: Load) {
+pub view Cartons(title: Title, load: Load) {
   <div class="cartons" role="group" aria-label="Cartons that were tried">
     <div class="headings" aria-hidden="true">
       <span>"Carton"</span>
@@ -16,17 +17,25 @@ pub view Cartons(id: Int, load: Load) {
     for carton in desk.stock.cartons {
       // The carton in use shows the pattern in use, which may not be its best.
       is_used = carton.id == load.full.carton.id
+
+      // With a number, a click gives just what's shown, so that carton keeps its chosen pattern.
+      keeps_pattern =
+        is_used and title.per_carton() is not none and title.choice?.pattern == load.pattern
       trial = if is_used {
         Trial.works(load)
       } else {
-        proposal.try_carton(load.pallet, carton, load.full.book)
+        proposal.try_carton(load.pallet, carton, load.full.book, per_carton: title.per_carton())
       }
       match trial {
         :works(other) => <button
           class="plain"
           aria-label="Use {carton.name}: {other.full.books} books per carton, {other.books()} per pallet"
           aria-pressed={is_used}
-          on.click={title_grid.choose(id, carton.id, none)}
+          on.click={title_grid.choose(
+            title.id,
+            carton.id,
+            if keeps_pattern { load.pattern } else { none },
+          )}
         >
           <span>{carton.name}</span>
           <span>{other.full.books.with_commas()}</span>
@@ -41,17 +50,23 @@ pub view Cartons(id: Int, load: Load) {
   </div>
 }
 
-pub view Patterns(id: Int, load: Load) {
+pub view Patterns(title: Title, load: Load) {
   carton = load.full.carton
 
   <div class="patterns" role="group" aria-label="Patterns that were tried">
     for pattern in Pattern.all {
-      match proposal.try_pattern(load.pallet, carton, load.full.book, pattern) {
+      match proposal.try_pattern(
+        load.pallet,
+        carton,
+        load.full.book,
+        pattern,
+        per_carton: title.per_carton(),
+      ) {
         :works(other) => <button
           class="plain"
           aria-label="Use {pattern.label}: {other.layer.count} per layer, {other.cartons()} per pallet"
           aria-pressed={pattern == load.pattern}
-          on.click={title_grid.choose(id, carton.id, pattern)}
+          on.click={title_grid.choose(title.id, carton.id, pattern)}
         >
           <LayerDrawing layer={other.layer} class="thumbnail" aria-hidden="true"/>
           <span>{pattern.label}</span>

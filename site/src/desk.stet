@@ -1,6 +1,7 @@
 // The page's state: the saved plan, its history, and what's worked out from it.
 import storage
 import extra/undo { History }
+import ./filling { PerCarton }
 import ./outcome { Outcome }
 import ./pasted { Cell }
 import ./patterns { Pattern }
@@ -58,6 +59,8 @@ pub fn accept_measurements(id: Int) { change(it => it.accept_measurements(id)) }
 pub fn choose(id: Int, carton_id: Int, pattern: Pattern?) {
   change(it => it.choose(id, carton_id, pattern))
 }
+
+pub fn pack_in(id: Int, carton_in_use: Int, per_carton: PerCarton?) { change(it => it.pack_in(id, carton_in_use, per_carton)) }
 
 pub fn drop_choice(id: Int) { change(it => it.drop_choice(id)) }
 

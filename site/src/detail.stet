@@ -6,8 +6,10 @@ import ./loading { Load }
 import ./notices { Notices }
 import ./outcome { Outcome }
 import ./part_pallet { Share }
+import ./per_carton_box { PerCartonBox }
 import ./print_run { Split }
 import ./shared_load
+import ./title { Title }
 import ./title_grid
 import ./warehouse { Pallet }
 import ./wording { kilograms }
@@ -39,8 +41,8 @@ pub view Detail(shown: Outcome) {
     <Notices shown={shown}/>
     if shown.load is some(load) {
       <div class="steps">
-        <CartonStep id={shown.title.id} load={load}/>
-        <LayerStep id={shown.title.id} load={load}/>
+        <CartonStep title={shown.title} load={load}/>
+        <LayerStep title={shown.title} load={load}/>
         <PalletStep load={load}/>
         if shown.split is some(split) {
           <RunStep shown={shown} load={load} split={split}/>
@@ -58,18 +60,19 @@ view Step(count: Int, one: Str, many: Str, children: view(), ...section) {
   </section>
 }
 
-view CartonStep(id: Int, load: Load) {
+view CartonStep(title: Title, load: Load) {
   full = load.full
 
   <Step class="carton-step" count={full.books} one="book per carton" many="books per carton">
     <p class="caption">{wording.describe_carton(full)}</p>
     // Each title gets its own color of cover.
-    <CartonDrawing full={full} hue={(id % 360 * 137 + 100) % 360}/>
-    <alternatives.Cartons id={id} load={load}/>
+    <CartonDrawing full={full} hue={(title.id % 360 * 137 + 100) % 360}/>
+    <PerCartonBox key={title.id} title={title} carton_in_use={full.carton.id}/>
+    <alternatives.Cartons title={title} load={load}/>
   </Step>
 }
 
-view LayerStep(id: Int, load: Load) {
+view LayerStep(title: Title, load: Load) {
   <Step class="layer-step" count={load.layer.count} one="carton per layer" many="cartons per layer">
     <p class="caption">{wording.describe_layer(load)}</p>
     <LayerDrawing
@@ -79,7 +82,7 @@ view LayerStep(id: Int, load: Load) {
       role="img"
       aria-label="One layer from above"
     />
-    <alternatives.Patterns id={id} load={load}/>
+    <alternatives.Patterns title={title} load={load}/>
   </Step>
 }
 

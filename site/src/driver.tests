@@ -36,12 +36,16 @@ pub fn open_sharing(titles: [Title], max_titles: TitleLimit = 3) -> BrowserTab {
 }
 
 pub fn open_in(warehouse: Warehouse, titles: [Title]) -> BrowserTab {
+  tab = open_blank_tab()
+  visit_with(tab, warehouse, titles)
+  tab
+}
+
+pub fn visit_with(tab: BrowserTab, warehouse: Warehouse, titles: [Title]) {
   var saved = Plan(warehouse)
   for each in titles { saved.add(each) }
-  tab = open_blank_tab()
   tab.store(:local, "plan", json.encode(saved))
   tab.visit("/")
-  tab
 }
 
 pub fn saved_plan(tab: BrowserTab) -> Plan {
@@ -74,6 +78,15 @@ pub fn cell(row: Int, heading: Heading) -> Text {
 pub fn enter(tab: BrowserTab, row: Int, heading: Heading, text: Str) {
   tab.double_click(cell(row, heading))
   tab.type(css(".titles td :is(input, select), .titles th input"), text)
+  tab.press("enter")
+}
+
+pub const number_box = "Pack in cartons of"
+
+// Enters a number of books per carton for the title on a row.
+pub fn pack_in(tab: BrowserTab, row: Int, text: Str) {
+  tab.click(cell(row, :name))
+  tab.type(number_box, text)
   tab.press("enter")
 }
 

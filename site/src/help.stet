@@ -23,7 +23,7 @@ pub view Help() {
     </p>
     <p>
       <b>"The packing"</b>
-      " is the carton and pattern that put the most books on a pallet, in whole layers. Click another carton or pattern to use that instead."
+      " is the carton and pattern that put the most books on a pallet, in whole layers. Click another carton or pattern to use that instead. Cartons are filled as far as they can be, unless you type a smaller number in “Pack in cartons of”."
     </p>
     <p>
       <b>"Floor spaces"</b>

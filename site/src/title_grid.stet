@@ -6,6 +6,7 @@ import extra/data_table/cells
 import extra/data_table/grid
 import ./desk
 import ./entry { Field }
+import ./filling { PerCarton }
 import ./paste_dialog
 import ./pasted
 import ./patterns { Pattern }
@@ -89,6 +90,12 @@ pub fn drop_choice(id: Int) {
   desk.drop_choice(id)
 }
 
+// A number is typed, so its row is held as any edited row is.
+pub fn pack_in(id: Int, carton_in_use: Int, per_carton: PerCarton?) {
+  if @all_rows.first_where(it => it.id == id) is some(row) { hold(row) }
+  desk.pack_in(id, carton_in_use, per_carton)
+}
+
 // The title whose row has the cell cursor.
 pub live current = desk.outcome_of(try id_on_line((try @cursor.cell).line))
 
@@ -135,6 +142,12 @@ fn offer_list(event: ClipboardEvent) {
   }
 }
 
+// A press on another row takes "Pack in cartons of" away, and a field that's removed never reports
+// what was typed in it.
+fn leave_number_box() {
+  if document.query_selector(".per-carton input") is some(box) { box.blur() }
+}
+
 fn id_at(line: data_table.Line) -> Int? { @table.row_at(try line.position())?.record.id }
 
 fn id_on_line(line: Size) -> Int? { id_at(try @cursor.lines.get(line)) }
@@ -148,11 +161,14 @@ fn entries_in(change: grid.Edit<Row>) -> List<Entry> {
 }
 
 pub view TitleGrid() {
-  // A paste is captured on its way down, since the grid saves one as soon as it hears it.
+  // A paste and a press are captured on their way down, since the grid acts as soon as it hears one.
   <section
     class="sheet"
     aria-label="Title grid"
-    on.mount={element.on_paste(paste => offer_list(paste), capture: true)}
+    on.mount={
+      element.on_paste(paste => offer_list(paste), capture: true)
+      element.on_mousedown(_ => leave_number_box(), capture: true)
+    }
     on.paste={event.stop_propagation()}
   >
     <grid.Grid

@@ -1,0 +1,40 @@
+// The box for a title's books per carton.
+import unicode
+import widgets/toasts
+import ./amounts
+import ./entry { digits }
+import ./filling { PerCarton }
+import ./keys
+import ./title { Title }
+import ./title_grid
+
+fn read_per_carton(text: Str) -> PerCarton? { PerCarton.of(try amounts.read_count(text)) }
+
+pub view PerCartonBox(title: Title, carton_in_use: Int) {
+  saved = digits(title.per_carton())
+
+  fn enter(text: Str) {
+    per_carton = read_per_carton(text)
+    if per_carton is not none or unicode.trim(text).is_empty() {
+      return title_grid.pack_in(title.id, carton_in_use, per_carton)
+    }
+
+    kept = title.per_carton().map(it => "at {it.with_commas()}") else "empty"
+    toasts.show(
+      "“Pack in cartons of” must be a whole number from 1 to 1,000, so it stays {kept}.",
+      kind: :error,
+    )
+  }
+
+  // The box keeps the focus after Enter. Once its text is saved, Undo is the plan's and not its
+  // own.
+  <label class="per-carton">
+    "Pack in cartons of"
+    <input
+      inputmode="numeric"
+      value={saved}
+      on.change={enter(value)}
+      on.keydown={if value == saved { keys.press(KeyEvent { ..event, in_text_field: false }) }}
+    />
+  </label>
+}
