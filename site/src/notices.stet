@@ -50,10 +50,8 @@ pub view Notices(shown: Outcome) {
     </Notice>
   }
 
-  if shown.is_choice_overruled() {
-    <Notice class="change">
-      "The packing that you chose no longer works, so this takes its place."
-    </Notice>
+  if shown.is_choice_overruled() and shown.title.choice is some(choice) and shown.load is some(load) {
+    <Notice class="change">{wording.describe_overruled(choice, load)}</Notice>
   }
 
   if shown.is_repacked() {

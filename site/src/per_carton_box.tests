@@ -75,6 +75,41 @@ test "with a number, each carton and pattern gives what it shows, even the carto
   expect tab.texts(css(".cartons button"))[1] == "Small 8 896"
 }
 
+test "a number that's too large is kept and flagged, and is packed in a carton that takes it" {
+  tab = open_with([heron])
+  pack_in(tab, 1, "24")
+  expect results(tab, 1) == "Small | 12 | 126 | 4 | Choice overruled"
+    and tab.value(number_box) == "24"
+  expect tab.texts(css(".notice"))
+    == ["Small has room for only 12 of this book, so it isn't packed in cartons of 24."]
+  expect tab.texts(css(".cartons button")) == ["Box 24 1,200", "Small 12 1,512"]
+  tab.click(css(".cartons button", showing: "Box"))
+  expect results(tab, 1) == "Box | 24 | 50 | 5 | Estimated" and tab.count(css(".notice")) == 0
+}
+
+test "a number gives way while its carton would be too heavy, and is then followed again" {
+  // 24 books of 605 g and the box would weigh 15,020 g.
+  tab = open_with([Title { ..in_24s, pages: none, measured_mm: 20.0, measured_grams: 605 }])
+  expect results(tab, 1) == "Box | 23 | 50 | 5 | Choice overruled"
+  expect tab.texts(css(".notice"))
+    == ["Box may carry only 23 of this book, so it isn't packed in cartons of 24."]
+  driver.enter(tab, 1, :weight, "604")
+  expect results(tab, 1) == "Box | 24 | 50 | 5 | Measured"
+}
+
+test "a number goes with a title that outgrows its carton, and a new one chooses the carton in use" {
+  choice = Choice { carton_id: 2, per_carton: 17 }
+  tab = open_with([Title { ..otter, height: 261, choice }])
+  replaced = "The packing that you chose no longer works, so this takes its place."
+  expect tab.texts(css(".notice"))
+    == ["{replaced} Box has room for only 16 of this book, so it isn't packed in cartons of 17."]
+  pack_in(tab, 1, "")
+  expect saved_plan(tab).titles[0].choice == Choice { carton_id: 2 }
+  expect tab.texts(css(".notice")) == [replaced]
+  pack_in(tab, 1, "10")
+  expect results(tab, 1) == "Box | 10 | 50 | 4 | Estimated"
+}
+
 test "a title stays in view when its number takes it out of the filter" {
   thicker = Title { ..heron, measured_mm: 25.0 }
   tab = open_with([thicker, Title { ..thicker, name: "Wren" }])

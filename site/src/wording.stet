@@ -6,6 +6,7 @@ import ./makeup { Makeup }
 import ./outcome { Difference, Outcome, Totals }
 import ./part_pallet { Remainder, Share }
 import ./print_run { Split }
+import ./proposal { Choice }
 import ./shared_load { Tier }
 import ./title { Measurement, Title }
 
@@ -74,6 +75,23 @@ fn value_in(book: Makeup, field: Field) -> Text? {
     :binding => book.binding.label
     :title | :run | :thickness | :weight => none
   }
+}
+
+// Which part of a choice couldn't be followed.
+pub fn describe_overruled(choice: Choice, load: Load) -> Text {
+  var sentences = List<Text>()
+  if not Choice { ..choice, per_carton: none }.is_met_by(load) {
+    sentences.push("The packing that you chose no longer works, so this takes its place.")
+  }
+
+  if choice.per_carton is some(wanted) and wanted != load.full.books {
+    why = if load.full.is_limited_by_weight() { "may carry" } else { "has room for" }
+    sentences.push(
+      "{load.full.carton.name} {why} only {load.full.books} of this book, so it isn't packed in cartons of {wanted.with_commas()}."
+    )
+  }
+
+  sentences.join(" ")
 }
 
 pub fn describe_carton(full: FullCarton) -> Text {
