@@ -161,6 +161,13 @@ test "the drawn books are full size, and stay inside their carton" {
   expect stacks.map(it => it.height) == [200, 200, 200, 200]
 }
 
+test "just the number of books that was entered is drawn" {
+  tab = open_packed(:lengthwise, 1)
+  (number, heights) = each(("30", "160 160 140 140"), ("2", "20 20"))
+  driver.pack_in(tab, 1, number)
+  expect boxes(tab, ".carton-step", ".books", 0.0).map(it => "{it.height}").join(" ") == heights
+}
+
 // A drawn pile of one title's cartons, from the layer `low` up to `high`.
 data Piece { patch: Patch, low: Int, high: Int, order: Int, is_loose: Bool }
 

@@ -105,6 +105,13 @@ pub fn names(tab: BrowserTab) -> List<Text> {
   tab.texts(css(".titles tbody tr[aria-rowindex] > :first-child"))
 }
 
+// The heading of a row's shared pallet, its titles in loading order, and its height and weight.
+pub fn pallet_of(tab: BrowserTab, row: Int) -> Text {
+  tab.click(cell(row, :name))
+  parts = [".shared-step h3", ".shared-step li b", ".shared-step .gauge > :nth-child(2)"]
+  parts.map(it => tab.texts(css(it)).join(", ")).join(" | ")
+}
+
 // One column of the latest export, without its heading. No cell may have a comma in it.
 pub fn exported(tab: BrowserTab, heading: Str) -> List<Text> {
   file = tab.downloads().last() else panic("nothing was exported")

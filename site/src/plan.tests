@@ -65,6 +65,9 @@ test "a number outlasts a click, an entry, a list and a change to the warehouse,
   expect changed.titles[0].choice is none
 }
 
+expect json.try_decode<Choice>(`{"carton_id":1,"pattern":"crosswise"}`)
+  == Choice { carton_id: 1, pattern: :crosswise }
+
 test "a saved number that's out of range isn't read" {
   saved =
     json.encode(plan_with([Title { ..heron, choice: Choice { carton_id: 1, per_carton: 1000 } }]))

@@ -2,6 +2,7 @@ import ./fixtures { heron, stock }
 import ./pasted { Sheet }
 import ./plan { Plan }
 import ./print_run
+import ./proposal { Choice }
 import ./book
 import ./sharing
 import ./warehouse { Pallet, Warehouse }
@@ -29,6 +30,16 @@ test "a report that's pasted over its own plan leaves a mark as it is" {
   sheet = Sheet(write([outcome.work_out(marked.titles[0], stock)]))
   marked.take_in(sheet.lines(true, sheet.guess_contents(true)))
   expect marked.titles.map(it => it.is_marked()) == [true]
+}
+
+test "a report's books per carton aren't read back, and don't replace a number" {
+  in_24s = Title { ..heron, choice: Choice { carton_id: 1, per_carton: 24 } }
+  sheet = Sheet(write([outcome.work_out(in_24s, stock)]))
+  listed = each(heron, Title { ..heron, choice: Choice { carton_id: 1, per_carton: 20 } })
+  var rebuilt = Plan(stock)
+  rebuilt.add(listed)
+  rebuilt.take_in(sheet.lines(true, sheet.guess_contents(true)))
+  expect rebuilt.titles == [listed]
 }
 
 test "a report's sharing isn't read back, as a tick or as any other field" {

@@ -1,6 +1,7 @@
 // Compares the sharing with a slow model that's written from README.md.
 import random
 import ./book
+import ./filling
 import ./fixtures { box, heron, pallet, small_box }
 import ./patterns { Pattern }
 import ./print_run
@@ -62,13 +63,18 @@ fn model(alone: [Outcome], limits: Pallet) -> List<List<Outcome>> {
 fn made_up(id: Int, edit rng: random.Rng) -> Title {
   run = [rng.below(60), 12 * rng.below(8), rng.below(900), rng.below(5000)][rng.below(4)]
   pattern = [none, none, some(Pattern.lengthwise)][rng.below(3)]
+  per_carton = if rng.below(3) == 0 { some(filling.PerCarton(1 + rng.below(35))) } else { none }
   Title {
     ..heron,
     id,
     run: if rng.below(12) == 0 { none } else { print_run.PrintRun(run) },
     measured_mm: if rng.below(12) == 0 { 300.0 } else { 20.0 },
     measured_grams: book.MeasuredWeight([200, 300, 300, 650][rng.below(4)]),
-    choice: if rng.below(2) == 0 { none } else { Choice { carton_id: 1 + rng.below(2), pattern } },
+    choice: if rng.below(2) == 0 {
+      none
+    } else {
+      Choice { carton_id: 1 + rng.below(2), pattern, per_carton }
+    },
     is_kept_alone: rng.below(10) == 0,
   }
 }

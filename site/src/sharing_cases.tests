@@ -1,6 +1,6 @@
 // The owner's cases for sharing part pallets, on the page.
 import test_tabs { BrowserTab, css, open_blank_tab, open_tab, wait }
-import ./driver { cell, enter, exported, names, open_sharing, results, totals }
+import ./driver { cell, enter, exported, names, open_sharing, pallet_of, results, totals }
 import ./fixtures { ash, five_titles }
 import ./proposal { Choice }
 import ./title { Title }
@@ -21,13 +21,6 @@ fn spaces(tab: BrowserTab) -> Text {
 
 fn floor_totals(tab: BrowserTab) -> Text {
   totals(tab).filter(it => it.lower_ascii().contains("spaces")).join(", ")
-}
-
-// The heading of a row's shared pallet, its titles in loading order, and its height and weight.
-fn pallet_of(tab: BrowserTab, row: Int) -> Text {
-  tab.click(cell(row, :name))
-  parts = [".shared-step h3", ".shared-step li b", ".shared-step .gauge > :nth-child(2)"]
-  parts.map(it => tab.texts(css(it)).join(", ")).join(" | ")
 }
 
 fn set_titles_on_a_pallet(tab: BrowserTab, count: Str) {
