@@ -140,6 +140,8 @@
 
 /* A drawing takes whatever height its card has left. */
 .drawing { flex: 1 1 9rem; width: 100%; min-height: 9rem; contain: size }
+/* This one gives up the room for "Pack in cartons of", so that the cards are no taller. */
+.carton-step .drawing { flex-basis: 7rem; min-height: 7rem }
 .is-small .drawing { min-height: 13rem }
 
 /* The colors of the titles on a shared pallet, in loading order. */
