@@ -60,7 +60,9 @@ pub fn choose(id: Int, carton_id: Int, pattern: Pattern?) {
   change(it => it.choose(id, carton_id, pattern))
 }
 
-pub fn pack_in(id: Int, carton_in_use: Int, per_carton: PerCarton?) { change(it => it.pack_in(id, carton_in_use, per_carton)) }
+pub fn pack_in(id: Int, carton_in_use: Int, per_carton: PerCarton?) {
+  change(it => it.pack_in(id, carton_in_use, per_carton))
+}
 
 pub fn drop_choice(id: Int) { change(it => it.drop_choice(id)) }
 

@@ -61,6 +61,19 @@ pub fn load(pallet: Pallet, full: FullCarton, pattern: Pattern) -> Load fails Mi
   Load { pallet, full, pattern, layer, layers: min(by_height, by_weight) }
 }
 
+// Where a load keeps the limits, so does one layer of the same cartons with fewer books in them.
+pub proof fn takes_lighter_layer(heavy: Load, lighter: FullCarton) {
+  require lighter.carton == heavy.full.carton and lighter.book == heavy.full.book
+  require lighter.books <= heavy.full.books
+  claim is_within_limits(heavy.pallet, lighter, heavy.layer.count, 1)
+
+  spec light_grams = lighter.carton.empty_grams + lighter.books * lighter.book.grams
+  spec heavy_grams = lighter.carton.empty_grams + heavy.full.books * lighter.book.grams
+  prove 0 <= light_grams <= heavy_grams
+  prove heavy.layer.count * light_grams <= heavy.layer.count * heavy_grams
+  prove heavy.layer.count * heavy_grams <= heavy.layers * (heavy.layer.count * heavy_grams)
+}
+
 // Other claims count with these two, so they have their own.
 pub fn Load.cartons(self) -> Int {
   claim result == @layers * @layer.places().size

@@ -50,7 +50,9 @@ pub view Notices(shown: Outcome) {
     </Notice>
   }
 
-  if shown.is_choice_overruled() and shown.title.choice is some(choice) and shown.load is some(load) {
+  if shown.is_choice_overruled()
+      and shown.title.choice is some(choice)
+      and shown.load is some(load) {
     <Notice class="change">{wording.describe_overruled(choice, load)}</Notice>
   }
 

@@ -1,9 +1,10 @@
 // All that's worked out for one title. The grid, the drawings and the export show only this.
 import ./book { Book }
+import ./filling { PerCarton }
 import ./loading { Load }
 import ./part_pallet { Share }
 import ./print_run { Split }
-import ./proposal
+import ./proposal { Choice }
 import ./title { Title }
 import ./warehouse { Warehouse }
 
@@ -149,8 +150,35 @@ pub proof fn hides_nothing(title: Title, warehouse: Warehouse) {
 
   claim shown.split is not none and not is_changed_by_measuring(title, warehouse)
   claim if title.choice is some(choice) { shown.load is some(load) and choice.is_met_by(load) }
+  claim if title.per_carton() is some(wanted) { shown.load?.full.books == wanted }
   claim (shown.status() == :estimated)
     == (title.measured_mm is none and title.measured_grams is none)
+}
+
+// A title that has a packing never loses it to a number. If the chosen carton would hold that many,
+// that's just what it's packed with.
+pub proof fn follows_a_number(
+  title: Title,
+  warehouse: Warehouse,
+  choice: Choice,
+  per_carton: PerCarton,
+) {
+  spec brimful =
+    work_out(Title { ..title, choice: Choice { ..choice, per_carton: none } }, warehouse)
+  spec shown = work_out(Title { ..title, choice: Choice { ..choice, per_carton } }, warehouse)
+  claim if brimful.load is not none { shown.load is not none }
+  claim if shown.load is some(load) { load.full.books <= per_carton }
+  claim if brimful.load is some(full)
+      and full.full.carton.id == choice.carton_id
+      and per_carton <= full.full.books {
+    shown.load is some(load)
+      and load.full.carton.id == choice.carton_id
+      and load.full.books == per_carton
+  }
+
+  if brimful.load is some(load) {
+    proposal.number_costs_no_load(warehouse, load.full.book, per_carton, load)
+  }
 }
 
 pub data Difference { what: Text, before: Text, after: Text }

@@ -40,6 +40,10 @@ pub fn try_pattern(
 // Every load that keeps the limits, in the order of the cartons and then of the patterns.
 pub fn loads(warehouse: Warehouse, book: Book, per_carton: PerCarton? = none) -> List<Load> {
   claim every load in result { is_for(load, warehouse, book) }
+  claim every load in result {
+    try_pattern(warehouse.pallet, load.full.carton, book, load.pattern, per_carton: per_carton)
+      == :works(load)
+  }
 
   // No stocked carton and no pattern is passed over.
   claim every carton in warehouse.cartons {
@@ -119,7 +123,7 @@ pub fn best(candidates: [Load]) -> Load? {
 pub fn propose(warehouse: Warehouse, book: Book, choice: Choice?) -> Load? {
   spec tried = loads(warehouse, book, per_carton: choice?.per_carton)
   claim (result is none) == tried.is_empty()
-  claim if result is some(load) { is_for(load, warehouse, book) }
+  claim if result is some(load) { is_for(load, warehouse, book) and tried.has(load) }
   claim if choice is none and result is some(load) {
     every other in loads(warehouse, book) { other.books() <= load.books() }
   }
@@ -146,19 +150,39 @@ pub fn propose(warehouse: Warehouse, book: Book, choice: Choice?) -> Load? {
     }
   }
 
-  var left = loads(warehouse, book, per_carton: choice?.per_carton)
-  wanted = choice else return best(left)
-  prefer(edit left, load => load.full.carton.id == wanted.carton_id)
-  prefer(edit left, load => load.full.books == wanted.per_carton)
-  prefer(
-    edit left,
-    load => load.full.carton.id == wanted.carton_id and load.pattern == wanted.pattern,
-  )
-  best(left)
+  all = loads(warehouse, book, per_carton: choice?.per_carton)
+  wanted = choice else return best(all)
+  best(wanted.closest(all))
+}
+
+// The loads that keep the most of this choice.
+fn Choice.closest(self, take candidates: List<Load>) -> List<Load> {
+  claim result.is_empty() == candidates.is_empty()
+  claim every load in result { candidates.has(load) }
+  claim every load in result {
+    every other in candidates {
+      @kept_by(other) < @kept_by(load) or (@kept_by(other) == @kept_by(load) and result.has(other))
+    }
+  }
+
+  var left = candidates
+  prefer(edit left, load => load.full.carton.id == @carton_id)
+  prefer(edit left, load => load.full.books == @per_carton)
+  prefer(edit left, load => load.full.carton.id == @carton_id and load.pattern == @pattern)
+  left
 }
 
 // Keeps just the loads that are wanted, if there are any.
 fn prefer(edit candidates: List<Load>, is_wanted: pure fn(Load) -> Bool) {
+  spec has_wanted = any load in old candidates { is_wanted(load) }
+  claim every load in candidates {
+    (old candidates).has(load) and (is_wanted(load) or not has_wanted)
+  }
+
+  claim every load in old candidates {
+    if is_wanted(load) or not has_wanted { candidates.has(load) }
+  }
+
   if candidates.any(is_wanted) { candidates.retain(is_wanted) }
 }
 
@@ -179,6 +203,42 @@ pub fn Choice.is_met_by(self, load: Load) -> Bool {
   load.full.carton.id == @carton_id
     and (@pattern is none or @pattern == load.pattern)
     and (@per_carton is none or @per_carton == load.full.books)
+}
+
+// A number never takes a carton or a pattern away from a title. Wherever the book could be packed
+// without one, it's packed to the number, or as before if that was fewer.
+pub proof fn number_costs_no_load(
+  warehouse: Warehouse,
+  book: Book,
+  per_carton: PerCarton,
+  brimful: Load,
+) {
+  require loads(warehouse, book).has(brimful)
+  claim any load in loads(warehouse, book, per_carton: per_carton) {
+    load.full.carton == brimful.full.carton
+      and load.pattern == brimful.pattern
+      and load.full.books == min(per_carton, brimful.full.books)
+  }
+
+  (carton, pattern) = (brimful.full.carton, brimful.pattern)
+  prove filling.fill(carton, book) returns full and full == brimful.full
+  prove filling.fill(carton, book, per_carton: per_carton) returns full
+    and full.books == min(per_carton, brimful.full.books)
+  if filling.fill(carton, book, per_carton: per_carton) returns full {
+    loading.takes_lighter_layer(brimful, full)
+  }
+
+  prove pattern.arrange(warehouse.pallet.top(), carton.outside()) == brimful.layer
+  prove try_pattern(warehouse.pallet, carton, book, pattern, per_carton: per_carton) is :works(load)
+    and load.full.books == min(per_carton, brimful.full.books)
+  prove is_listed(
+    loads(warehouse, book, per_carton: per_carton),
+    warehouse.pallet,
+    carton,
+    book,
+    pattern,
+    per_carton,
+  )
 }
 
 // The best load in one carton, or else why it has none.

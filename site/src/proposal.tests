@@ -132,6 +132,28 @@ test "a proposal for a number matches packing by hand" (tenths: Tenths, grams: G
   expect load?.full.books == expected?.per_carton and load?.books() == expected?.per_pallet
 }
 
+test "a carton or a pattern that's tried gives just what choosing it would" (
+  tenths: Tenths,
+  grams: Grams,
+  per_carton: Few?,
+) {
+  light = Warehouse { ..stock, pallet: Pallet { ..pallet, max_kg: 300 } }
+  copy_of = Book { ..novel, thickness: book.Millimeters.units(tenths), grams }
+  number = per_carton.map(it => PerCarton(it))
+  for carton in light.cartons {
+    choice = Choice { carton_id: carton.id, per_carton: number }
+    if try_carton(light.pallet, carton, copy_of, per_carton: number) is :works(shown) {
+      expect propose(light, copy_of, choice) == shown
+    }
+
+    for pattern in Pattern.all {
+      if try_pattern(light.pallet, carton, copy_of, pattern, per_carton: number) is :works(shown) {
+        expect propose(light, copy_of, Choice { ..choice, pattern }) == shown
+      }
+    }
+  }
+}
+
 test "a pattern that can't be made gives way to the best one in the same carton" {
   // Only one box fits on this pallet, and only lengthwise. Two small ones would hold more books.
   narrow = Warehouse { ..stock, pallet: Pallet { ..pallet, length: 420, width: 300 } }

@@ -161,7 +161,8 @@ fn entries_in(change: grid.Edit<Row>) -> List<Entry> {
 }
 
 pub view TitleGrid() {
-  // A paste and a press are captured on their way down, since the grid acts as soon as it hears one.
+  // A paste and a press are captured on their way down, since the grid acts as soon as it hears
+  // one.
   <section
     class="sheet"
     aria-label="Title grid"
