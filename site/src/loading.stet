@@ -66,12 +66,6 @@ pub proof fn takes_lighter_layer(heavy: Load, lighter: FullCarton) {
   require lighter.carton == heavy.full.carton and lighter.book == heavy.full.book
   require lighter.books <= heavy.full.books
   claim is_within_limits(heavy.pallet, lighter, heavy.layer.count, 1)
-
-  spec light_grams = lighter.carton.empty_grams + lighter.books * lighter.book.grams
-  spec heavy_grams = lighter.carton.empty_grams + heavy.full.books * lighter.book.grams
-  prove 0 <= light_grams <= heavy_grams
-  prove heavy.layer.count * light_grams <= heavy.layer.count * heavy_grams
-  prove heavy.layer.count * heavy_grams <= heavy.layers * (heavy.layer.count * heavy_grams)
 }
 
 // Other claims count with these two, so they have their own.

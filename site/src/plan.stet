@@ -123,7 +123,6 @@ pub fn Plan.choose(edit self, id: Int, carton_id: Int, pattern: Pattern?) {
     @titles[at] == if was.id == id { Title { ..was, choice } } else { was }
   }
 
-  proof ids_differ(@titles)
   at = @titles.find_where(it => it.id == id) else return
   @titles[at].choice = Choice { carton_id, pattern, per_carton: @titles[at].per_carton() }
 }

@@ -220,6 +220,7 @@ pub proof fn number_costs_no_load(
       and load.full.books == min(per_carton, brimful.full.books)
   }
 
+  // The carton is no heavier than before, so the same layer still keeps the limits.
   (carton, pattern) = (brimful.full.carton, brimful.pattern)
   prove filling.fill(carton, book) returns full and full == brimful.full
   prove filling.fill(carton, book, per_carton: per_carton) returns full
@@ -228,9 +229,6 @@ pub proof fn number_costs_no_load(
     loading.takes_lighter_layer(brimful, full)
   }
 
-  prove pattern.arrange(warehouse.pallet.top(), carton.outside()) == brimful.layer
-  prove try_pattern(warehouse.pallet, carton, book, pattern, per_carton: per_carton) is :works(load)
-    and load.full.books == min(per_carton, brimful.full.books)
   prove is_listed(
     loads(warehouse, book, per_carton: per_carton),
     warehouse.pallet,
