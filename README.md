@@ -107,21 +107,23 @@ site/src.
 |-|-|-|
 | The cartons in a layer have their full outside size, never overlap, and never overhang the pallet. Nor do the spare cartons on a part pallet, which are piled no higher than a full load. Stacks of books don't overlap or stick out of their carton, and pallets don't overlap on the floor. | layer, loading, filling, part_load, solids | At the positions that the drawings are given. |
 | No stack is taller than its carton, and no carton is over its weight limit, counting the carton itself. | filling | At the figures, before they're shown or exported. |
-| No pallet is over its height or weight limit, counting the pallet itself, and two boards at the top and the bottom of each carton. That holds for a packing that's chosen by hand too. | loading, warehouse | The same. |
-| Full pallets, spare cartons and loose books add up exactly to the print run. Without sharing, its floor spaces hold it all, and one fewer wouldn't. | print_run, outcome, rows | At the row that the grid is given. |
+| No pallet is over its height or weight limit, counting the pallet itself, and two boards at the top and the bottom of each carton. That holds for a packing that's chosen by hand too, with or without a number. | loading, warehouse | The same. |
+| Full pallets, spare cartons and loose books add up exactly to the print run, with or without a number. Without sharing, its floor spaces hold it all, and one fewer wouldn't. | print_run, outcome, rows | At the row that the grid is given. |
 | No shared pallet is over the warehouse's height, weight or title limit, counting the pallet itself. Its titles have one carton and one pattern, and none is kept alone. | part_pallet, sharing | At the figures, before they're shown. |
 | Every remainder is whole, and on exactly one pallet. All the titles on a shared pallet name that pallet, and sharing changes nothing else that's worked out for a title. | sharing | At the outcomes that the page is given. |
 | The total floor spaces are the number of pallets, and never more than without sharing. A part pallet is counted on the row of the title that started it, and "Spaces saved" is the difference that sharing makes. | sharing, outcome, rows, report | At the totals, the rows and the export's "Floor spaces" and "Shared pallet" cells. |
 | Remainders are sorted from most cartons to fewest, and then as they were added. Each is put on the earliest pallet that can take it, and shared pallets are numbered as they were started. | sharing, part_pallet | Each step is proved by itself. That they're put on in that sorted order is only tested. |
 | A shared pallet has all its titles' full cartons, from the heaviest, and then their loose books in the same order. Each layer is filled before the next. The cartons never overlap, overhang, float or pass the height limit. | part_pallet, shared_load | At the places and levels that the drawings are given. The panel's list of layers and the export's "Loading order" are only tested. |
 | Nothing but its own tick changes a listed title's "Keep alone". | plan, arrivals, entry | At Plan's methods. |
+| A title with a number has just that many books in each full carton whenever its chosen carton would hold them, and never more. If it has fewer, its status isn't "Measured" or "Estimated". A number never leaves a title without a packing that it had. With no number, each carton is as full as its size and weight limit allow. | filling, proposal, outcome | At the outcome that the page is given. |
+| Entering a number sets it and the carton for that title alone, and leaves its pattern. Emptying the box leaves the carton too. Nothing else changes a listed title's number, except that "Use the best packing" and removing its carton drop the whole choice. | plan, arrivals, entry | At Plan's methods. That the box names the carton in use, and the number that its text is read as, are only tested. |
 | A measured thickness or weight is the one that's packed. Whatever wasn't measured is estimated from that title's own fields, by the formulas below. | book, title, outcome | The covers' allowances are taken from the code. |
 | A measurement that's typed is stored for that title alone. No other entry, no choice, and no change to the cartons or the pallet alters one. | entry, plan | At Plan's methods. Which title the grid names, and the number that the text is read as, are only tested. |
 | A pasted list never erases a measurement, and only replaces one from a line that has that title's name. Every line is stored as it's worked out for the preview, and nothing else is added. | arrivals, plan | At Plan's methods. Which column is a measurement, and which of two titles of one name a line finds, are only tested. Removing a title removes its measurements, and so does a list that's told to replace the titles. |
 | A title is marked exactly when it has a measurement whose book differs from the title in a field that isn't blank. An entry or a pasted line that leaves or repeats a measurement keeps its book, and fills that book's blanks. A different measurement is of the book as the entry or the whole line leaves it. "Still right" unmarks that title and changes nothing else, and no choice or change to the warehouse alters a mark. | makeup, title, arrivals, plan, rows, report | At Plan's methods, the row that the grid is given, and the export's cell. Which six fields make the book, and that a block pasted in the grid is one edit, are only tested. |
 | The total floor spaces are the sum of the rows', whatever their status, and "Not counted" is the number of rows that have none. A row is filed under "Packing changed" or "Measure again" exactly when that total counts it. | outcome, rows | At the totals and the rows that the page is given. What the filter does with them is only tested. |
 | A title that has an estimate is flagged exactly when its measurements change the carton, the books in it, the pattern or the cartons on a pallet, even if it has a chosen carton or no print run. Its status is "Packing changed", or "Doesn't fit" if they leave it no packing. A title whose status is "Measured" or "Estimated" is counted, and packed as it was chosen. | outcome, rows, report | At the status that the grid is given, and the export's Status cell. |
-| Every stocked carton is tried in every pattern, and a title gets a packing whenever one of them works. Unless one is chosen by hand, it has the most books on a pallet of them all. A choice is followed for as long as it works, and then the best that's left takes its place. | proposal, loading, filling, patterns, outcome | It goes by the layer that each pattern finds. |
+| Every stocked carton is tried in every pattern, and a title gets a packing whenever one of them works. Unless one is chosen by hand, it has the most books on a pallet of them all. A choice is followed for as long as it works. Then the packing keeps its carton, its number and its pattern as far as it can, in that order, and is the best that does. | proposal, loading, filling, patterns, outcome | It goes by the layer that each pattern finds. |
 | Working out a title, and the sharing, always ends and never panics. | outcome, sharing | The views aren't covered. |
 
 These are only tested:
@@ -133,7 +135,9 @@ These are only tested:
 - The sharing from start to finish, which is compared with a slow model over generated plans. That
   sorting, searching and filtering leave it alone, and that a search finds a pallet's titles.
 - That the page's controls make the right change to the plan, and that Undo, Redo and a second tab
-  keep its measurements, marks and ticks. Page tests read the saved plan back.
+  keep its measurements, marks, ticks and numbers. Page tests read the saved plan back.
+- That each other carton and pattern in the panel shows what clicking it gives, which is tried on
+  generated books and numbers.
 - That a paste of several columns on the Title column goes to the dialog, and that a row of CSV that
   outruns its headings is left out.
 - The reading of typed and pasted text, the guesses at a list's columns, the last two ways of
@@ -203,6 +207,8 @@ so measure a copy when one arrives.
   flagged with it, even when a new thickness moves it to another carton.
 - Only whole layers of full cartons are tried. If one such layer is too heavy for the pallet, the
   title "Doesn't fit".
+- A title that has no packing has no drawing, and so no "Pack in cartons of". It keeps any number
+  that it had.
 - Sharing takes the first pallet that has room, and never repacks a title to suit another. A
   cleverer sharing may save more.
 - In CSV, a split that leaves no extra cell can't be seen. `Wren,12,000` under
@@ -215,7 +221,7 @@ so measure a copy when one arrives.
 The rules are plain functions, which build on each other in this order: book, layer, patterns,
 filling, loading, print_run, proposal, part_pallet, outcome and sharing. plan is the saved document,
 and desk has the page's state. The views start at app. A method that's added to Plan has to prove
-that it keeps every measurement, mark and tick.
+that it keeps every measurement, mark, tick and number.
 
 It uses Stet's look, data table and grid, panes, undo, dialogs, popover, toasts, tooltips,
 shortcuts and icons. These parts were left:
