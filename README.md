@@ -115,7 +115,7 @@ site/src.
 | Remainders are sorted from most cartons to fewest, and then as they were added. Each is put on the earliest pallet that can take it, and shared pallets are numbered as they were started. | sharing, part_pallet | Each step is proved by itself. That they're put on in that sorted order is only tested. |
 | A shared pallet has all its titles' full cartons, from the heaviest, and then their loose books in the same order. Each layer is filled before the next. The cartons never overlap, overhang, float or pass the height limit. | part_pallet, shared_load | At the places and levels that the drawings are given. The panel's list of layers and the export's "Loading order" are only tested. |
 | Nothing but its own tick changes a listed title's "Keep alone". | plan, arrivals, entry | At Plan's methods. |
-| A title with a number has just that many books in each full carton whenever its chosen carton would hold them, and never more. If it has fewer, its status isn't "Measured" or "Estimated". A number never leaves a title without a packing that it had. With no number, each carton is as full as its size and weight limit allow. | filling, proposal, outcome | At the outcome that the page is given. |
+| A title with a number has just that many books in each full carton whenever its chosen carton would hold them, and never more. If it has fewer, its status isn't "Measured" or "Estimated". A title that has a packing without a number has one with any number. With no number, each carton is as full as its size and weight limit allow. | filling, proposal, outcome | At the outcome that the page is given. |
 | Entering a number sets it and the carton for that title alone, and leaves its pattern. Emptying the box leaves the carton too. Nothing else changes a listed title's number, except that "Use the best packing" and removing its carton drop the whole choice. | plan, arrivals, entry | At Plan's methods. That the box names the carton in use, and the number that its text is read as, are only tested. |
 | A measured thickness or weight is the one that's packed. Whatever wasn't measured is estimated from that title's own fields, by the formulas below. | book, title, outcome | The covers' allowances are taken from the code. |
 | A measurement that's typed is stored for that title alone. No other entry, no choice, and no change to the cartons or the pallet alters one. | entry, plan | At Plan's methods. Which title the grid names, and the number that the text is read as, are only tested. |
