@@ -100,49 +100,81 @@ that was saved before there was sharing.
 
 ## The rules
 
-These are proved, for every title, carton and pallet that the page accepts. The files are in
-site/src.
+The rules in these tables are proved, for every title, carton and pallet that the page accepts. Each
+names its files in site/src.
 
-| Rule | Where | Where the proof stops |
-|-|-|-|
-| The cartons in a layer have their full outside size, never overlap, and never overhang the pallet. Nor do the spare cartons on a part pallet, which are piled no higher than a full load. Stacks of books don't overlap or stick out of their carton, and pallets don't overlap on the floor. | layer, loading, filling, part_load, solids | At the positions that the drawings are given. |
-| No stack is taller than its carton, and no carton is over its weight limit, counting the carton itself. | filling | At the figures, before they're shown or exported. |
-| No pallet is over its height or weight limit, counting the pallet itself, and two boards at the top and the bottom of each carton. That holds for a packing that's chosen by hand too, with or without a number. | loading, warehouse | The same. |
-| Full pallets, spare cartons and loose books add up exactly to the print run, with or without a number. Without sharing, its floor spaces hold it all, and one fewer wouldn't. | print_run, outcome, rows | At the row that the grid is given. |
-| No shared pallet is over the warehouse's height, weight or title limit, counting the pallet itself. Its titles have one carton and one pattern, and none is kept alone. | part_pallet, sharing | At the figures, before they're shown. |
-| Every remainder is whole, and on exactly one pallet. All the titles on a shared pallet name that pallet, and sharing changes nothing else that's worked out for a title. | sharing | At the outcomes that the page is given. |
-| The total floor spaces are the number of pallets, and never more than without sharing. A part pallet is counted on the row of the title that started it, and "Spaces saved" is the difference that sharing makes. | sharing, outcome, rows, report | At the totals, the rows and the export's "Floor spaces" and "Shared pallet" cells. |
-| Remainders are sorted from most cartons to fewest, and then as they were added. Each is put on the earliest pallet that can take it, and shared pallets are numbered as they were started. | sharing, part_pallet | Each step is proved by itself. That they're put on in that sorted order is only tested. |
-| A shared pallet has all its titles' full cartons, from the heaviest, and then their loose books in the same order. Each layer is filled before the next. The cartons never overlap, overhang, float or pass the height limit. | part_pallet, shared_load | At the places and levels that the drawings are given. The panel's list of layers and the export's "Loading order" are only tested. |
-| Nothing but its own tick changes a listed title's "Keep alone". | plan, arrivals, entry | At Plan's methods. |
-| A title with a number has just that many books in each full carton whenever its chosen carton would hold them, and never more. If it has fewer, its status isn't "Measured" or "Estimated". A title that has a packing without a number has one with any number. With no number, each carton is as full as its size and weight limit allow. | filling, proposal, outcome | At the outcome that the page is given. |
-| Entering a number sets it and the carton for that title alone, and leaves its pattern. Emptying the box leaves the carton too. Nothing else changes a listed title's number, except that "Use the best packing" and removing its carton drop the whole choice. | plan, arrivals, entry | At Plan's methods. That the box names the carton in use, and the number that its text is read as, are only tested. |
-| A measured thickness or weight is the one that's packed. Whatever wasn't measured is estimated from that title's own fields, by the formulas below. | book, title, outcome | The covers' allowances are taken from the code. |
-| A measurement that's typed is stored for that title alone. No other entry, no choice, and no change to the cartons or the pallet alters one. | entry, plan | At Plan's methods. Which title the grid names, and the number that the text is read as, are only tested. |
-| A pasted list never erases a measurement, and only replaces one from a line that has that title's name. Every line is stored as it's worked out for the preview, and nothing else is added. | arrivals, plan | At Plan's methods. Which column is a measurement, and which of two titles of one name a line finds, are only tested. Removing a title removes its measurements, and so does a list that's told to replace the titles. |
-| A title is marked exactly when it has a measurement whose book differs from the title in a field that isn't blank. An entry or a pasted line that leaves or repeats a measurement keeps its book, and fills that book's blanks. A different measurement is of the book as the entry or the whole line leaves it. "Still right" unmarks that title and changes nothing else, and no choice or change to the warehouse alters a mark. | makeup, title, arrivals, plan, rows, report | At Plan's methods, the row that the grid is given, and the export's cell. Which six fields make the book, and that a block pasted in the grid is one edit, are only tested. |
-| The total floor spaces are the sum of the rows', whatever their status, and "Not counted" is the number of rows that have none. A row is filed under "Packing changed" or "Measure again" exactly when that total counts it. | outcome, rows | At the totals and the rows that the page is given. What the filter does with them is only tested. |
-| A title that has an estimate is flagged exactly when its measurements change the carton, the books in it, the pattern or the cartons on a pallet, even if it has a chosen carton or no print run. Its status is "Packing changed", or "Doesn't fit" if they leave it no packing. A title whose status is "Measured" or "Estimated" is counted, and packed as it was chosen. | outcome, rows, report | At the status that the grid is given, and the export's Status cell. |
-| Every stocked carton is tried in every pattern, and a title gets a packing whenever one of them works. Unless one is chosen by hand, it has the most books on a pallet of them all. A choice is followed for as long as it works. Then the packing keeps its carton, its number and its pattern as far as it can, in that order, and is the best that does. | proposal, loading, filling, patterns, outcome | It goes by the layer that each pattern finds. |
-| Working out a title, and the sharing, always ends and never panics. | outcome, sharing | The views aren't covered. |
+The proofs cover the figures and positions that are worked out, and what each kind of change does to
+the plan. They don't cover the screen, the reading of text, or which title a click or an entry goes
+to. Those are only tested, and REVIEWS.md lists bugs in them.
+
+| Packing | Where |
+|-|-|
+| Cartons, at their full outside size, never overlap or overhang the pallet. That includes a part pallet, which is piled no higher than a full one unless it's shared. | layer, loading, part_load |
+| Stacks of books never overlap or stick out of their carton, and pallets never overlap on the floor. | layer, filling, solids |
+| No stack is taller than its carton, and no carton is over its weight limit, counting the carton itself. | filling |
+| No pallet is over its height or weight limit, counting the pallet and the cartons themselves, even with a packing or a number that you chose. | loading, warehouse |
+| Full pallets, spare cartons and loose books add up exactly to the print run, with or without a number. Without sharing, the floor spaces hold it all, and one fewer wouldn't. | print_run, outcome, rows |
+| With no number, a carton is filled until one more book would be too heavy, or no stack has room for it. | filling |
+| Every stocked carton is tried in every pattern, and a title gets a packing if any of them works. Unless you choose, it gets the one with the most books on a pallet. Only full cartons are compared, so a smaller number can do better. | proposal, loading, patterns, outcome |
+| Your choice is followed for as long as it works. After that, the packing keeps your carton if it can, then your number, and then your pattern, and is the best that does. | proposal, outcome |
+| Working out the titles and the sharing always ends, and never crashes. | outcome, sharing |
+
+| Pack in cartons of | Where |
+|-|-|
+| Each full carton has just that number of books, as long as the chosen carton holds that many and can go on the pallet. It never has more. If it has fewer, the status isn't "Measured" or "Estimated". | filling, proposal, outcome |
+| A title that has a packing without a number has one with any number. | proposal, outcome |
+| Entering a number sets one title's number and carton, and leaves its pattern. Emptying the box drops only the number. | plan |
+| No other change alters a title's number, except that "Use the best packing" and removing its carton drop the whole choice. | plan, arrivals, entry |
+
+| Measurements | Where |
+|-|-|
+| A measured thickness or weight is the one that's packed. Whatever wasn't measured is estimated from the title's own fields, by the formulas below. | book, title, outcome |
+| A measurement that's entered is stored for one title. It isn't altered by an entry in another field, a choice, or a change to the cartons or the pallet. | entry, plan |
+| **Paste titles** never erases a measurement, unless you tell it to remove the titles, and only replaces one from a line with that title's name. A paste straight into the grid's cells is like typing, so there a blank does erase one. | arrivals, plan |
+| **Paste titles** saves each line as it was worked out for the preview, and adds nothing else. | arrivals, plan |
+| A title that has an estimate is flagged exactly when its carton, books per carton, pattern or cartons per pallet differ from what the estimate would give with the same choice. Its status is "Packing changed", or "Doesn't fit" if it's left with no packing. | outcome, rows, report |
+| A title is marked "Measure again" exactly when its book differs from when one of its measurements was taken. A blank field is no difference, and its first value counts as what was measured. | makeup, title, rows, report |
+| A different measurement is of the book as that entry or pasted line leaves it. Repeating the same value isn't measuring again. | title, arrivals, plan |
+| "Still right" unmarks one title, and changes nothing else. No choice, and no change to the cartons or the pallet, alters a mark. | plan |
+
+| Sharing | Where |
+|-|-|
+| No shared pallet is over the height, weight or title limit. Its titles have the same carton and pattern, and none is kept alone. | part_pallet, sharing |
+| Every remainder is whole, and on exactly one pallet. All the titles on a shared pallet name it, and sharing never changes how a title is packed. | sharing |
+| Remainders are sorted from most cartons to fewest, and then as their titles were added. Each goes on the earliest pallet that can take it, and shared pallets are numbered as they were started. That they go on in the sorted order is only tested. | sharing, part_pallet |
+| A shared pallet is loaded with its titles' full cartons, heaviest first, and then their loose books in the same order. Each layer is filled before the next, and no carton overlaps, overhangs, floats or passes the height limit. | part_pallet, shared_load |
+| No change but its own tick alters a title's "Keep alone". | plan, arrivals, entry |
+
+| Totals and statuses | Where |
+|-|-|
+| The total floor spaces are the sum of the rows', and are the number of pallets. A part pallet is counted on the row of the title that started it. | sharing, outcome, rows, report |
+| Sharing never needs more floor spaces, and "Spaces saved" is how many fewer it needs. | sharing, outcome |
+| "Not counted" is the number of titles whose floor spaces are blank. | outcome, rows |
+| The "Packing changed" and "Measure again" totals count just the titles that are flagged and marked. | outcome, rows |
+| A title whose status is "Measured" or "Estimated" is counted, and packed as you chose. | outcome |
 
 These are only tested:
 
-- That each pattern finds its fullest layer. It's compared with slow models and with answers worked
-  out by hand. A cleverer pattern than these four may hold more.
-- That a pasted line finds the title that it should update, and what it does to the other fields.
-  The plan is compared with a plain list, over generated steps.
+- That each pattern finds its fullest layer, of cartons on a pallet or of stacks in a carton. So
+  "filled" and "the most books" above go by the layers that are found. They're compared with slow
+  models and with answers worked out by hand. A cleverer pattern than these four may hold more.
+- The reading of typed and pasted text, and the guesses at a list's columns. That a paste of several
+  columns on the Title column goes to the dialog, and that a row of CSV that outruns its headings is
+  left out.
+- That a pasted line finds the title that it should update, and that sizes, pages, paper and print
+  runs are stored as they're typed or pasted. The plan is compared with a plain list, over generated
+  steps.
+- That each control makes the right change to the right title, and that a number chooses the carton
+  in use. That Undo, Redo, a reload and a second tab keep measurements, marks, ticks and numbers.
+- Which six fields count as a change to the book, and that a block pasted in the grid is one edit.
 - The sharing from start to finish, which is compared with a slow model over generated plans. That
-  sorting, searching and filtering leave it alone, and that a search finds a pallet's titles.
-- That the page's controls make the right change to the plan, and that Undo, Redo and a second tab
-  keep its measurements, marks, ticks and numbers. Page tests read the saved plan back.
+  sorting, searching and filtering leave it alone, and that they find the right titles.
 - That each other carton and pattern in the panel shows what clicking it gives, which is tried on
   generated books and numbers.
-- That a paste of several columns on the Title column goes to the dialog, and that a row of CSV that
-  outruns its headings is left out.
-- The reading of typed and pasted text, the guesses at a list's columns, the last two ways of
-  breaking a tie, the total of books, the warning about a doubtful measurement, the panel's lists of
-  what has changed, and the export's figures.
+- The covers' allowances, the last two ways of breaking a tie, the total of books, the warning about
+  a doubtful measurement, and the panel's lists of layers and of what has changed.
+- The export. Only the text for its "Floor spaces", "Status", "Measure again" and "Shared pallet"
+  cells is proved.
 - All that's on the screen. Page tests read back the figures, and measure the drawn books, cartons
   and pallets in millimeters, for a few packings that cover the four patterns, and for two shared
   pallets.
