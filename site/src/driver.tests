@@ -101,8 +101,22 @@ pub fn results(tab: BrowserTab, row: Int) -> Text {
 
 pub fn totals(tab: BrowserTab) -> List<Text> { tab.texts(css(".totals div")) }
 
+pub fn total_spaces(tab: BrowserTab) -> Text { tab.texts(css(".totals .grand dd")).join("") }
+
 pub fn names(tab: BrowserTab) -> List<Text> {
   tab.texts(css(".titles tbody tr[aria-rowindex] > :first-child"))
+}
+
+pub fn row_of(tab: BrowserTab, name: Str) -> Int {
+  (names(tab).find(name) else panic("{name} isn't in the grid")) + 1
+}
+
+pub const list_box = "Rows from a spreadsheet, or CSV"
+
+// Replaces the paste dialog's list in one edit, where `type` would start again from the first letter.
+pub fn change_list(tab: BrowserTab, list: Str) {
+  tab.press_in(list_box, "ctrl+a")
+  tab.paste(list_box, list)
 }
 
 // The heading of a row's shared pallet, its titles in loading order, and its height and weight.

@@ -1,6 +1,6 @@
 import test_tabs { BrowserTab, css }
 import ./driver {
-  cell, enter, open_paperbacks, open_with, otter, results, saved_plan, shown, totals,
+  cell, change_list, enter, open_paperbacks, open_with, otter, results, saved_plan, shown, totals,
 }
 import ./entry { Field }
 import ./fixtures { heron }
@@ -8,7 +8,7 @@ import ./title { Title }
 
 with test_tabs
 
-const box = "Rows from a spreadsheet, or CSV"
+const box = driver.list_box
 
 const schedule =
   "Title\tSize (cm)\tExtent\tCaliper\tQty\nWren\t13 x 20\t388\t0.1\t1,513\nOtter\t\t\t\t2,401\n"
@@ -165,12 +165,6 @@ test "old measurements put no warning over the dialog's button" {
   tab.paste(css("h1"), List.filled_by(20, i => "Title {i}\t130\t200").join("\n"))
   tab.click("Add 20 titles")
   expect tab.count(css(".toast[data-kind=warning]")) == 0 and tab.count(css(".mark")) == 2
-}
-
-// It's one edit, where `type` would start again from the first letter.
-fn change_list(tab: BrowserTab, list: Str) {
-  tab.press_in(box, "ctrl+a")
-  tab.paste(box, list)
 }
 
 test "correcting a cell of the first row keeps the columns that were set" {

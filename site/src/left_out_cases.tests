@@ -1,0 +1,69 @@
+// The owner's cases for the columns that a pasted list leaves out, on a first visit's samples.
+import test_tabs { BrowserTab, css, open_tab }
+import ./driver { cell, change_list, list_box, names, results, shown }
+
+with test_tabs
+
+const field_guide = 2
+const letters = 6
+
+fn offer(list: Str) -> BrowserTab {
+  tab = open_tab("/")
+  tab.click("Paste titles")
+  tab.paste(list_box, list)
+  tab
+}
+
+// The headings that the dialog's notice names, in their quotes.
+fn left_out(tab: BrowserTab) -> Text {
+  tab.texts(css("dialog .notice.change")).join("").cut_text(" will be left out.").0
+}
+
+test "a spine that's headed as an estimate is named, and the measured one stays" {
+  set_time_limit(120s)
+  heading = each("Spine (approx)", "Planned spine", "Estimated spine")
+  tab = offer("Title,{heading}\nA Field Guide to Weather,22.6")
+  expect left_out(tab) == "“{heading}”"
+  tab.click("Update 1 title")
+  expect names(tab).size == 7 and shown(tab, field_guide, :thickness) == "24.5"
+  expect results(tab, field_guide) == "Royal | 16 | 70 | 5 | Packing changed"
+}
+
+test "an estimate's column is a measurement once it's chosen" {
+  set_time_limit(120s)
+  heading = each("Spine (approx)", "Estimated spine")
+  tab = offer("Title,{heading}\nA Field Guide to Weather,22.6")
+  tab.type("Column 2", "Thickness mm")
+  expect left_out(tab) == ""
+  tab.click("Update 1 title")
+  expect shown(tab, field_guide, :thickness) == "22.6"
+  expect results(tab, field_guide) == "Royal | 18 | 70 | 4 | Measured"
+}
+
+test "an approximate weight is left out, and a planned print run is taken" {
+  tab = offer("Title,Approx weight,Planned print run\nLetters from the Delta,300,5000")
+  expect left_out(tab) == "“Approx weight”"
+  tab.click("Update 1 title")
+  expect [shown(tab, letters, :weight), shown(tab, letters, :run), shown(tab, letters, :spaces)]
+    == ["335", "5,000", "3"]
+}
+
+test "a list of estimates that's pasted on the Title column goes to the dialog" {
+  set_time_limit(120s)
+  heading = each("Spine (approx)", "Estimated spine")
+  tab = open_tab("/")
+  before = names(tab)
+  tab.click(cell(1, :name))
+  tab.paste(css(":focus"), "Title,{heading}\nA Field Guide to Weather,22.6")
+  expect names(tab) == before and left_out(tab) == "“{heading}”"
+}
+
+test "a correction that heads a column as an estimate leaves it out, until it's chosen" {
+  tab = offer("Title,Spine,Reprint\nA Field Guide to Weather,24.5,4500")
+  tab.type("Column 3", "Print run")
+  change_list(tab, "Title,Spine (approx),Reprint\nA Field Guide to Weather,22.6,4500")
+  expect left_out(tab) == "“Spine (approx)”" and tab.value("Column 3") == "Print run"
+  tab.type("Column 2", "Thickness mm")
+  change_list(tab, "Title,Spine (approx),Reprint\nA Field Guide to Weather,22.7,4500")
+  expect tab.value("Column 2") == "Thickness mm"
+}
