@@ -25,6 +25,8 @@ pub fn Content.labeled(label: Str) -> Content {
   Content.choices().first_where(it => it.label() == label) else :skip
 }
 
+pub fn Content.is_measurement(self) -> Bool { self is :field(:thickness | :weight) }
+
 // Whether both would fill the same field.
 pub fn Content.overlaps(self, other: Content) -> Bool {
   match (self, other) {
@@ -99,6 +101,12 @@ fn words_in(heading: Str) -> List<Text> {
 pub fn mentions(heading: Str, any_of: Str) -> Bool {
   words = words_in(heading)
   any_of.words().list().any(word => words.has(word))
+}
+
+// Any mark ends a word here, so that none can hide one.
+pub fn says_estimate(heading: Str) -> Bool {
+  plain = heading.lower_ascii().bytes.map(byte => if byte is 'a'..='z' { byte } else { ' ' })
+  mentions(plain.utf8_lossy(), "approx planned estimated estimate est")
 }
 
 // The last unit in a heading such as "Width (cm)", or else "".

@@ -3,7 +3,7 @@ import csv
 import unicode
 import extra/data_table/clipboard_text
 import ./amounts
-import ./headings { Content, content_hinted, content_named, mentions, unit_in }
+import ./headings { Content, content_hinted, content_named, mentions, says_estimate, unit_in }
 import ./entry { Field, read_paper, read_thickness }
 
 // Every row has the same number of cells, and none is all blank. `own_widths` has how many each had
@@ -68,6 +68,13 @@ fn is_worded_as_heading(cell: Str) -> Bool {
 }
 
 pub fn Sheet.guess_contents(self, has_headings: Bool) -> List<Content> {
+  // No guess makes an estimate a measurement, even if the first row isn't taken for headings.
+  claim every column, content in result {
+    if content.is_measurement() and @headings(true).get(column) is some(heading) {
+      not says_estimate(heading)
+    }
+  }
+
   body = @body(has_headings)
   headings = @headings(has_headings)
   if headings.any(heading => content_hinted(heading) != :skip) {

@@ -226,3 +226,48 @@ test "a long row is still read between tabs, and in CSV that has no headings" {
   expect guessed("Wren,129\nAuk,129,198")
     == ["title=Wren; width=129", "title=Auk; width=129; height=198"]
 }
+
+const estimate_words = ["approx", "Planned", "ESTIMATED", "Estimate", "Est."]
+
+test "a thickness or a weight that's headed as an estimate is a heading, and is left out and named" {
+  word = each(estimate_words)
+  (name, text, field) = each(
+    ("spine", "22.6", "thickness"),
+    ("Thickness", "22.6", "thickness"),
+    ("Book thickness mm", "22.6", "thickness"),
+    ("weight", "300", "weight"),
+    ("Measured weight (g)", "300", "weight"),
+  )
+  for heading in ["{word} {name}", "{name} ({word})", "{name} - {word}", "2027 {word} {name}"] {
+    list = "Title,{heading}\nWren,{text}"
+    sheet = Sheet(list)
+    expect guessed(list) == ["title=Wren"] and has_several_columns(list)
+    expect sheet.passed_over(true, sheet.guess_contents(true)) == [heading]
+
+    // Nor does it keep a real measurement from its field.
+    expect guessed("Title,{heading},{name}\nWren,{text},{text}9")[0].contains("{field}={text}9")
+  }
+}
+
+test "an estimate is left out and named where the columns go by their order, too" {
+  word = each(estimate_words)
+  top = each(
+    "Titel\tB\tH\tS\tP\tA\tE\tG\tDicke/{word}\t{word}\u{a0}Gewicht",
+    "Title\tW\tH\tPages\t2026\tRun\tE\tG\t{word} spine\t{word} weight",
+    "Spring 2027\nTitle\tW\tH\tPages\tPaper\tRun\tE\tG\t{word} spine\t{word} weight",
+  )
+  sheet = Sheet("{top}\nWren\t129\t198\t320\t100\t900\tPB\t80\t22.6\t300")
+  for has_headings in [false, true] {
+    contents = sheet.guess_contents(has_headings)
+    expect contents[8..] == [:skip, :skip]
+    expect sheet.passed_over(has_headings, contents).count(it => it.contains(word)) == 2
+  }
+}
+
+test "only a book's thickness and weight are left out for being approximate" {
+  expect guessed("Title,Approx pages,Planned paper weight,Thickness (approx)\nWren,320,80,110")
+    == ["title=Wren; pages=320; gsm=80; paper=110"]
+  expect guessed("Title,Spine\nWest,approx 20\nWren,21")[1] == "title=Wren; thickness=21"
+}
+
+expect not ["Latest spine", "Test weight", "Estate"].any(says_estimate)
