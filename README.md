@@ -212,6 +212,10 @@ so measure a copy when one arrives.
   needs no pages or paper.
 - A pasted thickness or weight of the book counts as measured. An estimate is copied as a blank, and
   exported in a column of its own, so that it can't come back as a measurement.
+- A book's thickness or weight that's headed "approx", "planned", "estimated", "estimate" or "est" is
+  left out and named, unless you choose that column. Its heading still counts as a heading. This
+  also holds under a caption, where the columns go by their order, and for a heading that you
+  correct to one of these. Other fields, such as "Planned print run", are guessed as usual.
 - A pasted row updates the title that has its name, and its binding if it gives one. Where titles
   share a name, it takes the one that's most like it in cover, pages, paper and binding, and only
   then goes by their order.

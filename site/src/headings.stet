@@ -69,7 +69,7 @@ table wording_of(field: Field) -> (Str, Kind?) {
 // What a heading seems to be about. The first test that passes decides, so "Paper weight" isn't the
 // book's weight.
 pub fn content_hinted(heading: Str) -> Content {
-  if mentions(heading, "estimated estimate est carton cartons pallet pallets") { return :skip }
+  if mentions(heading, "carton cartons pallet pallets") { return :skip }
   if mentions(heading, "gsm g/m² g/m2 grammage") { return :field(:gsm) }
   if mentions(heading, "paper") and mentions(heading, "weight") { return :field(:gsm) }
   if mentions(heading, "paper caliper calliper leaf micron microns µm") { return :field(:paper) }

@@ -34,7 +34,7 @@ fn set_text(typed: Str) {
   @text = typed
   @is_set_by_hand = @is_set_by_hand and @sheet.is_correction_of(before)
   if @is_set_by_hand {
-    @contents = List.filled_by(@sheet.width, column => @contents.get(column) else :skip)
+    @contents = @sheet.carry_over(before, @contents)
   } else {
     set_has_headings(@sheet.seems_to_have_headings())
   }

@@ -77,24 +77,55 @@ pub fn Sheet.guess_contents(self, has_headings: Bool) -> List<Content> {
 
   body = @body(has_headings)
   headings = @headings(has_headings)
-  if headings.any(heading => content_hinted(heading) != :skip) {
+  guesses = if headings.any(heading => content_hinted(heading) != :skip) {
     by_heading(headings, body)
   } else {
     by_position(body, @width)
   }
+
+  var contents = List<Content>()
+  for column, guess in guesses {
+    is_estimate = guess.is_measurement() and @estimate_heading(column) is not none
+    is_repeat = contents.any(earlier => earlier.overlaps(guess))
+    contents.push(if is_estimate or is_repeat { :skip } else { guess })
+  }
+
+  contents
 }
 
-// The headings of the columns that are left out, though they seem to be about a field that no
-// column fills.
+// The columns as they were set before a correction. One that's now headed as an estimate hasn't
+// been chosen as that.
+pub fn Sheet.carry_over(self, before: Sheet, contents: [Content]) -> List<Content> {
+  List.filled_by(@width, column => {
+    content = contents.get(column) else :skip
+    is_new_estimate = content.is_measurement()
+      and @estimate_heading(column) is not none
+      and before.estimate_heading(column) is none
+    if is_new_estimate { :skip } else { content }
+  })
+}
+
+// The cell that heads a column as an estimate. Headings may go unrecognized, or be under a caption.
+fn Sheet.estimate_heading(self, column: Int) -> Text? {
+  for at, row in @rows {
+    cell = try row.get(column)
+    if says_estimate(cell) and (at == 0 or is_worded_as_heading(cell)) { return cell }
+  }
+
+  none
+}
+
+// The headings of the columns that are left out as estimates, or though they seem to be about a
+// field that no column fills.
 pub fn Sheet.passed_over(self, has_headings: Bool, contents: [Content]) -> List<Text> {
   var names = List<Text>()
-  for column, heading in @headings(has_headings) {
+  headings = @headings(has_headings)
+  for column, content in contents {
+    if content != :skip { continue }
+    heading = headings.get(column) else ""
     hinted = content_hinted(heading)
-    if contents.get(column) == :skip
-        and hinted != :skip
-        and not contents.any(it => it.overlaps(hinted)) {
-      names.push(heading)
-    }
+    if contents.any(it => it.overlaps(hinted)) { continue }
+    names.push(if hinted != :skip { heading } else { @estimate_heading(column) else continue })
   }
 
   names
@@ -169,19 +200,16 @@ fn by_heading(headings: [Text], body: [List<Text>]) -> List<Content> {
     }
   }
 
-  var contents = List<Content>()
+  has_paper = named.has(:field(:paper))
   for column, heading in headings {
-    var content = named[column]
-    if content == :field(:thickness)
-        and not named.has(:field(:paper))
+    if named[column] == :field(:thickness)
+        and not has_paper
         and not mentions(heading, "book spine measured actual") {
-      content = leaf_or_spine(values_in(body, column, heading))
+      named[column] = leaf_or_spine(values_in(body, column, heading))
     }
-
-    contents.push(if contents.any(earlier => earlier.overlaps(content)) { :skip } else { content })
   }
 
-  contents
+  named
 }
 
 // A column's cells that aren't blank, in its heading's unit.
@@ -275,7 +303,8 @@ pub fn has_several_columns(text: Str) -> Bool {
 fn are_of_a_list(cells: [Text]) -> Bool {
   if cells.size < 2 { return false }
   named = cells.map(content_named)
-  is_heading = named.has(:field(:title)) and named.any(it => it is not :skip | :field(:title))
+  is_heading = named.has(:field(:title))
+    and (named.any(it => it is not :skip | :field(:title)) or cells.any(says_estimate))
   is_heading
     or cells.any(
       cell => cut_size(cell) is some((width, height)) and is_side(width) and is_side(height)
