@@ -1,10 +1,11 @@
 // The owner's cases for the columns that a pasted list leaves out, on a first visit's samples.
 import test_tabs { BrowserTab, css, open_tab }
-import ./driver { cell, change_list, list_box, names, results, shown }
+import ./driver { cell, change_list, list_box, names, results, shown, total_spaces }
 
 with test_tabs
 
 const field_guide = 2
+const night_ferry = 3
 const letters = 6
 
 fn offer(list: Str) -> BrowserTab {
@@ -66,4 +67,34 @@ test "a correction that heads a column as an estimate leaves it out, until it's 
   tab.type("Column 2", "Thickness mm")
   change_list(tab, "Title,Spine (approx),Reprint\nA Field Guide to Weather,22.7,4500")
   expect tab.value("Column 2") == "Thickness mm"
+}
+
+test "every column that's left out is named, until it's chosen" {
+  tab = offer("Title,Author,Pages,Estimated print run\nNight Ferry,Anon,416,60000")
+  expect left_out(tab) == "“Author” and “Estimated print run”"
+  tab.type("Column 4", "Print run")
+  expect left_out(tab) == "“Author”"
+  tab.click("Update 1 title")
+  expect (shown(tab, night_ferry, :run), shown(tab, night_ferry, :spaces)) == ("60,000", "26")
+}
+
+test "the page's own export has no column named, and changes nothing" {
+  tab = open_tab("/")
+  tab.click("Export")
+  tab.click("Paste titles")
+  tab.paste(list_box, tab.downloads()[0].text())
+  expect tab.count(css("dialog .notice")) == 0
+  tab.click("Update 7 titles")
+  expect total_spaces(tab) == "46" and tab.is_disabled("Undo")
+}
+
+test "of two columns for one field, the one that isn't used is named" {
+  tab = offer(
+    "Title,Size,Pages,Paper stock,Paper thickness,Print run\nWren,129x198,400,80,110,20000"
+  )
+  expect left_out(tab) == "“Paper thickness”"
+  tab.type("Column 5", "Paper µm")
+  expect left_out(tab) == "“Paper stock”"
+  tab.click("Add 1 title")
+  expect shown(tab, 8, :paper) == "110" and results(tab, 8) == "Small | 16 | 90 | 14 | Estimated"
 }
