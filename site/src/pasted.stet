@@ -5,6 +5,7 @@ import extra/data_table/clipboard_text
 import ./amounts
 import ./headings { Content, content_hinted, content_named, mentions, says_estimate, unit_in }
 import ./entry { Field, read_paper, read_thickness }
+import ./report
 
 // Every row has the same number of cells, and none is all blank. `own_widths` has how many each had
 // before it was padded.
@@ -118,6 +119,12 @@ fn Sheet.estimate_heading(self, column: Int) -> Text? {
 // The headings of the columns that are left out as estimates, or though they seem to be about a
 // field that no column fills.
 pub fn Sheet.passed_over(self, has_headings: Bool, contents: [Content]) -> List<Text> {
+  claim every column, heading in @headings(has_headings) {
+    if (contents.get(column) else :skip) == :skip and not heading.is_empty() {
+      result.has(heading) or report.never_read_from(@headings(has_headings)).has(heading)
+    }
+  }
+
   var names = List<Text>()
   headings = @headings(has_headings)
   for column, content in contents {

@@ -271,3 +271,32 @@ test "only a book's thickness and weight are left out for being approximate" {
 }
 
 expect not ["Latest spine", "Test weight", "Estate"].any(says_estimate)
+
+// Headings that are known, that compete for a field, that are nearly known, or that an export has.
+const any_headings = [
+  "Title", "Size", "Width", "Pages", "Est. pages", "Paper stock", "Caliper", "Thickness", "Format",
+  "Order qty", "Print run", "Print run*", "Print\u{a0}run", "Spine/mm", "Planned spine", "Author",
+  "Status", "Books per carton", "Estimated weight g", "",
+]
+
+type AnyHeading = Int where 0 <= it < any_headings.size
+
+test "a headed column is named exactly when what it holds makes no difference" (
+  drawn: List<AnyHeading>,
+) {
+  headings = drawn.map(at => any_headings[at])
+  cells = List.filled(headings.size, "110")
+  sheet = Sheet("Name\t{headings.join("\t")}\nWren\t{cells.join("\t")}")
+  contents = sheet.guess_contents(true)
+  var ignored = List<Text>()
+  for column, heading in headings {
+    var other = copy cells
+    other[column] = "120"
+    changed = Sheet("Name\t{headings.join("\t")}\nWren\t{other.join("\t")}")
+    if heading != "" and changed.lines(true, contents) == sheet.lines(true, contents) {
+      ignored.push(heading)
+    }
+  }
+
+  expect sheet.passed_over(true, contents) == ignored
+}

@@ -7,12 +7,23 @@ import ./wording { kilograms }
 
 pub fn write(outcomes: [Outcome]) -> Text {
   var writer = csv.Writer.for_people(',', [:words])
-  blank = Outcome { title: Title { id: 0 }, book: none, load: none, split: none, planned: none }
-  writer.write_row(cells(blank).map(cell => cell.0))
+  writer.write_row(headings())
   for each in outcomes { writer.write_row(cells(each).map(cell => cell.1)) }
 
   // Excel needs this mark to read the file as UTF-8.
   "\u{feff}{writer.take_text()}"
+}
+
+fn headings() -> List<Text> {
+  blank = Outcome { title: Title { id: 0 }, book: none, load: none, split: none, planned: none }
+  cells(blank).map(cell => cell.0)
+}
+
+// The headings that are never read back, if a list that has these is an export. It needs most of an
+// export's, since a publisher's list may have a "Books per carton" too.
+pub fn never_read_from(listed: [Text]) -> List<Text> {
+  own = headings()
+  if 2 * own.count(heading => listed.has(heading)) > own.size { own[Field.all.size..] } else { [] }
 }
 
 // Each column's heading, and its text for this title.

@@ -63,6 +63,14 @@ test "a report's sharing isn't read back, as a tick or as any other field" {
   expect rebuilt.titles.map(it => it.is_kept_alone) == [true, false, false]
 }
 
+test "in a report that has been edited, just the results go unnamed when they're left out" {
+  edited = write([]).replace("Pattern,Cartons per layer,", "").replace("Layers", "Notes")
+  sheet = Sheet(edited)
+  expect sheet.passed_over(true, sheet.guess_contents(true)) == ["Notes"]
+  expect sheet.passed_over(true, List.filled(sheet.width, :skip))
+    == Field.all.map(field => Text(field.label)) + ["Notes"]
+}
+
 // One title's line of the file, by heading.
 fn exported(entered: Title) -> Map<Text, Text> {
   sheet = Sheet(write([outcome.work_out(entered, stock)]))
