@@ -220,7 +220,9 @@ so measure a copy when one arrives.
   share a name, it takes the one that's most like it in cover, pages, paper and binding, and only
   then goes by their order.
 - A column is only guessed if every word of its heading is known, so "Box qty" and "Weight (oz)" are
-  left out. The dialog names such a column if nothing else fills its field.
+  left out. So is a second column for a field.
+- The dialog names every headed column that it leaves out, apart from the export's own columns that
+  are never read back.
 - A lone "Thickness" column is the paper's if most of its values are like 110 or 0.1, and the book's
   if they're like 25. So a bare 40 is a book in millimeters, unless its heading says "Paper".
 - A paste of more than one column that starts in the Title column opens the paste dialog, even from

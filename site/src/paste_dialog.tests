@@ -108,9 +108,10 @@ test "a column that may be wanted, but isn't known, is named until it's set" {
   tab = open_with([heron])
   tab.paste(css("h1"), "Title,Author,UK print run\nHeron,Ann,900")
   expect tab.texts(css("dialog .notice"))
-    == ["“UK print run” will be left out. To use a column, choose what it holds."]
+    == ["“Author” and “UK print run” will be left out. To use a column, choose what it holds."]
   tab.type("Column 3", "Print run")
-  expect tab.count(css("dialog .notice")) == 0
+  expect tab.texts(css("dialog .notice"))
+    == ["“Author” will be left out. To use a column, choose what it holds."]
   tab.click("Update 1 title")
   expect shown(tab, 1, :run) == "900"
 }

@@ -15,6 +15,7 @@ pub type Sheet {
   pub readonly is_csv: Bool,
   own_widths: List<Size>,
 }
+  claim every row in @rows { row.size == @width }
 
 // A spreadsheet puts tabs between its cells. Any other text is read as CSV.
 pub fn Sheet.new(text: Str) -> Sheet {
@@ -109,15 +110,14 @@ pub fn Sheet.carry_over(self, before: Sheet, contents: [Content]) -> List<Conten
 // The cell that heads a column as an estimate. Headings may go unrecognized, or be under a caption.
 fn Sheet.estimate_heading(self, column: Int) -> Text? {
   for at, row in @rows {
-    cell = try row.get(column)
+    cell = row[column]
     if says_estimate(cell) and (at == 0 or is_worded_as_heading(cell)) { return cell }
   }
 
   none
 }
 
-// The headings of the columns that are left out as estimates, or though they seem to be about a
-// field that no column fills.
+// The headings of the columns that are left out, apart from an export's own results.
 pub fn Sheet.passed_over(self, has_headings: Bool, contents: [Content]) -> List<Text> {
   claim every column, heading in @headings(has_headings) {
     if (contents.get(column) else :skip) == :skip and not heading.is_empty() {
@@ -125,14 +125,17 @@ pub fn Sheet.passed_over(self, has_headings: Bool, contents: [Content]) -> List<
     }
   }
 
-  var names = List<Text>()
   headings = @headings(has_headings)
-  for column, content in contents {
-    if content != :skip { continue }
+  never_read = report.never_read_from(headings)
+  var names = List<Text>()
+  for column in 0..@width {
+    if (contents.get(column) else :skip) != :skip { continue }
     heading = headings.get(column) else ""
-    hinted = content_hinted(heading)
-    if contents.any(it => it.overlaps(hinted)) { continue }
-    names.push(if hinted != :skip { heading } else { @estimate_heading(column) else continue })
+    if heading.is_empty() {
+      if @estimate_heading(column) is some(cell) { names.push(cell) }
+    } else if not never_read.has(heading) {
+      names.push(heading)
+    }
   }
 
   names
