@@ -171,3 +171,36 @@ test "an edited row shows its new status, and stays until the filter is changed"
   filter_by(tab, "Packing changed")
   expect shown(tab, 1, :name) == "Heron"
 }
+
+test "whatever is done to a title's packing, it stays in the grid and the panel until the next search" {
+  set_time_limit(120s)
+
+  // Each is overruled, and packed in Small.
+  chosen = Title { ..heron, choice: Choice { carton_id: 2, per_carton: 24 } }
+  lost = Title { ..chosen, choice: Choice { carton_id: 9 } }
+  (control, title, sought) = each(
+    (css(".cartons button", showing: "Box"), chosen, "small"),
+    (css(".cartons button", showing: "Box"), chosen, "the filter"),
+    (css(".patterns button", showing: "Crosswise"), lost, "overruled"),
+    (css(".patterns button", showing: "Crosswise"), lost, "the filter"),
+    (css(".chosen button"), chosen, "overruled"),
+    (css(".chosen button"), lost, "the filter"),
+  )
+  tab = open_with([title, Title { ..title, name: "Wren" }])
+  if sought == "the filter" {
+    filter_by(tab, "Choice overruled")
+  } else {
+    tab.type("Find a title", sought)
+    wait(1s)
+  }
+
+  tab.click(control)
+  expect driver.names(tab) == ["Heron", "Wren"] and tab.texts(css("h2")) == ["Heron"]
+  driver.pack_in(tab, 1, "10")
+  expect saved_plan(tab).titles[1] == Title { ..title, id: 2, name: "Wren" }
+
+  // Both names have an "e", so only the end of the hold can take Heron away.
+  tab.type("Find a title", "{if sought == "the filter" { "" } else { sought }} e")
+  wait(1s)
+  expect driver.names(tab) == ["Wren"]
+}
