@@ -23,7 +23,8 @@ It's written in Stet, whose pages are experimental. This one has only been tried
   to go back. If the packing changes, the row is flagged, and the panel below says how.
 - **"Measure again"** marks a title whose book has changed since it was measured. Type the new
   measurement, or click **Still right** in the panel.
-- **Click another carton or pattern** under the drawings to use it for that title.
+- **Click another carton or pattern** under the drawings to use it for that title. That keeps its
+  row in view too, and so does **Use the best packing**.
 - **Pack in cartons of**, under the carton's drawing, sets that title's books per carton.
 - **Cartons and pallet** has the warehouse's sizes and limits. Replace the samples with your own.
 - **Titles on a pallet**, in that dialog, lets titles share their part pallets. Tick **Keep alone**

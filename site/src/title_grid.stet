@@ -68,31 +68,29 @@ fn hold(row: Row) {
   if @table.shown_query.is_filtered() { _ = @held.get_or_insert(row.id, row) }
 }
 
-// A tick or a choice can take a title off the pallet that was searched for. Its row is then held
-// too, or the panel would move on, and the next click would change another title.
-fn hold_on_pallet(id: Int) {
-  row = @all_rows.first_where(it => it.id == id) else return
-  if @sought_pallets.has(row.shared_pallet) { hold(row) }
+fn hold_title(id: Int) {
+  if @all_rows.first_where(it => it.id == id) is some(row) { hold(row) }
 }
 
+// The panel's changes hold their row too, or the panel could move on, and the next click would
+// change another title.
 pub fn keep_alone(id: Int, is_kept_alone: Bool) {
-  hold_on_pallet(id)
+  hold_title(id)
   desk.keep_alone(id, is_kept_alone)
 }
 
 pub fn choose(id: Int, carton_id: Int, pattern: Pattern?) {
-  hold_on_pallet(id)
+  hold_title(id)
   desk.choose(id, carton_id, pattern)
 }
 
 pub fn drop_choice(id: Int) {
-  hold_on_pallet(id)
+  hold_title(id)
   desk.drop_choice(id)
 }
 
-// A number is typed, so its row is held as any edited row is.
 pub fn pack_in(id: Int, carton_in_use: Int, per_carton: PerCarton?) {
-  if @all_rows.first_where(it => it.id == id) is some(row) { hold(row) }
+  hold_title(id)
   desk.pack_in(id, carton_in_use, per_carton)
 }
 
