@@ -1,7 +1,8 @@
 // The owner's cases for which title a click or an entry goes to, on a first visit's samples.
 import test_tabs { BrowserTab, css, open_tab, wait }
 import ./driver {
-  cell, enter, filter_by, names, number_box, results, row_of, saved_plan, total_spaces,
+  cell, click_by_hand, enter, filter_by, number_box, results, row_of, saved_plan, total_spaces,
+  type_text,
 }
 
 with test_tabs
@@ -39,4 +40,34 @@ test "a double click on a carton repacks one title, though the search was for it
   expect chosen_by_hand(tab) == ["Winter Kitchen"] and total_spaces(tab) == "48"
   expect results_of(tab, "Winter Kitchen") == "Folio | 10 | 72 | 12 | Estimated"
   expect results_of(tab, "Otto Counts the Stars") == "Wide | 53 | 60 | 5 | Estimated"
+}
+
+fn run_of(tab: BrowserTab, name: Str) -> Text { cell(row_of(tab, name), :run) }
+
+test "a click that ends a number in a sorted grid picks the title that was pressed" {
+  tab = open_tab("/")
+  tab.click("Books per carton")
+  pick(tab, "Night Ferry")
+  tab.type(number_box, "12")
+  click_by_hand(tab, run_of(tab, "The Salt Road"))
+  type_text(tab, "15000")
+  tab.press("enter")
+  expect saved_plan(tab).titles[..2].map(it => it.run else 0) == [15_000, 4500]
+  expect results_of(tab, "Night Ferry") == "Royal | 12 | 70 | 30 | Estimated"
+  expect results_of(tab, "The Salt Road") == "Small | 20 | 90 | 9 | Estimated"
+  expect total_spaces(tab) == "67"
+}
+
+test "a click that ends a cell's typing in a sorted grid picks the title that was pressed" {
+  tab = open_tab("/")
+  tab.click("Floor spaces")
+  tab.click(run_of(tab, "Letters from the Delta"))
+  type_text(tab, "25000")
+  click_by_hand(tab, run_of(tab, "Otto Counts the Stars"))
+  type_text(tab, "16000")
+  tab.press("enter")
+  expect saved_plan(tab).titles[4..].map(it => it.run else 0) == [16_000, 25_000, 1800]
+  expect results_of(tab, "Letters from the Delta") == "Wide | 36 | 60 | 12 | Measured"
+  expect results_of(tab, "Otto Counts the Stars") == "Wide | 53 | 60 | 6 | Estimated"
+  expect total_spaces(tab) == "57"
 }

@@ -1,6 +1,6 @@
 // What the page tests share: a plan with round numbers, and the steps that a person takes.
 import json
-import test_tabs { BrowserTab, css, open_blank_tab }
+import test_tabs { BrowserTab, css, open_blank_tab, wait }
 import ./fixtures { heron, stock }
 import ./plan { Plan }
 import ./sample
@@ -79,6 +79,22 @@ pub fn enter(tab: BrowserTab, row: Int, heading: Heading, text: Str) {
   tab.double_click(cell(row, heading))
   tab.type(css(".titles td :is(input, select), .titles th input"), text)
   tab.press("enter")
+}
+
+// Types into the current cell, a key at a time.
+pub fn type_text(tab: BrowserTab, text: Str) {
+  for letter in text.chars { tab.press("{letter}") }
+}
+
+// A click as a hand makes it, which lasts a while and slips by a pixel. The page may be redrawn under
+// it.
+pub fn click_by_hand(tab: BrowserTab, target: Str) {
+  (aim, page) = (tab.bounding_box(target), tab.bounding_box(css(".app")))
+  tab.point_at(target, 20.0, 10.0)
+  tab.pointer_down()
+  wait(100ms)
+  tab.point_at(css(".app"), aim.x - page.x + 21.0, aim.y - page.y + 10.0)
+  tab.pointer_up()
 }
 
 pub const number_box = "Pack in cartons of"
