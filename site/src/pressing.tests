@@ -1,0 +1,81 @@
+// A press that ends some typing saves it, which can move the rows while the button is down.
+import test_tabs { BrowserTab, css, wait }
+import ./driver {
+  cell, click_by_hand, names, number_box, open_sharing, open_with, row_of, saved_plan, type_text,
+}
+import ./fixtures { five_titles, heron }
+import ./proposal
+import ./title { Title }
+
+with test_tabs
+
+// They need 1, 2 and 3 floor spaces.
+const birds: List<Title> = [
+  Title { ..heron, id: 1, name: "Auk", run: 1000 },
+  Title { ..heron, id: 2, name: "Kite", run: 2000 },
+  Title { ..heron, id: 3, name: "Tern", run: 4000 },
+]
+
+fn selected_cells(tab: BrowserTab) -> Int { tab.count(css(".titles td[aria-selected=true]")) }
+
+test "the typing is kept, and the next entry goes to the title that was pressed, wherever it moves" {
+  set_time_limit(120s)
+  (is_in_box, is_double, pressed) = (each(false, true), each(false, true), each(0..3))
+  tab = open_with(birds)
+  tab.click("Floor spaces")
+  tab.click(cell(1, :run))
+
+  // Either one takes Auk from the top to the bottom, so every row moves.
+  if is_in_box { tab.type(number_box, "2") } else { type_text(tab, "9000") }
+  if is_double {
+    tab.double_click(cell(pressed + 1, :pages))
+    tab.press("ctrl+a")
+  } else {
+    click_by_hand(tab, cell(pressed + 1, :pages))
+  }
+
+  expect names(tab) == ["Kite", "Tern", "Auk"] and selected_cells(tab) == 1
+  expect tab.count(css(".titles input")) == if is_double { 1 } else { 0 }
+  type_text(tab, "380")
+  tab.press("enter")
+  var expected = birds
+  if is_in_box {
+    expected[0].choice = proposal.Choice { carton_id: 2, per_carton: 2 }
+  } else {
+    expected[0].run = 9000
+  }
+
+  expected[pressed].pages = 380
+  expect saved_plan(tab).titles == expected
+}
+
+test "the pressed title is picked when the typing takes it off the pallet that was searched for" {
+  tab = open_sharing(five_titles)
+  tab.type("Find a title", "S1")
+  wait(1s)
+
+  // This leaves Ash 85 spare cartons, so Cedar's 36 no longer fit beside them.
+  tab.click(cell(row_of(tab, "Ash"), :run))
+  type_text(tab, "3500")
+  click_by_hand(tab, cell(row_of(tab, "Cedar"), :run))
+  expect tab.texts(css("h2")) == ["Cedar"] and saved_plan(tab).titles[0].run == 3500
+}
+
+test "the pressed title is picked when the typing adds a total that pushes the grid down" {
+  tab = open_with(birds)
+  tab.resize(740, 800)
+  tab.click(cell(1, :thickness))
+  type_text(tab, "300")
+  top = tab.bounding_box(css(".titles")).y
+  click_by_hand(tab, cell(3, :thickness))
+  expect tab.bounding_box(css(".titles")).y > top + 10.0
+  expect tab.texts(css("h2")) == ["Tern"] and selected_cells(tab) == 1
+}
+
+test "a press that ends some typing still starts a drag, if its row stays where it is" {
+  tab = open_with(birds)
+  tab.click(cell(1, :run))
+  type_text(tab, "9000")
+  tab.drag(cell(2, :width), cell(3, :height))
+  expect selected_cells(tab) == 4 and saved_plan(tab).titles[0].run == 9000
+}
