@@ -18,7 +18,8 @@ It's written in Stet, whose pages are experimental. This one has only been tried
   title that's already listed is updated, and keeps whatever the list leaves blank. The first
   visit's titles are samples, which that dialog can remove. Check the columns that it has guessed.
 - **Type in the grid** as in a spreadsheet. `12,000`, `6 in` and `0.1 mm` are understood. A row
-  that you edit stays in view until you change the search or the filter.
+  that you edit stays in view until you change the search or the filter. A click on another cell
+  keeps what you were typing, and picks the title that you pressed on, wherever its row then moves.
 - **A value marked ≈ is an estimate.** Type a measured thickness or weight over it, and delete that
   to go back. If the packing changes, the row is flagged, and the panel below says how.
 - **"Measure again"** marks a title whose book has changed since it was measured. Type the new

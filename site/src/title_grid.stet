@@ -140,10 +140,41 @@ fn offer_list(event: ClipboardEvent) {
   }
 }
 
-// A press on another row takes "Pack in cartons of" away, and a field that's removed never reports
-// what was typed in it.
-fn leave_number_box() {
-  if document.query_selector(".per-carton input") is some(box) { box.blur() }
+// The row under the latest press, and the pointer's y, if that press ended some typing. Saving the
+// typing can move the row, and leave the pointer on a title that it wasn't aimed at.
+var pressed_row: (Element, F64)? = none
+
+fn has_pressed_row_moved() -> Bool {
+  (row, y) = @pressed_row else return false
+  now = row.get_bounding_client_rect()
+  not now.top <= y < now.bottom
+}
+
+fn begin_press(event: MouseEvent) {
+  // The rest of a double click is for the cell that its first press picked.
+  if event.detail > 1 and has_pressed_row_moved() {
+    event.prevent_default()
+    return event.stop_propagation()
+  }
+
+  @pressed_row = none
+  box = document.query_selector(".per-carton input:focus")?.as<HTMLElement>()
+  if box is none and @cursor.editing is none { return }
+  if event.target?.as<Element>()?.closest("tr") is some(row) {
+    @pressed_row = (row, event.client_y)
+
+    // The typing may also regroup the pallets, and take this title off the one that's sought.
+    if not @sought_pallets.is_empty() and id_in(row) is some(id) { hold_title(id) }
+  }
+
+  // A press on another row takes "Pack in cartons of" away, and a field that's removed never
+  // reports what was typed in it.
+  if box is some(left) { left.blur() }
+}
+
+// The headings' row has the index 1.
+fn id_in(row: Element) -> Int? {
+  id_on_line(try Size.of((try row.get_attribute("aria-rowindex")?.to_int()) - 2))
 }
 
 fn id_at(line: data_table.Line) -> Int? { @table.row_at(try line.position())?.record.id }
@@ -159,14 +190,15 @@ fn entries_in(change: grid.Edit<Row>) -> List<Entry> {
 }
 
 pub view TitleGrid() {
-  // A paste and a press are captured on their way down, since the grid acts as soon as it hears
-  // one.
+  // These events are captured on their way down, since the grid acts as soon as it hears one. It
+  // would take a row that moves under a held pointer for the end of a drag.
   <section
     class="sheet"
     aria-label="Title grid"
     on.mount={
       element.on_paste(paste => offer_list(paste), capture: true)
-      element.on_mousedown(_ => leave_number_box(), capture: true)
+      element.on_mousedown(press => begin_press(press), capture: true)
+      element.on_pointerover(_ => if has_pressed_row_moved() { @cursor.end_drag() }, capture: true)
     }
     on.paste={event.stop_propagation()}
   >
