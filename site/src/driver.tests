@@ -89,10 +89,11 @@ pub fn type_text(tab: BrowserTab, text: Str) {
 // A click as a hand makes it, which lasts a while and slips by a pixel. The page may be redrawn under
 // it.
 pub fn click_by_hand(tab: BrowserTab, target: Str) {
-  (aim, page) = (tab.bounding_box(target), tab.bounding_box(css(".app")))
+  aim = tab.bounding_box(target)
   tab.point_at(target, 20.0, 10.0)
   tab.pointer_down()
   wait(100ms)
+  page = tab.bounding_box(css(".app"))
   tab.point_at(css(".app"), aim.x - page.x + 21.0, aim.y - page.y + 10.0)
   tab.pointer_up()
 }

@@ -79,3 +79,25 @@ test "a press that ends some typing still starts a drag, if its row stays where 
   tab.drag(cell(2, :width), cell(3, :height))
   expect selected_cells(tab) == 4 and saved_plan(tab).titles[0].run == 9000
 }
+
+test "the pressed title is picked when its shorter panel scrolls a small page back" {
+  tab = open_with(birds + [Title { ..heron, name: "Wren", pages: none }])
+  tab.resize(700, 800)
+  tab.scroll_by(css("h1"), 0.0, 64.0)
+  wait(1s)
+  top = tab.bounding_box(css(".titles")).y
+  click_by_hand(tab, cell(4, :pages))
+  expect tab.bounding_box(css(".titles")).y > top + 32.0
+  expect tab.texts(css("h2")) == ["Wren"] and selected_cells(tab) == 1
+}
+
+test "a drag goes on while the wheel scrolls its first row away" {
+  tab = open_with(List.filled(30, heron))
+  tab.point_at(cell(2, :pages), 20.0, 10.0)
+  tab.pointer_down()
+  tab.scroll_by(cell(2, :pages), 0.0, 96.0)
+  wait(1s)
+  tab.point_at(cell(7, :pages), 20.0, 10.0)
+  tab.pointer_up()
+  expect tab.is_visible("Remove 6 titles")
+}
