@@ -1,4 +1,4 @@
-// A press that ends some typing saves it, which can move the rows while the button is down.
+// A press saves any typing and redraws the panel, which can move the rows while the button is down.
 import test_tabs { BrowserTab, css, wait }
 import ./driver {
   cell, click_by_hand, names, number_box, open_sharing, open_with, row_of, saved_plan, type_text,

@@ -140,9 +140,9 @@ fn offer_list(event: ClipboardEvent) {
   }
 }
 
-// The row under the latest press, and the pointer's y, if that press ended some typing. Saving the
-// typing can move the row, and leave the pointer on a title that it wasn't aimed at.
-var pressed_row: (Element, F64)? = none
+// The row under the latest press, and the pointer's y. A press saves any typing and redraws the
+// panel, and either can move the row, and leave the pointer on a title that it wasn't aimed at.
+var pressed_row: (HTMLTableRowElement, F64)? = none
 
 fn has_pressed_row_moved() -> Bool {
   (row, y) = @pressed_row else return false
@@ -157,19 +157,25 @@ fn begin_press(event: MouseEvent) {
     return event.stop_propagation()
   }
 
-  @pressed_row = none
+  row = event.target?.as<Element>()?.closest("tr")
+  @pressed_row = row.map(it => (it, event.client_y))
   box = document.query_selector(".per-carton input:focus")?.as<HTMLElement>()
-  if box is none and @cursor.editing is none { return }
-  if event.target?.as<Element>()?.closest("tr") is some(row) {
-    @pressed_row = (row, event.client_y)
 
-    // The typing may also regroup the pallets, and take this title off the one that's sought.
-    if not @sought_pallets.is_empty() and id_in(row) is some(id) { hold_title(id) }
+  // The typing may regroup the pallets, and take the pressed title off the one that's sought.
+  is_typing = box is not none or @cursor.editing is not none
+  if is_typing and not @sought_pallets.is_empty() and row is some(it) and id_in(it) is some(id) {
+    hold_title(id)
   }
 
   // A press on another row takes "Pack in cartons of" away, and a field that's removed never
   // reports what was typed in it.
   if box is some(left) { left.blur() }
+}
+
+// The grid drags to any cell that comes under a held pointer, even if it's the cell that has moved.
+// Once the pointer has set off by itself, the rows may scroll.
+fn check_drag() {
+  if has_pressed_row_moved() { @cursor.end_drag() } else { @pressed_row = none }
 }
 
 // The headings' row has the index 1.
@@ -190,15 +196,15 @@ fn entries_in(change: grid.Edit<Row>) -> List<Entry> {
 }
 
 pub view TitleGrid() {
-  // These events are captured on their way down, since the grid acts as soon as it hears one. It
-  // would take a row that moves under a held pointer for the end of a drag.
+  // These events are captured on their way down, since the grid acts as soon as it hears one.
   <section
     class="sheet"
     aria-label="Title grid"
     on.mount={
       element.on_paste(paste => offer_list(paste), capture: true)
       element.on_mousedown(press => begin_press(press), capture: true)
-      element.on_pointerover(_ => if has_pressed_row_moved() { @cursor.end_drag() }, capture: true)
+      element.on_pointerover(_ => check_drag(), capture: true)
+      element.on_wheel(_ => @pressed_row = none, passive: true)
     }
     on.paste={event.stop_propagation()}
   >
