@@ -1,5 +1,5 @@
 // A press saves any typing and redraws the panel, which can move the rows while the button is down.
-import test_tabs { BrowserTab, css, wait }
+import test_tabs { BrowserTab, css, open_blank_tab, wait }
 import ./driver {
   cell, click_by_hand, names, number_box, open_sharing, open_with, row_of, saved_plan, type_text,
 }
@@ -100,4 +100,33 @@ test "a drag goes on while the wheel scrolls its first row away" {
   tab.point_at(cell(7, :pages), 20.0, 10.0)
   tab.pointer_up()
   expect tab.is_visible("Remove 6 titles")
+}
+
+fn open_touched() -> BrowserTab {
+  tab = open_blank_tab()
+  tab.add_touch_screen()
+  driver.visit_with(tab, fixtures.stock, birds)
+  tab
+}
+
+test "a tap on another row keeps the typing too, after a tap has picked the first" {
+  set_time_limit(120s)
+  is_in_box = each(false, true)
+  tab = open_touched()
+  tab.tap(css("th button", showing: "Floor spaces"))
+  tab.tap(cell(1, :run))
+  if is_in_box { tab.tap(number_box) }
+  type_text(tab, if is_in_box { "2" } else { "9000" })
+  tab.tap(cell(2, :pages))
+  expect names(tab) == ["Kite", "Tern", "Auk"]
+  expect tab.texts(css("h2")) == ["Kite"] and selected_cells(tab) == 1
+}
+
+test "a tap on another carton keeps what was typed for the first" {
+  tab = open_touched()
+  tab.tap("Cartons and pallet")
+  tab.tap(css(".stocked td", text: "390"))
+  type_text(tab, "380")
+  tab.tap(css(".stocked td", text: "260"))
+  expect saved_plan(tab).warehouse.cartons[0].length == 380
 }
