@@ -207,6 +207,8 @@ pub view TitleGrid() {
       element.on_wheel(_ => @pressed_row = none, passive: true)
     }
     on.paste={event.stop_propagation()}
+    // A tap starts its drag after the finger has lifted, so the grid would never end it.
+    on.mouseup={@cursor.end_drag()}
   >
     <grid.Grid
       table={@table}

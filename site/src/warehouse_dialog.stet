@@ -91,6 +91,8 @@ view Cartons() {
       label="Cartons"
       empty="No cartons are stocked, so nothing can be packed."
       class="stocked"
+      // A tap starts its drag after the finger has lifted, so the grid would never end it.
+      on.mouseup={@cursor.end_drag()}
     />
   </section>
 }
