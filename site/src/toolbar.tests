@@ -170,3 +170,12 @@ test "the filter finds marked titles of every status, and a double click accepts
   tab.double_click("Still right")
   expect names(tab) == ["Kite", "Tern", "Wren"] and totals(tab).has("Measure again 3")
 }
+
+test "a double click removes only the titles that were picked" {
+  tab = open_with([heron, otter, Title { ..heron, name: "Auk" }, Title { ..heron, name: "Wren" }])
+  (label, left) = each(("Remove title", "Otter Auk Wren"), ("Remove 2 titles", "Auk Wren"))
+  tab.click(cell(1, :pages))
+  if label != "Remove title" { tab.press("shift+down") }
+  tab.double_click(label)
+  expect names(tab).join(" ") == left
+}

@@ -220,3 +220,12 @@ test "the titles on a pallet are saved, and follow Undo and Redo" {
   tab.click("Cartons and pallet")
   expect tab.value("Titles on a pallet") == "8"
 }
+
+test "a double click removes only the carton that was picked" {
+  // The dialog keeps its height with this many, so the button stays under the pointer.
+  cartons = List.filled_by(12, i => Carton { ..fixtures.box, id: i + 1, name: "Box {i + 1}" })
+  tab = driver.open_in(Warehouse { cartons, pallet: fixtures.pallet }, [])
+  tab.click("Cartons and pallet")
+  tab.double_click("Remove Box 1")
+  expect saved_plan(tab).warehouse.cartons == cartons[1..]
+}
