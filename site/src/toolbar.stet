@@ -30,7 +30,12 @@ pub view Toolbar() {
     <button class="ghost" on.click={title_grid.add_title()}>
       <Icon name={icons.plus}/><span class="words">"Add a title"</span>
     </button>
-    <button class="ghost" disabled={selected == 0} on.click={remove_selected()}>
+    // The second half of a double click would remove the next title.
+    <button
+      class="ghost"
+      disabled={selected == 0}
+      on.click={if event.click_count <= 1 { remove_selected() }}
+    >
       <Icon name={icons.trash_2}/>
       <span class="words">
         if selected > 1 { "Remove {selected.with_commas()} titles" } else { "Remove title" }

@@ -73,10 +73,11 @@ view Cartons() {
       <button class="ghost small end" on.click={add()}>
         <Icon name={icons.plus}/>"Add a carton"
       </button>
+      // The second half of a double click would remove the next carton.
       <button
         class="ghost small"
         disabled={@current is none}
-        on.click={desk.remove_carton(@current?.id else return)}
+        on.click={if event.click_count <= 1 { desk.remove_carton(@current?.id else return) }}
       >
         <Icon name={icons.trash_2}/>
         "Remove {@current?.name else "carton"}"
