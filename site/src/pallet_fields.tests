@@ -1,5 +1,6 @@
 import test_tabs { BrowserTab, css, open_tab }
 import ./driver { saved_plan, total_spaces, type_text }
+import ./sample
 
 with test_tabs
 
@@ -26,4 +27,50 @@ test "Ctrl+Z in a pallet's field takes its entry back in the plan too" {
   tab.press("escape")
   tab.reload()
   expect total_spaces(tab) == "46" and tab.is_visible("1,230 of 1,400 mm")
+}
+
+// Every field shows the number that the saved plan has.
+fn agree(tab: BrowserTab) -> Bool {
+  saved = saved_plan(tab).warehouse.pallet
+  Setting.all.all(setting => tab.value(setting.label) == "{setting.number_in(saved)}")
+}
+
+test "each field and the plan go back and forth together, however the dialog is left" {
+  set_time_limit(120s)
+  (ending, leaving) = each(("enter", "escape"), ("enter", "Done"), ("tab", "escape"))
+  tab = open_dialog()
+  var pallets = [sample.first_plan().warehouse.pallet].list()
+  for at, text in ["1,100", "900", "120", "18", "1800", "750", "3"] {
+    type_over(tab, Setting.all[at].label, text)
+    tab.press(ending)
+    pallets.push(saved_plan(tab).warehouse.pallet)
+  }
+
+  for earlier in reverse pallets[..pallets.size - 1] {
+    tab.press_in(height_limit, "ctrl+z")
+    expect saved_plan(tab).warehouse.pallet == earlier and agree(tab)
+  }
+
+  tab.press("ctrl+y")
+  tab.press("ctrl+shift+z")
+  tab.press("ctrl+z")
+  if leaving == "Done" { tab.click("Done") } else { tab.press(leaving) }
+  expect saved_plan(tab).warehouse.pallet == Pallet { ..pallets[0], length: 1100 }
+}
+
+test "the browser's own Undo never leaves a field with a limit that the plan hasn't" {
+  set_time_limit(120s)
+  tab = open_dialog()
+  type_over(tab, height_limit, "1800")
+  tab.press("enter")
+  match each("more typing", "another field", "a carton") {
+    "more typing" => tab.press("backspace")
+    "another field" => type_over(tab, "Weight limit (kg)", "9")
+    else => tab.double_click(css(".stocked td", text: "390"))
+  }
+
+  tab.press("ctrl+z")
+  expect agree(tab) and saved_plan(tab).warehouse.pallet.max_height == 1800
+  tab.press("ctrl+z")
+  expect agree(tab)
 }
