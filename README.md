@@ -28,6 +28,7 @@ It's written in Stet, whose pages are experimental. This one has only been tried
   row in view too, and so does **Use the best packing**.
 - **Pack in cartons of**, under the carton's drawing, sets that title's books per carton.
 - **Cartons and pallet** has the warehouse's sizes and limits. Replace the samples with your own.
+  In a pallet's field, Ctrl+Z drops any unfinished typing, or else is the plan's Undo.
 - **Titles on a pallet**, in that dialog, lets titles share their part pallets. Tick **Keep alone**
   in a title's panel to leave it out.
 - **Export** downloads the plan as CSV. Undo takes back the last 100 changes, until the page is

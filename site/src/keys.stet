@@ -19,3 +19,9 @@ pub fn press(event: KeyEvent) {
     :redo => desk.redo()
   }
 }
+
+// For a field that keeps the focus after Enter. Once its text is saved, Undo is the plan's and not
+// its own.
+pub fn press_in_field(event: KeyEvent, is_saved: Bool) {
+  if is_saved { press(KeyEvent { ..event, in_text_field: false }) }
+}

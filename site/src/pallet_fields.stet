@@ -1,7 +1,9 @@
 // The fields for the pallet's size and limits.
+import browser
 import widgets/toasts
 import ./amounts
 import ./desk
+import ./keys
 import ./warehouse { Deck, HeightLimit, Pallet, PalletKg, PalletSide, TitleLimit, WeightLimit }
 
 table Standard | label: Str | length: PalletSide | width: PalletSide {
@@ -62,6 +64,16 @@ fn enter(setting: Setting, text: Str) {
   )
 }
 
+// The browser's own history goes back past what's been entered, even from another field, and the
+// plan wouldn't hear of that. So here it only drops unfinished typing.
+fn stop_at_saved(event: TextEvent, saved: Str) {
+  if event.input_type is not "historyUndo" | "historyRedo" { return }
+  event.prevent_default()
+  if browser.event_of(event.handle)?.target?.as<HTMLInputElement>() is some(field) {
+    field.value = saved
+  }
+}
+
 pub view PalletFields() {
   <section>
     <header>
@@ -87,12 +99,16 @@ pub view PalletFields() {
     </p>
     <div class="pallet-fields">
       for setting in Setting.all {
+        saved = "{setting.number_in(@pallet)}"
+
         <label>
           {setting.label}
           <input
             inputmode="numeric"
-            value="{setting.number_in(@pallet)}"
+            value={saved}
             on.change={enter(setting, value)}
+            on.keydown={keys.press_in_field(event, value == saved)}
+            on.beforeinput={stop_at_saved(event, saved)}
           />
         </label>
       }

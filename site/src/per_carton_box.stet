@@ -26,15 +26,13 @@ pub view PerCartonBox(title: Title, carton_in_use: Int) {
     )
   }
 
-  // The box keeps the focus after Enter. Once its text is saved, Undo is the plan's and not its
-  // own.
   <label class="per-carton">
     "Pack in cartons of"
     <input
       inputmode="numeric"
       value={saved}
       on.change={enter(value)}
-      on.keydown={if value == saved { keys.press(KeyEvent { ..event, in_text_field: false }) }}
+      on.keydown={keys.press_in_field(event, value == saved)}
     />
   </label>
 }
