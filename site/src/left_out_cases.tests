@@ -67,6 +67,10 @@ test "a correction that heads a column as an estimate leaves it out, until it's 
   tab.type("Column 2", "Thickness mm")
   change_list(tab, "Title,Spine (approx),Reprint\nA Field Guide to Weather,22.7,4500")
   expect tab.value("Column 2") == "Thickness mm"
+
+  // The choice was of that estimate, and not of another in its place.
+  change_list(tab, "Title,Approx weight,Reprint\nA Field Guide to Weather,600,4500")
+  expect left_out(tab) == "“Approx weight”"
 }
 
 test "every column that's left out is named, until it's chosen" {
