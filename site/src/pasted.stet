@@ -95,14 +95,14 @@ pub fn Sheet.guess_contents(self, has_headings: Bool) -> List<Content> {
   contents
 }
 
-// The columns as they were set before a correction. One that's now headed as an estimate hasn't
-// been chosen as that.
+// The columns as they were set before a correction. One that has a new heading as an estimate
+// hasn't been chosen under it.
 pub fn Sheet.carry_over(self, before: Sheet, contents: [Content]) -> List<Content> {
   List.filled_by(@width, column => {
     content = contents.get(column) else :skip
     is_new_estimate = content.is_measurement()
-      and @estimate_heading(column) is not none
-      and before.estimate_heading(column) is none
+      and @estimate_heading(column) is some(heading)
+      and before.estimate_heading(column) != heading
     if is_new_estimate { :skip } else { content }
   })
 }
@@ -110,7 +110,7 @@ pub fn Sheet.carry_over(self, before: Sheet, contents: [Content]) -> List<Conten
 // The cell that heads a column as an estimate. Headings may go unrecognized, or be under a caption.
 fn Sheet.estimate_heading(self, column: Int) -> Text? {
   for at, row in @rows {
-    cell = row[column]
+    cell = try row.get(column)
     if says_estimate(cell) and (at == 0 or is_worded_as_heading(cell)) { return cell }
   }
 
