@@ -238,7 +238,10 @@ test "a thickness or a weight that's headed as an estimate is a heading, and is 
     ("weight", "300", "weight"),
     ("Measured weight (g)", "300", "weight"),
   )
-  for heading in ["{word} {name}", "{name} ({word})", "{name} - {word}", "2027 {word} {name}"] {
+  for heading in [
+    "{word} {name}", "{name} ({word})", "{name} - {word}", "2027 {word} {name}", "{name}/{word}",
+    "{word}\u{a0}{name}", "{word} depth",
+  ] {
     list = "Title,{heading}\nWren,{text}"
     sheet = Sheet(list)
     expect guessed(list) == ["title=Wren"] and has_several_columns(list)
