@@ -61,7 +61,7 @@ pub fn Sheet.seems_to_have_headings(self) -> Bool {
 
   // A heading may start with a digit, as "1st print run" does.
   first.all(cell => amounts.cut(cell).0.is_empty() or is_worded_as_heading(cell))
-    and first.count(cell => content_hinted(cell) != :skip) >= 2
+    and first.count(cell => content_hinted(cell) != :skip or says_estimate(cell)) >= 2
 }
 
 // "320 pages" mentions a field too, but it's a value.
