@@ -86,8 +86,8 @@ pub fn type_text(tab: BrowserTab, text: Str) {
   for letter in text.chars { tab.press("{letter}") }
 }
 
-// A click as a hand makes it, which lasts a while and slips by a pixel. The page may be redrawn under
-// it.
+// A click as a hand makes it, which lasts a while and slips by a pixel. The page may be redrawn
+// under it.
 pub fn click_by_hand(tab: BrowserTab, target: Str) {
   aim = tab.bounding_box(target)
   tab.point_at(target, 20.0, 10.0)
@@ -130,7 +130,8 @@ pub fn row_of(tab: BrowserTab, name: Str) -> Int {
 
 pub const list_box = "Rows from a spreadsheet, or CSV"
 
-// Replaces the paste dialog's list in one edit, where `type` would start again from the first letter.
+// Replaces the paste dialog's list in one edit, where `type` would start again from the first
+// letter.
 pub fn change_list(tab: BrowserTab, list: Str) {
   tab.press_in(list_box, "ctrl+a")
   tab.paste(list_box, list)

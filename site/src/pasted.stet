@@ -72,7 +72,7 @@ fn is_worded_as_heading(cell: Str) -> Bool {
 pub fn Sheet.guess_contents(self, has_headings: Bool) -> List<Content> {
   // No guess makes an estimate a measurement, even if the first row isn't taken for headings.
   claim every column, content in result {
-    if content.is_measurement() and @headings(true).get(column) is some(heading) {
+    if content.is_measurement() and @rows.first()?.get(column) is some(heading) {
       not says_estimate(heading)
     }
   }
@@ -87,6 +87,10 @@ pub fn Sheet.guess_contents(self, has_headings: Bool) -> List<Content> {
 
   var contents = List<Content>()
   for column, guess in guesses {
+    invariant contents.size == column and every at, content in contents {
+      if content.is_measurement() { @estimate_heading(at) is none }
+    }
+
     is_estimate = guess.is_measurement() and @estimate_heading(column) is not none
     is_repeat = contents.any(earlier => earlier.overlaps(guess))
     contents.push(if is_estimate or is_repeat { :skip } else { guess })
@@ -109,6 +113,8 @@ pub fn Sheet.carry_over(self, before: Sheet, contents: [Content]) -> List<Conten
 
 // The cell that heads a column as an estimate. Headings may go unrecognized, or be under a caption.
 fn Sheet.estimate_heading(self, column: Int) -> Text? {
+  claim if @rows.first()?.get(column) is some(top) and says_estimate(top) { result is not none }
+
   for at, row in @rows {
     cell = try row.get(column)
     if says_estimate(cell) and (at == 0 or is_worded_as_heading(cell)) { return cell }
