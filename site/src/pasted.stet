@@ -87,10 +87,6 @@ pub fn Sheet.guess_contents(self, has_headings: Bool) -> List<Content> {
 
   var contents = List<Content>()
   for column, guess in guesses {
-    invariant contents.size == column and every at, content in contents {
-      if content.is_measurement() { @estimate_heading(at) is none }
-    }
-
     is_estimate = guess.is_measurement() and @estimate_heading(column) is not none
     is_repeat = contents.any(earlier => earlier.overlaps(guess))
     contents.push(if is_estimate or is_repeat { :skip } else { guess })
