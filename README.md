@@ -34,6 +34,14 @@ It's written in Stet, whose pages are experimental. This one has only been tried
 - **Export** downloads the plan as CSV. Undo takes back the last 100 changes, until the page is
   reloaded or another tab changes the plan.
 
+Three rules always hold:
+
+- A click or an entry changes only the title that you aimed it at. So a double click on **Remove
+  title** or **Still right** counts as one click.
+- A column with "approx", "planned", "estimated", "estimate" or "est" in its heading never replaces
+  a measurement, unless you choose it.
+- A limit that you've entered or undone is the one that the plan uses, however you leave the dialog.
+
 ## Measure again
 
 A title is marked "Measure again" exactly when one of its measurements is old. A measurement is
@@ -66,15 +74,11 @@ there was one, and then cartons are filled as far as they can be.
   Undo and Redo. The export has the books that are packed, and that column isn't read back.
 - Emptying the box leaves the carton and any pattern chosen. "Use the best packing" drops them all,
   and so does removing the chosen carton from stock.
-- A number never overfills a carton. If the chosen one hasn't the room or would be too heavy, it
-  takes as many as it can, the choice is overruled, and the panel says so. The number stays in the
-  box, and is followed again once it fits.
+- A number that's too large keeps its carton, and fills it as far as its room and weight limit
+  allow. The choice is overruled, and the panel says so, and lists the cartons that would take the
+  number. The number stays in the box, and is followed again once it fits.
 - If the chosen carton can't be used at all, the best one that takes the number stands in for it, or
   else the best of all.
-
-**Open question:** the ticket doesn't say what to do with a number that's too large for its carton.
-The page keeps the carton, as it does when a pattern stops working, and doesn't look for a larger
-one. The panel's list shows which cartons would take the number.
 
 ## Shared pallets
 
@@ -107,8 +111,8 @@ The rules in these tables are proved, for every title, carton and pallet that th
 names its files in site/src.
 
 The proofs cover the figures and positions that are worked out, and what each kind of change does to
-the plan. They don't cover the screen, the reading of text, or which title a click or an entry goes
-to. Those are only tested, and REVIEWS.md lists bugs in them.
+the plan. They don't cover the screen, most of the reading of text, or which title a click or an
+entry goes to. Those are only tested, and "Limits" has the bugs that are known in them.
 
 | Packing | Where |
 |-|-|
@@ -140,6 +144,11 @@ to. Those are only tested, and REVIEWS.md lists bugs in them.
 | A different measurement is of the book as that entry or pasted line leaves it. Repeating the same value isn't measuring again. | title, arrivals, plan |
 | "Still right" unmarks one title, and changes nothing else. No choice, and no change to the cartons or the pallet, alters a mark. | plan |
 
+| Pasted columns | Where |
+|-|-|
+| No column is guessed to be a book's thickness or weight if its first row has one of the five words for an estimate. Finding those words is only tested. | pasted |
+| Every headed column that's left out is on the notice's list, unless it's one of an export's own results. Telling headings from a title's row, and an export from another list, is only tested. | pasted |
+
 | Sharing | Where |
 |-|-|
 | No shared pallet is over the height, weight or title limit. Its titles have the same carton and pattern, and none is kept alone. | part_pallet, sharing |
@@ -161,14 +170,18 @@ These are only tested:
 - That each pattern finds its fullest layer, of cartons on a pallet or of stacks in a carton. So
   "filled" and "the most books" above go by the layers that are found. They're compared with slow
   models and with answers worked out by hand. A cleverer pattern than these four may hold more.
-- The reading of typed and pasted text, and the guesses at a list's columns. That a paste of several
-  columns on the Title column goes to the dialog, and that a row of CSV that outruns its headings is
-  left out.
+- The reading of typed and pasted text, and the other guesses at a list's columns. That an estimate
+  is also left out under a caption or after a correction, and that no column that's used is named.
+  That a paste of several columns on the Title column goes to the dialog, and that a row of CSV that
+  outruns its headings is left out.
 - That a pasted line finds the title that it should update, and that sizes, pages, paper and print
   runs are stored as they're typed or pasted. The plan is compared with a plain list, over generated
   steps.
 - That each control makes the right change to the right title, and that a number chooses the carton
   in use. That Undo, Redo, a reload and a second tab keep measurements, marks, ticks and numbers.
+- That a click, a double click or a tap picks the title that was pressed while the rows move, and
+  that a repacked title stays in view. That the pallet's fields and the plan agree through Undo and
+  Redo. Touch is only emulated.
 - Which six fields count as a change to the book, and that a block pasted in the grid is one edit.
 - The sharing from start to finish, which is compared with a slow model over generated plans. That
   sorting, searching and filtering leave it alone, and that they find the right titles.
@@ -215,17 +228,19 @@ so measure a copy when one arrives.
   needs no pages or paper.
 - A pasted thickness or weight of the book counts as measured. An estimate is copied as a blank, and
   exported in a column of its own, so that it can't come back as a measurement.
-- A book's thickness or weight that's headed "approx", "planned", "estimated", "estimate" or "est" is
-  left out and named, unless you choose that column. Its heading still counts as a heading. This
+- A book's thickness or weight that's headed "approx", "planned", "estimated", "estimate" or "est"
+  is left out and named, unless you choose that column. Its heading still counts as a heading. This
   also holds under a caption, where the columns go by their order, and for a heading that you
-  correct to one of these. Other fields, such as "Planned print run", are guessed as usual.
+  correct to one of these. "Planned print run" and "Approx pages" are taken, but "Estimated print
+  run" is left out and named.
 - A pasted row updates the title that has its name, and its binding if it gives one. Where titles
   share a name, it takes the one that's most like it in cover, pages, paper and binding, and only
   then goes by their order.
 - A column is only guessed if every word of its heading is known, so "Box qty" and "Weight (oz)" are
   left out. So is a second column for a field.
 - The dialog names every headed column that it leaves out, apart from the export's own columns that
-  are never read back.
+  are never read back. A list is taken for an export if it has more than half of an export's
+  headings, so a publisher's own "Status" or "Books per carton" is named.
 - A lone "Thickness" column is the paper's if most of its values are like 110 or 0.1, and the book's
   if they're like 25. So a bare 40 is a book in millimeters, unless its heading says "Paper".
 - A paste of more than one column that starts in the Title column opens the paste dialog, even from
@@ -243,11 +258,31 @@ so measure a copy when one arrives.
 ## Limits
 
 - Titles are matched by name. A pasted book that shares its name with a listed one updates it, even
-  at another size, and takes over its measurements.
+  at another size, and takes over its measurements. A column of names that's pasted on the Title
+  column renames those rows, which keep their measurements and get no mark.
+- A binding that isn't known, such as "Jacketed hardback", is left out with a notice. So that row
+  can update the paperback of the same name.
+- A blank cell that's pasted straight into the grid erases a measurement, as typing a blank does.
+- Headings that aren't recognized, such as `Title,Print run,2026 sales`, or that are under a
+  caption, are read as a title, and the columns go by their order. An update can then land in the
+  wrong fields, so check the preview.
+- Of two columns for one field, the first is used, though the other is named. So "Paper stock" (80)
+  is taken as the paper's µm if it's left of "Paper thickness".
+- A book's figure and its paper's can be mixed up, with no notice. A lone "Thickness" of 72 is the
+  paper's µm, and a "Weight" of 80 beside "Paper" is the book's.
 - "Packing changed" only compares with the estimate. So a title that has no estimate is never
   flagged with it, even when a new thickness moves it to another carton.
 - Only whole layers of full cartons are tried. If one such layer is too heavy for the pallet, the
-  title "Doesn't fit".
+  title "Doesn't fit". The best packing only tries cartons that are filled to the brim, so a smaller
+  number in "Pack in cartons of" may need fewer spaces.
+- The filter can't find every title that's "Not counted". One that has no print run, but whose
+  packing has changed, is only under "Packing changed".
+- Escape drops a pallet's limit that was typed without Enter, and closes the dialog with no message.
+  A click outside the dialog keeps it.
+- Undo has one history. So Ctrl+Z in a pallet's field takes back the plan's last change, even if
+  that was made elsewhere.
+- Under the "Measure again" filter, **Still right** takes its title out of view, and the panel moves
+  on to the next.
 - A title that has no packing has no drawing, and so no "Pack in cartons of". It keeps any number
   that it had.
 - Sharing takes the first pallet that has room, and never repacks a title to suit another. A
@@ -256,6 +291,16 @@ so measure a copy when one arrives.
   `Title,Print run,Pages` is still a print run of 12. Nor can a split be seen without headings.
 - In the grid, a comma only makes columns in a line that has a cover size or headings. So
   `Wren,5000` on the Title column is one name.
+
+These bugs remain from REVIEWS.md, which has their steps:
+
+- In a small window, a click on a carton is lost if it ends a number that adds or removes a notice.
+  Press Enter first.
+- A size that's headed "H x W" is read as width × height.
+- In a tab-separated list, an inch mark or a quoted word in one row cuts in two any row that has a
+  cell of two lines.
+- A column that's pasted into an open cell is joined into one value, so 750 and 500 become 750,500.
+- Half of a size that can't be read is saved: `198mm x 129mm x 20mm` makes the width 198.
 
 ## The code
 

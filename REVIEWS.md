@@ -1,5 +1,7 @@
 # Reviews
 
+Each is of the page as it was then. "Limits" in README.md has the bugs and the cases that remain.
+
 ## 2027-01-09, at ee0bea9
 
 Tried in Chromium with real clicks, keys and pastes, in windows from 390 to 1,920 pixels wide:
