@@ -74,3 +74,49 @@ test "the browser's own Undo never leaves a field with a limit that the plan has
   tab.press("ctrl+z")
   expect agree(tab)
 }
+
+test "a height or a weight that's out of range is refused, with its range and what it stays at" {
+  tab = open_dialog()
+  for (label, text, range, kept) in [
+    ("Empty height (mm)", "501", "0 to 500", "150"),
+    ("Empty weight (kg)", "201", "0 to 200", "25"),
+    (height_limit, "99", "100 to 4,000", "1,400"),
+    ("Weight limit (kg)", "5001", "10 to 5,000", "1,000"),
+  ] {
+    tab.type(label, text)
+    tab.press("enter")
+    expect tab.is_visible("{label} must be a whole number from {range}, so it stays at {kept}.")
+    expect tab.value(label) == kept.replace(",", "")
+  }
+}
+
+test "a standard size shows as pressed, and another repacks the titles" {
+  tab = open_dialog()
+  pressed = css(".segmented [aria-pressed=true]")
+  expect tab.texts(pressed) == ["UK"]
+  tab.click("US")
+  expect (tab.value("Length (mm)"), tab.value("Width (mm)")) == ("1219", "1016")
+  expect tab.texts(pressed) == ["US"] and total_spaces(tab) == "46"
+  atlas = driver.row_of(tab, "Atlas of Lost Rivers")
+  expect driver.shown(tab, atlas, :carton) == "Folio"
+  tab.click("Euro")
+  expect total_spaces(tab) == "59"
+  expect (driver.shown(tab, atlas, :carton), driver.shown(tab, atlas, :spaces)) == ("Wide", "8")
+}
+
+test "Ctrl+Z in a pallet's field takes back the plan's last change, even one made in the grid" {
+  tab = open_tab("/")
+  night_ferry = driver.row_of(tab, "Night Ferry")
+  driver.enter(tab, night_ferry, :run, "60000")
+  expect total_spaces(tab) == "61"
+  tab.click("Cartons and pallet")
+  tab.press_in(height_limit, "ctrl+z")
+  expect driver.shown(tab, night_ferry, :run) == "25,000" and total_spaces(tab) == "46"
+}
+
+test "Escape closes the dialog, and drops a limit that was typed without Enter" {
+  tab = open_dialog()
+  type_over(tab, height_limit, "1800")
+  tab.press("escape")
+  expect tab.count(css("dialog")) == 0 and total_spaces(tab) == "46"
+}

@@ -138,3 +138,17 @@ test "two tabs enter a number and choose a pattern at once, and both show both" 
     expect results(tab, 1) == "Small | 10 | 105 | 5 | Estimated" and tab.value(number_box) == "10"
   }
 }
+
+test "a title that has no packing has no box, and keeps its number until it has one again" {
+  set_time_limit(120s)
+  tab = open_tab("/")
+  night_ferry = driver.row_of(tab, "Night Ferry")
+  pack_in(tab, night_ferry, "30")
+  expect driver.total_spaces(tab) == "47"
+  driver.enter(tab, night_ferry, :thickness, "300")
+  tab.click(cell(night_ferry, :thickness))
+  expect tab.texts(css("h2")) == ["Night Ferry"] and not tab.is_visible(number_box)
+  expect driver.totals(tab).has("Not counted 1") and driver.total_spaces(tab) == "35"
+  tab.press("delete")
+  expect tab.value(number_box) == "30" and driver.total_spaces(tab) == "47"
+}

@@ -204,3 +204,21 @@ test "whatever is done to a title's packing, it stays in the grid and the panel 
   wait(1s)
   expect driver.names(tab) == ["Wren"]
 }
+
+test "a number that's outside its field's range is refused, with that range" {
+  set_time_limit(120s)
+  tab = open_tab("/")
+  for (heading, text, reason) in [
+    (driver.Heading.pages, "10001", "must be a whole number from 1 to 10,000"),
+    (:paper, "19 µm", "must be one leaf's thickness, from 20 to 3,000 µm"),
+    (:run, "2.5", "must be a whole number from 0 to 100,000,000"),
+    (:gsm, "9 g/m²", "must be from 10 to 3,000 g/m²"),
+    (:thickness, "0", "must be from 0.1 to 1,000 mm"),
+    (:weight, "9", "must be from 10 to 100,000 g"),
+  ] {
+    enter(tab, driver.row_of(tab, "The Salt Road"), heading, text)
+    expect tab.has_text(css(".sheet"), reason)
+    tab.press("escape")
+    expect driver.total_spaces(tab) == "46" and tab.is_disabled("Undo")
+  }
+}

@@ -179,3 +179,10 @@ test "a double click removes only the titles that were picked" {
   tab.double_click(label)
   expect names(tab).join(" ") == left
 }
+
+test "the export is called packing-plan.csv, and starts with a byte order mark" {
+  tab = open_tab("/")
+  tab.click("Export")
+  expect tab.downloads().map(file => file.name) == ["packing-plan.csv"]
+  expect tab.downloads()[0].body[..3] == [0xef, 0xbb, 0xbf]
+}

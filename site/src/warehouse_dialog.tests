@@ -229,3 +229,15 @@ test "a double click removes only the carton that was picked" {
   tab.double_click("Remove Box 1")
   expect saved_plan(tab).warehouse.cartons == cartons[1..]
 }
+
+test "an added carton starts with a name and sizes, and is tried for each title" {
+  tab = open_tab("/")
+  tab.click("Cartons and pallet")
+  tab.click("Add a carton")
+  tab.press("enter")
+  expect tab.texts(css(".stocked tbody tr[aria-rowindex='6'] > *"))
+    == ["New carton", "300", "220", "200", "4", "300", "15.0"]
+  tab.click("Done")
+  expect driver.total_spaces(tab) == "46" and tab.texts(css("h2")) == ["The Salt Road"]
+  expect tab.texts(css(".cartons button")).last() == "New carton 20 1,500"
+}
