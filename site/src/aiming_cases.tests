@@ -1,8 +1,8 @@
 // The owner's cases for which title a click or an entry goes to, on a first visit's samples.
-import test_tabs { BrowserTab, css, open_tab, wait }
+import test_tabs { BrowserTab, css, open_tab }
 import ./driver {
-  cell, click_by_hand, enter, filter_by, number_box, results, row_of, saved_plan, total_spaces,
-  type_text,
+  cell, click_by_hand, enter, filter_by, number_box, results, row_of, saved_plan, search,
+  total_spaces, type_text,
 }
 
 with test_tabs
@@ -33,8 +33,7 @@ test "a carton that takes a title out of the filter leaves it in the panel, for 
 
 test "a double click on a carton repacks one title, though the search was for its old carton" {
   tab = open_tab("/")
-  tab.type("Find a title", "Wide")
-  wait(1s)
+  search(tab, "Wide")
   pick(tab, "Winter Kitchen")
   tab.double_click(css(".cartons button", showing: "Folio"))
   expect chosen_by_hand(tab) == ["Winter Kitchen"] and total_spaces(tab) == "48"

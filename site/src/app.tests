@@ -1,5 +1,5 @@
-import test_tabs { css, open_blank_tab, open_tab, role }
-import ./driver { enter, open_with, results, shown, totals }
+import test_tabs { css, open_tab, role }
+import ./driver { enter, open_saved, open_with, results, shown, totals }
 import ./fixtures { heron }
 
 with test_tabs
@@ -42,9 +42,7 @@ test "the page fits a phone, where a cell can still be edited" {
 }
 
 test "a plan that can't be read is reported, and isn't lost at the next save" {
-  tab = open_blank_tab()
-  tab.store(:local, "plan", "damaged")
-  tab.visit("/")
+  tab = open_saved("damaged")
   expect tab.has_text(role(:alert), "can't be read")
   enter(tab, 1, :run, "1")
   expect tab.stored(:local, "plan.unread") == "damaged" and tab.count(css(".masthead .notice")) == 0

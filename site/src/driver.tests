@@ -1,7 +1,7 @@
 // What the page tests share: a plan with round numbers, and the steps that a person takes.
 import json
 import test_tabs { BrowserTab, css, open_blank_tab, wait }
-import ./fixtures { heron, stock }
+import ./fixtures { heron, plan_with, sharing_stock, stock }
 import ./plan { Plan }
 import ./sample
 import ./title { Title }
@@ -30,22 +30,24 @@ pub fn open_paperbacks() -> BrowserTab {
 
 // These titles in the sample cartons, with sharing allowed.
 pub fn open_sharing(titles: [Title], max_titles: TitleLimit = 3) -> BrowserTab {
-  var samples = sample.first_plan().warehouse
-  samples.pallet.max_titles = max_titles
-  open_in(samples, titles)
+  open_in(sharing_stock(max_titles: max_titles), titles)
 }
 
 pub fn open_in(warehouse: Warehouse, titles: [Title]) -> BrowserTab {
-  tab = open_blank_tab()
-  visit_with(tab, warehouse, titles)
-  tab
+  open_saved(json.encode(plan_with(titles, warehouse: warehouse)))
 }
 
-pub fn visit_with(tab: BrowserTab, warehouse: Warehouse, titles: [Title]) {
-  var saved = Plan(warehouse)
-  for each in titles { saved.add(each) }
-  tab.store(:local, "plan", json.encode(saved))
+pub fn open_touched(titles: [Title]) -> BrowserTab {
+  open_saved(json.encode(plan_with(titles)), is_touched: true)
+}
+
+// Opens the page in a browser that has this text saved as its plan.
+pub fn open_saved(saved: Str, is_touched: Bool = false) -> BrowserTab {
+  tab = open_blank_tab()
+  if is_touched { tab.add_touch_screen() }
+  tab.store(:local, "plan", saved)
   tab.visit("/")
+  tab
 }
 
 pub fn saved_plan(tab: BrowserTab) -> Plan {
@@ -81,9 +83,16 @@ pub fn enter(tab: BrowserTab, row: Int, heading: Heading, text: Str) {
   tab.press("enter")
 }
 
-// Types into the current cell, a key at a time.
+// Types wherever the focus is, a key at a time. A tab, a line break and → stand for their keys.
 pub fn type_text(tab: BrowserTab, text: Str) {
-  for letter in text.chars { tab.press("{letter}") }
+  for letter in text.chars {
+    match letter {
+      '\t' => tab.press("tab")
+      '\n' => tab.press("enter")
+      '→' => tab.press("right")
+      else => tab.press("{letter}")
+    }
+  }
 }
 
 // A click as a hand makes it, which lasts a while and slips by a pixel. The page may be redrawn
@@ -157,4 +166,10 @@ pub fn filter_by(tab: BrowserTab, label: Str) {
   tab.click(css(".finders button", showing: "Status"))
   tab.click(label)
   tab.press("escape")
+}
+
+// The search waits for a pause in the typing.
+pub fn search(tab: BrowserTab, words: Str) {
+  tab.type("Find a title", words)
+  wait(1s)
 }

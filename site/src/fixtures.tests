@@ -1,8 +1,11 @@
 // Round numbers, so that the tests' answers can be worked out by hand.
 import ./book { Book }
+import ./pasted { Sheet }
+import ./plan { Plan }
 import ./proposal { Choice }
+import ./sample
 import ./title { Title }
-import ./warehouse { Carton, Pallet, Warehouse }
+import ./warehouse { Carton, Pallet, TitleLimit, Warehouse }
 
 pub const novel = Book { width: 130, height: 200, thickness: 20.0, grams: 300 }
 
@@ -83,3 +86,24 @@ const elm = Title {
 }
 
 pub const elm_and_fir: List<Title> = [elm, Title { ..elm, name: "Fir", run: 643 }]
+
+// The sample cartons and pallet, with sharing allowed.
+pub fn sharing_stock(max_titles: TitleLimit = 3) -> Warehouse {
+  var samples = sample.first_plan().warehouse
+  samples.pallet.max_titles = max_titles
+  samples
+}
+
+pub fn plan_with(titles: [Title], warehouse: Warehouse = stock) -> Plan {
+  var made = Plan(warehouse)
+  for each in titles { made.add(each) }
+  made
+}
+
+// The titles of a plan that has taken in a list with headings, under the dialog's first guesses.
+pub fn after_pasting(titles: [Title], list: Str) -> List<Title> {
+  var pasted_into = plan_with(titles)
+  sheet = Sheet(list)
+  pasted_into.take_in(sheet.lines(true, sheet.guess_contents(true)))
+  pasted_into.titles
+}

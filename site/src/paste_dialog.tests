@@ -1,14 +1,13 @@
 import test_tabs { BrowserTab, css }
 import ./driver {
-  cell, change_list, enter, open_paperbacks, open_with, otter, results, saved_plan, shown, totals,
+  cell, change_list, enter, list_box, open_paperbacks, open_with, otter, results, saved_plan, shown,
+  totals,
 }
 import ./entry { Field }
 import ./fixtures { heron }
 import ./title { Title }
 
 with test_tabs
-
-const box = driver.list_box
 
 const schedule =
   "Title\tSize (cm)\tExtent\tCaliper\tQty\nWren\t13 x 20\t388\t0.1\t1,513\nOtter\t\t\t\t2,401\n"
@@ -17,7 +16,7 @@ test "a pasted schedule is previewed, and then adds and updates titles as one st
   tab = open_with([otter])
   tab.click("Paste titles")
   expect tab.is_disabled("Add 0 titles")
-  tab.paste(box, schedule)
+  tab.paste(list_box, schedule)
   expect tab.texts(css(".preview tbody tr[aria-rowindex]")) == [
     "New Wren 130 200 388 100 1513 Paperback 2",
     "Update Otter 190 250 388 120 2401 Paperback 68 4",
@@ -45,7 +44,7 @@ test "a list that the grid has no room for opens the dialog, and one that fits g
   tab = open_with([heron, otter])
   tab.click(cell(2, :width))
   tab.paste(css(":focus"), "130\t200\t96\n140\t210\t64")
-  expect tab.value(box) == "130\t200\t96\n140\t210\t64"
+  expect tab.value(list_box) == "130\t200\t96\n140\t210\t64"
   tab.click("Cancel")
   expect shown(tab, 2, :width) == "190"
   tab.click(cell(1, :width))
@@ -71,7 +70,7 @@ test "a cell that can't be used is named, and a column that was guessed wrong ca
   tab.type("Column 5", "Print run")
   expect tab.value("Column 6") == "Leave out" and tab.count(css("dialog .notice")) == 0
   tab.type("Column 6", "Paper µm")
-  tab.press_in(box, "ctrl+end")
+  tab.press_in(list_box, "ctrl+end")
   tab.press("enter")
   tab.press("x")
   expect tab.value("Column 5") == "Print run" and tab.is_visible("Add 2 titles")
@@ -90,7 +89,7 @@ test "headings that aren't known can be marked, and a dialog that's left starts 
   tab.click("Remove the titles that are there now")
   tab.press("escape")
   tab.click("Paste titles")
-  expect tab.value(box) == "" and not tab.is_checked("Remove the titles that are there now")
+  expect tab.value(list_box) == "" and not tab.is_checked("Remove the titles that are there now")
 }
 
 test "a list that replaces the titles is previewed without their measurements" {
@@ -138,7 +137,7 @@ test "a list in any form goes from the grid to the dialog, and a name with comma
     "Title\tPrint run\nOtter\t100",
   ] {
     tab.paste(css(":focus"), list)
-    expect saved_plan(tab) == before and tab.value(box) == list
+    expect saved_plan(tab) == before and tab.value(list_box) == list
     tab.click("Cancel")
   }
 
@@ -156,7 +155,7 @@ test "a whole row that's entered as a name is refused" {
   expect saved_plan(tab).titles == [heron]
 }
 
-test "old measurements put no warning over the dialog's button" {
+test "changes to measured books only mark their titles, and a list can then be added" {
   set_time_limit(120s)
   tab = open_with([heron, otter].map(it => Title { ..it, measured_mm: 22.0 }))
   for (row, pages) in [(1, "400"), (1, "410"), (2, "420"), (1, "430")] {
@@ -249,7 +248,7 @@ test "rows of any width that start in the Title column go to the dialog, and cha
     }
 
     tab.paste(css(":focus"), list)
-    expect saved_plan(tab) == before and tab.value(box) == list.replace("\r", "")
+    expect saved_plan(tab) == before and tab.value(list_box) == list.replace("\r", "")
     tab.click("Cancel")
     expect saved_plan(tab) == before and tab.count(css(".titles input")) == 0
   }
@@ -272,7 +271,7 @@ test "a print run of 12,000 that has no quotes isn't added as 12" {
   tab = open_paperbacks()
   tab.click("Paste titles")
   tab.paste(
-    box,
+    list_box,
     "Title,Width,Height,Pages,Paper µm,Print run\nWren,129,198,352,110,12,000\nLark,129,198,352,110,\"12,000\"",
   )
   expect tab.texts(css(".preview tbody tr[aria-rowindex]"))

@@ -1,6 +1,8 @@
 import json
-import test_tabs { css, open_blank_tab, open_tab }
-import ./driver { cell, names, number_box, open_with, otter, pack_in, results, saved_plan }
+import test_tabs { css, open_tab }
+import ./driver {
+  cell, names, number_box, open_touched, open_with, otter, pack_in, results, saved_plan,
+}
 import ./fixtures { heron }
 import ./proposal { Choice }
 
@@ -29,9 +31,7 @@ test "a blank in an empty box chooses nothing" {
 
 test "a number that's left by a click on another row goes to the title that it was typed for" {
   is_touched = each(false, true)
-  tab = open_blank_tab()
-  if is_touched { tab.add_touch_screen() }
-  driver.visit_with(tab, fixtures.stock, [heron, otter])
+  tab = if is_touched { open_touched([heron, otter]) } else { open_with([heron, otter]) }
   tab.type(number_box, "10")
   if is_touched { tab.tap(cell(2, :name)) } else { tab.click(cell(2, :name)) }
   expect tab.texts(css("h2")) == ["Otter"] and tab.value(number_box) == ""

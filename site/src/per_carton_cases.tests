@@ -1,7 +1,7 @@
 // The owner's cases for "Pack in cartons of", on the page.
-import test_tabs { BrowserTab, css, open_blank_tab }
+import test_tabs { BrowserTab, css }
 import ./driver {
-  cell, enter, exported, number_box, open_sharing, pack_in, pallet_of, results, totals,
+  cell, enter, exported, number_box, open_saved, open_sharing, pack_in, pallet_of, results, totals,
 }
 import ./fixtures { ash, five_titles }
 import ./title { Title }
@@ -39,9 +39,7 @@ const earlier_plan = `{"titles":[{"id":1,"name":"Ash","width":129,"height":198,"
 
 test "a plan that was saved earlier has empty boxes, which refuse other text" {
   set_time_limit(120s)
-  tab = open_blank_tab()
-  tab.store(:local, "plan", earlier_plan)
-  tab.visit("/")
+  tab = open_saved(earlier_plan)
   for at, spaces in ["2", "1", "1", "1", "11"] {
     tab.click(cell(at + 1, :name))
     expect tab.value(number_box) == "" and driver.shown(tab, at + 1, :spaces) == spaces

@@ -1,23 +1,9 @@
 import json
 import random
 import ./book
-import ./fixtures { heron, stock }
-import ./pasted { Sheet }
+import ./fixtures { after_pasting, heron, plan_with }
 
 const weighed = Title { ..heron, measured_mm: 21.0, measured_grams: 310 }
-
-fn plan_with(titles: [Title]) -> Plan {
-  var made = Plan(stock)
-  for each in titles { made.add(each) }
-  made
-}
-
-fn after_pasting(titles: [Title], text: Str) -> List<Title> {
-  var pasted_into = plan_with(titles)
-  sheet = Sheet(text)
-  pasted_into.take_in(sheet.lines(true, sheet.guess_contents(true)))
-  pasted_into.titles
-}
 
 test "a revised schedule updates a title, and keeps what it doesn't mention" {
   measured = Title { ..heron, measured_mm: 21.0, choice: Choice { carton_id: 1 } }

@@ -1,7 +1,8 @@
 // A press saves any typing and redraws the panel, which can move the rows while the button is down.
-import test_tabs { BrowserTab, css, open_blank_tab, wait }
+import test_tabs { BrowserTab, css, wait }
 import ./driver {
-  cell, click_by_hand, names, number_box, open_sharing, open_with, row_of, saved_plan, type_text,
+  cell, click_by_hand, names, number_box, open_sharing, open_touched, open_with, row_of, saved_plan,
+  search, type_text,
 }
 import ./fixtures { five_titles, heron }
 import ./proposal
@@ -51,8 +52,7 @@ test "the typing is kept, and the next entry goes to the title that was pressed,
 
 test "the pressed title is picked when the typing takes it off the pallet that was searched for" {
   tab = open_sharing(five_titles)
-  tab.type("Find a title", "S1")
-  wait(1s)
+  search(tab, "S1")
 
   // This leaves Ash 85 spare cartons, so Cedar's 36 no longer fit beside them.
   tab.click(cell(row_of(tab, "Ash"), :run))
@@ -102,17 +102,10 @@ test "a drag goes on while the wheel scrolls its first row away" {
   expect tab.is_visible("Remove 6 titles")
 }
 
-fn open_touched() -> BrowserTab {
-  tab = open_blank_tab()
-  tab.add_touch_screen()
-  driver.visit_with(tab, fixtures.stock, birds)
-  tab
-}
-
 test "a tap on another row keeps the typing too, after a tap has picked the first" {
   set_time_limit(120s)
   is_in_box = each(false, true)
-  tab = open_touched()
+  tab = open_touched(birds)
   tab.tap(css("th button", showing: "Floor spaces"))
   tab.tap(cell(1, :run))
   if is_in_box { tab.tap(number_box) }
@@ -123,7 +116,7 @@ test "a tap on another row keeps the typing too, after a tap has picked the firs
 }
 
 test "a tap on another carton keeps what was typed for the first" {
-  tab = open_touched()
+  tab = open_touched(birds)
   tab.tap("Cartons and pallet")
   tab.tap(css(".stocked td", text: "390"))
   type_text(tab, "380")

@@ -1,11 +1,12 @@
-import ./fixtures { heron, stock }
+import ./fixtures { after_pasting, heron, stock }
 import ./pasted { Sheet }
-import ./plan { Plan }
 import ./print_run
 import ./proposal { Choice }
 import ./book
 import ./sharing
 import ./warehouse { Pallet, Warehouse }
+
+fn report_of(titles: [Title]) -> Text { write(titles.map(it => outcome.work_out(it, stock))) }
 
 test "a report that's pasted back gives the same titles" (first: Title, second: Title) {
   name = each("Eats, \"Shoots\"", "=1+1", "007", "")
@@ -13,33 +14,24 @@ test "a report that's pasted back gives the same titles" (first: Title, second: 
     Title { ..first, id: 1, name, choice: none },
     Title { ..second, id: 2, name: "Wren", choice: none },
   ]
-  sheet = Sheet(write(titles.map(it => outcome.work_out(it, stock))))
-  var rebuilt = Plan(stock)
-  expect sheet.seems_to_have_headings()
-  rebuilt.take_in(sheet.lines(true, sheet.guess_contents(true)))
+  file = report_of(titles)
+  expect Sheet(file).seems_to_have_headings()
 
   // A pasted measurement is of the book that it comes with, so none is old. "Keep alone" isn't read
   // back.
-  expect rebuilt.titles
+  expect after_pasting([], file)
     == titles.map(it => Title { ..it, thickness_of: none, weight_of: none, is_kept_alone: false })
 }
 
 test "a report that's pasted over its own plan leaves a mark as it is" {
-  var marked = Plan(stock)
-  marked.add(Title { ..heron, pages: 400, measured_mm: 21.0, thickness_of: heron.makeup() })
-  sheet = Sheet(write([outcome.work_out(marked.titles[0], stock)]))
-  marked.take_in(sheet.lines(true, sheet.guess_contents(true)))
-  expect marked.titles.map(it => it.is_marked()) == [true]
+  marked = Title { ..heron, pages: 400, measured_mm: 21.0, thickness_of: heron.makeup() }
+  expect after_pasting([marked], report_of([marked])).map(it => it.is_marked()) == [true]
 }
 
 test "a report's books per carton aren't read back, and don't replace a number" {
   in_24s = Title { ..heron, choice: Choice { carton_id: 1, per_carton: 24 } }
-  sheet = Sheet(write([outcome.work_out(in_24s, stock)]))
   listed = each(heron, Title { ..heron, choice: Choice { carton_id: 1, per_carton: 20 } })
-  var rebuilt = Plan(stock)
-  rebuilt.add(listed)
-  rebuilt.take_in(sheet.lines(true, sheet.guess_contents(true)))
-  expect rebuilt.titles == [listed]
+  expect after_pasting([listed], report_of([in_24s])) == [listed]
 }
 
 test "a report's sharing isn't read back, as a tick or as any other field" {
@@ -50,17 +42,13 @@ test "a report's sharing isn't read back, as a tick or as any other field" {
     Title { ..heron, id: 3, name: "Wren" },
   ]
   ticked = titles.map(it => Title { ..it, is_kept_alone: it.id == 3 })
-  sheet = Sheet(write(sharing.work_out(ticked, roomy)))
+  file = write(sharing.work_out(ticked, roomy))
+  sheet = Sheet(file)
   expect sheet.rows[1..].map(row => row[row.size - 3..].join(",")) == ["S1,1,", "S1,2,", ",,Yes"]
-  contents = sheet.guess_contents(true)
-  expect sheet.passed_over(true, contents).is_empty()
-
-  var rebuilt = Plan(roomy)
-  rebuilt.take_in(sheet.lines(true, contents))
-  expect rebuilt.titles == titles
-  rebuilt.keep_alone(1, true)
-  rebuilt.take_in(sheet.lines(true, contents))
-  expect rebuilt.titles.map(it => it.is_kept_alone) == [true, false, false]
+  expect sheet.passed_over(true, sheet.guess_contents(true)).is_empty()
+  expect after_pasting([], file) == titles
+  first_ticked = titles.map(it => Title { ..it, is_kept_alone: it.id == 1 })
+  expect after_pasting(first_ticked, file).map(it => it.is_kept_alone) == [true, false, false]
 }
 
 test "in a report that has been edited, just the results go unnamed when they're left out" {
@@ -73,7 +61,7 @@ test "in a report that has been edited, just the results go unnamed when they're
 
 // One title's line of the file, by heading.
 fn exported(entered: Title) -> Map<Text, Text> {
-  sheet = Sheet(write([outcome.work_out(entered, stock)]))
+  sheet = Sheet(report_of([entered]))
   Map.of(List.filled_by(sheet.width, i => i), i => (sheet.rows[0][i], sheet.rows[1][i]))
 }
 

@@ -1,13 +1,10 @@
-import ./fixtures { ash, five_titles }
-import ./sample
+import ./fixtures { ash, five_titles, sharing_stock }
 import ./sharing
 import ./title { Title }
 
 // The pallet that the first of these titles shares, in the sample cartons.
 fn shared_by(titles: [Title]) -> PartPallet? {
-  var samples = sample.first_plan().warehouse
-  samples.pallet.max_titles = 3
-  sharing.work_out(titles, samples)[0].share?.pallet
+  sharing.work_out(titles, sharing_stock())[0].share?.pallet
 }
 
 fn Batch.text(self) -> Text {

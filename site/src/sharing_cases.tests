@@ -1,6 +1,9 @@
 // The owner's cases for sharing part pallets, on the page.
-import test_tabs { BrowserTab, css, open_blank_tab, open_tab, wait }
-import ./driver { cell, enter, exported, names, open_sharing, pallet_of, results, totals }
+import test_tabs { BrowserTab, css, open_tab }
+import ./driver {
+  cell, enter, exported, names, open_saved, open_sharing, pallet_of, results, search, totals,
+  type_text,
+}
 import ./fixtures { ash, five_titles }
 import ./proposal { Choice }
 import ./title { Title }
@@ -47,9 +50,7 @@ const earlier_plan = `{"titles":[{"id":1,"name":"Ash","width":129,"height":198,"
 
 test "a plan that was saved before sharing opens with none, and shares once it's allowed to" {
   set_time_limit(120s)
-  tab = open_blank_tab()
-  tab.store(:local, "plan", earlier_plan)
-  tab.visit("/")
+  tab = open_saved(earlier_plan)
   expect spaces(tab) == "2, 1, 1, 1, 11" and floor_totals(tab) == "Floor spaces 16"
   expect not tab.is_checked("Keep alone") and not tab.is_visible("Shared pallet")
   tab.click("Cartons and pallet")
@@ -199,11 +200,6 @@ test "two tabs change the sharing at once, and both show all of it" {
   for tab in [first, second] { expect spaces(tab) == "2, 1 S1, 0 S1, 1, 11" }
 }
 
-fn search(tab: BrowserTab, words: Str) {
-  tab.type("Find a title", words)
-  wait(1s)
-}
-
 test "a search for a pallet finds its titles, and neither that nor a filter changes the sharing" {
   tab = open_sharing(five_titles)
   search(tab, "S1")
@@ -239,7 +235,7 @@ test "a title that's ticked or typed off the pallet that was searched for stays 
 
   // With 46 cartons, Damson no longer fits beside Ash. No pallet is shared, and so Ash's row goes.
   tab.click(cell(3, :run))
-  for key in "9 2 0 tab right right right 3 0 0 enter".words() { tab.press(key) }
+  type_text(tab, "920\t→→→300\n")
   expect names(tab) == ["Cedar", "Damson"]
   expect driver.saved_plan(tab).titles.map(it => it.measured_grams else 0)
     == [290, 400, 350, 300, 0]

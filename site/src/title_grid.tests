@@ -1,5 +1,7 @@
-import test_tabs { BrowserTab, css, open_tab, role, wait }
-import ./driver { cell, enter, filter_by, open_with, otter, results, saved_plan, shown, totals }
+import test_tabs { css, open_tab }
+import ./driver {
+  cell, enter, filter_by, open_with, otter, results, saved_plan, search, shown, totals, type_text,
+}
 import ./fixtures { heron }
 import ./proposal { Choice }
 import ./title { Title }
@@ -127,15 +129,11 @@ test "a flag reaches the grid, the totals, the panel and the export, with a choi
   expect driver.exported(tab, "Status") == statuses.map(it => Text(it))
 }
 
-fn type_keys(tab: BrowserTab, keys: Str) {
-  for key in keys.words() { tab.press(key) }
-}
-
 test "a thickness and then a weight go to one title, though the first takes it out of the filter" {
   tab = open_with([heron, otter])
   filter_by(tab, "Estimated")
   tab.click(cell(1, :thickness))
-  type_keys(tab, "2 5 tab 3 1 0 enter")
+  type_text(tab, "25\t310\n")
   expect saved_plan(tab).titles
     == [Title { ..heron, measured_mm: 25.0, measured_grams: 310 }, Title { ..otter, id: 2 }]
 }
@@ -150,13 +148,12 @@ test "all that's typed along a row goes to its title, however the grid is sorted
   match each("sort", "filter", "heron", "small", "estimated") {
     "sort" => tab.click("Floor spaces")
     "filter" => filter_by(tab, "Estimated")
-    words => tab.type("Find a title", words)
+    words => search(tab, words)
   }
 
   // Between them, these change the name, the floor spaces, the status and the carton.
-  wait(1s)
   tab.click(cell(1, :name))
-  type_keys(tab, "z tab right right right right right right right 2 5 tab 3 1 0 enter")
+  type_text(tab, "z\t→→→→→→→25\t310\n")
   expect saved_plan(tab).titles
     == [Title { ..heron, name: "z", measured_mm: 25.0, measured_grams: 310 }] + others
 }
@@ -187,12 +184,7 @@ test "whatever is done to a title's packing, it stays in the grid and the panel 
     (css(".chosen button"), lost, "the filter"),
   )
   tab = open_with([title, Title { ..title, name: "Wren" }])
-  if sought == "the filter" {
-    filter_by(tab, "Choice overruled")
-  } else {
-    tab.type("Find a title", sought)
-    wait(1s)
-  }
+  if sought == "the filter" { filter_by(tab, "Choice overruled") } else { search(tab, sought) }
 
   tab.click(control)
   expect driver.names(tab) == ["Heron", "Wren"] and tab.texts(css("h2")) == ["Heron"]
@@ -200,8 +192,7 @@ test "whatever is done to a title's packing, it stays in the grid and the panel 
   expect saved_plan(tab).titles[1] == Title { ..title, id: 2, name: "Wren" }
 
   // Both names have an "e", so only the end of the hold can take Heron away.
-  tab.type("Find a title", "{if sought == "the filter" { "" } else { sought }} e")
-  wait(1s)
+  search(tab, "{if sought == "the filter" { "" } else { sought }} e")
   expect driver.names(tab) == ["Wren"]
 }
 

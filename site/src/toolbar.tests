@@ -1,6 +1,7 @@
-import test_tabs { BrowserTab, css, open_tab, wait }
+import test_tabs { BrowserTab, css, open_tab }
 import ./driver {
-  cell, enter, filter_by, names, open_paperbacks, open_with, otter, results, shown, totals,
+  cell, enter, filter_by, names, open_paperbacks, open_with, otter, results, search, shown, totals,
+  type_text,
 }
 import ./fixtures { heron }
 import ./title { Title }
@@ -10,11 +11,7 @@ with test_tabs
 test "a new title is typed in from left to right, and packs once it's complete" {
   tab = open_with([otter])
   tab.click("Add a title")
-  for text in ["Wren", "130", "200", "388", "100"] {
-    for letter in text.chars { tab.press("{letter}") }
-    tab.press("tab")
-  }
-
+  type_text(tab, "Wren\t130\t200\t388\t100\t")
   expect names(tab) == ["Otter", "Wren"] and tab.texts(css("h2")) == ["Wren"]
   expect tab.texts(css(".notice")) == ["To count its floor spaces, enter its print run."]
   enter(tab, 2, :run, "1513")
@@ -23,8 +20,7 @@ test "a new title is typed in from left to right, and packs once it's complete" 
 
 test "a search doesn't hide a new title, or change the totals" {
   tab = open_with([heron, otter])
-  tab.type("Find a title", "ott")
-  wait(1s)
+  search(tab, "ott")
   expect names(tab) == ["Otter"] and tab.texts(css("h2")) == ["Otter"]
   expect totals(tab) == ["Titles 2", "Books 6,600", "Floor spaces 6"]
   tab.click("Add a title")
@@ -78,8 +74,7 @@ test "two tabs share the plan, and neither can undo the other's work" {
 
 test "the export has every title and its results, whatever is searched for" {
   tab = open_with([heron, Title { ..otter, height: 900 }])
-  tab.type("Find a title", "ott")
-  wait(1s)
+  search(tab, "ott")
   tab.click("Export")
   expect tab.downloads()[0].text().lines()[1..] == [
     "Heron,130,200,388,100,5000,Paperback,56,,,20.0,299,Small,12,4.1,Two blocks,18,7,126,1130,540.1,3,38,8,4,Estimated,,,,",
@@ -127,8 +122,7 @@ test "the filter finds and counts just the changed packings that the total does,
   expect totals(tab).has("Packing changed 4") and offered(tab, "Packing changed") == 4
 
   // A row that's edited during a search is held in view, but has to be counted as it is now.
-  tab.type("Find a title", "heron")
-  wait(1s)
+  search(tab, "heron")
   enter(tab, 3, :thickness, "20")
   expect totals(tab).has("Packing changed 3") and offered(tab, "Packing changed") == 3
   enter(tab, 1, :thickness, "300")
