@@ -125,6 +125,16 @@ pub fn results(tab: BrowserTab, row: Int) -> Text {
   tab.texts(css(".titles tbody tr[aria-rowindex='{row + 1}'] > .result")).join(" | ")
 }
 
+// Each row's floor spaces, and its shared pallet if it has one.
+pub fn spaces(tab: BrowserTab) -> Text {
+  List
+    .filled_by(names(tab).size, at => {
+      cells = tab.texts(css(".titles tbody tr[aria-rowindex='{at + 2}'] > .result"))
+      Text(cells[3..cells.size - 1].join(" ").trim())
+    })
+    .join(", ")
+}
+
 pub fn totals(tab: BrowserTab) -> List<Text> { tab.texts(css(".totals div")) }
 
 pub fn total_spaces(tab: BrowserTab) -> Text { tab.texts(css(".totals .grand dd")).join("") }
@@ -136,6 +146,10 @@ pub fn names(tab: BrowserTab) -> List<Text> {
 pub fn row_of(tab: BrowserTab, name: Str) -> Int {
   (names(tab).find(name) else panic("{name} isn't in the grid")) + 1
 }
+
+pub fn pick(tab: BrowserTab, name: Str) { tab.click(cell(row_of(tab, name), :name)) }
+
+pub fn results_of(tab: BrowserTab, name: Str) -> Text { results(tab, row_of(tab, name)) }
 
 pub const list_box = "Rows from a spreadsheet, or CSV"
 
@@ -172,4 +186,12 @@ pub fn filter_by(tab: BrowserTab, label: Str) {
 pub fn search(tab: BrowserTab, words: Str) {
   tab.type("Find a title", words)
   wait(1s)
+}
+
+// The number that the filter has beside one of its boxes.
+pub fn offered(tab: BrowserTab, label: Str) -> Int? {
+  tab.click(css(".finders button", showing: "Status"))
+  text = tab.texts(css(".finders label", showing: label)).join("")
+  tab.press("escape")
+  (try text.strip_prefix(label)).trim().to_int()
 }

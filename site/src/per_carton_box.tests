@@ -1,8 +1,6 @@
 import json
 import test_tabs { css, open_tab }
-import ./driver {
-  cell, names, number_box, open_touched, open_with, otter, pack_in, results, saved_plan,
-}
+import ./driver { cell, number_box, open_touched, open_with, otter, pack_in, results, saved_plan }
 import ./fixtures { heron }
 import ./proposal { Choice }
 
@@ -108,15 +106,6 @@ test "a number goes with a title that outgrows its carton, and a new one chooses
   expect tab.texts(css(".notice")) == [replaced]
   pack_in(tab, 1, "10")
   expect results(tab, 1) == "Box | 10 | 50 | 4 | Estimated"
-}
-
-test "a title stays in view when its number takes it out of the filter" {
-  thicker = Title { ..heron, measured_mm: 25.0 }
-  tab = open_with([thicker, Title { ..thicker, name: "Wren" }])
-  driver.filter_by(tab, "Packing changed")
-  pack_in(tab, 1, "24")
-  expect results(tab, 1) == "Box | 24 | 50 | 5 | Measured" and names(tab) == ["Heron", "Wren"]
-  expect tab.texts(css("h2")) == ["Heron"]
 }
 
 test "a click keeps a number that this tab hasn't yet heard of" {

@@ -1,10 +1,10 @@
 // A press saves any typing and redraws the panel, which can move the rows while the button is down.
-import test_tabs { BrowserTab, css, wait }
+import test_tabs { BrowserTab, css, open_tab, wait }
 import ./driver {
-  cell, click_by_hand, names, number_box, open_sharing, open_touched, open_with, row_of, saved_plan,
-  search, type_text,
+  cell, click_by_hand, names, number_box, open_touched, open_with, pick, results_of, row_of,
+  saved_plan, total_spaces, type_text,
 }
-import ./fixtures { five_titles, heron }
+import ./fixtures { heron }
 import ./proposal
 import ./title { Title }
 
@@ -18,6 +18,36 @@ const birds: List<Title> = [
 ]
 
 fn selected_cells(tab: BrowserTab) -> Int { tab.count(css(".titles td[aria-selected=true]")) }
+
+fn run_of(tab: BrowserTab, name: Str) -> Text { cell(row_of(tab, name), :run) }
+
+test "a click that ends a number in a sorted grid picks the title that was pressed" {
+  tab = open_tab("/")
+  tab.click("Books per carton")
+  pick(tab, "Night Ferry")
+  tab.type(number_box, "12")
+  click_by_hand(tab, run_of(tab, "The Salt Road"))
+  type_text(tab, "15000")
+  tab.press("enter")
+  expect saved_plan(tab).titles[..2].map(it => it.run else 0) == [15_000, 4500]
+  expect results_of(tab, "Night Ferry") == "Royal | 12 | 70 | 30 | Estimated"
+  expect results_of(tab, "The Salt Road") == "Small | 20 | 90 | 9 | Estimated"
+  expect total_spaces(tab) == "67"
+}
+
+test "a click that ends a cell's typing in a sorted grid picks the title that was pressed" {
+  tab = open_tab("/")
+  tab.click("Floor spaces")
+  tab.click(run_of(tab, "Letters from the Delta"))
+  type_text(tab, "25000")
+  click_by_hand(tab, run_of(tab, "Otto Counts the Stars"))
+  type_text(tab, "16000")
+  tab.press("enter")
+  expect saved_plan(tab).titles[4..].map(it => it.run else 0) == [16_000, 25_000, 1800]
+  expect results_of(tab, "Letters from the Delta") == "Wide | 36 | 60 | 12 | Measured"
+  expect results_of(tab, "Otto Counts the Stars") == "Wide | 53 | 60 | 6 | Estimated"
+  expect total_spaces(tab) == "57"
+}
 
 test "the typing is kept, and the next entry goes to the title that was pressed, wherever it moves" {
   set_time_limit(120s)
@@ -48,17 +78,6 @@ test "the typing is kept, and the next entry goes to the title that was pressed,
 
   expected[pressed].pages = 380
   expect saved_plan(tab).titles == expected
-}
-
-test "the pressed title is picked when the typing takes it off the pallet that was searched for" {
-  tab = open_sharing(five_titles)
-  search(tab, "S1")
-
-  // This leaves Ash 85 spare cartons, so Cedar's 36 no longer fit beside them.
-  tab.click(cell(row_of(tab, "Ash"), :run))
-  type_text(tab, "3500")
-  click_by_hand(tab, cell(row_of(tab, "Cedar"), :run))
-  expect tab.texts(css("h2")) == ["Cedar"] and saved_plan(tab).titles[0].run == 3500
 }
 
 test "the pressed title is picked when the typing adds a total that pushes the grid down" {

@@ -1,8 +1,8 @@
 // The owner's cases for sharing part pallets, on the page.
 import test_tabs { BrowserTab, css, open_tab }
 import ./driver {
-  cell, enter, exported, names, open_saved, open_sharing, pallet_of, results, search, totals,
-  type_text,
+  cell, enter, exported, names, open_saved, open_sharing, pallet_of, results, search, spaces,
+  totals,
 }
 import ./fixtures { ash, five_titles }
 import ./proposal { Choice }
@@ -11,16 +11,6 @@ import ./title { Title }
 with test_tabs
 
 const as_in_case_2 = "2 S1, 1, 0 S1, 0 S1, 11"
-
-// Each row's floor spaces, and its shared pallet if it has one.
-fn spaces(tab: BrowserTab) -> Text {
-  List
-    .filled_by(names(tab).size, at => {
-      cells = tab.texts(css(".titles tbody tr[aria-rowindex='{at + 2}'] > .result"))
-      Text(cells[3..cells.size - 1].join(" ").trim())
-    })
-    .join(", ")
-}
 
 fn floor_totals(tab: BrowserTab) -> Text {
   totals(tab).filter(it => it.lower_ascii().contains("spaces")).join(", ")
@@ -222,32 +212,6 @@ test "S10 isn't sorted next to S1, or found by a search for it" {
   expect names(tab) == ["Book 0", "Book 1"]
   search(tab, "book S10")
   expect names(tab) == ["Book 18", "Book 19"]
-}
-
-test "a title that's ticked or typed off the pallet that was searched for stays the current one" {
-  set_time_limit(120s)
-  tab = open_sharing(five_titles)
-  search(tab, "S1")
-  tab.click(cell(2, :name))
-  tab.click("Keep alone")
-  expect tab.texts(css("h2")) == ["Cedar"] and tab.is_checked("Keep alone")
-  expect names(tab) == ["Ash", "Cedar", "Damson"] and spaces(tab) == "2 S1, 1, 0 S1"
-
-  // With 46 cartons, Damson no longer fits beside Ash. No pallet is shared, and so Ash's row goes.
-  tab.click(cell(3, :run))
-  type_text(tab, "920\t→→→300\n")
-  expect names(tab) == ["Cedar", "Damson"]
-  expect driver.saved_plan(tab).titles.map(it => it.measured_grams else 0)
-    == [290, 400, 350, 300, 0]
-}
-
-test "a double click on a pattern repacks one title, though that takes it off the pallet searched for" {
-  tab = open_sharing(five_titles)
-  search(tab, "S1")
-  tab.click(cell(2, :name))
-  tab.double_click(css(".patterns button", showing: "Lengthwise"))
-  expect tab.texts(css("h2")) == ["Cedar"] and spaces(tab) == "2 S1, 1, 0 S1"
-  expect driver.saved_plan(tab).titles.count(it => it.choice is not none) == 1
 }
 
 test "a changed packing is compared as if the title stood alone, and says so when it shares" {

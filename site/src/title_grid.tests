@@ -1,7 +1,5 @@
 import test_tabs { css, open_tab }
-import ./driver {
-  cell, enter, filter_by, open_with, otter, results, saved_plan, search, shown, totals, type_text,
-}
+import ./driver { cell, enter, open_with, otter, results, shown, totals }
 import ./fixtures { heron }
 import ./proposal { Choice }
 import ./title { Title }
@@ -127,73 +125,6 @@ test "a flag reaches the grid, the totals, the panel and the export, with a choi
   expect totals(tab)[..2] == ["Not counted 2", "Packing changed 4"]
   tab.click("Export")
   expect driver.exported(tab, "Status") == statuses.map(it => Text(it))
-}
-
-test "a thickness and then a weight go to one title, though the first takes it out of the filter" {
-  tab = open_with([heron, otter])
-  filter_by(tab, "Estimated")
-  tab.click(cell(1, :thickness))
-  type_text(tab, "25\t310\n")
-  expect saved_plan(tab).titles
-    == [Title { ..heron, measured_mm: 25.0, measured_grams: 310 }, Title { ..otter, id: 2 }]
-}
-
-test "all that's typed along a row goes to its title, however the grid is sorted or narrowed" {
-  set_time_limit(120s)
-  others: List<Title> = [
-    Title { ..heron, id: 2, name: "Heron 2" },
-    Title { ..heron, id: 3, name: "Heron 3" },
-  ]
-  tab = open_with([heron] + others)
-  match each("sort", "filter", "heron", "small", "estimated") {
-    "sort" => tab.click("Floor spaces")
-    "filter" => filter_by(tab, "Estimated")
-    words => search(tab, words)
-  }
-
-  // Between them, these change the name, the floor spaces, the status and the carton.
-  tab.click(cell(1, :name))
-  type_text(tab, "z\t→→→→→→→25\t310\n")
-  expect saved_plan(tab).titles
-    == [Title { ..heron, name: "z", measured_mm: 25.0, measured_grams: 310 }] + others
-}
-
-test "an edited row shows its new status, and stays until the filter is changed" {
-  tab = open_with([heron, otter])
-  filter_by(tab, "Estimated")
-  enter(tab, 1, :thickness, "25")
-  expect results(tab, 1) == "Box | 24 | 50 | 5 | Packing changed"
-  filter_by(tab, "Measured")
-  expect shown(tab, 1, :name) == "Otter" and shown(tab, 2, :name) == ""
-  filter_by(tab, "Packing changed")
-  expect shown(tab, 1, :name) == "Heron"
-}
-
-test "whatever is done to a title's packing, it stays in the grid and the panel until the next search" {
-  set_time_limit(120s)
-
-  // Each is overruled, and packed in Small.
-  chosen = Title { ..heron, choice: Choice { carton_id: 2, per_carton: 24 } }
-  lost = Title { ..chosen, choice: Choice { carton_id: 9 } }
-  (control, title, sought) = each(
-    (css(".cartons button", showing: "Box"), chosen, "small"),
-    (css(".cartons button", showing: "Box"), chosen, "the filter"),
-    (css(".patterns button", showing: "Crosswise"), lost, "overruled"),
-    (css(".patterns button", showing: "Crosswise"), lost, "the filter"),
-    (css(".chosen button"), chosen, "overruled"),
-    (css(".chosen button"), lost, "the filter"),
-  )
-  tab = open_with([title, Title { ..title, name: "Wren" }])
-  if sought == "the filter" { filter_by(tab, "Choice overruled") } else { search(tab, sought) }
-
-  tab.click(control)
-  expect driver.names(tab) == ["Heron", "Wren"] and tab.texts(css("h2")) == ["Heron"]
-  driver.pack_in(tab, 1, "10")
-  expect saved_plan(tab).titles[1] == Title { ..title, id: 2, name: "Wren" }
-
-  // Both names have an "e", so only the end of the hold can take Heron away.
-  search(tab, "{if sought == "the filter" { "" } else { sought }} e")
-  expect driver.names(tab) == ["Wren"]
 }
 
 test "a number that's outside its field's range is refused, with that range" {

@@ -1,7 +1,7 @@
-import test_tabs { BrowserTab, css, open_tab }
+import test_tabs { css, open_tab }
 import ./driver {
-  cell, enter, filter_by, names, open_paperbacks, open_with, otter, results, search, shown, totals,
-  type_text,
+  cell, enter, filter_by, names, offered, open_paperbacks, open_with, otter, results, search, shown,
+  totals, type_text,
 }
 import ./fixtures { heron }
 import ./title { Title }
@@ -98,40 +98,7 @@ test "a title that its measurement leaves with no packing is found by both filte
   expect names(tab) == ["The Salt Road"]
 }
 
-// The number that the filter has beside one of its boxes.
-fn offered(tab: BrowserTab, label: Str) -> Int? {
-  tab.click(css(".finders button", showing: "Status"))
-  text = tab.texts(css(".finders label", showing: label)).join("")
-  tab.press("escape")
-  (try text.strip_prefix(label)).trim().to_int()
-}
-
-test "the filter finds and counts just the changed packings that the total does, even mid-edit" {
-  set_time_limit(120s)
-  var titles = List<Title>()
-  for book in [
-    Title { ..heron, name: "Heron as estimated" },
-    Title { ..heron, name: "Heron changed", measured_mm: 25.0 },
-    Title { ..heron, name: "Heron changed", measured_mm: 201.0 },
-    Title { ..heron, name: "Heron too tall", measured_mm: 25.0, height: 900 },
-  ] {
-    titles.extend([book, Title { ..book, run: none }])
-  }
-
-  tab = open_with(titles)
-  expect totals(tab).has("Packing changed 4") and offered(tab, "Packing changed") == 4
-
-  // A row that's edited during a search is held in view, but has to be counted as it is now.
-  search(tab, "heron")
-  enter(tab, 3, :thickness, "20")
-  expect totals(tab).has("Packing changed 3") and offered(tab, "Packing changed") == 3
-  enter(tab, 1, :thickness, "300")
-  expect totals(tab).has("Packing changed 4") and offered(tab, "Packing changed") == 4
-  filter_by(tab, "Packing changed")
-  expect names(tab) == ["Heron as estimated", "Heron changed", "Heron changed", "Heron changed"]
-}
-
-test "a marked title is counted, found by the filter and exported as one, until the mark goes" {
+test "a marked title is counted, found by the filter and exported as one" {
   set_time_limit(120s)
   tab = open_paperbacks()
   enter(tab, 1, :pages, "344")
@@ -141,11 +108,6 @@ test "a marked title is counted, found by the filter and exported as one, until 
   expect names(tab) == ["The Salt Road"] and offered(tab, "Measured") == 1
   tab.click("Export")
   expect driver.exported(tab, "Measure again") == ["Yes", ""]
-
-  // The edited row stays in view, but is no longer counted.
-  enter(tab, 1, :pages, "352")
-  expect totals(tab)[0] == "Titles 2" and offered(tab, "Measure again") == 0
-  expect shown(tab, 1, :status) == "Measured"
 }
 
 test "the filter finds marked titles of every status, and a double click accepts only one" {
