@@ -137,6 +137,10 @@ pub fn spaces(tab: BrowserTab) -> Text {
 
 pub fn totals(tab: BrowserTab) -> List<Text> { tab.texts(css(".totals div")) }
 
+pub fn floor_totals(tab: BrowserTab) -> Text {
+  totals(tab).filter(it => it.lower_ascii().contains("spaces")).join(", ")
+}
+
 pub fn total_spaces(tab: BrowserTab) -> Text { tab.texts(css(".totals .grand dd")).join("") }
 
 pub fn names(tab: BrowserTab) -> List<Text> {

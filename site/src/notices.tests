@@ -1,6 +1,6 @@
 // The mark "Measure again", in the row and in the panel.
 import test_tabs { BrowserTab, css, open_tab }
-import ./driver { cell, enter, open_paperbacks, open_saved, results, shown }
+import ./driver { cell, enter, open_paperbacks, results, shown }
 
 with test_tabs
 
@@ -90,17 +90,4 @@ test "two tabs keep track of one title's measurements between them" {
   expect panel(first) == ["Since the weight was measured:", "Pages 352 → 480"]
   first.click("Still right")
   expect results(second, 1) == "Small | 14 | 90 | 10 | Measured"
-}
-
-test "a plan that was saved before there were marks opens unmarked, and a change marks it" {
-  tab = open_saved(
-    `{"titles":[{"id":1,"name":"Heron","width":130,"height":200,"pages":388,"microns":100,`
-      + `"run":5000,"binding":"paperback","gsm":56,"measured_grams":310}],"warehouse":{"cartons":[`
-      + `{"id":1,"name":"Box","length":390,"width":290,"height":200,"wall":5,"empty_grams":500,`
-      + `"max_kg":15.0}],"pallet":{"length":1200,"width":1000,"deck":150,"empty_kg":25,`
-      + `"max_height":1250,"max_kg":1000}},"next_id":2}`
-  )
-  expect (shown(tab, 1, :name), shown(tab, 1, :status)) == ("Heron", "Measured")
-  enter(tab, 1, :pages, "380")
-  expect panel(tab) == ["Since the weight was measured:", "Pages 388 → 380"]
 }

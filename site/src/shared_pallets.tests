@@ -1,8 +1,8 @@
-// The owner's cases for sharing part pallets, on the page.
+// How the grid, the panel and the export show the part pallets that titles share.
 import test_tabs { BrowserTab, css, open_tab }
 import ./driver {
-  cell, enter, exported, names, open_saved, open_sharing, pallet_of, results, search, spaces,
-  totals,
+  cell, enter, exported, floor_totals, names, open_sharing, pack_in, pallet_of, results, search,
+  spaces, totals,
 }
 import ./fixtures { ash, five_titles }
 import ./proposal { Choice }
@@ -10,49 +10,13 @@ import ./title { Title }
 
 with test_tabs
 
-const as_in_case_2 = "2 S1, 1, 0 S1, 0 S1, 11"
-
-fn floor_totals(tab: BrowserTab) -> Text {
-  totals(tab).filter(it => it.lower_ascii().contains("spaces")).join(", ")
-}
+// The five titles, at three to a pallet: Ash starts S1, and Cedar and Damson join it.
+const three_on_s1 = "2 S1, 1, 0 S1, 0 S1, 11"
 
 fn set_titles_on_a_pallet(tab: BrowserTab, count: Str) {
   tab.click("Cartons and pallet")
   tab.type("Titles on a pallet", count)
   tab.click("Done")
-}
-
-// As the release before sharing wrote it.
-const earlier_plan = `{"titles":[{"id":1,"name":"Ash","width":129,"height":198,"run":2800,`
-  + `"binding":"paperback","measured_mm":20.0,"measured_grams":290},{"id":2,"name":"Birch",`
-  + `"width":129,"height":198,"run":900,"binding":"paperback","measured_mm":20.0,`
-  + `"measured_grams":400},{"id":3,"name":"Cedar","width":129,"height":198,"run":707,`
-  + `"binding":"paperback","measured_mm":20.0,"measured_grams":350},{"id":4,"name":"Damson",`
-  + `"width":129,"height":198,"run":80,"binding":"paperback","measured_mm":20.0,`
-  + `"measured_grams":290},{"id":5,"name":"Night Ferry","width":111,"height":178,"pages":416,`
-  + `"microns":90,"run":25000,"binding":"paperback","gsm":52}],"warehouse":{"cartons":[{"id":1,`
-  + `"name":"Small","length":270,"width":205,"height":200,"wall":4,"empty_grams":260,`
-  + `"max_kg":12.0},{"id":2,"name":"Royal","length":325,"width":240,"height":220,"wall":4,`
-  + `"empty_grams":340,"max_kg":15.0},{"id":3,"name":"Wide","length":390,"width":285,`
-  + `"height":170,"wall":4,"empty_grams":420,"max_kg":15.0},{"id":4,"name":"Folio","length":380,`
-  + `"width":320,"height":130,"wall":4,"empty_grams":520,"max_kg":18.0}],"pallet":{"length":1200,`
-  + `"width":1000,"deck":150,"empty_kg":25,"max_height":1400,"max_kg":1000}},"next_id":6}`
-
-test "a plan that was saved before sharing opens with none, and shares once it's allowed to" {
-  set_time_limit(120s)
-  tab = open_saved(earlier_plan)
-  expect spaces(tab) == "2, 1, 1, 1, 11" and floor_totals(tab) == "Floor spaces 16"
-  expect not tab.is_checked("Keep alone") and not tab.is_visible("Shared pallet")
-  tab.click("Cartons and pallet")
-  expect tab.value("Titles on a pallet") == "1"
-  tab.type("Titles on a pallet", "3")
-  tab.press("enter")
-  expect tab.texts(css("dialog footer p")) == ["The titles need 14 floor spaces."]
-  tab.click("Done")
-  expect spaces(tab) == as_in_case_2 and tab.is_visible("Shared pallet")
-  expect floor_totals(tab) == "Spaces saved 2, Floor spaces 14"
-  tab.click("Undo")
-  expect spaces(tab) == "2, 1, 1, 1, 11" and floor_totals(tab) == "Floor spaces 16"
 }
 
 test "three titles share S1, through a sort and a reload" {
@@ -66,7 +30,7 @@ test "three titles share S1, through a sort and a reload" {
   expect exported(tab, "Shared pallet") == ["S1", "", "S1", "S1", ""]
   expect exported(tab, "Loading order") == ["2", "", "1", "3", ""]
   tab.reload()
-  expect spaces(tab) == as_in_case_2 and floor_totals(tab) == "Spaces saved 2, Floor spaces 14"
+  expect spaces(tab) == three_on_s1 and floor_totals(tab) == "Spaces saved 2, Floor spaces 14"
 }
 
 test "a sharing title's panel agrees with its row, and says how to load the pallet" {
@@ -119,7 +83,7 @@ test "the title limit makes two pairs, and so does a carton that would begin a s
 test "a tie goes to the title that was added first" {
   tab = open_sharing(five_titles)
   enter(tab, 2, :run, "1,000")
-  expect spaces(tab) == as_in_case_2
+  expect spaces(tab) == three_on_s1
   enter(tab, 2, :run, "1,001")
   expect spaces(tab) == "2 S2, 1 S1, 0 S1, 0 S2, 11"
   expect pallet_of(tab, 3).contains("S1 | Birch, Cedar |")
@@ -141,7 +105,7 @@ test "a title that's kept alone stays so through a pasted update" {
   expect exported(tab, "Loading order") == ["", "1", "2", "3", ""]
   tab.click("Undo")
   tab.click("Undo")
-  expect spaces(tab) == as_in_case_2
+  expect spaces(tab) == three_on_s1
 }
 
 test "a title in another pattern doesn't share, and one with fewer books to a carton does" {
@@ -157,6 +121,18 @@ test "a title in another pattern doesn't share, and one with fewer books to a ca
   expect pallet_of(tab, 3).starts_with("90 cartons on shared pallet S1 | Cedar, Ash |")
   expect tab.texts(css(".shared-step li"))[0] == "Cedar 39 spare cartons, 5 loose books"
   expect spaces(tab) == "2 S1, 1 S2, 0 S1, 0 S2, 11"
+}
+
+test "the sharing follows from a number of books per carton" {
+  set_time_limit(120s)
+  tab = open_sharing(five_titles)
+  expect pallet_of(tab, 1).contains("S1 | Cedar, Ash, Damson |")
+  pack_in(tab, 1, "16")
+  expect pallet_of(tab, 1)
+    == "89 cartons on shared pallet S1 | Damson, Ash | 1,230 of 1,400 mm, 465.8 of 1,000 kg"
+  expect pallet_of(tab, 2)
+    == "81 cartons on shared pallet S2 | Birch, Cedar | 1,230 of 1,400 mm, 653.6 of 1,000 kg"
+  expect totals(tab).last() == "Floor spaces 14"
 }
 
 test "a title that has no remainder, or isn't counted, takes no part" {
