@@ -87,6 +87,10 @@ const elm = Title {
 
 pub const elm_and_fir: List<Title> = [elm, Title { ..elm, name: "Fir", run: 643 }]
 
+// A list that has a new title, and a new print run for Otter.
+pub const schedule =
+  "Title\tSize (cm)\tExtent\tCaliper\tQty\nWren\t13 x 20\t388\t0.1\t1,513\nOtter\t\t\t\t2,401\n"
+
 // The sample cartons and pallet, with sharing allowed.
 pub fn sharing_stock(max_titles: TitleLimit = 3) -> Warehouse {
   var samples = sample.first_plan().warehouse

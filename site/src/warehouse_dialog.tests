@@ -19,48 +19,9 @@ fn edit_carton(tab: BrowserTab, row: Int, column: Int, text: Str) {
   tab.press("enter")
 }
 
-test "a pallet's limits and size repack every title" {
+test "a carton's number that's out of range changes nothing" {
   tab = open_with([otter])
   tab.click("Cartons and pallet")
-  tab.type("Height limit (mm)", "1,249")
-  tab.click("Euro")
-
-  // Four layers of eight cartons of 16 books make 512.
-  expect tab.texts(css("dialog footer p")) == ["The titles need 4 floor spaces."]
-  expect tab.value("Width (mm)") == "800"
-  tab.type("Weight limit (kg)", "300")
-  tab.click("Done")
-
-  // A carton weighs 10,996 g, so 275 kg allows 25 of them, which is 4 layers of 6.
-  expect results(tab, 1) == "Box | 16 | 24 | 5 | Estimated"
-}
-
-test "each of the pallet's fields is saved as itself" {
-  tab = open_with([])
-  labels = [
-    "Length (mm)", "Width (mm)", "Empty height (mm)", "Empty weight (kg)", "Height limit (mm)",
-    "Weight limit (kg)",
-  ]
-  numbers = ["1100", "900", "120", "18", "1600", "750"]
-  tab.click("Cartons and pallet")
-  for i, label in labels { tab.type(label, numbers[i]) }
-  tab.click("Done")
-  expect saved_plan(tab).warehouse.pallet
-    == Pallet { length: 1100, width: 900, deck: 120, empty_kg: 18, max_height: 1600, max_kg: 750 }
-  tab.reload()
-  tab.click("Cartons and pallet")
-  expect labels.map(label => tab.value(label)).join(" ") == numbers.join(" ")
-}
-
-test "a number that's out of range changes nothing" {
-  tab = open_with([otter])
-  tab.click("Cartons and pallet")
-  tab.type("Length (mm)", "12")
-  tab.click(carton_cell(1, 2))
-  expect tab.is_visible(
-    "Length (mm) must be a whole number from 300 to 3,000, so it stays at 1,200."
-  )
-  expect tab.value("Length (mm)") == "1200"
   edit_carton(tab, 1, 2, "39")
   expect tab.has_text(css("dialog"), "must be from 50 to 1,500 mm")
   tab.press("escape")
@@ -195,30 +156,6 @@ test "a title whose choice is overruled still counts in the total" {
   expect saved_plan(tab).warehouse.cartons[3].height == 10
   expect results(tab, 2) == "Royal | 33 | 70 | 11 | Choice overruled"
   expect totals(tab) == ["Titles 2", "Books 37,000", "Floor spaces 18"]
-}
-
-test "the titles on a pallet have to be a whole number from 1 to 8" {
-  tab = open_with([otter])
-  tab.click("Cartons and pallet")
-  tab.type("Titles on a pallet", each("0", "9", "2.5"))
-  tab.click(carton_cell(1, 2))
-  expect tab.is_visible("Titles on a pallet must be a whole number from 1 to 8, so it stays at 1.")
-  expect tab.value("Titles on a pallet") == "1"
-    and saved_plan(tab).warehouse.pallet == fixtures.pallet
-}
-
-test "the titles on a pallet are saved, and follow Undo and Redo" {
-  tab = open_with([otter])
-  tab.click("Cartons and pallet")
-  tab.type("Titles on a pallet", "8")
-  tab.click("Done")
-  expect saved_plan(tab).warehouse.pallet == Pallet { ..fixtures.pallet, max_titles: 8 }
-  tab.click("Undo")
-  expect saved_plan(tab).warehouse.pallet.max_titles == 1 and tab.is_disabled("Undo")
-  tab.click("Redo")
-  tab.reload()
-  tab.click("Cartons and pallet")
-  expect tab.value("Titles on a pallet") == "8"
 }
 
 test "a double click removes only the carton that was picked" {

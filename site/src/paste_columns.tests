@@ -1,9 +1,11 @@
-// The owner's cases for the columns that a pasted list leaves out, on a first visit's samples.
+// The paste dialog's columns: which are left out and named, and what becomes of those that are set.
 import test_tabs { BrowserTab, css, open_tab }
-import ./driver { cell, change_list, list_box, names, results, shown, total_spaces }
+import ./driver { cell, change_list, list_box, names, open_with, results, shown, total_spaces }
+import ./fixtures { heron }
 
 with test_tabs
 
+// Their rows among a first visit's samples.
 const field_guide = 2
 const night_ferry = 3
 const letters = 6
@@ -101,4 +103,51 @@ test "of two columns for one field, the one that isn't used is named" {
   expect left_out(tab) == "“Paper stock”"
   tab.click("Add 1 title")
   expect shown(tab, 8, :paper) == "110" and results(tab, 8) == "Small | 16 | 90 | 14 | Estimated"
+}
+
+test "a column that may be wanted, but isn't known, is named until it's set" {
+  tab = open_with([heron])
+  tab.paste(css("h1"), "Title,Author,UK print run\nHeron,Ann,900")
+  expect tab.texts(css("dialog .notice"))
+    == ["“Author” and “UK print run” will be left out. To use a column, choose what it holds."]
+  tab.type("Column 3", "Print run")
+  expect tab.texts(css("dialog .notice"))
+    == ["“Author” will be left out. To use a column, choose what it holds."]
+  tab.click("Update 1 title")
+  expect shown(tab, 1, :run) == "900"
+}
+
+test "correcting a cell of the first row keeps the columns that were set" {
+  tab = open_with([])
+  tab.paste(css("h1"), "Wren\t130\t200\t388\t1500\t100")
+  tab.type("Column 5", "Print run")
+  tab.type("Column 6", "Paper µm")
+  change_list(tab, "Wren\t130\t200\t390\t1500\t100")
+  tab.click("Add 1 title")
+  expect [shown(tab, 1, :paper), shown(tab, 1, :run)] == ["100", "1,500"]
+}
+
+test "columns that were set outlast any one correction, and only another list gets new guesses" {
+  set_time_limit(120s)
+  tab = open_with([])
+  var cells: List<Text> = ["Wren", "130", "200", "388"]
+  tab.paste(css("h1"), cells.join(","))
+  tab.type("Column 4", "Print run")
+  for at in 0..cells.size {
+    cells[at] += "1"
+    change_list(tab, cells.join(","))
+    expect tab.value("Column 4") == "Print run"
+  }
+
+  change_list(tab, "{cells.join(",")}\nAuk,130,200,388,100")
+  expect (tab.value("Column 4"), tab.value("Column 5")) == ("Print run", "Leave out")
+  change_list(tab, "Tern,140,210,388,100")
+  expect (tab.value("Column 4"), tab.value("Column 5")) == ("Pages", "Paper µm")
+}
+
+test "guesses that haven't been changed follow the rows that are added under the headings" {
+  tab = open_with([])
+  tab.paste(css("h1"), "Title,Format,Thickness")
+  change_list(tab, "Title,Format,Thickness\nWren,130x200,100")
+  expect (tab.value("Column 2"), tab.value("Column 3")) == ("Width × height", "Paper µm")
 }
