@@ -30,6 +30,16 @@ pub fn cut(text: Str) -> (Text, Text) {
   (plain[..end].trim(), plain[end..].trim())
 }
 
+// Gives a bare number this unit. Any other text stays as it is.
+pub fn with_unit(text: Str, unit: Str) -> Text {
+  (number, own_unit) = cut(text)
+  if number.is_empty() or unit.is_empty() or not own_unit.is_empty() {
+    text
+  } else {
+    "{text} {unit}"
+  }
+}
+
 // The amount in millionths of a micrometer, a gram or a thing. A bare number is in the usual unit.
 fn read_millionths(text: Str, usual: Unit) -> Int? {
   (number, word) = cut(text)

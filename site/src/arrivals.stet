@@ -2,8 +2,7 @@
 // the last one.
 import unicode
 import ./book { Binding, MeasuredThickness, MeasuredWeight }
-import ./entry { Field }
-import ./pasted { Cell }
+import ./entry { Cell, Field }
 import ./title { Title }
 
 // A title as it will be. `unread` has the cells that couldn't be read, which change nothing.

@@ -1,9 +1,9 @@
 // The page's state: the saved plan, its history, and what's worked out from it.
 import storage
 import extra/undo { History }
+import ./entry { Cell }
 import ./filling { PerCarton }
 import ./outcome { Outcome }
-import ./pasted { Cell }
 import ./patterns { Pattern }
 import ./plan { Entry, Plan }
 import ./sample

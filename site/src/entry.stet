@@ -20,6 +20,10 @@ pub table Field | label: Str {
   weight        | "Weight g"
 }
 
+// One value from a pasted list. A blank would clear its field, and a list leaves alone whatever it
+// doesn't give.
+pub data Cell { field: Field, text: Text } where not unicode.trim(text).is_empty()
+
 // Blank text clears the field. Returns false, and changes nothing, if the text isn't a value of it.
 pub fn Field.set(self, edit target: Title, text: Str) -> Bool {
   claim result or identical(target, old target)

@@ -1,4 +1,5 @@
-// What a column of a pasted list can hold, and what its heading says about that.
+// What a column of a pasted list can hold, what its heading says about that, and which rows are
+// headings.
 import unicode
 import ./amounts { Kind, Unit }
 import ./entry { Field }
@@ -42,6 +43,13 @@ pub fn content_named(heading: Str) -> Content {
   if words_in(heading).all(word => content.allows(word)) { content } else { :skip }
 }
 
+// Any heading may have these. "Planned" and "approx" are here for "Planned print run" and "Approx
+// pages", so "Planned spine" names the thickness too. But they're also among the `estimate_words`,
+// for which `guess_contents` leaves out a book's thickness or weight.
+const filler_words = "book of in per no # number planned final approx"
+
+const estimate_words = "approx planned estimated estimate est"
+
 fn Content.allows(self, word: Str) -> Bool {
   (words, kind) = match self {
     :skip => return false
@@ -49,7 +57,7 @@ fn Content.allows(self, word: Str) -> Bool {
     :field(field) => wording_of(field)
   }
 
-  "{words} book of in per no # number planned final approx".words().list().has(word)
+  "{words} {filler_words}".words().list().has(word)
     or (kind is some(its) and Unit.spelled(word, its) is not none)
 }
 
@@ -68,7 +76,7 @@ table wording_of(field: Field) -> (Str, Kind?) {
 
 // What a heading seems to be about. The first test that passes decides, so "Paper weight" isn't the
 // book's weight.
-pub fn content_hinted(heading: Str) -> Content {
+fn content_hinted(heading: Str) -> Content {
   if mentions(heading, "carton cartons pallet pallets") { return :skip }
   if mentions(heading, "gsm g/m² g/m2 grammage") { return :field(:gsm) }
   if mentions(heading, "paper") and mentions(heading, "weight") { return :field(:gsm) }
@@ -103,10 +111,10 @@ pub fn mentions(heading: Str, any_of: Str) -> Bool {
   any_of.words().list().any(word => words.has(word))
 }
 
-// Any mark ends a word here, so that none can hide one.
+// Whether it has one of the `estimate_words`. Any mark ends a word here, so that none can hide one.
 pub fn says_estimate(heading: Str) -> Bool {
   plain = heading.lower_ascii().bytes.map(byte => if byte is 'a'..='z' { byte } else { ' ' })
-  mentions(plain.utf8_lossy(), "approx planned estimated estimate est")
+  mentions(plain.utf8_lossy(), estimate_words)
 }
 
 // The last unit in a heading such as "Width (cm)", or else "".
@@ -117,4 +125,39 @@ pub fn unit_in(heading: Str) -> Text {
     word => (word != "in" or is_inches)
       and (Unit.spelled(word, :length) is not none or Unit.spelled(word, :weight) is not none)
   ) else ""
+}
+
+// Three questions are asked of a row that may be headings. The more a wrong "yes" would cost, the
+// more each one asks for.
+
+// Can the columns be guessed from a row that's already taken for headings? One hint is enough. With
+// none, as in another language, the columns go by their order.
+pub fn are_usable_headings(row: [Text]) -> Bool { row.any(has_hint) }
+
+// Should the dialog start by taking a list's first row for headings? The planner sees that, and can
+// untick it, so hints will do. It takes two and no values, since "Paper Towns" is a hint too.
+pub fn seem_to_be_headings(row: [Text]) -> Bool {
+  // A heading may start with a digit, as "1st print run" does.
+  row.all(cell => amounts.cut(cell).0.is_empty() or is_worded_as_heading(cell))
+    and count_headings(row, has_hint) >= 2
+}
+
+// Is this a row of headings, and not one name that has commas in it? The grid refuses a name that
+// passes, so it takes the title's heading and another, with every word known.
+pub fn are_surely_headings(row: [Text]) -> Bool {
+  row.any(cell => content_named(cell) == :field(:title))
+    and count_headings(row, cell => content_named(cell) is not :skip | :field(:title)) >= 1
+}
+
+// An estimate's heading counts whatever its other words are. Otherwise "Title,Estimated depth" would
+// be taken in as a title, and its column would go unnamed.
+fn count_headings(row: [Text], is_known: fn(Str) -> Bool) -> Int {
+  row.count(cell => is_known(cell) or says_estimate(cell))
+}
+
+fn has_hint(cell: Str) -> Bool { content_hinted(cell) != :skip }
+
+// "320 pages" mentions a field too, but it's a value.
+pub fn is_worded_as_heading(cell: Str) -> Bool {
+  has_hint(cell) and not Field.all.any(field => field != :title and field.accepts(cell))
 }

@@ -2,9 +2,13 @@
 import csv
 import unicode
 import extra/data_table/clipboard_text
-import ./amounts
-import ./headings { Content, content_hinted, content_named, mentions, says_estimate, unit_in }
-import ./entry { Field, read_paper, read_thickness }
+import ./amounts { with_unit }
+import ./covers { cut_size, has_cover, has_sizes, is_side }
+import ./headings {
+  Content, are_surely_headings, are_usable_headings, content_named, is_worded_as_heading, mentions,
+  says_estimate, seem_to_be_headings, unit_in,
+}
+import ./entry { Cell, Field, read_paper, read_thickness }
 import ./report
 
 // Every row has the same number of cells, and none is all blank. `own_widths` has how many each had
@@ -35,6 +39,11 @@ fn has_tabs_between_cells(text: Str) -> Bool {
   first.has('\t') or (text.has('\t') and not read_csv(first).any(row => are_of_a_list(row)))
 }
 
+// Whether the cells of a split line can only be a row of a list, and not the pieces of one name.
+pub fn are_of_a_list(cells: [Text]) -> Bool {
+  cells.size >= 2 and (are_surely_headings(cells) or has_cover(cells))
+}
+
 fn read_csv(text: Str) -> List<List<Text>> {
   separator = csv.guess_separator(text)
   repaired =
@@ -57,16 +66,7 @@ pub fn Sheet.is_correction_of(self, before: Sheet) -> Bool {
 }
 
 pub fn Sheet.seems_to_have_headings(self) -> Bool {
-  first = @rows.first() else return false
-
-  // A heading may start with a digit, as "1st print run" does.
-  first.all(cell => amounts.cut(cell).0.is_empty() or is_worded_as_heading(cell))
-    and first.count(cell => content_hinted(cell) != :skip or says_estimate(cell)) >= 2
-}
-
-// "320 pages" mentions a field too, but it's a value.
-fn is_worded_as_heading(cell: Str) -> Bool {
-  content_hinted(cell) != :skip and not Field.all[1..].any(field => field.accepts(cell))
+  @rows.first() is some(first) and seem_to_be_headings(first)
 }
 
 pub fn Sheet.guess_contents(self, has_headings: Bool) -> List<Content> {
@@ -79,7 +79,7 @@ pub fn Sheet.guess_contents(self, has_headings: Bool) -> List<Content> {
 
   body = @body(has_headings)
   headings = @headings(has_headings)
-  guesses = if headings.any(heading => content_hinted(heading) != :skip) {
+  guesses = if are_usable_headings(headings) {
     by_heading(headings, body)
   } else {
     by_position(body, @width)
@@ -196,11 +196,6 @@ fn is_unknown(cell: Str) -> Bool {
   cell.lower_ascii() is "" | "tbc" | "tba" | "tbd" | "n/a" | "?" | "-"
 }
 
-fn has_sizes(body: [List<Text>], column: Int) -> Bool {
-  cells = body.map(row => row.get(column) else "")
-  cells.count(cell => cut_size(cell) is not none) >= max(1, cells.count(is_side))
-}
-
 fn by_heading(headings: [Text], body: [List<Text>]) -> List<Content> {
   var named = headings.map(content_named)
   for column, heading in headings {
@@ -252,25 +247,6 @@ fn leaf_or_spine(texts: [Text]) -> Content {
   :field(if leaves > spines { :paper } else { :thickness })
 }
 
-// Cuts "6 × 9 in" into "6 in" and "9 in".
-fn cut_size(text: Str) -> (Text, Text)? {
-  (first, some(second)) = text.lower_ascii().replace("×", "x").cut('x') else return none
-  if amounts.cut(first).0.is_empty() or amounts.cut(second).0.is_empty() { return none }
-  (with_unit(first.trim(), amounts.cut(second).1), second.trim())
-}
-
-fn with_unit(text: Str, unit: Str) -> Text {
-  (number, own_unit) = amounts.cut(text)
-  if number.is_empty() or unit.is_empty() or not own_unit.is_empty() {
-    text
-  } else {
-    "{text} {unit}"
-  }
-}
-
-// A blank would clear its field, and a list leaves alone whatever it doesn't give.
-pub data Cell { field: Field, text: Text } where not unicode.trim(text).is_empty()
-
 // The cells of each row that aren't blank or skipped.
 pub fn Sheet.lines(self, has_headings: Bool, contents: [Content]) -> List<List<Cell>> {
   units = @headings(has_headings).map(unit_in)
@@ -310,21 +286,6 @@ pub fn is_whole_row(line: Str) -> Bool {
 pub fn has_several_columns(text: Str) -> Bool {
   clipboard_text.read(text).any(row => row.size > 1) or text.lines().any(is_whole_row)
 }
-
-// Whether these are headings that include the title's, or else have a cover among them.
-fn are_of_a_list(cells: [Text]) -> Bool {
-  if cells.size < 2 { return false }
-  named = cells.map(content_named)
-  is_heading = named.has(:field(:title))
-    and (named.any(it => it is not :skip | :field(:title)) or cells.any(says_estimate))
-  is_heading
-    or cells.any(
-      cell => cut_size(cell) is some((width, height)) and is_side(width) and is_side(height)
-    )
-    or any at in 1..cells.size { is_side(cells[at - 1]) and is_side(cells[at]) }
-}
-
-fn is_side(cell: Str) -> Bool { not cell.is_blank() and Field.width.accepts(cell) }
 
 // Whether a text is a list of titles that the grid's own cells will refuse. `room` is how many rows
 // the grid has from its cursor down. The grid only splits at tabs, so it can't take CSV.

@@ -227,10 +227,10 @@ test "a long row is still read between tabs, and in CSV that has no headings" {
     == ["title=Wren; width=129", "title=Auk; width=129; height=198"]
 }
 
-const estimate_words = ["approx", "Planned", "ESTIMATED", "Estimate", "Est."]
+const estimate_spellings = ["approx", "Planned", "ESTIMATED", "Estimate", "Est."]
 
 test "a thickness or a weight that's headed as an estimate is a heading, and is left out and named" {
-  word = each(estimate_words)
+  word = each(estimate_spellings)
   (name, text, field) = each(
     ("spine", "22.6", "thickness"),
     ("Thickness", "22.6", "thickness"),
@@ -253,7 +253,7 @@ test "a thickness or a weight that's headed as an estimate is a heading, and is 
 }
 
 test "an estimate is left out and named where the columns go by their order, too" {
-  word = each(estimate_words)
+  word = each(estimate_spellings)
   top = each(
     "Titel\tB\tH\tS\tP\tA\tE\tG\tDicke/{word}\t{word}\u{a0}Gewicht",
     "Title\tW\tH\tPages\t2026\tRun\tE\tG\t{word} spine\t{word} weight",

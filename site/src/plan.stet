@@ -1,8 +1,7 @@
 // The planner's whole document, which is saved, and undone, as one value.
 import json { Json }
 import ./arrivals { Arrival }
-import ./pasted { Cell }
-import ./entry { Field }
+import ./entry { Cell, Field }
 import ./filling { PerCarton }
 import ./patterns { Pattern }
 import ./proposal { Choice }

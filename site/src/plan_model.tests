@@ -1,9 +1,8 @@
 // Takes the same steps on a plan and on a plain list, and compares them after each.
 import json
 import ./book
-import ./entry { Field }
+import ./entry { Cell, Field }
 import ./fixtures { box, stock }
-import ./pasted { Cell }
 import ./patterns { Pattern }
 import ./plan { Entry, Plan }
 import ./print_run

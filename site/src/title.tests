@@ -1,6 +1,5 @@
-import ./entry { Field }
+import ./entry { Cell, Field }
 import ./fixtures { heron, stock }
-import ./pasted { Cell }
 import ./plan { Entry, Plan }
 
 const weighed = Title { ..heron, measured_mm: 21.0, measured_grams: 310 }
