@@ -276,26 +276,3 @@ fn cells_for(content: Content, text: Str, unit: Str) -> List<Cell> {
     }
   }
 }
-
-// Whether a line is a whole row of a list, and not one name or number that has commas in it.
-pub fn is_whole_row(line: Str) -> Bool {
-  not Field.run.accepts(line) and Sheet(line).rows.any(row => are_of_a_list(row))
-}
-
-// Any tab between two cells counts, even if one is blank. A comma may be part of a name.
-pub fn has_several_columns(text: Str) -> Bool {
-  clipboard_text.read(text).any(row => row.size > 1) or text.lines().any(is_whole_row)
-}
-
-// Whether a text is a list of titles that the grid's own cells will refuse. `room` is how many rows
-// the grid has from its cursor down. The grid only splits at tabs, so it can't take CSV.
-pub fn is_list_beyond(text: Str, room: Int) -> Bool {
-  sheet = Sheet(text)
-  is_foreign = if has_tabs_between_cells(text) {
-    sheet.seems_to_have_headings() or (sheet.width >= 3 and has_sizes(sheet.rows, 1))
-  } else {
-    text.lines().any(is_whole_row)
-  }
-
-  is_foreign or (sheet.width >= 3 and sheet.rows.size > room)
-}

@@ -1,3 +1,5 @@
+import ./paste_routing { has_several_columns }
+
 // Each line's cells, under the guesses that the page starts with.
 fn guessed(text: Str) -> List<Text> {
   sheet = Sheet(text)

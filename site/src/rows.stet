@@ -4,7 +4,7 @@ import extra/data_table { Column, FilterOption, Width, column }
 import ./book { Binding }
 import ./entry { Field }
 import ./outcome { Outcome, Status }
-import ./pasted
+import ./paste_routing
 
 const measure_again = FilterOption { value: "marked", label: "Measure again" }
 
@@ -55,7 +55,7 @@ pub data Row {
   also_found_by: Text = "",
   saved_title: Text,
 }
-  where title == saved_title or not pasted.is_whole_row(title),
+  where title == saved_title or not paste_routing.is_whole_row(title),
     "That's a whole row, and not one name. Use “Paste titles” for it."
 
 pub Row is fields.Fields

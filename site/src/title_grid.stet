@@ -8,7 +8,7 @@ import ./desk
 import ./entry { Field }
 import ./filling { PerCarton }
 import ./paste_dialog
-import ./pasted
+import ./paste_routing { Target }
 import ./patterns { Pattern }
 import ./plan { Entry }
 import ./rows { Row }
@@ -126,13 +126,15 @@ pub fn show_title(id: Int) {
   Window.focus(@cursor.id)
 }
 
-// The grid pastes by position, into the rows that it has. So rows that have their own names go to
-// the dialog, which matches by name, and so does a list that needs more room.
 fn offer_list(event: ClipboardEvent) {
   text = event.clipboard_data?.get_data("text/plain") else return
-  has_names = @cursor.block?.left == 0 and pasted.has_several_columns(text)
-  room = @cursor.lines.size - (@cursor.block?.top else 0)
-  if has_names or (@cursor.editing is none and pasted.is_list_beyond(text, room)) {
+  target = Target {
+    is_on_names: @cursor.block?.left == 0,
+    is_editing: @cursor.editing is not none,
+    room: @cursor.lines.size - (@cursor.block?.top else 0),
+  }
+
+  if paste_routing.belongs_in_dialog(text, target) {
     event.prevent_default()
     event.stop_propagation()
     @cursor.cancel()
