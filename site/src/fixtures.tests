@@ -1,9 +1,11 @@
 // Round numbers, so that the tests' answers can be worked out by hand.
 import ./book { Book }
-import ./pasted { Sheet }
+import ./guesses { guess_contents }
+import ./pasted
 import ./plan { Plan }
 import ./proposal { Choice }
 import ./sample
+import ./sheet { Sheet }
 import ./title { Title }
 import ./warehouse { Carton, Pallet, TitleLimit, Warehouse }
 
@@ -104,10 +106,15 @@ pub fn plan_with(titles: [Title], warehouse: Warehouse = stock) -> Plan {
   made
 }
 
+pub fn headed(list: Str) -> Sheet { Sheet(list, has_headings: true) }
+
+// The headings that the dialog would name as left out, under its first guesses.
+pub fn left_out_of(sheet: Sheet) -> List<Text> { pasted.passed_over(sheet, guess_contents(sheet)) }
+
 // The titles of a plan that has taken in a list with headings, under the dialog's first guesses.
 pub fn after_pasting(titles: [Title], list: Str) -> List<Title> {
   var pasted_into = plan_with(titles)
-  sheet = Sheet(list)
-  pasted_into.take_in(sheet.lines(true, sheet.guess_contents(true)))
+  sheet = headed(list)
+  pasted_into.take_in(pasted.lines(sheet, guess_contents(sheet)))
   pasted_into.titles
 }

@@ -45,7 +45,7 @@ pub fn content_named(heading: Str) -> Content {
 
 // Any heading may have these. "Planned" and "approx" are here for "Planned print run" and "Approx
 // pages", so "Planned spine" names the thickness too. But they're also among the `estimate_words`,
-// for which `guess_contents` leaves out a book's thickness or weight.
+// for which guesses.stet leaves out a book's thickness or weight.
 const filler_words = "book of in per no # number planned final approx"
 
 const estimate_words = "approx planned estimated estimate est"
@@ -149,8 +149,8 @@ pub fn are_surely_headings(row: [Text]) -> Bool {
     and count_headings(row, cell => content_named(cell) is not :skip | :field(:title)) >= 1
 }
 
-// An estimate's heading counts whatever its other words are. Otherwise "Title,Estimated depth" would
-// be taken in as a title, and its column would go unnamed.
+// An estimate's heading counts whatever its other words are. Otherwise "Title,Estimated depth"
+// would be taken in as a title, and its column would go unnamed.
 fn count_headings(row: [Text], is_known: fn(Str) -> Bool) -> Int {
   row.count(cell => is_known(cell) or says_estimate(cell))
 }

@@ -3,9 +3,11 @@ import widgets/dialog
 import widgets/toasts
 import ./arrivals
 import ./desk
+import ./guesses
 import ./headings { Content }
 import ./paste_preview { Preview }
-import ./pasted { Sheet }
+import ./pasted
+import ./sheet { Sheet }
 import ./title_grid
 import ./wording
 
@@ -13,13 +15,12 @@ const example = "Title\tSize\tPages\tPaper µm\tPrint run\nThe Long Tide\t129 x 
 
 var is_open = false
 var text = ""
-var has_headings = false
+var sheet = Sheet("")
 var contents: List<Content> = []
 var is_set_by_hand = false
 var replaces_all = false
 
-live sheet = Sheet(@text)
-live lines = @sheet.lines(@has_headings, @contents)
+live lines = pasted.lines(@sheet, @contents)
 live coming = arrivals.match_up(if @replaces_all { [] } else { desk.titles }, @lines)
 live added = @coming.count(it => it.is_new)
 
@@ -32,17 +33,18 @@ pub fn open(pasted_text: Str) {
 fn set_text(typed: Str) {
   before = copy @sheet
   @text = typed
+  @sheet = Sheet(typed, has_headings: before.has_headings)
   @is_set_by_hand = @is_set_by_hand and @sheet.is_correction_of(before)
   if @is_set_by_hand {
-    @contents = @sheet.carry_over(before, @contents)
+    @contents = guesses.carry_over(@sheet, before, @contents)
   } else {
     set_has_headings(@sheet.seems_to_have_headings())
   }
 }
 
 fn set_has_headings(is_so: Bool) {
-  @has_headings = is_so
-  @contents = @sheet.guess_contents(is_so)
+  @sheet.has_headings = is_so
+  @contents = guesses.guess_contents(@sheet)
 }
 
 // A field comes from one column, so any other that had it is now skipped.
@@ -133,8 +135,8 @@ fn name_of(row: [Text], columns: [Content]) -> Text {
 }
 
 view Doubts() {
-  passed_over = @sheet.passed_over(@has_headings, @contents).map(heading => "“{heading}”")
-  overlong = @sheet.overlong_rows(@has_headings)
+  passed_over = pasted.passed_over(@sheet, @contents).map(heading => "“{heading}”")
+  overlong = @sheet.overlong_rows()
 
   if overlong.first() is some(row) {
     fate = if @sheet.is_csv { ", and will be left out" } else { "" }
@@ -158,7 +160,7 @@ view Footer() {
     <label>
       <input
         type="checkbox"
-        checked={@has_headings}
+        checked={@sheet.has_headings}
         on.change={
           set_has_headings(checked)
           @is_set_by_hand = true

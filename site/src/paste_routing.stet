@@ -2,7 +2,7 @@
 import extra/data_table/clipboard_text
 import ./covers
 import ./entry { Field }
-import ./pasted { Sheet, are_of_a_list }
+import ./sheet { Sheet, are_of_a_list }
 
 // Where the grid's cursor is. `room` is how many rows the grid has from there down.
 pub data Target { is_on_names: Bool, is_editing: Bool, room: Int }

@@ -1,10 +1,12 @@
+import ./fixtures { headed, left_out_of }
+import ./guesses { guess_contents }
 import ./paste_routing { has_several_columns }
 
 // Each line's cells, under the guesses that the page starts with.
 fn guessed(text: Str) -> List<Text> {
-  sheet = Sheet(text)
-  has_headings = sheet.seems_to_have_headings()
-  sheet.lines(has_headings, sheet.guess_contents(has_headings))
+  var sheet = Sheet(text)
+  sheet.has_headings = sheet.seems_to_have_headings()
+  lines(sheet, guess_contents(sheet))
     .map(cells => cells.map(cell => "{cell.field.name}={cell.text}").join("; "))
 }
 
@@ -55,10 +57,10 @@ test "CSV is read with its quotes, even if one is never closed" {
 expect guessed("").is_empty() and guessed("Title\tPages").is_empty()
 
 test "every row of any text becomes one line" (text: Text, has_headings: Bool) {
-  sheet = Sheet(text)
-  contents = sheet.guess_contents(has_headings)
+  sheet = Sheet(text, has_headings: has_headings)
+  contents = guess_contents(sheet)
   expect contents.size == sheet.width
-  expect sheet.lines(has_headings, contents).size == sheet.body(has_headings).size
+  expect lines(sheet, contents).size == sheet.body().size
 }
 
 test "a column about something else, or in a unit that isn't known, is left out" {
@@ -93,22 +95,6 @@ test "a heading's unit counts wherever it stands" {
   unit = each("cm", "in", "mm")
   heading = each("Spine ({unit}) measured", "Measured spine in {unit}", "[{unit}] spine")
   expect guessed("Title,{heading}\nWren,2") == ["title=Wren; thickness=2 {unit}"]
-}
-
-test "the headings that publishers commonly use are known" {
-  (content, names) = each(
-    (Content.field(:title), "Title|Book title|Working title|Name|Book"),
-    (Content.size, "Cover size|Trim size (mm)|Page size|Dimensions (W x H)|Trimmed size in inches"),
-    (Content.field(:width), "Width mm|Cover width|Trim width (in)"),
-    (Content.field(:pages), "Page count|No. of pages|# of pages|Pages in book|Extent (pp)"),
-    (Content.field(:paper), "Paper µm|Paper thickness (mm)|Text paper caliper|Leaf thickness"),
-    (Content.field(:gsm), "Paper g/m²|Paper weight (gsm)|Text gsm|Grammage"),
-    (Content.field(:run), "Initial print run|First print run|Run size|Order qty|Total copies"),
-    (Content.field(:binding), "Binding type|Format"),
-    (Content.field(:thickness), "Spine width|Measured thickness (mm)|Book thickness"),
-    (Content.field(:weight), "Weight g|Unit weight (kg)|Weight per copy|Actual weight in grams"),
-  )
-  for name in names.split('|') { expect content_named(name) == content }
 }
 
 test "a list of measured copies gives the books' thickness, and not their paper's" {
@@ -161,27 +147,6 @@ test "a space, a stray quote or a tab doesn't make CSV split in the wrong places
   expect guessed(text)[0] == line
 }
 
-expect Sheet("Spring list, 2027\nAuk, the\t129\t198").rows[1] == ["Auk, the", "129", "198"]
-
-test "a comma without quotes in any cell marks its row, and only that row" {
-  (row, column) = (each(0..3), each(0..3))
-  var cells = List.filled_by(3, i => List.filled_by(3, j => "{i}{j}"))
-  cells[row][column] += ",000"
-  sheet = Sheet("Title,Pages,Run\n{cells.map(it => it.join(",")).join("\n")}")
-  expect sheet.overlong_rows(true).map(it => it[0]) == ["{row}0"]
-  expect sheet.overlong_rows(false).is_empty()
-}
-
-test "a column whose heading is blank marks no row" {
-  text = each("Title\tRun\t\nWren\t900\tlate", "Title,Run,\nWren,900,late")
-  expect Sheet(text).overlong_rows(true).is_empty()
-}
-
-test "a blank cell past the headings marks its row in CSV, but not between tabs" {
-  expect Sheet("Title,Run\nWren,900,").overlong_rows(true) == [["Wren", "900", ""]]
-  expect Sheet("Title\tRun\nWren\t900\t").overlong_rows(true).is_empty()
-}
-
 test "one missing width doesn't shift the columns of a list that has no titles" {
   expect guessed("129\t198\t320\nTBC\t198\t96")[0] == "width=129; height=198; pages=320"
 }
@@ -190,8 +155,8 @@ test "no one row's first cell moves the other rows' columns" {
   rows =
     each("Wren\t129\t198\t320", "\t129\t198\t320", "129\t198\t320\t100", "129x198\t320\t100\t900")
   odd = each("", "TBC", "300", "1984", "130x200")
-  lines = guessed("{rows}\n{odd}\t{rows.cut('\t').1 else ""}\n{rows}")
-  expect lines[0].contains("width=129; height=198; pages=320") and lines[2] == lines[0]
+  found = guessed("{rows}\n{odd}\t{rows.cut('\t').1 else ""}\n{rows}")
+  expect found[0].contains("width=129; height=198; pages=320") and found[2] == found[0]
 }
 
 expect guessed("Title,Caliper (in)\nWren,0.004") == ["title=Wren; paper=0.004 in"]
@@ -245,9 +210,8 @@ test "a thickness or a weight that's headed as an estimate is a heading, and is 
     "{word}\u{a0}{name}", "{word} depth",
   ] {
     list = "Title,{heading}\nWren,{text}"
-    sheet = Sheet(list)
     expect guessed(list) == ["title=Wren"] and has_several_columns(list)
-    expect sheet.passed_over(true, sheet.guess_contents(true)) == [heading]
+    expect left_out_of(headed(list)) == [heading]
 
     // Nor does it keep a real measurement from its field.
     expect guessed("Title,{heading},{name}\nWren,{text},{text}9")[0].contains("{field}={text}9")
@@ -261,11 +225,12 @@ test "an estimate is left out and named where the columns go by their order, too
     "Title\tW\tH\tPages\t2026\tRun\tE\tG\t{word} spine\t{word} weight",
     "Spring 2027\nTitle\tW\tH\tPages\tPaper\tRun\tE\tG\t{word} spine\t{word} weight",
   )
-  sheet = Sheet("{top}\nWren\t129\t198\t320\t100\t900\tPB\t80\t22.6\t300")
+  list = "{top}\nWren\t129\t198\t320\t100\t900\tPB\t80\t22.6\t300"
   for has_headings in [false, true] {
-    contents = sheet.guess_contents(has_headings)
+    sheet = Sheet(list, has_headings: has_headings)
+    contents = guess_contents(sheet)
     expect contents[8..] == [:skip, :skip]
-    expect sheet.passed_over(has_headings, contents).count(it => it.contains(word)) == 2
+    expect passed_over(sheet, contents).count(it => it.contains(word)) == 2
   }
 }
 
@@ -274,8 +239,6 @@ test "only a book's thickness and weight are left out for being approximate" {
     == ["title=Wren; pages=320; gsm=80; paper=110"]
   expect guessed("Title,Spine\nWest,approx 20\nWren,21")[1] == "title=Wren; thickness=21"
 }
-
-expect not ["Latest spine", "Test weight", "Estate"].any(says_estimate)
 
 // Headings that are known, that compete for a field, that are nearly known, or that an export has.
 const any_headings = [
@@ -291,17 +254,17 @@ test "a headed column is named exactly when what it holds makes no difference" (
 ) {
   headings = drawn.map(at => any_headings[at])
   cells = List.filled(headings.size, "110")
-  sheet = Sheet("Name\t{headings.join("\t")}\nWren\t{cells.join("\t")}")
-  contents = sheet.guess_contents(true)
+  sheet = headed("Name\t{headings.join("\t")}\nWren\t{cells.join("\t")}")
+  contents = guess_contents(sheet)
   var ignored = List<Text>()
   for column, heading in headings {
     var other = copy cells
     other[column] = "120"
-    changed = Sheet("Name\t{headings.join("\t")}\nWren\t{other.join("\t")}")
-    if heading != "" and changed.lines(true, contents) == sheet.lines(true, contents) {
+    changed = headed("Name\t{headings.join("\t")}\nWren\t{other.join("\t")}")
+    if heading != "" and lines(changed, contents) == lines(sheet, contents) {
       ignored.push(heading)
     }
   }
 
-  expect sheet.passed_over(true, contents) == ignored
+  expect passed_over(sheet, contents) == ignored
 }

@@ -1,9 +1,10 @@
-import ./fixtures { after_pasting, heron, stock }
-import ./pasted { Sheet }
+import ./fixtures { after_pasting, headed, heron, left_out_of, stock }
+import ./pasted
 import ./print_run
 import ./proposal { Choice }
 import ./book
 import ./sharing
+import ./sheet { Sheet }
 import ./warehouse { Pallet, Warehouse }
 
 fn report_of(titles: [Title]) -> Text { write(titles.map(it => outcome.work_out(it, stock))) }
@@ -43,9 +44,9 @@ test "a report's sharing isn't read back, as a tick or as any other field" {
   ]
   ticked = titles.map(it => Title { ..it, is_kept_alone: it.id == 3 })
   file = write(sharing.work_out(ticked, roomy))
-  sheet = Sheet(file)
+  sheet = headed(file)
   expect sheet.rows[1..].map(row => row[row.size - 3..].join(",")) == ["S1,1,", "S1,2,", ",,Yes"]
-  expect sheet.passed_over(true, sheet.guess_contents(true)).is_empty()
+  expect left_out_of(sheet).is_empty()
   expect after_pasting([], file) == titles
   first_ticked = titles.map(it => Title { ..it, is_kept_alone: it.id == 1 })
   expect after_pasting(first_ticked, file).map(it => it.is_kept_alone) == [true, false, false]
@@ -53,9 +54,9 @@ test "a report's sharing isn't read back, as a tick or as any other field" {
 
 test "in a report that has been edited, just the results go unnamed when they're left out" {
   edited = write([]).replace("Pattern,Cartons per layer,", "").replace("Layers", "Notes")
-  sheet = Sheet(edited)
-  expect sheet.passed_over(true, sheet.guess_contents(true)) == ["Notes"]
-  expect sheet.passed_over(true, List.filled(sheet.width, :skip))
+  sheet = headed(edited)
+  expect left_out_of(sheet) == ["Notes"]
+  expect pasted.passed_over(sheet, List.filled(sheet.width, :skip))
     == Field.all.map(field => Text(field.label)) + ["Notes"]
 }
 
