@@ -2,10 +2,10 @@
 import ./desk
 import ./drawings { LayerDrawing }
 import ./loading { Load }
+import ./panel_changes
 import ./patterns { Pattern }
 import ./proposal { Trial }
 import ./title { Title }
-import ./title_grid
 
 pub view Cartons(title: Title, load: Load) {
   <div class="cartons" role="group" aria-label="Cartons that were tried">
@@ -31,7 +31,7 @@ pub view Cartons(title: Title, load: Load) {
           class="plain"
           aria-label="Use {carton.name}: {other.full.books} books per carton, {other.books()} per pallet"
           aria-pressed={is_used}
-          on.click={title_grid.choose(
+          on.click={panel_changes.choose(
             title.id,
             carton.id,
             if keeps_pattern { load.pattern } else { none },
@@ -66,7 +66,7 @@ pub view Patterns(title: Title, load: Load) {
           class="plain"
           aria-label="Use {pattern.label}: {other.layer.count} per layer, {other.cartons()} per pallet"
           aria-pressed={pattern == load.pattern}
-          on.click={title_grid.choose(title.id, carton.id, pattern)}
+          on.click={panel_changes.choose(title.id, carton.id, pattern)}
         >
           <LayerDrawing layer={other.layer} class="thumbnail" aria-hidden="true"/>
           <span>{pattern.label}</span>

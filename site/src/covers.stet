@@ -17,7 +17,8 @@ pub fn has_cover(row: [Text]) -> Bool {
     or any at in 1..row.size { is_side(row[at - 1]) and is_side(row[at]) }
 }
 
-// Whether a column has whole sizes such as "129 × 198", and at least as many as it has single sides.
+// Whether a column has whole sizes such as "129 × 198", and at least as many as it has single
+// sides.
 pub fn has_sizes(rows: [List<Text>], column: Int) -> Bool {
   cells = rows.map(row => row.get(column) else "")
   cells.count(cell => cut_size(cell) is not none) >= max(1, cells.count(is_side))

@@ -5,12 +5,12 @@ import ./drawings { CartonDrawing, FloorDrawing, LayerDrawing, PalletDrawing, Sh
 import ./loading { Load }
 import ./notices { Notices }
 import ./outcome { Outcome }
+import ./panel_changes
 import ./part_pallet { Share }
 import ./per_carton_box { PerCartonBox }
 import ./print_run { Split }
 import ./shared_load
 import ./title { Title }
-import ./title_grid
 import ./warehouse { Pallet }
 import ./wording { kilograms }
 
@@ -23,7 +23,7 @@ pub view Detail(shown: Outcome) {
         <p class="chosen">
           <Icon name={icons.pin}/>
           "Chosen by hand."
-          <button class="link" on.click={title_grid.drop_choice(shown.title.id)}>
+          <button class="link" on.click={panel_changes.drop_choice(shown.title.id)}>
             "Use the best packing"
           </button>
         </p>
@@ -33,7 +33,7 @@ pub view Detail(shown: Outcome) {
           type="checkbox"
           key={shown.title.id}
           checked={shown.title.is_kept_alone}
-          on.change={title_grid.keep_alone(shown.title.id, checked)}
+          on.change={panel_changes.keep_alone(shown.title.id, checked)}
         />
         "Keep alone"
       </label>

@@ -2,7 +2,10 @@
 import ./amounts { with_unit }
 import ./covers { cut_size, has_sizes, is_side }
 import ./entry { Field, read_paper, read_thickness }
-import ./headings { Content, are_usable_headings, content_named, is_worded_as_heading, mentions, says_estimate, unit_in }
+import ./headings {
+  Content, are_usable_headings, content_named, is_worded_as_heading, mentions, says_estimate,
+  unit_in,
+}
 import ./sheet { Sheet }
 
 pub fn guess_contents(sheet: Sheet) -> List<Content> {
@@ -45,7 +48,9 @@ pub fn carry_over(sheet: Sheet, before: Sheet, contents: [Content]) -> List<Cont
 
 // The cell that heads a column as an estimate. Headings may go unrecognized, or be under a caption.
 pub fn estimate_heading(sheet: Sheet, column: Int) -> Text? {
-  claim if sheet.rows.first()?.get(column) is some(top) and says_estimate(top) { result is not none }
+  claim if sheet.rows.first()?.get(column) is some(top) and says_estimate(top) {
+    result is not none
+  }
 
   for at, row in sheet.rows {
     cell = try row.get(column)

@@ -2,6 +2,7 @@
 import icons { Icon }
 import ./desk
 import ./outcome { Difference, Outcome }
+import ./panel_changes
 import ./proposal
 import ./wording
 
@@ -35,7 +36,7 @@ pub view Notices(shown: Outcome) {
       // Under the filter, the second half of a double click would land on the next marked title.
       <button
         class="small"
-        on.click={if event.click_count <= 1 { desk.accept_measurements(shown.title.id) }}
+        on.click={if event.click_count <= 1 { panel_changes.accept_measurements(shown.title.id) }}
       >
         "Still right"
       </button>

@@ -5,8 +5,8 @@ import ./amounts
 import ./entry { digits }
 import ./filling { PerCarton }
 import ./keys
+import ./panel_changes
 import ./title { Title }
-import ./title_grid
 
 fn read_per_carton(text: Str) -> PerCarton? { PerCarton.of(try amounts.read_count(text)) }
 
@@ -16,7 +16,7 @@ pub view PerCartonBox(title: Title, carton_in_use: Int) {
   fn enter(text: Str) {
     per_carton = read_per_carton(text)
     if per_carton is not none or unicode.trim(text).is_empty() {
-      return title_grid.pack_in(title.id, carton_in_use, per_carton)
+      return panel_changes.pack_in(title.id, carton_in_use, per_carton)
     }
 
     kept = title.per_carton().map(it => "at {it.with_commas()}") else "empty"

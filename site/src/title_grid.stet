@@ -6,92 +6,21 @@ import extra/data_table/cells
 import extra/data_table/grid
 import ./desk
 import ./entry { Field }
-import ./filling { PerCarton }
 import ./paste_dialog
 import ./paste_routing { Target }
-import ./patterns { Pattern }
 import ./plan { Entry }
 import ./rows { Row }
-import ./screen
-
-// The rows that have been edited since the search or the filter was set, as they were at first.
-// They stay in view, since if one vanished, the rest of its typing would go to the next title.
-var held = Map<Int, Row>()
-
-task release_rows {
-  restart on @table.shown_query.search, @table.shown_query.filter
-
-  @held.clear()
-}
-
-var query = data_table.Query {}
-
-live sought_pallets = rows.pallets_in(@query.search_words())
-live plain_rows = desk.outcomes.map(rows.row_for)
-live all_rows = @plain_rows.map(row => row.searched_for(@sought_pallets))
-
-pub live table = data_table.table(
-  @all_rows.map(row => if @held.get(row.id) is some(was) { row.found_like(was) } else { row }),
-  row => "{row.id}",
-  rows.columns(
-    is_small: screen.is_small,
-    is_wide: screen.is_wide,
-    allows_sharing: desk.allows_sharing,
-  ),
-  @query,
-  is_paged: false,
-  on.query: @query = value,
-)
-
-// The filter is drawn from this, so that it counts a held row as it is now, just as the totals do.
-pub live tally = data_table.table(
-  @all_rows,
-  row => "{row.id}",
-  rows.columns(),
-  @table.shown_query,
-  is_paged: false,
-  on.query: @table.show(value),
-)
+import ./rows_in_view
 
 live cursor = grid.cursor(
-  @table,
+  rows_in_view.table,
   can_edit: (_, name) => Field.from_name(name) is not none,
   on.edit: save(value),
 )
 
 fn save(changes: [grid.Edit<Row>]) {
-  for change in changes { hold(change.before) }
+  for change in changes { rows_in_view.hold(change.before) }
   desk.enter(changes.flat_map(change => entries_in(change)))
-}
-
-fn hold(row: Row) {
-  if @table.shown_query.is_filtered() { _ = @held.get_or_insert(row.id, row) }
-}
-
-fn hold_title(id: Int) {
-  if @all_rows.first_where(it => it.id == id) is some(row) { hold(row) }
-}
-
-// The panel's changes hold their row too, or the panel could move on, and the next click would
-// change another title.
-pub fn keep_alone(id: Int, is_kept_alone: Bool) {
-  hold_title(id)
-  desk.keep_alone(id, is_kept_alone)
-}
-
-pub fn choose(id: Int, carton_id: Int, pattern: Pattern?) {
-  hold_title(id)
-  desk.choose(id, carton_id, pattern)
-}
-
-pub fn drop_choice(id: Int) {
-  hold_title(id)
-  desk.drop_choice(id)
-}
-
-pub fn pack_in(id: Int, carton_in_use: Int, per_carton: PerCarton?) {
-  hold_title(id)
-  desk.pack_in(id, carton_in_use, per_carton)
 }
 
 // The title whose row has the cell cursor.
@@ -117,7 +46,7 @@ pub action add_title() {
 
 // Puts the cursor on a title, after clearing any search or filter that could hide it.
 pub fn show_title(id: Int) {
-  @table.show(@table.shown_query.unfiltered())
+  rows_in_view.table.show(rows_in_view.table.shown_query.unfiltered())
 
   // The grid sends its cursor back to the top when the search changes, so let that happen first.
   await next_draw()
@@ -165,8 +94,8 @@ fn begin_press(event: MouseEvent) {
 
   // The typing may regroup the pallets, and take the pressed title off the one that's sought.
   is_typing = box is not none or @cursor.editing is not none
-  if is_typing and not @sought_pallets.is_empty() and row is some(it) and id_in(it) is some(id) {
-    hold_title(id)
+  if is_typing and rows_in_view.seeks_a_pallet and row is some(it) and id_in(it) is some(id) {
+    rows_in_view.hold_title(id)
   }
 
   // A press on another row takes "Pack in cartons of" away, and a field that's removed never
@@ -185,7 +114,9 @@ fn id_in(row: Element) -> Int? {
   id_on_line(try Size.of((try row.get_attribute("aria-rowindex")?.to_int()) - 2))
 }
 
-fn id_at(line: data_table.Line) -> Int? { @table.row_at(try line.position())?.record.id }
+fn id_at(line: data_table.Line) -> Int? {
+  rows_in_view.table.row_at(try line.position())?.record.id
+}
 
 fn id_on_line(line: Size) -> Int? { id_at(try @cursor.lines.get(line)) }
 
@@ -193,7 +124,7 @@ fn entries_in(change: grid.Edit<Row>) -> List<Entry> {
   change.fields.filter_map(name => Entry {
     id: change.after.id,
     field: try Field.from_name(name),
-    text: @table.cell_text(change.after, name),
+    text: rows_in_view.table.cell_text(change.after, name),
   })
 }
 
@@ -213,7 +144,7 @@ pub view TitleGrid() {
     on.mouseup={@cursor.end_drag()}
   >
     <grid.Grid
-      table={@table}
+      table={rows_in_view.table}
       cursor={@cursor}
       label="Titles"
       empty="There are no titles yet. Paste a list anywhere on this page, or add one."
@@ -247,7 +178,7 @@ view Cell(row: Row, name: Str) {
         <span class="mark">{row.mark}</span>
       }
     }
-    else => "{@table.cell_text(row, name)}"
+    else => "{rows_in_view.table.cell_text(row, name)}"
   }
 }
 

@@ -7,6 +7,7 @@ import ./desk
 import ./help { Help }
 import ./report
 import ./paste_dialog
+import ./rows_in_view
 import ./title_grid
 import ./warehouse_dialog { WarehouseDialog }
 
@@ -60,8 +61,8 @@ pub view Toolbar() {
       <Icon name={icons.redo_2}/>
     </button>
     <div class="finders">
-      <data_table.Search table={title_grid.table} label="Find a title"/>
-      <data_table.Filter table={title_grid.tally} field="filtered_as"/>
+      <data_table.Search table={rows_in_view.table} label="Find a title"/>
+      <data_table.Filter table={rows_in_view.tally} field="filtered_as"/>
     </div>
     <button on.click={@shows_warehouse = true}>
       <Icon name={icons.warehouse}/><span class="words">"Cartons and pallet"</span>
