@@ -6,6 +6,7 @@ import ./detail { Detail }
 import ./keys
 import ./paste_dialog { PasteDialog }
 import ./screen
+import ./title_cursor
 import ./title_grid { TitleGrid }
 import ./toolbar { Toolbar }
 
@@ -60,7 +61,7 @@ view Page() {
 }
 
 view CurrentTitle() {
-  if title_grid.current is some(shown) {
+  if title_cursor.current is some(shown) {
     <Detail shown={shown}/>
   } else {
     <p class="placeholder">"A title's carton and pallet are drawn here when you pick its row."</p>

@@ -8,7 +8,7 @@ import ./headings { Content }
 import ./paste_preview { Preview }
 import ./pasted
 import ./sheet { Sheet }
-import ./title_grid
+import ./title_cursor
 import ./wording
 
 const example = "Title\tSize\tPages\tPaper µm\tPrint run\nThe Long Tide\t129 x 198\t304\t110\t8,000"
@@ -73,7 +73,7 @@ action accept() {
     first.title.id
   }
 
-  await title_grid.show_title(first_id)
+  await title_cursor.show_title(first_id)
 }
 
 pub view PasteDialog() {

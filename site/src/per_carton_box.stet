@@ -1,4 +1,5 @@
 // The box for a title's books per carton.
+import browser
 import unicode
 import widgets/toasts
 import ./amounts
@@ -7,6 +8,16 @@ import ./filling { PerCarton }
 import ./keys
 import ./panel_changes
 import ./title { Title }
+
+// The box that was drawn last. There's only ever one.
+var field: HTMLElement? = none
+
+pub fn has_focus() -> Bool { @field is some(box) and box.matches(":focus") }
+
+// Enters what has been typed, as leaving the box does. A field that's removed never reports that.
+pub fn finish_typing() {
+  if has_focus() and @field is some(box) { box.blur() }
+}
 
 fn read_per_carton(text: Str) -> PerCarton? { PerCarton.of(try amounts.read_count(text)) }
 
@@ -31,6 +42,7 @@ pub view PerCartonBox(title: Title, carton_in_use: Int) {
     <input
       inputmode="numeric"
       value={saved}
+      on.mount={@field = element}
       on.change={enter(value)}
       on.keydown={keys.press_in_field(event, value == saved)}
     />

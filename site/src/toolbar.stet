@@ -8,11 +8,11 @@ import ./help { Help }
 import ./report
 import ./paste_dialog
 import ./rows_in_view
-import ./title_grid
+import ./title_cursor
 import ./warehouse_dialog { WarehouseDialog }
 
 fn remove_selected() {
-  ids = title_grid.selected_ids
+  ids = title_cursor.selected_ids
   first = desk.outcome_of(ids.first() else return) else return
   what = if ids.size == 1 { "“{first.title.label()}”" } else { "{ids.size.with_commas()} titles" }
   desk.remove_titles(ids)
@@ -22,13 +22,13 @@ fn remove_selected() {
 pub view Toolbar() {
   var shows_warehouse = false
 
-  selected = title_grid.selected_ids.size
+  selected = title_cursor.selected_ids.size
 
   <div class="toolbar">
     <button class="primary" on.click={paste_dialog.open("")}>
       <Icon name={icons.clipboard_paste}/>"Paste titles"
     </button>
-    <button class="ghost" on.click={title_grid.add_title()}>
+    <button class="ghost" on.click={title_cursor.add_title()}>
       <Icon name={icons.plus}/><span class="words">"Add a title"</span>
     </button>
     // The second half of a double click would remove the next title.
