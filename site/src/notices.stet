@@ -1,5 +1,6 @@
 // Whatever the planner has to know, or do, about the current title.
 import icons { Icon }
+import ./controls { OnceButton }
 import ./desk
 import ./outcome { Difference, Outcome }
 import ./panel_changes
@@ -33,13 +34,9 @@ pub view Notices(shown: Outcome) {
         <span>{measurement.since}</span>
         <Changes changes={measurement.changes}/>
       }
-      // Under the filter, the second half of a double click would land on the next marked title.
-      <button
-        class="small"
-        on.click={if event.click_count <= 1 { panel_changes.accept_measurements(shown.title.id) }}
-      >
+      <OnceButton class="small" on.press={panel_changes.accept_measurements(shown.title.id)}>
         "Still right"
-      </button>
+      </OnceButton>
     </Notice>
   }
 

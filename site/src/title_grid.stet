@@ -2,6 +2,7 @@
 import browser
 import icons
 import extra/data_table/grid
+import ./controls { GridSection }
 import ./paste_dialog
 import ./paste_routing { Target }
 import ./pressing
@@ -26,7 +27,8 @@ fn offer_list(event: ClipboardEvent) {
 }
 
 pub view TitleGrid() {
-  <section
+  <GridSection
+    cursor={title_cursor.cursor}
     class="sheet"
     aria-label="Title grid"
     on.mount={
@@ -35,8 +37,6 @@ pub view TitleGrid() {
       pressing.watch(element)
     }
     on.paste={event.stop_propagation()}
-    // A tap starts its drag after the finger has lifted, so the grid would never end it.
-    on.mouseup={title_cursor.cursor.end_drag()}
   >
     <grid.Grid
       table={rows_in_view.table}
@@ -51,7 +51,7 @@ pub view TitleGrid() {
       "Type over any cell on the left. A value such as " <span class="estimate">"≈20.0"</span>
       " is an estimate, so type a measurement to replace it, and delete that to go back."
     </p>
-  </section>
+  </GridSection>
 }
 
 view Cell(row: Row, name: Str) {

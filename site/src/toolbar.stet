@@ -3,6 +3,7 @@ import browser
 import icons { Icon }
 import extra/data_table
 import widgets/toasts
+import ./controls { OnceButton }
 import ./desk
 import ./help { Help }
 import ./report
@@ -31,17 +32,12 @@ pub view Toolbar() {
     <button class="ghost" on.click={title_cursor.add_title()}>
       <Icon name={icons.plus}/><span class="words">"Add a title"</span>
     </button>
-    // The second half of a double click would remove the next title.
-    <button
-      class="ghost"
-      disabled={selected == 0}
-      on.click={if event.click_count <= 1 { remove_selected() }}
-    >
+    <OnceButton class="ghost" disabled={selected == 0} on.press={remove_selected()}>
       <Icon name={icons.trash_2}/>
       <span class="words">
         if selected > 1 { "Remove {selected.with_commas()} titles" } else { "Remove title" }
       </span>
-    </button>
+    </OnceButton>
     <button
       class="ghost icon"
       aria-label="Undo"

@@ -4,6 +4,7 @@ import extra/data_table { column }
 import extra/data_table/cells
 import extra/data_table/grid
 import widgets/dialog
+import ./controls { GridSection, OnceButton }
 import ./desk
 import ./keys
 import ./pallet_fields { PalletFields }
@@ -67,21 +68,20 @@ view Cartons() {
     _ = @cursor.begin()
   }
 
-  <section>
+  <GridSection cursor={@cursor}>
     <header>
       <h3>"Stocked cartons"</h3>
       <button class="ghost small end" on.click={add()}>
         <Icon name={icons.plus}/>"Add a carton"
       </button>
-      // The second half of a double click would remove the next carton.
-      <button
+      <OnceButton
         class="ghost small"
         disabled={@current is none}
-        on.click={if event.click_count <= 1 { desk.remove_carton(@current?.id else return) }}
+        on.press={desk.remove_carton(@current?.id else return)}
       >
         <Icon name={icons.trash_2}/>
         "Remove {@current?.name else "carton"}"
-      </button>
+      </OnceButton>
     </header>
     <p class="muted">
       "Give the room that books may take inside. The limit is for the carton and its books together."
@@ -92,8 +92,6 @@ view Cartons() {
       label="Cartons"
       empty="No cartons are stocked, so nothing can be packed."
       class="stocked"
-      // A tap starts its drag after the finger has lifted, so the grid would never end it.
-      on.mouseup={@cursor.end_drag()}
     />
-  </section>
+  </GridSection>
 }
