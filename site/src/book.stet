@@ -3,13 +3,13 @@
 import json { Json }
 
 // The ranges are wider than any real book. They catch a number that's in the wrong unit.
-pub type CoverSide = Int where 30 <= it <= 1000, "must be from 30 to 1,000 mm"
-pub type Pages = Int where 1 <= it <= 10_000, "must be from 1 to 10,000"
-pub type Microns = Int where 20 <= it <= 3000, "must be from 20 to 3,000 µm"
-pub type Gsm = Int where 10 <= it <= 3000, "must be from 10 to 3,000 g/m²"
+pub type CoverSide = Int where 30 <= it <= 1000
+pub type Pages = Int where 1 <= it <= 10_000
+pub type Microns = Int where 20 <= it <= 3000
+pub type Gsm = Int where 10 <= it <= 3000
 pub type Millimeters = Decimal(1)
-pub type MeasuredThickness = Millimeters where 0.1 <= it <= 1000.0, "must be from 0.1 to 1,000 mm"
-pub type MeasuredWeight = Int where 10 <= it <= 100_000, "must be from 10 to 100,000 g"
+pub type MeasuredThickness = Millimeters where 0.1 <= it <= 1000.0
+pub type MeasuredWeight = Int where 10 <= it <= 100_000
 
 // What the front and back covers add between them, with a hardback's endpapers.
 pub table Binding | label: Str  | cover_microns: Int | cover_gsm: Int {

@@ -4,6 +4,7 @@ import widgets/toasts
 import ./amounts
 import ./desk
 import ./keys
+import ./ranges { range_of }
 import ./warehouse { Deck, HeightLimit, Pallet, PalletKg, PalletSide, TitleLimit, WeightLimit }
 
 table Standard | label: Str | length: PalletSide | width: PalletSide {
@@ -13,13 +14,13 @@ table Standard | label: Str | length: PalletSide | width: PalletSide {
 }
 
 table Setting | label: Str           | range: Str {
-  length      | "Length (mm)"        | "300 to 3,000"
-  width       | "Width (mm)"         | "300 to 3,000"
-  deck        | "Empty height (mm)"  | "0 to 500"
-  empty_kg    | "Empty weight (kg)"  | "0 to 200"
-  max_height  | "Height limit (mm)"  | "100 to 4,000"
-  max_kg      | "Weight limit (kg)"  | "10 to 5,000"
-  max_titles  | "Titles on a pallet" | "1 to 8"
+  length      | "Length (mm)"        | range_of<PalletSide>
+  width       | "Width (mm)"         | range_of<PalletSide>
+  deck        | "Empty height (mm)"  | range_of<Deck>
+  empty_kg    | "Empty weight (kg)"  | range_of<PalletKg>
+  max_height  | "Height limit (mm)"  | range_of<HeightLimit>
+  max_kg      | "Weight limit (kg)"  | range_of<WeightLimit>
+  max_titles  | "Titles on a pallet" | range_of<TitleLimit>
 }
 
 fn Setting.number_in(self, pallet: Pallet) -> Int {

@@ -7,6 +7,7 @@ import ./entry { digits }
 import ./filling { PerCarton }
 import ./keys
 import ./panel_changes
+import ./ranges { range_of }
 import ./title { Title }
 
 // The box that was drawn last. There's only ever one.
@@ -32,7 +33,7 @@ pub view PerCartonBox(title: Title, carton_in_use: Int) {
 
     kept = title.per_carton().map(it => "at {it.with_commas()}") else "empty"
     toasts.show(
-      "“Pack in cartons of” must be a whole number from 1 to 1,000, so it stays {kept}.",
+      "“Pack in cartons of” must be a whole number from {range_of<PerCarton>}, so it stays {kept}.",
       kind: :error,
     )
   }

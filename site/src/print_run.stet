@@ -1,6 +1,6 @@
 // Splits a print run into pallets, cartons and books, and counts the floor spaces that they need.
 
-pub type PrintRun = Int where 0 <= it <= 100_000_000, "must be from 0 to 100,000,000"
+pub type PrintRun = Int where 0 <= it <= 100_000_000
 
 pub data Split { full_pallets: Int, spare_cartons: Int, loose_books: Int, floor_spaces: Int }
 

@@ -1,25 +1,14 @@
 // The rows and columns of the title grid.
 import fields
 import extra/data_table { Column, FilterOption, Width, column }
-import ./book { Binding }
+import ./book { Binding, CoverSide, Gsm, MeasuredThickness, MeasuredWeight, Microns, Pages }
 import ./entry { Field }
 import ./outcome { Outcome, Status }
 import ./paste_routing
+import ./print_run { PrintRun }
+import ./typed { Typed }
 
 const measure_again = FilterOption { value: "marked", label: "Measure again" }
-
-// The grid refuses text that breaks one of these. They're text so that "12,000" and "6 in" can be
-// typed or pasted.
-type CoverText = Text where Field.width.accepts(it), "must be from 30 to 1,000 mm"
-type PagesText = Text where Field.pages.accepts(it), "must be a whole number from 1 to 10,000"
-
-type PaperText = Text
-  where Field.paper.accepts(it), "must be one leaf's thickness, from 20 to 3,000 µm"
-
-type RunText = Text where Field.run.accepts(it), "must be a whole number from 0 to 100,000,000"
-type GsmText = Text where Field.gsm.accepts(it), "must be from 10 to 3,000 g/m²"
-type ThicknessText = Text where Field.thickness.accepts(it), "must be from 0.1 to 1,000 mm"
-type WeightText = Text where Field.weight.accepts(it), "must be from 10 to 100,000 g"
 
 // The fields that can be edited are named as Field's cases are. Estimates are kept apart from them,
 // so that to copy a cell never turns an estimate into a measurement. `saved_title` stays as it is
@@ -28,15 +17,15 @@ type WeightText = Text where Field.weight.accepts(it), "must be from 10 to 100,0
 pub data Row {
   id: Int,
   title: Text,
-  width: CoverText,
-  height: CoverText,
-  pages: PagesText,
-  paper: PaperText,
-  run: RunText,
+  width: Typed<CoverSide>,
+  height: Typed<CoverSide>,
+  pages: Typed<Pages>,
+  paper: Typed<Microns>,
+  run: Typed<PrintRun>,
   binding: Binding?,
-  gsm: GsmText,
-  thickness: ThicknessText,
-  weight: WeightText,
+  gsm: Typed<Gsm>,
+  thickness: Typed<MeasuredThickness>,
+  weight: Typed<MeasuredWeight>,
   estimated_gsm: Text,
   estimated_thickness: Text,
   estimated_weight: Text,
@@ -106,15 +95,15 @@ pub fn row_for(shown: Outcome) -> Row {
   Row {
     id: entered.id,
     title: entered.name,
-    width: Field.width.text_in(entered),
-    height: Field.height.text_in(entered),
-    pages: Field.pages.text_in(entered),
-    paper: Field.paper.text_in(entered),
-    run: Field.run.text_in(entered),
+    width: Typed { text: Field.width.text_in(entered) },
+    height: Typed { text: Field.height.text_in(entered) },
+    pages: Typed { text: Field.pages.text_in(entered) },
+    paper: Typed { text: Field.paper.text_in(entered) },
+    run: Typed { text: Field.run.text_in(entered) },
     binding: entered.binding,
-    gsm: Field.gsm.text_in(entered),
-    thickness: Field.thickness.text_in(entered),
-    weight: Field.weight.text_in(entered),
+    gsm: Typed { text: Field.gsm.text_in(entered) },
+    thickness: Typed { text: Field.thickness.text_in(entered) },
+    weight: Typed { text: Field.weight.text_in(entered) },
     estimated_gsm: entered.microns.map(microns => book.usual_gsm(microns).with_commas()) else "",
     estimated_thickness: estimate?.thickness.text() else "",
     estimated_weight: estimate?.grams.with_commas() else "",

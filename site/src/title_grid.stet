@@ -56,10 +56,10 @@ pub view TitleGrid() {
 
 view Cell(row: Row, name: Str) {
   match name {
-    "run" => <Number given={row.run}/>
-    "gsm" => <Number given={row.gsm} estimate={row.estimated_gsm}/>
-    "thickness" => <Number given={row.thickness} estimate={row.estimated_thickness}/>
-    "weight" => <Number given={row.weight} estimate={row.estimated_weight}/>
+    "run" => <Number given={row.run.text}/>
+    "gsm" => <Number given={row.gsm.text} estimate={row.estimated_gsm}/>
+    "thickness" => <Number given={row.thickness.text} estimate={row.estimated_thickness}/>
+    "weight" => <Number given={row.weight.text} estimate={row.estimated_weight}/>
     "carton" => {
       "{row.carton}"
       if row.is_chosen {
