@@ -9,6 +9,7 @@ import ./plan { Entry, Plan }
 import ./sample
 import ./sharing
 import ./title { Title }
+import ./totals { add_up }
 import ./warehouse { Carton, Pallet }
 
 var history = History<Plan>.new(max_steps: 100)
@@ -20,7 +21,7 @@ pub live titles = @saved.value.titles
 pub live stock = @saved.value.warehouse
 pub live allows_sharing = @stock.pallet.max_titles > 1
 pub live outcomes = sharing.work_out(@titles, @stock)
-pub live totals = outcome.add_up(@outcomes)
+pub live totals = add_up(@outcomes)
 pub live is_unreadable = @saved.is_unreadable
 pub live can_undo = @history.can_undo()
 pub live can_redo = @history.can_redo()

@@ -2,7 +2,8 @@
 import icons { Icon }
 import ./controls { OnceButton }
 import ./desk
-import ./outcome { Difference, Outcome }
+import ./differences { Difference }
+import ./outcome { Outcome }
 import ./panel_changes
 import ./proposal
 import ./wording
@@ -57,7 +58,7 @@ pub view Notices(shown: Outcome) {
   if shown.is_repacked() {
     <Notice class="change">
       <strong>"Measuring changed the packing."</strong>
-      <Changes changes={shown.differences()}/>
+      <Changes changes={differences.made_by_measuring(shown)}/>
       if shown.share is some(share) {
         <span>
           "It shares {share.name()}, but its floor spaces are compared as if it stood alone."

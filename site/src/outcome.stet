@@ -86,7 +86,7 @@ fn propose(warehouse: Warehouse, packed: Book?, title: Title) -> Load? {
   proposal.propose(warehouse, try packed, title.choice)
 }
 
-fn split_run(title: Title, load: Load?) -> Split? {
+pub fn split_run(title: Title, load: Load?) -> Split? {
   found = try load
   print_run.split(try title.run, found.full.books, found.cartons())
 }
@@ -129,32 +129,6 @@ pub spec fn is_changed_by_measuring(title: Title, warehouse: Warehouse) -> Bool 
   }
 }
 
-// The totals and the panel go by `is_repacked`, and the grid and the export by `status`. Neither
-// depends on whether the title has a print run, or a carton that was chosen by hand.
-pub proof fn flags_any_change(title: Title, warehouse: Warehouse) {
-  spec shown = work_out(title, warehouse)
-  spec is_changed = is_changed_by_measuring(title, warehouse)
-  claim shown.is_repacked() == is_changed
-  claim (shown.status() == :repacked) == (is_changed and shown.load is not none)
-
-  // A book that its measurements leave with no packing at all gets the louder flag.
-  claim if is_changed and shown.load is none { shown.status() == :no_fit }
-}
-
-// A planner can trust a row that has no flag. It's counted, packed as it was chosen, and packed
-// just as it would have been before anything was measured.
-pub proof fn hides_nothing(title: Title, warehouse: Warehouse) {
-  spec shown = work_out(title, warehouse)
-
-  require shown.status() is :measured | :estimated
-
-  claim shown.split is not none and not is_changed_by_measuring(title, warehouse)
-  claim if title.choice is some(choice) { shown.load is some(load) and choice.is_met_by(load) }
-  claim if title.per_carton() is some(wanted) { shown.load?.full.books == wanted }
-  claim (shown.status() == :estimated)
-    == (title.measured_mm is none and title.measured_grams is none)
-}
-
 // A title that has a packing never loses it to a number. If the chosen carton would hold that many,
 // that's just what it's packed with.
 pub proof fn follows_a_number(
@@ -181,96 +155,7 @@ pub proof fn follows_a_number(
   }
 }
 
-pub data Difference { what: Text, before: Text, after: Text }
-
-// What the measurements have changed.
-pub fn Outcome.differences(self) -> List<Difference> {
-  if not @is_repacked() { return [] }
-  before = @figures(@planned)
-  var after = @figures(@load)
-
-  // Nothing stops two cartons from having one name, and each that's added starts as "New carton".
-  if after[0] == before[0] and @load?.full.carton != @planned?.full.carton {
-    after[0] = "another {after[0]}"
-  }
-
-  var found = List<Difference>()
-  for i, what in ["Carton", "Books per carton", "Pattern", "Cartons per pallet", "Floor spaces"] {
-    if before[i] != after[i] {
-      found.push(Difference { what, before: before[i], after: after[i] })
-    }
-  }
-
-  found
-}
-
-fn Outcome.figures(self, load: Load?) -> List<Text> {
-  found = load else return List.filled(5, "none")
-  [
-    found.full.carton.name,
-    found.full.books.with_commas(),
-    found.pattern.label,
-    found.cartons().with_commas(),
-    split_run(@title, load)?.floor_spaces.with_commas() else "none",
-  ]
-}
-
 // Whether the planner chose a carton or a pattern that can't be used any more.
 pub fn Outcome.is_choice_overruled(self) -> Bool {
   @title.choice is some(choice) and @load is some(load) and not choice.is_met_by(load)
-}
-
-// They're listed from the most pressing, and a title has the first that applies.
-pub table Status | label: Str {
-  no_fit         | "Doesn't fit"
-  repacked       | "Packing changed"
-  incomplete     | "Incomplete"
-  overruled      | "Choice overruled"
-  measured       | "Measured"
-  estimated      | "Estimated"
-}
-
-pub fn Outcome.status(self) -> Status {
-  claim (result == :no_fit) == (@book is not none and @load is none)
-  claim if result == :incomplete { @split is none }
-  claim if result == :overruled {
-    @title.choice is some(choice) and @load is some(load) and not choice.is_met_by(load)
-  }
-
-  if @book is not none and @load is none { return :no_fit }
-  if @is_repacked() { return :repacked }
-  if @split is none { return :incomplete }
-  if @is_choice_overruled() { return :overruled }
-  if @title.is_measured() { :measured } else { :estimated }
-}
-
-// The sums cover the titles whose floor spaces are known, and `uncounted` is how many aren't.
-// `saved` is how many more floor spaces they'd need without sharing.
-pub data Totals {
-  books: Int,
-  floor_spaces: Int,
-  saved: Int,
-  repacked: Int,
-  marked: Int,
-  uncounted: Int,
-}
-
-pub fn add_up(outcomes: [Outcome]) -> Totals {
-  // Whatever its status, each title adds the floor spaces that its row is given, or is owned up to.
-  claim result.floor_spaces == outcomes.sum(it => it.floor_spaces() else 0)
-  claim result.uncounted + outcomes.count(it => it.split is not none) == outcomes.size
-  claim result.floor_spaces + result.saved == outcomes.sum(it => it.split?.floor_spaces else 0)
-
-  claim result.repacked == outcomes.count(it => it.is_repacked())
-  claim result.marked == outcomes.count(it => it.title.is_marked())
-
-  floor_spaces = outcomes.sum(it => it.floor_spaces() else 0)
-  Totals {
-    books: outcomes.sum(it => if it.split is none { 0 } else { it.title.run else 0 }),
-    floor_spaces,
-    saved: outcomes.sum(it => it.split?.floor_spaces else 0) - floor_spaces,
-    repacked: outcomes.count(it => it.is_repacked()),
-    marked: outcomes.count(it => it.title.is_marked()),
-    uncounted: outcomes.count(it => it.split is none),
-  }
 }

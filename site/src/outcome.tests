@@ -1,11 +1,14 @@
+import ./differences { made_by_measuring }
 import ./filling
 import ./fixtures { box, heron, pallet, stock }
 import ./proposal { Choice }
+import ./status { Status, status_of }
+import ./totals { Totals, add_up }
 
 const one_box = Warehouse { cartons: [box], pallet }
 
 fn changes(outcome: Outcome) -> List<Text> {
-  outcome.differences().map(it => "{it.what}: {it.before} to {it.after}")
+  made_by_measuring(outcome).map(it => "{it.what}: {it.before} to {it.after}")
 }
 
 test "a title is packed from its estimates" {
@@ -13,17 +16,17 @@ test "a title is packed from its estimates" {
   expect outcome.book == Book { width: 130, height: 200, thickness: 20.0, grams: 299 }
   expect outcome.split
     == Split { full_pallets: 3, spare_cartons: 16, loose_books: 20, floor_spaces: 4 }
-  expect outcome.status() == :estimated and changes(outcome).is_empty()
+  expect status_of(outcome) == :estimated and changes(outcome).is_empty()
 }
 
 test "a measurement that packs the same isn't flagged" {
   outcome = work_out(Title { ..heron, measured_mm: 19.0, measured_grams: 320 }, one_box)
-  expect outcome.status() == :measured and changes(outcome).is_empty()
+  expect status_of(outcome) == :measured and changes(outcome).is_empty()
 }
 
 test "a measurement that packs differently is flagged, with what has changed" {
   thicker = work_out(Title { ..heron, measured_mm: 25.0 }, stock)
-  expect thicker.status() == :repacked
+  expect status_of(thicker) == :repacked
   expect changes(thicker) == [
     "Carton: Small to Box",
     "Books per carton: 12 to 24",
@@ -40,29 +43,29 @@ test "a weight that only takes a layer off the pallet is flagged" {
 
 test "a measurement can decide whether a book fits at all" {
   swollen = work_out(Title { ..heron, measured_mm: 201.0 }, one_box)
-  expect swollen.status() == :no_fit and changes(swollen)[0] == "Carton: Box to none"
+  expect status_of(swollen) == :no_fit and changes(swollen)[0] == "Carton: Box to none"
   shrunk = work_out(Title { ..heron, pages: 5000, measured_mm: 20.0 }, one_box)
-  expect shrunk.status() == :repacked and changes(shrunk)[0] == "Carton: none to Box"
+  expect status_of(shrunk) == :repacked and changes(shrunk)[0] == "Carton: none to Box"
 }
 
 test "a book that's been measured and weighed needs no pages or paper" {
   half = Title { ..heron, pages: none, microns: none, measured_mm: 20.0 }
-  expect work_out(half, one_box).status() == :incomplete and half.missing() == ["pages", "paper"]
+  expect status_of(work_out(half, one_box)) == :incomplete and half.missing() == ["pages", "paper"]
   outcome = work_out(Title { ..half, measured_grams: 300 }, one_box)
-  expect outcome.status() == :measured and outcome.split?.floor_spaces == 4
+  expect status_of(outcome) == :measured and outcome.split?.floor_spaces == 4
 }
 
 test "a choice that no longer works is flagged" {
   chosen = Title { ..heron, choice: Choice { carton_id: 2 } }
-  expect work_out(chosen, stock).status() == :estimated
-  expect work_out(Title { ..chosen, height: 280 }, stock).status() == :overruled
+  expect status_of(work_out(chosen, stock)) == :estimated
+  expect status_of(work_out(Title { ..chosen, height: 280 }, stock)) == :overruled
 }
 
 test "a measurement is compared with the estimate packed to the same number" {
   in_24s = Title { ..heron, choice: Choice { carton_id: 1, per_carton: 24 } }
   expect work_out(in_24s, stock).split
     == Split { full_pallets: 4, spare_cartons: 8, loose_books: 8, floor_spaces: 5 }
-  expect work_out(Title { ..in_24s, measured_mm: 25.0 }, stock).status() == :measured
+  expect status_of(work_out(Title { ..in_24s, measured_mm: 25.0 }, stock)) == :measured
 
   // Only seven now go in a stack.
   swollen = work_out(Title { ..in_24s, measured_mm: 25.1 }, stock)
@@ -73,7 +76,7 @@ test "a number that its carton can't take is flagged" {
   (per_carton, status) = each((30, Status.estimated), (31, Status.overruled))
   choice = Choice { carton_id: 1, per_carton: filling.PerCarton(per_carton) }
   outcome = work_out(Title { ..heron, choice }, stock)
-  expect outcome.status() == status and outcome.load?.full.books == 30
+  expect status_of(outcome) == status and outcome.load?.full.books == 30
 }
 
 test "the totals leave out titles that have no floor spaces, and say how many" {
@@ -90,7 +93,7 @@ test "the totals leave out titles that have no floor spaces, and say how many" {
 test "a title that lacks nothing is counted, or else doesn't fit" (entered: Title) {
   outcome = work_out(entered, stock)
   expect entered.missing().is_empty() == (outcome.book is not none and entered.run is not none)
-  if outcome.status() == :estimated { expect outcome.split is not none }
+  if status_of(outcome) == :estimated { expect outcome.split is not none }
   expect outcome.is_repacked() == not changes(outcome).is_empty()
 }
 
@@ -154,15 +157,15 @@ test "the largest run of the smallest books is counted exactly" {
 test "the flag comes before a missing print run, and before a choice that's followed or overruled" {
   thicker = Title { ..heron, measured_mm: 25.0 }
   waiting = work_out(Title { ..thicker, run: none }, stock)
-  expect waiting.status() == :repacked and add_up([waiting]).repacked == 1
+  expect status_of(waiting) == :repacked and add_up([waiting]).repacked == 1
   expect changes(waiting)
     == ["Carton: Small to Box", "Books per carton: 12 to 24", "Cartons per pallet: 126 to 50"]
 
   chosen = Title { ..thicker, choice: Choice { carton_id: 2 } }
-  expect work_out(chosen, stock).status() == :repacked
+  expect status_of(work_out(chosen, stock)) == :repacked
   expect changes(work_out(chosen, stock)) == ["Books per carton: 12 to 8", "Floor spaces: 4 to 5"]
   overruled = work_out(Title { ..chosen, measured_mm: 121.0 }, stock)
-  expect overruled.status() == :repacked and overruled.is_choice_overruled()
+  expect status_of(overruled) == :repacked and overruled.is_choice_overruled()
 }
 
 test "a change of carton is spelled out even when the two have the same name" {
@@ -174,5 +177,5 @@ test "a change of carton is spelled out even when the two have the same name" {
   }
 
   outcome = work_out(Title { ..heron, measured_mm: 20.5 }, twins)
-  expect outcome.status() == :repacked and changes(outcome) == ["Carton: Box to another Box"]
+  expect status_of(outcome) == :repacked and changes(outcome) == ["Carton: Box to another Box"]
 }

@@ -2,6 +2,7 @@
 import csv
 import ./entry { Field, digits }
 import ./outcome { Outcome }
+import ./status { status_of }
 import ./title { Title }
 import ./wording { kilograms }
 
@@ -35,7 +36,7 @@ fn cells(shown: Outcome) -> List<(Text, Text)> {
     and pallet == (shown.share?.name() else "")
   claim result is [.., (status_heading, status), (mark_heading, mark), _, _, _]
     and status_heading == "Status"
-    and status == shown.status().label
+    and status == status_of(shown).label
     and mark_heading == "Measure again"
     and mark == if shown.title.is_marked() { "Yes" } else { "" }
 
@@ -56,7 +57,7 @@ fn cells(shown: Outcome) -> List<(Text, Text)> {
     ("Spare cartons", digits(split?.spare_cartons)),
     ("Loose books", digits(split?.loose_books)),
     ("Floor spaces", digits(shown.floor_spaces())),
-    ("Status", shown.status().label),
+    ("Status", status_of(shown).label),
     ("Measure again", if shown.title.is_marked() { "Yes" } else { "" }),
     ("Shared pallet", shown.share?.name() else ""),
     ("Loading order", digits(shown.share?.order())),

@@ -3,9 +3,10 @@ import fields
 import extra/data_table { Column, FilterOption, Width, column }
 import ./book { Binding, CoverSide, Gsm, MeasuredThickness, MeasuredWeight, Microns, Pages }
 import ./entry { Field }
-import ./outcome { Outcome, Status }
+import ./outcome { Outcome }
 import ./paste_routing
 import ./print_run { PrintRun }
+import ./status { Status, status_of }
 import ./typed { Typed }
 
 const measure_again = FilterOption { value: "marked", label: "Measure again" }
@@ -75,7 +76,7 @@ pub fn Row.searched_for(self, pallets: [Text]) -> Row {
 }
 
 pub fn row_for(shown: Outcome) -> Row {
-  claim result.id == shown.title.id and result.status == shown.status()
+  claim result.id == shown.title.id and result.status == status_of(shown)
   claim result.mark.is_empty() != shown.title.is_marked()
 
   // The row has the figures that were proved to add up, each in its own column.
@@ -87,7 +88,7 @@ pub fn row_for(shown: Outcome) -> Row {
   claim result.shared_pallet == (shown.share?.name() else "")
 
   // The filter finds a title under its status, and under just those totals that count it.
-  claim result.filtered_as.has(shown.status().name)
+  claim result.filtered_as.has(status_of(shown).name)
   claim result.filtered_as.has(Status.repacked.name) == shown.is_repacked()
   claim result.filtered_as.has(measure_again.value) == shown.title.is_marked()
 
@@ -116,7 +117,7 @@ pub fn row_for(shown: Outcome) -> Row {
     loose_books: shown.split?.loose_books,
     floor_spaces: shown.floor_spaces(),
     shared_pallet: shown.share?.name() else "",
-    status: shown.status(),
+    status: status_of(shown),
     mark: if entered.is_marked() { measure_again.label } else { "" },
     filtered_as: boxes_for(shown),
     saved_title: entered.name,
@@ -124,8 +125,8 @@ pub fn row_for(shown: Outcome) -> Row {
 }
 
 fn boxes_for(shown: Outcome) -> List<Text> {
-  var names: List<Text> = [shown.status().name]
-  if shown.is_repacked() and shown.status() != :repacked { names.push(Status.repacked.name) }
+  var names: List<Text> = [status_of(shown).name]
+  if shown.is_repacked() and status_of(shown) != :repacked { names.push(Status.repacked.name) }
   if shown.title.is_marked() { names.push(measure_again.value) }
   names
 }

@@ -2,6 +2,7 @@ import ./fixtures { heron, stock }
 import ./proposal { Choice }
 import ./sharing
 import ./title { Title }
+import ./totals { add_up }
 import ./warehouse { Pallet, TitleLimit, Warehouse }
 
 fn title_that_is(status: Status) -> Title {
@@ -23,5 +24,5 @@ test "the total is the sum of the rows' floor spaces, whatever their status" (
   outcomes = sharing.work_out(statuses.map(title_that_is), Warehouse { ..stock, pallet })
   listed = outcomes.map(row_for)
   expect listed.map(row => row.status) == statuses
-  expect outcome.add_up(outcomes).floor_spaces == listed.sum(row => row.floor_spaces else 0)
+  expect add_up(outcomes).floor_spaces == listed.sum(row => row.floor_spaces else 0)
 }

@@ -6,6 +6,7 @@ import ./fixtures { box, heron, pallet, small_box }
 import ./patterns { Pattern }
 import ./print_run
 import ./proposal { Choice }
+import ./totals { add_up }
 import ./warehouse { Pallet, TitleLimit, WeightLimit }
 
 // The weight of each carton that's left after a title's full pallets.
@@ -102,7 +103,7 @@ test "the sharing agrees with a slow model" (seed: u32, max_titles: TitleLimit, 
     expect loaded[share.order() - 1] == alone[at]
   }
 
-  totals = outcome.add_up(outcomes)
+  totals = add_up(outcomes)
   expect totals.floor_spaces == alone.sum(it => it.split?.full_pallets else 0) + groups.size
-  expect totals.floor_spaces + totals.saved == outcome.add_up(alone).floor_spaces
+  expect totals.floor_spaces + totals.saved == add_up(alone).floor_spaces
 }

@@ -1,14 +1,16 @@
 // The sentences that describe a packing.
+import ./differences { Difference }
 import ./entry { Field }
 import ./filling { FullCarton }
 import ./loading { Load }
 import ./makeup { Makeup }
-import ./outcome { Difference, Outcome, Totals }
+import ./outcome { Outcome }
 import ./part_pallet { Remainder, Share }
 import ./print_run { Split }
 import ./proposal { Choice }
 import ./shared_load { Tier }
 import ./title { Measurement, Title }
+import ./totals { Totals }
 
 // To a tenth of a kilogram. It rounds up, as a check against a limit should.
 pub fn kilograms(grams: Int) -> Text {
