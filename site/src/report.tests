@@ -5,6 +5,7 @@ import ./proposal { Choice }
 import ./book
 import ./sharing
 import ./sheet { Sheet }
+import ./title { Title }
 import ./warehouse { Pallet, Warehouse }
 
 fn report_of(titles: [Title]) -> Text { write(titles.map(it => outcome.work_out(it, stock))) }
