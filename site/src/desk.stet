@@ -20,7 +20,7 @@ live saved = storage.slot("plan", sample.first_plan(), on.outside_change: @histo
 pub live titles = @saved.value.titles
 pub live stock = @saved.value.warehouse
 pub live allows_sharing = @stock.pallet.max_titles > 1
-pub live outcomes = sharing.work_out(@titles, @stock)
+pub live outcomes = sharing.work_out_together(@titles, @stock)
 pub live totals = add_up(@outcomes)
 pub live is_unreadable = @saved.is_unreadable
 pub live can_undo = @history.can_undo()

@@ -9,7 +9,7 @@ import ./panel_changes
 import ./part_pallet { Share }
 import ./per_carton_box { PerCartonBox }
 import ./print_run { Split }
-import ./shared_load
+import ./shared_piles
 import ./title { Title }
 import ./warehouse { Pallet }
 import ./wording { kilograms }
@@ -188,7 +188,7 @@ view SharedStep(share: Share) {
       <div>
         <h4>"Cartons, from the bottom"</h4>
         <dl>
-          for tier in shared_load.tiers(shared) key tier.first {
+          for tier in shared_piles.tiers(shared) key tier.first {
             <div>
               <dt>{wording.name_layers(tier)}</dt><dd>{wording.describe_tier(tier, titles)}</dd>
             </div>

@@ -2,10 +2,10 @@
 import ./filling { FullCarton }
 import ./layer { Area, Layer, Place }
 import ./loading { Load }
-import ./part_load
+import ./unshared_piles
 import ./part_pallet { PartPallet, Share }
 import ./print_run { Split }
-import ./shared_load
+import ./shared_piles
 import ./solids { Solid, level, middle, pile, wall }
 
 fn whole(floor: Area) -> Place {
@@ -168,7 +168,7 @@ pub view FloorDrawing(load: Load, split: Split, share: Share?) {
 view PartLoad(load: Load, cartons: Int, space: Place) {
   (deck, each) = (F64(load.pallet.deck), F64(load.full.carton.outside_height()))
 
-  for i, spare in part_load.piles(load, cartons, space) key i {
+  for i, spare in unshared_piles.piles(load, cartons, space) key i {
     <Faces solid={pile(spare.place, deck, each, spare.cartons)} class="part-load"/>
   }
 }
@@ -194,9 +194,9 @@ pub view SharedDrawing(shared: PartPallet) {
 view SharedLoad(shared: PartPallet, space: Place) {
   load = shared.load()
   (deck, each) = (F64(load.pallet.deck), F64(load.full.carton.outside_height()))
-  (batches, levels) = (shared_load.batches(shared), shared_load.levels(shared))
+  (batches, levels) = (shared_piles.batches(shared), shared_piles.levels(shared))
 
-  for at, place in shared_load.places(shared, space) key at {
+  for at, place in shared_piles.places(shared, space) key at {
     for i, batch in batches key i {
       (below, top) = (levels[i][at], levels[i + 1][at])
       if top > below {

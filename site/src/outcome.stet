@@ -20,7 +20,7 @@ pub data Outcome {
 }
 
 // Works out one title by itself. Sharing comes afterward.
-pub fn work_out(title: Title, warehouse: Warehouse) -> Outcome {
+pub fn work_out_alone(title: Title, warehouse: Warehouse) -> Outcome {
   // The grid works out every title as it draws, so one that panicked would blank them all.
   claim never panics
   claim terminates
@@ -117,8 +117,8 @@ pub fn Outcome.is_repacked(self) -> Bool {
 
 // Whether a title has an estimate, and would be packed in another way without its measurements.
 pub spec fn is_changed_by_measuring(title: Title, warehouse: Warehouse) -> Bool {
-  actual = work_out(title, warehouse)
-  unmeasured = work_out(Title { ..title, measured_mm: none, measured_grams: none }, warehouse)
+  actual = work_out_alone(title, warehouse)
+  unmeasured = work_out_alone(Title { ..title, measured_mm: none, measured_grams: none }, warehouse)
   title.has_estimate() and match (actual.load, unmeasured.load) {
     (some(a), some(b)) => a.full.carton != b.full.carton
       or a.full.books != b.full.books
@@ -138,8 +138,8 @@ pub proof fn follows_a_number(
   per_carton: PerCarton,
 ) {
   spec brimful =
-    work_out(Title { ..title, choice: Choice { ..choice, per_carton: none } }, warehouse)
-  spec shown = work_out(Title { ..title, choice: Choice { ..choice, per_carton } }, warehouse)
+    work_out_alone(Title { ..title, choice: Choice { ..choice, per_carton: none } }, warehouse)
+  spec shown = work_out_alone(Title { ..title, choice: Choice { ..choice, per_carton } }, warehouse)
   claim if brimful.load is not none { shown.load is not none }
   claim if shown.load is some(load) { load.full.books <= per_carton }
   claim if brimful.load is some(full)
@@ -155,7 +155,7 @@ pub proof fn follows_a_number(
   }
 }
 
-// Whether the planner chose a carton or a pattern that can't be used any more.
+// Whether the planner chose a carton, a pattern or a number of books that can't be followed.
 pub fn Outcome.is_choice_overruled(self) -> Bool {
   @title.choice is some(choice) and @load is some(load) and not choice.is_met_by(load)
 }

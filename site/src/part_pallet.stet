@@ -1,4 +1,5 @@
-// A part pallet, which has what's left of one title or of several, and the order to load it in.
+// What may go on a part pallet, which has what's left of one title or of several, and in what
+// order. unshared_piles.stet and shared_piles.stet say where its cartons stand.
 import ./loading { Load }
 import ./print_run { Split }
 

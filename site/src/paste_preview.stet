@@ -12,7 +12,7 @@ data Line { number: Int, effect: Text, row: Row }
 Line is fields.Fields
 
 fn line_for(number: Int, arrival: Arrival, stock: Warehouse) -> Line {
-  row = rows.row_for(outcome.work_out(arrival.title, stock))
+  row = rows.row_for(outcome.work_out_alone(arrival.title, stock))
   Line { number, effect: if arrival.is_new { "New" } else { "Update" }, row }
 }
 

@@ -12,8 +12,8 @@ pub fn Split.part_cartons(self) -> Int {
   @spare_cartons + min(@loose_books, 1)
 }
 
-// What's left after the full pallets shares one more, with the loose books in a carton of their
-// own.
+// What's left after the full pallets goes on a part pallet, with any loose books in a carton of
+// their own. That counts as one more floor space here, whether or not it's later shared.
 pub fn split(run: PrintRun, per_carton: Int, per_pallet: Int) -> Split {
   proved require per_carton >= 1 and per_pallet >= 1
   claim (result.full_pallets * per_pallet + result.spare_cartons) * per_carton + result.loose_books

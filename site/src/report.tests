@@ -8,7 +8,7 @@ import ./sheet { Sheet }
 import ./title { Title }
 import ./warehouse { Pallet, Warehouse }
 
-fn report_of(titles: [Title]) -> Text { write(titles.map(it => outcome.work_out(it, stock))) }
+fn report_of(titles: [Title]) -> Text { write(titles.map(it => outcome.work_out_alone(it, stock))) }
 
 test "a report that's pasted back gives the same titles" (first: Title, second: Title) {
   name = each("Eats, \"Shoots\"", "=1+1", "007", "")
@@ -44,7 +44,7 @@ test "a report's sharing isn't read back, as a tick or as any other field" {
     Title { ..heron, id: 3, name: "Wren" },
   ]
   ticked = titles.map(it => Title { ..it, is_kept_alone: it.id == 3 })
-  file = write(sharing.work_out(ticked, roomy))
+  file = write(sharing.work_out_together(ticked, roomy))
   sheet = headed(file)
   expect sheet.rows[1..].map(row => row[row.size - 3..].join(",")) == ["S1,1,", "S1,2,", ",,Yes"]
   expect left_out_of(sheet).is_empty()

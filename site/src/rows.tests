@@ -21,7 +21,7 @@ test "the total is the sum of the rows' floor spaces, whatever their status" (
   max_titles: TitleLimit,
 ) {
   pallet = Pallet { ..stock.pallet, max_titles }
-  outcomes = sharing.work_out(statuses.map(title_that_is), Warehouse { ..stock, pallet })
+  outcomes = sharing.work_out_together(statuses.map(title_that_is), Warehouse { ..stock, pallet })
   listed = outcomes.map(row_for)
   expect listed.map(row => row.status) == statuses
   expect add_up(outcomes).floor_spaces == listed.sum(row => row.floor_spaces else 0)

@@ -5,14 +5,14 @@ import ./title { Title }
 import ./warehouse { Warehouse }
 
 // Each title's outcome, with its share of a pallet if it has one.
-pub fn work_out(titles: [Title], warehouse: Warehouse) -> List<Outcome> {
+pub fn work_out_together(titles: [Title], warehouse: Warehouse) -> List<Outcome> {
   claim never panics
   claim terminates
 
   // Sharing changes nothing else about a title.
   claim result.size == titles.size
   claim every at, shown in result {
-    shown == Outcome { ..outcome.work_out(titles[at], warehouse), share: shown.share }
+    shown == Outcome { ..outcome.work_out_alone(titles[at], warehouse), share: shown.share }
   }
 
   // A shared pallet is the warehouse's own, so those are the limits that it keeps.
@@ -22,10 +22,10 @@ pub fn work_out(titles: [Title], warehouse: Warehouse) -> List<Outcome> {
 
   claim agree_on_their_pallets(result)
 
-  spec alone = titles.map(it => outcome.work_out(it, warehouse))
+  spec alone = titles.map(it => outcome.work_out_alone(it, warehouse))
   claim count_each_pallet_once(result, alone)
 
-  share_out(titles.map(it => outcome.work_out(it, warehouse)))
+  share_out(titles.map(it => outcome.work_out_alone(it, warehouse)))
 }
 
 // A title is on the pallet that it names, and every title that's there names it too, with the very

@@ -85,8 +85,8 @@ test "the sharing agrees with a slow model" (seed: u32, max_titles: TitleLimit, 
   limits = Pallet { ..pallet, max_titles, max_kg: if is_light { 400 } else { 1000 } }
   stock = Warehouse { cartons: [box, small_box], pallet: limits }
   titles = List.filled_by(rng.below(25), id => made_up(id, edit rng))
-  alone = titles.map(it => outcome.work_out(it, stock))
-  outcomes = work_out(titles, stock)
+  alone = titles.map(it => outcome.work_out_alone(it, stock))
+  outcomes = work_out_together(titles, stock)
   expect outcomes.map(it => Outcome { ..it, share: none }) == alone
 
   groups = model(alone, limits)

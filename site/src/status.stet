@@ -1,5 +1,5 @@
 // A title's status, and what a planner can rely on when it shows one.
-import ./outcome { Outcome, is_changed_by_measuring, work_out }
+import ./outcome { Outcome, is_changed_by_measuring, work_out_alone }
 import ./title { Title }
 import ./warehouse { Warehouse }
 
@@ -30,7 +30,7 @@ pub fn status_of(shown: Outcome) -> Status {
 // The totals and the panel go by `is_repacked`, and the grid and the export by `status_of`. Neither
 // depends on whether the title has a print run, or a carton that was chosen by hand.
 pub proof fn flags_any_change(title: Title, warehouse: Warehouse) {
-  spec shown = work_out(title, warehouse)
+  spec shown = work_out_alone(title, warehouse)
   spec is_changed = is_changed_by_measuring(title, warehouse)
   claim shown.is_repacked() == is_changed
   claim (status_of(shown) == :repacked) == (is_changed and shown.load is not none)
@@ -42,7 +42,7 @@ pub proof fn flags_any_change(title: Title, warehouse: Warehouse) {
 // A planner can trust a row that has no flag. It's counted, packed as it was chosen, and packed
 // just as it would have been before anything was measured.
 pub proof fn hides_nothing(title: Title, warehouse: Warehouse) {
-  spec shown = work_out(title, warehouse)
+  spec shown = work_out_alone(title, warehouse)
 
   require status_of(shown) is :measured | :estimated
 

@@ -8,7 +8,7 @@ import ./outcome { Outcome }
 import ./part_pallet { Remainder, Share }
 import ./print_run { Split }
 import ./proposal { Choice }
-import ./shared_load { Tier }
+import ./shared_piles { Tier }
 import ./title { Measurement, Title }
 import ./totals { Totals }
 

@@ -4,7 +4,7 @@ import ./title { Title }
 
 // The pallet that the first of these titles shares, in the sample cartons.
 fn shared_by(titles: [Title]) -> PartPallet? {
-  sharing.work_out(titles, sharing_stock())[0].share?.pallet
+  sharing.work_out_together(titles, sharing_stock())[0].share?.pallet
 }
 
 fn Batch.text(self) -> Text {

@@ -1,4 +1,4 @@
-// Where the spare cartons stand on the part pallet, wherever that is on the warehouse floor.
+// Where the cartons stand on a part pallet that one title has to itself.
 import ./layer { Place }
 import ./loading { Load }
 import ./solids

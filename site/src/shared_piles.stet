@@ -1,5 +1,5 @@
-// How a shared pallet is stacked. Its cartons go on in batches, and fill each layer before the
-// next.
+// Where the cartons stand on a part pallet that's shared. They go on in batches, and fill each
+// layer before the next.
 import ./layer { Place }
 import ./loading { Load }
 import ./part_pallet { PartPallet, cartons_in }
