@@ -17,6 +17,9 @@ pub table Binding | label: Str  | cover_microns: Int | cover_gsm: Int {
   hardback        | "Hardback"  | 6000               | 3600
 }
 
+// Covers always add something, so no estimate is as thin or as light as its paper alone.
+claim every binding: Binding { binding.cover_microns > 0 and binding.cover_gsm > 0 }
+
 pub Binding is Json
 
 // What the publisher says that a book will be. `microns` is the thickness of one leaf.
@@ -61,10 +64,6 @@ pub fn Design.estimate(self) -> Book {
   claim 0
     <= result.grams * 1_000_000 - @width * @height * (@leaves() * @paper_gsm() + @binding.cover_gsm)
     < 1_000_000
-
-  // A book is never taken to be thinner or lighter than its paper alone.
-  claim 2 * result.thickness.units * 100 > @pages * @microns
-  claim result.grams * 1_000_000 > @width * @height * (@leaves() * @paper_gsm())
 
   microns = @leaves() * @microns + @binding.cover_microns
   gsm = @leaves() * @paper_gsm() + @binding.cover_gsm

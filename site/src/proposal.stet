@@ -135,15 +135,8 @@ pub fn propose(warehouse: Warehouse, book: Book, choice: Choice?) -> Load? {
     }
   }
 
-  // A pattern or a number that no longer works doesn't cost the title its chosen carton.
-  claim if choice is some(wanted) and result is some(load) {
-    every other in tried {
-      if other.full.carton.id == wanted.carton_id { load.full.carton.id == wanted.carton_id }
-    }
-  }
-
-  // Nor does an overruled choice get a poor load. No other keeps more of the choice, and none that
-  // keeps as much has more books.
+  // No other load keeps more of the choice, and none that keeps as much has more books. The carton
+  // counts first, so a pattern or a number that no longer works doesn't cost the title its carton.
   claim if choice is some(wanted) and result is some(load) {
     every other in tried {
       (wanted.kept_by(other), other.books()) <= (wanted.kept_by(load), load.books())
