@@ -106,7 +106,7 @@ pub fn plan_with(titles: [Title], warehouse: Warehouse = stock) -> Plan {
   made
 }
 
-pub fn headed(list: Str) -> Sheet { Sheet(list, has_headings: true) }
+pub fn headed(list: Str) -> Sheet { Sheet(list).with_headings(true) }
 
 // The headings that the dialog would name as left out, under its first guesses.
 pub fn left_out_of(sheet: Sheet) -> List<Text> { pasted.passed_over(sheet, guess_contents(sheet)) }

@@ -15,11 +15,14 @@ const example = "Title\tSize\tPages\tPaper µm\tPrint run\nThe Long Tide\t129 x 
 
 var is_open = false
 var text = ""
-var sheet = Sheet("")
+var has_headings = false
 var contents: List<Content> = []
 var is_set_by_hand = false
 var replaces_all = false
 
+// The text is split only when it changes, and not when the box for headings does.
+live split = Sheet(@text)
+live sheet = @split.with_headings(@has_headings)
 live lines = pasted.lines(@sheet, @contents)
 live coming = arrivals.match_up(if @replaces_all { [] } else { desk.titles }, @lines)
 live added = @coming.count(it => it.is_new)
@@ -33,7 +36,6 @@ pub fn open(pasted_text: Str) {
 fn set_text(typed: Str) {
   before = copy @sheet
   @text = typed
-  @sheet = Sheet(typed, has_headings: before.has_headings)
   @is_set_by_hand = @is_set_by_hand and @sheet.is_correction_of(before)
   if @is_set_by_hand {
     @contents = guesses.carry_over(@sheet, before, @contents)
@@ -43,7 +45,7 @@ fn set_text(typed: Str) {
 }
 
 fn set_has_headings(is_so: Bool) {
-  @sheet.has_headings = is_so
+  @has_headings = is_so
   @contents = guesses.guess_contents(@sheet)
 }
 
@@ -160,7 +162,7 @@ view Footer() {
     <label>
       <input
         type="checkbox"
-        checked={@sheet.has_headings}
+        checked={@has_headings}
         on.change={
           set_has_headings(checked)
           @is_set_by_hand = true

@@ -4,8 +4,8 @@ import ./paste_routing { has_several_columns }
 
 // Each line's cells, under the guesses that the page starts with.
 fn guessed(text: Str) -> List<Text> {
-  var sheet = Sheet(text)
-  sheet.has_headings = sheet.seems_to_have_headings()
+  split = Sheet(text)
+  sheet = split.with_headings(split.seems_to_have_headings())
   lines(sheet, guess_contents(sheet))
     .map(cells => cells.map(cell => "{cell.field.name}={cell.text}").join("; "))
 }
@@ -57,7 +57,7 @@ test "CSV is read with its quotes, even if one is never closed" {
 expect guessed("").is_empty() and guessed("Title\tPages").is_empty()
 
 test "every row of any text becomes one line" (text: Text, has_headings: Bool) {
-  sheet = Sheet(text, has_headings: has_headings)
+  sheet = Sheet(text).with_headings(has_headings)
   contents = guess_contents(sheet)
   expect contents.size == sheet.width
   expect lines(sheet, contents).size == sheet.body().size
@@ -227,7 +227,7 @@ test "an estimate is left out and named where the columns go by their order, too
   )
   list = "{top}\nWren\t129\t198\t320\t100\t900\tPB\t80\t22.6\t300"
   for has_headings in [false, true] {
-    sheet = Sheet(list, has_headings: has_headings)
+    sheet = Sheet(list).with_headings(has_headings)
     contents = guess_contents(sheet)
     expect contents[8..] == [:skip, :skip]
     expect passed_over(sheet, contents).count(it => it.contains(word)) == 2

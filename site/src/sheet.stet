@@ -6,18 +6,18 @@ import ./covers { has_cover }
 import ./headings { are_surely_headings, seem_to_be_headings }
 
 // Every row has the same number of cells, and none is all blank. `own_widths` has how many each had
-// before it was padded. `has_headings` says how the first row is taken, which the planner may set.
+// before it was padded. `has_headings` says how the first row is taken, and starts false.
 pub type Sheet {
   pub readonly rows: List<List<Text>>,
   pub readonly width: Size,
   pub readonly is_csv: Bool,
-  pub has_headings: Bool,
+  pub readonly has_headings: Bool,
   own_widths: List<Size>,
 }
   claim every row in @rows { row.size == @width }
 
 // A spreadsheet puts tabs between its cells. Any other text is read as CSV.
-pub fn Sheet.new(text: Str, has_headings: Bool = false) -> Sheet {
+pub fn Sheet.new(text: Str) -> Sheet {
   is_csv = not has_tabs_between_cells(text)
   split = if is_csv { read_csv(text) } else { clipboard_text.read(text) }
   var rows = split.map(row => row.map(cell => Text(unicode.trim(cell))))
@@ -25,7 +25,7 @@ pub fn Sheet.new(text: Str, has_headings: Bool = false) -> Sheet {
   own_widths: List<Size> = rows.map(row => row.size)
   width = own_widths.max() else 0
   for edit row in rows { row.grow_by(width - row.size, "") }
-  Sheet { rows, width, is_csv, has_headings, own_widths }
+  Sheet { rows, width, is_csv, has_headings: false, own_widths }
 }
 
 // In a list that starts as CSV, a later tab is part of its cell.
@@ -63,6 +63,8 @@ pub fn Sheet.is_correction_of(self, before: Sheet) -> Bool {
 pub fn Sheet.seems_to_have_headings(self) -> Bool {
   @rows.first() is some(first) and seem_to_be_headings(first)
 }
+
+pub fn Sheet.with_headings(self, has_headings: Bool) -> Sheet { Sheet { ..self, has_headings } }
 
 pub fn Sheet.headings(self) -> List<Text> {
   if @has_headings { @rows.first() else [] } else { [] }
