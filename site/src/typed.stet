@@ -5,9 +5,9 @@ import ./entry { Field }
 import ./print_run { PrintRun }
 import ./ranges { range_of }
 
-// Text that's blank, or reads as an N. The grid refuses any other. This isn't a `where` on Text,
-// since the message of a `where` has to be written out, bounds and all.
-pub data Typed<N: Entered> { text: Text }
+// Text that's blank, or reads as an N. The grid refuses any other with `misfit`, which can be
+// worked out from N. The message of a `where` would have to be written out, bounds and all.
+pub data Typed<N: Entered> { text: Text } where N.field.accepts(text)
 
 Typed<N: Entered> is Shown {
   fn text(self) -> Text { @text }
