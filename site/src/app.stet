@@ -1,3 +1,4 @@
+// The page as a whole: its totals, its toolbar, and the grid above the panel.
 import extra/panes { Pane, Panes }
 import widgets/toasts
 import widgets/tooltips

@@ -1,5 +1,5 @@
 import test_tabs { css, open_tab, role }
-import ./driver { enter, open_saved, open_with, results, shown, totals }
+import ./driver { cell, enter, open_saved, open_with, results, shown, total_spaces, totals }
 import ./fixtures { heron }
 
 with test_tabs
@@ -75,4 +75,27 @@ test "random steps never break the page" {
 test "random steps never break a page whose titles share" {
   set_time_limit(120s)
   driver.open_sharing(fixtures.five_titles).run_random_steps(60)
+}
+
+test "the example in README.md runs as shown" {
+  set_time_limit(120s)
+  tab = open_tab("/")
+  tab.click("Paste titles")
+  tab.paste(driver.list_box, """
+    Title,Size,Pages,Paper µm,Print run
+    The Long Tide,129 x 198,304,110,9000
+    Harbor Lights,156 x 234,416,100,3000
+    """)
+  tab.click("Remove the titles that are there now")
+  tab.click("Add 2 titles")
+  expect (shown(tab, 1, :thickness), shown(tab, 1, :weight)) == ("≈17.4", "≈357")
+  expect (shown(tab, 2, :thickness), shown(tab, 2, :weight)) == ("≈21.4", "≈630")
+  expect results(tab, 1) == "Small | 22 | 90 | 5 | Estimated"
+  expect results(tab, 2) == "Royal | 20 | 70 | 3 | Estimated" and total_spaces(tab) == "8"
+  enter(tab, 1, :thickness, "21")
+  expect results(tab, 1) == "Small | 18 | 90 | 6 | Packing changed" and total_spaces(tab) == "9"
+  tab.click(cell(1, :thickness))
+  expect tab.texts(css(".notice span")) == ["Books per carton 22 → 18", "Floor spaces 5 → 6"]
+  tab.press("delete")
+  expect total_spaces(tab) == "8"
 }
