@@ -96,15 +96,15 @@ pub fn row_for(shown: Outcome) -> Row {
   Row {
     id: entered.id,
     title: entered.name,
-    width: Typed { text: Field.width.text_in(entered) },
-    height: Typed { text: Field.height.text_in(entered) },
-    pages: Typed { text: Field.pages.text_in(entered) },
-    paper: Typed { text: Field.paper.text_in(entered) },
-    run: Typed { text: Field.run.text_in(entered) },
+    width: Typed(Field.width.text_in(entered)),
+    height: Typed(Field.height.text_in(entered)),
+    pages: Typed(Field.pages.text_in(entered)),
+    paper: Typed(Field.paper.text_in(entered)),
+    run: Typed(Field.run.text_in(entered)),
     binding: entered.binding,
-    gsm: Typed { text: Field.gsm.text_in(entered) },
-    thickness: Typed { text: Field.thickness.text_in(entered) },
-    weight: Typed { text: Field.weight.text_in(entered) },
+    gsm: Typed(Field.gsm.text_in(entered)),
+    thickness: Typed(Field.thickness.text_in(entered)),
+    weight: Typed(Field.weight.text_in(entered)),
     estimated_gsm: entered.microns.map(microns => book.usual_gsm(microns).with_commas()) else "",
     estimated_thickness: estimate?.thickness.text() else "",
     estimated_weight: estimate?.grams.with_commas() else "",

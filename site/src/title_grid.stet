@@ -56,10 +56,10 @@ pub view TitleGrid() {
 
 view Cell(row: Row, name: Str) {
   match name {
-    "run" => <Number given={row.run.text}/>
-    "gsm" => <Number given={row.gsm.text} estimate={row.estimated_gsm}/>
-    "thickness" => <Number given={row.thickness.text} estimate={row.estimated_thickness}/>
-    "weight" => <Number given={row.weight.text} estimate={row.estimated_weight}/>
+    "run" => <Number given={Str(row.run)}/>
+    "gsm" => <Number given={Str(row.gsm)} estimate={row.estimated_gsm}/>
+    "thickness" => <Number given={Str(row.thickness)} estimate={row.estimated_thickness}/>
+    "weight" => <Number given={Str(row.weight)} estimate={row.estimated_weight}/>
     "carton" => {
       "{row.carton}"
       if row.is_chosen {

@@ -7,18 +7,16 @@ import ./ranges { range_of }
 
 // Text that's blank, or reads as an N. The grid refuses any other with `misfit`, which can be
 // worked out from N. The message of a `where` would have to be written out, bounds and all.
-pub data Typed<N: Entered> { text: Text } where N.field.accepts(text)
+pub type Typed<N: Entered> = distinct Text where N.field.accepts(Str(it))
 
 Typed<N: Entered> is Shown {
-  fn text(self) -> Text { @text }
+  fn text(self) -> Text { Text(self) }
 }
 
 pub Typed<N: Entered> is FromText {
   misfit = N.refusal
 
-  fn read(text: Str) -> Typed<N>? {
-    if N.field.accepts(text) { Typed { text } } else { none }
-  }
+  fn read(text: Str) -> Typed<N>? { Typed<N>.of(text) }
 }
 
 // A kind of number, with a field that reads it, and what the grid says when that field refuses.
