@@ -79,6 +79,8 @@ fn store<T: Owned>(edit place: T?, text: Str, take value: T?) -> Bool {
 }
 
 pub fn Field.accepts(self, text: Str) -> Bool {
+  // Every cell of the grid is checked at each change, and many are blank.
+  if text.is_empty() { return true }
   var scratch = Title { id: 0 }
   @set(edit scratch, text)
 }

@@ -33,3 +33,8 @@ test "every field reads back from its text" (source: Title) {
   for field in Field.all { expect field.set(edit rebuilt, field.text_in(source)) }
   expect rebuilt == Title { ..source, name: unicode.trim(source.name) }
 }
+
+test "every field takes a blank, as `accepts` takes for granted" (field: Field, before: Title) {
+  var changed = before
+  expect field.set(edit changed, "")
+}

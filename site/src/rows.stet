@@ -93,6 +93,7 @@ pub fn row_for(shown: Outcome) -> Row {
   claim result.filtered_as.has(measure_again.value) == shown.title.is_marked()
 
   (entered, estimate) = (shown.title, shown.title.estimate())
+  (status, is_marked) = (status_of(shown), entered.is_marked())
   Row {
     id: entered.id,
     title: entered.name,
@@ -117,17 +118,17 @@ pub fn row_for(shown: Outcome) -> Row {
     loose_books: shown.split?.loose_books,
     floor_spaces: shown.floor_spaces(),
     shared_pallet: shown.share?.name() else "",
-    status: status_of(shown),
-    mark: if entered.is_marked() { measure_again.label } else { "" },
-    filtered_as: boxes_for(shown),
+    status,
+    mark: if is_marked { measure_again.label } else { "" },
+    filtered_as: boxes_for(status, shown.is_repacked(), is_marked),
     saved_title: entered.name,
   }
 }
 
-fn boxes_for(shown: Outcome) -> List<Text> {
-  var names: List<Text> = [status_of(shown).name]
-  if shown.is_repacked() and status_of(shown) != :repacked { names.push(Status.repacked.name) }
-  if shown.title.is_marked() { names.push(measure_again.value) }
+fn boxes_for(status: Status, is_repacked: Bool, is_marked: Bool) -> List<Text> {
+  var names: List<Text> = [status.name]
+  if is_repacked and status != :repacked { names.push(Status.repacked.name) }
+  if is_marked { names.push(measure_again.value) }
   names
 }
 
